@@ -17,6 +17,9 @@ pub data Shape { width: Length, height: Length, threads: ThreadCount }
 
 pub fn Shape.area(self) -> Length { @width * @height }
 
+// The number of bits that can name any of the threads.
+pub fn Shape.thread_bits(self) -> Int { u64(@threads - 1).bit_width() }
+
 // The cells are in reading order: row by row, from the top left.
 pub data Grid { shape: Shape, cells: List<Thread> } where cells.size == shape.area()
 

@@ -11,6 +11,14 @@ const max_log_odds = 2815
 const first_weight = 26_000
 const max_weight = 1 << 22
 
+// Each bit less doubles how fast the weights move. Too fast, and they chase noise.
+const learning_shift = 13
+
+// A counter that has seen few bits may be right only by luck, so each context has a separate weight
+// for each level of experience.
+const experience_levels = 4
+const weight_count = context_count * experience_levels
+
 // A counter averages its first bits evenly, and after this many it favors the recent ones.
 const counter_memory = 255
 
@@ -23,7 +31,7 @@ const log_odds: List<i16> = List.filled_by(4096, step => {
 })
 
 // How far a counter moves toward a bit, out of 65,536, by the number of bits that it has seen.
-const rates: List<u16> = List.filled_by(counter_memory + 1, seen => u16((2 << 16) / (2 * seen + 3)))
+const rates: List<u16> = List.filled_by(counter_memory + 1, seen => u16((1 << 16) / (seen + 2)))
 
 fn make_chances() -> List<u16> {
   var table = List.filled(2 * max_log_odds + 1, u16(0)), odds = 1 << 32
@@ -49,6 +57,8 @@ pub inline fn Counter.code<C: Coder>(edit self, edit coder: C, bit: Bool) -> Boo
   coded
 }
 
+inline fn Counter.experience(self) -> Int { Int(@seen >= 2) + Int(@seen >= 6) + Int(@seen >= 24) }
+
 // The step rounds toward zero, so the chance never becomes a certainty.
 inline fn Counter.learn(edit self, bit: Bool) {
   target = if bit { 0xffff } else { 1 }
@@ -61,7 +71,7 @@ type TableBits = Int where 12 <= it <= 18
 pub type Predictor {
   table_bits: TableBits,
   counters: List<Counter>,  // A hash table for each context, in which collisions are let be.
-  weights: List<[i32; context_count]>,
+  weights: List<[i32; weight_count]>,
 }
 
 // Each kind of question is mixed by its own weights. The tables grow with the amount to be coded.
@@ -70,7 +80,7 @@ pub fn Predictor.new(kinds: Size, amount: Size) -> Predictor {
   Predictor {
     table_bits,
     counters: List.filled(context_count << table_bits, Counter {}),
-    weights: List.filled(kinds, [i32(first_weight); context_count]),
+    weights: List.filled(kinds, [i32(first_weight); weight_count]),
   }
 }
 
@@ -82,12 +92,15 @@ pub inline fn Predictor.code<C: Coder>(
   contexts: [u64; context_count],
 ) -> Bool {
   edit weights = @weights[kind]
-  var slots = [0; context_count], opinions = [0; context_count], sum = 0
+  var slots = [0; context_count], opinions = [0; context_count], picks = [0; context_count]
+  var sum = 0
   for k in 0..context_count {
     hash = Int((contexts[k] *% 0x9e37_79b9_7f4a_7c15) >> (64 - @table_bits))
     slots[k] = (k << @table_bits) + hash
-    opinions[k] = log_odds[@counters[slots[k]].chance >> 4]
-    sum += opinions[k] * weights[k]
+    counter = @counters[slots[k]]
+    opinions[k] = log_odds[counter.chance >> 4]
+    picks[k] = k * experience_levels + counter.experience()
+    sum += opinions[k] * weights[picks[k]]
   }
 
   chance: Chance = chances[(sum >> 16).clamp(-max_log_odds, max_log_odds) + max_log_odds]
@@ -95,33 +108,45 @@ pub inline fn Predictor.code<C: Coder>(
 
   error = (Int(coded) << 16) - chance
   for k in 0..context_count {
-    weights[k] = i32((weights[k] + ((opinions[k] * error) >> 14)).clamp(-max_weight, max_weight))
+    moved = weights[picks[k]] + ((opinions[k] * error) >> learning_shift)
+    weights[picks[k]] = i32(moved.clamp(-max_weight, max_weight))
     @counters[slots[k]].learn(coded)
   }
 
   coded
 }
 
-// Codes a number as `width` bits, highest first, each in the context of those before it. The
-// contexts lose their top bits to make room for that.
+// Codes a number as `width` bits, highest first, each in the context of those before it. It's
+// predicted from how common each number is, and from two contexts of up to 48 bits. If some numbers
+// have been ruled out, it learns to waste little on them.
 pub fn Predictor.code_number<C: Coder>(
   edit self,
   edit coder: C,
   number: Int,
   width: Int,
-  contexts: [u64; context_count],
+  contexts: (u64, u64),
+  ruled_out: [u16] = [],
 ) -> Int {
   require 0 <= width <= 16
 
   var path = u64(1)
   for place in reverse 0..width {
+    // How many of the numbers that each value of this bit leads to are ruled out.
+    var dead_ends = u64(0)
+    for other in ruled_out {
+      other_path = (u64(other) | 1 << width) >> place
+      if other_path >> 1 == path {
+        dead_ends += if other_path & 1 == 1 { 1 << 8 } else { 1 }
+      }
+    }
+
     bit = @code(edit coder, (number >> place) & 1 == 1, place, [
-      (contexts[0] <<% 16) | path,
-      (contexts[1] <<% 16) | path,
-      (contexts[2] <<% 16) | path,
+      dead_ends << 16 | path,
+      contexts.0 << 16 | path,
+      contexts.1 << 16 | path,
     ])
 
-    path = (path << 1) | u64(bit)
+    path = path << 1 | u64(bit)
   }
 
   Int(path) - (1 << width)

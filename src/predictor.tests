@@ -4,7 +4,7 @@ import ./range_coder { Decoder, Encoder }
 fn code_bytes<C: Coder>(edit coder: C, bytes: [u8]) -> List<u8> {
   var predictor = Predictor.new(8, bytes.size), coded = List<u8>()
   for byte in bytes {
-    coded.push(u8(predictor.code_number(edit coder, byte, 8, [0, u64(coded.last() else 0), 0])))
+    coded.push(u8(predictor.code_number(edit coder, byte, 8, (u64(coded.last() else 0), 0))))
   }
 
   coded
