@@ -1,0 +1,102 @@
+// Writes and reads the contents of a packed file, which FORMAT.md describes.
+import cursor/bits { Reader, Writer }
+import ./chart { Chart, Grid, Lettering, Shape, Thread, max_cells, max_notes, max_threads }
+import ./envelope
+import ./fields { Unreadable, put_varying, read_fixed, read_varying }
+import ./neighbors
+import ./predictor { Predictor }
+import ./range_coder { Coder, Decoder, Encoder }
+
+// The scale of each varying number in the header.
+const length_scale = 6
+const threads_scale = 2
+const symbol_scale = 7
+const notes_scale = 1
+
+const code_point_limit = 0x11_0000
+
+pub fn write(chart: Chart) -> List<u8> {
+  var writer = Writer.new(), encoder = Encoder.new()
+  write_header(edit writer, chart.grid.shape, chart.lettering)
+  write_stitches(edit encoder, chart.grid)
+  _ = code_notes(edit encoder, chart.lettering.notes)
+  envelope.seal(writer.finish() + encoder.finish())
+}
+
+pub fn read(file: [u8]) -> Chart fails Unreadable {
+  contents = envelope.open(file)
+  var reader = bits.reader(contents)
+  shape = read_shape(edit reader)
+  var lettering = read_lettering(edit reader, shape)
+  if reader.align() != 0 { fail Unreadable.malformed }
+
+  var decoder = Decoder.new(contents[reader.position / 8..])
+  grid = read_stitches(edit decoder, shape)
+  lettering.notes = code_notes(edit decoder, lettering.notes)
+  if not decoder.is_at_end() { fail Unreadable.malformed }
+  Chart { grid, lettering }
+}
+
+fn write_header(edit writer: Writer, shape: Shape, lettering: Lettering) {
+  put_varying(edit writer, shape.width - 1, length_scale)
+  put_varying(edit writer, shape.height - 1, length_scale)
+  put_varying(edit writer, shape.threads - 1, threads_scale)
+  for symbol in lettering.symbols { put_varying(edit writer, Int(symbol), symbol_scale) }
+  writer.put(Int(lettering.has_byte_order_mark), 1)
+  writer.put(Int(lettering.has_crlf), 1)
+  put_varying(edit writer, lettering.notes.size, notes_scale)
+}
+
+fn read_shape(edit reader: Reader) -> Shape fails Unreadable {
+  width = read_varying(edit reader, length_scale, max_cells) + 1
+  height = read_varying(edit reader, length_scale, max_cells) + 1
+  if width * height > max_cells { fail Unreadable.malformed }
+  Shape { width, height, threads: read_varying(edit reader, threads_scale, max_threads) + 1 }
+}
+
+// The notes come last in the file, so this fills their place with zeros.
+fn read_lettering(edit reader: Reader, shape: Shape) -> Lettering fails Unreadable {
+  symbols = List.filled_by(shape.threads, _ => {
+    code_point = read_varying(edit reader, symbol_scale, code_point_limit)
+    Char.of(u32(code_point)) else fail Unreadable.malformed
+  })
+
+  has_byte_order_mark = read_fixed(edit reader, 1) == 1
+  has_crlf = read_fixed(edit reader, 1) == 1
+  notes = List.filled(read_varying(edit reader, notes_scale, max_notes + 1), u8(0))
+  Lettering { symbols, has_byte_order_mark, has_crlf, notes }
+}
+
+fn write_stitches(edit encoder: Encoder, grid: Grid) {
+  var model = neighbors.Model.new(grid.shape)
+  for y in 0..grid.shape.height {
+    for x in 0..grid.shape.width {
+      at = y * grid.shape.width + x
+      _ = model.code(edit encoder, grid.cells[..at], x, grid.cells[at])
+    }
+  }
+}
+
+fn read_stitches(edit decoder: Decoder, shape: Shape) -> Grid fails Unreadable {
+  var model = neighbors.Model.new(shape), known = List<Thread>()
+  known.reserve_exact(shape.area())
+  for _ in 0..shape.height {
+    for x in 0..shape.width {
+      thread = model.code(edit decoder, known, x, 0)
+      if thread >= shape.threads { fail Unreadable.malformed }
+      known.push(thread)
+    }
+  }
+
+  Grid { shape, cells: known }
+}
+
+// Codes each byte from the three before it. A decoder uses only the size of `notes`.
+fn code_notes<C: Coder>(edit coder: C, notes: [u8]) -> List<u8> {
+  var predictor = Predictor.new(8, notes.size), recent = u64(0)
+  notes.map(byte => {
+    coded = u8(predictor.code_number(edit coder, byte, 8, (recent & 0xff, recent)))
+    recent = (recent << 8 | u64(coded)) & 0xff_ffff
+    coded
+  })
+}
