@@ -1,0 +1,128 @@
+// A rectangle that's copied from earlier in the chart, and its description in a packed file.
+import cursor/bits { Reader }
+import ./chart { Shape, Thread }
+import ./fields { Sink, Tally, Unreadable, put_varying, read_below, read_varying, width_below }
+import ./placement { Orientation, Placement, Point, Rectangle }
+
+// Where the source has one thread, the copy has another.
+pub data Swap { from: Thread, to: Thread }
+
+// A stitch that doesn't follow the repeat. Its offset is in reading order, within the target.
+pub data Departure { offset: Int, thread: Thread }
+
+// The swaps are in order of `from`, and the departures in order of their offsets.
+pub data Repeat { placement: Placement, swaps: List<Swap> = [], departures: List<Departure> = [] }
+
+const length_scale = 4
+
+// The exact size of the description.
+pub fn Repeat.bits(self, shape: Shape) -> Int {
+  var tally = Tally {}
+  @write(edit tally, shape)
+  tally.bits
+}
+
+pub fn Repeat.write<S: Sink>(self, edit sink: S, shape: Shape) {
+  target = @placement.target
+  start = target.corner().index(shape)
+  sink.put_fixed(start, width_below(shape.area()))
+  sink.put_fixed(@placement.source_of(target.left, target.top).index(shape), width_below(start))
+  sink.put_fixed(Int(@placement.orientation), width_below(Orientation.all.size))
+  put_varying(edit sink, target.width() - 1, length_scale)
+  put_varying(edit sink, target.height() - 1, length_scale)
+
+  put_varying(edit sink, @swaps.size, 0)
+  for swap in @swaps {
+    sink.put_fixed(swap.from, shape.thread_bits())
+    sink.put_fixed(swap.to, shape.thread_bits())
+  }
+
+  put_varying(edit sink, @departures.size, 0)
+  var next = 0
+  for departure in @departures {
+    put_varying(edit sink, departure.offset - next, gap_scale(target, @departures.size))
+    sink.put_fixed(departure.thread, shape.thread_bits())
+    next = departure.offset + 1
+  }
+}
+
+// The gaps between departures are coded to suit their average.
+fn gap_scale(target: Rectangle, departure_count: Int) -> Int {
+  u64(target.area() / departure_count / 2).bit_width()
+}
+
+pub fn read(edit reader: Reader, shape: Shape) -> Repeat fails Unreadable {
+  // No file, whoever wrote it, can make a copy read a cell that the decoder doesn't know yet.
+  claim if succeeds {
+    placement.is_inside(result.placement.target, shape)
+      and placement.reads_only_known(result.placement, shape)
+  }
+
+  start = read_below(edit reader, shape.area())
+  if start == 0 { fail Unreadable.malformed }
+  first_source = Point.of_index(read_below(edit reader, start), shape)
+  orientation = Orientation.all[read_below(edit reader, Orientation.all.size)]
+  width = read_varying(edit reader, length_scale, shape.width) + 1
+  height = read_varying(edit reader, length_scale, shape.height) + 1
+  target = Rectangle.at(Point.of_index(start, shape), width, height)
+  placed = Placement(target, orientation, first_source)
+  if not placed.is_decodable(shape) { fail Unreadable.malformed }
+
+  swaps = read_swaps(edit reader, shape)
+  Repeat { placement: placed, swaps, departures: read_departures(edit reader, shape, target) }
+}
+
+fn read_thread(edit reader: Reader, shape: Shape) -> Thread fails Unreadable {
+  Thread(read_below(edit reader, shape.threads))
+}
+
+fn read_swaps(edit reader: Reader, shape: Shape) -> List<Swap> fails Unreadable {
+  var swaps = List<Swap>()
+  for _ in 0..read_varying(edit reader, 0, shape.threads + 1) {
+    from = read_thread(edit reader, shape)
+    if swaps.last() is some(last) and last.from >= from { fail Unreadable.malformed }
+    swaps.push(Swap { from, to: read_thread(edit reader, shape) })
+  }
+
+  swaps
+}
+
+fn read_departures(edit reader: Reader, shape: Shape, target: Rectangle) -> List<Departure>
+    fails Unreadable {
+  var departures = List<Departure>(), next = 0
+  count = read_varying(edit reader, 0, target.area() + 1)
+  for _ in 0..count {
+    offset = next + read_varying(edit reader, gap_scale(target, count), target.area() - next)
+    departures.push(Departure { offset, thread: read_thread(edit reader, shape) })
+    next = offset + 1
+  }
+
+  departures
+}
+
+pub fn Repeat.recolor(self, thread: Thread) -> Thread {
+  at = @swaps.partition_point(swap => swap.from < thread)
+  if @swaps.get(at) is some(swap) and swap.from == thread { swap.to } else { thread }
+}
+
+// Adds `count` stitches of one of the target's rows. `known` has every cell before `start`, and
+// nothing else, so there's no unknown cell that a mistake could read.
+pub fn Repeat.stitch(self, edit known: List<Thread>, shape: Shape, start: Point, count: Int) {
+  require known.size == start.index(shape)
+
+  target = @placement.target
+  first = (start.y - target.top) * target.width() + start.x - target.left
+  step = @placement.orientation.source_step(Point { x: 1, y: 0 }).index(shape)
+  var source = @placement.source_of(start.x, start.y).index(shape)
+  var next = @departures.partition_point(departure => departure.offset < first)
+  for offset in first..first + count {
+    if @departures.get(next) is some(departure) and departure.offset == offset {
+      known.push(departure.thread)
+      next += 1
+    } else {
+      known.push(@recolor(known[source]))
+    }
+
+    source += step
+  }
+}
