@@ -5,36 +5,51 @@ import ./envelope
 import ./fields { Unreadable, put_varying, read_fixed, read_varying }
 import ./neighbors
 import ./predictor { Predictor }
-import ./range_coder { Coder, Decoder, Encoder }
+import ./range_coder { Coder, Cost, Decoder, Encoder }
+import ./repeats { Repeat }
+import ./runs
 
 // The scale of each varying number in the header.
 const length_scale = 6
 const threads_scale = 2
 const symbol_scale = 7
 const notes_scale = 1
+const repeats_scale = 2
 
 const code_point_limit = 0x11_0000
 
-pub fn write(chart: Chart) -> List<u8> {
+pub data Contents { chart: Chart, repeats: List<Repeat> }
+
+// Each repeat has to give exactly the chart's stitches, in the cells that belong to it.
+pub fn write(chart: Chart, repeats: [Repeat]) -> List<u8> {
+  write_watching(chart, repeats, _ => {})
+}
+
+// Also passes on the cost of each stitch that no repeat covers, in reading order.
+pub fn write_watching(chart: Chart, repeats: [Repeat], watch: fn(Cost)) -> List<u8> {
   var writer = Writer.new(), encoder = Encoder.new()
   write_header(edit writer, chart.grid.shape, chart.lettering)
-  write_stitches(edit encoder, chart.grid)
+  put_varying(edit writer, repeats.size, repeats_scale)
+  for repeat in repeats { repeat.write(edit writer, chart.grid.shape) }
+
+  write_stitches(edit encoder, chart.grid, repeats, watch)
   _ = code_notes(edit encoder, chart.lettering.notes)
   envelope.seal(writer.finish() + encoder.finish())
 }
 
-pub fn read(file: [u8]) -> Chart fails Unreadable {
+pub fn read(file: [u8]) -> Contents fails Unreadable {
   contents = envelope.open(file)
   var reader = bits.reader(contents)
   shape = read_shape(edit reader)
   var lettering = read_lettering(edit reader, shape)
+  listed = read_repeats(edit reader, shape)
   if reader.align() != 0 { fail Unreadable.malformed }
 
   var decoder = Decoder.new(contents[reader.position / 8..])
-  grid = read_stitches(edit decoder, shape)
+  grid = read_stitches(edit decoder, shape, listed)
   lettering.notes = code_notes(edit decoder, lettering.notes)
   if not decoder.is_at_end() { fail Unreadable.malformed }
-  Chart { grid, lettering }
+  Contents { chart: Chart { grid, lettering }, repeats: listed }
 }
 
 fn write_header(edit writer: Writer, shape: Shape, lettering: Lettering) {
@@ -67,26 +82,46 @@ fn read_lettering(edit reader: Reader, shape: Shape) -> Lettering fails Unreadab
   Lettering { symbols, has_byte_order_mark, has_crlf, notes }
 }
 
-fn write_stitches(edit encoder: Encoder, grid: Grid) {
-  var model = neighbors.Model.new(grid.shape)
-  for y in 0..grid.shape.height {
-    for x in 0..grid.shape.width {
-      at = y * grid.shape.width + x
-      _ = model.code(edit encoder, grid.cells[..at], x, grid.cells[at])
-    }
+fn read_repeats(edit reader: Reader, shape: Shape) -> List<Repeat> fails Unreadable {
+  var listed = List<Repeat>(), total_area = 0
+  for _ in 0..read_varying(edit reader, repeats_scale, shape.area()) {
+    repeat = repeats.read(edit reader, shape)
+    total_area += repeat.placement.target.area()
+    if total_area > runs.max_total_area(shape) { fail Unreadable.malformed }
+    listed.push(repeat)
   }
+
+  listed
 }
 
-fn read_stitches(edit decoder: Decoder, shape: Shape) -> Grid fails Unreadable {
+fn write_stitches(edit encoder: Encoder, grid: Grid, repeats: [Repeat], watch: fn(Cost)) {
+  var model = neighbors.Model.new(grid.shape)
+  runs.for_each(repeats, grid.shape, (start, count, owner) => {
+    if owner is not none { return }
+    first = start.index(grid.shape)
+    for k in 0..count {
+      spent = encoder.spent
+      _ = model.code(edit encoder, grid.cells[..first + k], start.x + k, grid.cells[first + k])
+      watch(encoder.spent - spent)
+    }
+  })
+}
+
+fn read_stitches(edit decoder: Decoder, shape: Shape, repeats: [Repeat]) -> Grid fails Unreadable {
   var model = neighbors.Model.new(shape), known = List<Thread>()
   known.reserve_exact(shape.area())
-  for _ in 0..shape.height {
-    for x in 0..shape.width {
+  runs.for_each(repeats, shape, (start, count, owner) => {
+    if owner is some(index) {
+      repeats[index].stitch(edit known, shape, start, count)
+      return
+    }
+
+    for x in start.x..start.x + count {
       thread = model.code(edit decoder, known, x, 0)
       if thread >= shape.threads { fail Unreadable.malformed }
       known.push(thread)
     }
-  }
+  })
 
   Grid { shape, cells: known }
 }

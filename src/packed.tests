@@ -1,4 +1,6 @@
-import ./samples { Side, Threads, lettered, noise }
+import ./placement { Placement, Point, Rectangle }
+import ./repeats { Departure, Swap }
+import ./samples { Side, Threads, drawn, grid_of, lettered, noise }
 
 test "a chart comes back" (
   width: Side,
@@ -11,12 +13,12 @@ test "a chart comes back" (
   original.lettering.notes = notes
   original.lettering.has_crlf = seed % 2 == 1
   original.lettering.has_byte_order_mark = seed % 4 >= 2
-  expect read(write(original)) == original
+  expect read(write(original, [])).chart == original
 }
 
 test "a chart with the most threads comes back" {
   original = lettered(noise(20, 20, max_threads, 1))
-  expect read(write(original)) == original
+  expect read(write(original, [])).chart == original
 }
 
 test "a header can't ask for more cells than a chart may have" {
@@ -28,6 +30,48 @@ test "a header can't ask for more cells than a chart may have" {
 }
 
 test "bytes after the last stitch are refused" {
-  file = write(lettered(noise(5, 5, 3, 1)))
+  file = write(lettered(noise(5, 5, 3, 1)), [])
   expect read(envelope.seal(concat([envelope.open(file), [0]]))) fails :malformed
+}
+
+// The second repeat reads what the first one wrote, and overlaps it by a column.
+const two_repeats = [
+  Repeat {
+    placement: Placement(Rectangle.at(Point { x: 3, y: 0 }, 3, 4), :mirrored, Point { x: 2, y: 0 }),
+    departures: [Departure { offset: 2, thread: 1 }],
+  },
+  Repeat {
+    placement: Placement(Rectangle.at(Point { x: 1, y: 2 }, 3, 2), :half_turned, Point {
+      x: 5,
+      y: 1,
+    }),
+    swaps: [Swap { from: 1, to: 2 }],
+  },
+]
+
+const two_repeats_chart = lettered(grid_of(".xooxx\nxx..xx\noooooo\n.oooo.\n"))
+
+test "repeats come back, and fill in their cells" {
+  contents = read(write(two_repeats_chart, two_repeats))
+  expect contents == Contents { chart: two_repeats_chart, repeats: two_repeats.list() }
+}
+
+test "repeats can't cover a chart more than 16 times over" {
+  whole = Repeat {
+    placement: Placement(Rectangle.at(Point { x: 0, y: 1 }, 8, 4), :upright, Point { x: 0, y: 0 }),
+  }
+
+  ground = lettered(drawn(8, 5, 1, (_, _) => 0))
+  expect read(write(ground, List.filled(20, whole))).chart == ground
+  expect read(write(ground, List.filled(21, whole))) fails :malformed
+}
+
+// Damage that the checksum can't see, as in a file that someone forged.
+test "contents with any bit flipped are read or refused, without a panic" {
+  contents = copy envelope.open(write(two_repeats_chart, two_repeats))
+  for bit in 0..contents.size * 8 {
+    var forged = copy contents
+    forged[bit / 8] ^= u8(1) << (bit % 8)
+    _ = read(envelope.seal(forged)).chart.render() catch reason { expect reason == :malformed }
+  }
 }
