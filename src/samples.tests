@@ -21,3 +21,25 @@ pub fn lettered(grid: Grid) -> Chart {
   symbols = List.filled_by(grid.shape.threads, n => Char.of(u32(0x10000 + n)) else panic("no such"))
   Chart { grid, lettering: Lettering { symbols } }
 }
+
+// Turns a grid by the plainest means, without the code's own geometry. `way` is from 0 to 7.
+pub fn turned(grid: Grid, way: Int) -> Grid {
+  var result = grid
+  for _ in 0..way % 4 {
+    before = result
+    Shape { width, height, threads } = before.shape
+    result = drawn(height, width, threads, (x, y) => before.cells[(height - 1 - x) * width + y])
+  }
+
+  if way < 4 { return result }
+  Shape { width, height, threads } = result.shape
+  drawn(width, height, threads, (x, y) => result.cells[y * width + width - 1 - x])
+}
+
+// Draws the motif on the grid, with each thread moved `shift` places along the grid's threads.
+pub fn stamp(edit grid: Grid, motif: Grid, left: Int, top: Int, shift: Int = 0) {
+  for at, thread in motif.cells {
+    to = (top + at / motif.shape.width) * grid.shape.width + left + at % motif.shape.width
+    grid.cells[to] = Thread((thread + shift) % grid.shape.threads)
+  }
+}

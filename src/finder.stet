@@ -1,0 +1,143 @@
+// Searches a chart for repeats, in one pass from the top.
+//
+// Every square that has some detail goes into an index. Those on a coarser lattice are also seeds:
+// each is looked up in all eight orientations, and the match that grows best is proposed.
+import ./chart { Grid, Shape }
+import ./fitting { Fitter }
+import ./growth { Grower, Match }
+import ./patterns { Index, Pattern, side }
+import ./placement { Orientation, Placement, Point, Rectangle }
+import ./plan { Plan, Price }
+import ./range_coder { Cost, one_bit }
+import ./repeats { Repeat }
+
+const seed_spacing = 2
+
+// A square with fewer edges than this is too common to say where it came from.
+const least_edges = 6
+
+// A seed that's nearly all covered already, or cheap to code, isn't looked up.
+const least_seed_cost = 8 * one_bit
+
+// A match that gains this many times the cost of its position is used at once. A weaker one waits
+// until the end, since it's often part of a better one that a later seed will find.
+const strong_multiple = 8
+
+// The search earns this many comparisons for each cell that it passes, and skips seeds while it has
+// spent more. So its work is linear even if every square looks like every other.
+pub const comparisons_per_cell = 128
+const comparisons_in_advance = 1 << 22
+
+const prefetch_distance = 16
+
+pub data Found { repeats: List<Repeat>, cells_compared: Int }
+
+type Search {
+  plan: Plan,
+  index: Index,
+  grower: Grower,
+  fitter: Fitter,
+  waiting: List<Match> = [],
+
+  // For each column, the last row at which a seed would lie inside a match that's waiting.
+  waiting_until: List<Int>,
+}
+
+pub fn find(grid: Grid, take prices: List<Price>) -> Found {
+  shape = grid.shape
+  if shape.width < side or shape.height < side { return Found { repeats: [], cells_compared: 0 } }
+
+  var squares = List.filled(shape.width - side + 1, Pattern {})
+  var search = Search {
+    plan: Plan(shape, prices),
+    index: Index(shape),
+    grower: Grower(grid),
+    fitter: Fitter(grid),
+    waiting_until: List.filled(squares.size, -1),
+  }
+
+  for y in 0..shape.height {
+    patterns.slide_down(edit squares, grid, y)
+    if y + 1 >= side { search.scan_row(grid, squares, y + 1 - side) }
+  }
+
+  var waiting = search.waiting.take()
+  waiting.sort_by_int(found => -found.gain)
+  for found in waiting { search.offer(grid, found.placement) }
+  Found { repeats: search.plan.repeats(), cells_compared: search.grower.cells_compared }
+}
+
+fn Search.scan_row(edit self, grid: Grid, squares: [Pattern], y: Int) {
+  for x, pattern in squares {
+    if pattern.edge_count() < least_edges { continue }
+    if squares.get(x + prefetch_distance) is some(later) { @index.prefetch(later) }
+
+    corner = Point { x, y }
+    if x % seed_spacing == 0 and y % seed_spacing == 0 and @is_worth_a_lookup(corner) {
+      if @best_match(grid, pattern, corner) is some(found) { @propose(grid, found) }
+    }
+
+    @index.add(pattern, corner.index(grid.shape))
+  }
+}
+
+fn Search.is_worth_a_lookup(self, corner: Point) -> Bool {
+  corner.y > @waiting_until[corner.x]
+    and @grower.cells_compared < allowance_at(corner, @plan.shape)
+    and @plan.estimate(Rectangle.at(corner, side, side)) >= least_seed_cost
+}
+
+fn allowance_at(corner: Point, shape: Shape) -> Int {
+  comparisons_in_advance + comparisons_per_cell * corner.index(shape)
+}
+
+fn Search.best_match(edit self, grid: Grid, pattern: Pattern, corner: Point) -> Match? {
+  var wanted = [Pattern {}; 8]
+  for k, orientation in Orientation.all {
+    wanted[k] = pattern.source_for(orientation)
+    @index.prefetch(wanted[k])
+  }
+
+  edit grower = @grower
+  prices = @plan.prices[..]
+  var best: Match? = none
+  for k, orientation in Orientation.all {
+    @index.for_each_like(wanted[k], position => {
+      if grower.cells_compared >= allowance_at(corner, grid.shape) { return }
+      seed = seed_placement(corner, orientation, Point.of_index(position, grid.shape))
+      found = grower.grow(grid, prices, seed) else return
+      if found.gain > (best?.gain else 0) { best = found }
+    })
+  }
+
+  best
+}
+
+// Places one square as a copy of another. Both are named by their top left corners.
+fn seed_placement(target: Point, orientation: Orientation, source: Point) -> Placement {
+  first_source = Point {
+    x: if orientation.negates_x { source.x + side - 1 } else { source.x },
+    y: if orientation.negates_y { source.y + side - 1 } else { source.y },
+  }
+
+  Placement(Rectangle.at(target, side, side), orientation, first_source)
+}
+
+fn Search.propose(edit self, grid: Grid, found: Match) {
+  position_cost: Cost = Repeat { placement: found.placement }.bits(grid.shape) * one_bit
+  if found.gain <= position_cost { return }
+  if found.gain >= strong_multiple * position_cost {
+    @offer(grid, found.placement)
+  } else {
+    @waiting.push(found)
+  }
+
+  target = found.placement.target
+  for edit row in @waiting_until[target.left..target.right - side + 1] {
+    row = max(row, target.bottom - side)
+  }
+}
+
+fn Search.offer(edit self, grid: Grid, placement: Placement) {
+  _ = @plan.offer(@fitter.fit(grid, @plan.prices, placement))
+}

@@ -1,0 +1,79 @@
+"""Draws charts for the scripts. Each is a list of rows, and each row is a string."""
+import random
+
+THREADS = "xo#+*%@/=SZ"
+
+
+def turned(rows, way):
+    if way & 4:
+        rows = ["".join(column) for column in zip(*rows)]
+    if way & 1:
+        rows = [row[::-1] for row in rows]
+    return rows[::-1] if way & 2 else rows
+
+
+def recolored(rows, rng):
+    table = str.maketrans(THREADS, "".join(rng.sample(THREADS, len(THREADS))))
+    return [row.translate(table) for row in rows]
+
+
+def motif(width, height, rng):
+    """Blots of three threads on plain ground, with no symmetry."""
+    cells = [["."] * width for _ in range(height)]
+    for _ in range(max(3, width * height // 45)):
+        x, y, thread = rng.randrange(width), rng.randrange(height), rng.choice(THREADS[:3])
+        for _ in range(rng.randrange(8, 50)):
+            cells[y][x] = thread
+            x = min(max(x + rng.choice((-1, 0, 1)), 0), width - 1)
+            y = min(max(y + rng.choice((-1, 0, 1)), 0), height - 1)
+    return ["".join(row) for row in cells]
+
+
+def quilt(side, seed, block=40, motif_count=12, slips_per_million=300):
+    """A border around blocks, each a motif that's turned, often recolored, and a little off center."""
+    rng = random.Random(seed)
+    cells = [bytearray(b"." * side) for _ in range(side)]
+
+    def stamp(rows, left, top):
+        for y, row in enumerate(rows):
+            cells[top + y][left:left + len(row)] = row.encode()
+
+    unit = motif(17, 10, rng)
+    strip = [(row * (side // 17 + 1))[:side - 20] for row in unit]
+    stamp(strip, 10, 0)
+    stamp(turned(strip, 3), 10, side - 10)
+    stamp(turned(strip, 6), 0, 10)
+    stamp(turned(strip, 5), side - 10, 10)
+
+    lengths = range(block // 3, block - 5)
+    motifs = [motif(rng.choice(lengths), rng.choice(lengths), rng) for _ in range(motif_count)]
+    for top in range(12, side - 11 - block, block):
+        for left in range(12, side - 11 - block, block):
+            rows = turned(rng.choice(motifs), rng.randrange(8))
+            rows = recolored(rows, rng) if rng.random() < 0.5 else rows
+            stamp(rows, left + rng.randrange(5), top + rng.randrange(5))
+
+    for _ in range(side * side * slips_per_million // 1_000_000):
+        cells[rng.randrange(side)][rng.randrange(side)] = ord(rng.choice(THREADS))
+    return [row.decode() for row in cells]
+
+
+def noise(side, seed, symbols):
+    rng = random.Random(seed)
+    table = (symbols.encode() * 256)[:256]
+    return [rng.randbytes(side).translate(table).decode() for _ in range(side)]
+
+
+def tiles(side, seed):
+    """Two small tiles at random, so that every square has lookalikes and no match goes far."""
+    rng = random.Random(seed)
+    both = [noise(4, seed + k, ".x") for k in range(2)]
+    rows = []
+    for _ in range(side // 4):
+        picks = rng.choices(both, k=side // 4)
+        rows += ["".join(tile[y] for tile in picks) for y in range(4)]
+    return rows
+
+
+def text(rows):
+    return ("\n".join(rows) + "\n").encode()
