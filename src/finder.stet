@@ -8,20 +8,16 @@ import ./growth { Grower, Match }
 import ./patterns { Index, Pattern, side }
 import ./placement { Orientation, Placement, Point, Rectangle }
 import ./plan { Plan, Price }
-import ./range_coder { Cost, one_bit }
+import ./range_coder { one_bit }
 import ./repeats { Repeat }
 
-const seed_spacing = 2
+const seed_spacing = 3
 
 // A square with fewer edges than this is too common to say where it came from.
-const least_edges = 6
+const least_edges = 8
 
 // A seed that's nearly all covered already, or cheap to code, isn't looked up.
 const least_seed_cost = 8 * one_bit
-
-// A match that gains this many times the cost of its position is used at once. A weaker one waits
-// until the end, since it's often part of a better one that a later seed will find.
-const strong_multiple = 8
 
 // The search earns this many comparisons for each cell that it passes, and skips seeds while it has
 // spent more. So its work is linear even if every square looks like every other.
@@ -32,16 +28,7 @@ const prefetch_distance = 16
 
 pub data Found { repeats: List<Repeat>, cells_compared: Int }
 
-type Search {
-  plan: Plan,
-  index: Index,
-  grower: Grower,
-  fitter: Fitter,
-  waiting: List<Match> = [],
-
-  // For each column, the last row at which a seed would lie inside a match that's waiting.
-  waiting_until: List<Int>,
-}
+type Search { plan: Plan, index: Index, grower: Grower, fitter: Fitter }
 
 pub fn find(grid: Grid, take prices: List<Price>) -> Found {
   shape = grid.shape
@@ -53,7 +40,6 @@ pub fn find(grid: Grid, take prices: List<Price>) -> Found {
     index: Index(shape),
     grower: Grower(grid),
     fitter: Fitter(grid),
-    waiting_until: List.filled(squares.size, -1),
   }
 
   for y in 0..shape.height {
@@ -61,9 +47,6 @@ pub fn find(grid: Grid, take prices: List<Price>) -> Found {
     if y + 1 >= side { search.scan_row(grid, squares, y + 1 - side) }
   }
 
-  var waiting = search.waiting.take()
-  waiting.sort_by_int(found => -found.gain)
-  for found in waiting { search.offer(grid, found.placement) }
   Found { repeats: search.plan.repeats(), cells_compared: search.grower.cells_compared }
 }
 
@@ -82,8 +65,7 @@ fn Search.scan_row(edit self, grid: Grid, squares: [Pattern], y: Int) {
 }
 
 fn Search.is_worth_a_lookup(self, corner: Point) -> Bool {
-  corner.y > @waiting_until[corner.x]
-    and @grower.cells_compared < allowance_at(corner, @plan.shape)
+  @grower.cells_compared < allowance_at(corner, @plan.shape)
     and @plan.estimate(Rectangle.at(corner, side, side)) >= least_seed_cost
 }
 
@@ -124,20 +106,7 @@ fn seed_placement(target: Point, orientation: Orientation, source: Point) -> Pla
 }
 
 fn Search.propose(edit self, grid: Grid, found: Match) {
-  position_cost: Cost = Repeat { placement: found.placement }.bits(grid.shape) * one_bit
-  if found.gain <= position_cost { return }
-  if found.gain >= strong_multiple * position_cost {
-    @offer(grid, found.placement)
-  } else {
-    @waiting.push(found)
-  }
-
-  target = found.placement.target
-  for edit row in @waiting_until[target.left..target.right - side + 1] {
-    row = max(row, target.bottom - side)
-  }
-}
-
-fn Search.offer(edit self, grid: Grid, placement: Placement) {
-  _ = @plan.offer(@fitter.fit(grid, @plan.prices, placement))
+  // Most matches can't even pay for their position, and there's no need to fit those.
+  if found.gain <= Repeat { placement: found.placement }.bits(grid.shape) * one_bit { return }
+  _ = @plan.offer(@fitter.fit(grid, @plan.prices, found.placement))
 }

@@ -21,7 +21,7 @@ const least_departures_to_give_up = 2
 const share_of_gain_to_risk = 16
 
 // A departure's position usually takes about this many bits.
-const departure_position_bits = 8
+const departure_position_bits = 10
 
 type Edge = right | bottom | left | top
 
@@ -65,16 +65,14 @@ pub fn Grower.new(grid: Grid) -> Grower {
   }
 }
 
-// Returns none if the seed can't be decoded, or loses more than its swaps could explain.
+// Returns none if the seed can't be decoded, or isn't a recoloring of its source.
 pub fn Grower.grow(edit self, grid: Grid, prices: [Price], seed: Placement) -> Match? {
-  if not seed.is_decodable(grid.shape) { return none }
+  if not seed.is_decodable(grid.shape) or not @is_recoloring(grid, seed) { return none }
   @forget_after(0)
   var found = Match { placement: seed, gain: 0 }
   for top in seed.target.top..seed.target.bottom {
     found.gain += @line_gain(grid, prices, seed, Rectangle { ..seed.target, top, bottom: top + 1 })
   }
-
-  if found.gain + @met.size * @swap_cost <= 0 { return none }
 
   // The edges take turns. One that gets stuck is tried again when it has doubled in length.
   var stuck_at = [0; 4], is_growing = true
@@ -91,6 +89,25 @@ pub fn Grower.grow(edit self, grid: Grid, prices: [Price], seed: Placement) -> M
   }
 
   found
+}
+
+// With many threads, squares that have the same edges are often unlike. This soon rules them out.
+fn Grower.is_recoloring(edit self, grid: Grid, seed: Placement) -> Bool {
+  @forget_after(0)
+  for y in seed.target.top..seed.target.bottom {
+    @cells_compared += seed.target.width()
+    for x in seed.target.left..seed.target.right {
+      from = grid.cells[seed.source_of(x, y).index(grid.shape)]
+      to = grid.cells[Point { x, y }.index(grid.shape)]
+      if @becomes[from] is some(expected) {
+        if expected != to { return false }
+      } else {
+        @meet(from, to)
+      }
+    }
+  }
+
+  true
 }
 
 // Moves the edge out to the first line at which that's worthwhile, and returns whether it did.
@@ -136,8 +153,7 @@ inline fn Grower.line_gain(
       if @becomes[from] is some(expected) {
         if expected != to { gain -= @departure_cost }
       } else {
-        @becomes[from] = to
-        @met.push(from)
+        @meet(from, to)
         if from != to { gain -= @swap_cost }
       }
     }
@@ -148,6 +164,11 @@ inline fn Grower.line_gain(
 
   @cells_compared += line.area()
   gain
+}
+
+inline fn Grower.meet(edit self, from: Thread, to: Thread) {
+  @becomes[from] = to
+  @met.push(from)
 }
 
 fn Grower.forget_after(edit self, count: Size) {
