@@ -4,7 +4,7 @@
 // out only if none does. Two of a question's three contexts ignore color, so what's learned about
 // the edges of a red leaf carries over to a green one.
 import ./chart { Length, Shape, Thread }
-import ./predictor { Counter, Predictor }
+import ./predictor { Streak, Predictor }
 import ./range_coder { Coder }
 
 // The neighbors of the stitch at *, as (right, down). The first four touch it.
@@ -52,12 +52,12 @@ inline fn matching(neighbors: Neighbors, thread: Thread) -> u64 {
   mask
 }
 
-pub type Model { shape: Shape, stays_plain: Counter, matches: Predictor, spelling: Predictor }
+pub type Model { shape: Shape, stays_plain: Streak, matches: Predictor, spelling: Predictor }
 
 pub fn Model.new(shape: Shape) -> Model {
   Model {
     shape,
-    stays_plain: Counter.new(),
+    stays_plain: Streak.new(),
     matches: Predictor.new(1 << touching_count, shape.area()),
     spelling: Predictor.new(shape.thread_bits(), shape.area()),
   }

@@ -46,16 +46,7 @@ fn make_chances() -> List<u16> {
 }
 
 // The share of true bits in one context.
-pub type Counter { chance: u16 = 1 << 15, seen: u8 = 0 }
-
-pub fn Counter.new() -> Counter { Counter {} }
-
-// Codes a bit by this counter alone.
-pub inline fn Counter.code<C: Coder>(edit self, edit coder: C, bit: Bool) -> Bool {
-  coded = coder.code(bit, @chance)
-  @learn(coded)
-  coded
-}
+type Counter { chance: u16 = 1 << 15, seen: u8 = 0 }
 
 inline fn Counter.experience(self) -> Int { Int(@seen >= 2) + Int(@seen >= 6) + Int(@seen >= 24) }
 
@@ -64,6 +55,27 @@ inline fn Counter.learn(edit self, bit: Bool) {
   target = if bit { 0xffff } else { 1 }
   @chance = u16(@chance + (target - @chance) * rates[@seen] / (1 << 16))
   if @seen < counter_memory { @seen += 1 }
+}
+
+// Predicts a bit that's nearly always the same, with no context. It has a longer memory than a
+// Counter and keeps 32 bits of its chance, so a long run of such bits costs almost nothing.
+pub type Streak { chance: u32 = 1 << 31, seen: u16 = 0 }
+
+const streak_memory = 2047
+
+pub fn Streak.new() -> Streak { Streak {} }
+
+pub inline fn Streak.code<C: Coder>(edit self, edit coder: C, bit: Bool) -> Bool {
+  coded = coder.code(bit, Int(@chance >> 16))
+  if @seen < streak_memory { @seen += 1 }
+  slowness = u64(@seen).bit_width()
+  if coded {
+    @chance += (0xffff_ffff - @chance) >> slowness
+  } else {
+    @chance -= (@chance - (1 << 16)) >> slowness
+  }
+
+  coded
 }
 
 type TableBits = Int where 12 <= it <= 18

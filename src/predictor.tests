@@ -26,7 +26,7 @@ test "it learns to trust the context that tells" { expect encode("stitch".repeat
 
 test "a counter never becomes certain" {
   bit = each(false, true)
-  var counter = Counter.new()
+  var counter = Counter {}
   for _ in 0..5000 { counter.learn(bit) }
   expect if bit { 65_000 < counter.chance } else { 0 < counter.chance < 500 }
 }
@@ -36,4 +36,12 @@ test "the tables rise, and undo each other" {
   for step, odds in log_odds {
     expect (Int(chances[odds + max_log_odds]) - step * 16).abs() < 80
   }
+}
+
+test "a long streak costs almost nothing, and can still be broken" {
+  bit = each(false, true)
+  var streak = Streak.new(), encoder = Encoder.new()
+  for _ in 0..200_000 { _ = streak.code(edit encoder, bit) }
+  _ = streak.code(edit encoder, not bit)
+  expect encoder.finish().size <= 5
 }
