@@ -30,10 +30,14 @@ const touching_count = 4
 
 type Neighbors = [Thread; neighbor_count]
 
+inline fn has_all_neighbors(known: [Thread], width: Length, x: Int) -> Bool {
+  2 <= x < width - 2 and known.size >= 2 * width + 2
+}
+
 // `known` has the cells before the stitch, which is in column x. Off the chart, all is thread 0.
 inline fn neighbors_of(known: [Thread], width: Length, x: Int) -> Neighbors {
   var neighbors = [Thread(0); neighbor_count]
-  if 2 <= x < width - 2 and known.size >= 2 * width + 2 {
+  if has_all_neighbors(known, width, x) {
     for k, (right, down) in offsets { neighbors[k] = known[known.size + down * width + right] }
   } else {
     for k, (right, down) in offsets {
@@ -50,6 +54,23 @@ inline fn matching(neighbors: Neighbors, thread: Thread) -> u64 {
   var mask = u64(0)
   for k in 0..neighbor_count { mask |= u64(neighbors[k] == thread) << k }
   mask
+}
+
+// Returns the thread that all the neighbors have, if there is one. It reads the cells directly,
+// since storing them one by one and then comparing them as a vector stalls the processor.
+inline fn plain_thread(known: [Thread], width: Length, x: Int) -> Thread? {
+  if not has_all_neighbors(known, width, x) {
+    neighbors = neighbors_of(known, width, x)
+    return if neighbors.all(thread => thread == neighbors[0]) { neighbors[0] } else { none }
+  }
+
+  left = known[known.size - 1]
+  var differences = Thread(0)
+  for (right, down) in offsets {
+    differences |= known[known.size + down * width + right] ^ left
+  }
+
+  if differences == 0 { left } else { none }
 }
 
 pub type Model { shape: Shape, stays_plain: Streak, matches: Predictor, spelling: Predictor }
@@ -72,16 +93,12 @@ pub inline fn Model.code<C: Coder>(
   x: Int,
   thread: Thread,
 ) -> Thread {
-  neighbors = neighbors_of(known, @shape.width, x)
-
   // Most of a chart is usually plain ground, which isn't worth the time that mixing takes.
-  if matching(neighbors, neighbors[0]) != (1 << neighbor_count) - 1 {
-    @code_by_neighbors(edit coder, neighbors, thread)
-  } else if @stays_plain.code(edit coder, thread == neighbors[0]) {
-    neighbors[0]
-  } else {
-    @spell(edit coder, neighbors, thread, neighbors[..1])
-  }
+  ground = plain_thread(known, @shape.width, x)
+    else return @code_by_neighbors(edit coder, neighbors_of(known, @shape.width, x), thread)
+
+  if @stays_plain.code(edit coder, thread == ground) { return ground }
+  @spell(edit coder, [ground; neighbor_count], thread, [ground])
 }
 
 fn Model.code_by_neighbors<C: Coder>(
