@@ -4,6 +4,7 @@ import ./fields { Unreadable }
 import ./finder
 import ./packed
 import ./plan { Price }
+import ./report
 
 pub fn pack(text: [u8]) -> List<u8> fails Invalid {
   // Every stitch is restored. This is checked on every call, since the sender may keep no original.
@@ -27,6 +28,10 @@ fn smallest_file(chart: Chart) -> List<u8> {
 }
 
 pub fn unpack(file: [u8]) -> List<u8> fails Unreadable { packed.read(file).chart.render() }
+
+pub fn explain(file: [u8]) -> List<u8> fails Unreadable {
+  report.describe_file(packed.read(file), file.size).into_bytes()
+}
 
 fn unpacks_to(file: [u8], text: [u8]) -> Bool {
   restored = unpack(file) catch _ { return false }

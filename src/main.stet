@@ -7,8 +7,9 @@ import ./fields
 
 // Packs stitch charts into small files. For any file, - means standard input or output.
 type Command =
-  | pack(chart: cli.FileOrDash, packed: cli.FileOrDash)    // pack a chart
+  | pack(chart: cli.FileOrDash, packed: cli.FileOrDash)  // pack a chart
   | unpack(packed: cli.FileOrDash, chart: cli.FileOrDash)  // restore a chart, byte for byte
+  | explain(packed: cli.FileOrDash)  // list the rectangles that a packed chart copies
 
 Command is cli.Cli
 
@@ -28,6 +29,7 @@ fn run(command: Command) {
   match command {
     :pack(from, to) => convert(from.path(), to.path(), copier.pack)
     :unpack(from, to) => convert(from.path(), to.path(), copier.unpack)
+    :explain(from) => convert(from.path(), none, copier.explain)
   }
 }
 

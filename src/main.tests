@@ -19,6 +19,8 @@ test "a chart is packed and unpacked, by files or by streams" with scenarios {
     expect run_command("unpack heart.stc old") == CommandResult {}
     expect read_file("old") == heart
 
+    expect run_command("explain heart.stc").stdout.ends_with("\n0% copied, by 0 rectangles\n")
+
     expect run_command("pack - piped.stc", input: heart) == CommandResult {}
     piped = read_file_bytes("piped.stc") else panic("it was just written")
     expect run_command("unpack - -", input: piped) == CommandResult { stdout: heart }

@@ -1,0 +1,51 @@
+// Lists the repeats in a packed file, for a person. Rows and columns count from 1.
+import ./packed { Contents }
+import ./placement { Point, Rectangle }
+import ./repeats { Repeat }
+import ./runs
+
+pub fn describe_file(contents: Contents, file_size: Size) -> Text {
+  shape = contents.chart.grid.shape
+  var copied = 0
+  runs.for_each(contents.repeats, shape, (_, count, owner) => {
+    if owner is not none { copied += count }
+  })
+
+  threads = shape.threads.with_noun("thread", "threads")
+  rectangles = contents.repeats.size.with_noun("rectangle", "rectangles")
+  var text = "{shape.width} by {shape.height} stitches in {threads}, packed in {file_size} bytes\n"
+  text.add("{copied * 100 / shape.area()}% copied, by {rectangles}\n")
+  for repeat in contents.repeats {
+    text.add(
+      "{describe_repeat(repeat, contents.chart.lettering.symbols)} ({repeat.bits(shape)} bits)\n"
+    )
+  }
+
+  text
+}
+
+fn describe_repeat(repeat: Repeat, symbols: [Char]) -> Text {
+  target = repeat.placement.target
+  var text = "{target.width()} by {target.height()} at {position(target)}"
+  text.add(" from {position(repeat.placement.source())}, {repeat.placement.orientation.label}")
+  for swap in repeat.swaps {
+    text.add(", {printable(symbols[swap.from])} to {printable(symbols[swap.to])}")
+  }
+
+  if not repeat.departures.is_empty() {
+    text.add(", {repeat.departures.size.with_noun("departure", "departures")}")
+  }
+
+  text
+}
+
+fn position(rectangle: Rectangle) -> Text { "row {rectangle.top + 1} column {rectangle.left + 1}" }
+
+// The symbols come from someone else's file, so one that could control the terminal is spelled out.
+fn printable(symbol: Char) -> Text {
+  if symbol.is_unsafe_to_print() or symbol.is_space() {
+    "U+{Int(symbol).hex(4).upper_ascii()}"
+  } else {
+    "{symbol}"
+  }
+}

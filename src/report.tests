@@ -1,0 +1,18 @@
+import ./chart
+import ./placement { Placement }
+import ./repeats { Departure, Swap }
+
+test "a report says where each repeat is, and how it differs from its source" {
+  repeat = Repeat {
+    placement: Placement(Rectangle.at(Point { x: 2, y: 1 }, 2, 1), :mirrored, Point { x: 1, y: 0 }),
+    swaps: [Swap { from: 1, to: 2 }],
+    departures: [Departure { offset: 1, thread: 1 }],
+  }
+
+  contents = Contents { chart: chart.parse(".x..\n..\u{1b}x"), repeats: [repeat] }
+  expect describe_file(contents, 30).lines() == [
+    "4 by 2 stitches in 3 threads, packed in 30 bytes",
+    "25% copied, by 1 rectangle",
+    "2 by 1 at row 2 column 3 from row 1 column 1, mirrored, x to U+001B, 1 departure (33 bits)",
+  ]
+}
