@@ -17,9 +17,33 @@ pub fn seal(contents: [u8]) -> List<u8> {
 }
 
 pub fn open(file: [u8]) -> [u8] fails Unreadable {
+  claim succeeds == is_sealed(file)
+
   if not file.starts_with(magic) { fail Unreadable.not_packed }
   end = file.size - checksum_size
   if end < head_size or file.load_le32(end) != crc.crc32(0, file[..end]) { fail Unreadable.damaged }
   if file[magic.size] != version { fail Unreadable.unknown_version }
   file[head_size..end]
+}
+
+spec fn is_sealed(file: [u8]) -> Bool {
+  file.size >= head_size + checksum_size
+    and file[..3] == magic.bytes
+    and file[3] == version
+    and file.le32(file.size - checksum_size) == crc.crc32_of(0, file[..file.size - checksum_size])
+}
+
+// If a file opens, then it doesn't open once any one of its bytes has been changed.
+pub proof fn a_changed_byte_is_refused(file: [u8], at: Int, byte: u8) {
+  require is_sealed(file), 0 <= at < file.size, byte != file[at]
+  claim not is_sealed(file.with_item_at(at, byte))
+
+  end = file.size - checksum_size
+  changed = file.with_item_at(at, byte)
+  if at < end {
+    prove changed[..end] == file[..end].with_item_at(at, byte)
+    crc.crc32_shows_change(0, file[..end], at, byte)
+  } else {
+    prove changed[..end] == file[..end]
+  }
 }
