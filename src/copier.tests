@@ -1,3 +1,4 @@
+import ./envelope
 import ./samples { drawn, lettered, noise, stamp, turned }
 
 type Spot = Int where 0 <= it <= 18
@@ -29,4 +30,20 @@ test "four mirrored quarters take little more room than one" {
   quarter = noise(40, 40, 4, 1)
   whole = drawn(80, 80, 4, (x, y) => quarter.cells[min(y, 79 - y) * 40 + min(x, 79 - x)])
   expect pack(lettered(whole).render()).size < pack(lettered(quarter).render()).size + 30
+}
+
+const birds_text: [u8] = embed "../samples/birds.txt"
+const birds_file: [u8] = embed "../samples/birds.stc"
+
+// If this fails, files that members already have can't be read. Keep the old format readable.
+test "a file from version 1 still unpacks" { expect unpack(birds_file) == birds_text }
+
+test "the sample packs as small as it did" { expect pack(birds_text).size <= birds_file.size }
+
+// This spares the three bytes that hold the chart's size, since a larger chart would only be slow.
+// src/packed.tests damages those.
+test "a forged file is read or refused, without a panic" (changes: List<(u8, u8)>) {
+  var contents = copy envelope.open(birds_file)
+  for (at, byte) in changes { contents[3 + at % (contents.size - 3)] = byte }
+  _ = unpack(envelope.seal(contents)) catch reason { expect reason == :malformed }
 }
