@@ -1,5 +1,8 @@
-"""Draws charts for the scripts. Each is a list of rows, and each row is a string."""
+"""Draws charts for the scripts, and packs them. A chart is a list of rows, and a row is a string."""
+import os
 import random
+import subprocess
+import time
 
 THREADS = "xo#+*%@/=SZ"
 
@@ -77,3 +80,19 @@ def tiles(side, seed):
 
 def text(rows):
     return ("\n".join(rows) + "\n").encode()
+
+
+def round_trip(name, rows):
+    """Packs and unpacks the chart with $PROGRAM, and returns the packed size."""
+    original = text(rows)
+    started = time.monotonic()
+    packed = run("pack", original).stdout
+    seconds = time.monotonic() - started
+    assert run("unpack", packed).stdout == original, f"{name} didn't come back"
+    print(f"{name}: {len(original):,} bytes packed to {len(packed):,} in {seconds:.1f} s")
+    return len(packed)
+
+
+def run(command, data, check=True):
+    arguments = [os.environ["PROGRAM"], command, "-", "-"]
+    return subprocess.run(arguments, input=data, capture_output=True, check=check)
