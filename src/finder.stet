@@ -21,7 +21,7 @@ const least_seed_cost = 8 * one_bit
 
 // The search earns this many comparisons for each cell that it passes, and skips seeds while it has
 // spent more. So its work is linear even if every square looks like every other.
-pub const comparisons_per_cell = 128
+const comparisons_per_cell = 128
 const comparisons_in_advance = 1 << 22
 
 const prefetch_distance = 16

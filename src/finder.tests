@@ -46,16 +46,15 @@ test "there's nothing to copy in noise, plain ground or a narrow ribbon" {
   expect search(grid).repeats == []
 }
 
-// Nearly every square here has many lookalikes, and few of them lead anywhere.
+// Nearly every square here has many lookalikes, and few of them lead anywhere. With no allowance,
+// the search would compare 218 cells for each of the chart's.
 test "the search keeps to its allowance" {
   set_time_limit(120s)
-  picks = noise(100, 100, 2, 1)
-  tiles = noise(4, 8, 2, 2)
-  grid = drawn(
-    400,
-    400,
-    2,
-    (x, y) => tiles.cells[picks.cells[y / 4 * 100 + x / 4] * 16 + y % 4 * 4 + x % 4],
-  )
-  expect search(grid).cells_compared < 200 * grid.cells.size
+  picks = noise(400, 400, 2, 1)
+  tiles = noise(2, 4, 2, 2)
+  grid = drawn(400, 400, 2, (x, y) => {
+    tiles.cells[picks.cells[y / 2 * 400 + x / 2] * 4 + y % 2 * 2 + x % 2]
+  })
+
+  expect search(grid).cells_compared < 160 * grid.cells.size
 }

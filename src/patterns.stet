@@ -66,7 +66,7 @@ pub fn slide_down(edit squares: [Pattern], grid: Grid, y: Int) {
 }
 
 // A bucket fills one cache line. Only its newest squares are kept, which limits a lookup's work.
-pub const bucket_size = 8
+const bucket_size = 8
 
 type BucketBits = Int where 8 <= it <= 22
 
