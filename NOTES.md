@@ -18,3 +18,19 @@
 5. Packing a large chart doesn't take all day: the search never compares every pair of positions.
 6. A file that was damaged on the phone line is refused. It never gives me a wrong chart.
 7. A run that fails leaves my files as they were.
+
+## Other rules
+- A rectangle isn't always found, since the search takes shortcuts. That costs bytes, never stitches.
+  - A repeat has to have an exact 6 by 6 square with some detail, at a row and column that are
+    multiples of 3. A chart that's under 6 stitches wide or high gets no copies.
+  - Squares are hashed by which adjacent cells differ, and only the last eight of each pattern are
+    kept. So a motif in which no two adjacent stitches are alike may be missed.
+  - Cells are decoded row by row. A motif that's turned or upside down, in the same rows as its only
+    source, can be copied only in part. A mirrored or upright one can be copied whole.
+- A color substitution may send two threads to the same one.
+- If the copies wouldn't make the whole file smaller, the chart is packed without them.
+- A stitch is one Unicode code point, and a space is a stitch like any other.
+- The rows may be separated by LF or by CR LF, but not by a mix. A byte-order mark is kept.
+- A chart with no stitches is refused.
+- An existing output file is replaced, unless it's the input, which is refused.
+- `explain` counts rows and columns from 1, and names each rectangle by its top left corner.
