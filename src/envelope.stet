@@ -39,11 +39,5 @@ pub proof fn a_changed_byte_is_refused(file: [u8], at: Int, byte: u8) {
   claim not is_sealed(file.with_item_at(at, byte))
 
   end = file.size - checksum_size
-  changed = file.with_item_at(at, byte)
-  if at < end {
-    prove changed[..end] == file[..end].with_item_at(at, byte)
-    crc.crc32_shows_change(0, file[..end], at, byte)
-  } else {
-    prove changed[..end] == file[..end]
-  }
+  if at < end { crc.crc32_shows_change(0, file[..end], at, byte) }
 }
