@@ -21,8 +21,8 @@
 
 ## Other rules
 - A rectangle isn't always found, since the search takes shortcuts. That costs bytes, never stitches.
-  - A repeat has to have an exact 6 by 6 square with some detail, at a row and column that are
-    multiples of 3. A chart that's under 6 stitches wide or high gets no copies.
+  - A repeat has to have an exact 6 by 6 square with some detail, where the search looks: at every
+    third row and column. A chart that's under 6 stitches wide or high gets no copies.
   - Squares are hashed by which adjacent cells differ, and only the last eight of each pattern are
     kept. So a motif in which no two adjacent stitches are alike may be missed.
   - Cells are decoded row by row. A motif that's turned or upside down, in the same rows as its only
