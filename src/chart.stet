@@ -56,7 +56,7 @@ pub Invalid is Shown {
   }
 }
 
-const byte_order_mark = "\u{feff}"
+pub const byte_order_mark = "\u{feff}"
 
 pub fn parse(file: [u8]) -> Chart fails Invalid {
   text = file.strip_prefix(byte_order_mark) else file
