@@ -1,0 +1,76 @@
+// Squares of 8 by 8 cells. One fills a vector, so a single shuffle turns it any way.
+import hint
+import ../chart { Shape }
+import ../placement { Orientation, Placement, Point }
+import ./lookup { Vector, shuffle }
+
+// The cell (x, y) is at 8y + x.
+pub type Tile = Vector
+
+// `at` is the position of the first cell, and `stride` is the distance between rows. A tile may
+// hang over the chart's edge. Cells before the first or after the last are read as 0.
+pub inline fn load_tile(cells: [u8], at: Int, stride: u32) -> Tile {
+  if not (0 <= at <= cells.size - 7 * Int(stride) - 8) {
+    return load_overhanging(cells, at, stride)
+  }
+
+  var tile = [u8(0); 64]
+  for y in 0..8 { tile.store_le64(8 * y, cells.load_le64(at + y * stride)) }
+  tile
+}
+
+fn load_overhanging(cells: [u8], at: Int, stride: u32) -> Tile {
+  hint.no_inline()
+  var tile = [u8(0); 64]
+  for k in 0..64 { tile[k] = cells.get(at + k / 8 * stride + k % 8) else 0 }
+  tile
+}
+
+pub inline fn store_tile(edit cells: [u8], at: Int, stride: u32, tile: Tile) {
+  require 0 <= at <= cells.size - 7 * Int(stride) - 8
+
+  for y in 0..8 { cells.store_le64(at + y * stride, tile.load_le64(8 * y)) }
+}
+
+// The cell of a source tile that a copy's first cell reads.
+fn first_read(orientation: Orientation) -> Point {
+  Point { x: 7 * Int(orientation.negates_x), y: 7 * Int(orientation.negates_y) }
+}
+
+const turns: List<Vector> = Orientation.all.map(orientation => {
+  first = first_read(orientation)
+  var turn = [u8(0); 64]
+  for k in 0..64 {
+    step = orientation.source_step(Point { x: k % 8, y: k / 8 })
+    turn[k] = u8(8 * (first.y + step.y) + first.x + step.x)
+  }
+
+  turn
+})
+
+// Returns what a copy of the tile looks like.
+pub inline fn turned(tile: Tile, orientation: Orientation) -> Tile {
+  shuffle(tile, turns[Int(orientation)])
+}
+
+// Reads a placement's source, a tile at a time.
+pub type Source { turn: Vector, origin: Offset, across: i32, down: i32, width: u32 }
+
+type Offset = Int where -(1 << 56) <= it <= 1 << 56
+
+pub inline fn Source.new(placement: Placement, shape: Shape) -> Source {
+  orientation = placement.orientation
+  Source {
+    turn: turns[Int(orientation)],
+    origin: placement.origin.index(shape) - first_read(orientation).index(shape),
+    across: i32(orientation.source_step(Point { x: 1, y: 0 }).index(shape)),
+    down: i32(orientation.source_step(Point { x: 0, y: 1 }).index(shape)),
+    width: u32(shape.width),
+  }
+}
+
+// Returns the threads that are read by the tile whose top left corner is (x, y).
+pub inline fn Source.tile_for(self, cells: [u8], x: i32, y: i32) -> Tile {
+  at = @origin + Int(x) * @across + Int(y) * @down
+  shuffle(load_tile(cells, at, @width), @turn)
+}
