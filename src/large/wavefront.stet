@@ -52,7 +52,7 @@ fn first_lanes(count: Int) -> Lanes {
 }
 
 // Has the lanes that are at an uncovered cell in each step, beginning with the earlier steps.
-pub type Strip { width: u32, active: List<Lanes> }
+pub type Strip { width: u32, active: List<Lanes>, pub readonly busy_steps: Int }
 
 pub simd fn Strip.new(shape: Shape, number: Int, holes: [Hole]) -> Strip {
   require shape.width >= lag
@@ -72,7 +72,7 @@ pub simd fn Strip.new(shape: Shape, number: Int, holes: [Hole]) -> Strip {
   delay(spare, edit active, 0xff00_ff00_ff00_ff00, 8 * lag)
   delay(active, edit spare, 0xffff_0000_ffff_0000, 16 * lag)
   delay(spare, edit active, 0xffff_ffff_0000_0000, 32 * lag)
-  Strip { width: u32(shape.width), active }
+  Strip { width: u32(shape.width), busy_steps: active.count(set => set != 0), active }
 }
 
 inline fn delay(from: [Lanes], edit to: [Lanes], late: Lanes, steps: Size) {
@@ -82,8 +82,8 @@ inline fn delay(from: [Lanes], edit to: [Lanes], late: Lanes, steps: Size) {
   for at in steps..from.size { to[at] = (from[at] & ~late) | (from[at - steps] & late) }
 }
 
-pub fn Strip.busy_steps(self, window: Int) -> Int {
-  @active[earlier_steps..].chunk(window, window_steps).count(set => set != 0)
+pub fn Strip.is_busy(self, window: Int) -> Bool {
+  @active[earlier_steps..].chunk(window, window_steps).any(set => set != 0)
 }
 
 pub type Window {
