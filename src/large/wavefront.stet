@@ -171,6 +171,10 @@ pub inline fn Window.set(edit self, step: Step, threads: Vector) {
   store(edit @threads, (earlier_steps + step) * pitch + lanes_above, only(@active[step], threads))
 }
 
+pub inline fn Window.set_lane(edit self, step: Step, lane: masks.Lane64, thread: u8) {
+  @threads[(earlier_steps + step) * pitch + lanes_above + lane] = thread
+}
+
 // Writes the window's own cells to the band, whose covered cells are left 0.
 pub simd fn Window.store(self, edit band: [u8], top: Int, strip: Strip, number: Int) {
   stride = strip.width - lag
