@@ -4,11 +4,12 @@ import crc
 import ./fields { Unreadable }
 
 const magic = "STC"
-const version: u8 = 1
 const head_size = 4
 const checksum_size = 4
 
-pub fn seal(contents: [u8]) -> List<u8> {
+pub type Version = u8 where 1 <= it <= 2
+
+pub fn seal(contents: [u8], version: Version = 1) -> List<u8> {
   var file = copy magic.bytes
   file.push(version)
   file.extend(contents)
@@ -22,14 +23,17 @@ pub fn open(file: [u8]) -> [u8] fails Unreadable {
   if not file.starts_with(magic) { fail Unreadable.not_packed }
   end = file.size - checksum_size
   if end < head_size or file.load_le32(end) != crc.crc32(0, file[..end]) { fail Unreadable.damaged }
-  if file[magic.size] != version { fail Unreadable.unknown_version }
+  if Version.of(file[magic.size]) is none { fail Unreadable.unknown_version }
   file[head_size..end]
 }
+
+// Says which reader to try. Only `open` can say whether the byte is to be believed.
+pub fn claims_version(file: [u8], version: Version) -> Bool { file.get(magic.size) == version }
 
 spec fn is_sealed(file: [u8]) -> Bool {
   file.size >= head_size + checksum_size
     and file[..3] == magic.bytes
-    and file[3] == version
+    and 1 <= file[3] <= 2
     and file.le32(file.size - checksum_size) == crc.crc32_of(0, file[..file.size - checksum_size])
 }
 

@@ -1,4 +1,4 @@
-// Writes and reads the contents of a packed file, which FORMAT.md describes.
+// Writes and reads the contents of a packed file of version 1, which FORMAT.md describes.
 import cursor/bits { Reader, Writer }
 import ./chart { Chart, Grid, Lettering, Shape, Thread, max_cells, max_notes, max_threads }
 import ./envelope
@@ -28,10 +28,7 @@ pub fn write(chart: Chart, repeats: [Repeat]) -> List<u8> {
 // Also passes on the cost of each stitch that no repeat covers, in reading order.
 pub fn write_watching(chart: Chart, repeats: [Repeat], watch: fn(Cost)) -> List<u8> {
   var writer = Writer.new(), encoder = Encoder.new()
-  write_header(edit writer, chart.grid.shape, chart.lettering)
-  put_varying(edit writer, repeats.size, repeats_scale)
-  for repeat in repeats { repeat.write(edit writer, chart.grid.shape) }
-
+  write_header(edit writer, chart.grid.shape, chart.lettering, repeats)
   write_stitches(edit encoder, chart.grid, repeats, watch)
   _ = code_notes(edit encoder, chart.lettering.notes)
   envelope.seal(writer.finish() + encoder.finish())
@@ -52,7 +49,8 @@ pub fn read(file: [u8]) -> Contents fails Unreadable {
   Contents { chart: Chart { grid, lettering }, repeats: listed }
 }
 
-fn write_header(edit writer: Writer, shape: Shape, lettering: Lettering) {
+// Both versions begin with this.
+pub fn write_header(edit writer: Writer, shape: Shape, lettering: Lettering, repeats: [Repeat]) {
   put_varying(edit writer, shape.width - 1, length_scale)
   put_varying(edit writer, shape.height - 1, length_scale)
   put_varying(edit writer, shape.threads - 1, threads_scale)
@@ -60,9 +58,11 @@ fn write_header(edit writer: Writer, shape: Shape, lettering: Lettering) {
   writer.put(Int(lettering.has_byte_order_mark), 1)
   writer.put(Int(lettering.has_crlf), 1)
   put_varying(edit writer, lettering.notes.size, notes_scale)
+  put_varying(edit writer, repeats.size, repeats_scale)
+  for repeat in repeats { repeat.write(edit writer, shape) }
 }
 
-fn read_shape(edit reader: Reader) -> Shape fails Unreadable {
+pub fn read_shape(edit reader: Reader) -> Shape fails Unreadable {
   width = read_varying(edit reader, length_scale, max_cells) + 1
   height = read_varying(edit reader, length_scale, max_cells) + 1
   if width * height > max_cells { fail Unreadable.malformed }
@@ -70,7 +70,7 @@ fn read_shape(edit reader: Reader) -> Shape fails Unreadable {
 }
 
 // The notes come last in the file, so this fills their place with zeros.
-fn read_lettering(edit reader: Reader, shape: Shape) -> Lettering fails Unreadable {
+pub fn read_lettering(edit reader: Reader, shape: Shape) -> Lettering fails Unreadable {
   symbols = List.filled_by(shape.threads, _ => {
     code_point = read_varying(edit reader, symbol_scale, code_point_limit)
     Char.of(u32(code_point)) else fail Unreadable.malformed
@@ -82,7 +82,7 @@ fn read_lettering(edit reader: Reader, shape: Shape) -> Lettering fails Unreadab
   Lettering { symbols, has_byte_order_mark, has_crlf, notes }
 }
 
-fn read_repeats(edit reader: Reader, shape: Shape) -> List<Repeat> fails Unreadable {
+pub fn read_repeats(edit reader: Reader, shape: Shape) -> List<Repeat> fails Unreadable {
   var listed = List<Repeat>(), total_area = 0
   for _ in 0..read_varying(edit reader, repeats_scale, shape.area()) {
     repeat = repeats.read(edit reader, shape)
@@ -127,7 +127,7 @@ fn read_stitches(edit decoder: Decoder, shape: Shape, repeats: [Repeat]) -> Grid
 }
 
 // Codes each byte from the three before it. A decoder uses only the size of `notes`.
-fn code_notes<C: Coder>(edit coder: C, notes: [u8]) -> List<u8> {
+pub fn code_notes<C: Coder>(edit coder: C, notes: [u8]) -> List<u8> {
   var predictor = Predictor.new(8, notes.size), recent = u64(0)
   notes.map(byte => {
     coded = u8(predictor.code_number(edit coder, byte, 8, (recent & 0xff, recent)))

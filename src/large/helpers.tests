@@ -4,7 +4,8 @@ import ../chart { Grid }
 import ../fitting { Fitter }
 import ../placement { Orientation, Placement, Point, Rectangle }
 import ../repeats { Repeat }
-import ./canvas { Canvas }
+import ../samples
+import ./canvas { Canvas, LargeChart }
 
 pub fn canvas_of(grid: Grid) -> Canvas {
   Canvas { shape: grid.shape, cells: grid.cells.map(thread => u8(thread)) }
@@ -39,4 +40,8 @@ pub fn uncovered_cells(canvas: Canvas, repeats: [Repeat]) -> List<u8> {
   }
 
   cells
+}
+
+pub fn large_chart_of(grid: Grid) -> LargeChart {
+  LargeChart { canvas: canvas_of(grid), lettering: samples.lettered(grid).lettering }
 }

@@ -1,0 +1,43 @@
+import ../samples { drawn, noise }
+import ./helpers { any_repeats, large_chart_of }
+
+test "a chart comes back with its repeats and notes, in one band or several" (
+  seed: u16,
+  notes: List<u8>,
+) {
+  grid = noise(64 + seed % 9, 65 + seed % 70, [2, 7, 100][seed % 3], seed)
+  var chart = large_chart_of(grid)
+  chart.lettering.notes = notes
+  repeats = any_repeats(grid, 10)
+  strips = strip_count(grid.shape)
+  layout = Layout(grid.shape, repeats, if seed % 2 == 0 { [0, strips] } else { [0, 1, strips] })
+  expect read(write_in_bands(chart, repeats, layout)) == Contents { chart, repeats }
+}
+
+test "a chart with the most threads comes back" {
+  chart = large_chart_of(noise(64, 64, canvas.max_threads, 1))
+  expect read(write(chart, [])).chart == chart
+}
+
+test "a shape that this version isn't for is refused" {
+  grid = each(noise(63, 64, 2, 1), noise(64, 63, 2, 1), noise(64, 64, 256, 1))
+  var writer = Writer.new()
+  packed.write_header(edit writer, grid.shape, large_chart_of(grid).lettering, [])
+  writer.put(0xffff_ffff, 32)
+  expect read(envelope.seal(writer.finish(), version)) fails :malformed
+}
+
+// Damage that the checksum can't see. It spares the chart's size, since a larger one is only slow.
+test "a forged file is read or refused, without a panic" (changes: [(u16, u8); 3], seed: u16) {
+  speckle = noise(8, 8, 5, seed)
+  grid = drawn(64, 64, 5, (x, y) => if x < 8 { speckle.cells[y % 8 * 8 + x] } else { 0 })
+  contents = copy envelope.open(write(large_chart_of(grid), any_repeats(grid, 5)))
+  expect read(envelope.seal(contents + [0], version)) fails :malformed
+  for (at, byte) in changes {
+    var forged = copy contents
+    forged[2 + at % (forged.size - 2)] = byte
+    _ = read(envelope.seal(forged, version)).chart.render(add: _ => {}) catch reason {
+      expect reason == :malformed
+    }
+  }
+}
