@@ -46,6 +46,13 @@ pub inline fn shuffle(values: Vector, keys: Vector) -> Vector {
   picked
 }
 
+// Gives each lane the value from that many lanes further on, going around at the end.
+pub inline fn ahead(vector: Vector, distance: Int) -> Vector {
+  var moved = [u8(0); 64]
+  for k in 0..64 { moved[k] = vector[(k + distance) % 64] }
+  moved
+}
+
 pub inline fn load(bytes: [u8], at: Int) -> Vector {
   require 0 <= at <= bytes.size - 64
 

@@ -1,8 +1,9 @@
 // Squares of 8 by 8 cells. One fills a vector, so a single shuffle turns it any way.
 import hint
+import masks
 import ../chart { Shape }
 import ../placement { Orientation, Placement, Point }
-import ./lookup { Vector, shuffle }
+import ./lookup { Vector, ahead, shuffle }
 
 // The cell (x, y) is at 8y + x.
 pub type Tile = Vector
@@ -73,4 +74,15 @@ pub inline fn Source.new(placement: Placement, shape: Shape) -> Source {
 pub inline fn Source.tile_for(self, cells: [u8], x: i32, y: i32) -> Tile {
   at = @origin + Int(x) * @across + Int(y) * @down
   shuffle(load_tile(cells, at, @width), @turn)
+}
+
+// A set of a tile's cells, with bit 8y + x for each.
+pub type Board = u64
+
+// Returns the cells that differ from the next one across, and those that differ from the next down.
+pub inline fn edges_of(tile: Tile) -> (Board, Board) {
+  (right, below) = (ahead(tile, 1), ahead(tile, 8))
+  across = masks.bitmask_x64(k => tile[k] != right[k])
+  down = masks.bitmask_x64(k => tile[k] != below[k])
+  (across & 0x7f7f_7f7f_7f7f_7f7f, down & 0x00ff_ffff_ffff_ffff)
 }
