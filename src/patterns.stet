@@ -31,7 +31,7 @@ inline fn mirror(board: u64, columns: Int) -> u64 {
 inline fn flip(board: u64, rows: Int) -> u64 { board.swap_bytes() >> (8 * (8 - rows)) }
 
 // Swaps blocks across the diagonal: single bits, then blocks of 2 by 2, and then of 4 by 4.
-fn transpose(board: u64) -> u64 {
+pub fn transpose(board: u64) -> u64 {
   claim every y in 0..8 {
     every x in 0..8 { (result >> (8 * y + x)) & 1 == (board >> (8 * x + y)) & 1 }
   } by bits

@@ -1,0 +1,135 @@
+// Picks the 8 by 8 squares that a large chart's search looks at, and remembers where they were.
+//
+// Whether a square is an anchor depends only on its pattern, and not on its colors or on which way
+// it's turned. So every copy of a motif has its anchors in the same places, and one lookup finds a
+// square in all eight orientations.
+import masks
+import ../chart { Shape }
+import ../patterns { transpose }
+import ./lookup { Vector, ahead, load, shuffle }
+import ./tiles { Board }
+
+// About one detailed square in this many is an anchor.
+const rarity = 32
+
+// A scan looks at the squares that begin in this many columns.
+pub const scan_width = 57
+
+// Plain ground stays 0.
+const scramble: Vector = make_scramble()
+
+fn make_scramble() -> Vector {
+  var values = [u8(0); 64]
+  for k in 1..64 { values[k] = u8.wrap(mix(mix(u64(k)))) }
+  values
+}
+
+inline fn mix(bits: u64) -> u64 {
+  bits.mul_high(0x9e37_79b9_7f4a_7c15) ^ (bits *% 0x9e37_79b9_7f4a_7c15)
+}
+
+// Bit x of `squares[y]` stands for the square at (x, y) from `start`. This clears all but anchors.
+//
+// It hashes the squares of side 2, then 3, 5 and 8, each from the sum of the four in its corners.
+pub simd fn keep_anchors(cells: [u8], start: u32, width: u32, edit squares: [u64]) {
+  zeros = [u8(0); 64]
+  var above = load(cells, start), twos = zeros, threes = [zeros; 2], fives = [zeros; 3]
+  for y in 1..u16(squares.size + 7) {
+    row = load(cells, start + Int(y) * width)
+    new_twos = with_next(changes(above, row), 1)
+    new_threes = with_next(sum(twos, new_twos), 2)
+    new_fives = with_next(sum(threes[0], new_threes), 3)
+    eights = sum(fives[0], new_fives)
+    if y >= 7 {
+      squares[y - 7] &= masks.bitmask_x64(k => eights[k] % rarity == 1)
+    }
+
+    (above, twos, threes, fives) =
+      (row, new_twos, [threes[1], new_threes], [fives[1], fives[2], new_fives])
+  }
+}
+
+// For each 2 by 2 square, how many of its sides and how many of its diagonals join unlike threads.
+inline fn changes(above: Vector, row: Vector) -> Vector {
+  (above_right, right) = (ahead(above, 1), ahead(row, 1))
+  var counts = [u8(0); 64]
+  for k in 0..64 {
+    var count: u8 = if above[k] != above_right[k] { 1 } else { 0 }
+    count = if row[k] != right[k] { count +% 1 } else { count }
+    count = if above[k] != row[k] { count +% 1 } else { count }
+    count = if above_right[k] != right[k] { count +% 1 } else { count }
+    count = if above[k] != right[k] { count +% 5 } else { count }
+    counts[k] = if above_right[k] != row[k] { count +% 5 } else { count }
+  }
+
+  counts
+}
+
+// Scrambles each hash, and adds the one that's that far to its right.
+inline fn with_next(hashes: Vector, distance: Int) -> Vector {
+  scrambled = shuffle(scramble, hashes)
+  sum(scrambled, ahead(scrambled, distance))
+}
+
+inline fn sum(a: Vector, b: Vector) -> Vector {
+  var sums = [u8(0); 64]
+  for k in 0..64 { sums[k] = a[k] +% b[k] }
+  sums
+}
+
+// Hashes a square's edges, in a way that turning it doesn't change.
+pub inline fn key_of(across: Board, down: Board) -> u32 {
+  u32.wrap(mix_flips(across) +% mix_flips(transpose(down)))
+}
+
+inline fn mix_flips(board: Board) -> u64 {
+  half_turned = board.reverse_bits() >> 1
+  mix(board) +% mix(board.swap_bytes()) +% mix(half_turned) +% mix(half_turned.swap_bytes())
+}
+
+// Only a bucket's newest squares are kept, which limits a lookup's work.
+pub const bucket_size = 8
+
+// An entry has a position in the bits of `position_mask`, and some of its key above them.
+pub type Index { position_mask: u32, buckets: List<[u32; bucket_size]> }
+
+pub fn Index.new(shape: Shape) -> Index {
+  Index {
+    position_mask: u32((1 << u64(shape.area()).bit_width()) - 1),
+    buckets: List.filled(shape.area() / (rarity * 6) + 1, [u32(0); bucket_size]),
+  }
+}
+
+// Returns the key's bucket, and a tag that no empty entry has.
+inline fn Index.locate(self, key: u32) -> (Int, u32) {
+  tag = (key *% 0x85eb_ca6b) & ~@position_mask
+  (Int((u64(key) *% u64(@buckets.size)) >> 32), max(tag, @position_mask +% 1))
+}
+
+pub inline fn Index.prefetch(self, key: u32) { @buckets.prefetch(@locate(key).0) }
+
+pub inline fn Index.add(edit self, key: u32, position: u32) {
+  (at, tag) = @locate(key)
+  old_entries = @buckets[at]
+  var entries = [tag | position; bucket_size]
+  for k in 1..bucket_size { entries[k] = old_entries[k - 1] }
+  @buckets[at] = entries
+}
+
+// `matches` has a bit for each of the `positions` that may have been added with the key.
+pub data Likes { positions: [u32; bucket_size], matches: u8 }
+
+pub inline fn Index.likes(self, key: u32, least_position: u32) -> Likes {
+  (at, tag) = @locate(key)
+  var positions = @buckets[at], matches = u8(0)
+  for k in 0..bucket_size { positions[k] ^= tag }
+  for k in 0..bucket_size {
+    matches |= if positions[k] -% least_position <= @position_mask -% least_position {
+      u8(1) << k
+    } else {
+      0
+    }
+  }
+
+  Likes { positions, matches }
+}
