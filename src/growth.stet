@@ -23,24 +23,28 @@ const share_of_gain_to_risk = 16
 // A departure's position usually takes about this many bits.
 const departure_position_bits = 10
 
-type Edge = right | bottom | left | top
+pub type Edge = right | bottom | left | top
 
-// Returns the rectangle with one more line on that edge, and the line.
-inline fn widen(target: Rectangle, edge: Edge) -> (Rectangle, Rectangle) {
+// Returns the rectangle with more lines on that edge, and those lines.
+pub inline fn widen(target: Rectangle, edge: Edge, lines: Int) -> (Rectangle, Rectangle) {
   Rectangle { left, top, right, bottom } = target
   match edge {
     :right => (
-      Rectangle { ..target, right: right + 1 },
-      Rectangle { ..target, left: right, right: right + 1 },
+      Rectangle { ..target, right: right + lines },
+      Rectangle { ..target, left: right, right: right + lines },
     )
     :bottom => (
-      Rectangle { ..target, bottom: bottom + 1 },
-      Rectangle { ..target, top: bottom, bottom: bottom + 1 },
+      Rectangle { ..target, bottom: bottom + lines },
+      Rectangle { ..target, top: bottom, bottom: bottom + lines },
     )
-    :left =>
-      (Rectangle { ..target, left: left - 1 }, Rectangle { ..target, left: left - 1, right: left })
-    :top =>
-      (Rectangle { ..target, top: top - 1 }, Rectangle { ..target, top: top - 1, bottom: top })
+    :left => (
+      Rectangle { ..target, left: left - lines },
+      Rectangle { ..target, left: left - lines, right: left },
+    )
+    :top => (
+      Rectangle { ..target, top: top - lines },
+      Rectangle { ..target, top: top - lines, bottom: top },
+    )
   }
 }
 
@@ -118,7 +122,7 @@ fn Grower.move_edge(edit self, grid: Grid, prices: [Price], edit found: Match, e
   met_before = @met.size
   var trial = found.placement, gain = 0
   for _ in 0..lookahead {
-    (wider, line) = widen(trial.target, edge)
+    (wider, line) = widen(trial.target, edge, 1)
     trial.target = wider
     if gain < -most_loss or not trial.is_decodable(grid.shape) { break }
     gain += @line_gain(grid, prices, trial, line)

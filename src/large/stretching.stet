@@ -1,0 +1,247 @@
+// Grows a matching square into a repeat, comparing a tile at a time.
+//
+// The edges first move out by whole tiles, and only for corners that match. Then they creep out to
+// the very line where the likeness ends. The swaps and departures are picked up along the way.
+import masks
+import ../growth { Edge }
+import ../placement { Placement, Point, Rectangle }
+import ../range_coder { Cost, one_bit }
+import ../repeats { Departure, Repeat, Swap }
+import ./canvas { Canvas, no_thread }
+import ./ledger { Patch, all_tiles_in, corner_price, tiles_across }
+import ./lookup { Lookup }
+import ./tiles { Board, Source, Tile, load_tile }
+
+// An edge looks past tiles that gain nothing, and further the more that the match has gained.
+const least_lookahead = 2
+const most_lookahead = 8
+const gain_per_tile_of_lookahead = 64 * one_bit
+
+// A departure's position usually takes about this many bits.
+const departure_position_bits = 10
+
+// Lines are alike if they have one departure, and at most one more for this many cells.
+const cells_per_departure = 96
+
+// A tile with cells that weren't what the threads known by then would make them.
+data Doubt { x: i32, y: i32, cells: Board }
+
+// One step in learning what a source's thread becomes. It takes two cells that agree to be sure, so
+// that one stray stitch doesn't decide the color of a whole motif.
+type Lesson = seen(u8) | sure(u8)
+
+pub type Stretcher {
+  placement: Placement,
+  gain: Cost = 0,
+  seen: Lookup,
+  sure: Lookup,
+  lessons: List<Lesson> = [],
+  doubts: List<Doubt> = [],
+  swap_cost: u16,
+  departure_cost: u16,
+  pub readonly tiles_compared: Int = 0,
+}
+
+pub fn Stretcher.new(canvas: Canvas) -> Stretcher {
+  nowhere = Point { x: 0, y: 0 }
+  Stretcher {
+    placement: Placement(Rectangle.at(nowhere, 0, 0), :upright, nowhere),
+    seen: Lookup.filled(canvas.shape.threads, no_thread),
+    sure: Lookup.filled(canvas.shape.threads, no_thread),
+    swap_cost: u16((2 * canvas.shape.thread_bits() + 1) * one_bit),
+    departure_cost: u16((canvas.shape.thread_bits() + departure_position_bits) * one_bit),
+  }
+}
+
+// `gain` is what its corners would cost, less a rough price for its swaps and departures.
+pub data Match { repeat: Repeat, gain: Cost }
+
+// Returns none unless the seed can be decoded, and leads to more than that gain.
+pub fn Stretcher.grow(
+  edit self,
+  canvas: Canvas,
+  patches: [Patch],
+  seed: Placement,
+  least_gain: Cost,
+) -> Match? {
+  @forget_after(0, 0)
+  @placement = seed
+  if not seed.is_decodable(canvas.shape) { return none }
+  @gain = try @compare(canvas, patches, seed.target)
+
+  // The edges take turns. One that gets stuck is tried again when it has doubled in length.
+  var stuck_at = [0; 4], is_growing = true
+  while is_growing {
+    is_growing = false
+    for edge in Edge.all {
+      length = if edge is :left | :right {
+        @placement.target.height()
+      } else {
+        @placement.target.width()
+      }
+
+      if length < 2 * stuck_at[Int(edge)] { continue }
+      has_moved = @stride(canvas, patches, edge)
+      stuck_at[Int(edge)] = if has_moved { 0 } else { length }
+      is_growing = is_growing or has_moved
+    }
+  }
+
+  if 2 * @gain <= least_gain { return none }
+  for edge in Edge.all { @creep(canvas, patches, edge) }
+  if @gain <= least_gain { return none }
+  Match { repeat: @repeat(canvas), gain: @gain }
+}
+
+// Moves the edge out to the first tile at which that's worthwhile, and returns whether it did.
+fn Stretcher.stride(edit self, canvas: Canvas, patches: [Patch], edge: Edge) -> Bool {
+  (target, gain, lessons, doubts) = (@placement.target, @gain, @lessons.size, @doubts.size)
+  for _ in 0..min(least_lookahead + max(gain, 0) / gain_per_tile_of_lookahead, most_lookahead) {
+    if not @extend(canvas, patches, edge, lines_to_next_tile(@placement.target, edge)) { break }
+    if @gain > gain + corner_price { return true }
+  }
+
+  (@placement.target, @gain) = (target, gain)
+  @forget_after(lessons, doubts)
+  false
+}
+
+// Moves the edge out for as long as the lines are alike, and finds the last of them by halving.
+fn Stretcher.creep(edit self, canvas: Canvas, patches: [Patch], edge: Edge) {
+  var too_many = lines_to_next_tile(@placement.target, edge)
+  for _ in 0..most_lookahead {
+    if not @extend(canvas, patches, edge, too_many) { break }
+    too_many = 8
+  }
+
+  while too_many > 1 {
+    half = too_many / 2
+    too_many = if @extend(canvas, patches, edge, half) { too_many - half } else { half }
+  }
+}
+
+fn lines_to_next_tile(target: Rectangle, edge: Edge) -> Int {
+  match edge {
+    :right => 8 - target.right % 8
+    :bottom => 8 - target.bottom % 8
+    :left => (target.left + 7) % 8 + 1
+    :top => (target.top + 7) % 8 + 1
+  }
+}
+
+// Adds the lines to the match if they're like their source, and returns whether it did.
+fn Stretcher.extend(edit self, canvas: Canvas, patches: [Patch], edge: Edge, lines: Int) -> Bool {
+  (target, added) = growth.widen(@placement.target, edge, lines)
+  if not Placement { ..@placement, target }.is_decodable(canvas.shape) { return false }
+
+  (lessons, doubts) = (@lessons.size, @doubts.size)
+  gain = @compare(canvas, patches, added) else {
+    @forget_after(lessons, doubts)
+    return false
+  }
+
+  @placement.target = target
+  @gain += gain
+  true
+}
+
+// Returns what those cells gain, or none if they're unlike their source or all covered already.
+simd fn Stretcher.compare(edit self, canvas: Canvas, patches: [Patch], part: Rectangle) -> Cost? {
+  cells = canvas.cells[..]
+  (width, across) = (u32(canvas.shape.width), u32(tiles_across(canvas.shape)))
+  source = Source(@placement, canvas.shape)
+  most_departures = 1 + part.area() / cells_per_departure
+  var corners = 0, swaps = 0, departures = 0, tiles = 0, uncovered = Board(0)
+  is_alike = all_tiles_in(part, (column, row, inside) => {
+    (x, y) = (i32(8 * column), i32(8 * row))
+    patch = patches[row * across + column]
+    corners += (patch.corners & inside).count_ones()
+    uncovered |= patch.uncovered & inside
+    tiles += 1
+
+    from = source.tile_for(cells, x, y)
+    to = load_tile(cells, Int(y) * width + x, width)
+    expected = @sure.get_all(from)
+    var unlike = inside & masks.bitmask_x64(k => expected[k] != to[k])
+    if unlike == 0 { return true }
+
+    var unknown = inside & masks.bitmask_x64(k => expected[k] == no_thread)
+    departures += (unlike & ~unknown).count_ones()
+    while unknown != 0 and departures <= most_departures {
+      first = unknown.trailing_zeros()
+      (old_thread, new_thread) = (from[first], to[first])
+      group = unknown & having(from, old_thread)
+      agreeing = group & having(to, new_thread)
+      unknown &= ~group
+      departures += (group & ~agreeing).count_ones()
+
+      earlier = @seen.get(old_thread)
+      @seen.set(old_thread, new_thread)
+      if earlier == no_thread {
+        @lessons.push(:seen(old_thread))
+        swaps += Int(new_thread != old_thread)
+      } else {
+        departures += Int(earlier != new_thread)
+      }
+
+      if earlier == new_thread or agreeing.count_ones() > 1 {
+        @sure.set(old_thread, new_thread)
+        @lessons.push(:sure(old_thread))
+        unlike &= ~agreeing
+      }
+    }
+
+    if unlike != 0 { @doubts.push(Doubt { x, y, cells: unlike }) }
+    departures <= most_departures
+  })
+
+  @tiles_compared += tiles
+  if not is_alike or uncovered == 0 { return none }
+  corners * corner_price - swaps * @swap_cost - departures * @departure_cost
+}
+
+inline fn having(tile: Tile, thread: u8) -> Board { masks.bitmask_x64(k => tile[k] == thread) }
+
+inline fn Stretcher.forget_after(edit self, lessons: Size, doubts: Size) {
+  for lesson in @lessons[lessons..] {
+    match lesson {
+      :seen(thread) => @seen.set(thread, no_thread)
+      :sure(thread) => @sure.set(thread, no_thread)
+    }
+  }
+
+  @lessons.truncate(lessons)
+  @doubts.truncate(doubts)
+}
+
+// Every cell that isn't in doubt has followed a thread that was sure, and still is.
+fn Stretcher.repeat(self, canvas: Canvas) -> Repeat {
+  target = @placement.target
+  var swaps = List<Swap>(), departures = List<Departure>()
+  for lesson in @lessons {
+    if lesson is :seen(from) and @seen.get(from) != from {
+      swaps.push(Swap { from, to: @seen.get(from) })
+    }
+  }
+
+  for doubt in @doubts {
+    var left = doubt.cells
+    while left != 0 {
+      (x, y) = (doubt.x + left.trailing_zeros() % 8, doubt.y + left.trailing_zeros() / 8)
+      left &= left - 1
+      thread = canvas.cells[Point { x, y }.index(canvas.shape)]
+      if @seen.get(canvas.cells[@placement.source_of(x, y).index(canvas.shape)]) == thread {
+        continue
+      }
+
+      departures.push(Departure {
+        offset: (y - target.top) * target.width() + x - target.left,
+        thread,
+      })
+    }
+  }
+
+  swaps.sort_by(swap => swap.from)
+  departures.sort_by(departure => departure.offset)
+  Repeat { placement: @placement, swaps, departures }
+}
