@@ -86,23 +86,13 @@ fn Search.best_match(edit self, grid: Grid, pattern: Pattern, corner: Point) -> 
   for k, orientation in Orientation.all {
     @index.for_each_like(wanted[k], position => {
       if grower.cells_compared >= allowance_at(corner, grid.shape) { return }
-      seed = seed_placement(corner, orientation, Point.of_index(position, grid.shape))
+      seed = Placement.of_squares(corner, orientation, Point.of_index(position, grid.shape), side)
       found = grower.grow(grid, prices, seed) else return
       if found.gain > (best?.gain else 0) { best = found }
     })
   }
 
   best
-}
-
-// Places one square as a copy of another. Both are named by their top left corners.
-fn seed_placement(target: Point, orientation: Orientation, source: Point) -> Placement {
-  first_source = Point {
-    x: if orientation.negates_x { source.x + side - 1 } else { source.x },
-    y: if orientation.negates_y { source.y + side - 1 } else { source.y },
-  }
-
-  Placement(Rectangle.at(target, side, side), orientation, first_source)
 }
 
 fn Search.propose(edit self, grid: Grid, found: Match) {

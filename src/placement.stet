@@ -60,6 +60,21 @@ pub fn Placement.new(
   }
 }
 
+// Places one square as a copy of another. Both are named by their top left corners.
+pub fn Placement.of_squares(
+  target: Point,
+  orientation: Orientation,
+  source: Point,
+  side: Int,
+) -> Placement {
+  first_source = Point {
+    x: if orientation.negates_x { source.x + side - 1 } else { source.x },
+    y: if orientation.negates_y { source.y + side - 1 } else { source.y },
+  }
+
+  Placement(Rectangle.at(target, side, side), orientation, first_source)
+}
+
 pub fn Placement.source_of(self, x: Int, y: Int) -> Point {
   step = @orientation.source_step(Point { x, y })
   Point { x: @origin.x + step.x, y: @origin.y + step.y }

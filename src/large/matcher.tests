@@ -1,0 +1,31 @@
+import ../samples { drawn, noise, stamp }
+import ./helpers { canvas_of }
+import ./ledger { Ledger }
+
+test "a square leads to its whole motif, in any orientation, while the allowance lasts" {
+  motif = noise(16, 16, 3, 1)
+  var grid = noise(16, 32, 5, 2)
+  stamp(edit grid, motif, 0, 0)
+  stamp(edit grid, samples.turned(motif, each(0..8)), 0, 16, 2)
+  canvas = canvas_of(grid)
+  patches = Ledger(canvas).patches
+  likes = Likes { positions: [4 * 16 + 4, 0, 0, 0, 0, 0, 0, 0], matches: 0b11 }
+  var matcher = Matcher(canvas)
+  expect matcher.match_anchor(canvas, patches, Point { x: 4, y: 20 }, likes) is none
+
+  matcher.earn(16 * 32)
+  expect matcher.match_anchor(canvas, patches, Point { x: 4, y: 20 }, likes)?.placement.target
+    == Rectangle { left: 0, top: 16, right: 16, bottom: 32 }
+}
+
+test "a thin border is found by its period, across or down" {
+  unit = noise(5, 6, 4, 3)
+  across = drawn(200, 6, 4, (x, y) => unit.cells[y * 5 + x % 5])
+  (grid, corner) =
+    each((across, Point { x: 90, y: 0 }), (samples.turned(across, 1), Point { x: 0, y: 90 }))
+  canvas = canvas_of(grid)
+  var matcher = Matcher(canvas)
+  matcher.earn(1200)
+  expect matcher.match_period(canvas, Ledger(canvas).patches, corner)?.placement.target.area()
+    == 195 * 6
+}
