@@ -42,6 +42,10 @@ pub fn Rectangle.width(self) -> Int { @right - @left }
 pub fn Rectangle.height(self) -> Int { @bottom - @top }
 pub fn Rectangle.area(self) -> Int { @width() * @height() }
 
+pub fn Rectangle.has(self, cell: Point) -> Bool {
+  @left <= cell.x < @right and @top <= cell.y < @bottom
+}
+
 // `origin` is the source that the cell (0, 0) would have, which is often off the chart. It stays
 // the same as the target grows.
 pub data Placement { target: Rectangle, orientation: Orientation, origin: Point }

@@ -57,8 +57,8 @@ pub fn Ledger.into_repeats(take self) -> List<Repeat> {
   repeats
 }
 
-pub fn Ledger.is_covered(self, cell: Point) -> Bool {
-  patch = @patches[cell.y / 8 * tiles_across(@shape) + cell.x / 8]
+pub fn is_covered(patches: [Patch], shape: Shape, cell: Point) -> Bool {
+  patch = patches[cell.y / 8 * tiles_across(shape) + cell.x / 8]
   (patch.uncovered >> (cell.y % 8 * 8 + cell.x % 8)) & 1 == 0
 }
 

@@ -35,7 +35,8 @@ test "a repeat is used just if its new corners pay for it, and it reads known ce
   }
 
   for at in 0..27 * 21 {
-    expect ledger.is_covered(Point.of_index(at, canvas.shape)) == taken.has(at)
+    expect is_covered(ledger.patches, canvas.shape, Point.of_index(at, canvas.shape))
+      == taken.has(at)
   }
 
   expect ledger.into_repeats() == used

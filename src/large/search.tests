@@ -1,0 +1,60 @@
+import ../chart { Grid }
+import ../samples { drawn, noise, stamp, turned }
+import ./helpers { canvas_of, uncovered_cells }
+import ./pasting
+
+// It also checks that the repeats give exactly the chart's stitches.
+fn searched(grid: Grid) -> Found {
+  canvas = canvas_of(grid)
+  found = find(canvas)
+  var cells = uncovered_cells(canvas, found.repeats)
+  pasting.paste_all(found.repeats, grid.shape, edit cells)
+  expect cells == canvas.cells
+  found
+}
+
+test "a motif is found however it's turned, colored and placed, in its round or a later one" (
+  way: u8,
+  nudge: u8,
+  seed: u16,
+) {
+  motif = noise(34, 30, 3, seed)
+  again = turned(motif, way % 8)
+  (left, top) = (nudge % 30, [35, 130][seed % 2] + nudge / 30)
+  var grid = noise(70, top + 36, 5, Int(seed) + 1)
+  stamp(edit grid, motif, 36, 1)
+  stamp(edit grid, again, left, top, way / 8)
+
+  [repeat] = searched(grid).repeats else panic("expected just one repeat")
+  target = repeat.placement.target
+  expect target.left <= left and left + again.shape.width <= target.right
+  expect target.top <= top and top + again.shape.height <= target.bottom
+  expect target.area() < 2 * motif.cells.size
+}
+
+test "a motif is found in another scout's columns" {
+  motif = noise(30, 30, 3, 1)
+  var grid = drawn(600, 32, 4, (_, _) => 3)
+  stamp(edit grid, motif, 560, 0)
+  stamp(edit grid, turned(motif, 4), 10, 2)
+  expect searched(grid).repeats.map(repeat => repeat.placement.orientation) == [:mirrored]
+}
+
+test "a border is found whatever its period, and a slip doesn't split it" (period: u8, seed: u16) {
+  unit = noise(3 + period % 20, 7, 4, seed)
+  length = unit.shape.width
+  var grid = drawn(300, 7, 5, (x, y) => unit.cells[y * length + x % length])
+  grid.cells[3 * 300 + 250] = 4
+  expect searched(grid).repeats
+    .any(repeat => repeat.placement.target.area() >= (300 - 2 * length) * 7)
+}
+
+test "there's nothing to copy in noise or plain ground" {
+  expect searched(noise(100, 140, each(1, 2, 16), 1)).repeats == []
+}
+
+// Nearly every square here has many lookalikes, and few of them lead anywhere.
+test "the search keeps to its allowance" {
+  grid = noise(500, 256, 255, 1)
+  expect searched(grid).work < grid.cells.size / 16
+}
