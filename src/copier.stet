@@ -1,22 +1,41 @@
 // Packs the text of a chart, and unpacks it.
+//
+// A large chart is packed by the fast code in large/, as version 2. Any other gets the thorough
+// search and the model that learns as it goes, as version 1, whose files have less overhead.
 import ./chart { Chart, Invalid }
+import ./envelope
 import ./fields { Unreadable }
 import ./finder
+import ./large/canvas { LargeChart }
+import ./large/format
+import ./large/search
 import ./packed
 import ./plan { Price }
 import ./report
 
-pub fn pack(text: [u8]) -> List<u8> fails Invalid {
-  // Every stitch is restored. This is checked on every call, since the sender may keep no original.
-  claim if succeeds { unpacks_to(result, text) }
+const least_large_cells = 1 << 18
 
-  file = smallest_file(chart.parse(text))
+pub fn pack(text: [u8], large_cells: Int = least_large_cells) -> List<u8> fails Invalid {
+  // Every stitch is restored. This is checked on every call, since the sender may keep no original.
+  tested claim if succeeds { unpacks_to(result, text) }
+
+  file = smallest_file(text, large_cells)
   if not unpacks_to(file, text) { panic("the packed chart doesn't unpack to the original") }
   file
 }
 
+fn smallest_file(text: [u8], large_cells: Int) -> List<u8> fails Invalid {
+  if canvas.outline(text, format.least_side) is some(outline)
+      and outline.width * outline.rows.size >= large_cells
+      and outline.parse() is some(large) {
+    return pack_large(large)
+  }
+
+  pack_small(chart.parse(text))
+}
+
 // Packing without repeats gives each cell its price. It's also what's kept if the prices mislead.
-fn smallest_file(chart: Chart) -> List<u8> {
+fn pack_small(chart: Chart) -> List<u8> {
   var prices = List<Price>()
   prices.reserve_exact(chart.grid.shape.area())
   plain = packed.write_watching(chart, [], cost => prices.push(plan.price_for(cost)))
@@ -27,13 +46,49 @@ fn smallest_file(chart: Chart) -> List<u8> {
   if with_repeats.size < plain.size { with_repeats } else { plain }
 }
 
-pub fn unpack(file: [u8]) -> List<u8> fails Unreadable { packed.read(file).chart.render() }
+// It's packed without repeats too, unless even a low estimate of that is far larger.
+fn pack_large(chart: LargeChart) -> List<u8> {
+  repeats = search.find(chart.canvas).repeats
+  with_repeats = format.write(chart, repeats)
+  if repeats.is_empty() or format.low_estimate(chart.canvas) > with_repeats.size * 3 / 2 {
+    return with_repeats
+  }
 
-pub fn explain(file: [u8]) -> List<u8> fails Unreadable {
-  report.describe_file(packed.read(file), file.size).into_bytes()
+  plain = format.write(chart, [])
+  if with_repeats.size < plain.size { with_repeats } else { plain }
+}
+
+// A chart that has been decoded in full, so writing its text can't fail on the file's account.
+pub type Restored = small(packed.Contents) | large(format.Contents)
+
+pub fn restore(file: [u8]) -> Restored fails Unreadable {
+  if envelope.claims_version(file, format.version) { return :large(format.read(file)) }
+  :small(packed.read(file))
+}
+
+pub fn Restored.render<E>(self, add: fn([u8]) fails E) {
+  match self {
+    :small(contents) => add(contents.chart.render())
+    :large(contents) => contents.chart.render(add: add)
+  }
+}
+
+pub fn explain(file: [u8]) -> Text fails Unreadable {
+  match restore(file) {
+    :small(packed.Contents { chart: small, repeats }) =>
+      report.describe_file(small.grid.shape, small.lettering.symbols, repeats, file.size)
+    :large(format.Contents { chart: large, repeats }) =>
+      report.describe_file(large.canvas.shape, large.lettering.symbols, repeats, file.size)
+  }
 }
 
 fn unpacks_to(file: [u8], text: [u8]) -> Bool {
-  restored = unpack(file) catch _ { return false }
-  restored == text
+  restored = restore(file) catch _ { return false }
+  var at = 0, is_same = true
+  restored.render(piece => {
+    is_same = is_same and text[at..].starts_with(piece)
+    at += piece.size
+  })
+
+  is_same and at == text.size
 }

@@ -1,6 +1,12 @@
 import ./envelope
 import ./samples { drawn, lettered, noise, stamp, turned }
 
+fn unpack(file: [u8]) -> List<u8> fails Unreadable {
+  var text = List<u8>()
+  restore(file).render(piece => text.extend(piece))
+  text
+}
+
 type Spot = Int where 0 <= it <= 18
 type Way = Int where 0 <= it < 8
 type Step = motif(x: Spot, y: Spot, way: Way, shift: Way) | slip(x: Spot, y: Spot, thread: Way)
@@ -30,6 +36,44 @@ test "four mirrored quarters take little more room than one" {
   quarter = noise(40, 40, 4, 1)
   whole = drawn(80, 80, 4, (x, y) => quarter.cells[min(y, 79 - y) * 40 + min(x, 79 - x)])
   expect pack(lettered(whole).render()).size < pack(lettered(quarter).render()).size + 30
+}
+
+test "a large chart of motifs and slips comes back, and is no larger for its repeats" (
+  steps: Steps,
+  seed: u16,
+) {
+  motif = noise(26, 22, 3, seed)
+  var grid = drawn(64, 90, 8, (_, _) => 0)
+  stamp(edit grid, motif, 0, 0)
+  for step in steps {
+    match step {
+      :motif(x, y, way, shift) => stamp(edit grid, turned(motif, way), 2 * x, 2 * y + 24, shift)
+      :slip(x, y, thread) => stamp(edit grid, drawn(1, 1, 8, (_, _) => thread), 3 * x, 4 * y)
+    }
+  }
+
+  text = lettered(grid).render()
+  file = pack(text, large_cells: 0)
+  expect file[3] == 2 and unpack(file) == text
+  expect explain(file).starts_with("64 by 90 stitches")
+  large = canvas.outline(text, 64)?.parse() else panic("it's a chart")
+  expect file.size <= format.write(large, []).size
+}
+
+test "a chart that's small, narrow or in very many threads is packed as version 1" {
+  expect pack(lettered(noise(64, 64, 2, 1)).render())[3] == 1
+  grid = each(noise(63, 64, 2, 1), noise(64, 63, 2, 1), noise(64, 64, 256, 1))
+  expect pack(lettered(grid).render(), large_cells: 0)[3] == 1
+}
+
+test "a large chart with a wrong row is refused, with the line" {
+  row = "x".repeat(64) + "\n"
+  expect pack(row.repeat(64) + "x" + row, large_cells: 0) fails :uneven(65, 65, 64)
+}
+
+test "the check before writing notices a text that differs anywhere" {
+  expect unpacks_to(pack("ab\nba\n"), "ab\nba\n")
+  expect not unpacks_to(pack("ab\nba\n"), each("", "ab\nba", "ab\nbb\n", "ab\nba\n\n"))
 }
 
 const birds_text: [u8] = embed "../samples/birds.txt"

@@ -15,21 +15,30 @@ Command is cli.Cli
 
 type SameFile {}
 
-// Nothing is written until the whole result is ready, and then a file is replaced in one step.
-fn convert<E>(from: Path?, to: Path?, change: fn([u8]) -> List<u8> fails E) {
+// Reads the input, unless the output would replace it.
+fn read_input(from: Path?, to: Path?) -> List<u8> {
   if from is some(source) and to is some(target) and io.is_same_file(source, target) {
     fail SameFile {}
   }
 
-  result = change(io.reader_or_stdin(from).read_all())
-  io.save_or_print(to, add => add(result))
+  io.reader_or_stdin(from).read_all()
 }
 
+// Nothing is written until the input has been accepted, and then a file is replaced in one step.
 fn run(command: Command) {
   match command {
-    :pack(from, to) => convert(from.path(), to.path(), copier.pack)
-    :unpack(from, to) => convert(from.path(), to.path(), copier.unpack)
-    :explain(from) => convert(from.path(), none, copier.explain)
+    :pack(from, to) => {
+      file = copier.pack(read_input(from.path(), to.path()))
+      io.save_or_print(to.path(), add => add(file))
+    }
+    :unpack(from, to) => {
+      restored = copier.restore(read_input(from.path(), to.path()))
+      io.save_or_print(to.path(), add => restored.render(add))
+    }
+    :explain(from) => {
+      report = copier.explain(read_input(from.path(), none))
+      io.save_or_print(none, add => add(report))
+    }
   }
 }
 

@@ -1,24 +1,21 @@
 // Lists the repeats in a packed file, for a person. Rows and columns count from 1.
-import ./packed { Contents }
+import ./chart { Shape }
 import ./placement { Point, Rectangle }
 import ./repeats { Repeat }
 import ./runs
 
-pub fn describe_file(contents: Contents, file_size: Size) -> Text {
-  shape = contents.chart.grid.shape
+pub fn describe_file(shape: Shape, symbols: [Char], repeats: [Repeat], file_size: Size) -> Text {
   var copied = 0
-  runs.for_each(contents.repeats, shape, (_, count, owner) => {
+  runs.for_each(repeats, shape, (_, count, owner) => {
     if owner is not none { copied += count }
   })
 
   threads = shape.threads.with_noun("thread", "threads")
-  rectangles = contents.repeats.size.with_noun("rectangle", "rectangles")
+  rectangles = repeats.size.with_noun("rectangle", "rectangles")
   var text = "{shape.width} by {shape.height} stitches in {threads}, packed in {file_size} bytes\n"
   text.add("{copied * 100 / shape.area()}% copied, by {rectangles}\n")
-  for repeat in contents.repeats {
-    text.add(
-      "{describe_repeat(repeat, contents.chart.lettering.symbols)} ({repeat.bits(shape)} bits)\n"
-    )
+  for repeat in repeats {
+    text.add("{describe_repeat(repeat, symbols)} ({repeat.bits(shape)} bits)\n")
   }
 
   text

@@ -9,8 +9,8 @@ test "a report says where each repeat is, and how it differs from its source" {
     departures: [Departure { offset: 1, thread: 1 }],
   }
 
-  contents = Contents { chart: chart.parse(".x..\n..\u{1b}x"), repeats: [repeat] }
-  expect describe_file(contents, 30).lines() == [
+  parsed = chart.parse(".x..\n..\u{1b}x")
+  expect describe_file(parsed.grid.shape, parsed.lettering.symbols, [repeat], 30).lines() == [
     "4 by 2 stitches in 3 threads, packed in 30 bytes",
     "25% copied, by 1 rectangle",
     "2 by 1 at row 2 column 3 from row 1 column 1, mirrored, x to U+001B, 1 departure (33 bits)",

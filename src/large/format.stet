@@ -4,7 +4,7 @@ import cursor/bits { Reader, Writer }
 import ../envelope { Version }
 import ../fields { Unreadable, put_varying, read_varying }
 import ../packed
-import ../range_coder
+import ../range_coder { one_bit }
 import ../repeats { Repeat }
 import ./bands
 import ./canvas { Canvas, LargeChart }
@@ -20,6 +20,7 @@ pub const least_side = 64
 
 // The model is counted on about this many steps, which is a third of a king-size picture.
 const surveyed_steps = 20_000
+const glanced_steps = 1000
 
 // The scale of each varying number in the list of bands.
 const strips_scale = 2
@@ -57,6 +58,12 @@ fn write_in_bands(chart: LargeChart, repeats: [Repeat], layout: Layout) -> List<
   for bytes in coded { contents.extend(bytes) }
   contents.extend(encoder.finish())
   envelope.seal(contents, version)
+}
+
+// Estimates the bytes that the cells would take with no repeats. A model fits its own small sample
+// too well, so they nearly always take more.
+pub fn low_estimate(canvas: Canvas) -> Int {
+  model.survey(canvas.cells, Layout.balanced(canvas.shape, []), glanced_steps).cost / one_bit / 8
 }
 
 pub fn read(file: [u8]) -> Contents fails Unreadable {
