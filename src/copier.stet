@@ -11,6 +11,7 @@ import ./large/format
 import ./large/search
 import ./packed
 import ./plan { Price }
+import ./range_coder { one_bit }
 import ./report
 
 const least_large_cells = 1 << 18
@@ -48,9 +49,10 @@ fn pack_small(chart: Chart) -> List<u8> {
 
 // It's packed without repeats too, unless even a low estimate of that is far larger.
 fn pack_large(chart: LargeChart) -> List<u8> {
-  repeats = search.find(chart.canvas).repeats
+  plain_cost = format.low_estimate(chart.canvas)
+  repeats = search.find(chart.canvas, plain_cost).repeats
   with_repeats = format.write(chart, repeats)
-  if repeats.is_empty() or format.low_estimate(chart.canvas) > with_repeats.size * 3 / 2 {
+  if repeats.is_empty() or plain_cost / one_bit / 8 > with_repeats.size * 3 / 2 {
     return with_repeats
   }
 

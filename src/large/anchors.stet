@@ -77,6 +77,19 @@ inline fn sum(a: Vector, b: Vector) -> Vector {
   sums
 }
 
+// A square with fewer edges than this is too common to say where it came from.
+const least_edges = 12
+
+// Nor does one of straight lines or a regular texture, since it looks the same further along.
+pub inline fn is_telling(across: Board, down: Board) -> Bool {
+  (across.count_ones() + down.count_ones() >= least_edges)
+    & (across != 0)
+    & (down != 0)
+    & (across != across.rotate_left(32))
+    & ((across ^ across >> 9) & 0x003f_3f3f_3f3f_3f3f != 0)
+    & ((across ^ across >> 7) & 0x007e_7e7e_7e7e_7e7e != 0)
+}
+
 // Hashes a square's edges, in a way that turning it doesn't change.
 pub inline fn key_of(across: Board, down: Board) -> u32 {
   u32.wrap(mix_flips(across) +% mix_flips(transpose(down)))

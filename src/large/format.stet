@@ -4,7 +4,7 @@ import cursor/bits { Reader, Writer }
 import ../envelope { Version }
 import ../fields { Unreadable, put_varying, read_varying }
 import ../packed
-import ../range_coder { one_bit }
+import ../range_coder { Cost }
 import ../repeats { Repeat }
 import ./bands
 import ./canvas { Canvas, LargeChart }
@@ -60,10 +60,10 @@ fn write_in_bands(chart: LargeChart, repeats: [Repeat], layout: Layout) -> List<
   envelope.seal(contents, version)
 }
 
-// Estimates the bytes that the cells would take with no repeats. A model fits its own small sample
-// too well, so they nearly always take more.
-pub fn low_estimate(canvas: Canvas) -> Int {
-  model.survey(canvas.cells, Layout.balanced(canvas.shape, []), glanced_steps).cost / one_bit / 8
+// Estimates what the cells would cost with no repeats. A model fits its own small sample
+// too well, so they nearly always cost more.
+pub fn low_estimate(canvas: Canvas) -> Cost {
+  model.survey(canvas.cells, Layout.balanced(canvas.shape, []), glanced_steps).cost
 }
 
 pub fn read(file: [u8]) -> Contents fails Unreadable {

@@ -2,16 +2,28 @@
 //
 // Plain ground and straight lines are nearly free to code from their neighbors, so the estimate
 // counts only corners. A cell is one if the 2 by 2 square that ends with it changes both across and
-// down. They're found in tiles on a fixed grid, leaving out each tile's first row and column.
+// down. They're found in tiles on a fixed grid, leaving out each tile's first row and column,
+// and any square that's just like the one four rows away, as in a regular texture.
+import masks
 import ../chart { Shape }
 import ../placement { Point, Rectangle, is_inside, reads_only_known }
 import ../range_coder { Cost, one_bit }
 import ../repeats { Repeat }
 import ../runs
 import ./canvas { Canvas }
+import ./lookup { ahead }
 import ./tiles { Board, edges_of, load_tile }
 
-pub const corner_price = 5 * one_bit / 2
+const corner_price = 2 * one_bit
+
+// The first few corners in a tile come as more of a surprise.
+const surprising_corners = 3
+const surprise_price = 4 * one_bit
+
+pub inline fn price_of(corners: Board) -> Cost {
+  count = corners.count_ones()
+  count * corner_price + min(count, surprising_corners) * surprise_price
+}
 
 // The cells of a tile that no repeat covers, and those of them that are corners.
 pub data Patch { uncovered: Board, corners: Board }
@@ -45,10 +57,20 @@ simd fn find_corners(canvas: Canvas, top: Int, edit row: [Patch]) {
   width = u32(canvas.shape.width)
   start = u32(top * width)
   for column, edit patch in row {
-    (across, down) = edges_of(load_tile(canvas.cells, start + 8 * column, width))
-    corners = (across | across <<% 8) <<% 1 & (down | down <<% 1) <<% 8
+    tile = load_tile(canvas.cells, start + 8 * column, width)
+    (across, down) = edges_of(tile)
+    other_half = ahead(tile, 32)
+    irregular = masks.bitmask_x64(k => tile[k] != other_half[k])
+    pairs = irregular | irregular <<% 1
+    corners = (across | across <<% 8) <<% 1 & (down | down <<% 1) <<% 8 & (pairs | pairs <<% 8)
     patch = Patch { uncovered: u64.max_value(), corners }
   }
+}
+
+// The price of all the uncovered cells, judging by a few of the tiles.
+pub fn Ledger.rough_total(self) -> Cost {
+  spacing = 61
+  spacing * @patches.chunks(spacing).map(group => price_of(group[0].corners)).sum()
 }
 
 pub fn Ledger.into_repeats(take self) -> List<Repeat> {
@@ -69,13 +91,13 @@ pub fn Ledger.offer(edit self, take repeat: Repeat) -> Bool {
       and reads_only_known(repeat.placement, @shape)
       and old @total_area + repeat.placement.target.area() <= runs.max_total_area(@shape)
       and repeat.bits(@shape) * one_bit
-        < new_corners(old @patches, @shape, repeat.placement.target) * corner_price)
+        < cost_of_new(old @patches, @shape, repeat.placement.target))
   tested claim @choices.size == old @choices.size + Int(result)
 
   target = repeat.placement.target
   if not repeat.placement.is_decodable(@shape) { return false }
   if @total_area + target.area() > runs.max_total_area(@shape) { return false }
-  estimate = new_corners(@patches, @shape, target) * corner_price
+  estimate = cost_of_new(@patches, @shape, target)
   if repeat.bits(@shape) * one_bit >= estimate { return false }
 
   cover(edit @patches, @shape, target)
@@ -84,15 +106,15 @@ pub fn Ledger.offer(edit self, take repeat: Repeat) -> Bool {
   true
 }
 
-simd fn new_corners(patches: [Patch], shape: Shape, target: Rectangle) -> Int {
+simd fn cost_of_new(patches: [Patch], shape: Shape, target: Rectangle) -> Int {
   across = tiles_across(shape)
-  var count = 0
+  var cost = 0
   _ = all_tiles_in(target, (column, row, inside) => {
-    count += (patches[row * across + column].corners & inside).count_ones()
+    cost += price_of(patches[row * across + column].corners & inside)
     true
   })
 
-  count
+  cost
 }
 
 simd fn cover(edit patches: [Patch], shape: Shape, target: Rectangle) {

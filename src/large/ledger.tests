@@ -5,9 +5,14 @@ import ./helpers { any_rectangle, canvas_of }
 fn is_corner(canvas: Canvas, at: Int) -> Bool {
   width = canvas.shape.width
   if at % width % 8 == 0 or at / width % 8 == 0 { return false }
-  (a, b) = (canvas.cells[at - width - 1], canvas.cells[at - width])
-  (c, d) = (canvas.cells[at - 1], canvas.cells[at])
-  (a != b or c != d) and (a != c or b != d)
+  square = [at - width - 1, at - width, at - 1, at]
+  [a, b, c, d] = square.map(cell => canvas.cells[cell]) else panic("there are four")
+  is_regular = square.all(cell => {
+    other_half = cell + width * if cell / width % 8 < 4 { 4 } else { -4 }
+    canvas.cells[cell] == (canvas.cells.get(other_half) else 0)
+  })
+
+  (a != b or c != d) and (a != c or b != d) and not is_regular
 }
 
 test "a repeat is used just if its new corners pay for it, and it reads known cells" (seed: u16) {
@@ -25,8 +30,10 @@ test "a repeat is used just if its new corners pay for it, and it reads known ce
         and not taken.has(at)
     })
 
-    corners = new_cells.count(at => is_corner(canvas, at))
-    is_used = target.top > 0 and repeat.bits(canvas.shape) * 2 < corners * 5
+    by_tile =
+      new_cells.filter(at => is_corner(canvas, at)).group_by(at => (at % 27 / 8, at / 27 / 8))
+    bits = by_tile.values().sum(corners => 2 * corners.size + 4 * min(corners.size, 3))
+    is_used = target.top > 0 and repeat.bits(canvas.shape) < bits
     expect ledger.offer(repeat) == is_used
     if is_used {
       taken.extend(new_cells)

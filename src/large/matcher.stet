@@ -2,55 +2,97 @@
 import masks
 import ../placement { Orientation, Placement, Point, Rectangle }
 import ../range_coder { Cost, one_bit }
-import ../repeats { Repeat }
 import ./anchors { Likes, bucket_size }
 import ./canvas { Canvas }
-import ./ledger { Patch }
+import ./ledger { Patch, is_covered }
 import ./stretching { Match, Stretcher }
 import ./tiles { edges_of, load_tile, turned }
 
-// A repeat has to gain this much, and more for the neighbors that it hides along its edges.
-const least_gain = 80 * one_bit
-const gain_per_edge_cell = one_bit / 2
+// A match that gains less than this couldn't pay for its position.
+const least_gain = 48 * one_bit
 
 // After a match this good, the other squares aren't worth trying.
-const ample_gain = 600 * one_bit
+const ample_gain = 1500 * one_bit
 
 // A pattern that has led nowhere this many times is common.
 const common_count = 4
 
-// Checking a square's orientations is about as much work as comparing this many tiles.
+// Work is counted in tiles compared. Checking a square's orientations is worth a few.
 const work_per_square = 4
-
-// Work is counted in tiles compared. Lookups stop while the allowance is spent, so the work is
-// linear even if every square looks like every other. Common patterns may spend only a part of it.
-pub type Matcher {
-  stretcher: Stretcher,
-  squares_checked: Int = 0,
-  allowance: Int = 0,
-  common_allowance: Int = 0,
-}
-
 const cells_per_work = 16
 const cells_per_common_work = 256
 
-pub fn Matcher.new(canvas: Canvas) -> Matcher { Matcher { stretcher: Stretcher(canvas) } }
+// A match earns more work, since the chart is likely to have others.
+const work_per_bit_gained = 4
+const most_work_per_match = 4096
 
-pub fn Matcher.work(self) -> Int {
-  @stretcher.tiles_compared + work_per_square * @squares_checked
+// The work that may yet be done. Lookups stop while it's spent, so the search is linear even if
+// every square looks like every other. Those of common patterns stop much sooner.
+pub data Allowance { any: Int, common: Int }
+
+pub fn Allowance.for_cells(cells: Int) -> Allowance {
+  Allowance { any: cells / cells_per_work, common: cells / cells_per_common_work }
 }
 
-// Adds to the allowance, for cells that are about to be searched.
-pub fn Matcher.earn(edit self, cells: Int) {
-  @allowance += cells / cells_per_work
-  @common_allowance += cells / cells_per_common_work
+pub fn Allowance.add(edit self, more: Allowance) {
+  @any += more.any
+  @common += more.common
 }
 
-// Adds what it takes to grow a repeat twice over, since its cells won't have to be searched.
-pub fn Matcher.reward(edit self, target: Rectangle) {
-  tiles = (target.width() / 8 + 4) * (target.height() / 8 + 4)
-  @allowance += 2 * tiles
-  @common_allowance += 2 * tiles
+// Takes out one of that many equal shares. A debt is shared too.
+pub fn Allowance.take_share(edit self, shares: Int) -> Allowance {
+  share = Allowance { any: @any / shares, common: @common / shares }
+  @add(Allowance { any: -share.any, common: -share.common })
+  share
+}
+
+// `overpricing` is how many times over the ledger's prices seem to exceed what the cells cost, as
+// they do in a regular texture. It comes from a small sample, so it only scales down the rewards.
+pub type Matcher {
+  overpricing: Int,
+  stretcher: Stretcher,
+  pub allowance: Allowance = Allowance { any: 0, common: 0 },
+  pub readonly work: Int = 0,
+}
+
+pub fn Matcher.new(canvas: Canvas, overpricing: Int) -> Matcher {
+  Matcher { overpricing, stretcher: Stretcher(canvas) }
+}
+
+fn Matcher.spend(edit self, work: Int) {
+  @work += work
+  @allowance.add(Allowance { any: -work, common: -work })
+}
+
+fn Matcher.reward(edit self, gain: Cost) {
+  work = ((gain - least_gain) / one_bit * work_per_bit_gained).clamp(0, most_work_per_match)
+  @allowance.add(Allowance { any: work, common: work })
+}
+
+// What it costs to mislead the cells along one side of a repeat, besides about two bits for each of
+// them.
+const hiding_bits = 64
+
+// A covered cell reads as thread 0 to its uncovered neighbors, which misleads them on other ground.
+pub fn cost_of_hiding(canvas: Canvas, patches: [Patch], target: Rectangle) -> Cost {
+  beside = [
+    Point { x: min(target.right, canvas.shape.width - 1), y: (target.top + target.bottom) / 2 },
+    Point { x: (target.left + target.right) / 2, y: min(target.bottom, canvas.shape.height - 1) },
+  ]
+
+  misled = beside.count(cell => {
+    canvas.cells[cell.index(canvas.shape)] != 0 and not is_covered(patches, canvas.shape, cell)
+  })
+
+  misled * (hiding_bits + target.width() + target.height()) * one_bit
+}
+
+pub inline fn Matcher.can_afford(self, likes: Likes) -> Bool {
+  if likes.matches.count_ones() >= common_count {
+    @allowance.common > 0
+  } else {
+    @allowance.any > 0
+  }
 }
 
 // Tries the squares that are like the one at `corner`, oldest first, in each orientation that fits.
@@ -60,30 +102,30 @@ pub fn Matcher.match_anchor(
   patches: [Patch],
   corner: Point,
   likes: Likes,
-) -> Repeat? {
-  allowance = if likes.matches.count_ones() >= common_count {
-    @common_allowance
-  } else {
-    @allowance
-  }
-
-  var best: Match? = none
+) -> Match? {
+  var best: Match? = none, best_gain = least_gain
   for k in reverse 0..bucket_size {
-    if @work() >= allowance { break }
     if (likes.matches >> k) & 1 == 0 { continue }
-    @squares_checked += 1
-    ways = orientations_between(canvas, likes.positions[k], corner.index(canvas.shape))
+    if best_gain >= ample_gain or not @can_afford(likes) { break }
+    @spend(work_per_square)
+    var ways = orientations_between(canvas, likes.positions[k], corner.index(canvas.shape))
     source = Point.of_index(likes.positions[k], canvas.shape)
-    for way, orientation in Orientation.all {
-      if (ways >> way) & 1 == 0 { continue }
-      seed = Placement.of_squares(corner, orientation, source, 8)
-      found = @grow(canvas, patches, seed, best?.gain else least_gain) else continue
-      if found.gain >= ample_gain { return found.repeat }
+    while ways != 0 and best_gain < ample_gain {
+      seed = Placement.of_squares(corner, Orientation.all[ways.trailing_zeros()], source, 8)
+      ways &= ways - 1
+      found = @grow(canvas, patches, seed, best_gain) else continue
+      best_gain = found.gain
       best = found
     }
   }
 
-  (try best).repeat
+  if best is some(found) {
+    @reward(
+      found.gain / @overpricing - 2 * cost_of_hiding(canvas, patches, found.repeat.placement.target)
+    )
+  }
+
+  best
 }
 
 // Returns a bit for each orientation that gives the source's square the edges of the target's.
@@ -106,13 +148,10 @@ fn Matcher.grow(
   seed: Placement,
   to_beat: Cost,
 ) -> Match? {
-  found = try @stretcher.grow(canvas, patches, seed, to_beat)
-  target = found.repeat.placement.target
-  if found.gain <= least_gain + (target.width() + target.height()) * gain_per_edge_cell {
-    return none
-  }
-
-  found
+  before = @stretcher.tiles_compared
+  grown = @stretcher.grow(canvas, patches, seed, to_beat)
+  @spend(@stretcher.tiles_compared - before)
+  grown
 }
 
 // A border with a short period has so few different squares that none may be an anchor. So a few
@@ -123,13 +162,14 @@ const probe_row: u64 = 0xffff_ffff_ffff
 const longest_period = 128
 const least_probe_edges = 8
 const most_periods = 2
+const least_period_gain = 400 * one_bit
 
 pub simd fn Matcher.match_period(
   edit self,
   canvas: Canvas,
   patches: [Patch],
   corner: Point,
-) -> Repeat? {
+) -> Match? {
   cells = canvas.cells[..]
   width = u32(canvas.shape.width)
   at = u32(corner.index(canvas.shape))
@@ -150,11 +190,11 @@ pub simd fn Matcher.match_period(
       if differences & probe_row != 0 { continue }
       earlier = load_tile(cells, at - back, width)
       if masks.bitmask_x64(k => earlier[k] != tile[k]) & probe_cells != 0 { continue }
-      if tries == most_periods or @work() >= @allowance { break }
+      if tries == most_periods or @allowance.any <= 0 { break }
       tries += 1
       seed =
         Placement.of_squares(corner, :upright, Point.of_index(at - back, canvas.shape), probe_side)
-      if @grow(canvas, patches, seed, ample_gain) is some(found) { return found.repeat }
+      if @grow(canvas, patches, seed, least_period_gain) is some(found) { return found }
     }
   }
 

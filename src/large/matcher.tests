@@ -10,12 +10,16 @@ test "a square leads to its whole motif, in any orientation, while the allowance
   canvas = canvas_of(grid)
   patches = Ledger(canvas).patches
   likes = Likes { positions: [4 * 16 + 4, 0, 0, 0, 0, 0, 0, 0], matches: 0b11 }
-  var matcher = Matcher(canvas)
+  var matcher = Matcher(canvas, 1)
   expect matcher.match_anchor(canvas, patches, Point { x: 4, y: 20 }, likes) is none
 
-  matcher.earn(16 * 32)
-  expect matcher.match_anchor(canvas, patches, Point { x: 4, y: 20 }, likes)?.placement.target
-    == Rectangle { left: 0, top: 16, right: 16, bottom: 32 }
+  matcher.allowance = Allowance.for_cells(1000)
+  expect matcher.match_anchor(
+    canvas,
+    patches,
+    Point { x: 4, y: 20 },
+    likes,
+  )?.repeat.placement.target == Rectangle { left: 0, top: 16, right: 16, bottom: 32 }
 }
 
 test "a thin border is found by its period, across or down" {
@@ -24,8 +28,9 @@ test "a thin border is found by its period, across or down" {
   (grid, corner) =
     each((across, Point { x: 90, y: 0 }), (samples.turned(across, 1), Point { x: 0, y: 90 }))
   canvas = canvas_of(grid)
-  var matcher = Matcher(canvas)
-  matcher.earn(1200)
-  expect matcher.match_period(canvas, Ledger(canvas).patches, corner)?.placement.target.area()
+  var matcher = Matcher(canvas, 1)
+  matcher.allowance = Allowance.for_cells(1200)
+  expect matcher.match_period(canvas, Ledger(canvas).patches, corner)?.repeat.placement.target
+      .area()
     == 195 * 6
 }

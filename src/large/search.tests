@@ -1,12 +1,13 @@
 import ../chart { Grid }
 import ../samples { drawn, noise, stamp, turned }
+import ./format
 import ./helpers { canvas_of, uncovered_cells }
 import ./pasting
 
 // It also checks that the repeats give exactly the chart's stitches.
 fn searched(grid: Grid) -> Found {
   canvas = canvas_of(grid)
-  found = find(canvas)
+  found = find(canvas, format.low_estimate(canvas))
   var cells = uncovered_cells(canvas, found.repeats)
   pasting.paste_all(found.repeats, grid.shape, edit cells)
   expect cells == canvas.cells
@@ -40,13 +41,25 @@ test "a motif is found in another scout's columns" {
   expect searched(grid).repeats.map(repeat => repeat.placement.orientation) == [:mirrored]
 }
 
-test "a border is found whatever its period, and a slip doesn't split it" (period: u8, seed: u16) {
-  unit = noise(3 + period % 20, 7, 4, seed)
-  length = unit.shape.width
-  var grid = drawn(300, 7, 5, (x, y) => unit.cells[y * length + x % length])
+// One repeat has to cover it all, apart from any row of bare ground, which costs nothing as it is.
+fn expect_border_found(period: Int, seed: Int) {
+  unit = noise(period, 7, 4, seed)
+  var grid = drawn(300, 7, 5, (x, y) => unit.cells[y * period + x % period])
   grid.cells[3 * 300 + 250] = 4
-  expect searched(grid).repeats
-    .any(repeat => repeat.placement.target.area() >= (300 - 2 * length) * 7)
+  targets = searched(grid).repeats.map(repeat => repeat.placement.target)
+  longest = targets.max_by(target => target.area()) else panic("expected a repeat")
+  expect longest.width() >= 300 - 2 * period
+  for y in 0..7 {
+    expect longest.top <= y < longest.bottom or unit.cells.chunk(y, period).all(cell => cell == 0)
+  }
+}
+
+test "a border is found whatever its period, and a slip doesn't split it" (period: u8, seed: u16) {
+  expect_border_found(3 + period % 20, seed)
+}
+
+test "so is a border that seems cheap, or has a bare row" {
+  expect_border_found(3, each(40_943, 11))
 }
 
 test "there's nothing to copy in noise or plain ground" {

@@ -8,20 +8,30 @@ import ../placement { Placement, Point, Rectangle }
 import ../range_coder { Cost, one_bit }
 import ../repeats { Departure, Repeat, Swap }
 import ./canvas { Canvas, no_thread }
-import ./ledger { Patch, all_tiles_in, corner_price, tiles_across }
+import ./ledger { Patch, all_tiles_in, price_of, tiles_across }
 import ./lookup { Lookup }
 import ./tiles { Board, Source, Tile, load_tile }
 
+// An edge strides out only for this much gain, or every match would spread over all the plain
+// ground.
+const least_stride_gain = 2 * one_bit
+
+// It may then creep over this many tiles. Covered cells read as thread 0, so a sliver of any other
+// thread that's left between two repeats costs about this much for each cell.
+const creep_tiles = 2
+const sliver_price = one_bit / 8
+
 // An edge looks past tiles that gain nothing, and further the more that the match has gained.
 const least_lookahead = 2
-const most_lookahead = 8
+const most_lookahead = 4
 const gain_per_tile_of_lookahead = 64 * one_bit
 
 // A departure's position usually takes about this many bits.
 const departure_position_bits = 10
 
-// Lines are alike if they have one departure, and at most one more for this many cells.
-const cells_per_departure = 96
+// Lines are alike if they have two departures, as one slip gives a border that copies itself, and
+// at most one more for this many cells.
+const cells_per_departure = 128
 
 // A tile with cells that weren't what the threads known by then would make them.
 data Doubt { x: i32, y: i32, cells: Board }
@@ -67,7 +77,7 @@ pub fn Stretcher.grow(
   @forget_after(0, 0)
   @placement = seed
   if not seed.is_decodable(canvas.shape) { return none }
-  @gain = try @compare(canvas, patches, seed.target)
+  @gain = try @compare(canvas, patches, seed.target, false)
 
   // The edges take turns. One that gets stuck is tried again when it has doubled in length.
   var stuck_at = [0; 4], is_growing = true
@@ -97,8 +107,11 @@ pub fn Stretcher.grow(
 fn Stretcher.stride(edit self, canvas: Canvas, patches: [Patch], edge: Edge) -> Bool {
   (target, gain, lessons, doubts) = (@placement.target, @gain, @lessons.size, @doubts.size)
   for _ in 0..min(least_lookahead + max(gain, 0) / gain_per_tile_of_lookahead, most_lookahead) {
-    if not @extend(canvas, patches, edge, lines_to_next_tile(@placement.target, edge)) { break }
-    if @gain > gain + corner_price { return true }
+    if not @extend(canvas, patches, edge, lines_to_next_tile(@placement.target, edge), false) {
+      break
+    }
+
+    if @gain > gain + least_stride_gain { return true }
   }
 
   (@placement.target, @gain) = (target, gain)
@@ -106,17 +119,17 @@ fn Stretcher.stride(edit self, canvas: Canvas, patches: [Patch], edge: Edge) -> 
   false
 }
 
-// Moves the edge out for as long as the lines are alike, and finds the last of them by halving.
+// Moves the edge out for as long as that's worthwhile, and finds the last line by halving.
 fn Stretcher.creep(edit self, canvas: Canvas, patches: [Patch], edge: Edge) {
   var too_many = lines_to_next_tile(@placement.target, edge)
-  for _ in 0..most_lookahead {
-    if not @extend(canvas, patches, edge, too_many) { break }
+  for _ in 0..creep_tiles {
+    if not @extend(canvas, patches, edge, too_many, true) { break }
     too_many = 8
   }
 
   while too_many > 1 {
     half = too_many / 2
-    too_many = if @extend(canvas, patches, edge, half) { too_many - half } else { half }
+    too_many = if @extend(canvas, patches, edge, half, true) { too_many - half } else { half }
   }
 }
 
@@ -130,12 +143,19 @@ fn lines_to_next_tile(target: Rectangle, edge: Edge) -> Int {
 }
 
 // Adds the lines to the match if they're like their source, and returns whether it did.
-fn Stretcher.extend(edit self, canvas: Canvas, patches: [Patch], edge: Edge, lines: Int) -> Bool {
+fn Stretcher.extend(
+  edit self,
+  canvas: Canvas,
+  patches: [Patch],
+  edge: Edge,
+  lines: Int,
+  must_pay: Bool,
+) -> Bool {
   (target, added) = growth.widen(@placement.target, edge, lines)
   if not Placement { ..@placement, target }.is_decodable(canvas.shape) { return false }
 
   (lessons, doubts) = (@lessons.size, @doubts.size)
-  gain = @compare(canvas, patches, added) else {
+  gain = @compare(canvas, patches, added, must_pay) else {
     @forget_after(lessons, doubts)
     return false
   }
@@ -146,21 +166,28 @@ fn Stretcher.extend(edit self, canvas: Canvas, patches: [Patch], edge: Edge, lin
 }
 
 // Returns what those cells gain, or none if they're unlike their source or all covered already.
-simd fn Stretcher.compare(edit self, canvas: Canvas, patches: [Patch], part: Rectangle) -> Cost? {
+simd fn Stretcher.compare(
+  edit self,
+  canvas: Canvas,
+  patches: [Patch],
+  part: Rectangle,
+  must_pay: Bool,
+) -> Cost? {
   cells = canvas.cells[..]
   (width, across) = (u32(canvas.shape.width), u32(tiles_across(canvas.shape)))
   source = Source(@placement, canvas.shape)
-  most_departures = 1 + part.area() / cells_per_departure
-  var corners = 0, swaps = 0, departures = 0, tiles = 0, uncovered = Board(0)
+  most_departures = 2 + part.area() / cells_per_departure
+  var price = 0, colored = 0, swaps = 0, departures = 0, tiles = 0, uncovered = Board(0)
   is_alike = all_tiles_in(part, (column, row, inside) => {
     (x, y) = (i32(8 * column), i32(8 * row))
     patch = patches[row * across + column]
-    corners += (patch.corners & inside).count_ones()
+    price += price_of(patch.corners & inside)
     uncovered |= patch.uncovered & inside
     tiles += 1
 
     from = source.tile_for(cells, x, y)
     to = load_tile(cells, Int(y) * width + x, width)
+    colored += (patch.uncovered & inside & ~having(to, 0)).count_ones()
     expected = @sure.get_all(from)
     var unlike = inside & masks.bitmask_x64(k => expected[k] != to[k])
     if unlike == 0 { return true }
@@ -197,7 +224,8 @@ simd fn Stretcher.compare(edit self, canvas: Canvas, patches: [Patch], part: Rec
 
   @tiles_compared += tiles
   if not is_alike or uncovered == 0 { return none }
-  corners * corner_price - swaps * @swap_cost - departures * @departure_cost
+  gain = price - swaps * @swap_cost - departures * @departure_cost
+  if must_pay and gain + colored * sliver_price <= 0 { none } else { gain }
 }
 
 inline fn having(tile: Tile, thread: u8) -> Board { masks.bitmask_x64(k => tile[k] == thread) }
