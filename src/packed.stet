@@ -28,7 +28,10 @@ pub fn write(chart: Chart, repeats: [Repeat]) -> List<u8> {
 // Also passes on the cost of each stitch that no repeat covers, in reading order.
 pub fn write_watching(chart: Chart, repeats: [Repeat], watch: fn(Cost)) -> List<u8> {
   var writer = Writer.new(), encoder = Encoder.new()
-  write_header(edit writer, chart.grid.shape, chart.lettering, repeats)
+  write_header(edit writer, chart.grid.shape, chart.lettering)
+  put_varying(edit writer, repeats.size, repeats_scale)
+  for repeat in repeats { repeat.write(edit writer, chart.grid.shape) }
+
   write_stitches(edit encoder, chart.grid, repeats, watch)
   _ = code_notes(edit encoder, chart.lettering.notes)
   envelope.seal(writer.finish() + encoder.finish())
@@ -50,7 +53,7 @@ pub fn read(file: [u8]) -> Contents fails Unreadable {
 }
 
 // Both versions begin with this.
-pub fn write_header(edit writer: Writer, shape: Shape, lettering: Lettering, repeats: [Repeat]) {
+pub fn write_header(edit writer: Writer, shape: Shape, lettering: Lettering) {
   put_varying(edit writer, shape.width - 1, length_scale)
   put_varying(edit writer, shape.height - 1, length_scale)
   put_varying(edit writer, shape.threads - 1, threads_scale)
@@ -58,8 +61,6 @@ pub fn write_header(edit writer: Writer, shape: Shape, lettering: Lettering, rep
   writer.put(Int(lettering.has_byte_order_mark), 1)
   writer.put(Int(lettering.has_crlf), 1)
   put_varying(edit writer, lettering.notes.size, notes_scale)
-  put_varying(edit writer, repeats.size, repeats_scale)
-  for repeat in repeats { repeat.write(edit writer, shape) }
 }
 
 pub fn read_shape(edit reader: Reader) -> Shape fails Unreadable {
@@ -82,7 +83,7 @@ pub fn read_lettering(edit reader: Reader, shape: Shape) -> Lettering fails Unre
   Lettering { symbols, has_byte_order_mark, has_crlf, notes }
 }
 
-pub fn read_repeats(edit reader: Reader, shape: Shape) -> List<Repeat> fails Unreadable {
+fn read_repeats(edit reader: Reader, shape: Shape) -> List<Repeat> fails Unreadable {
   var listed = List<Repeat>(), total_area = 0
   for _ in 0..read_varying(edit reader, repeats_scale, shape.area()) {
     repeat = repeats.read(edit reader, shape)

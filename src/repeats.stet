@@ -23,9 +23,15 @@ pub fn Repeat.bits(self, shape: Shape) -> Int {
 }
 
 pub fn Repeat.write<S: Sink>(self, edit sink: S, shape: Shape) {
+  sink.put_fixed(@placement.target.corner().index(shape), width_below(shape.area()))
+  @write_copy(edit sink, shape)
+  write_departures(edit sink, shape, @placement.target, @departures)
+}
+
+// Writes all that comes between the start and the departures.
+pub fn Repeat.write_copy<S: Sink>(self, edit sink: S, shape: Shape) {
   target = @placement.target
   start = target.corner().index(shape)
-  sink.put_fixed(start, width_below(shape.area()))
   sink.put_fixed(@placement.source_of(target.left, target.top).index(shape), width_below(start))
   sink.put_fixed(Int(@placement.orientation), width_below(Orientation.all.size))
   put_varying(edit sink, target.width() - 1, length_scale)
@@ -36,14 +42,30 @@ pub fn Repeat.write<S: Sink>(self, edit sink: S, shape: Shape) {
     sink.put_fixed(swap.from, shape.thread_bits())
     sink.put_fixed(swap.to, shape.thread_bits())
   }
+}
 
-  put_varying(edit sink, @departures.size, 0)
+pub fn write_departures<S: Sink>(
+  edit sink: S,
+  shape: Shape,
+  target: Rectangle,
+  departures: [Departure],
+) {
+  put_varying(edit sink, departures.size, 0)
+  if departures.is_empty() { return }
+
+  scale = gap_scale(target, departures.size)
   var next = 0
-  for departure in @departures {
-    put_varying(edit sink, departure.offset - next, gap_scale(target, @departures.size))
+  for departure in departures {
+    put_varying(edit sink, departure.offset - next, scale)
     sink.put_fixed(departure.thread, shape.thread_bits())
     next = departure.offset + 1
   }
+}
+
+pub fn departure_bits(shape: Shape, target: Rectangle, departures: [Departure]) -> Int {
+  var tally = Tally {}
+  write_departures(edit tally, shape, target, departures)
+  tally.bits
 }
 
 // The gaps between departures are coded to suit their average.
@@ -52,14 +74,19 @@ fn gap_scale(target: Rectangle, departure_count: Int) -> Int {
 }
 
 pub fn read(edit reader: Reader, shape: Shape) -> Repeat fails Unreadable {
+  start = read_below(edit reader, shape.area())
+  read_at(edit reader, shape, start)
+}
+
+// Reads all that follows the start. Every repeat in a file of either version comes from here.
+pub fn read_at(edit reader: Reader, shape: Shape, start: Int) -> Repeat fails Unreadable {
   // No file, whoever wrote it, can make a copy read a cell that the decoder doesn't know yet.
   claim if succeeds {
     placement.is_inside(result.placement.target, shape)
       and placement.reads_only_known(result.placement, shape)
   }
 
-  start = read_below(edit reader, shape.area())
-  if start == 0 { fail Unreadable.malformed }
+  if not (0 < start < shape.area()) { fail Unreadable.malformed }
   first_source = Point.of_index(read_below(edit reader, start), shape)
   orientation = Orientation.all[read_below(edit reader, Orientation.all.size)]
   width = read_varying(edit reader, length_scale, shape.width) + 1
@@ -91,8 +118,11 @@ fn read_departures(edit reader: Reader, shape: Shape, target: Rectangle) -> List
     fails Unreadable {
   var departures = List<Departure>(), next = 0
   count = read_varying(edit reader, 0, target.area() + 1)
+  if count == 0 { return departures }
+
+  scale = gap_scale(target, count)
   for _ in 0..count {
-    offset = next + read_varying(edit reader, gap_scale(target, count), target.area() - next)
+    offset = next + read_varying(edit reader, scale, target.area() - next)
     departures.push(Departure { offset, thread: read_thread(edit reader, shape) })
     next = offset + 1
   }

@@ -28,7 +28,7 @@ test "beyond the lanes' states, plain ground and stripes cost little, and noise 
   ground = drawn(64, 64, 4, (_, _) => 0)
   stripes = drawn(64, 64, 4, (x, y) => (x + y) / 3 % 4)
   speckle = noise(64, 64, 8, 1)
-  expect round_trip(ground, [], ground) == 4 * lanes
+  expect round_trip(ground, [], ground) == 20 * lanes / 8
   expect round_trip(stripes, [], stripes) < 4 * lanes + 60
   expect round_trip(speckle, [], speckle) < 4 * lanes + 1536
 }

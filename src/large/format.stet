@@ -9,6 +9,7 @@ import ../repeats { Repeat }
 import ./bands
 import ./canvas { Canvas, LargeChart }
 import ./layout { Layout }
+import ./listing
 import ./model
 import ./pasting
 import ./wavefront { strip_count }
@@ -47,7 +48,8 @@ fn write_in_bands(chart: LargeChart, repeats: [Repeat], layout: Layout) -> List<
   })
 
   var writer = Writer.new(), encoder = range_coder.Encoder.new()
-  packed.write_header(edit writer, layout.shape, chart.lettering, repeats)
+  packed.write_header(edit writer, layout.shape, chart.lettering)
+  listing.write(edit writer, chart.canvas, repeats)
   for band, bytes in coded {
     put_varying(edit writer, layout.bounds[band + 1] - layout.bounds[band] - 1, strips_scale)
     put_varying(edit writer, bytes.size, size_scale)
@@ -75,7 +77,7 @@ pub fn read(file: [u8]) -> Contents fails Unreadable {
   }
 
   var lettering = packed.read_lettering(edit reader, shape)
-  repeats = packed.read_repeats(edit reader, shape)
+  repeats = listing.read(edit reader, shape)
   (bounds, starts) = read_bands(edit reader, strip_count(shape), contents.size)
   counted = model.read(edit reader, u8(shape.threads))
   coded = contents[reader.position / 8..]

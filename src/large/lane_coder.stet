@@ -3,7 +3,8 @@
 // A state is at least 2^16, and its low 15 bits are the slot of the next outcome. The encoder has
 // to be given the outcomes in reverse, so that the decoder gets them in order.
 import masks
-import ../fields { Unreadable }
+import cursor/bits { Writer }
+import ../fields { Unreadable, read_fixed }
 import ./odds { certain }
 import ./spelling { Share }
 import ./wavefront { lanes }
@@ -61,8 +62,15 @@ pub inline fn Encoder.put(edit self, lane: masks.Lane64, share: Share) {
 }
 
 pub fn Encoder.finish(take self) -> List<u8> {
-  var bytes = List.filled(4 * lanes + 2 * @backward.size, u8(0))
-  for lane, state in @states { bytes.store_le32(4 * lane, state) }
+  var writer = Writer.new()
+  for state in @states {
+    width = state.bit_width() - 1
+    writer.put(width - 16, 4)
+    writer.put(state - (1 << width), width)
+  }
+
+  var bytes = writer.finish()
+  bytes.grow_by(2 * @backward.size, 0)
   for k, word in @backward { bytes.store_le16(bytes.size - 2 - 2 * k, word) }
   bytes
 }
@@ -70,12 +78,14 @@ pub fn Encoder.finish(take self) -> List<u8> {
 pub type Decoder { states: [u32; lanes], bytes: [u8], position: Size }
 
 pub fn Decoder.new(bytes: [u8]) -> Decoder fails Unreadable {
-  var states = [u32(0); lanes]
-  for lane in 0..lanes {
-    states[lane] = bytes.le32(4 * lane) else fail Unreadable.malformed
+  var states = [u32(0); lanes], reader = bits.reader(bytes)
+  for edit state in states {
+    width = 16 + read_fixed(edit reader, 4)
+    state = u32((1 << width) + read_fixed(edit reader, width))
   }
 
-  Decoder { states, bytes, position: 4 * lanes }
+  if reader.align() != 0 { fail Unreadable.malformed }
+  Decoder { states, bytes, position: reader.position / 8 }
 }
 
 pub inline fn Decoder.slots(self) -> Slots {

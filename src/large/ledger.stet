@@ -11,6 +11,7 @@ import ../range_coder { Cost, one_bit }
 import ../repeats { Repeat }
 import ../runs
 import ./canvas { Canvas }
+import ./listing { most_bits }
 import ./lookup { ahead }
 import ./tiles { Board, edges_of, load_tile }
 
@@ -37,7 +38,7 @@ pub type Ledger {
   choices: List<Choice> = [],
   total_area: Int = 0,
 }
-  claim every choice in @choices { choice.repeat.bits(@shape) * one_bit < choice.estimate }
+  claim every choice in @choices { most_bits(choice.repeat, @shape) * one_bit < choice.estimate }
   claim every choice in @choices { reads_only_known(choice.repeat.placement, @shape) }
 
 pub fn tiles_across(shape: Shape) -> Int { (shape.width + 7) / 8 }
@@ -73,9 +74,12 @@ pub fn Ledger.rough_total(self) -> Cost {
   spacing * @patches.chunks(spacing).map(group => price_of(group[0].corners)).sum()
 }
 
+// Their order doesn't matter to a decoder, and they're shortest to list in that of their starts.
 pub fn Ledger.into_repeats(take self) -> List<Repeat> {
+  shape = @shape
   var repeats = List<Repeat>()
   for choice in take @choices { repeats.push(choice.repeat) }
+  repeats.sort_by_int(repeat => repeat.placement.target.corner().index(shape))
   repeats
 }
 
@@ -90,7 +94,7 @@ pub fn Ledger.offer(edit self, take repeat: Repeat) -> Bool {
     == (is_inside(repeat.placement.target, @shape)
       and reads_only_known(repeat.placement, @shape)
       and old @total_area + repeat.placement.target.area() <= runs.max_total_area(@shape)
-      and repeat.bits(@shape) * one_bit
+      and most_bits(repeat, @shape) * one_bit
         < cost_of_new(old @patches, @shape, repeat.placement.target))
   tested claim @choices.size == old @choices.size + Int(result)
 
@@ -98,7 +102,7 @@ pub fn Ledger.offer(edit self, take repeat: Repeat) -> Bool {
   if not repeat.placement.is_decodable(@shape) { return false }
   if @total_area + target.area() > runs.max_total_area(@shape) { return false }
   estimate = cost_of_new(@patches, @shape, target)
-  if repeat.bits(@shape) * one_bit >= estimate { return false }
+  if most_bits(repeat, @shape) * one_bit >= estimate { return false }
 
   cover(edit @patches, @shape, target)
   @total_area += target.area()

@@ -33,7 +33,7 @@ test "a repeat is used just if its new corners pay for it, and it reads known ce
     by_tile =
       new_cells.filter(at => is_corner(canvas, at)).group_by(at => (at % 27 / 8, at / 27 / 8))
     bits = by_tile.values().sum(corners => 2 * corners.size + 4 * min(corners.size, 3))
-    is_used = target.top > 0 and repeat.bits(canvas.shape) < bits
+    is_used = target.top > 0 and repeat.bits(canvas.shape) + 2 < bits
     expect ledger.offer(repeat) == is_used
     if is_used {
       taken.extend(new_cells)
@@ -46,5 +46,6 @@ test "a repeat is used just if its new corners pay for it, and it reads known ce
       == taken.has(at)
   }
 
-  expect ledger.into_repeats() == used
+  expect ledger.into_repeats()
+    == used.sorted_by(repeat => (repeat.placement.target.top, repeat.placement.target.left))
 }

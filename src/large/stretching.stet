@@ -247,8 +247,8 @@ fn Stretcher.repeat(self, canvas: Canvas) -> Repeat {
   target = @placement.target
   var swaps = List<Swap>(), departures = List<Departure>()
   for lesson in @lessons {
-    if lesson is :seen(from) and @seen.get(from) != from {
-      swaps.push(Swap { from, to: @seen.get(from) })
+    if lesson is :sure(from) and @sure.get(from) != from {
+      swaps.push(Swap { from, to: @sure.get(from) })
     }
   }
 
@@ -258,10 +258,9 @@ fn Stretcher.repeat(self, canvas: Canvas) -> Repeat {
       (x, y) = (doubt.x + left.trailing_zeros() % 8, doubt.y + left.trailing_zeros() / 8)
       left &= left - 1
       thread = canvas.cells[Point { x, y }.index(canvas.shape)]
-      if @seen.get(canvas.cells[@placement.source_of(x, y).index(canvas.shape)]) == thread {
-        continue
-      }
-
+      from = canvas.cells[@placement.source_of(x, y).index(canvas.shape)]
+      copied = if @sure.get(from) == no_thread { from } else { @sure.get(from) }
+      if copied == thread { continue }
       departures.push(Departure {
         offset: (y - target.top) * target.width() + x - target.left,
         thread,

@@ -1,0 +1,109 @@
+// The list of repeats in version 2, which is shorter than version 1's in two ways. A repeat may
+// begin a short way after the last one, and it may leave departures to the list of flaws.
+import cursor/bits { Reader, Writer }
+import ../chart { Shape }
+import ../fields { Unreadable, put_varying, read_below, read_fixed, read_varying, width_below }
+import ../repeats { Departure, Repeat }
+import ../runs
+import ./canvas { Canvas }
+import ./flaws { Flaws }
+
+const count_scale = 2
+
+// Each shortcut takes a bit to announce, and is taken only if it's no longer.
+pub fn most_bits(repeat: Repeat, shape: Shape) -> Int { repeat.bits(shape) + 2 }
+
+// Most repeats are beside the last, and begin in the same row or one of the next few.
+fn near_bits(shape: Shape) -> Int { min(width_below(shape.width) + 1, width_below(shape.area())) }
+
+pub fn write(edit writer: Writer, canvas: Canvas, listed: [Repeat]) {
+  known = flaws.find(canvas, listed)
+  known.write(edit writer)
+  put_varying(edit writer, listed.size, count_scale)
+  var scribe = Scribe { shape: canvas.shape }
+  for repeat in listed { scribe.write(edit writer, repeat, known) }
+}
+
+// The lists are only kept for their room.
+type Scribe {
+  shape: Shape,
+  last_start: Int = 0,
+  unmended: List<Departure> = [],
+  mends: List<Bool> = [],
+}
+
+fn Scribe.write(edit self, edit writer: Writer, repeat: Repeat, known: Flaws) {
+  start = repeat.placement.target.corner().index(@shape)
+  gap = start - replace(edit @last_start, start)
+  is_near = 0 <= gap < 1 << near_bits(@shape)
+  writer.put(Int(is_near), 1)
+  if is_near {
+    writer.put(gap, near_bits(@shape))
+  } else {
+    writer.put(start, width_below(@shape.area()))
+  }
+
+  @mends.clear()
+  @unmended.clear()
+  @unmended.extend(repeat.departures)
+  known.for_each_mend(repeat, mend => {
+    at = repeat.departures.partition_point(departure => departure.offset < mend.offset)
+    is_mended = repeat.departures.get(at) == mend
+    if is_mended { @unmended[at].offset = -1 }
+    @mends.push(is_mended)
+  })
+
+  @unmended.retain(departure => departure.offset >= 0)
+  target = repeat.placement.target
+  uses_flaws = @unmended.size < repeat.departures.size
+    and repeats.departure_bits(@shape, target, @unmended) + @mends.size
+      <= repeats.departure_bits(@shape, target, repeat.departures)
+
+  repeat.write_copy(edit writer, @shape)
+  repeats.write_departures(
+    edit writer,
+    @shape,
+    target,
+    if uses_flaws { @unmended[..] } else { repeat.departures[..] },
+  )
+  writer.put(Int(uses_flaws), 1)
+  if uses_flaws {
+    for is_mended in @mends { writer.put(Int(is_mended), 1) }
+  }
+}
+
+pub fn read(edit reader: Reader, shape: Shape) -> List<Repeat> fails Unreadable {
+  known = flaws.read(edit reader, shape)
+  var listed = List<Repeat>(), start = 0, total_area = 0, mends = List<Departure>()
+  for _ in 0..read_varying(edit reader, count_scale, shape.area()) {
+    start = if read_fixed(edit reader, 1) == 1 {
+      start + read_fixed(edit reader, near_bits(shape))
+    } else {
+      read_below(edit reader, shape.area())
+    }
+
+    var repeat = repeats.read_at(edit reader, shape, start)
+    total_area += repeat.placement.target.area()
+    if total_area > runs.max_total_area(shape) { fail Unreadable.malformed }
+    if read_fixed(edit reader, 1) == 1 {
+      mends.clear()
+      known.for_each_mend(repeat, mend => {
+        if read_fixed(edit reader, 1) == 1 { mends.push(mend) }
+      })
+
+      add_departures(edit repeat.departures, mends)
+    }
+
+    listed.push(repeat)
+  }
+
+  listed
+}
+
+fn add_departures(edit departures: List<Departure>, more: [Departure]) fails Unreadable {
+  departures.extend(more)
+  departures.sort_by(departure => departure.offset)
+  for k in 1..departures.size {
+    if departures[k].offset == departures[k - 1].offset { fail Unreadable.malformed }
+  }
+}
