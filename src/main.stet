@@ -1,5 +1,6 @@
 // The command line. This is the only module that reads or writes files.
 import cli
+import cores
 import io
 import ./chart
 import ./copier
@@ -19,6 +20,12 @@ type SameFile {}
 fn read_input(from: Path?, to: Path?) -> List<u8> {
   if from is some(source) and to is some(target) and io.is_same_file(source, target) {
     fail SameFile {}
+  }
+
+  // A plain file is read straight into a list of its size.
+  if from is some(path) and io.stat(path) is some(stat) and stat.kind is :file and stat.size >= 1 << 18 {
+    cores.use_huge_pages()
+    return io.read(path)
   }
 
   io.reader_or_stdin(from).read_all()
