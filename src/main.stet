@@ -23,7 +23,10 @@ fn read_input(from: Path?, to: Path?) -> List<u8> {
   }
 
   // A plain file is read straight into a list of its size.
-  if from is some(path) and io.stat(path) is some(stat) and stat.kind is :file and stat.size >= 1 << 18 {
+  if from is some(path)
+      and io.stat(path) is some(stat)
+      and stat.kind is :file
+      and stat.size >= 1 << 18 {
     cores.use_huge_pages()
     return io.read(path)
   }

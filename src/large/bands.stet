@@ -6,21 +6,21 @@ import masks
 import cpu/simd
 import cpu/simd512
 import ../fields { Unreadable }
-import ./guesses { Guesser, first_contexts, guess_count }
+import ./guesses { Guess, Guesser, all_alike, first_contexts, guess_count }
 import ./lane_coder { Decoder, Encoder, Shares, Slots }
 import ./layout { Layout }
 import ./lookup { Vector, shuffle }
 import ./model { Model, for_each_lane }
 import ./odds { certain }
-import ./spelling { Wrong }
+import ./spelling { Span, Wrong }
 import ./wavefront { Lanes, Step, Window, has_lane, lanes }
 
 // `cells` are the band's.
 pub fn encode(cells: [u8], layout: Layout, band: Int, model: Model) -> List<u8> {
-  var encoder = Encoder(), window = Window()
+  var encoder = Encoder(), window = Window(), misses = Misses {}
   for place in reverse layout.places_in(band) {
     layout.load(edit window, cells, place, true)
-    encode_window(edit encoder, window, model)
+    encode_window(edit encoder, edit misses, window, model)
   }
 
   encoder.finish()
@@ -29,36 +29,42 @@ pub fn encode(cells: [u8], layout: Layout, band: Int, model: Model) -> List<u8> 
 // `cells` are the band's, and begin as zeros.
 pub fn decode(bytes: [u8], edit cells: [u8], layout: Layout, band: Int, model: Model)
     fails Unreadable {
-  var decoder = Decoder(bytes), window = Window()
+  var decoder = Decoder(bytes), window = Window(), misses = Misses {}
   for place in layout.places_in(band) {
     layout.load(edit window, cells, place, false)
-    decode_window(edit decoder, edit window, model)
+    decode_window(edit decoder, edit misses, edit window, model)
     layout.store(window, edit cells, place)
   }
 
   if not decoder.is_at_end() { fail Unreadable.malformed }
 }
 
-simd fn encode_window(edit encoder: Encoder, window: Window, model: Model) {
+// The misses of a step take two loops, since short ones let the processor overlap more of them.
+simd fn encode_window(edit encoder: Encoder, edit misses: Misses, window: Window, model: Model) {
   simd512.enable()
   simd.enable_gathers()
   for step, active in reverse window.active {
     if active == 0 { continue }
     threads = window.neighbor(step, 0, 0)
     answers = ask(window, step, model, (guess, _) => masks.bitmask_x64(k => guess[k] != threads[k]))
-    later = in_order(answers.later)
-    var missed = answers.missed
-    while missed != 0 {
-      k = missed.bit_width() - 1
-      encoder.put(k, model.speller.share_of(answers.wrong_in(k, later), threads[k]))
-      missed ^= u64(1) << k
+    if answers.missed != 0 {
+      misses.note(answers)
+      for_each_lane(answers.missed, k => {
+        misses.spans[k] = model.speller.span_of(misses.wrong_in(k), window.lane(step, k))
+      })
+
+      for_each_lane(
+        answers.missed.reverse_bits(),
+        k => encoder.put(63 - k, misses.spans[63 - k].share()),
+      )
     }
 
     encoder.put_all(answers.shares)
   }
 }
 
-simd fn decode_window(edit decoder: Decoder, edit window: Window, model: Model) fails Unreadable {
+simd fn decode_window(edit decoder: Decoder, edit misses: Misses, edit window: Window, model: Model)
+    fails Unreadable {
   simd512.enable()
   simd.enable_gathers()
   for step in 0..wavefront.window_steps {
@@ -69,16 +75,20 @@ simd fn decode_window(edit decoder: Decoder, edit window: Window, model: Model) 
 
     slots = decoder.slots()
     answers = ask(window, step, model, (_, ends) => masks.bitmask_x64(k => slots[k] >= ends[k]))
-    decoder.pass_all(slots, answers.shares)
     window.set(step, answers.threads)
-    later = in_order(answers.later)
-    for_each_lane(answers.missed, k => {
-      (thread, share) = model.speller.thread_at(answers.wrong_in(k, later), decoder.slot(k))
-        else fail Unreadable.malformed
+    decoder.pass_all(slots, answers.shares)
+    if answers.missed == 0 { continue }
 
-      decoder.pass(k, share)
+    misses.note(answers)
+    for_each_lane(answers.missed, k => {
+      (thread, span) =
+        model.speller.thread_at(misses.wrong_in(k), decoder.slot(k)) else fail Unreadable.malformed
+
       window.set_lane(step, k, thread)
+      misses.spans[k] = span
     })
+
+    for_each_lane(answers.missed, k => decoder.pass(k, misses.spans[k].share()))
   }
 }
 
@@ -96,13 +106,19 @@ inline fn ask(
   active = window.active[step]
   var guesser = Guesser(window, step)
   first = guesser.first
-  second = guesser.next(1)
-  contexts = guesser.first_contexts(second)
   first_chances = model.first[..first_contexts]
-  var wide = [u32(0); lanes], lows = [u16(0); lanes], ends = [u16(0); lanes]
-  for k in 0..lanes { wide[k] = first_chances[Int(contexts[k] % first_contexts)] }
+  var second = Guess { threads: first, contexts: [0; lanes] }
+  var lows = [u16(0); lanes], ends = [u16.wrap(first_chances[all_alike]); lanes]
+  if active & guesser.varied_lanes() != 0 {
+    second = guesser.next(1)
+    contexts = guesser.first_contexts(second)
+    var wide = [u32(0); lanes]
+    for k in 0..lanes { wide[k] = first_chances[Int(contexts[k] % first_contexts)] }
+    for k in 0..lanes { ends[k] = u16.wrap(wide[k]) }
+  }
+
   for k in 0..lanes {
-    ends[k] = if has_lane(active, k) { u16.wrap(wide[k]) } else { certain }
+    ends[k] = if has_lane(active, k) { ends[k] } else { certain }
   }
 
   var waiting = active & wrong_lanes(first, ends), threads = first, later = [first; 3]
@@ -138,22 +154,29 @@ inline fn ask(
   Answers { threads, shares: Shares { lows, widths }, missed: waiting, first, later }
 }
 
-inline fn in_order(guesses: [Vector; 3]) -> [Vector; 3] {
-  var sorted = guesses
-  for k in 0..lanes {
-    (low, high) = (min(guesses[0][k], guesses[1][k]), max(guesses[0][k], guesses[1][k]))
-    sorted[0][k] = min(low, guesses[2][k])
-    sorted[1][k] = max(low, min(high, guesses[2][k]))
-    sorted[2][k] = max(high, guesses[2][k])
-  }
-
-  sorted
+// Room for what's needed, a lane at a time, to spell the threads that no guess had.
+type Misses {
+  first: Vector = [0; lanes],
+  second: Vector = [0; lanes],
+  sorted: [Vector; 3] = [[0; lanes]; 3],
+  spans: [Span; lanes] = [Span { start: 0, end: 0, total: 0 }; lanes],
 }
 
-inline fn Answers.wrong_in(self, k: masks.Lane64, sorted: [Vector; 3]) -> Wrong {
+inline fn Misses.note(edit self, answers: Answers) {
+  [second, third, fourth] = answers.later
+  (@first, @second) = (answers.first, second)
+  for k in 0..lanes {
+    (low, high) = (min(second[k], third[k]), max(second[k], third[k]))
+    @sorted[0][k] = min(low, fourth[k])
+    @sorted[1][k] = max(low, min(high, fourth[k]))
+    @sorted[2][k] = max(high, fourth[k])
+  }
+}
+
+inline fn Misses.wrong_in(self, k: masks.Lane64) -> Wrong {
   Wrong {
     first: @first[k],
-    second: @later[0][k],
-    later: [sorted[0][k], sorted[1][k], sorted[2][k]],
+    second: @second[k],
+    later: [@sorted[0][k], @sorted[1][k], @sorted[2][k]],
   }
 }

@@ -2,8 +2,9 @@
 //
 // The first guess is the thread to the left. Each later one is the nearest thread that hasn't been
 // tried. A guess's context says where and how often its thread is nearby, and ignores its color.
+import masks
 import ./lookup { Vector }
-import ./wavefront { Step, Window, lanes }
+import ./wavefront { Lanes, Step, Window, lanes }
 
 // The neighbors of the stitch at *, as (right, down). Guesses come from the first ten.
 //
@@ -37,6 +38,9 @@ const near_count = 10
 pub const guess_count = 4
 pub const first_contexts = 1 << 14
 pub const later_contexts = 64
+
+// The first guess's context on plain ground.
+pub const all_alike = first_contexts - 1 - (2 << 8)
 
 // The neighbors that have a bit of their own in the low byte of the first guess's context.
 const low_byte = [4, 5, 7, 6, 8, 9, 12, 13]
@@ -95,6 +99,9 @@ inline fn mark_matches(edit sums: Vector, neighbor: Vector, threads: Vector, mar
     sums[k] = if neighbor[k] == threads[k] { sums[k] +% mark } else { sums[k] }
   }
 }
+
+// The lanes in which some neighbor differs from the first guess.
+pub inline fn Guesser.varied_lanes(self) -> Lanes { masks.bitmask_x64(k => @untried_count[k] != 0) }
 
 // `number` counts from 1, for the second guess.
 pub inline fn Guesser.next(edit self, number: Int) -> Guess {

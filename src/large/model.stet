@@ -5,7 +5,7 @@ import cpu/simd512
 import cursor/bits { Reader, Writer }
 import ../fields { Unreadable }
 import ../range_coder { Cost }
-import ./guesses { Guesser, first_contexts, guess_count, later_contexts }
+import ./guesses { Guesser, all_alike, first_contexts, guess_count, later_contexts }
 import ./layout { Layout }
 import ./lookup { Vector }
 import ./odds { Score, Tree, certain }
@@ -95,9 +95,6 @@ simd fn trees_for(edit tallies: [Tally], sampling: Int) -> List<Tree> {
     + scores[first_contexts..].chunks(later_contexts).map(later => Tree(later, sampling))
 }
 
-// Plain ground has this context.
-const all_alike = first_contexts - 1 - (2 << 8)
-
 simd fn Tally.count(edit self, window: Window) {
   simd512.enable()
   edit scores = @scores[..score_count]
@@ -105,11 +102,15 @@ simd fn Tally.count(edit self, window: Window) {
     if active == 0 { continue }
     threads = window.neighbor(step, 0, 0)
     var guesser = Guesser(window, step)
-    second = guesser.next(1)
-    contexts = guesser.first_contexts(second)
     first = guesser.first
     var asked = active & masks.bitmask_x64(k => threads[k] != first[k])
+    if asked | (active & guesser.varied_lanes()) == 0 {
+      scores[all_alike][1] += u32(active.count_ones())
+      continue
+    }
 
+    second = guesser.next(1)
+    contexts = guesser.first_contexts(second)
     plain = active & ~asked & masks.bitmask_x64(k => contexts[k] == all_alike)
     scores[all_alike][1] += u32(plain.count_ones())
     for_each_lane(active & ~plain, k => { scores[contexts[k]][Int(not has_lane(asked, k))] += 1 })

@@ -171,7 +171,16 @@ inline fn Speller.starts_for(self, wrong: Wrong) -> [u16] {
   @starts[at..at + @row_size]
 }
 
-pub inline fn Speller.share_of(self, wrong: Wrong, thread: u8) -> Share {
+// Where a thread's weight lies among those of all the threads that weren't guessed.
+pub data Span { start: u16, end: u16, total: u16 }
+
+pub inline fn Span.share(self) -> Share {
+  low = (u32(@start) * certain + @total - 1) / @total
+  high = (u32(@end) * certain + @total - 1) / @total
+  Share { low, width: high - low }
+}
+
+pub inline fn Speller.span_of(self, wrong: Wrong, thread: u8) -> Span {
   starts = @starts_for(wrong)
   var total = u32(starts[@threads]), skipped = u32(0)
   for guess in wrong.later {
@@ -180,11 +189,11 @@ pub inline fn Speller.share_of(self, wrong: Wrong, thread: u8) -> Share {
     skipped += weight * u32(guess < thread)
   }
 
-  scaled(starts, thread, skipped, total)
+  span_in(starts, thread, skipped, total)
 }
 
 // Returns the thread whose share has the slot, or none if no thread is left.
-pub inline fn Speller.thread_at(self, wrong: Wrong, slot: u16) -> (u8, Share)? {
+pub inline fn Speller.thread_at(self, wrong: Wrong, slot: u16) -> (u8, Span)? {
   starts = @starts_for(wrong)
   var total = u32(starts[@threads]), weights = [u32(0); 3], skipped = u32(0), passed = 0
   for k, guess in wrong.later {
@@ -203,11 +212,13 @@ pub inline fn Speller.thread_at(self, wrong: Wrong, slot: u16) -> (u8, Share)? {
     passed += masks.bitmask_x32(k => starts[at + k] <= sought).count_ones()
   }
 
-  (u8(passed - 1), scaled(starts, u8(passed - 1), skipped, total))
+  (u8(passed - 1), span_in(starts, u8(passed - 1), skipped, total))
 }
 
-inline fn scaled(starts: [u16], thread: u8, skipped: u32, total: u32) -> Share {
-  low = ((starts[thread] - skipped) * certain + total - 1) / total
-  high = ((starts[Int(thread) + 1] - skipped) * certain + total - 1) / total
-  Share { low, width: high - low }
+inline fn span_in(starts: [u16], thread: u8, skipped: u32, total: u32) -> Span {
+  Span {
+    start: u16(starts[thread] - skipped),
+    end: u16(starts[Int(thread) + 1] - skipped),
+    total: u16(total),
+  }
 }

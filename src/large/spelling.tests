@@ -27,11 +27,12 @@ test "the threads that weren't guessed share all the slots" (
   var next = u32(0)
   for thread in 1..threads {
     if later.has(thread) { continue }
-    share = speller.share_of(wrong, thread)
+    span = speller.span_of(wrong, thread)
+    share = span.share()
     expect share.low == next and share.width >= 1
     next += share.width
-    expect speller.thread_at(wrong, u16(share.low)) == (thread, share)
-    expect speller.thread_at(wrong, u16(next - 1)) == (thread, share)
+    expect speller.thread_at(wrong, u16(share.low)) == (thread, span)
+    expect speller.thread_at(wrong, u16(next - 1)) == (thread, span)
   }
 
   expect next == certain
@@ -40,8 +41,8 @@ test "the threads that weren't guessed share all the slots" (
 test "a second guess gets a table of its own where it tells" {
   misses = [Miss { second_guess: 1, thread: 3 }, Miss { second_guess: 2, thread: 4 }].repeat(100)
   speller = trained(misses, 9)
-  expect speller.share_of(Wrong { first: 0, second: 1, later: [0, 0, 1] }, 3).width > 32_000
-  expect speller.share_of(Wrong { first: 0, second: 2, later: [0, 0, 2] }, 4).width > 32_000
+  expect speller.span_of(Wrong { first: 0, second: 1, later: [0, 0, 1] }, 3).share().width > 32_000
+  expect speller.span_of(Wrong { first: 0, second: 2, later: [0, 0, 2] }, 4).share().width > 32_000
 }
 
 test "no thread is left once all have been guessed" {

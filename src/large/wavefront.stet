@@ -5,6 +5,7 @@
 // the lanes is a single load. A cell that's covered, or outside its band of strips, reads as 0.
 import hint
 import masks
+import cpu/simd512
 import ../chart { Shape }
 import ../placement { Rectangle }
 import ./lookup { Vector, load, store }
@@ -105,12 +106,17 @@ pub simd fn Window.load(
   number: Int,
   knows_own_cells: Bool,
 ) {
+  simd512.enable()
   first = number * window_steps
   active = strip.active[first..first + earlier_steps + window_steps]
   @active.copy_from(active[earlier_steps..])
   stride = strip.width - lag
   start = i32(top * strip.width + first - earlier_steps)
+
+  // The encoder goes from right to left, and the decoder from left to right.
+  ahead = if knows_own_cells { -window_steps } else { earlier_steps + window_steps }
   known_steps = if knows_own_cells { earlier_steps + window_steps } else { earlier_steps }
+  for lane in 0..lanes { band.prefetch(Int(start) + lane * stride + ahead) }
   for block in 0..known_steps / 8 {
     busy = any_of_eight(active, 8 * block)
     for group in 0..8 {
@@ -169,6 +175,10 @@ pub inline fn Window.neighbor(self, step: Step, right: Int, down: Int) -> Vector
 
 pub inline fn Window.set(edit self, step: Step, threads: Vector) {
   store(edit @threads, (earlier_steps + step) * pitch + lanes_above, only(@active[step], threads))
+}
+
+pub inline fn Window.lane(self, step: Step, lane: masks.Lane64) -> u8 {
+  @threads[(earlier_steps + step) * pitch + lanes_above + lane]
 }
 
 pub inline fn Window.set_lane(edit self, step: Step, lane: masks.Lane64, thread: u8) {
