@@ -11,7 +11,6 @@ import ./large/format
 import ./large/search
 import ./packed
 import ./plan { Price }
-import ./range_coder { one_bit }
 import ./report
 
 const least_large_cells = 1 << 18
@@ -47,17 +46,9 @@ fn pack_small(chart: Chart) -> List<u8> {
   if with_repeats.size < plain.size { with_repeats } else { plain }
 }
 
-// It's packed without repeats too, unless even a low estimate of that is far larger.
 fn pack_large(chart: LargeChart) -> List<u8> {
   plain_cost = format.low_estimate(chart.canvas)
-  repeats = search.find(chart.canvas, plain_cost).repeats
-  with_repeats = format.write(chart, repeats)
-  if repeats.is_empty() or plain_cost / one_bit / 8 > with_repeats.size * 3 / 2 {
-    return with_repeats
-  }
-
-  plain = format.write(chart, [])
-  if with_repeats.size < plain.size { with_repeats } else { plain }
+  format.write_smaller(chart, search.find(chart.canvas, plain_cost).repeats, plain_cost)
 }
 
 // A chart that has been decoded in full, so writing its text can't fail on the file's account.

@@ -9,10 +9,14 @@ const checksum_size = 4
 
 pub type Version = u8 where 1 <= it <= 2
 
-pub fn seal(contents: [u8], version: Version = 1) -> List<u8> {
-  var file = copy magic.bytes
+pub fn seal(contents: [u8], version: Version = 1) -> List<u8> { seal_pieces([contents], version) }
+
+pub fn seal_pieces(pieces: [[u8]], version: Version) -> List<u8> {
+  var file = List<u8>()
+  file.reserve_exact(head_size + pieces.sum(piece => piece.size) + checksum_size)
+  file.extend(magic)
   file.push(version)
-  file.extend(contents)
+  for piece in pieces { file.extend(piece) }
   file.put_le32(crc.crc32(0, file))
   file
 }

@@ -4,13 +4,13 @@ import cursor/bits { Reader, Writer }
 import ../envelope { Version }
 import ../fields { Unreadable, put_varying, read_varying }
 import ../packed
-import ../range_coder { Cost }
+import ../range_coder { Cost, one_bit }
 import ../repeats { Repeat }
 import ./bands
 import ./canvas { Canvas, LargeChart }
 import ./layout { Layout }
 import ./listing
-import ./model
+import ./model { Model }
 import ./pasting
 import ./wavefront { strip_count }
 
@@ -23,43 +23,125 @@ pub const least_side = 64
 const surveyed_steps = 20_000
 const glanced_steps = 1000
 
+// Repeats are few if they cover less than one cell in this many.
+const cells_per_covered_cell = 8
+
 // The scale of each varying number in the list of bands.
 const strips_scale = 2
 const size_scale = 12
 
 pub data Contents { chart: LargeChart, repeats: List<Repeat> }
 
-// Each repeat has to give exactly the chart's stitches, in all of its rectangle.
+// Writes the chart with its repeats, unless it's no larger without them. Each has to give exactly
+// the chart's stitches, in all of its rectangle. `plain_cost` is from `low_estimate`.
+pub fn write_smaller(chart: LargeChart, repeats: [Repeat], plain_cost: Cost) -> List<u8> {
+  if repeats.is_empty() { return write(chart, []) }
+
+  shape = chart.canvas.shape
+  if repeats.sum(repeat => repeat.placement.target.area()) < shape.area() / cells_per_covered_cell {
+    return write_with_few(chart, repeats)
+  }
+
+  with_repeats = write(chart, repeats)
+  if plain_cost / one_bit / 8 > with_repeats.size * 3 / 2 { return with_repeats }
+
+  plain = write(chart, [])
+  if with_repeats.size < plain.size { with_repeats } else { plain }
+}
+
+// A few repeats hardly change the model, so only the bands that they're in are coded both ways.
+fn write_with_few(chart: LargeChart, repeats: [Repeat]) -> List<u8> {
+  cells = chart.canvas.cells[..]
+  whole = Layout.balanced(chart.canvas.shape, [])
+  holed = Layout(whole.shape, repeats, whole.bounds)
+  (tables, counted) = count_model(cells, whole)
+  count = whole.band_count()
+  coded = parallel.filled_by(2 * count, k => {
+    if k % 2 == 0 { return encode(cells, whole, k / 2, counted) }
+    if holed.has_same_band(whole, k / 2) {
+      List<u8>()
+    } else {
+      encode(cells, holed, k / 2, counted)
+    }
+  })
+
+  plain = List.filled_by(count, band => coded[2 * band][..])
+  around =
+    List.filled_by(count, band => coded[2 * band + Int(not coded[2 * band + 1].is_empty())][..])
+  plain_head = finish_head(begin_head(chart, []), whole, plain)
+  head = finish_head(begin_head(chart, repeats), whole, around)
+  notes = coded_notes(chart)
+  if head.size + around.sum(bytes => bytes.size)
+      < plain_head.size + plain.sum(bytes => bytes.size) {
+    join(head, tables, around, notes)
+  } else {
+    join(plain_head, tables, plain, notes)
+  }
+}
+
 pub fn write(chart: LargeChart, repeats: [Repeat]) -> List<u8> {
   write_in_bands(chart, repeats, Layout.balanced(chart.canvas.shape, repeats))
 }
 
 fn write_in_bands(chart: LargeChart, repeats: [Repeat], layout: Layout) -> List<u8> {
-  cells = chart.canvas.cells[..]
+  ((tables, coded), (writer, notes)) = parallel.both_complete(
+    () => code_cells(chart.canvas.cells, layout),
+    () => (begin_head(chart, repeats), coded_notes(chart)),
+  )
+
+  each_band = coded.map(bytes => bytes[..])
+  join(finish_head(writer, layout, each_band), tables, each_band, notes)
+}
+
+// Returns the model's tables, and the bytes of each band.
+fn code_cells(cells: [u8], layout: Layout) -> (List<u8>, List<List<u8>>) {
+  (tables, counted) = count_model(cells, layout)
+  (tables, parallel.filled_by(layout.band_count(), band => encode(cells, layout, band, counted)))
+}
+
+// The encoder reads its model from the tables, just as the decoder will.
+fn count_model(cells: [u8], layout: Layout) -> (List<u8>, Model) {
   tables = model.survey(cells, layout, surveyed_steps).bytes
   var reader = bits.reader(tables)
   counted = model.read(edit reader, u8(layout.shape.threads)) catch _ {
     panic("a model can be read back")
   }
 
-  bounds = layout.cell_bounds()
-  coded = parallel.filled_by(layout.band_count(), band => {
-    bands.encode(cells[bounds[band]..bounds[band + 1]], layout, band, counted)
-  })
+  (tables, counted)
+}
 
-  var writer = Writer.new(), encoder = range_coder.Encoder.new()
-  packed.write_header(edit writer, layout.shape, chart.lettering)
+fn encode(cells: [u8], layout: Layout, band: Int, counted: Model) -> List<u8> {
+  bounds = layout.cell_bounds()
+  bands.encode(cells[bounds[band]..bounds[band + 1]], layout, band, counted)
+}
+
+fn begin_head(chart: LargeChart, repeats: [Repeat]) -> Writer {
+  var writer = Writer.new()
+  packed.write_header(edit writer, chart.canvas.shape, chart.lettering)
   listing.write(edit writer, chart.canvas, repeats)
+  writer
+}
+
+fn finish_head(take writer: Writer, layout: Layout, coded: [[u8]]) -> List<u8> {
   for band, bytes in coded {
     put_varying(edit writer, layout.bounds[band + 1] - layout.bounds[band] - 1, strips_scale)
     put_varying(edit writer, bytes.size, size_scale)
   }
 
+  writer.finish()
+}
+
+fn coded_notes(chart: LargeChart) -> List<u8> {
+  var encoder = range_coder.Encoder.new()
   _ = packed.code_notes(edit encoder, chart.lettering.notes)
-  var contents = writer.finish() + tables
-  for bytes in coded { contents.extend(bytes) }
-  contents.extend(encoder.finish())
-  envelope.seal(contents, version)
+  encoder.finish()
+}
+
+fn join(head: [u8], tables: [u8], coded: [[u8]], notes: [u8]) -> List<u8> {
+  var pieces: List<[u8]> = [head, tables]
+  pieces.extend(coded)
+  pieces.push(notes)
+  envelope.seal_pieces(pieces, version)
 }
 
 // Estimates what the cells would cost with no repeats. A model fits its own small sample

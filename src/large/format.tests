@@ -1,3 +1,4 @@
+import ../placement { Placement, Point }
 import ../samples { drawn, noise }
 import ./helpers { any_repeats, large_chart_of }
 
@@ -12,6 +13,16 @@ test "a chart comes back with its repeats and notes, in one band or several" (
   strips = strip_count(grid.shape)
   layout = Layout(grid.shape, repeats, if seed % 2 == 0 { [0, strips] } else { [0, 1, strips] })
   expect read(write_in_bands(chart, repeats, layout)) == Contents { chart, repeats }
+}
+
+test "a repeat is kept just if it makes the file smaller, whether it covers little or much" {
+  side = each(20, 32)
+  corner = Point { x: 32, y: 32 }
+  repeat = Repeat { placement: Placement.of_squares(corner, :upright, Point { x: 0, y: 0 }, side) }
+  unit = noise(32, 32, each(1, 4), 1)
+  chart = large_chart_of(drawn(64, 64, 4, (x, y) => unit.cells[y % 32 * 32 + x % 32]))
+  contents = read(write_smaller(chart, [repeat], low_estimate(chart.canvas)))
+  expect contents.chart == chart and contents.repeats.size == Int(unit.shape.threads > 1)
 }
 
 test "a chart with the most threads comes back" {

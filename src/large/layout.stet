@@ -39,6 +39,11 @@ pub fn Layout.balanced(shape: Shape, repeats: [Repeat]) -> Layout {
 pub fn Layout.busy_steps(self) -> Int { @strips.sum(strip => strip.busy_steps) }
 pub fn Layout.band_count(self) -> Int { @bounds.size - 1 }
 
+pub fn Layout.has_same_band(self, other: Layout, band: Int) -> Bool {
+  (first, end) = (@bounds[band], @bounds[band + 1])
+  @strips[first..end] == other.strips[first..end]
+}
+
 // The position of each band's first cell, and then the number of cells.
 pub fn Layout.cell_bounds(self) -> List<Int> {
   @bounds.map(strip => min(strip * lanes, @shape.height) * @shape.width)
