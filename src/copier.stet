@@ -77,11 +77,8 @@ pub fn explain(file: [u8]) -> Text fails Unreadable {
 
 fn unpacks_to(file: [u8], text: [u8]) -> Bool {
   restored = restore(file) catch _ { return false }
-  var at = 0, is_same = true
-  restored.render(piece => {
-    is_same = is_same and text[at..].starts_with(piece)
-    at += piece.size
-  })
-
-  is_same and at == text.size
+  match restored {
+    :small(contents) => contents.chart.render() == text
+    :large(contents) => contents.chart.renders_as(text)
+  }
 }

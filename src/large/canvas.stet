@@ -14,7 +14,7 @@ pub data Canvas { shape: Shape, cells: List<u8> } where cells.size == shape.area
 pub data LargeChart { canvas: Canvas, lettering: Lettering }
 
 // The text is read and written in pieces of whole rows, with about this many cells in each.
-const piece_cells = 1 << 18
+const piece_cells = 1 << 17
 
 // Where the rows are in a file, before their stitches have been read.
 pub data Outline { rows: List<[u8]>, width: Int, lettering: Lettering }
@@ -24,9 +24,18 @@ pub fn outline(file: [u8], least_side: Int) -> Outline? {
   require least_side >= 1
 
   text = file.strip_prefix(byte_order_mark) else file
-  var rows = List<[u8]>(), has_crlf = false, start = 0, rows_end = 0
+  var rows = List<[u8]>(), has_crlf = false, start = 0, rows_end = 0, line_size = 0
   while start < text.size {
-    (line, _) = text[start..].cut('\n')
+    // A line that has a break where the first one did isn't searched. Reading it would notice
+    // another.
+    end = start + line_size
+    line = if text.get(end) == '\n' and text[start] > '\r' {
+      text[start..end]
+    } else {
+      text[start..].cut('\n').0
+    }
+
+    if start == 0 and line.is_ascii() { line_size = line.size }
     row = line.strip_suffix("\r") else line
     if row.is_empty() { break }
 
@@ -128,7 +137,7 @@ fn Palette.read_row(edit self, row: Str, edit stitches: [u8]) -> Bool {
 inline fn Palette.thread_for(edit self, symbol: Char) -> u8? {
   code_point = Int(symbol)
   if @by_code_point.get(code_point) is some(known) and known != no_thread { return known }
-  if @symbols.size == max_threads { return none }
+  if @symbols.size == max_threads or symbol == '\n' { return none }
 
   @by_code_point.grow_to(code_point + 1, no_thread)
   @by_code_point[code_point] = u8(@symbols.size)
@@ -138,58 +147,106 @@ inline fn Palette.thread_for(edit self, symbol: Char) -> u8? {
 
 // Passes the chart's text to `add`, a piece at a time.
 pub fn LargeChart.render<E>(self, piece_size: Int = piece_cells, add: fn([u8]) fails E) {
-  Shape { width, .. } = @canvas.shape
-  if @lettering.has_byte_order_mark { add(byte_order_mark) }
-
-  // Every row is written after a line ending, so the first one's is left out.
-  ending = if @lettering.has_crlf { "\r\n" } else { "\n" }
-  var text = List<u8>(), start = ending.size
-  for cells in @canvas.cells.chunks(piece_size.ceil_div(width) * width) {
-    end = write_rows(cells, width, @lettering.symbols, ending, edit text)
-    add(text[start..end])
-    start = 0
+  press = Press(self, piece_size)
+  var text = List<u8>()
+  for piece in 0..press.piece_count {
+    end = press.print(self, piece, edit text)
+    add(text[..end])
   }
-
-  add(@lettering.notes)
 }
 
-// Returns how much of `text` it has filled.
-simd fn write_rows(
-  cells: [u8],
-  width: Size,
-  symbols: [Char],
-  ending: [u8],
-  edit text: List<u8>,
-) -> Int {
-  var spellings = [u32(0); 256], sizes = [u8(0); 256], longest = 1
-  var ascii = Lookup.filled(symbols.size, 0)
-  for thread, symbol in symbols {
-    spellings[thread] = u32("{symbol}".bytes.load_le64_padded())
-    sizes[thread] = u8(symbol.utf8_size())
-    ascii.set(u8(thread), u8.wrap(spellings[thread]))
-    longest = max(longest, symbol.utf8_size())
+// Whether that's what `render` gives. Each piece is compared while it's in its core's cache.
+pub fn LargeChart.renders_as(self, expected: [u8], piece_size: Int = piece_cells) -> Bool {
+  press = Press(self, piece_size)
+  var starts: List<Int> = [0]
+  for piece, size in parallel.filled_by(press.piece_count, piece => press.size_of(self, piece)) {
+    starts.push(starts[piece] + size)
   }
 
-  text.grow_to(cells.size * longest + cells.size / width * ending.size + 3, 0)
+  if starts[press.piece_count] != expected.size { return false }
+  verdicts = parallel.filled_by(press.piece_count, piece => {
+    var text = List<u8>()
+    end = press.print(self, piece, edit text)
+    text[..end] == expected[starts[piece]..starts[piece + 1]]
+  })
+
+  not verdicts.has(false)
+}
+
+// Has each thread's symbol in UTF-8, lowest byte first, and its size.
+type Press {
+  piece_size: Size,
+  piece_count: Size,
+  ending: List<u8>,
+  spellings: [u32; 256] = [0; 256],
+  sizes: [u8; 256] = [0; 256],
+  longest: Int = 1,
+  ascii: Lookup,
+}
+
+fn Press.new(chart: LargeChart, rough_size: Int) -> Press {
+  shape = chart.canvas.shape
+  rows = rough_size.ceil_div(shape.width)
+  var press = Press {
+    piece_size: rows * shape.width,
+    piece_count: shape.height.ceil_div(rows),
+    ending: if chart.lettering.has_crlf { ['\r', '\n'] } else { ['\n'] },
+    ascii: Lookup.filled(shape.threads, 0),
+  }
+
+  for thread, symbol in chart.lettering.symbols {
+    press.spellings[thread] = u32("{symbol}".bytes.load_le64_padded())
+    press.sizes[thread] = u8(symbol.utf8_size())
+    press.ascii.set(u8(thread), u8.wrap(Int(symbol)))
+    press.longest = max(press.longest, symbol.utf8_size())
+  }
+
+  press
+}
+
+// What comes before a piece's first row, and after its last.
+fn Press.margins(self, lettering: Lettering, piece: Int) -> ([u8], [u8]) {
+  before = if piece == 0 and lettering.has_byte_order_mark { byte_order_mark } else { "" }
+  (before.bytes, if piece == @piece_count - 1 { lettering.notes[..] } else { @ending[..] })
+}
+
+fn Press.size_of(self, chart: LargeChart, piece: Int) -> Int {
+  cells = chart.canvas.cells.chunk_up_to(piece, @piece_size)
+  (before, after) = @margins(chart.lettering, piece)
+  symbols = if @longest == 1 { cells.size } else { cells.sum(thread => Int(@sizes[thread])) }
+  before.size + symbols + (cells.size / chart.canvas.shape.width - 1) * @ending.size + after.size
+}
+
+// Returns how much of `text` the piece has filled.
+simd fn Press.print(self, chart: LargeChart, piece: Int, edit text: List<u8>) -> Int {
+  cells = chart.canvas.cells.chunk_up_to(piece, @piece_size)
+  width = chart.canvas.shape.width
+  (before, after) = @margins(chart.lettering, piece)
+  text.grow_to(before.size + cells.size * @longest + cells.size / width * 2 + after.size + 3, 0)
   edit out = text[..]
   var at: Size = 0
-  for row in cells.chunks(width) {
-    for k, byte in ending { out[at + k] = byte }
-    at += ending.size
-    if longest == 1 and width >= 64 {
+  for y in 0..cells.size / width {
+    for byte in if y == 0 { before } else { @ending[..] } {
+      out[at] = byte
+      at += 1
+    }
+
+    row = cells.chunk(y, width)
+    if @longest == 1 and width >= 64 {
       for x in 0..width by 64 {
         from = min(x, width - 64)
-        store(edit out, at + from, ascii.get_all(load(row, from)))
+        store(edit out, at + from, @ascii.get_all(load(row, from)))
       }
 
       at += width
     } else {
       for thread in row {
-        out.store_le32(at, spellings[thread])
-        at += sizes[thread]
+        out.store_le32(at, @spellings[thread])
+        at += @sizes[thread]
       }
     }
   }
 
-  at
+  out[at..at + after.size].copy_from(after)
+  at + after.size
 }

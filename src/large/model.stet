@@ -47,7 +47,8 @@ pub fn survey(cells: [u8], layout: Layout, steps: Int) -> Survey {
   threads = layout.shape.threads
   var tallies = parallel.filled_by(surveyors, part => {
     var tally = Tally.new(threads), window = Window()
-    for place in places[part * places.size / surveyors..(part + 1) * places.size / surveyors] {
+    for k in part..places.size by surveyors {
+      place = places[k]
       layout.load(edit window, cells[bounds[place.band]..bounds[place.band + 1]], place, true)
       tally.count(window)
     }

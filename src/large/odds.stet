@@ -58,7 +58,9 @@ pub fn Tree.new(scores: [Score], sampling: Int) -> Tree {
 fn grow(scores: [Score], leaf_cost: Cost, edit nodes: List<u8>) -> (u32, u32, Cost) {
   start = nodes.size
   var wrong = scores[0][0], right = scores[0][1], forked_cost = Int.max_value()
-  if scores.size > 1 {
+  if scores.size > 1 and is_too_rare(scores) {
+    (wrong, right) = (u32(scores.sum(score => score[0])), u32(scores.sum(score => score[1])))
+  } else if scores.size > 1 {
     nodes.push(fork)
     low = grow(scores[..scores.size / 2], leaf_cost, edit nodes)
     high = grow(scores[scores.size / 2..], leaf_cost, edit nodes)
@@ -74,6 +76,17 @@ fn grow(scores: [Score], leaf_cost: Cost, edit nodes: List<u8>) -> (u32, u32, Co
   nodes.push(level)
   (wrong, right, cost)
 }
+
+// Most contexts are hardly ever met, and it's a waste of time to try telling those apart.
+inline fn is_too_rare(scores: [Score]) -> Bool {
+  if scores.size != 256 and scores.size != 16 and scores.size != 4 { return false }
+
+  var met = 0
+  for [wrong, right] in scores { met += Int(wrong) + right }
+  met < least_to_fork
+}
+
+const least_to_fork = 12
 
 pub fn Tree.write(self, edit writer: Writer) {
   for node in @nodes {

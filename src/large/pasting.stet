@@ -11,17 +11,40 @@ import ./tiles { Source, store_tile }
 // A repeat that reads from its own rows, and so is pasted one row at a time.
 data Open { index: Int, left: Int, next_departure: Int = 0, colors: Lookup }
 
+const late_parts = 4
+
 pub fn paste_all(repeats: [Repeat], shape: Shape, edit cells: [u8]) {
-  var waiting = List.filled_by(repeats.size, index => index), open = List<Open>()
-  waiting.sort_by_int(index => -repeats[index].placement.target.top)
+  // Most motifs first appear near the top. Once that's complete, each core can take some of the
+  // rest.
+  early_rows = shape.height / (late_parts + 1)
+  part_rows = (shape.height - early_rows).ceil_div(late_parts)
+  var waiting = List<Int>(), by_part = List.filled(late_parts, List<Int>()), open = List<Open>()
+  for index, repeat in reverse repeats {
+    target = repeat.placement.target
+    part = (target.top - early_rows) / part_rows
+    is_in_part = target.top >= early_rows and target.bottom <= early_rows + (part + 1) * part_rows
+    if is_in_part and can_paste_whole(repeat, early_rows) {
+      by_part[part].push(index)
+    } else {
+      waiting.push(index)
+    }
+  }
+
+  waiting.sort_by(index => -repeats[index].placement.target.top)
   for y in 0..shape.height {
+    if y == early_rows {
+      split = y * shape.width
+      paste_parts(repeats, by_part, shape, cells[..split], edit cells[split..], part_rows)
+    }
+
     before = open.size
     while waiting.last() is some(index) and repeats[index].placement.target.top == y {
       waiting.pop()
       repeat = repeats[index]
       target = repeat.placement.target
-      if repeat.placement.source().bottom <= y and min(target.width(), target.height()) >= 8 {
-        paste_whole(repeat, shape, edit cells)
+      if can_paste_whole(repeat, y) {
+        split = y * shape.width
+        paste_whole(repeat, shape, cells[..split], edit cells[split..], split)
       } else {
         open.push(Open { index, left: target.left, colors: colors_of(repeat, shape) })
       }
@@ -34,6 +57,27 @@ pub fn paste_all(repeats: [Repeat], shape: Shape, edit cells: [u8]) {
   }
 }
 
+fn can_paste_whole(repeat: Repeat, known_rows: Int) -> Bool {
+  target = repeat.placement.target
+  repeat.placement.source().bottom <= known_rows and min(target.width(), target.height()) >= 8
+}
+
+fn paste_parts(
+  repeats: [Repeat],
+  by_part: [List<Int>],
+  shape: Shape,
+  known: [u8],
+  edit rest: [u8],
+  part_rows: Int,
+) {
+  part_size = part_rows * shape.width
+  rest.parallel_chunks(part_size, (start, edit part) => {
+    for index in by_part[start / part_size] {
+      paste_whole(repeats[index], shape, known, edit part, known.size + start)
+    }
+  })
+}
+
 inline fn colors_of(repeat: Repeat, shape: Shape) -> Lookup {
   var colors = Lookup.identity(shape.threads)
   for swap in repeat.swaps { colors.set(u8(swap.from), u8(swap.to)) }
@@ -41,7 +85,8 @@ inline fn colors_of(repeat: Repeat, shape: Shape) -> Lookup {
 }
 
 // The last tile of each row and column is moved back, so that it ends with the rectangle.
-simd fn paste_whole(repeat: Repeat, shape: Shape, edit cells: [u8]) {
+// `known` begins with the chart's first cell, and `cells` with the one at `start`.
+simd fn paste_whole(repeat: Repeat, shape: Shape, known: [u8], edit cells: [u8], start: Size) {
   target = repeat.placement.target
   source = Source(repeat.placement, shape)
   colors = colors_of(repeat, shape)
@@ -50,14 +95,14 @@ simd fn paste_whole(repeat: Repeat, shape: Shape, edit cells: [u8]) {
     y = min(i32(top), last_y)
     for left in target.left..target.right by 8 {
       x = min(i32(left), last_x)
-      tile = colors.get_all(source.tile_for(cells, x, y))
-      store_tile(edit cells, y * shape.width + x, u32(shape.width), tile)
+      tile = colors.get_all(source.tile_for(known, x, y))
+      store_tile(edit cells, y * shape.width + x - start, u32(shape.width), tile)
     }
   }
 
   for departure in repeat.departures {
     step = Point { x: departure.offset % target.width(), y: departure.offset / target.width() }
-    cells[target.corner().index(shape) + step.index(shape)] = u8(departure.thread)
+    cells[target.corner().index(shape) + step.index(shape) - start] = u8(departure.thread)
   }
 }
 
