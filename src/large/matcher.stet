@@ -12,7 +12,7 @@ import ./tiles { edges_of, load_tile, turned }
 const least_gain = 48 * one_bit
 
 // After a match this good, the other squares aren't worth trying.
-const ample_gain = 1500 * one_bit
+const ample_gain = 700 * one_bit
 
 // A pattern that has led nowhere this many times is common.
 const common_count = 4

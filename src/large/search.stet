@@ -1,42 +1,27 @@
 // Searches a large chart for repeats, in rounds of rows from the top.
 //
 // In each round, every scout takes its own columns, and matches their anchors with those of earlier
-// rounds. Scouts change nothing that's shared, so they run on all cores. Then their repeats are
+// rounds. They run on all cores. Then their repeats are
 // offered to the ledger, and the anchors that are left are matched with each other and indexed.
 import ../placement { Point, Rectangle }
 import ../range_coder { Cost, one_bit }
 import ../repeats { Repeat }
-import ./anchors { Index, Likes, is_telling, keep_anchors, key_of, scan_width }
+import ./anchors { Index, Likes }
 import ./canvas { Canvas }
-import ./ledger { Ledger, Patch, is_covered }
-import ./matcher { Allowance, Matcher, cost_of_hiding, probe_side }
+import ./ledger { Ledger, is_covered }
+import ./matcher { Allowance, Matcher, cost_of_hiding }
+import ./scouting { Scout, is_in_recent, is_minor, middle_of, round_rows, scout_width }
 import ./stretching { Match }
-import ./tiles { edges_of, load_tile }
-
-const round_rows = 96
-const scans_per_scout = 9
-const scout_width = scans_per_scout * scan_width
 
 // Scouts that work at the same time may all grow the same long border, so their number is limited.
 const team_size = 16
 
-// Anchors are found this many rows at a time, unless those have been covered by then.
-const scan_rows = 16
-
-// A small repeat is often a piece of a larger one that's yet to be found. So a minor one
-// is offered only at the end, and its anchors are still indexed.
-const least_major_side = 32
-const least_thin_major_area = 4096
-const least_major_gain = 300 * one_bit
-
-// An anchor isn't looked up if it's in one of the last few matches.
-const recent_count = 32
-
 // The index keeps this many squares of a pattern. They're the first, which are the originals.
 const most_likes = 6
 
-// Each row has a probe for a short period in every so many columns.
-const probe_spacing = 2048
+// While matches cover less than one cell in this many, the scouts leave the lookups to one core.
+// That's quicker than passing the index between all their caches.
+const cells_per_matched_cell = 16
 
 // A small chart gets as much work as if it had this many more cells.
 const cells_in_advance = 1 << 16
@@ -44,8 +29,6 @@ const cells_in_advance = 1 << 16
 const prefetch_distance = 12
 
 pub data Found { repeats: List<Repeat>, work: Int }
-
-data Anchor { key: u32, position: u32 }
 
 // `plain_cost` estimates what the chart's cells would cost with no repeats.
 pub fn find(canvas: Canvas, plain_cost: Cost) -> Found {
@@ -62,14 +45,14 @@ pub fn find(canvas: Canvas, plain_cost: Cost) -> Found {
 
   for top in 0..shape.height by round_rows {
     search.unfinished.retain(target => target.bottom > top)
+    is_barren = search.lately_matched * cells_per_matched_cell < round_rows * shape.width
+    search.lately_matched /= 2
     for team in 0..scouts.size.ceil_div(team_size) {
-      search.send_out(canvas, top, edit scouts.chunk_up_to(team, team_size))
+      search.send_out(canvas, top, is_barren, edit scouts.chunk_up_to(team, team_size))
     }
 
     search.matcher.allowance.add(Allowance.for_cells(round_rows * shape.width / 4))
-    for row in 0..round_rows {
-      for scout in scouts { search.settle(canvas, scout, row) }
-    }
+    search.settle(canvas, scouts, if is_barren { 0 } else { u32(top * shape.width) })
   }
 
   search.offer_minor(canvas)
@@ -83,9 +66,10 @@ type Search {
   matcher: Matcher,
   unfinished: List<Rectangle> = [],  // The chosen rectangles that may reach into the next round.
   minor: List<Match> = [],
+  lately_matched: Int = 0,  // The area of the matches, which is halved with each round.
 }
 
-fn Search.send_out(edit self, canvas: Canvas, top: Int, edit team: [Scout]) {
+fn Search.send_out(edit self, canvas: Canvas, top: Int, is_barren: Bool, edit team: [Scout]) {
   @matcher.allowance.add(
     Allowance.for_cells(round_rows * min(team.size * scout_width, canvas.shape.width))
   )
@@ -95,7 +79,7 @@ fn Search.send_out(edit self, canvas: Canvas, top: Int, edit team: [Scout]) {
 
   team.parallel_each((_, edit scout) => {
     scout.begin_round(canvas, top, @unfinished)
-    scout.sweep(canvas, @ledger.patches, @index)
+    scout.sweep(canvas, @ledger.patches, if is_barren { none } else { @index })
   })
 
   for edit scout in team {
@@ -104,24 +88,15 @@ fn Search.send_out(edit self, canvas: Canvas, top: Int, edit team: [Scout]) {
   }
 }
 
-fn is_minor(found: Match) -> Bool {
-  target = found.repeat.placement.target
-  is_thin = min(target.width(), target.height()) < least_major_side
-  found.gain < least_major_gain or (is_thin and target.area() < least_thin_major_area)
-}
-
-fn is_in_recent(matches: [Match], cell: Point) -> Bool {
-  matches.last_items(recent_count).any(found => found.repeat.placement.target.has(cell))
-}
-
 // Returns whether the repeat's cells are now covered.
 fn Search.offer(edit self, take found: Match) -> Bool {
+  target = found.repeat.placement.target
+  @lately_matched += target.area()
   if is_minor(found) {
     @minor.push(found)
     return false
   }
 
-  target = found.repeat.placement.target
   is_used = @ledger.offer(take found.repeat)
   if is_used { @unfinished.push(target) }
   is_used
@@ -136,143 +111,36 @@ fn Search.offer_minor(edit self, canvas: Canvas) {
   }
 }
 
-// Matches or indexes the anchors that the scout has left in one row.
-simd fn Search.settle(edit self, canvas: Canvas, scout: Scout, row: Int) {
-  round_start = u32(scout.top * canvas.shape.width)
-  for k in scout.row_starts[row]..scout.row_starts[row + 1] {
-    if scout.unmatched.get(k + prefetch_distance) is some(later) { @index.prefetch(later.key) }
-    Anchor { key, position } = scout.unmatched[k]
-    known = @index.likes(key, 0).matches
-    if known != 0 {
-      likes = @index.likes(key, round_start)
-      if likes.matches != 0 and @covers(canvas, position, likes) { continue }
-      if known.count_ones() >= most_likes { continue }
-    }
+// Matches or indexes the anchors that the scouts have left, in reading order. They've been tried
+// already with the squares before `untried`.
+simd fn Search.settle(edit self, canvas: Canvas, scouts: [Scout], untried: u32) {
+  var settled = List.filled(scouts.size, 0)
+  for row in 0..round_rows {
+    for number, scout in scouts {
+      var k = settled[number]
+      while scout.unmatched.get(k) is some(anchor) and anchor.row == row {
+        if scout.unmatched.get(k + prefetch_distance) is some(later) { @index.prefetch(later.key) }
+        scout.unmatched.prefetch(k + 4 * prefetch_distance)
+        k += 1
+        corner = scout.corner_of(anchor)
+        known = @index.likes(anchor.key, 0).matches
+        if known != 0 {
+          likes = @index.likes(anchor.key, untried)
+          if likes.matches != 0 and @covers(canvas, corner, likes) { continue }
+          if known.count_ones() >= most_likes { continue }
+        }
 
-    @index.add(key, position)
+        @index.add(anchor.key, u32(corner.index(canvas.shape)))
+      }
+
+      settled[number] = k
+    }
   }
 }
 
 // Returns whether the anchor is covered, once it has been tried with its likes.
-fn Search.covers(edit self, canvas: Canvas, position: Int, likes: Likes) -> Bool {
-  corner = Point.of_index(position, canvas.shape)
+fn Search.covers(edit self, canvas: Canvas, corner: Point, likes: Likes) -> Bool {
   if is_covered(@ledger.patches, canvas.shape, middle_of(corner)) { return true }
   if not @matcher.can_afford(likes) or is_in_recent(@minor, middle_of(corner)) { return false }
   @offer(@matcher.match_anchor(canvas, @ledger.patches, corner, likes) else return false)
-}
-
-fn middle_of(corner: Point) -> Point { Point { x: corner.x + 4, y: corner.y + 4 } }
-
-type Scout {
-  matcher: Matcher,
-  left: Int,
-  top: Int = 0,
-
-  // For each scan, its first column, and for each row a bit for each square that may be an anchor.
-  columns: [Int; scans_per_scout],
-  squares: [[u64; round_rows]; scans_per_scout] = [[0; round_rows]; scans_per_scout],
-
-  proposals: List<Match> = [],
-  unmatched: List<Anchor> = [],
-  row_starts: [Size; round_rows + 1] = [0; round_rows + 1],
-}
-
-// A scan that would pass the chart's edge is moved back.
-fn Scout.new(take matcher: Matcher, left: Int, width: Int) -> Scout {
-  var columns = [0; scans_per_scout]
-  for scan in 0..scans_per_scout { columns[scan] = min(left + scan * scan_width, width - 64) }
-  Scout { matcher, left, columns }
-}
-
-fn Scout.begin_round(edit self, canvas: Canvas, top: Int, covered: [Rectangle]) {
-  @top = top
-  @unmatched.clear()
-  rows = (canvas.shape.height - 7 - top).clamp(0, round_rows)
-  for scan in 0..scans_per_scout {
-    @squares[scan][..rows].fill(
-      bits_between(@left + scan * scan_width - @columns[scan], scan_width)
-    )
-    @squares[scan][rows..].fill(0)
-  }
-
-  for target in covered { @pass_over(target) }
-}
-
-// Drops the squares that overlap the rectangle.
-simd fn Scout.pass_over(edit self, target: Rectangle) {
-  (first, end) = (max(target.top - 7 - @top, 0), min(target.bottom - @top, round_rows))
-  for scan in 0..scans_per_scout {
-    (from, to) = (target.left - 7 - @columns[scan], target.right - @columns[scan])
-    if first >= end or to <= 0 or from >= scan_width { continue }
-    kept = ~bits_between(from, to)
-    for edit row in @squares[scan][first..end] { row &= kept }
-  }
-}
-
-fn bits_between(from: Int, to: Int) -> u64 {
-  (u64(1) << to.clamp(0, scan_width)) - (u64(1) << from.clamp(0, scan_width))
-}
-
-simd fn Scout.sweep(edit self, canvas: Canvas, patches: [Patch], index: Index) {
-  cells = canvas.cells[..]
-  width = u32(canvas.shape.width)
-  for row in 0..round_rows {
-    y = @top + row
-    if row % scan_rows == 0 { @find_anchors(canvas, row) }
-    if y + probe_side <= canvas.shape.height { @probe(canvas, patches, y) }
-    for scan in 0..scans_per_scout {
-      var left = @squares[scan][row]
-      while left != 0 {
-        corner = Point { x: @columns[scan] + left.trailing_zeros(), y }
-        left &= left - 1
-        position = u32(corner.index(canvas.shape))
-        (across, down) = edges_of(load_tile(cells, position, width))
-        if not is_telling(across, down) { continue }
-
-        key = key_of(across, down)
-        likes = index.likes(key, 0)
-        if likes.matches != 0
-            and @matcher.can_afford(likes)
-            and not is_in_recent(@proposals, middle_of(corner))
-            and @matcher.match_anchor(canvas, patches, corner, likes) is some(found) {
-          @propose(found)
-          left &= @squares[scan][row]
-        } else {
-          @unmatched.push(Anchor { key, position })
-        }
-      }
-    }
-
-    @row_starts[row + 1] = @unmatched.size
-  }
-}
-
-fn Scout.find_anchors(edit self, canvas: Canvas, first_row: Int) {
-  width = canvas.shape.width
-  for scan in 0..scans_per_scout {
-    edit rows = @squares[scan][first_row..first_row + scan_rows]
-    first = rows.find_where(row => row != 0) else continue
-    last = rows.find_last_where(row => row != 0) else continue
-    start = (@top + first_row + first) * width + @columns[scan]
-    keep_anchors(canvas.cells, u32(start), u32(width), edit rows[first..last + 1])
-  }
-}
-
-// The probes move along by the golden ratio from row to row, so they visit the columns evenly too.
-fn Scout.probe(edit self, canvas: Canvas, patches: [Patch], y: Int) {
-  places = canvas.shape.width - probe_side + 1
-  x = @left + (((y * 40_503 % 65_536) * min(places, probe_spacing) / 65_536) - @left).floor_mod(
-    probe_spacing
-  )
-  if x >= min(@left + scout_width, places) { return }
-
-  middle = Point { x: x + probe_side / 2, y: y + probe_side / 2 }
-  if is_covered(patches, canvas.shape, middle) { return }
-  if is_in_recent(@proposals, middle) { return }
-  if @matcher.match_period(canvas, patches, Point { x, y }) is some(found) { @propose(found) }
-}
-
-fn Scout.propose(edit self, take found: Match) {
-  if not is_minor(found) { @pass_over(found.repeat.placement.target) }
-  @proposals.push(found)
 }

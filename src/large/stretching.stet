@@ -4,6 +4,7 @@
 // the very line where the likeness ends. The swaps and departures are picked up along the way.
 import masks
 import ../growth { Edge }
+import ../patterns { transpose }
 import ../placement { Placement, Point, Rectangle }
 import ../range_coder { Cost, one_bit }
 import ../repeats { Departure, Repeat, Swap }
@@ -42,11 +43,13 @@ type Lesson = seen(u8) | sure(u8)
 
 pub type Stretcher {
   placement: Placement,
+  source: Source,
   gain: Cost = 0,
   seen: Lookup,
   sure: Lookup,
   lessons: List<Lesson> = [],
   doubts: List<Doubt> = [],
+  trouble: Board = 0,  // The cells of one tile that made the last lines fail, if that's known.
   swap_cost: u16,
   departure_cost: u16,
   pub readonly tiles_compared: Int = 0,
@@ -54,8 +57,10 @@ pub type Stretcher {
 
 pub fn Stretcher.new(canvas: Canvas) -> Stretcher {
   nowhere = Point { x: 0, y: 0 }
+  empty = Placement(Rectangle.at(nowhere, 0, 0), :upright, nowhere)
   Stretcher {
-    placement: Placement(Rectangle.at(nowhere, 0, 0), :upright, nowhere),
+    placement: empty,
+    source: Source(empty, canvas.shape),
     seen: Lookup.filled(canvas.shape.threads, no_thread),
     sure: Lookup.filled(canvas.shape.threads, no_thread),
     swap_cost: u16((2 * canvas.shape.thread_bits() + 1) * one_bit),
@@ -77,6 +82,7 @@ pub fn Stretcher.grow(
   @forget_after(0, 0)
   @placement = seed
   if not seed.is_decodable(canvas.shape) { return none }
+  @source = Source(seed, canvas.shape)
   @gain = try @compare(canvas, patches, seed.target, false)
 
   // The edges take turns. One that gets stuck is tried again when it has doubled in length.
@@ -119,7 +125,7 @@ fn Stretcher.stride(edit self, canvas: Canvas, patches: [Patch], edge: Edge) -> 
   false
 }
 
-// Moves the edge out for as long as that's worthwhile, and finds the last line by halving.
+// Moves the edge out for as long as that's worthwhile.
 fn Stretcher.creep(edit self, canvas: Canvas, patches: [Patch], edge: Edge) {
   var too_many = lines_to_next_tile(@placement.target, edge)
   for _ in 0..creep_tiles {
@@ -127,10 +133,24 @@ fn Stretcher.creep(edit self, canvas: Canvas, patches: [Patch], edge: Edge) {
     too_many = 8
   }
 
+  // The tile that failed usually shows where the likeness ends. If not, that's found by halving.
   while too_many > 1 {
-    half = too_many / 2
-    too_many = if @extend(canvas, patches, edge, half, true) { too_many - half } else { half }
+    alike = lines_before(@trouble, edge) - (8 - lines_to_next_tile(@placement.target, edge))
+    if alike <= 0 { return }
+    lines = if alike < too_many { alike } else { too_many / 2 }
+    too_many = if @extend(canvas, patches, edge, lines, true) {
+      min(too_many, alike + 1) - lines
+    } else {
+      lines
+    }
   }
+}
+
+// How many of a tile's lines, going toward that edge, come before one with several of those cells.
+fn lines_before(cells: Board, edge: Edge) -> Int {
+  lines = if edge is :left | :right { transpose(cells) } else { cells }
+  several = lines & ((lines | 0x8080_8080_8080_8080) - 0x0101_0101_0101_0101)
+  (if edge is :right | :bottom { several.trailing_zeros() } else { several.leading_zeros() }) / 8
 }
 
 fn lines_to_next_tile(target: Rectangle, edge: Edge) -> Int {
@@ -152,6 +172,7 @@ fn Stretcher.extend(
   must_pay: Bool,
 ) -> Bool {
   (target, added) = growth.widen(@placement.target, edge, lines)
+  @trouble = 0
   if not Placement { ..@placement, target }.is_decodable(canvas.shape) { return false }
 
   (lessons, doubts) = (@lessons.size, @doubts.size)
@@ -175,9 +196,10 @@ simd fn Stretcher.compare(
 ) -> Cost? {
   cells = canvas.cells[..]
   (width, across) = (u32(canvas.shape.width), u32(tiles_across(canvas.shape)))
-  source = Source(@placement, canvas.shape)
+  source = @source
   most_departures = 2 + part.area() / cells_per_departure
   var price = 0, colored = 0, swaps = 0, departures = 0, tiles = 0, uncovered = Board(0)
+  var trouble = Board(0)
   is_alike = all_tiles_in(part, (column, row, inside) => {
     (x, y) = (i32(8 * column), i32(8 * row))
     patch = patches[row * across + column]
@@ -192,6 +214,7 @@ simd fn Stretcher.compare(
     var unlike = inside & masks.bitmask_x64(k => expected[k] != to[k])
     if unlike == 0 { return true }
 
+    trouble = unlike
     var unknown = inside & masks.bitmask_x64(k => expected[k] == no_thread)
     departures += (unlike & ~unknown).count_ones()
     while unknown != 0 and departures <= most_departures {
@@ -223,6 +246,7 @@ simd fn Stretcher.compare(
   })
 
   @tiles_compared += tiles
+  if not is_alike { @trouble = trouble } else if uncovered == 0 { @trouble = Board.max_value() }
   if not is_alike or uncovered == 0 { return none }
   gain = price - swaps * @swap_cost - departures * @departure_cost
   if must_pay and gain + colored * sliver_price <= 0 { none } else { gain }
