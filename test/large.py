@@ -1,6 +1,9 @@
 #!/usr/bin/env python3
 """Packs charts of real size, and the largest that's allowed, with the built program."""
-from quilts import noise, quilt, round_trip, run, text, tiles
+import os
+
+from cooperative import charts
+from quilts import explain, noise, quilt, round_trip, run, text, tiles, turned
 
 # From neighbors alone this takes about 165,000 bytes, and xz needs 241,000.
 assert round_trip("a king-size quilt", quilt(2000, 3, block=60, motif_count=30)) < 20_000
@@ -8,6 +11,25 @@ assert round_trip("a king-size quilt", quilt(2000, 3, block=60, motif_count=30))
 # Noise in 16 threads holds 500,000 bytes, and the choice of tiles 7,813.
 assert round_trip("noise", noise(1000, 1, "abcdefghijklmnop")) < 515_000
 assert round_trip("lookalike tiles", tiles(1000, 1)) < 9_000
+
+# None of these may take more than it did in version 1, or depend on the number of cores.
+for (name, rows), old_size in zip(charts(), (51_965, 38_384, 42_763, 564_929)):
+    assert round_trip(name, rows) <= old_size
+    files = set()
+    for cores in ("1", "3", "4"):
+        os.environ["STET_CORES"] = cores
+        files.add(run("pack", text(rows)).stdout)
+    assert len(files) == 1
+
+# The first repeat is nearly the whole chart, and there has to be work left to find the second.
+assert round_trip("wallpaper", [row * 125 for row in noise(16, 1, "abcde")] * 125) < 400
+
+# A motif of 576 stitches in three threads holds 114 bytes, and here it's the only thing to find.
+speckled, motif = noise(2000, 1, "abcde"), noise(24, 2, "abc")
+for left, top, way in ((100, 100, 0), (1500, 1800, 5)):
+    for y, row in enumerate(turned(motif, way), top):
+        speckled[y] = speckled[y][:left] + row + speckled[y][left + 24:]
+assert b"by 1 rectangle\n" in explain(run("pack", text(speckled)).stdout)
 
 largest = quilt(8192, 1, block=100, motif_count=40)
 assert round_trip("the largest quilt", largest) < 170_000

@@ -96,3 +96,8 @@ def round_trip(name, rows):
 def run(command, data, check=True):
     arguments = [os.environ["PROGRAM"], command, "-", "-"]
     return subprocess.run(arguments, input=data, capture_output=True, check=check)
+
+
+def explain(packed):
+    arguments = [os.environ["PROGRAM"], "explain", "-"]
+    return subprocess.run(arguments, input=packed, capture_output=True, check=True).stdout

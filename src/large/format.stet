@@ -8,7 +8,7 @@ import ../range_coder { Cost, one_bit }
 import ../repeats { Repeat }
 import ./bands
 import ./canvas { Canvas, LargeChart }
-import ./layout { Layout }
+import ./layout { Layout, max_bands }
 import ./listing
 import ./model { Model }
 import ./pasting
@@ -23,6 +23,9 @@ pub const least_side = 64
 const surveyed_steps = 20_000
 const glanced_steps = 1000
 
+// A very simple chart is quick to code on one core, and more bands would be most of its file.
+const cost_per_band = 4096 * 8 * one_bit
+
 // Repeats are few if they cover less than one cell in this many.
 const cells_per_covered_cell = 8
 
@@ -35,24 +38,25 @@ pub data Contents { chart: LargeChart, repeats: List<Repeat> }
 // Writes the chart with its repeats, unless it's no larger without them. Each has to give exactly
 // the chart's stitches, in all of its rectangle. `plain_cost` is from `low_estimate`.
 pub fn write_smaller(chart: LargeChart, repeats: [Repeat], plain_cost: Cost) -> List<u8> {
-  if repeats.is_empty() { return write(chart, []) }
+  most_bands = (plain_cost / cost_per_band).clamp(1, max_bands)
+  if repeats.is_empty() { return write(chart, [], most_bands) }
 
   shape = chart.canvas.shape
   if repeats.sum(repeat => repeat.placement.target.area()) < shape.area() / cells_per_covered_cell {
-    return write_with_few(chart, repeats)
+    return write_with_few(chart, repeats, most_bands)
   }
 
-  with_repeats = write(chart, repeats)
+  with_repeats = write(chart, repeats, most_bands)
   if plain_cost / one_bit / 8 > with_repeats.size * 3 / 2 { return with_repeats }
 
-  plain = write(chart, [])
+  plain = write(chart, [], most_bands)
   if with_repeats.size < plain.size { with_repeats } else { plain }
 }
 
 // A few repeats hardly change the model, so only the bands that they're in are coded both ways.
-fn write_with_few(chart: LargeChart, repeats: [Repeat]) -> List<u8> {
+fn write_with_few(chart: LargeChart, repeats: [Repeat], most_bands: Int) -> List<u8> {
   cells = chart.canvas.cells[..]
-  whole = Layout.balanced(chart.canvas.shape, [])
+  whole = Layout.balanced(chart.canvas.shape, [], most_bands)
   holed = Layout(whole.shape, repeats, whole.bounds)
   (tables, counted) = count_model(cells, whole)
   count = whole.band_count()
@@ -79,8 +83,8 @@ fn write_with_few(chart: LargeChart, repeats: [Repeat]) -> List<u8> {
   }
 }
 
-pub fn write(chart: LargeChart, repeats: [Repeat]) -> List<u8> {
-  write_in_bands(chart, repeats, Layout.balanced(chart.canvas.shape, repeats))
+fn write(chart: LargeChart, repeats: [Repeat], most_bands: Int = max_bands) -> List<u8> {
+  write_in_bands(chart, repeats, Layout.balanced(chart.canvas.shape, repeats, most_bands))
 }
 
 fn write_in_bands(chart: LargeChart, repeats: [Repeat], layout: Layout) -> List<u8> {

@@ -8,6 +8,7 @@ import ./wavefront { Strip, Window, holes_by_strip, lanes, window_count }
 // Each band costs a few hundred bytes, so after the first four they have to be larger.
 const steps_per_early_band = 2048
 const steps_per_band = 8192
+pub const max_bands = 16
 
 // `bounds` has the first strip of each band, and then the number of strips.
 pub type Layout {
@@ -22,10 +23,10 @@ pub fn Layout.new(shape: Shape, repeats: [Repeat], take bounds: List<Int>) -> La
 }
 
 // Gives each band about the same work. That doesn't depend on the machine, so nor does the file.
-pub fn Layout.balanced(shape: Shape, repeats: [Repeat]) -> Layout {
+pub fn Layout.balanced(shape: Shape, repeats: [Repeat], most_bands: Int = max_bands) -> Layout {
   var layout = Layout(shape, repeats, [0]), done = 0
   total = layout.busy_steps()
-  count = max((total / steps_per_early_band).clamp(1, 4), total / steps_per_band)
+  count = min(max((total / steps_per_early_band).clamp(1, 4), total / steps_per_band), most_bands)
   for k, strip in layout.strips {
     is_past_share = (done + strip.busy_steps / 2) * count > total * layout.bounds.size
     if k > 0 and is_past_share { layout.bounds.push(k) }

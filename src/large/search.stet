@@ -3,6 +3,7 @@
 // In each round, every scout takes its own columns, and matches their anchors with those of earlier
 // rounds. They run on all cores. Then their repeats are
 // offered to the ledger, and the anchors that are left are matched with each other and indexed.
+import ../chart { Shape }
 import ../placement { Point, Rectangle }
 import ../range_coder { Cost, one_bit }
 import ../repeats { Repeat }
@@ -15,6 +16,10 @@ import ./stretching { Match }
 
 // Scouts that work at the same time may all grow the same long border, so their number is limited.
 const team_size = 16
+
+// The reward for a match covers the work of growing one that's smaller than this.
+const least_refunded_area = 1 << 15
+const cells_per_grown_tile = 56
 
 // The index keeps this many squares of a pattern. They're the first, which are the originals.
 const most_likes = 6
@@ -57,7 +62,21 @@ pub fn find(canvas: Canvas, plain_cost: Cost) -> Found {
 
   search.offer_minor(canvas)
   work = search.matcher.work + scouts.sum(scout => scout.matcher.work)
-  Found { repeats: (take search.ledger).into_repeats(), work }
+  Found { repeats: without_swallowed((take search.ledger).into_repeats(), shape), work }
+}
+
+// A repeat of a good part of the chart may have grown back over some that were found before it.
+fn without_swallowed(take repeats: List<Repeat>, shape: Shape) -> List<Repeat> {
+  giants = repeats
+    .map(repeat => repeat.placement.target)
+    .filter(target => target.area() > shape.area() / 8)
+  repeats.retain(repeat => {
+    target = repeat.placement.target
+    last = Point { x: target.right - 1, y: target.bottom - 1 }
+    not giants.any(giant => giant != target and giant.has(target.corner()) and giant.has(last))
+  })
+
+  repeats
 }
 
 type Search {
@@ -98,8 +117,17 @@ fn Search.offer(edit self, take found: Match) -> Bool {
   }
 
   is_used = @ledger.offer(take found.repeat)
-  if is_used { @unfinished.push(target) }
-  is_used
+  if not is_used { return false }
+
+  // Each scout in its way may have grown it, and that mustn't starve the rest of the search.
+  growers = min(target.width() / scout_width + 2, team_size)
+  refund = growers * target.area() / cells_per_grown_tile
+  if target.area() >= least_refunded_area {
+    @matcher.allowance.add(Allowance { any: refund, common: refund })
+  }
+
+  @unfinished.push(target)
+  true
 }
 
 fn Search.offer_minor(edit self, canvas: Canvas) {

@@ -1,4 +1,5 @@
 import ../chart { Grid }
+import ../placement { Placement }
 import ../samples { drawn, noise, stamp, turned }
 import ./format
 import ./helpers { canvas_of, uncovered_cells }
@@ -70,4 +71,14 @@ test "there's nothing to copy in noise or plain ground" {
 test "the search keeps to its allowance" {
   grid = noise(500, 256, 255, 1)
   expect searched(grid).work < grid.cells.size / 16
+}
+
+test "only a repeat that's wholly inside a larger one is dropped" {
+  repeats = [(10, 4), (28, 4), (10, 20)].map(((at, side)) => {
+    Repeat {
+      placement: Placement.of_squares(Point { x: at, y: at }, :upright, Point { x: 0, y: 0 }, side),
+    }
+  })
+
+  expect without_swallowed(repeats, Shape { width: 40, height: 40, threads: 1 }) == repeats[1..]
 }
