@@ -17,7 +17,7 @@ const least_large_cells = 1 << 18
 
 pub fn pack(text: [u8], large_cells: Int = least_large_cells) -> List<u8> fails Invalid {
   // Every stitch is restored. This is checked on every call, since the sender may keep no original.
-  tested claim if succeeds { unpacks_to(result, text) }
+  claim if succeeds { unpacks_to(result, text) }
 
   file = smallest_file(text, large_cells)
   if not unpacks_to(file, text) { panic("the packed chart doesn't unpack to the original") }

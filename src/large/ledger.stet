@@ -90,13 +90,13 @@ pub fn is_covered(patches: [Patch], shape: Shape, cell: Point) -> Bool {
 
 // Uses the repeat if it pays for itself, and returns whether it did.
 pub fn Ledger.offer(edit self, take repeat: Repeat) -> Bool {
-  tested claim result
+  claim result
     == (is_inside(repeat.placement.target, @shape)
       and reads_only_known(repeat.placement, @shape)
       and old @total_area + repeat.placement.target.area() <= runs.max_total_area(@shape)
       and most_bits(repeat, @shape) * one_bit
         < cost_of_new(old @patches, @shape, repeat.placement.target))
-  tested claim @choices.size == old @choices.size + Int(result)
+  claim @choices.size == old @choices.size + Int(result)
 
   target = repeat.placement.target
   if not repeat.placement.is_decodable(@shape) { return false }

@@ -3,6 +3,7 @@
 import cursor/bits { Reader, Writer }
 import ../chart { Shape }
 import ../fields { Unreadable, put_varying, read_below, read_fixed, read_varying, width_below }
+import ../placement { is_inside, reads_only_known }
 import ../repeats { Departure, Repeat }
 import ../runs
 import ./canvas { Canvas }
@@ -73,6 +74,13 @@ fn Scribe.write(edit self, edit writer: Writer, repeat: Repeat, known: Flaws) {
 }
 
 pub fn read(edit reader: Reader, shape: Shape) -> List<Repeat> fails Unreadable {
+  // No file, whoever wrote it, can make a copy read a cell that the decoder doesn't know yet.
+  claim if succeeds {
+    every repeat in result {
+      is_inside(repeat.placement.target, shape) and reads_only_known(repeat.placement, shape)
+    }
+  }
+
   known = flaws.read(edit reader, shape)
   var listed = List<Repeat>(), start = 0, total_area = 0, mends = List<Departure>()
   for _ in 0..read_varying(edit reader, count_scale, shape.area()) {
