@@ -1,5 +1,4 @@
 // Squares of 8 by 8 cells. One fills a vector, so a single shuffle turns it any way.
-import hint
 import masks
 import ../chart { Shape }
 import ../placement { Orientation, Placement, Point }
@@ -21,7 +20,6 @@ pub inline fn load_tile(cells: [u8], at: Int, stride: u32) -> Tile {
 }
 
 fn load_overhanging(cells: [u8], at: Int, stride: u32) -> Tile {
-  hint.no_inline()
   var tile = [u8(0); 64]
   for k in 0..64 { tile[k] = cells.get(at + k / 8 * stride + k % 8) else 0 }
   tile

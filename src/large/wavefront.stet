@@ -3,7 +3,6 @@
 // Those rows are a strip. Each runs three columns behind the one above it, so that at every step
 // all 64 cells have their neighbors. A window holds 64 steps, laid out so that each neighbor of all
 // the lanes is a single load. A cell that's covered, or outside its band of strips, reads as 0.
-import hint
 import masks
 import cpu/simd512
 import ../chart { Shape }
@@ -212,7 +211,6 @@ pub simd fn Window.store(self, edit band: [u8], top: Int, strip: Strip, number: 
 }
 
 fn store_overhanging(edit band: [u8], at: Int, stride: u32, tile: Vector) {
-  hint.no_inline()
   var left = masks.bitmask_x64(k => tile[k] != 0)
   while left != 0 {
     k = left.trailing_zeros()
