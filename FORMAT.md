@@ -1,4 +1,5 @@
 # The packed format, version 1
+Version 2, which is for large charts, follows below.
 
 | Bytes | What they hold |
 |-|-|
@@ -44,3 +45,70 @@ constants are part of the format. Those of the search aren't.
 
 A file is refused if a rectangle leaves the chart, if any of its cells would read one that's off the
 chart or not earlier, or if the rectangles' total area is over 16 times the chart's.
+
+# Version 2
+This is made to be decoded 64 cells at a time, on several cores. The chart has to be at least 64
+stitches each way, in at most 255 threads. The constants of the modules that are named here, which
+are all in src/large, are part of the format.
+
+| Bytes | What they hold |
+|-|-|
+| 4 | `STC`, and the version, 2 |
+| any | the header, the flaws, the repeats and the list of bands, as bits, padded to a whole byte |
+| any | the model, as bits, padded to a whole byte |
+| any | the code of each band |
+| any | the notes, as in version 1 |
+| 4 | the CRC-32 |
+
+The header is version 1's, up to the size of the notes.
+
+## Flaws and repeats
+A *flaw* is a stray stitch in a source, with the thread that copies may read in its place. Its *rank*
+numbers the cells by blocks of 64 by 64, with the blocks and each one's cells in reading order.
+
+| Field | Code |
+|-|-|
+| the number of flaws | `varying(4)` |
+| for each: the ranks skipped since the last one, and its thread | `varying(10)`, a thread |
+| the number of repeats, and then for each: | `varying(2)` |
+| whether it starts soon after the last one, or after 0 for the first | a bit |
+| if so, how far after, or else its start | `below(2 * width)` but no longer than the other, `below(cells)` |
+| the rest of a repeat of version 1 | |
+| whether it mends flaws | a bit |
+| if so, for each flaw in its source, by rank: whether it's mended | a bit |
+
+A mended flaw is one more departure, whose thread is the flaw's after the swaps. A cell can't have two.
+
+The uncovered cells are decoded first, and then the repeats. They're held to version 1's rules, but
+each gives all of its rectangle, so those that overlap have to agree, and their order doesn't matter.
+
+## Bands
+A *strip* is 64 rows. For each band, until the strips are used up, the list has its strips - 1 as
+`varying(2)`, and the bytes of its code as `varying(12)`.
+
+Row k of a strip is *lane* k, and at step t it's at column t - 3k. As a neighbor, a cell reads as
+thread 0 if it's covered or outside the band (wavefront.stet). An uncovered cell has up to four
+*guesses*, which are the different threads among ten of its neighbors, and each guess has a context
+(guesses.stet, and plainly in guesses.tests).
+
+Each lane has a 32-bit rANS state, whose low 15 bits are the slot of its next outcome. The guesses
+take the slots in turn, and those that are left mean a *miss* (bands.stet). A code begins with the 64
+states, each as its number of bits less 17, in 4 bits, and then all but its top bit. After padding to
+a byte come 16-bit words, lowest byte first, and a state takes one whenever it falls below 2^16. In a
+step, the lanes first decode their guesses, from lane 0 up, and then those that missed spell their
+threads, in the same order. In the end, every state has to be 2^16, with no word left.
+
+## The model
+First comes a binary tree for each guess, over its 2^14, 64, 64 or 64 contexts. A 1 is a fork, which is
+followed by its lower half and then its upper. A 0 is a leaf, with 6 bits for its chance (odds.stet).
+
+Then come the tables for spelling (spelling.stet). For each thread as the first guess:
+
+| Field | Code |
+|-|-|
+| its common table | a table |
+| the number of second guesses that have their own | `varying(0)` |
+| for each: the threads skipped since the last one, and its table | `varying(0)`, a table |
+
+A table is a count as `varying(1)`, and for each entry the threads skipped and then its level - 1, as
+`varying(0)` each. A thread's weight is about the square of its level. Those that were guessed have none.

@@ -8,6 +8,9 @@
 - SPEC.md gives no sizes. A few bytes of packed file can describe a huge chart, so there have to be
   limits: 67,108,864 stitches (8,192 by 8,192), 65,536 symbols, and 1 MiB of notes. A king-size
   quilt is about 2,000 by 2,000. Are these enough?
+- Large charts are now packed in version 2 of the format, which is where nearly all of their speed
+  comes from. Old files still open, but an old copy of the program refuses the new files, and says
+  that it doesn't know their format. Can the members all update?
 
 ## Rules that must always hold
 1. I get my chart back exactly, with every stitch, even where I strayed from a repeat.
@@ -20,15 +23,22 @@
 7. A run that fails leaves my files as they were.
 
 ## Other rules
+- A chart is *large* if it has at least 262,144 stitches (512 by 512), at least 64 each way, and at
+  most 255 threads. Any other is packed in version 1, by slower code that looks harder.
+- A chart packs to the same file on any number of cores.
 - A rectangle isn't always found, since the search takes shortcuts. That costs bytes, never stitches.
   - A repeat has to have an exact 6 by 6 square with some detail, where the search looks: at every
     third row and column. A chart that's under 6 stitches wide or high gets no copies.
-  - Squares are hashed by which adjacent cells differ, and only the last eight of each pattern are
-    kept. So a motif in which no two adjacent stitches are alike may be missed.
+  - In a large chart the squares are 8 by 8, and the search looks at about one in 32 of the detailed
+    ones. So on busy ground, a motif that's under about 20 stitches a side may be missed, and so may
+    one that's nearly all straight lines. A border has to be at least 6 stitches deep.
+  - Squares are hashed by which adjacent cells differ, and at most eight of each pattern are kept.
+    So a motif in which no two adjacent stitches are alike may be missed.
   - Cells are decoded row by row. A motif that's turned or upside down, in the same rows as its only
     source, can be copied only in part. A mirrored or upright one can be copied whole.
 - A color substitution may send two threads to the same one.
-- If the copies wouldn't make the whole file smaller, the chart is packed without them.
+- If the copies wouldn't make the whole file smaller, the chart is packed without them. A large
+  chart isn't tried without them if a sample puts that at over one and a half times the size.
 - A stitch is one Unicode code point, and a space is a stitch like any other.
 - The rows may be separated by LF or by CR LF, but not by a mix. A byte-order mark is kept.
 - A chart with no stitches is refused.

@@ -1,3 +1,4 @@
+import crc
 import ./envelope
 import ./samples { drawn, lettered, noise, stamp, turned }
 
@@ -81,6 +82,21 @@ const birds_file: [u8] = embed "../samples/birds.stc"
 
 // If this fails, files that members already have can't be read. Keep the old format readable.
 test "a file from version 1 still unpacks" { expect unpack(birds_file) == birds_text }
+
+const quilt_file: [u8] = embed "../samples/quilt.stc"
+
+// This is block_quilt(600, 1, 12, 40) of test/cooperative.py, whose text is too large to keep here.
+test "a file from version 2 still unpacks" {
+  set_time_limit(120s)
+  text = unpack(quilt_file)
+  expect text.size == 360_733 and crc.crc32(0, text) == 0xb9bd_adcd
+}
+
+test "the fast code packs the sample too, with a few hundred bytes of overhead" {
+  file = pack(birds_text, large_cells: 0)
+  expect file[3] == 2 and unpack(file) == birds_text
+  expect file.size < birds_file.size + 400
+}
 
 test "the sample packs as small as it did" { expect pack(birds_text).size <= birds_file.size }
 
