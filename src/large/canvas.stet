@@ -27,9 +27,9 @@ pub fn outline(file: [u8], least_side: Int) -> Outline? {
   var rows = List<[u8]>(), has_crlf = false, start = 0, rows_end = 0, line_size = 0
   while start < text.size {
     // A line that has a break where the first one did isn't searched. Reading it would notice
-    // another.
+    // another, which a valid chart has only at either end: an empty line, or a last row with no CR.
     end = start + line_size
-    line = if text.get(end) == '\n' and text[start] > '\r' {
+    line = if text.get(end) == '\n' and text[start] > '\r' and text[end - 1] != '\n' {
       text[start..end]
     } else {
       text[start..].cut('\n').0

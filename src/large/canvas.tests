@@ -50,6 +50,10 @@ test "line endings and marks in any order are read as the plain code does" (pick
   expect_as_plain(picks.map(pick => pieces[pick % 5]).join(""), 2)
 }
 
+test "rows that end in CR LF may have a key after two bare LFs" {
+  expect_as_plain("ab\r\nba\n\na DMC 321", 2)
+}
+
 test "the limits on threads, in a piece or in all, and on notes" {
   symbols = List.filled_by(each(255, 256), n => "{Char.of(u32(0x100 + n)) else '?'}")
   expect_as_plain(symbols.join(each("", "\n")), 100)
