@@ -75,10 +75,21 @@ pub fn explain(file: [u8]) -> Text fails Unreadable {
   }
 }
 
+// This makes the same two calls as the unpack command, and compares each piece as it comes.
 fn unpacks_to(file: [u8], text: [u8]) -> Bool {
   restored = restore(file) catch _ { return false }
-  match restored {
-    :small(contents) => contents.chart.render() == text
-    :large(contents) => contents.chart.renders_as(text)
-  }
+  var rest: [u8]? = text
+  spec var written: [u8] = []
+  restored.render(piece => {
+    invariant if rest is some(left) { written + left == text }
+
+    rest = rest?.strip_prefix(piece)
+    spec written = written + piece
+  })
+
+  is_same = rest is some(left) and left.is_empty()
+
+  // The comparison passes only if the pieces, one after another, are exactly the text.
+  prove if is_same { written == text }
+  is_same
 }

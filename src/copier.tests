@@ -78,6 +78,19 @@ test "the check before writing notices a text that differs anywhere" {
   expect not unpacks_to(pack("ab\nba\n"), each("", "ab\nba", "ab\nbb\n", "ab\nba\n\n"))
 }
 
+// Its text is written in two pieces.
+test "so does the check of a large chart" {
+  set_time_limit(120s)
+  text = lettered(drawn(400, 400, 2, (x, y) => Int(x == y))).render()
+  file = pack(text, large_cells: 0)
+  expect unpacks_to(file, text)
+  expect not unpacks_to(file, text + ['\n']) and not unpacks_to(file, text[..text.size - 1])
+
+  var changed = copy text
+  changed[each(0, text.size / 2, text.size - 1)] ^= 1
+  expect not unpacks_to(file, changed)
+}
+
 const birds_text: [u8] = embed "../samples/birds.txt"
 const birds_file: [u8] = embed "../samples/birds.stc"
 

@@ -155,24 +155,6 @@ pub fn LargeChart.render<E>(self, piece_size: Int = piece_cells, add: fn([u8]) f
   }
 }
 
-// Whether that's what `render` gives. Each piece is compared while it's in its core's cache.
-pub fn LargeChart.renders_as(self, expected: [u8], piece_size: Int = piece_cells) -> Bool {
-  press = Press(self, piece_size)
-  var starts: List<Int> = [0]
-  for piece, size in parallel.filled_by(press.piece_count, piece => press.size_of(self, piece)) {
-    starts.push(starts[piece] + size)
-  }
-
-  if starts[press.piece_count] != expected.size { return false }
-  verdicts = parallel.filled_by(press.piece_count, piece => {
-    var text = List<u8>()
-    end = press.print(self, piece, edit text)
-    text[..end] == expected[starts[piece]..starts[piece + 1]]
-  })
-
-  not verdicts.has(false)
-}
-
 // Has each thread's symbol in UTF-8, lowest byte first, and its size.
 type Press {
   piece_size: Size,
@@ -208,13 +190,6 @@ fn Press.new(chart: LargeChart, rough_size: Int) -> Press {
 fn Press.margins(self, lettering: Lettering, piece: Int) -> ([u8], [u8]) {
   before = if piece == 0 and lettering.has_byte_order_mark { byte_order_mark } else { "" }
   (before.bytes, if piece == @piece_count - 1 { lettering.notes[..] } else { @ending[..] })
-}
-
-fn Press.size_of(self, chart: LargeChart, piece: Int) -> Int {
-  cells = chart.canvas.cells.chunk_up_to(piece, @piece_size)
-  (before, after) = @margins(chart.lettering, piece)
-  symbols = if @longest == 1 { cells.size } else { cells.sum(thread => Int(@sizes[thread])) }
-  before.size + symbols + (cells.size / chart.canvas.shape.width - 1) * @ending.size + after.size
 }
 
 // Returns how much of `text` the piece has filled.

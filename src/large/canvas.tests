@@ -15,10 +15,7 @@ fn expect_as_plain(file: [u8], piece_size: Int) {
 
   var text = List<u8>()
   parsed.render(piece_size, piece => text.extend(piece))
-  expect text == file and parsed.renders_as(file, piece_size)
-  expect not parsed.renders_as(text + ['\n'], piece_size)
-  text[piece_size % text.size] ^= 1
-  expect not parsed.renders_as(text, piece_size)
+  expect text == file
 }
 
 fn any_text(width: Int, height: Int, first_symbol: Int, threads: Int) -> Text {
