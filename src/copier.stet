@@ -55,6 +55,9 @@ fn pack_large(chart: LargeChart) -> List<u8> {
 pub type Restored = small(packed.Contents) | large(format.Contents)
 
 pub fn restore(file: [u8]) -> Restored fails Unreadable {
+  // Whichever version it says it is, a file gives a chart only if its checksum is right.
+  claim if succeeds { envelope.is_sealed(file) }
+
   if envelope.claims_version(file, format.version) { return :large(format.read(file)) }
   :small(packed.read(file))
 }

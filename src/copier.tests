@@ -163,3 +163,14 @@ test "a forged file is read or refused, without a panic" (changes: List<(u8, u8)
   for (at, byte) in changes { contents[3 + at % (contents.size - 3)] = byte }
   _ = unpack(envelope.seal(contents)) catch reason { expect reason == :malformed }
 }
+
+test "a file of either version is refused if it's cut short, or has a byte added or changed" {
+  file = each(birds_file, sample("v2-wallpaper.stc"))
+  for at in 0..file.size {
+    var changed = copy file
+    changed[at] ^= 3  // This also turns each version into the other.
+    for damaged in [changed, copy file[..at], concat([file[..at + 1], file[at..]])] {
+      expect restore(damaged) fails :not_packed | :damaged
+    }
+  }
+}

@@ -34,7 +34,7 @@ pub fn open(file: [u8]) -> [u8] fails Unreadable {
 // Says which reader to try. Only `open` can say whether the byte is to be believed.
 pub fn claims_version(file: [u8], version: Version) -> Bool { file.get(magic.size) == version }
 
-spec fn is_sealed(file: [u8]) -> Bool {
+pub spec fn is_sealed(file: [u8]) -> Bool {
   file.size >= head_size + checksum_size
     and file[..3] == magic.bytes
     and 1 <= file[3] <= 2

@@ -5,6 +5,8 @@ import server/scenarios {
 
 const heart = ".♥.♥.\n♥♥♥♥♥\n.♥♥♥.\n..♥..\n\n♥ DMC 321\n"
 
+const wallpaper_file: [u8] = embed "../samples/v2-wallpaper.stc"
+
 fn with_tool(scene: fn()) {
   scenarios.run(main, autostart: false, files: [("heart.txt", heart), ("old", "precious")], scene)
 }
@@ -42,6 +44,15 @@ test "a run that's refused says why, and leaves the files alone" with scenarios 
     expect run_command("pack missing old") == refusal(2, "\"missing\": no such file or folder")
     expect run_command("pack heart.txt").exit_code == 2
     expect read_file("old") == "precious"
+  })
+}
+
+// A large chart's text is written a piece at a time.
+test "whatever fails while unpacking, the output is the old file or the new one" with scenarios {
+  set_time_limit(120s)
+  with_tool(() => {
+    write_file("wallpaper.stc", wallpaper_file)
+    check_all_or_nothing("unpack wallpaper.stc old")
   })
 }
 
