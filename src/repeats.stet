@@ -2,7 +2,7 @@
 import cursor/bits { Reader }
 import ./chart { Shape, Thread }
 import ./fields { Sink, Tally, Unreadable, put_varying, read_below, read_varying, width_below }
-import ./placement { Orientation, Placement, Point, Rectangle }
+import ./placement { Orientation, Placement, Point, Rectangle, is_inside, reads_only_known }
 
 // Where the source has one thread, the copy has another.
 pub data Swap { from: Thread, to: Thread }
@@ -12,6 +12,41 @@ pub data Departure { offset: Int, thread: Thread }
 
 // The swaps are in order of `from`, and the departures in order of their offsets.
 pub data Repeat { placement: Placement, swaps: List<Swap> = [], departures: List<Departure> = [] }
+
+// What a decoder needs of a repeat.
+pub spec fn is_well_formed(repeat: Repeat, shape: Shape) -> Bool {
+  is_inside(repeat.placement.target, shape)
+    and reads_only_known(repeat.placement, shape)
+    and swaps_rise(repeat.swaps)
+    and offsets_rise(repeat.departures)
+}
+
+pub spec fn swaps_rise(swaps: [Swap]) -> Bool {
+  every j in 0..swaps.size {
+    every i in 0..j { swaps[i].from < swaps[j].from }
+  }
+}
+
+pub spec fn offsets_rise(departures: [Departure]) -> Bool {
+  every j in 0..departures.size {
+    every i in 0..j { departures[i].offset < departures[j].offset }
+  }
+}
+
+// The thread that the repeat gives the cell (x, y), if its source has `from`.
+pub spec fn copied(repeat: Repeat, x: Int, y: Int, from: Int) -> Int {
+  offset = offset_in(repeat.placement.target, x, y)
+  at = repeat.departures.find_where(departure => departure.offset == offset)
+  if at is some(k) { repeat.departures[k].thread } else { swapped(repeat.swaps, from) }
+}
+
+pub spec fn swapped(swaps: [Swap], from: Int) -> Int {
+  if swaps.find_where(swap => swap.from == from) is some(k) { swaps[k].to } else { from }
+}
+
+pub spec fn offset_in(target: Rectangle, x: Int, y: Int) -> Int {
+  (y - target.top) * (target.right - target.left) + x - target.left
+}
 
 const length_scale = 4
 
@@ -81,10 +116,7 @@ pub fn read(edit reader: Reader, shape: Shape) -> Repeat fails Unreadable {
 // Reads all that follows the start. Every repeat in a file of either version comes from here.
 pub fn read_at(edit reader: Reader, shape: Shape, start: Int) -> Repeat fails Unreadable {
   // No file, whoever wrote it, can make a copy read a cell that the decoder doesn't know yet.
-  claim if succeeds {
-    placement.is_inside(result.placement.target, shape)
-      and placement.reads_only_known(result.placement, shape)
-  }
+  claim if succeeds { is_well_formed(result, shape) }
 
   if not (0 < start < shape.area()) { fail Unreadable.malformed }
   first_source = Point.of_index(read_below(edit reader, start), shape)
@@ -104,6 +136,8 @@ fn read_thread(edit reader: Reader, shape: Shape) -> Thread fails Unreadable {
 }
 
 fn read_swaps(edit reader: Reader, shape: Shape) -> List<Swap> fails Unreadable {
+  claim if succeeds { swaps_rise(result) }
+
   var swaps = List<Swap>()
   for _ in 0..read_varying(edit reader, 0, shape.threads + 1) {
     from = read_thread(edit reader, shape)
@@ -116,12 +150,16 @@ fn read_swaps(edit reader: Reader, shape: Shape) -> List<Swap> fails Unreadable 
 
 fn read_departures(edit reader: Reader, shape: Shape, target: Rectangle) -> List<Departure>
     fails Unreadable {
+  claim if succeeds { offsets_rise(result) }
+
   var departures = List<Departure>(), next = 0
   count = read_varying(edit reader, 0, target.area() + 1)
   if count == 0 { return departures }
 
   scale = gap_scale(target, count)
   for _ in 0..count {
+    invariant offsets_rise(departures) and every earlier in departures { earlier.offset < next }
+
     offset = next + read_varying(edit reader, scale, target.area() - next)
     departures.push(Departure { offset, thread: read_thread(edit reader, shape) })
     next = offset + 1
@@ -131,14 +169,30 @@ fn read_departures(edit reader: Reader, shape: Shape, target: Rectangle) -> List
 }
 
 pub fn Repeat.recolor(self, thread: Thread) -> Thread {
+  claim if swaps_rise(@swaps) { result == swapped(@swaps, thread) }
+
   at = @swaps.partition_point(swap => swap.from < thread)
   if @swaps.get(at) is some(swap) and swap.from == thread { swap.to } else { thread }
 }
+
+// Whether the cell (x, y) is what the repeat makes of its source, and `known` had that source
+// first.
+spec fn is_stitched(repeat: Repeat, known: [Thread], shape: Shape, x: Int, y: Int) -> Bool {
+  source = position_of(repeat.placement.source_of(x, y), shape)
+  at = y * shape.width + x
+  0 <= source < at < known.size and known[at] == copied(repeat, x, y, known[source])
+}
+
+pub spec fn position_of(cell: Point, shape: Shape) -> Int { cell.y * shape.width + cell.x }
 
 // Adds `count` stitches of one of the target's rows. `known` has every cell before `start`, and
 // nothing else, so there's no unknown cell that a mistake could read.
 pub fn Repeat.stitch(self, edit known: List<Thread>, shape: Shape, start: Point, count: Int) {
   require known.size == start.index(shape)
+  require @placement.target.has(start), 0 <= count <= @placement.target.right - start.x
+  proved require is_well_formed(self, shape)
+  claim known.size == old known.size + count and known[..old known.size] == old known
+  claim every x in start.x..start.x + count { is_stitched(self, known, shape, x, start.y) }
 
   target = @placement.target
   first = (start.y - target.top) * target.width() + start.x - target.left
@@ -146,6 +200,16 @@ pub fn Repeat.stitch(self, edit known: List<Thread>, shape: Shape, start: Point,
   var source = @placement.source_of(start.x, start.y).index(shape)
   var next = @departures.partition_point(departure => departure.offset < first)
   for offset in first..first + count {
+    invariant known.size == old known.size + offset - first and known[..old known.size] == old known
+    invariant source == position_of(@placement.source_of(start.x + offset - first, start.y), shape)
+    invariant 0 <= next <= @departures.size
+    invariant every k in 0..@departures.size { (k < next) == (@departures[k].offset < offset) }
+    invariant every x in start.x..start.x + offset - first {
+      is_stitched(self, known, shape, x, start.y)
+    }
+
+    // The read below can't fail.
+    prove 0 <= source < known.size
     if @departures.get(next) is some(departure) and departure.offset == offset {
       known.push(departure.thread)
       next += 1
