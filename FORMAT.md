@@ -80,7 +80,8 @@ numbers the cells by blocks of 64 by 64, with the blocks and each one's cells in
 A mended flaw is one more departure, whose thread is the flaw's after the swaps. A cell can't have two.
 
 The uncovered cells are decoded first, and then the repeats. They're held to version 1's rules, but
-each gives all of its rectangle, so those that overlap have to agree, and their order doesn't matter.
+each gives all of its rectangle, and a file is refused if two of them give one cell different threads.
+So their order doesn't matter, and the chart is the one that filling in by reading order would give.
 
 ## Bands
 A *strip* is 64 rows. For each band, until the strips are used up, the list has its strips - 1 as

@@ -175,6 +175,13 @@ pub fn Repeat.recolor(self, thread: Thread) -> Thread {
   if @swaps.get(at) is some(swap) and swap.from == thread { swap.to } else { thread }
 }
 
+pub fn Repeat.departs_at(self, x: Int, y: Int) -> Bool {
+  target = @placement.target
+  offset = (y - target.top) * target.width() + x - target.left
+  at = @departures.partition_point(departure => departure.offset < offset)
+  @departures.get(at)?.offset == offset
+}
+
 // Whether the cell (x, y) is what the repeat makes of its source, and `known` had that source
 // first.
 spec fn is_stitched(repeat: Repeat, known: [Thread], shape: Shape, x: Int, y: Int) -> Bool {

@@ -6,6 +6,7 @@ import ../fields { Unreadable, put_varying, read_varying }
 import ../packed
 import ../range_coder { Cost, one_bit }
 import ../repeats { Repeat }
+import ./agreement
 import ./bands
 import ./canvas { Canvas, LargeChart }
 import ./layout { Layout, max_bands }
@@ -180,7 +181,9 @@ pub fn read(file: [u8]) -> Contents fails Unreadable {
   })
 
   pasting.paste_all(repeats, shape, edit cells)
-  Contents { chart: LargeChart { canvas: Canvas { shape, cells }, lettering }, repeats }
+  pasted = Canvas { shape, cells }
+  if not agreement.all_agree(repeats, pasted) { fail Unreadable.malformed }
+  Contents { chart: LargeChart { canvas: pasted, lettering }, repeats }
 }
 
 // Returns where the bands begin and the last one ends, in strips and in bytes.

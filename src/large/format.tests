@@ -1,4 +1,5 @@
 import ../placement { Placement, Point }
+import ../repeats { Swap }
 import ../samples { drawn, noise }
 import ./helpers { any_repeats, large_chart_of }
 
@@ -23,6 +24,18 @@ test "a repeat is kept just if it makes the file smaller, whether it covers litt
   chart = large_chart_of(drawn(64, 64, 4, (x, y) => unit.cells[y % 32 * 32 + x % 32]))
   contents = read(write_smaller(chart, [repeat], low_estimate(chart.canvas)))
   expect contents.chart == chart and contents.repeats.size == Int(unit.shape.threads > 1)
+}
+
+test "a file whose repeats disagree where they overlap is refused, whichever is listed first" {
+  chart = large_chart_of(drawn(64, 64, 2, (_, _) => 0))
+  copies = [(20, 20), (28, 28)].map(((x, y)) => {
+    Repeat { placement: Placement.of_squares(Point { x, y }, :upright, Point { x: 0, y: 0 }, 9) }
+  })
+
+  expect read(write(chart, copies)).chart == chart
+
+  recolored = Repeat { ..copies[1], swaps: [Swap { from: 0, to: 1 }] }
+  expect read(write(chart, each([copies[0], recolored], [recolored, copies[0]]))) fails :malformed
 }
 
 test "a chart with the most threads comes back" {

@@ -78,7 +78,7 @@ fn paste_parts(
   })
 }
 
-inline fn colors_of(repeat: Repeat, shape: Shape) -> Lookup {
+pub inline fn colors_of(repeat: Repeat, shape: Shape) -> Lookup {
   var colors = Lookup.identity(shape.threads)
   for swap in repeat.swaps { colors.set(u8(swap.from), u8(swap.to)) }
   colors

@@ -1,7 +1,7 @@
 // Squares of 8 by 8 cells. One fills a vector, so a single shuffle turns it any way.
 import masks
 import ../chart { Shape }
-import ../placement { Orientation, Placement, Point }
+import ../placement { Orientation, Placement, Point, Rectangle }
 import ./lookup { Vector, ahead, shuffle }
 
 // The cell (x, y) is at 8y + x.
@@ -76,6 +76,20 @@ pub inline fn Source.tile_for(self, cells: [u8], x: i32, y: i32) -> Tile {
 
 // A set of a tile's cells, with bit 8y + x for each.
 pub type Board = u64
+
+// Returns the cells of the tile at (x, y) that are in the rectangle.
+pub inline fn cells_in(target: Rectangle, x: Int, y: Int) -> Board {
+  columns = first_columns(target.right - x) & ~first_columns(target.left - x)
+  columns & first_rows(target.bottom - y) & ~first_rows(target.top - y)
+}
+
+inline fn first_columns(count: Int) -> Board {
+  0x0101_0101_0101_0101 *% ((u64(1) << count.clamp(0, 8)) - 1)
+}
+
+inline fn first_rows(count: Int) -> Board {
+  if count >= 8 { Board.max_value() } else { (u64(1) << (8 * max(count, 0))) - 1 }
+}
 
 // Returns the cells that differ from the next one across, and those that differ from the next down.
 pub inline fn edges_of(tile: Tile) -> (Board, Board) {
