@@ -120,6 +120,10 @@ fn Placement.reads_earlier(self, x: Int, y: Int, shape: Shape) -> Bool {
     and (source.y < y or (source.y == y and source.x < x))
 }
 
+pub spec fn is_in(target: Rectangle, x: Int, y: Int) -> Bool {
+  target.left <= x < target.right and target.top <= y < target.bottom
+}
+
 pub spec fn is_inside(target: Rectangle, shape: Shape) -> Bool {
   0 <= target.left < target.right <= shape.width and 0 <= target.top < target.bottom <= shape.height
 }
@@ -127,12 +131,27 @@ pub spec fn is_inside(target: Rectangle, shape: Shape) -> Bool {
 pub spec fn reads_only_known(placement: Placement, shape: Shape) -> Bool {
   every y in placement.target.top..placement.target.bottom {
     every x in placement.target.left..placement.target.right {
-      is_known_at(placement.source_of(x, y), x, y, shape)
+      is_known_at(source_column(placement, x, y), source_row(placement, x, y), x, y, shape)
     }
   }
 }
 
 // A decoder that has reached (x, y) knows the rows above, and the cells to its left.
-pub spec fn is_known_at(cell: Point, x: Int, y: Int, shape: Shape) -> Bool {
-  (0 <= cell.y < y and 0 <= cell.x < shape.width) or (cell.y == y and 0 <= cell.x < x)
+pub spec fn is_known_at(column: Int, row: Int, x: Int, y: Int, shape: Shape) -> Bool {
+  (0 <= row < y and 0 <= column < shape.width) or (row == y and 0 <= column < x)
+}
+
+// These three say which cell is read by (x, y), without the code's own `source_of`.
+pub spec fn source_column(placement: Placement, x: Int, y: Int) -> Int {
+  step = if placement.orientation.swaps_axes { y } else { x }
+  placement.origin.x + if placement.orientation.negates_x { -step } else { step }
+}
+
+pub spec fn source_row(placement: Placement, x: Int, y: Int) -> Int {
+  step = if placement.orientation.swaps_axes { x } else { y }
+  placement.origin.y + if placement.orientation.negates_y { -step } else { step }
+}
+
+pub spec fn source_position(placement: Placement, shape: Shape, x: Int, y: Int) -> Int {
+  source_row(placement, x, y) * shape.width + source_column(placement, x, y)
 }

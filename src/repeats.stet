@@ -2,7 +2,9 @@
 import cursor/bits { Reader }
 import ./chart { Shape, Thread }
 import ./fields { Sink, Tally, Unreadable, put_varying, read_below, read_varying, width_below }
-import ./placement { Orientation, Placement, Point, Rectangle, is_inside, reads_only_known }
+import ./placement {
+  Orientation, Placement, Point, Rectangle, is_in, is_inside, reads_only_known, source_position,
+}
 
 // Where the source has one thread, the copy has another.
 pub data Swap { from: Thread, to: Thread }
@@ -44,7 +46,11 @@ pub spec fn swapped(swaps: [Swap], from: Int) -> Int {
   if swaps.find_where(swap => swap.from == from) is some(k) { swaps[k].to } else { from }
 }
 
-pub spec fn offset_in(target: Rectangle, x: Int, y: Int) -> Int {
+pub spec fn has_departure(repeat: Repeat, x: Int, y: Int) -> Bool {
+  repeat.departures.any(departure => departure.offset == offset_in(repeat.placement.target, x, y))
+}
+
+spec fn offset_in(target: Rectangle, x: Int, y: Int) -> Int {
   (y - target.top) * (target.right - target.left) + x - target.left
 }
 
@@ -176,6 +182,8 @@ pub fn Repeat.recolor(self, thread: Thread) -> Thread {
 }
 
 pub fn Repeat.departs_at(self, x: Int, y: Int) -> Bool {
+  claim if result { has_departure(self, x, y) }
+
   target = @placement.target
   offset = (y - target.top) * target.width() + x - target.left
   at = @departures.partition_point(departure => departure.offset < offset)
@@ -185,12 +193,15 @@ pub fn Repeat.departs_at(self, x: Int, y: Int) -> Bool {
 // Whether the cell (x, y) is what the repeat makes of its source, and `known` had that source
 // first.
 spec fn is_stitched(repeat: Repeat, known: [Thread], shape: Shape, x: Int, y: Int) -> Bool {
-  source = position_of(repeat.placement.source_of(x, y), shape)
+  source = source_position(repeat.placement, shape, x, y)
   at = y * shape.width + x
   0 <= source < at < known.size and known[at] == copied(repeat, x, y, known[source])
 }
 
-pub spec fn position_of(cell: Point, shape: Shape) -> Int { cell.y * shape.width + cell.x }
+pub proof fn source_is_earlier(repeat: Repeat, shape: Shape, x: Int, y: Int) {
+  require is_well_formed(repeat, shape), is_in(repeat.placement.target, x, y)
+  claim 0 <= source_position(repeat.placement, shape, x, y) < y * shape.width + x
+}
 
 // Adds `count` stitches of one of the target's rows. `known` has every cell before `start`, and
 // nothing else, so there's no unknown cell that a mistake could read.
@@ -208,7 +219,7 @@ pub fn Repeat.stitch(self, edit known: List<Thread>, shape: Shape, start: Point,
   var next = @departures.partition_point(departure => departure.offset < first)
   for offset in first..first + count {
     invariant known.size == old known.size + offset - first and known[..old known.size] == old known
-    invariant source == position_of(@placement.source_of(start.x + offset - first, start.y), shape)
+    invariant source == source_position(@placement, shape, start.x + offset - first, start.y)
     invariant 0 <= next <= @departures.size
     invariant every k in 0..@departures.size { (k < next) == (@departures[k].offset < offset) }
     invariant every x in start.x..start.x + offset - first {

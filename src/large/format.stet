@@ -5,8 +5,8 @@ import ../envelope { Version }
 import ../fields { Unreadable, put_varying, read_varying }
 import ../packed
 import ../range_coder { Cost, one_bit }
-import ../repeats { Repeat }
-import ./agreement
+import ../repeats { Repeat, is_well_formed }
+import ./agreement { holds_in }
 import ./bands
 import ./canvas { Canvas, LargeChart }
 import ./layout { Layout, max_bands }
@@ -156,6 +156,13 @@ pub fn low_estimate(canvas: Canvas) -> Cost {
 }
 
 pub fn read(file: [u8]) -> Contents fails Unreadable {
+  // Each copied stitch is what its source has in the finished chart, whoever wrote the file.
+  claim if succeeds {
+    every repeat in result.repeats {
+      is_well_formed(repeat, result.chart.canvas.shape) and holds_in(repeat, result.chart.canvas)
+    }
+  }
+
   contents = envelope.open(file)
   var reader = bits.reader(contents)
   shape = packed.read_shape(edit reader)

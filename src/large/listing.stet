@@ -3,8 +3,7 @@
 import cursor/bits { Reader, Writer }
 import ../chart { Shape }
 import ../fields { Unreadable, put_varying, read_below, read_fixed, read_varying, width_below }
-import ../placement { is_inside, reads_only_known }
-import ../repeats { Departure, Repeat }
+import ../repeats { Departure, Repeat, is_well_formed, offsets_rise }
 import ../runs
 import ./canvas { Canvas }
 import ./flaws { Flaws }
@@ -76,9 +75,7 @@ fn Scribe.write(edit self, edit writer: Writer, repeat: Repeat, known: Flaws) {
 pub fn read(edit reader: Reader, shape: Shape) -> List<Repeat> fails Unreadable {
   // No file, whoever wrote it, can make a copy read a cell that the decoder doesn't know yet.
   claim if succeeds {
-    every repeat in result {
-      is_inside(repeat.placement.target, shape) and reads_only_known(repeat.placement, shape)
-    }
+    every repeat in result { is_well_formed(repeat, shape) }
   }
 
   known = flaws.read(edit reader, shape)
@@ -109,6 +106,8 @@ pub fn read(edit reader: Reader, shape: Shape) -> List<Repeat> fails Unreadable 
 }
 
 fn add_departures(edit departures: List<Departure>, more: [Departure]) fails Unreadable {
+  claim if succeeds { offsets_rise(departures) }
+
   departures.extend(more)
   departures.sort_by(departure => departure.offset)
   for k in 1..departures.size {

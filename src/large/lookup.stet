@@ -19,13 +19,24 @@ pub fn Lookup.of(values: [u8]) -> Lookup {
 const unchanged = Lookup.of(List.filled_by(256, key => u8(key)))
 
 pub inline fn Lookup.identity(limit: Int) -> Lookup {
+  claim every key: u8 { result.get(key) == key }
+  claim every key: u8 {
+    if key < limit { result.allows(key) }
+  }
+
   Lookup { pages: unchanged.pages, is_short: limit <= 64 }
 }
 
 pub inline fn Lookup.get(self, key: u8) -> u8 { @pages[key / 64][key % 64] }
 pub inline fn Lookup.set(edit self, key: u8, value: u8) { @pages[key / 64][key % 64] = value }
 
+pub spec fn Lookup.allows(self, key: u8) -> Bool { key < 64 or not @is_short }
+
 pub inline fn Lookup.get_all(self, keys: Vector) -> Vector {
+  claim every k in 0..64 {
+    if @allows(keys[k]) { result[k] == @get(keys[k]) }
+  }
+
   var values = shuffle(@pages[0], keys)
   if @is_short { return values }
 
@@ -41,6 +52,8 @@ pub inline fn Lookup.get_all(self, keys: Vector) -> Vector {
 
 // Picks a value by the low six bits of each key.
 pub inline fn shuffle(values: Vector, keys: Vector) -> Vector {
+  claim every k in 0..64 { result[k] == values[keys[k] % 64] }
+
   var picked = [u8(0); 64]
   for k in 0..64 { picked[k] = values[keys[k] & 63] }
   picked

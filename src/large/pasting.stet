@@ -4,7 +4,7 @@
 // is wholly above it be pasted at once, in tiles, as soon as its top row is reached.
 import ../chart { Shape }
 import ../placement { Point }
-import ../repeats { Repeat }
+import ../repeats { Repeat, swapped, swaps_rise }
 import ./lookup { Lookup }
 import ./tiles { Source, store_tile }
 
@@ -78,7 +78,15 @@ fn paste_parts(
   })
 }
 
+pub spec fn has_swaps(colors: Lookup, repeat: Repeat, shape: Shape) -> Bool {
+  every key: u8 {
+    colors.get(key) == swapped(repeat.swaps, key) and (key >= shape.threads or colors.allows(key))
+  }
+}
+
 pub inline fn colors_of(repeat: Repeat, shape: Shape) -> Lookup {
+  claim if swaps_rise(repeat.swaps) { has_swaps(result, repeat, shape) }
+
   var colors = Lookup.identity(shape.threads)
   for swap in repeat.swaps { colors.set(u8(swap.from), u8(swap.to)) }
   colors

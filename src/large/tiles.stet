@@ -1,7 +1,7 @@
 // Squares of 8 by 8 cells. One fills a vector, so a single shuffle turns it any way.
 import masks
 import ../chart { Shape }
-import ../placement { Orientation, Placement, Point, Rectangle }
+import ../placement { Orientation, Placement, Point, Rectangle, is_in, source_position }
 import ./lookup { Vector, ahead, shuffle }
 
 // The cell (x, y) is at 8y + x.
@@ -10,6 +10,8 @@ pub type Tile = Vector
 // `at` is the position of the first cell, and `stride` is the distance between rows. A tile may
 // hang over the chart's edge. Cells before the first or after the last are read as 0.
 pub inline fn load_tile(cells: [u8], at: Int, stride: u32) -> Tile {
+  claim every k in 0..64 { result[k] == cell_at(cells, at + k / 8 * stride + k % 8) }
+
   if not (0 <= at <= cells.size - 7 * Int(stride) - 8) {
     return load_overhanging(cells, at, stride)
   }
@@ -19,7 +21,13 @@ pub inline fn load_tile(cells: [u8], at: Int, stride: u32) -> Tile {
   tile
 }
 
+pub spec fn cell_at(cells: [u8], at: Int) -> u8 {
+  if 0 <= at < cells.size { cells[at] } else { 0 }
+}
+
 fn load_overhanging(cells: [u8], at: Int, stride: u32) -> Tile {
+  claim every k in 0..64 { result[k] == cell_at(cells, at + k / 8 * stride + k % 8) }
+
   var tile = [u8(0); 64]
   for k in 0..64 { tile[k] = cells.get(at + k / 8 * stride + k % 8) else 0 }
   tile
@@ -57,7 +65,22 @@ pub type Source { turn: Vector, origin: Offset, across: i32, down: i32, width: u
 
 type Offset = Int where -(1 << 56) <= it <= 1 << 56
 
+spec fn position_of(cell: Point, shape: Shape) -> Int { cell.y * shape.width + cell.x }
+
+// Whether each cell of each tile is looked for where the placement says.
+pub spec fn Source.follows(self, placement: Placement, shape: Shape) -> Bool {
+  orientation = placement.orientation
+  @turn == turns[Int(orientation)]
+    and @width == shape.width
+    and @origin
+      == position_of(placement.origin, shape) - position_of(first_read(orientation), shape)
+    and @across == position_of(orientation.source_step(Point { x: 1, y: 0 }), shape)
+    and @down == position_of(orientation.source_step(Point { x: 0, y: 1 }), shape)
+}
+
 pub inline fn Source.new(placement: Placement, shape: Shape) -> Source {
+  claim result.follows(placement, shape)
+
   orientation = placement.orientation
   Source {
     turn: turns[Int(orientation)],
@@ -70,8 +93,39 @@ pub inline fn Source.new(placement: Placement, shape: Shape) -> Source {
 
 // Returns the threads that are read by the tile whose top left corner is (x, y).
 pub inline fn Source.tile_for(self, cells: [u8], x: i32, y: i32) -> Tile {
+  claim every k in 0..64 { result[k] == cell_at(cells, @position_for(x, y, k)) }
+
   at = @origin + Int(x) * @across + Int(y) * @down
   shuffle(load_tile(cells, at, @width), @turn)
+}
+
+// The position that's read by cell k of the tile at (x, y).
+pub spec fn Source.position_for(self, x: Int, y: Int, k: Int) -> Int {
+  turned_k = @turn[k.floor_mod(64)] % 64
+  @origin + x * @across + y * @down + turned_k / 8 * @width + turned_k % 8
+}
+
+pub proof fn reads_the_source(
+  source: Source,
+  placement: Placement,
+  shape: Shape,
+  x: Int,
+  y: Int,
+  k: Int,
+) {
+  require source.follows(placement, shape), 0 <= k < 64
+  claim source.position_for(x, y, k) == source_position(placement, shape, x + k % 8, y + k / 8) by {
+    turn_moves(placement.orientation, k)
+    cases placement.orientation
+  }
+}
+
+proof fn turn_moves(orientation: Orientation, k: Int) {
+  require 0 <= k < 64
+
+  spec step = orientation.source_step(Point { x: k % 8, y: k / 8 })
+  claim turns[Int(orientation)][k] % 64 / 8 == first_read(orientation).y + step.y
+  claim turns[Int(orientation)][k] % 64 % 8 == first_read(orientation).x + step.x
 }
 
 // A set of a tile's cells, with bit 8y + x for each.
@@ -79,15 +133,21 @@ pub type Board = u64
 
 // Returns the cells of the tile at (x, y) that are in the rectangle.
 pub inline fn cells_in(target: Rectangle, x: Int, y: Int) -> Board {
+  claim every k in 0..64 { has_bit(result, k) == is_in(target, x + k % 8, y + k / 8) }
+
   columns = first_columns(target.right - x) & ~first_columns(target.left - x)
   columns & first_rows(target.bottom - y) & ~first_rows(target.top - y)
 }
 
 inline fn first_columns(count: Int) -> Board {
+  claim every k in 0..64 { has_bit(result, k) == (k % 8 < count) }
+
   0x0101_0101_0101_0101 *% ((u64(1) << count.clamp(0, 8)) - 1)
 }
 
 inline fn first_rows(count: Int) -> Board {
+  claim every k in 0..64 { has_bit(result, k) == (k / 8 < count) }
+
   if count >= 8 { Board.max_value() } else { (u64(1) << (8 * max(count, 0))) - 1 }
 }
 
