@@ -6,7 +6,7 @@ import ./fields { Unreadable, put_varying, read_fixed, read_varying }
 import ./neighbors
 import ./predictor { Predictor }
 import ./range_coder { Coder, Cost, Decoder, Encoder }
-import ./repeats { Repeat, is_well_formed }
+import ./repeats { Repeat, are_well_formed }
 import ./runs
 
 // The scale of each varying number in the header.
@@ -84,9 +84,7 @@ pub fn read_lettering(edit reader: Reader, shape: Shape) -> Lettering fails Unre
 }
 
 fn read_repeats(edit reader: Reader, shape: Shape) -> List<Repeat> fails Unreadable {
-  claim if succeeds {
-    every repeat in result { is_well_formed(repeat, shape) }
-  }
+  claim if succeeds { are_well_formed(result, shape) }
 
   var listed = List<Repeat>(), total_area = 0
   for _ in 0..read_varying(edit reader, repeats_scale, shape.area()) {
@@ -113,7 +111,7 @@ fn write_stitches(edit encoder: Encoder, grid: Grid, repeats: [Repeat], watch: f
 }
 
 fn read_stitches(edit decoder: Decoder, shape: Shape, repeats: [Repeat]) -> Grid fails Unreadable {
-  proved require every repeat in repeats { is_well_formed(repeat, shape) }
+  proved require are_well_formed(repeats, shape)
 
   var model = neighbors.Model.new(shape), known = List<Thread>()
   known.reserve_exact(shape.area())

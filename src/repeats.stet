@@ -23,6 +23,10 @@ pub spec fn is_well_formed(repeat: Repeat, shape: Shape) -> Bool {
     and offsets_rise(repeat.departures)
 }
 
+pub spec fn are_well_formed(repeats: [Repeat], shape: Shape) -> Bool {
+  every repeat in repeats { is_well_formed(repeat, shape) }
+}
+
 pub spec fn swaps_rise(swaps: [Swap]) -> Bool {
   every j in 0..swaps.size {
     every i in 0..j { swaps[i].from < swaps[j].from }

@@ -5,7 +5,9 @@
 import masks
 import parallel
 import ../placement { Point, is_in, source_position }
-import ../repeats { Repeat, copied, has_departure, is_well_formed, source_is_earlier }
+import ../repeats {
+  Repeat, are_well_formed, copied, has_departure, is_well_formed, source_is_earlier,
+}
 import ./canvas { Canvas }
 import ./lookup { Lookup }
 import ./pasting { colors_of, has_swaps }
@@ -25,7 +27,7 @@ spec fn is_copy(repeat: Repeat, canvas: Canvas, x: Int, y: Int) -> Bool {
 }
 
 pub fn all_agree(repeats: [Repeat], canvas: Canvas) -> Bool {
-  proved require every repeat in repeats { is_well_formed(repeat, canvas.shape) }
+  proved require are_well_formed(repeats, canvas.shape)
   claim if result {
     every repeat in repeats { holds_in(repeat, canvas) }
   }

@@ -3,7 +3,7 @@
 import cursor/bits { Reader, Writer }
 import ../chart { Shape }
 import ../fields { Unreadable, put_varying, read_below, read_fixed, read_varying, width_below }
-import ../repeats { Departure, Repeat, is_well_formed, offsets_rise }
+import ../repeats { Departure, Repeat, are_well_formed, offsets_rise }
 import ../runs
 import ./canvas { Canvas }
 import ./flaws { Flaws }
@@ -74,9 +74,7 @@ fn Scribe.write(edit self, edit writer: Writer, repeat: Repeat, known: Flaws) {
 
 pub fn read(edit reader: Reader, shape: Shape) -> List<Repeat> fails Unreadable {
   // No file, whoever wrote it, can make a copy read a cell that the decoder doesn't know yet.
-  claim if succeeds {
-    every repeat in result { is_well_formed(repeat, shape) }
-  }
+  claim if succeeds { are_well_formed(result, shape) }
 
   known = flaws.read(edit reader, shape)
   var listed = List<Repeat>(), start = 0, total_area = 0, mends = List<Departure>()

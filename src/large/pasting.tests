@@ -20,7 +20,7 @@ test "a repeat is pasted in tiles, in each orientation" {
   var fitter = Fitter(grid)
   repeat = fitter.fit(grid, List.filled(grid.shape.area(), u16(0)), placement)
   var cells = uncovered_cells(canvas_of(grid), [repeat])
-  paste_whole(repeat, grid.shape, cells[..169], edit cells[169..], 169)
+  paste_tiles(repeat, grid.shape, cells[..169], edit cells[169..], 169)
   expect cells == canvas_of(grid).cells
 }
 
