@@ -14,24 +14,51 @@ pub Unreadable is Shown {
 }
 
 // Where fields go. The same code writes a description and measures it, so the two can't differ.
-pub trait Sink { put_fixed(edit self, value: Int, width: Int) }
+pub trait Sink {
+  spec bits_put(self) -> Int
 
-pub Writer is Sink {
+  put_fixed(edit self, value: Int, width: Int)
+    claim @bits_put() == (old self).bits_put() + width
+}
+
+// Writes bits, and counts them, which a Writer doesn't do.
+pub type Pen { writer: Writer, pub readonly bits: Int = 0 }
+
+pub fn Pen.new() -> Pen { Pen { writer: Writer.new() } }
+pub fn Pen.finish(take self) -> List<u8> { (take @writer).finish() }
+
+pub Pen is Sink {
+  spec fn bits_put(self) -> Int { @bits }
+
   fn put_fixed(edit self, value: Int, width: Int) {
     if value >> width != 0 { panic("a value is too wide for its field") }
-    @put(value, width)
+    @writer.put(value, width)
+    @bits += width
   }
 }
 
 pub data Tally { bits: Int = 0 }
 
 pub Tally is Sink {
+  spec fn bits_put(self) -> Int { @bits }
+
   fn put_fixed(edit self, _value: Int, width: Int) { @bits += width }
+}
+
+// The number of binary digits in a number.
+pub spec fn digits(number: Int) -> Int { u64.of(number)?.bit_width() else 0 }
+
+// These two are the sizes of FORMAT.md's `below` and `varying`.
+pub spec fn below_bits(limit: Int) -> Int { digits(limit - 1) }
+
+pub spec fn varying_bits(value: Int, scale: Int) -> Int {
+  2 * digits(value + (1 << scale.clamp(0, 30))) - scale - 1
 }
 
 // Returns the number of bits that can hold any number below the limit.
 pub fn width_below(limit: Int) -> Int {
   require limit >= 1
+  claim result == below_bits(limit)
 
   u64(limit - 1).bit_width()
 }
@@ -40,6 +67,7 @@ pub fn width_below(limit: Int) -> Int {
 // doubling takes two more.
 pub fn put_varying<S: Sink>(edit sink: S, value: Int, scale: Int) {
   require 0 <= value < 1 << 30, 0 <= scale <= 30
+  claim sink.bits_put() == (old sink).bits_put() + varying_bits(value, scale)
 
   marked = value + (1 << scale)
   width = u64(marked).bit_width()

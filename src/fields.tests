@@ -2,22 +2,22 @@ type Value = Int where 0 <= it < 1 << 30
 type Scale = Int where 0 <= it <= 30
 
 test "varying numbers come back, and take the room that's tallied" (values: List<(Value, Scale)>) {
-  var writer = Writer.new(), tally = Tally {}
+  var pen = Pen.new(), tally = Tally {}
   for (value, scale) in values {
-    put_varying(edit writer, value, scale)
+    put_varying(edit pen, value, scale)
     put_varying(edit tally, value, scale)
   }
 
-  bytes = writer.finish()
+  bytes = pen.finish()
   var reader = bits.reader(bytes)
   for (value, scale) in values { expect read_varying(edit reader, scale, value + 1) == value }
   expect reader.position == tally.bits
 }
 
 test "the code, worked by hand" {
-  var writer = Writer.new()
-  for value in [0, 1, 2] { put_varying(edit writer, value, 1) }
-  expect writer.finish() == [0b10_11_0100]
+  var pen = Pen.new()
+  for value in [0, 1, 2] { put_varying(edit pen, value, 1) }
+  expect pen.finish() == [0b10_11_0100]
 }
 
 fn first_varying(bytes: [u8], limit: Int) -> Int {

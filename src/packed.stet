@@ -1,8 +1,8 @@
 // Writes and reads the contents of a packed file of version 1, which FORMAT.md describes.
-import cursor/bits { Reader, Writer }
+import cursor/bits { Reader }
 import ./chart { Chart, Grid, Lettering, Shape, Thread, max_cells, max_notes, max_threads }
 import ./envelope
-import ./fields { Unreadable, put_varying, read_fixed, read_varying }
+import ./fields { Pen, Unreadable, put_varying, read_fixed, read_varying }
 import ./neighbors
 import ./predictor { Predictor }
 import ./range_coder { Coder, Cost, Decoder, Encoder }
@@ -27,14 +27,14 @@ pub fn write(chart: Chart, repeats: [Repeat]) -> List<u8> {
 
 // Also passes on the cost of each stitch that no repeat covers, in reading order.
 pub fn write_watching(chart: Chart, repeats: [Repeat], watch: fn(Cost)) -> List<u8> {
-  var writer = Writer.new(), encoder = Encoder.new()
-  write_header(edit writer, chart.grid.shape, chart.lettering)
-  put_varying(edit writer, repeats.size, repeats_scale)
-  for repeat in repeats { repeat.write(edit writer, chart.grid.shape) }
+  var pen = Pen.new(), encoder = Encoder.new()
+  write_header(edit pen, chart.grid.shape, chart.lettering)
+  put_varying(edit pen, repeats.size, repeats_scale)
+  for repeat in repeats { repeat.write(edit pen, chart.grid.shape) }
 
   write_stitches(edit encoder, chart.grid, repeats, watch)
   _ = code_notes(edit encoder, chart.lettering.notes)
-  envelope.seal(writer.finish() + encoder.finish())
+  envelope.seal(pen.finish() + encoder.finish())
 }
 
 pub fn read(file: [u8]) -> Contents fails Unreadable {
@@ -53,14 +53,14 @@ pub fn read(file: [u8]) -> Contents fails Unreadable {
 }
 
 // Both versions begin with this.
-pub fn write_header(edit writer: Writer, shape: Shape, lettering: Lettering) {
-  put_varying(edit writer, shape.width - 1, length_scale)
-  put_varying(edit writer, shape.height - 1, length_scale)
-  put_varying(edit writer, shape.threads - 1, threads_scale)
-  for symbol in lettering.symbols { put_varying(edit writer, Int(symbol), symbol_scale) }
-  writer.put(Int(lettering.has_byte_order_mark), 1)
-  writer.put(Int(lettering.has_crlf), 1)
-  put_varying(edit writer, lettering.notes.size, notes_scale)
+pub fn write_header(edit pen: Pen, shape: Shape, lettering: Lettering) {
+  put_varying(edit pen, shape.width - 1, length_scale)
+  put_varying(edit pen, shape.height - 1, length_scale)
+  put_varying(edit pen, shape.threads - 1, threads_scale)
+  for symbol in lettering.symbols { put_varying(edit pen, Int(symbol), symbol_scale) }
+  pen.put_fixed(Int(lettering.has_byte_order_mark), 1)
+  pen.put_fixed(Int(lettering.has_crlf), 1)
+  put_varying(edit pen, lettering.notes.size, notes_scale)
 }
 
 pub fn read_shape(edit reader: Reader) -> Shape fails Unreadable {

@@ -22,11 +22,11 @@ test "a chart with the most threads comes back" {
 }
 
 test "a header can't ask for more cells than a chart may have" {
-  var writer = Writer.new()
-  put_varying(edit writer, 8192, length_scale)
-  put_varying(edit writer, 8191, length_scale)
-  writer.put(0xffff_ffff, 32)
-  expect read(envelope.seal(writer.finish())) fails :malformed
+  var pen = Pen.new()
+  put_varying(edit pen, 8192, length_scale)
+  put_varying(edit pen, 8191, length_scale)
+  pen.put_fixed(0xffff_ffff, 32)
+  expect read(envelope.seal(pen.finish())) fails :malformed
 }
 
 test "bytes after the last stitch are refused" {

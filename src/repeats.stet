@@ -1,7 +1,10 @@
 // A rectangle that's copied from earlier in the chart, and its description in a packed file.
 import cursor/bits { Reader }
 import ./chart { Shape, Thread }
-import ./fields { Sink, Tally, Unreadable, put_varying, read_below, read_varying, width_below }
+import ./fields {
+  Sink, Tally, Unreadable, below_bits, digits, put_varying, read_below, read_varying, varying_bits,
+  width_below,
+}
 import ./placement {
   Orientation, Placement, Point, Rectangle, is_in, is_inside, reads_only_known, source_position,
 }
@@ -60,14 +63,47 @@ spec fn offset_in(target: Rectangle, x: Int, y: Int) -> Int {
 
 const length_scale = 4
 
-// The exact size of the description.
+// The size of a description, as FORMAT.md gives it.
+pub spec fn described_bits(repeat: Repeat, shape: Shape) -> Int {
+  below_bits(shape.width * shape.height)
+    + copy_bits(repeat.placement.target, repeat.swaps.size, shape)
+    + listed_bits(repeat.departures, repeat.placement.target, shape)
+}
+
+pub spec fn copy_bits(target: Rectangle, swap_count: Int, shape: Shape) -> Int {
+  below_bits(target.top * shape.width + target.left)
+    + 3
+    + varying_bits(target.right - target.left - 1, 4)
+    + varying_bits(target.bottom - target.top - 1, 4)
+    + varying_bits(swap_count, 0)
+    + swap_count * 2 * below_bits(shape.threads)
+}
+
+pub spec fn listed_bits(departures: [Departure], target: Rectangle, shape: Shape) -> Int {
+  area = (target.right - target.left) * (target.bottom - target.top)
+  scale = digits(area / max(departures.size, 1) / 2)
+  varying_bits(departures.size, 0) + entries_bits(departures, scale, shape)
+}
+
+spec fn entries_bits(departures: [Departure], scale: Int, shape: Shape) -> Int {
+  last = departures.last() else return 0
+  earlier = departures[..departures.size - 1]
+  skipped = last.offset - (earlier.last()?.offset else -1) - 1
+  entries_bits(earlier, scale, shape) + varying_bits(skipped, scale) + below_bits(shape.threads)
+}
+
 pub fn Repeat.bits(self, shape: Shape) -> Int {
+  claim result == described_bits(self, shape)
+
   var tally = Tally {}
   @write(edit tally, shape)
   tally.bits
 }
 
 pub fn Repeat.write<S: Sink>(self, edit sink: S, shape: Shape) {
+  // The file spends just the bits that the repeat is charged.
+  claim sink.bits_put() == (old sink).bits_put() + described_bits(self, shape)
+
   sink.put_fixed(@placement.target.corner().index(shape), width_below(shape.area()))
   @write_copy(edit sink, shape)
   write_departures(edit sink, shape, @placement.target, @departures)
@@ -75,6 +111,8 @@ pub fn Repeat.write<S: Sink>(self, edit sink: S, shape: Shape) {
 
 // Writes all that comes between the start and the departures.
 pub fn Repeat.write_copy<S: Sink>(self, edit sink: S, shape: Shape) {
+  claim sink.bits_put() == (old sink).bits_put() + copy_bits(@placement.target, @swaps.size, shape)
+
   target = @placement.target
   start = target.corner().index(shape)
   sink.put_fixed(@placement.source_of(target.left, target.top).index(shape), width_below(start))
@@ -83,7 +121,10 @@ pub fn Repeat.write_copy<S: Sink>(self, edit sink: S, shape: Shape) {
   put_varying(edit sink, target.height() - 1, length_scale)
 
   put_varying(edit sink, @swaps.size, 0)
-  for swap in @swaps {
+  spec before = sink.bits_put()
+  for k, swap in @swaps {
+    invariant sink.bits_put() == before + k * 2 * below_bits(shape.threads)
+
     sink.put_fixed(swap.from, shape.thread_bits())
     sink.put_fixed(swap.to, shape.thread_bits())
   }
@@ -95,12 +136,18 @@ pub fn write_departures<S: Sink>(
   target: Rectangle,
   departures: [Departure],
 ) {
+  claim sink.bits_put() == (old sink).bits_put() + listed_bits(departures, target, shape)
+
   put_varying(edit sink, departures.size, 0)
   if departures.is_empty() { return }
 
   scale = gap_scale(target, departures.size)
   var next = 0
-  for departure in departures {
+  spec before = sink.bits_put()
+  for k, departure in departures {
+    invariant next == if k == 0 { 0 } else { departures[k - 1].offset + 1 }
+    invariant sink.bits_put() == before + entries_bits(departures[..k], scale, shape)
+
     put_varying(edit sink, departure.offset - next, scale)
     sink.put_fixed(departure.thread, shape.thread_bits())
     next = departure.offset + 1
@@ -108,6 +155,8 @@ pub fn write_departures<S: Sink>(
 }
 
 pub fn departure_bits(shape: Shape, target: Rectangle, departures: [Departure]) -> Int {
+  claim result == listed_bits(departures, target, shape)
+
   var tally = Tally {}
   write_departures(edit tally, shape, target, departures)
   tally.bits

@@ -1,4 +1,4 @@
-import cursor/bits { Writer }
+import ./fields { Pen }
 
 const shape = Shape { width: 6, height: 4, threads: 5 }
 
@@ -10,9 +10,9 @@ const mirror = Repeat {
 }
 
 fn reread(repeat: Repeat) -> Repeat {
-  var writer = Writer.new()
-  repeat.write(edit writer, shape)
-  bytes = writer.finish()
+  var pen = Pen.new()
+  repeat.write(edit pen, shape)
+  bytes = pen.finish()
   var reader = bits.reader(bytes)
   result = read(edit reader, shape)
   expect reader.position == repeat.bits(shape)

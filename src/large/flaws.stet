@@ -2,9 +2,9 @@
 //
 // A file lists each of them once, with the thread that it should have had. Then a repeat needs only
 // a bit for each flaw in its source, to say whether it has the mended thread there.
-import cursor/bits { Reader, Writer }
+import cursor/bits { Reader }
 import ../chart { Shape }
-import ../fields { Unreadable, put_varying, read_below, read_varying }
+import ../fields { Pen, Unreadable, put_varying, read_below, read_varying }
 import ../placement { Point }
 import ../repeats { Departure, Repeat }
 import ./canvas { Canvas }
@@ -77,13 +77,13 @@ pub fn find(canvas: Canvas, repeats: [Repeat]) -> Flaws {
   Flaws.of(ranked, shape)
 }
 
-pub fn Flaws.write(self, edit writer: Writer) {
-  put_varying(edit writer, @listed.size, count_scale)
+pub fn Flaws.write(self, edit pen: Pen) {
+  put_varying(edit pen, @listed.size, count_scale)
   var next = 0
   for flaw in @listed {
     rank = rank_of(Point { x: flaw.x, y: flaw.y }, @shape)
-    put_varying(edit writer, rank - next, gap_scale)
-    writer.put(flaw.thread, @shape.thread_bits())
+    put_varying(edit pen, rank - next, gap_scale)
+    pen.put_fixed(flaw.thread, @shape.thread_bits())
     next = rank + 1
   }
 }

@@ -1,8 +1,8 @@
 // Writes and reads the contents of a packed file of version 2, which FORMAT.md describes.
 import parallel
-import cursor/bits { Reader, Writer }
+import cursor/bits { Reader }
 import ../envelope { Version }
-import ../fields { Unreadable, put_varying, read_varying }
+import ../fields { Pen, Unreadable, put_varying, read_varying }
 import ../packed
 import ../range_coder { Cost, one_bit }
 import ../repeats { Repeat, is_well_formed }
@@ -89,13 +89,13 @@ fn write(chart: LargeChart, repeats: [Repeat], most_bands: Int = max_bands) -> L
 }
 
 fn write_in_bands(chart: LargeChart, repeats: [Repeat], layout: Layout) -> List<u8> {
-  ((tables, coded), (writer, notes)) = parallel.both_complete(
+  ((tables, coded), (pen, notes)) = parallel.both_complete(
     () => code_cells(chart.canvas.cells, layout),
     () => (begin_head(chart, repeats), coded_notes(chart)),
   )
 
   each_band = coded.map(bytes => bytes[..])
-  join(finish_head(writer, layout, each_band), tables, each_band, notes)
+  join(finish_head(pen, layout, each_band), tables, each_band, notes)
 }
 
 // Returns the model's tables, and the bytes of each band.
@@ -120,20 +120,20 @@ fn encode(cells: [u8], layout: Layout, band: Int, counted: Model) -> List<u8> {
   bands.encode(cells[bounds[band]..bounds[band + 1]], layout, band, counted)
 }
 
-fn begin_head(chart: LargeChart, repeats: [Repeat]) -> Writer {
-  var writer = Writer.new()
-  packed.write_header(edit writer, chart.canvas.shape, chart.lettering)
-  listing.write(edit writer, chart.canvas, repeats)
-  writer
+fn begin_head(chart: LargeChart, repeats: [Repeat]) -> Pen {
+  var pen = Pen.new()
+  packed.write_header(edit pen, chart.canvas.shape, chart.lettering)
+  listing.write(edit pen, chart.canvas, repeats)
+  pen
 }
 
-fn finish_head(take writer: Writer, layout: Layout, coded: [[u8]]) -> List<u8> {
+fn finish_head(take pen: Pen, layout: Layout, coded: [[u8]]) -> List<u8> {
   for band, bytes in coded {
-    put_varying(edit writer, layout.bounds[band + 1] - layout.bounds[band] - 1, strips_scale)
-    put_varying(edit writer, bytes.size, size_scale)
+    put_varying(edit pen, layout.bounds[band + 1] - layout.bounds[band] - 1, strips_scale)
+    put_varying(edit pen, bytes.size, size_scale)
   }
 
-  writer.finish()
+  pen.finish()
 }
 
 fn coded_notes(chart: LargeChart) -> List<u8> {

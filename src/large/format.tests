@@ -45,10 +45,10 @@ test "a chart with the most threads comes back" {
 
 test "a shape that this version isn't for is refused" {
   grid = each(noise(63, 64, 2, 1), noise(64, 63, 2, 1), noise(64, 64, 256, 1))
-  var writer = Writer.new()
-  packed.write_header(edit writer, grid.shape, large_chart_of(grid).lettering)
-  writer.put(0xffff_ffff, 32)
-  expect read(envelope.seal(writer.finish(), version)) fails :malformed
+  var pen = Pen.new()
+  packed.write_header(edit pen, grid.shape, large_chart_of(grid).lettering)
+  pen.put_fixed(0xffff_ffff, 32)
+  expect read(envelope.seal(pen.finish(), version)) fails :malformed
 }
 
 // Damage that the checksum can't see. It spares the chart's size, since a larger one is only slow.

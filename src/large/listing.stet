@@ -1,9 +1,9 @@
 // The list of repeats in version 2, which is shorter than version 1's in two ways. A repeat may
 // begin a short way after the last one, and it may leave departures to the list of flaws.
-import cursor/bits { Reader, Writer }
+import cursor/bits { Reader }
 import ../chart { Shape }
-import ../fields { Unreadable, put_varying, read_below, read_fixed, read_varying, width_below }
-import ../repeats { Departure, Repeat, are_well_formed, offsets_rise }
+import ../fields { Pen, Unreadable, put_varying, read_below, read_fixed, read_varying, width_below }
+import ../repeats { Departure, Repeat, are_well_formed, described_bits, offsets_rise }
 import ../runs
 import ./canvas { Canvas }
 import ./flaws { Flaws }
@@ -16,12 +16,12 @@ pub fn most_bits(repeat: Repeat, shape: Shape) -> Int { repeat.bits(shape) + 2 }
 // Most repeats are beside the last, and begin in the same row or one of the next few.
 fn near_bits(shape: Shape) -> Int { min(width_below(shape.width) + 1, width_below(shape.area())) }
 
-pub fn write(edit writer: Writer, canvas: Canvas, listed: [Repeat]) {
+pub fn write(edit pen: Pen, canvas: Canvas, listed: [Repeat]) {
   known = flaws.find(canvas, listed)
-  known.write(edit writer)
-  put_varying(edit writer, listed.size, count_scale)
+  known.write(edit pen)
+  put_varying(edit pen, listed.size, count_scale)
   var scribe = Scribe { shape: canvas.shape }
-  for repeat in listed { scribe.write(edit writer, repeat, known) }
+  for repeat in listed { scribe.write(edit pen, repeat, known) }
 }
 
 // The lists are only kept for their room.
@@ -32,15 +32,18 @@ type Scribe {
   mends: List<Bool> = [],
 }
 
-fn Scribe.write(edit self, edit writer: Writer, repeat: Repeat, known: Flaws) {
+fn Scribe.write(edit self, edit pen: Pen, repeat: Repeat, known: Flaws) {
+  // The file spends no more on the repeat than it's charged.
+  claim pen.bits <= old pen.bits + described_bits(repeat, @shape) + 2
+
   start = repeat.placement.target.corner().index(@shape)
   gap = start - replace(edit @last_start, start)
   is_near = 0 <= gap < 1 << near_bits(@shape)
-  writer.put(Int(is_near), 1)
+  pen.put_fixed(Int(is_near), 1)
   if is_near {
-    writer.put(gap, near_bits(@shape))
+    pen.put_fixed(gap, near_bits(@shape))
   } else {
-    writer.put(start, width_below(@shape.area()))
+    pen.put_fixed(start, width_below(@shape.area()))
   }
 
   @mends.clear()
@@ -59,16 +62,16 @@ fn Scribe.write(edit self, edit writer: Writer, repeat: Repeat, known: Flaws) {
     and repeats.departure_bits(@shape, target, @unmended) + @mends.size
       <= repeats.departure_bits(@shape, target, repeat.departures)
 
-  repeat.write_copy(edit writer, @shape)
+  repeat.write_copy(edit pen, @shape)
   repeats.write_departures(
-    edit writer,
+    edit pen,
     @shape,
     target,
     if uses_flaws { @unmended[..] } else { repeat.departures[..] },
   )
-  writer.put(Int(uses_flaws), 1)
+  pen.put_fixed(Int(uses_flaws), 1)
   if uses_flaws {
-    for is_mended in @mends { writer.put(Int(is_mended), 1) }
+    for is_mended in @mends { pen.put_fixed(Int(is_mended), 1) }
   }
 }
 

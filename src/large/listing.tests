@@ -5,19 +5,19 @@ import ./helpers { any_repeats, canvas_of }
 
 // Returns the number of bits that the list took.
 fn round_trip(grid: Grid, listed: [Repeat]) -> Int {
-  var writer = Writer.new()
-  write(edit writer, canvas_of(grid), listed)
-  bytes = writer.finish()
+  var pen = Pen.new()
+  write(edit pen, canvas_of(grid), listed)
+  counted = pen.bits
+  bytes = pen.finish()
   var reader = bits.reader(bytes)
-  expect read(edit reader, grid.shape) == listed
+  expect read(edit reader, grid.shape) == listed and reader.position == counted
 
   known = flaws.find(canvas_of(grid), listed)
   var scribe = Scribe { shape: grid.shape }
   for repeat in listed {
-    var alone = Writer.new()
+    var alone = Pen.new()
     scribe.write(edit alone, repeat, known)
-    padding = (-alone.pending).floor_mod(8)
-    expect 8 * alone.finish().size - padding <= most_bits(repeat, grid.shape)
+    expect alone.bits <= most_bits(repeat, grid.shape)
   }
 
   reader.position

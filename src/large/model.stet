@@ -2,8 +2,8 @@
 import masks
 import parallel
 import cpu/simd512
-import cursor/bits { Reader, Writer }
-import ../fields { Unreadable }
+import cursor/bits { Reader }
+import ../fields { Pen, Unreadable }
 import ../range_coder { Cost }
 import ./guesses { Guesser, all_alike, first_contexts, guess_count, later_contexts }
 import ./layout { Layout }
@@ -65,11 +65,11 @@ pub fn survey(cells: [u8], layout: Layout, steps: Int) -> Survey {
     ),
   )
 
-  var writer = Writer.new()
-  for tree in trees { tree.write(edit writer) }
-  for each_first in tables { each_first.write(edit writer) }
+  var pen = Pen.new()
+  for tree in trees { tree.write(edit pen) }
+  for each_first in tables { each_first.write(edit pen) }
   cost = trees.sum(tree => tree.cost) + tables.sum(each_first => each_first.cost)
-  Survey { bytes: writer.finish(), cost: cost * sampling }
+  Survey { bytes: pen.finish(), cost: cost * sampling }
 }
 
 // `scores` has the first guess's contexts, and then each later one's. `misses` is by first guess.

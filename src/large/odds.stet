@@ -2,8 +2,8 @@
 //
 // Contexts that share their first bits share a level, unless telling them apart pays for itself.
 // So the levels are the leaves of a binary tree, which is written from the root, lower half first.
-import cursor/bits { Reader, Writer }
-import ../fields { Unreadable, read_fixed }
+import cursor/bits { Reader }
+import ../fields { Pen, Unreadable, read_fixed }
 import ../range_coder { Cost, one_bit }
 
 // A chance is out of this.
@@ -88,9 +88,9 @@ inline fn is_too_rare(scores: [Score]) -> Bool {
 
 const least_to_fork = 12
 
-pub fn Tree.write(self, edit writer: Writer) {
+pub fn Tree.write(self, edit pen: Pen) {
   for node in @nodes {
-    if node == fork { writer.put(1, 1) } else { writer.put(node, 1 + level_bits) }
+    if node == fork { pen.put_fixed(1, 1) } else { pen.put_fixed(node, 1 + level_bits) }
   }
 }
 

@@ -5,9 +5,9 @@ fn read_chances(bytes: [u8], count: Size) -> List<u32> {
 }
 
 fn learned(scores: [Score]) -> List<u32> {
-  var writer = Writer.new()
-  Tree(scores, 1).write(edit writer)
-  read_chances(writer.finish(), scores.size)
+  var pen = Pen.new()
+  Tree(scores, 1).write(edit pen)
+  read_chances(pen.finish(), scores.size)
 }
 
 test "contexts are told apart only where that pays" {

@@ -1,12 +1,12 @@
-import cursor/bits { Writer }
+import ../fields { Pen }
 
 // Only thread 0 has been missed as a first guess.
 fn trained(misses: [Miss], threads: u8) -> Speller {
-  var writer = Writer.new()
-  Tables(misses, threads, 1).write(edit writer)
+  var pen = Pen.new()
+  Tables(misses, threads, 1).write(edit pen)
   unused = Tables([], threads, 1)
-  for _ in 1..threads { unused.write(edit writer) }
-  bytes = writer.finish()
+  for _ in 1..threads { unused.write(edit pen) }
+  bytes = pen.finish()
   var reader = bits.reader(bytes)
   read(edit reader, threads)
 }
