@@ -6,8 +6,8 @@ import ./chart { Grid, Shape }
 import ./fitting { Fitter }
 import ./growth { Grower, Match }
 import ./patterns { Index, Pattern, side }
-import ./placement { Orientation, Placement, Point, Rectangle }
-import ./plan { Plan, Price }
+import ./placement { Orientation, Placement, Point, Rectangle, reads_only_known }
+import ./plan { Plan, Price, pay_in_turn }
 import ./range_coder { one_bit }
 import ./repeats { Repeat }
 
@@ -31,6 +31,9 @@ pub data Found { repeats: List<Repeat>, cells_compared: Int }
 type Search { plan: Plan, index: Index, grower: Grower, fitter: Fitter }
 
 pub fn find(grid: Grid, take prices: List<Price>) -> Found {
+  claim pay_in_turn(result.repeats, old prices, grid.shape)
+  claim every repeat in result.repeats { reads_only_known(repeat.placement, grid.shape) }
+
   shape = grid.shape
   if shape.width < side or shape.height < side { return Found { repeats: [], cells_compared: 0 } }
 
@@ -47,7 +50,7 @@ pub fn find(grid: Grid, take prices: List<Price>) -> Found {
     if y + 1 >= side { search.scan_row(grid, squares, y + 1 - side) }
   }
 
-  Found { repeats: search.plan.repeats(), cells_compared: search.grower.cells_compared }
+  Found { repeats: search.plan.repeats, cells_compared: search.grower.cells_compared }
 }
 
 fn Search.scan_row(edit self, grid: Grid, squares: [Pattern], y: Int) {

@@ -75,3 +75,18 @@ test "contents with any bit flipped are read or refused, without a panic" {
     _ = read(envelope.seal(forged)).chart.render() catch reason { expect reason == :malformed }
   }
 }
+
+test "the cells' costs add up to what the file spends on them, and each is its own" (seed: u8) {
+  speckles = noise(60, 40, 16, seed)
+  chart = lettered(drawn(60, 40, 16, (x, y) => if x < 30 { 0 } else { speckles.cells[y * 60 + x] }))
+  var costs = List<Cost>(), header = Pen.new()
+  file = write_watching(chart, [], cost => costs.push(cost))
+  write_header(edit header, chart.grid.shape, chart.lettering)
+  spent = file.size - envelope.seal(header.finish()).size
+  expect costs.size == 2400 and (costs.sum() / range_coder.one_bit / 8 - spent).abs() <= 3
+
+  // A speckle holds four bits, and the plain half holds none.
+  rows = costs.chunks(60).list()
+  expect rows.sum(row => row[30..].sum()) > 1200 * 4 * range_coder.one_bit
+  expect rows.sum(row => row[..30].sum()) < 1200 * range_coder.one_bit / 4
+}

@@ -1,8 +1,8 @@
 // Decides which repeats are used. The search only proposes them, and this is the one way in.
 import ./chart { Shape }
-import ./placement { Rectangle, is_inside, reads_only_known }
+import ./placement { Rectangle, is_in, is_inside, reads_only_known }
 import ./range_coder { Cost, one_bit }
-import ./repeats { Repeat }
+import ./repeats { Repeat, described_bits, is_taken }
 import ./runs
 
 // What a cell is estimated to cost if it's coded from its neighbors, or else `covered`.
@@ -10,27 +10,55 @@ pub type Price = u16
 pub const covered: Price = 0xffff
 
 // A cost of over 255 bits, which takes thousands of threads, is estimated low.
-pub fn price_for(cost: Cost) -> Price { Price(min(cost, covered - 1)) }
+pub fn price_for(cost: Cost) -> Price {
+  claim result <= cost and result != covered
 
-// `estimate` is the cost of the cells that were new when the repeat was chosen.
-data Choice { repeat: Repeat, estimate: Cost }
+  Price(min(cost, covered - 1))
+}
+
+// Whether each repeat's description costs less than its cells that no earlier repeat covers.
+pub spec fn pay_in_turn(repeats: [Repeat], prices: [Price], shape: Shape) -> Bool {
+  every k in 0..repeats.size {
+    described_bits(repeats[k], shape) * one_bit
+      < price_of_new(repeats[k].placement.target, repeats[..k], prices, shape)
+  }
+}
+
+spec fn price_of_new(target: Rectangle, earlier: [Repeat], prices: [Price], shape: Shape) -> Int {
+  range_list(target.top, target.bottom).sum(y => {
+    range_list(target.left, target.right).sum(x => {
+      if is_taken(earlier, x, y) { 0 } else { price_at(prices, shape, x, y) }
+    })
+  })
+}
+
+spec fn price_at(prices: [Price], shape: Shape, x: Int, y: Int) -> Int {
+  prices.get(y * shape.width + x) else 0
+}
 
 pub type Plan {
   pub readonly shape: Shape,
   pub readonly prices: List<Price>,
-  choices: List<Choice> = [],
+  pub readonly first_prices: ProofOnly<List<Price>>,
+  pub readonly repeats: List<Repeat> = [],
   total_area: Int = 0,
 }
-  claim every choice in @choices { choice.repeat.bits(@shape) * one_bit < choice.estimate }
-  claim every choice in @choices { reads_only_known(choice.repeat.placement, @shape) }
+  claim @prices.size == @shape.width * @shape.height
+  claim pay_in_turn(@repeats, @first_prices, @shape)
+  claim every repeat in @repeats { reads_only_known(repeat.placement, @shape) }
+  claim every y in 0..@shape.height {
+    every x in 0..@shape.width {
+      price_at(@prices, @shape, x, y)
+        == if is_taken(@repeats, x, y) { covered } else { price_at(@first_prices, @shape, x, y) }
+    }
+  }
 
 pub fn Plan.new(shape: Shape, take prices: List<Price>) -> Plan {
   require prices.size == shape.area()
+  claim result.shape == shape and result.first_prices == old prices
 
-  Plan { shape, prices }
+  Plan { shape, first_prices: proof_only(prices), prices }
 }
-
-pub fn Plan.repeats(self) -> List<Repeat> { @choices.map(choice => choice.repeat) }
 
 // Uses the repeat if it pays for itself, and returns whether it did.
 pub fn Plan.offer(edit self, take repeat: Repeat) -> Bool {
@@ -38,22 +66,47 @@ pub fn Plan.offer(edit self, take repeat: Repeat) -> Bool {
     == (is_inside(repeat.placement.target, @shape)
       and reads_only_known(repeat.placement, @shape)
       and old @total_area + repeat.placement.target.area() <= runs.max_total_area(@shape)
-      and repeat.bits(@shape) * one_bit < cost_of_new(old @prices, @shape, repeat.placement.target))
-  claim @choices.size == old @choices.size + Int(result)
+      and described_bits(repeat, @shape) * one_bit
+        < cost_of_new(old @prices, @shape, repeat.placement.target))
+  claim @repeats == if result { old @repeats + [repeat] } else { old @repeats }
+  claim @shape == old @shape and @first_prices == old @first_prices
 
   target = repeat.placement.target
   if not repeat.placement.is_decodable(@shape) { return false }
   if @total_area + target.area() > runs.max_total_area(@shape) { return false }
-  estimate = @estimate(target)
-  if repeat.bits(@shape) * one_bit >= estimate { return false }
+  if repeat.bits(@shape) * one_bit >= @estimate(target) { return false }
+
+  proof counts_only_new(self, target)
+  cover(edit @prices, @shape, target)
+  @total_area += target.area()
+  @repeats.push(repeat)
+  true
+}
+
+fn cover(edit prices: [Price], shape: Shape, target: Rectangle) {
+  proved require is_inside(target, shape), prices.size == shape.width * shape.height
+  claim is_marked(prices, old prices, shape, target)
 
   for y in target.top..target.bottom {
-    @prices[y * @shape.width + target.left..y * @shape.width + target.right].fill(covered)
-  }
+    invariant is_marked(prices, old prices, shape, Rectangle { ..target, bottom: y })
 
-  @total_area += target.area()
-  @choices.push(Choice { repeat, estimate })
-  true
+    prices[y * shape.width + target.left..y * shape.width + target.right].fill(covered)
+  }
+}
+
+spec fn is_marked(after: [Price], before: [Price], shape: Shape, target: Rectangle) -> Bool {
+  every y in 0..shape.height {
+    every x in 0..shape.width {
+      price_at(after, shape, x, y)
+        == if is_in(target, x, y) { covered } else { price_at(before, shape, x, y) }
+    }
+  }
+}
+
+proof fn counts_only_new(plan: Plan, target: Rectangle) {
+  require is_inside(target, plan.shape)
+  claim cost_of_new(plan.prices, plan.shape, target)
+    <= price_of_new(target, plan.repeats, plan.first_prices, plan.shape)
 }
 
 // The estimated cost of the rectangle's cells that no repeat covers yet.

@@ -48,5 +48,5 @@ test "no cell pays for two repeats" (offers: List<(Column, Column, Row, Row)>) {
     }
   }
 
-  expect plan.repeats() == used
+  expect plan.repeats == used
 }

@@ -30,6 +30,10 @@ pub spec fn are_well_formed(repeats: [Repeat], shape: Shape) -> Bool {
   every repeat in repeats { is_well_formed(repeat, shape) }
 }
 
+pub spec fn is_taken(repeats: [Repeat], x: Int, y: Int) -> Bool {
+  repeats.any(repeat => is_in(repeat.placement.target, x, y))
+}
+
 pub spec fn swaps_rise(swaps: [Swap]) -> Bool {
   every j in 0..swaps.size {
     every i in 0..j { swaps[i].from < swaps[j].from }
