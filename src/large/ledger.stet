@@ -4,16 +4,18 @@
 // counts only corners. A cell is one if the 2 by 2 square that ends with it changes both across and
 // down. They're found in tiles on a fixed grid, leaving out each tile's first row and column,
 // and any square that's just like the one four rows away, as in a regular texture.
+part ledger_rules
+
 import masks
 import ../chart { Shape }
-import ../placement { Point, Rectangle, is_inside, reads_only_known }
+import ../placement { Point, Rectangle, is_in, is_inside, reads_only_known }
 import ../range_coder { Cost, one_bit }
-import ../repeats { Repeat }
+import ../repeats { Repeat, described_bits, is_taken }
 import ../runs
 import ./canvas { Canvas }
 import ./listing { most_bits }
 import ./lookup { ahead }
-import ./tiles { Board, edges_of, load_tile }
+import ./tiles { Board, Span, edges_of, load_tile }
 
 const corner_price = 2 * one_bit
 
@@ -29,29 +31,35 @@ pub inline fn price_of(corners: Board) -> Cost {
 // The cells of a tile that no repeat covers, and those of them that are corners.
 pub data Patch { uncovered: Board, corners: Board }
 
-// `estimate` is the cost of the cells that were new when the repeat was chosen.
-data Choice { repeat: Repeat, estimate: Cost }
-
 pub type Ledger {
   pub readonly shape: Shape,
   pub readonly patches: List<Patch>,
-  choices: List<Choice> = [],
+  pub readonly first_patches: ProofOnly<List<Patch>>,
+  pub readonly chosen: List<Repeat> = [],
   total_area: Int = 0,
 }
-  claim every choice in @choices { most_bits(choice.repeat, @shape) * one_bit < choice.estimate }
-  claim every choice in @choices { reads_only_known(choice.repeat.placement, @shape) }
+  claim pay_in_turn(@chosen, @first_patches, @shape)
+  claim every repeat in @chosen { reads_only_known(repeat.placement, @shape) }
+  claim keeps_new_corners(@patches, @first_patches, @chosen, @shape)
 
 pub fn tiles_across(shape: Shape) -> Int { (shape.width + 7) / 8 }
 
 pub fn Ledger.new(canvas: Canvas) -> Ledger {
-  shape = canvas.shape
-  across = tiles_across(shape)
-  var patches = List.filled(across * shape.height.ceil_div(8), Patch { uncovered: 0, corners: 0 })
+  claim result.shape == canvas.shape and result.first_patches == patches_of(canvas)
+
+  patches = patches_of(canvas)
+  Ledger { shape: canvas.shape, first_patches: proof_only(patches), patches }
+}
+
+pub fn patches_of(canvas: Canvas) -> List<Patch> {
+  across = tiles_across(canvas.shape)
+  var patches =
+    List.filled(across * canvas.shape.height.ceil_div(8), Patch { uncovered: 0, corners: 0 })
   patches.parallel_chunks(
     across,
     (start, edit row) => find_corners(canvas, start / across * 8, edit row),
   )
-  Ledger { shape, patches }
+  patches
 }
 
 simd fn find_corners(canvas: Canvas, top: Int, edit row: [Patch]) {
@@ -76,9 +84,10 @@ pub fn Ledger.rough_total(self) -> Cost {
 
 // Their order doesn't matter to a decoder, and they're shortest to list in that of their starts.
 pub fn Ledger.into_repeats(take self) -> List<Repeat> {
+  claim is_permutation(result, old @chosen)
+
   shape = @shape
-  var repeats = List<Repeat>()
-  for choice in take @choices { repeats.push(choice.repeat) }
+  var repeats = take @chosen
   repeats.sort_by_int(repeat => repeat.placement.target.corner().index(shape))
   repeats
 }
@@ -94,68 +103,58 @@ pub fn Ledger.offer(edit self, take repeat: Repeat) -> Bool {
     == (is_inside(repeat.placement.target, @shape)
       and reads_only_known(repeat.placement, @shape)
       and old @total_area + repeat.placement.target.area() <= runs.max_total_area(@shape)
-      and most_bits(repeat, @shape) * one_bit
-        < cost_of_new(old @patches, @shape, repeat.placement.target))
-  claim @choices.size == old @choices.size + Int(result)
+      and pays(repeat, old @chosen, @first_patches, @shape))
+  claim @chosen == if result { old @chosen + [repeat] } else { old @chosen }
+  claim @is_for_same_chart(old self)
 
   target = repeat.placement.target
   if not repeat.placement.is_decodable(@shape) { return false }
   if @total_area + target.area() > runs.max_total_area(@shape) { return false }
-  estimate = cost_of_new(@patches, @shape, target)
-  if most_bits(repeat, @shape) * one_bit >= estimate { return false }
+  if most_bits(repeat, @shape) * one_bit >= @cost_of_new(target) { return false }
 
   cover(edit @patches, @shape, target)
   @total_area += target.area()
-  @choices.push(Choice { repeat, estimate })
+  @chosen.push(repeat)
   true
 }
 
-simd fn cost_of_new(patches: [Patch], shape: Shape, target: Rectangle) -> Int {
-  across = tiles_across(shape)
+simd fn Ledger.cost_of_new(self, target: Rectangle) -> Int {
+  proved require is_inside(target, @shape)
+
+  spec quote = Quote { target, earlier: @chosen, patches: @first_patches, shape: @shape }
+  claim result == quote.price()
+
+  (across, span) = (tiles_across(@shape), Span(target))
   var cost = 0
-  _ = all_tiles_in(target, (column, row, inside) => {
-    cost += price_of(patches[row * across + column].corners & inside)
-    true
-  })
+  for row in target.top / 8..(target.bottom + 7) / 8 {
+    invariant cost == quote.price_above(row)
+
+    for column in target.left / 8..(target.right + 7) / 8 {
+      invariant cost == quote.price_above(row) + quote.price_left_of(column, row)
+
+      corners = @patches[row * across + column].corners & span.cells_in(column, row)
+      proof counts_new_corners(corners, quote, column, row)
+      cost += price_of(corners)
+    }
+  }
 
   cost
 }
 
 simd fn cover(edit patches: [Patch], shape: Shape, target: Rectangle) {
-  across = tiles_across(shape)
-  _ = all_tiles_in(target, (column, row, inside) => {
-    edit patch = patches[row * across + column]
-    patch = Patch { uncovered: patch.uncovered & ~inside, corners: patch.corners & ~inside }
-    true
-  })
-}
+  proved require is_inside(target, shape)
+  claim is_cleared_before(patches, old patches, shape, target, 0, (target.bottom + 7) / 8)
 
-pub type TileNumber = Int where 0 <= it < 1 << 24
-type Coordinate = Int where 0 <= it < 1 << 26
+  (across, span) = (tiles_across(shape), Span(target))
+  for row in target.top / 8..(target.bottom + 7) / 8 {
+    invariant is_cleared_before(patches, old patches, shape, target, 0, row)
 
-// Passes each tile's column and row, and its cells that are in the rectangle, until `test` is
-// false.
-pub inline fn all_tiles_in(
-  target: Rectangle,
-  test: fn(TileNumber, TileNumber, Board) -> Bool,
-) -> Bool {
-  (left, right) = (Coordinate(target.left), Coordinate(target.right - 1))
-  (top, bottom) = (Coordinate(target.top), Coordinate(target.bottom - 1))
-  each_row = u64(0x0101_0101_0101_0101)
-  first_columns = each_row *% u64(u8(0xff) <<% (left % 8))
-  last_columns = each_row *% u64(u8(0xff) >> (7 - right % 8))
-  var rows = u64.max_value() <<% (8 * (top % 8))
-  for row in top / 8..bottom / 8 + 1 {
-    if row == bottom / 8 { rows &= u64.max_value() >> (8 * (7 - bottom % 8)) }
-    var inside = rows & first_columns
-    for column in left / 8..right / 8 + 1 {
-      if column == right / 8 { inside &= last_columns }
-      if not test(column, row, inside) { return false }
-      inside = rows
+    for column in target.left / 8..(target.right + 7) / 8 {
+      invariant is_cleared_before(patches, old patches, shape, target, column, row)
+
+      inside = span.cells_in(column, row)
+      edit patch = patches[row * across + column]
+      patch = Patch { uncovered: patch.uncovered & ~inside, corners: patch.corners & ~inside }
     }
-
-    rows = u64.max_value()
   }
-
-  true
 }

@@ -4,12 +4,12 @@
 // rounds. They run on all cores. Then their repeats are
 // offered to the ledger, and the anchors that are left are matched with each other and indexed.
 import ../chart { Shape }
-import ../placement { Point, Rectangle }
+import ../placement { Point, Rectangle, reads_only_known }
 import ../range_coder { Cost, one_bit }
 import ../repeats { Repeat }
 import ./anchors { Index, Likes }
 import ./canvas { Canvas }
-import ./ledger { Ledger, is_covered }
+import ./ledger { Ledger, is_covered, patches_of, pay_in_turn }
 import ./matcher { Allowance, Matcher, cost_of_hiding }
 import ./scouting { Scout, is_in_recent, is_minor, middle_of, round_rows, scout_width }
 import ./stretching { Match }
@@ -33,11 +33,19 @@ const cells_in_advance = 1 << 16
 
 const prefetch_distance = 12
 
-pub data Found { repeats: List<Repeat>, work: Int }
+// `chosen` is in the order that the ledger took them, and includes those that were then swallowed.
+pub data Found { repeats: List<Repeat>, work: Int, chosen: ProofOnly<List<Repeat>> }
 
 // `plain_cost` estimates what the chart's cells would cost with no repeats.
 pub fn find(canvas: Canvas, plain_cost: Cost) -> Found {
   require canvas.shape.width >= 64
+
+  // Each repeat that's written has paid for itself, by cells that no other has paid with.
+  claim pay_in_turn(result.chosen, patches_of(canvas), canvas.shape)
+  claim every repeat in result.repeats {
+    result.repeats.count_of(repeat) <= result.chosen.count_of(repeat)
+      and reads_only_known(repeat.placement, canvas.shape)
+  }
 
   shape = canvas.shape
   priced = Ledger(canvas)
@@ -48,11 +56,16 @@ pub fn find(canvas: Canvas, plain_cost: Cost) -> Found {
     Scout(Matcher(canvas, overpricing), k * scout_width, shape.width)
   })
 
+  spec first = search.ledger
   for top in 0..shape.height by round_rows {
+    invariant search.ledger.is_for_same_chart(first)
+
     search.unfinished.retain(target => target.bottom > top)
     is_barren = search.lately_matched * cells_per_matched_cell < round_rows * shape.width
     search.lately_matched /= 2
     for team in 0..scouts.size.ceil_div(team_size) {
+      invariant search.ledger.is_for_same_chart(first)
+
       search.send_out(canvas, top, is_barren, edit scouts.chunk_up_to(team, team_size))
     }
 
@@ -62,11 +75,18 @@ pub fn find(canvas: Canvas, plain_cost: Cost) -> Found {
 
   search.offer_minor(canvas)
   work = search.matcher.work + scouts.sum(scout => scout.matcher.work)
-  Found { repeats: without_swallowed((take search.ledger).into_repeats(), shape), work }
+  spec chosen = search.ledger.chosen
+  Found {
+    repeats: without_swallowed((take search.ledger).into_repeats(), shape),
+    work,
+    chosen: proof_only(chosen),
+  }
 }
 
 // A repeat of a good part of the chart may have grown back over some that were found before it.
 fn without_swallowed(take repeats: List<Repeat>, shape: Shape) -> List<Repeat> {
+  claim every repeat in result { result.count_of(repeat) <= (old repeats).count_of(repeat) }
+
   giants = repeats
     .map(repeat => repeat.placement.target)
     .filter(target => target.area() > shape.area() / 8)
@@ -89,6 +109,8 @@ type Search {
 }
 
 fn Search.send_out(edit self, canvas: Canvas, top: Int, is_barren: Bool, edit team: [Scout]) {
+  claim @ledger.is_for_same_chart(old @ledger)
+
   @matcher.allowance.add(
     Allowance.for_cells(round_rows * min(team.size * scout_width, canvas.shape.width))
   )
@@ -109,6 +131,8 @@ fn Search.send_out(edit self, canvas: Canvas, top: Int, is_barren: Bool, edit te
 
 // Returns whether the repeat's cells are now covered.
 fn Search.offer(edit self, take found: Match) -> Bool {
+  claim @ledger.is_for_same_chart(old @ledger)
+
   target = found.repeat.placement.target
   @lately_matched += target.area()
   if is_minor(found) {
@@ -131,6 +155,8 @@ fn Search.offer(edit self, take found: Match) -> Bool {
 }
 
 fn Search.offer_minor(edit self, canvas: Canvas) {
+  claim @ledger.is_for_same_chart(old @ledger)
+
   @minor.sort_by_int(found => -found.gain)
   for found in take @minor.take() {
     if found.gain > cost_of_hiding(canvas, @ledger.patches, found.repeat.placement.target) {
@@ -142,6 +168,8 @@ fn Search.offer_minor(edit self, canvas: Canvas) {
 // Matches or indexes the anchors that the scouts have left, in reading order. They've been tried
 // already with the squares before `untried`.
 simd fn Search.settle(edit self, canvas: Canvas, scouts: [Scout], untried: u32) {
+  claim @ledger.is_for_same_chart(old @ledger)
+
   var settled = List.filled(scouts.size, 0)
   for row in 0..round_rows {
     for number, scout in scouts {

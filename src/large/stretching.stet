@@ -9,7 +9,7 @@ import ../placement { Placement, Point, Rectangle }
 import ../range_coder { Cost, one_bit }
 import ../repeats { Departure, Repeat, Swap }
 import ./canvas { Canvas, no_thread }
-import ./ledger { Patch, all_tiles_in, price_of, tiles_across }
+import ./ledger { Patch, price_of, tiles_across }
 import ./lookup { Lookup }
 import ./tiles { Board, Source, Tile, load_tile }
 
@@ -250,6 +250,33 @@ simd fn Stretcher.compare(
   if not is_alike or uncovered == 0 { return none }
   gain = price - swaps * @swap_cost - departures * @departure_cost
   if must_pay and gain + colored * sliver_price <= 0 { none } else { gain }
+}
+
+type TileNumber = Int where 0 <= it < 1 << 24
+type Coordinate = Int where 0 <= it < 1 << 26
+
+// Passes each tile's column and row, and its cells that are in the rectangle, until `test` is
+// false.
+inline fn all_tiles_in(target: Rectangle, test: fn(TileNumber, TileNumber, Board) -> Bool) -> Bool {
+  (left, right) = (Coordinate(target.left), Coordinate(target.right - 1))
+  (top, bottom) = (Coordinate(target.top), Coordinate(target.bottom - 1))
+  each_row = u64(0x0101_0101_0101_0101)
+  first_columns = each_row *% u64(u8(0xff) <<% (left % 8))
+  last_columns = each_row *% u64(u8(0xff) >> (7 - right % 8))
+  var rows = u64.max_value() <<% (8 * (top % 8))
+  for row in top / 8..bottom / 8 + 1 {
+    if row == bottom / 8 { rows &= u64.max_value() >> (8 * (7 - bottom % 8)) }
+    var inside = rows & first_columns
+    for column in left / 8..right / 8 + 1 {
+      if column == right / 8 { inside &= last_columns }
+      if not test(column, row, inside) { return false }
+      inside = rows
+    }
+
+    rows = u64.max_value()
+  }
+
+  true
 }
 
 inline fn having(tile: Tile, thread: u8) -> Board { masks.bitmask_x64(k => tile[k] == thread) }

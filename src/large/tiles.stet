@@ -139,6 +139,41 @@ pub inline fn cells_in(target: Rectangle, x: Int, y: Int) -> Board {
   columns & first_rows(target.bottom - y) & ~first_rows(target.top - y)
 }
 
+// A rectangle's tiles on the chart's fixed grid. Only the first and last of a row can be cut short.
+pub type Span { target: Rectangle, first: Int, last: Int, in_first: Board, in_last: Board }
+  claim @first == @target.left / 8 and @last == (@target.right - 1) / 8
+  claim 0 <= @target.left < @target.right
+  claim every k in 0..64 {
+    has_bit(@in_first, k) == (8 * @first + k % 8 >= @target.left)
+      and has_bit(@in_last, k) == (8 * @last + k % 8 < @target.right)
+  }
+
+pub inline fn Span.new(target: Rectangle) -> Span {
+  proved require 0 <= target.left < target.right
+
+  (first, last) = (target.left / 8, (target.right - 1) / 8)
+  Span {
+    target,
+    first,
+    last,
+    in_first: ~first_columns(target.left - 8 * first),
+    in_last: first_columns(target.right - 8 * last),
+  }
+}
+
+// Returns what `cells_in` would, with less work for each tile of a row.
+pub inline fn Span.cells_in(self, column: Int, row: Int) -> Board {
+  proved require @first <= column <= @last
+  claim every k in 0..64 {
+    has_bit(result, k) == is_in(@target, 8 * column + k % 8, 8 * row + k / 8)
+  }
+
+  var cells = first_rows(@target.bottom - 8 * row) & ~first_rows(@target.top - 8 * row)
+  if column == @first { cells &= @in_first }
+  if column == @last { cells &= @in_last }
+  cells
+}
+
 inline fn first_columns(count: Int) -> Board {
   claim every k in 0..64 { has_bit(result, k) == (k % 8 < count) }
 
