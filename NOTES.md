@@ -44,3 +44,5 @@
 - A chart with no stitches is refused.
 - An existing output file is replaced, unless it's the input, which is refused.
 - `explain` counts rows and columns from 1, and names each rectangle by its top left corner.
+- The bits that `explain` gives for a rectangle are those that the file spends on it. A large chart's
+  file also lists, once, the slips in motifs that are often copied. Those bits are in no rectangle's.

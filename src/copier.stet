@@ -71,10 +71,15 @@ pub fn Restored.render<E>(self, add: fn([u8]) fails E) {
 
 pub fn explain(file: [u8]) -> Text fails Unreadable {
   match restore(file) {
-    :small(packed.Contents { chart: small, repeats }) =>
-      report.describe_file(small.grid.shape, small.lettering.symbols, repeats, file.size)
-    :large(format.Contents { chart: large, repeats }) =>
-      report.describe_file(large.canvas.shape, large.lettering.symbols, repeats, file.size)
+    :small(packed.Contents { chart: small, repeats }) => {
+      shape = small.grid.shape
+      repeat_bits = repeats.map(repeat => repeat.bits(shape))
+      report.describe_file(shape, small.lettering.symbols, repeats, repeat_bits, file.size)
+    }
+    :large(format.Contents { chart: large, repeats, repeat_bits }) => {
+      shape = large.canvas.shape
+      report.describe_file(shape, large.lettering.symbols, repeats, repeat_bits, file.size)
+    }
   }
 }
 

@@ -174,3 +174,14 @@ test "a file of either version is refused if it's cut short, or has a byte added
     }
   }
 }
+
+// By FORMAT.md, the wallpaper's first takes 1 + 11 + 4 + 3 + 15 + 15 + 1 + 1 + 1 bits, since it
+// begins nearby. Its second takes 1 + 19 + 13 + 3 + 5 + 15 + 1 + 1 + 1.
+test "explain gives the bits that the file spends on each rectangle, in either version" {
+  expect explain(sample("v2-wallpaper.stc")).lines()[2..] == [
+    "507 by 520 at row 1 column 14 from row 1 column 1, upright (52 bits)",
+    "16 by 507 at row 14 column 1 from row 1 column 1, upright (59 bits)",
+  ]
+  expect explain(sample("birds.stc")).lines()[3]
+    == "7 by 50 at row 8 column 1 from row 1 column 17, turned left, o to . (50 bits)"
+}

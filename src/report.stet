@@ -4,7 +4,14 @@ import ./placement { Point, Rectangle }
 import ./repeats { Repeat }
 import ./runs
 
-pub fn describe_file(shape: Shape, symbols: [Char], repeats: [Repeat], file_size: Size) -> Text {
+// `repeat_bits` has what the file spends on each repeat.
+pub fn describe_file(
+  shape: Shape,
+  symbols: [Char],
+  repeats: [Repeat],
+  repeat_bits: [Int],
+  file_size: Size,
+) -> Text {
   var copied = 0
   runs.for_each(repeats, shape, (_, count, owner) => {
     if owner is not none { copied += count }
@@ -14,8 +21,8 @@ pub fn describe_file(shape: Shape, symbols: [Char], repeats: [Repeat], file_size
   rectangles = repeats.size.with_noun("rectangle", "rectangles")
   var text = "{shape.width} by {shape.height} stitches in {threads}, packed in {file_size} bytes\n"
   text.add("{copied * 100 / shape.area()}% copied, by {rectangles}\n")
-  for repeat in repeats {
-    text.add("{describe_repeat(repeat, symbols)} ({repeat.bits(shape)} bits)\n")
+  for k, repeat in repeats {
+    text.add("{describe_repeat(repeat, symbols)} ({repeat_bits[k]} bits)\n")
   }
 
   text

@@ -10,7 +10,7 @@ test "a report says where each repeat is, and how it differs from its source" {
   }
 
   parsed = chart.parse(".x..\n..\u{1b}x")
-  expect describe_file(parsed.grid.shape, parsed.lettering.symbols, [repeat], 30).lines() == [
+  expect describe_file(parsed.grid.shape, parsed.lettering.symbols, [repeat], [33], 30).lines() == [
     "4 by 2 stitches in 3 threads, packed in 30 bytes",
     "25% copied, by 1 rectangle",
     "2 by 1 at row 2 column 3 from row 1 column 1, mirrored, x to U+001B, 1 departure (33 bits)",

@@ -10,7 +10,7 @@ import ./agreement { holds_in }
 import ./bands
 import ./canvas { Canvas, LargeChart }
 import ./layout { Layout, max_bands }
-import ./listing
+import ./listing { Listing }
 import ./model { Model }
 import ./pasting
 import ./wavefront { strip_count }
@@ -34,7 +34,7 @@ const cells_per_covered_cell = 8
 const strips_scale = 2
 const size_scale = 12
 
-pub data Contents { chart: LargeChart, repeats: List<Repeat> }
+pub data Contents { chart: LargeChart, repeats: List<Repeat>, repeat_bits: List<Int> }
 
 // Writes the chart with its repeats, unless it's no larger without them. Each has to give exactly
 // the chart's stitches, in all of its rectangle. `plain_cost` is from `low_estimate`.
@@ -171,7 +171,7 @@ pub fn read(file: [u8]) -> Contents fails Unreadable {
   }
 
   var lettering = packed.read_lettering(edit reader, shape)
-  repeats = listing.read(edit reader, shape)
+  Listing { repeats, bits: repeat_bits } = listing.read(edit reader, shape)
   (bounds, starts) = read_bands(edit reader, strip_count(shape), contents.size)
   counted = model.read(edit reader, u8(shape.threads))
   coded = contents[reader.position / 8..]
@@ -190,7 +190,7 @@ pub fn read(file: [u8]) -> Contents fails Unreadable {
   pasting.paste_all(repeats, shape, edit cells)
   pasted = Canvas { shape, cells }
   if not agreement.all_agree(repeats, pasted) { fail Unreadable.malformed }
-  Contents { chart: LargeChart { canvas: pasted, lettering }, repeats }
+  Contents { chart: LargeChart { canvas: pasted, lettering }, repeats, repeat_bits }
 }
 
 // Returns where the bands begin and the last one ends, in strips and in bytes.

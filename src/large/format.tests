@@ -13,7 +13,8 @@ test "a chart comes back with its repeats and notes, in one band or several" (
   repeats = any_repeats(grid, 10)
   strips = strip_count(grid.shape)
   layout = Layout(grid.shape, repeats, if seed % 2 == 0 { [0, strips] } else { [0, 1, strips] })
-  expect read(write_in_bands(chart, repeats, layout)) == Contents { chart, repeats }
+  contents = read(write_in_bands(chart, repeats, layout))
+  expect contents.chart == chart and contents.repeats == repeats
 }
 
 test "a repeat is kept just if it makes the file smaller, whether it covers little or much" {

@@ -75,13 +75,18 @@ fn Scribe.write(edit self, edit pen: Pen, repeat: Repeat, known: Flaws) {
   }
 }
 
-pub fn read(edit reader: Reader, shape: Shape) -> List<Repeat> fails Unreadable {
+// `bits` has what the file spends on each repeat. The flaws that they share aren't counted.
+pub data Listing { repeats: List<Repeat>, bits: List<Int> }
+
+pub fn read(edit reader: Reader, shape: Shape) -> Listing fails Unreadable {
   // No file, whoever wrote it, can make a copy read a cell that the decoder doesn't know yet.
-  claim if succeeds { are_well_formed(result, shape) }
+  claim if succeeds { are_well_formed(result.repeats, shape) }
 
   known = flaws.read(edit reader, shape)
-  var listed = List<Repeat>(), start = 0, total_area = 0, mends = List<Departure>()
+  var listed = Listing { repeats: [], bits: [] }
+  var start = 0, total_area = 0, mends = List<Departure>()
   for _ in 0..read_varying(edit reader, count_scale, shape.area()) {
+    first_bit = reader.position
     start = if read_fixed(edit reader, 1) == 1 {
       start + read_fixed(edit reader, near_bits(shape))
     } else {
@@ -100,7 +105,8 @@ pub fn read(edit reader: Reader, shape: Shape) -> List<Repeat> fails Unreadable 
       add_departures(edit repeat.departures, mends)
     }
 
-    listed.push(repeat)
+    listed.repeats.push(repeat)
+    listed.bits.push(reader.position - first_bit)
   }
 
   listed

@@ -10,14 +10,15 @@ fn round_trip(grid: Grid, listed: [Repeat]) -> Int {
   counted = pen.bits
   bytes = pen.finish()
   var reader = bits.reader(bytes)
-  expect read(edit reader, grid.shape) == listed and reader.position == counted
+  reread = read(edit reader, grid.shape)
+  expect reread.repeats == listed and reader.position == counted
 
   known = flaws.find(canvas_of(grid), listed)
   var scribe = Scribe { shape: grid.shape }
-  for repeat in listed {
+  for k, repeat in listed {
     var alone = Pen.new()
     scribe.write(edit alone, repeat, known)
-    expect alone.bits <= most_bits(repeat, grid.shape)
+    expect alone.bits == reread.bits[k] and alone.bits <= most_bits(repeat, grid.shape)
   }
 
   reader.position
