@@ -32,6 +32,8 @@
   - In a large chart the squares are 8 by 8, and the search looks at about one in 32 of the detailed
     ones. So on busy ground, a motif that's under about 20 stitches a side may be missed, and so may
     one that's nearly all straight lines. A border has to be at least 6 stitches deep.
+  - In a large chart, a match stops at a cluster of slips. With one stitch in a hundred astray, the
+    file is about as small as version 1 would make it. With one in fifty, it's about 12% larger.
   - Squares are hashed by which adjacent cells differ, and at most eight of each pattern are kept.
     So a motif in which no two adjacent stitches are alike may be missed.
   - Cells are decoded row by row. A motif that's turned or upside down, in the same rows as its only

@@ -1,4 +1,4 @@
-"""Draws the charts that TICKET.md times: king-size quilts, and pictures with few repeats."""
+"""Draws a cooperative's charts: king-size quilts, and pictures with few repeats."""
 import math
 import random
 
@@ -33,8 +33,8 @@ def shapes(side, threads, rng):
     return ["".join(row) for row in cells]
 
 
-def block_quilt(side, seed, thread_count, block, styles=(blots, shapes)):
-    """A border around blocks from 30 motifs, turned and often recolored, with one slip in 1,000."""
+def block_quilt(side, seed, thread_count, block, styles=(blots, shapes), motif_count=30, cells_per_slip=1000):
+    """A border around blocks of motifs, turned and often recolored, with slips."""
     rng = random.Random(seed)
     threads = SYMBOLS[:thread_count]
     cells = [bytearray(b"." * side) for _ in range(side)]
@@ -53,7 +53,7 @@ def block_quilt(side, seed, thread_count, block, styles=(blots, shapes)):
     stamp(turned(strip, 6), 0, border)
     stamp(turned(strip, 5), side - border, border)
 
-    motifs = [motif(block) for _ in range(30)]
+    motifs = [motif(block) for _ in range(motif_count)]
     margin = border + (side - 2 * border) % block // 2
     corners = range(margin, side - border - block + 1, block)
     for top in corners:
@@ -64,7 +64,7 @@ def block_quilt(side, seed, thread_count, block, styles=(blots, shapes)):
                 rows = [row.translate(table) for row in rows]
             stamp(rows, left, top)
 
-    for _ in range(side * side // 1000):
+    for _ in range(side * side // cells_per_slip):
         cells[rng.randrange(side)][rng.randrange(side)] = ord(rng.choice(threads))
     return [row.decode() for row in cells] + key(threads, rng)
 

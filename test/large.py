@@ -2,7 +2,7 @@
 """Packs charts of real size, and the largest that's allowed, with the built program."""
 import os
 
-from cooperative import charts
+from cooperative import block_quilt, charts
 from quilts import explain, noise, quilt, round_trip, run, text, tiles, turned
 
 # From neighbors alone this takes about 165,000 bytes, and xz needs 241,000.
@@ -20,6 +20,12 @@ for (name, rows), old_size in zip(charts(), (51_965, 38_384, 42_763, 564_929)):
         os.environ["STET_CORES"] = cores
         files.add(run("pack", text(rows)).stdout)
     assert len(files) == 1
+
+# In version 1 these three took 46,901, 72,945 and 32,902 bytes.
+for cells_per_slip, most in ((100, 44_500), (50, 84_000)):
+    rows = block_quilt(1200, 1, 12, 60, motif_count=20, cells_per_slip=cells_per_slip)
+    assert round_trip(f"one slip in {cells_per_slip}", rows) < most
+assert round_trip("slips on bare ground", quilt(1200, 1, 60, 20, slips_per_million=10_000)) < 35_500
 
 # The first repeat is nearly the whole chart, and there has to be work left to find the second.
 assert round_trip("wallpaper", [row * 125 for row in noise(16, 1, "abcde")] * 125) < 400

@@ -31,7 +31,7 @@ const gain_per_tile_of_lookahead = 64 * one_bit
 const departure_position_bits = 10
 
 // Lines are alike if they have two departures, as one slip gives a border that copies itself, and
-// at most one more for this many cells.
+// at most one more for this many cells, unless the match has had more than that so far.
 const cells_per_departure = 128
 
 // A tile with cells that weren't what the threads known by then would make them.
@@ -186,6 +186,11 @@ fn Stretcher.extend(
   true
 }
 
+// Where the maker often slips, new lines may have twice the match's own share of departures.
+inline fn Stretcher.most_departures(self, area: Int) -> Int {
+  2 + max(area / cells_per_departure, 2 * area * @doubts.size / @placement.target.area())
+}
+
 // Returns what those cells gain, or none if they're unlike their source or all covered already.
 simd fn Stretcher.compare(
   edit self,
@@ -197,7 +202,7 @@ simd fn Stretcher.compare(
   cells = canvas.cells[..]
   (width, across) = (u32(canvas.shape.width), u32(tiles_across(canvas.shape)))
   source = @source
-  most_departures = 2 + part.area() / cells_per_departure
+  most_departures = @most_departures(part.area())
   var price = 0, colored = 0, swaps = 0, departures = 0, tiles = 0, uncovered = Board(0)
   var trouble = Board(0)
   is_alike = all_tiles_in(part, (column, row, inside) => {

@@ -55,3 +55,20 @@ test "a stray stitch in the source doesn't set the color of a thread that comes 
     and repeat.swaps == []
     and repeat.departures.size == 1
 }
+
+// The search only grows a square whose pattern is exactly its source's, so that one has no slip.
+fn area_grown_despite_slips(draw: Int) -> Int {
+  (motif, slips, seed) = (noise(64, 64, 4, 0), noise(64, 64, 50, draw), square_at(24, 88))
+  grid = drawn(64, 128, 5, (x, y) => {
+    at = y % 64 * 64 + x
+    is_slip = y >= 64 and slips.cells[at] == 0 and not seed.has(Point { x, y })
+    if is_slip { 4 } else { motif.cells[at] }
+  })
+
+  grown(grid, Placement(seed, :upright, Point { x: 24, y: 24 }))?.placement.target.area() else 0
+}
+
+// A cluster of slips can still stop an edge, so this is about the average.
+test "a match with a slip in one stitch of 50 grows over most of its motif" {
+  expect List.filled_by(40, draw => area_grown_despite_slips(draw + 1)).sum() / 40 > 64 * 64 * 3 / 4
+}
