@@ -32,6 +32,9 @@
   - In a large chart the squares are 8 by 8, and the search looks at about one in 32 of the detailed
     ones. So on busy ground, a motif that's under about 20 stitches a side may be missed, and so may
     one that's nearly all straight lines. A border has to be at least 6 stitches deep.
+  - So small motifs cost more in a large chart than version 1 would spend, even on bare ground. Sprigs
+    of 7 to 20 stitches a side that stand close together usually take 15% to 30% more. If they're
+    very small, or speckled and recolored, they've taken up to two and a half times as much.
   - In a large chart, a match stops at a cluster of slips. With one stitch in a hundred astray, the
     file is about as small as version 1 would make it. With one in fifty, it's about 12% larger.
   - Squares are hashed by which adjacent cells differ, and at most eight of each pattern are kept.

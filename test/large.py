@@ -3,7 +3,7 @@
 import os
 
 from cooperative import block_quilt, charts
-from quilts import explain, noise, quilt, round_trip, run, text, tiles, turned
+from quilts import explain, noise, quilt, round_trip, run, sprigs, text, tiles, turned
 
 # From neighbors alone this takes about 165,000 bytes, and xz needs 241,000.
 assert round_trip("a king-size quilt", quilt(2000, 3, block=60, motif_count=30)) < 20_000
@@ -26,6 +26,10 @@ for cells_per_slip, most in ((100, 44_500), (50, 84_000)):
     rows = block_quilt(1200, 1, 12, 60, motif_count=20, cells_per_slip=cells_per_slip)
     assert round_trip(f"one slip in {cells_per_slip}", rows) < most
 assert round_trip("slips on bare ground", quilt(1200, 1, 60, 20, slips_per_million=10_000)) < 35_500
+
+# In version 1 these took 19,990, 13,581, 8,927 and 4,852.
+for size, gap, most in ((7, 4, 25_500), (10, 4, 18_200), (14, 4, 11_500), (10, 20, 4_000)):
+    assert round_trip(f"sprigs of {size}, {gap} apart", sprigs(800, 1, size, gap)) < most
 
 # The first repeat is nearly the whole chart, and there has to be work left to find the second.
 assert round_trip("wallpaper", [row * 125 for row in noise(16, 1, "abcde")] * 125) < 400

@@ -61,6 +61,31 @@ def quilt(side, seed, block=40, motif_count=12, slips_per_million=300):
     return [row.decode() for row in cells]
 
 
+def sprig(size, rng):
+    """Three thin stems that wander from the middle."""
+    cells = [["."] * size for _ in range(size)]
+    for thread in THREADS[:3]:
+        x = y = size // 2
+        for _ in range(2 * size):
+            cells[y][x] = thread
+            x = min(max(x + rng.choice((-1, 0, 1)), 0), size - 1)
+            y = min(max(y + rng.choice((-1, 0, 1)), 0), size - 1)
+    return ["".join(row) for row in cells]
+
+
+def sprigs(side, seed, size, gap):
+    """Six small sprigs on bare ground, in rows, each turned any way."""
+    rng = random.Random(seed)
+    cells = [bytearray(b"." * side) for _ in range(side)]
+    motifs = [sprig(size, rng) for _ in range(6)]
+    corners = range(0, side - size - gap + 1, size + gap)
+    for top in corners:
+        for left in corners:
+            for y, row in enumerate(turned(rng.choice(motifs), rng.randrange(8)), top):
+                cells[y][left:left + size] = row.encode()
+    return [row.decode() for row in cells]
+
+
 def noise(side, seed, symbols):
     rng = random.Random(seed)
     table = (symbols.encode() * 256)[:256]
