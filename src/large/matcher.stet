@@ -2,6 +2,7 @@
 import masks
 import ../placement { Orientation, Placement, Point, Rectangle }
 import ../range_coder { Cost, one_bit }
+import ./allowance { Allowance }
 import ./anchors { Likes, bucket_size }
 import ./canvas { Canvas }
 import ./ledger { Patch, is_covered }
@@ -19,39 +20,17 @@ const common_count = 4
 
 // Work is counted in tiles compared. Checking a square's orientations is worth a few.
 const work_per_square = 4
-const cells_per_work = 16
-const cells_per_common_work = 256
 
 // A match earns more work, since the chart is likely to have others.
 const work_per_bit_gained = 4
 const most_work_per_match = 4096
-
-// The work that may yet be done. Lookups stop while it's spent, so the search is linear even if
-// every square looks like every other. Those of common patterns stop much sooner.
-pub data Allowance { any: Int, common: Int }
-
-pub fn Allowance.for_cells(cells: Int) -> Allowance {
-  Allowance { any: cells / cells_per_work, common: cells / cells_per_common_work }
-}
-
-pub fn Allowance.add(edit self, more: Allowance) {
-  @any += more.any
-  @common += more.common
-}
-
-// Takes out one of that many equal shares. A debt is shared too.
-pub fn Allowance.take_share(edit self, shares: Int) -> Allowance {
-  share = Allowance { any: @any / shares, common: @common / shares }
-  @add(Allowance { any: -share.any, common: -share.common })
-  share
-}
 
 // `overpricing` is how many times over the ledger's prices seem to exceed what the cells cost, as
 // they do in a regular texture. It comes from a small sample, so it only scales down the rewards.
 pub type Matcher {
   overpricing: Int,
   stretcher: Stretcher,
-  pub allowance: Allowance = Allowance { any: 0, common: 0 },
+  pub allowance: Allowance = Allowance.for_cells(0),
   pub readonly work: Int = 0,
 }
 
@@ -61,12 +40,12 @@ pub fn Matcher.new(canvas: Canvas, overpricing: Int) -> Matcher {
 
 fn Matcher.spend(edit self, work: Int) {
   @work += work
-  @allowance.add(Allowance { any: -work, common: -work })
+  @allowance.spend(work)
 }
 
 fn Matcher.reward(edit self, gain: Cost) {
   work = ((gain - least_gain) / one_bit * work_per_bit_gained).clamp(0, most_work_per_match)
-  @allowance.add(Allowance { any: work, common: work })
+  @allowance.earn(work)
 }
 
 // What it costs to mislead the cells along one side of a repeat, besides about two bits for each of

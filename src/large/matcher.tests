@@ -34,3 +34,20 @@ test "a thin border is found by its period, across or down" {
       .area()
     == 195 * 6
 }
+
+// A minor match covers nothing until the end, so a chart can have it found over and over.
+test "a match that earns more than it costs can't keep the search going" {
+  motif = noise(24, 24, 3, 1)
+  canvas = canvas_of(drawn(24, 48, 3, (x, y) => motif.cells[y % 24 * 24 + x]))
+  patches = Ledger(canvas).patches
+  likes = Likes { positions: [8 * 24 + 8, 0, 0, 0, 0, 0, 0, 0], matches: 0b1 }
+  var matcher = Matcher(canvas, 1)
+  matcher.allowance = Allowance.for_cells(1600)
+  matcher.allowance.add(Allowance.reserve_for(1600))
+  for _ in 0..1000 {
+    _ = matcher.match_anchor(canvas, patches, Point { x: 8, y: 32 }, likes)
+  }
+
+  // Only the last match can overspend, and one takes about 20.
+  expect 100 + 3200 <= matcher.work < 100 + 3200 + 30
+}

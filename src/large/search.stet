@@ -7,10 +7,11 @@ import ../chart { Shape }
 import ../placement { Point, Rectangle, reads_only_known }
 import ../range_coder { Cost, one_bit }
 import ../repeats { Repeat }
+import ./allowance { Allowance }
 import ./anchors { Index, Likes }
 import ./canvas { Canvas }
 import ./ledger { Ledger, is_covered, patches_of, pay_in_turn }
-import ./matcher { Allowance, Matcher, cost_of_hiding }
+import ./matcher { Matcher, cost_of_hiding }
 import ./scouting { Scout, is_in_recent, is_minor, middle_of, round_rows, scout_width }
 import ./stretching { Match }
 
@@ -52,6 +53,7 @@ pub fn find(canvas: Canvas, plain_cost: Cost) -> Found {
   overpricing = max(priced.rough_total() / (plain_cost + 1), 1)
   var search = Search { ledger: priced, index: Index(shape), matcher: Matcher(canvas, overpricing) }
   search.matcher.allowance = Allowance.for_cells(cells_in_advance)
+  search.matcher.allowance.add(Allowance.reserve_for(shape.area()))
   var scouts = List.filled_by((shape.width - 7).ceil_div(scout_width), k => {
     Scout(Matcher(canvas, overpricing), k * scout_width, shape.width)
   })
@@ -123,8 +125,8 @@ fn Search.send_out(edit self, canvas: Canvas, top: Int, is_barren: Bool, edit te
     scout.sweep(canvas, @ledger.patches, if is_barren { none } else { @index })
   })
 
+  for scout in team { @matcher.allowance.add(scout.matcher.allowance) }
   for edit scout in team {
-    @matcher.allowance.add(scout.matcher.allowance)
     for found in take scout.proposals.take() { _ = @offer(found) }
   }
 }
@@ -146,10 +148,7 @@ fn Search.offer(edit self, take found: Match) -> Bool {
   // Each scout in its way may have grown it, and that mustn't starve the rest of the search.
   growers = min(target.width() / scout_width + 2, team_size)
   refund = growers * target.area() / cells_per_grown_tile
-  if target.area() >= least_refunded_area {
-    @matcher.allowance.add(Allowance { any: refund, common: refund })
-  }
-
+  if target.area() >= least_refunded_area { @matcher.allowance.earn(refund) }
   @unfinished.push(target)
   true
 }

@@ -73,6 +73,25 @@ test "the search keeps to its allowance" {
   expect searched(grid).work < grid.cells.size / 16
 }
 
+// Every square here leads to a small match, which earns more work than the cells alone allow.
+test "the work stays in step with the size where matches add to it" {
+  (width, height) = each((256, 256), (512, 512), (64, 2048), (6000, 64))
+  (picks, tiles) = (noise(width, height, 8, 1), noise(8, 64, 4, 2))
+  grid = drawn(width, height, 4, (x, y) => {
+    tiles.cells[picks.cells[y / 8 * width + x / 8] * 64 + y % 8 * 8 + x % 8]
+  })
+
+  expect grid.cells.size / 4 < searched(grid).work < grid.cells.size
+}
+
+// Each scout of a team grows the same repeat, which is nearly the whole chart.
+test "so it does where a large repeat is refunded, and there's work left to find the next" {
+  unit = noise(16, 16, 4, 1)
+  grid = drawn(6000, 128, 4, (x, y) => unit.cells[y % 16 * 16 + x % 16])
+  found = searched(grid)
+  expect found.work < grid.cells.size / 2 and found.repeats.size == 2
+}
+
 test "only a repeat that's wholly inside a larger one is dropped" {
   repeats = [(10, 4), (28, 4), (10, 20)].map(((at, side)) => {
     Repeat {
