@@ -42,8 +42,7 @@
   - Cells are decoded row by row. A motif that's turned or upside down, in the same rows as its only
     source, can be copied only in part. A mirrored or upright one can be copied whole.
 - A color substitution may send two threads to the same one.
-- If the copies wouldn't make the whole file smaller, the chart is packed without them. A large
-  chart isn't tried without them if a sample puts that at over one and a half times the size.
+- If the copies wouldn't make the whole file smaller, the chart is packed without them.
 - A stitch is one Unicode code point, and a space is a stitch like any other.
 - The rows may be separated by LF or by CR LF, but not by a mix. A byte-order mark is kept.
 - A chart with no stitches is refused.

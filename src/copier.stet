@@ -2,6 +2,7 @@
 //
 // A large chart is packed by the fast code in large/, as version 2. Any other gets the thorough
 // search and the model that learns as it goes, as version 1, whose files have less overhead.
+import parallel
 import ./chart { Chart, Invalid }
 import ./envelope
 import ./fields { Unreadable }
@@ -48,7 +49,12 @@ fn pack_small(chart: Chart) -> List<u8> {
 
 fn pack_large(chart: LargeChart) -> List<u8> {
   plain_cost = format.low_estimate(chart.canvas)
-  format.write_smaller(chart, search.find(chart.canvas, plain_cost).repeats, plain_cost)
+  (found, baseline) = parallel.both_complete(
+    () => search.find(chart.canvas, plain_cost),
+    () => format.Baseline(chart.canvas, plain_cost),
+  )
+
+  format.write_smaller(chart, found.repeats, baseline)
 }
 
 // A chart that has been decoded in full, so writing its text can't fail on the file's account.

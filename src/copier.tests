@@ -59,7 +59,7 @@ test "a large chart of motifs and slips comes back, and is no larger for its rep
   expect file[3] == 2 and unpack(file) == text
   expect explain(file).starts_with("64 by 90 stitches")
   large = canvas.outline(text, 64)?.parse() else panic("it's a chart")
-  expect file.size <= format.write_smaller(large, [], 0).size
+  expect file.size <= format.write_smaller(large, [], format.Baseline(large.canvas, 0)).size
 }
 
 test "a chart that's small, narrow or in very many threads is packed as version 1" {

@@ -1,6 +1,7 @@
 #!/usr/bin/env python3
 """Packs charts of real size, and the largest that's allowed, with the built program."""
 import os
+import random
 
 from cooperative import block_quilt, charts
 from quilts import explain, noise, quilt, round_trip, run, sprigs, text, tiles, turned
@@ -33,6 +34,15 @@ for size, gap, most in ((7, 4, 25_500), (10, 4, 18_200), (14, 4, 11_500), (10, 2
 
 # The first repeat is nearly the whole chart, and there has to be work left to find the second.
 assert round_trip("wallpaper", [row * 125 for row in noise(16, 1, "abcde")] * 125) < 400
+
+# The sample that estimates this chart's cost falls on its speckled edge, and so it's far too high.
+# Copying the ground would take 8,179 bytes and not 7,222, since each slip is then two departures.
+rng = random.Random(1)
+ground = [bytearray((row * 334)[:990].encode()) for row in (noise(3, 1, ".x") * 334)[:1000]]
+for _ in range(1500):
+    ground[rng.randrange(1000)][rng.randrange(990)] = ord("o")
+edged = [row.decode() + edge[:10] for row, edge in zip(ground, noise(1000, 1, "abcdefgh"))]
+assert b"by 0 rectangles\n" in explain(run("pack", text(edged)).stdout)
 
 # A motif of 576 stitches in three threads holds 114 bytes, and here it's the only thing to find.
 speckled, motif = noise(2000, 1, "abcde"), noise(24, 2, "abc")

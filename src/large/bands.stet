@@ -26,6 +26,18 @@ pub fn encode(cells: [u8], layout: Layout, band: Int, model: Model) -> List<u8> 
   encoder.finish()
 }
 
+// Returns less than the size that `encode` would give, and stops coding once that's `enough`.
+pub fn least_size(cells: [u8], layout: Layout, band: Int, model: Model, enough: Int) -> Int {
+  var encoder = Encoder(), window = Window(), misses = Misses {}
+  for place in reverse layout.places_in(band) {
+    if encoder.size_so_far() >= enough { break }
+    layout.load(edit window, cells, place, true)
+    encode_window(edit encoder, edit misses, window, model)
+  }
+
+  encoder.size_so_far()
+}
+
 // `cells` are the band's, and begin as zeros.
 pub fn decode(bytes: [u8], edit cells: [u8], layout: Layout, band: Int, model: Model)
     fails Unreadable {

@@ -36,30 +36,66 @@ const size_scale = 12
 
 pub data Contents { chart: LargeChart, repeats: List<Repeat>, repeat_bits: List<Int> }
 
-// Writes the chart with its repeats, unless it's no larger without them. Each has to give exactly
-// the chart's stitches, in all of its rectangle. `plain_cost` is from `low_estimate`.
-pub fn write_smaller(chart: LargeChart, repeats: [Repeat], plain_cost: Cost) -> List<u8> {
+// How the chart's cells are coded if it has no repeats. This doesn't have to wait for the search.
+pub type Baseline { most_bands: Int, layout: Layout, tables: List<u8>, model: Model }
+
+// `plain_cost` is from `low_estimate`.
+pub fn Baseline.new(canvas: Canvas, plain_cost: Cost) -> Baseline {
   most_bands = (plain_cost / cost_per_band).clamp(1, max_bands)
-  if repeats.is_empty() { return write(chart, [], most_bands) }
+  layout = Layout.balanced(canvas.shape, [], most_bands)
+  (tables, counted) = count_model(canvas.cells, layout)
+  Baseline { most_bands, layout, tables, model: counted }
+}
+
+// Writes the chart with its repeats, unless it's no larger without them. Each has to give exactly
+// the chart's stitches, in all of its rectangle.
+pub fn write_smaller(chart: LargeChart, repeats: [Repeat], baseline: Baseline) -> List<u8> {
+  if repeats.is_empty() { return baseline.write(chart) }
 
   shape = chart.canvas.shape
   if repeats.sum(repeat => repeat.placement.target.area()) < shape.area() / cells_per_covered_cell {
-    return write_with_few(chart, repeats, most_bands)
+    return write_with_few(chart, repeats, baseline)
   }
 
-  with_repeats = write(chart, repeats, most_bands)
-  if plain_cost / one_bit / 8 > with_repeats.size * 3 / 2 { return with_repeats }
+  with_repeats = write(chart, repeats, baseline.most_bands)
+  if baseline.exceeds(chart.canvas.cells, with_repeats.size) { return with_repeats }
 
-  plain = write(chart, [], most_bands)
+  plain = baseline.write(chart)
   if with_repeats.size < plain.size { with_repeats } else { plain }
 }
 
+fn Baseline.write(self, chart: LargeChart) -> List<u8> {
+  coded = parallel.filled_by(
+    @layout.band_count(),
+    band => encode(chart.canvas.cells, @layout, band, @model),
+  )
+  each_band = coded.map(bytes => bytes[..])
+  join(
+    finish_head(begin_head(chart, []), @layout, each_band),
+    @tables,
+    each_band,
+    coded_notes(chart),
+  )
+}
+
+// Returns true only if the file would be larger than that. Each band is coded just until it has had
+// its share of the size, or failing that all of it, so this is quick where the repeats save much.
+fn Baseline.exceeds(self, cells: [u8], size: Int) -> Bool {
+  (bounds, count) = (@layout.cell_bounds(), @layout.band_count())
+  [size / count + 1, size + 1].any(enough => {
+    sizes = parallel.filled_by(count, band => {
+      bands.least_size(cells[bounds[band]..bounds[band + 1]], @layout, band, @model, enough)
+    })
+
+    sizes.sum() > size
+  })
+}
+
 // A few repeats hardly change the model, so only the bands that they're in are coded both ways.
-fn write_with_few(chart: LargeChart, repeats: [Repeat], most_bands: Int) -> List<u8> {
+fn write_with_few(chart: LargeChart, repeats: [Repeat], baseline: Baseline) -> List<u8> {
   cells = chart.canvas.cells[..]
-  whole = Layout.balanced(chart.canvas.shape, [], most_bands)
+  Baseline { layout: whole, tables, model: counted, .. } = baseline
   holed = Layout(whole.shape, repeats, whole.bounds)
-  (tables, counted) = count_model(cells, whole)
   count = whole.band_count()
   coded = parallel.filled_by(2 * count, k => {
     if k % 2 == 0 { return encode(cells, whole, k / 2, counted) }
@@ -149,8 +185,8 @@ fn join(head: [u8], tables: [u8], coded: [[u8]], notes: [u8]) -> List<u8> {
   envelope.seal_pieces(pieces, version)
 }
 
-// Estimates what the cells would cost with no repeats. A model fits its own small sample
-// too well, so they nearly always cost more.
+// Estimates what the cells would cost with no repeats. A model fits its own small sample too well,
+// so they usually cost more. But it can be far out either way, and so only guides the effort.
 pub fn low_estimate(canvas: Canvas) -> Cost {
   model.survey(canvas.cells, Layout.balanced(canvas.shape, []), glanced_steps).cost
 }

@@ -23,8 +23,27 @@ test "a repeat is kept just if it makes the file smaller, whether it covers litt
   repeat = Repeat { placement: Placement.of_squares(corner, :upright, Point { x: 0, y: 0 }, side) }
   unit = noise(32, 32, each(1, 4), 1)
   chart = large_chart_of(drawn(64, 64, 4, (x, y) => unit.cells[y % 32 * 32 + x % 32]))
-  contents = read(write_smaller(chart, [repeat], low_estimate(chart.canvas)))
+
+  // The estimate may be far out either way.
+  plain_cost = each(low_estimate(chart.canvas), 0, 1 << 40)
+  contents = read(write_smaller(chart, [repeat], Baseline(chart.canvas, plain_cost)))
   expect contents.chart == chart and contents.repeats.size == Int(unit.shape.threads > 1)
+}
+
+test "a chart with no repeats is said to exceed a size only if it does, and is if it's twice that" {
+  speckles = noise(640, 400, each(2, 50), 1)
+  top = each(0, 300)
+  chart = large_chart_of(drawn(640, 400, 50, (x, y) => if y < top {
+    0
+  } else {
+    speckles.cells[y * 640 + x]
+  }))
+
+  baseline = Baseline(chart.canvas, 1 << 40)
+  plain = baseline.write(chart)
+  expect baseline.layout.band_count() > 1 and plain == write(chart, [])
+  expect not baseline.exceeds(chart.canvas.cells, plain.size)
+  expect baseline.exceeds(chart.canvas.cells, plain.size / 2)
 }
 
 test "a file whose repeats disagree where they overlap is refused, whichever is listed first" {

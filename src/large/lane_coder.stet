@@ -61,6 +61,9 @@ pub inline fn Encoder.put(edit self, lane: masks.Lane64, share: Share) {
   @states[lane] = state / share.width * certain + state % share.width + share.low
 }
 
+// The bytes that are settled. Whatever is put next, `finish` returns more than this.
+pub fn Encoder.size_so_far(self) -> Int { 2 * @backward.size }
+
 pub fn Encoder.finish(take self) -> List<u8> {
   var writer = Writer.new()
   for state in @states {
