@@ -277,7 +277,6 @@ pub fn Repeat.stitch(self, edit known: List<Thread>, shape: Shape, start: Point,
   for offset in first..first + count {
     invariant known.size == old known.size + offset - first and known[..old known.size] == old known
     invariant source == source_position(@placement, shape, start.x + offset - first, start.y)
-    invariant 0 <= next <= @departures.size
     invariant every k in 0..@departures.size { (k < next) == (@departures[k].offset < offset) }
     invariant every x in start.x..start.x + offset - first {
       is_stitched(self, known, shape, x, start.y)

@@ -115,7 +115,6 @@ inline fn tile_agrees(
     }
   } by {
     spec k = 8 * (down - y) + across - x
-    prove x + k % 8 == across and y + k / 8 == down
     tiles.reads_the_source(source, repeat.placement, canvas.shape, x, y, k)
     departure_is_kept(repeat, canvas, across, down)
   }

@@ -56,9 +56,7 @@ fn Schedule.new(repeats: [Repeat], shape: Shape) -> Schedule {
   part_rows = (shape.height - early_rows).ceil_div(late_parts)
   var waiting = List<Int>(), by_part = List.filled(late_parts, List<Int>())
   for index, repeat in reverse repeats {
-    invariant every k in waiting { 0 <= k < repeats.size }
     invariant every k in index..repeats.size { waiting.has(k) or is_late(by_part, k) }
-    invariant are_late(by_part, repeats, early_rows)
 
     target = repeat.placement.target
     part = (target.top - early_rows) / part_rows
@@ -94,8 +92,6 @@ fn Schedule.begin_row(
   before = @open.size
   while @waiting.last() is some(index) and repeats[index].placement.target.top == y {
     invariant @is_at(repeats, progress, y)
-    invariant y != @early_rows or late_are_pasted(@by_part, repeats, progress)
-    invariant @open.size > before or (@open.size == before and go_rightward(@open))
 
     @waiting.pop()
     repeat = repeats[index]

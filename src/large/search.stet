@@ -66,8 +66,6 @@ pub fn find(canvas: Canvas, plain_cost: Cost) -> Found {
     is_barren = search.lately_matched * cells_per_matched_cell < round_rows * shape.width
     search.lately_matched /= 2
     for team in 0..scouts.size.ceil_div(team_size) {
-      invariant search.ledger.is_for_same_chart(first)
-
       search.send_out(canvas, top, is_barren, edit scouts.chunk_up_to(team, team_size))
     }
 

@@ -116,7 +116,6 @@ pub proof fn reads_the_source(
   require source.follows(placement, shape), 0 <= k < 64
   claim source.position_for(x, y, k) == source_position(placement, shape, x + k % 8, y + k / 8) by {
     turn_moves(placement.orientation, k)
-    cases placement.orientation
   }
 }
 
