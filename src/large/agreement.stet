@@ -6,7 +6,7 @@ import masks
 import parallel
 import ../placement { Point, is_in, source_position }
 import ../repeats {
-  Repeat, are_well_formed, copied, has_departure, is_well_formed, source_is_earlier,
+  Repeat, are_well_formed, copied, has_departure, is_taken, is_well_formed, source_is_earlier,
 }
 import ./canvas { Canvas }
 import ./lookup { Lookup }
@@ -161,7 +161,7 @@ pub proof fn only_one_chart_agrees(repeats: [Repeat], a: Canvas, b: Canvas) {
   }
 
   require every at in 0..a.cells.size {
-    is_covered(repeats, at % a.shape.width, at / a.shape.width) or a.cells[at] == b.cells[at]
+    is_taken(repeats, at % a.shape.width, at / a.shape.width) or a.cells[at] == b.cells[at]
   }
 
   claim a.cells == b.cells
@@ -174,8 +174,4 @@ pub proof fn only_one_chart_agrees(repeats: [Repeat], a: Canvas, b: Canvas) {
       prove is_copy(repeats[k], a, x, y) and is_copy(repeats[k], b, x, y)
     }
   }
-}
-
-spec fn is_covered(repeats: [Repeat], x: Int, y: Int) -> Bool {
-  repeats.any(repeat => is_in(repeat.placement.target, x, y))
 }
