@@ -32,7 +32,7 @@
   - In a large chart the squares are 8 by 8, and the search looks at about one in 32 of the detailed
     ones. So on busy ground, a motif that's under about 20 stitches a side may be missed, and so may
     one that's nearly all straight lines. A border has to be at least 6 stitches deep.
-  - So small motifs cost more in a large chart than version 1 would spend, even on bare ground. Sprigs
+  - Small motifs can cost more in a large chart than in version 1, even on bare ground. Sprigs
     of 7 to 20 stitches a side that stand close together usually take 15% to 30% more. If they're
     very small, or speckled and recolored, they've taken up to two and a half times as much.
   - In a large chart, a match stops at a cluster of slips. With one stitch in a hundred astray, the
@@ -41,6 +41,8 @@
     So a motif in which no two adjacent stitches are alike may be missed.
   - Cells are decoded row by row. A motif that's turned or upside down, in the same rows as its only
     source, can be copied only in part. A mirrored or upright one can be copied whole.
+- A version 2 file whose rectangles give one stitch different threads is refused. `pack` never
+  writes one.
 - A color substitution may send two threads to the same one.
 - If the copies wouldn't make the whole file smaller, the chart is packed without them.
 - A stitch is one Unicode code point, and a space is a stitch like any other.

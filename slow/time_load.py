@@ -1,5 +1,5 @@
 #!/usr/bin/env python3
-"""Times packing and unpacking TICKET.md's charts, from file to file. Name the programs to compare."""
+"""Times packing and unpacking test/cooperative.py's charts, from file to file. Name the programs to compare."""
 import os
 import pathlib
 import statistics
