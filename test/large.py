@@ -32,6 +32,10 @@ assert round_trip("slips on bare ground", quilt(1200, 1, 60, 20, slips_per_milli
 for size, gap, most in ((7, 4, 25_500), (10, 4, 18_200), (14, 4, 11_500), (10, 20, 4_000)):
     assert round_trip(f"sprigs of {size}, {gap} apart", sprigs(800, 1, size, gap)) < most
 
+# These sprigs take about 5,000 bytes if they're copied, and 15,000 if they aren't.
+field = sprigs(840, 1, 20, 10)
+assert round_trip("sprigs after an odd first stitch", ["Z" + field[0][1:]] + field[1:]) < 6_700
+
 # The first repeat is nearly the whole chart, and there has to be work left to find the second.
 assert round_trip("wallpaper", [row * 125 for row in noise(16, 1, "abcde")] * 125) < 400
 
