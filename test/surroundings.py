@@ -1,0 +1,45 @@
+#!/usr/bin/env python3
+"""Motifs have to be copied whatever is around them. This draws designs, and settings for them."""
+import random
+
+from quilts import quilt, round_trip, sprigs
+
+SIDE = 840
+
+
+def any_design(rng):
+    """Small motifs on bare ground. With no copies, they take about three times the room."""
+    seed = rng.randrange(1000)
+    return quilt(SIDE, seed) if rng.random() < 0.3 else sprigs(SIDE, seed, rng.randrange(18, 30), rng.randrange(8, 16))
+
+
+def in_an_outline(rows, rng):
+    depth = rng.randrange(1, 6)
+    line = ["-" * (SIDE + 2 * depth)] * depth
+    return line + ["-" * depth + row + "-" * depth for row in rows] + line
+
+
+def on_patchwork(rows, rng):
+    patch = rng.randrange(100, 300)
+    grounds = [rng.choices(".-_~", k=SIDE // patch + 1) for _ in range(SIDE // patch + 1)]
+    return [
+        "".join(row[x:x + patch].replace(".", grounds[y // patch][x // patch]) for x in range(0, SIDE, patch))
+        for y, row in enumerate(rows)
+    ]
+
+
+# Each setting has the most that a design may add to it, as a multiple of the design's own size.
+# Version 2 pays a little for each copy on a ground that isn't the first stitch's thread.
+SETTINGS = [
+    (in_an_outline, 1.6),
+    (on_patchwork, 1.6),
+]
+
+for seed in range(6):
+    design = any_design(random.Random(seed))
+    alone = round_trip(f"design {seed}", design)
+    for setting, most in SETTINGS:
+        empty = round_trip(f"nothing {setting.__name__}", setting(["." * SIDE] * SIDE, random.Random(seed)))
+        name = f"design {seed} {setting.__name__}"
+        added = round_trip(name, setting(design, random.Random(seed))) - empty
+        assert added < most * alone, f"{name} takes {added:,} bytes, and {alone:,} alone"
