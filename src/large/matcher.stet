@@ -48,22 +48,31 @@ fn Matcher.reward(edit self, gain: Cost) {
   @allowance.earn(work)
 }
 
-// What it costs to mislead the cells along one side of a repeat, besides about two bits for each of
-// them.
+// Where the thread changes at every other stitch beside a repeat, hiding that side costs about this
+// much, and two bits for each of its cells.
 const hiding_bits = 64
 
-// A covered cell reads as thread 0 to its uncovered neighbors, which misleads them on other ground.
+// A covered cell is hidden from the cells to its right and below it. On plain ground of any color
+// that hardly matters, so this goes by the changes of thread among six cells on each of those
+// sides.
 pub fn cost_of_hiding(canvas: Canvas, patches: [Patch], target: Rectangle) -> Cost {
-  beside = [
-    Point { x: min(target.right, canvas.shape.width - 1), y: (target.top + target.bottom) / 2 },
-    Point { x: (target.left + target.right) / 2, y: min(target.bottom, canvas.shape.height - 1) },
+  require min(target.width(), target.height()) >= 6
+
+  shape = canvas.shape
+  sides = [
+    (Point { x: target.right, y: (target.top + target.bottom) / 2 }, shape.width),
+    (Point { x: (target.left + target.right) / 2, y: target.bottom }, 1),
   ]
 
-  misled = beside.count(cell => {
-    canvas.cells[cell.index(canvas.shape)] != 0 and not is_covered(patches, canvas.shape, cell)
+  changes = sides.sum(((middle, step)) => {
+    is_in_chart = middle.x < shape.width and middle.y < shape.height
+    if not is_in_chart or is_covered(patches, shape, middle) { return 0 }
+
+    at = middle.index(shape)
+    [-2, -1, 0, 1, 2].count(k => canvas.cells[at + k * step] != canvas.cells[at + (k - 1) * step])
   })
 
-  misled * (hiding_bits + target.width() + target.height()) * one_bit
+  changes * (hiding_bits + target.width() + target.height()) * one_bit / 2
 }
 
 pub inline fn Matcher.can_afford(self, likes: Likes) -> Bool {
@@ -100,7 +109,7 @@ pub fn Matcher.match_anchor(
 
   if best is some(found) {
     @reward(
-      found.gain / @overpricing - 2 * cost_of_hiding(canvas, patches, found.repeat.placement.target)
+      found.gain / @overpricing - cost_of_hiding(canvas, patches, found.repeat.placement.target)
     )
   }
 

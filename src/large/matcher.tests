@@ -51,3 +51,14 @@ test "a match that earns more than it costs can't keep the search going" {
   // Only the last match can overspend, and one takes about 20.
   expect 100 + 3200 <= matcher.work < 100 + 3200 + 30
 }
+
+test "hiding a rectangle is charged for on busy ground, and not on plain ground of any color" {
+  target = Rectangle.at(Point { x: each(0, 5, 10), y: each(0, 5, 10) }, 6, 6)
+  ground = each(0, 1)
+  plain = canvas_of(drawn(16, 16, 2, (_, _) => ground))
+  expect cost_of_hiding(plain, Ledger(plain).patches, target) == 0
+
+  busy = canvas_of(drawn(16, 16, 2, (x, y) => (x + y + ground) % 2))
+  is_in_last_corner = target.right == 16 and target.bottom == 16
+  expect (cost_of_hiding(busy, Ledger(busy).patches, target) == 0) == is_in_last_corner
+}
