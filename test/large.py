@@ -4,7 +4,7 @@ import os
 import random
 
 from cooperative import block_quilt, charts
-from quilts import explain, noise, quilt, round_trip, run, sprigs, text, tiles, turned
+from quilts import centered, explain, noise, quilt, round_trip, run, sprigs, text, tiles, turned
 
 # From neighbors alone this takes about 165,000 bytes, and xz needs 241,000.
 assert round_trip("a king-size quilt", quilt(2000, 3, block=60, motif_count=30)) < 20_000
@@ -35,6 +35,8 @@ for size, gap, most in ((7, 4, 25_500), (10, 4, 18_200), (14, 4, 11_500), (10, 2
 # These sprigs take about 5,000 bytes if they're copied, and 15,000 if they aren't.
 field = sprigs(840, 1, 20, 10)
 assert round_trip("sprigs after an odd first stitch", ["Z" + field[0][1:]] + field[1:]) < 6_700
+for side in (1000, 2000):
+    assert round_trip(f"sprigs in a chart of {side}", centered(field, side, side)) < 7_000
 
 # The first repeat is nearly the whole chart, and there has to be work left to find the second.
 assert round_trip("wallpaper", [row * 125 for row in noise(16, 1, "abcde")] * 125) < 400

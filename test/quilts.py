@@ -86,6 +86,12 @@ def sprigs(side, seed, size, gap):
     return [row.decode() for row in cells]
 
 
+def centered(rows, width, height):
+    """The rows, with bare ground all around."""
+    above = (height - len(rows)) // 2
+    return [row.center(width, ".") for row in [""] * above + rows + [""] * (height - above - len(rows))]
+
+
 def noise(side, seed, symbols):
     rng = random.Random(seed)
     table = (symbols.encode() * 256)[:256]
