@@ -2,7 +2,7 @@
 """Motifs have to be copied whatever is around them. This draws designs, and settings for them."""
 import random
 
-from quilts import quilt, round_trip, sprigs
+from quilts import centered, quilt, round_trip, sprigs
 
 SIDE = 840
 
@@ -28,11 +28,30 @@ def on_patchwork(rows, rng):
     ]
 
 
+def in_a_margin(rows, rng):
+    return centered(rows, rng.randrange(SIDE, 4000), rng.randrange(SIDE, 4000))
+
+
+def stacked(rows, others, rng):
+    return rng.choice((rows + others, others + rows))
+
+
+def by_diamonds(rows, rng):
+    """These are full of corners, and yet cost almost nothing."""
+    band, middle = rng.randrange(3, 8), rng.randrange(SIDE)
+    diamonds = [
+        "".join(".-"[(abs(x - middle) + abs(y - middle)) // band % 2] for x in range(SIDE)) for y in range(SIDE)
+    ]
+    return stacked(rows, diamonds, rng)
+
+
 # Each setting has the most that a design may add to it, as a multiple of the design's own size.
 # Version 2 pays a little for each copy on a ground that isn't the first stitch's thread.
 SETTINGS = [
     (in_an_outline, 1.6),
     (on_patchwork, 1.6),
+    (in_a_margin, 1.6),
+    (by_diamonds, 1.6),
 ]
 
 for seed in range(6):
