@@ -48,10 +48,9 @@ fn pack_small(chart: Chart) -> List<u8> {
 }
 
 fn pack_large(chart: LargeChart) -> List<u8> {
-  plain_cost = format.low_estimate(chart.canvas)
   (found, baseline) = parallel.both_complete(
-    () => search.find(chart.canvas, plain_cost),
-    () => format.Baseline(chart.canvas, plain_cost),
+    () => search.find(chart.canvas),
+    () => format.Baseline(chart.canvas, format.low_estimate(chart.canvas)),
   )
 
   format.write_smaller(chart, found.repeats, baseline)

@@ -186,7 +186,7 @@ fn join(head: [u8], tables: [u8], coded: [[u8]], notes: [u8]) -> List<u8> {
 }
 
 // Estimates what the cells would cost with no repeats. A model fits its own small sample too well,
-// so they usually cost more. But it can be far out either way, and so only guides the effort.
+// so they usually cost more. It can be far out either way, so it only limits the number of bands.
 pub fn low_estimate(canvas: Canvas) -> Cost {
   model.survey(canvas.cells, Layout.balanced(canvas.shape, []), glanced_steps).cost
 }

@@ -76,12 +76,6 @@ simd fn find_corners(canvas: Canvas, top: Int, edit row: [Patch]) {
   }
 }
 
-// The price of all the uncovered cells, judging by a few of the tiles.
-pub fn Ledger.rough_total(self) -> Cost {
-  spacing = 61
-  spacing * @patches.chunks(spacing).map(group => price_of(group[0].corners)).sum()
-}
-
 // Their order doesn't matter to a decoder, and they're shortest to list in that of their starts.
 pub fn Ledger.into_repeats(take self) -> List<Repeat> {
   claim is_permutation(result, old @chosen)

@@ -25,18 +25,13 @@ const work_per_square = 4
 const work_per_bit_gained = 4
 const most_work_per_match = 4096
 
-// `overpricing` is how many times over the ledger's prices seem to exceed what the cells cost, as
-// they do in a regular texture. It comes from a small sample, so it only scales down the rewards.
 pub type Matcher {
-  overpricing: Int,
   stretcher: Stretcher,
   pub allowance: Allowance = Allowance.for_cells(0),
   pub readonly work: Int = 0,
 }
 
-pub fn Matcher.new(canvas: Canvas, overpricing: Int) -> Matcher {
-  Matcher { overpricing, stretcher: Stretcher(canvas) }
-}
+pub fn Matcher.new(canvas: Canvas) -> Matcher { Matcher { stretcher: Stretcher(canvas) } }
 
 fn Matcher.spend(edit self, work: Int) {
   @work += work
@@ -108,9 +103,7 @@ pub fn Matcher.match_anchor(
   }
 
   if best is some(found) {
-    @reward(
-      found.gain / @overpricing - cost_of_hiding(canvas, patches, found.repeat.placement.target)
-    )
+    @reward(found.gain - cost_of_hiding(canvas, patches, found.repeat.placement.target))
   }
 
   best

@@ -10,7 +10,7 @@ test "a square leads to its whole motif, in any orientation, while the allowance
   canvas = canvas_of(grid)
   patches = Ledger(canvas).patches
   likes = Likes { positions: [4 * 16 + 4, 0, 0, 0, 0, 0, 0, 0], matches: 0b11 }
-  var matcher = Matcher(canvas, 1)
+  var matcher = Matcher(canvas)
   expect matcher.match_anchor(canvas, patches, Point { x: 4, y: 20 }, likes) is none
 
   matcher.allowance = Allowance.for_cells(1000)
@@ -28,7 +28,7 @@ test "a thin border is found by its period, across or down" {
   (grid, corner) =
     each((across, Point { x: 90, y: 0 }), (samples.turned(across, 1), Point { x: 0, y: 90 }))
   canvas = canvas_of(grid)
-  var matcher = Matcher(canvas, 1)
+  var matcher = Matcher(canvas)
   matcher.allowance = Allowance.for_cells(1200)
   expect matcher.match_period(canvas, Ledger(canvas).patches, corner)?.repeat.placement.target
       .area()
@@ -41,7 +41,7 @@ test "a match that earns more than it costs can't keep the search going" {
   canvas = canvas_of(drawn(24, 48, 3, (x, y) => motif.cells[y % 24 * 24 + x]))
   patches = Ledger(canvas).patches
   likes = Likes { positions: [8 * 24 + 8, 0, 0, 0, 0, 0, 0, 0], matches: 0b1 }
-  var matcher = Matcher(canvas, 1)
+  var matcher = Matcher(canvas)
   matcher.allowance = Allowance.for_cells(1600)
   matcher.allowance.add(Allowance.reserve_for(1600))
   for _ in 0..1000 {

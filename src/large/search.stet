@@ -5,7 +5,6 @@
 // offered to the ledger, and the anchors that are left are matched with each other and indexed.
 import ../chart { Shape }
 import ../placement { Point, Rectangle, reads_only_known }
-import ../range_coder { Cost, one_bit }
 import ../repeats { Repeat }
 import ./allowance { Allowance }
 import ./anchors { Index, Likes }
@@ -37,8 +36,7 @@ const prefetch_distance = 12
 // `chosen` is in the order that the ledger took them, and includes those that were then swallowed.
 pub data Found { repeats: List<Repeat>, work: Int, chosen: ProofOnly<List<Repeat>> }
 
-// `plain_cost` estimates what the chart's cells would cost with no repeats.
-pub fn find(canvas: Canvas, plain_cost: Cost) -> Found {
+pub fn find(canvas: Canvas) -> Found {
   require canvas.shape.width >= 64
 
   // Each repeat that's written has paid for itself, by cells that no other has paid with.
@@ -49,13 +47,11 @@ pub fn find(canvas: Canvas, plain_cost: Cost) -> Found {
   }
 
   shape = canvas.shape
-  priced = Ledger(canvas)
-  overpricing = max(priced.rough_total() / (plain_cost + 1), 1)
-  var search = Search { ledger: priced, index: Index(shape), matcher: Matcher(canvas, overpricing) }
+  var search = Search { ledger: Ledger(canvas), index: Index(shape), matcher: Matcher(canvas) }
   search.matcher.allowance = Allowance.for_cells(cells_in_advance)
   search.matcher.allowance.add(Allowance.reserve_for(shape.area()))
   var scouts = List.filled_by((shape.width - 7).ceil_div(scout_width), k => {
-    Scout(Matcher(canvas, overpricing), k * scout_width, shape.width)
+    Scout(Matcher(canvas), k * scout_width, shape.width)
   })
 
   spec first = search.ledger

@@ -1,14 +1,13 @@
 import ../chart { Grid }
 import ../placement { Placement }
 import ../samples { drawn, noise, stamp, turned }
-import ./format
 import ./helpers { canvas_of, uncovered_cells }
 import ./pasting
 
 // It also checks that the repeats give exactly the chart's stitches.
 fn searched(grid: Grid) -> Found {
   canvas = canvas_of(grid)
-  found = find(canvas, format.low_estimate(canvas))
+  found = find(canvas)
   var cells = uncovered_cells(canvas, found.repeats)
   pasting.paste_all(found.repeats, grid.shape, edit cells)
   expect cells == canvas.cells
