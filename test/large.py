@@ -38,6 +38,10 @@ assert round_trip("sprigs after an odd first stitch", ["Z" + field[0][1:]] + fie
 for side in (1000, 2000):
     assert round_trip(f"sprigs in a chart of {side}", centered(field, side, side)) < 7_000
 
+# This noise holds 2,375,000 bytes. A chart this long has its model counted on a sample.
+banner = [row for seed in range(38) for row in noise(500, seed, "abcd")]
+assert round_trip("a long banner in a margin", centered(banner, 1000, 20_000)) < 2_450_000
+
 # The first repeat is nearly the whole chart, and there has to be work left to find the second.
 assert round_trip("wallpaper", [row * 125 for row in noise(16, 1, "abcde")] * 125) < 400
 
