@@ -6,7 +6,7 @@ import cursor/bits { Reader }
 import ../fields { Pen, Unreadable }
 import ../range_coder { Cost }
 import ./guesses { Guesser, all_alike, first_contexts, guess_count, later_contexts }
-import ./layout { Layout }
+import ./layout { Layout, Place }
 import ./lookup { Vector }
 import ./odds { Score, Tree, certain }
 import ./spelling { Miss, Speller, Tables }
@@ -42,7 +42,7 @@ const surveyors = 4
 pub fn survey(cells: [u8], layout: Layout, steps: Int) -> Survey {
   sampling = max(layout.busy_steps() / steps, 1)
   all = List.filled_by(layout.band_count(), band => layout.places_in(band)).flatten()
-  places = all.chunks(sampling).map(group => group[group[0].strip % group.size])
+  places = sample_of(all, sampling)
   bounds = layout.cell_bounds()
   threads = layout.shape.threads
   var tallies = parallel.filled_by(surveyors, part => {
@@ -70,6 +70,11 @@ pub fn survey(cells: [u8], layout: Layout, steps: Int) -> Survey {
   for each_first in tables { each_first.write(edit pen) }
   cost = trees.sum(tree => tree.cost) + tables.sum(each_first => each_first.cost)
   Survey { bytes: pen.finish(), cost: cost * sampling }
+}
+
+// Picks one from each run of `sampling` places.
+fn sample_of(places: [Place], sampling: Int) -> List<Place> {
+  places.chunks(sampling).map(group => group[group[0].strip % group.size])
 }
 
 // `scores` has the first guess's contexts, and then each later one's. `misses` is by first guess.

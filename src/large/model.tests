@@ -14,3 +14,22 @@ test "a model learns that plain ground goes on" {
   var reader = bits.reader(bytes)
   expect read(edit reader, 2).first[all_alike] > certain - 10 and reader.remaining() == 0
 }
+
+type Windows = Int where 4 <= it <= 40
+type Sampling = Int where 1 <= it <= 40
+
+test "a sample is spread across the chart, whatever its width" (
+  across: Windows,
+  sampling: Sampling,
+) {
+  share = 100
+  places = List.filled_by(across * sampling * share, k => {
+    Place { band: 0, strip: k / across, number: k % across }
+  })
+
+  sample = sample_of(places, sampling)
+  expect sample.size == across * share
+  for number in 0..across {
+    expect share / 2 <= sample.count(place => place.number == number) <= 2 * share
+  }
+}
