@@ -36,7 +36,7 @@ for size, gap, most in ((7, 4, 25_500), (10, 4, 18_200), (14, 4, 11_500), (10, 2
 field = sprigs(840, 1, 20, 10)
 assert round_trip("sprigs after an odd first stitch", ["Z" + field[0][1:]] + field[1:]) < 6_700
 for side in (1000, 2000):
-    assert round_trip(f"sprigs in a chart of {side}", centered(field, side, side)) < 7_000
+    assert round_trip(f"sprigs in a chart of {side}", centered(field, side, side)) < 6_000
 
 # This noise holds 2,375,000 bytes. A chart this long has its model counted on a sample.
 banner = [row for seed in range(38) for row in noise(500, seed, "abcd")]

@@ -50,8 +50,8 @@ def by_diamonds(rows, rng):
 SETTINGS = [
     (in_an_outline, 1.6),
     (on_patchwork, 1.6),
-    (in_a_margin, 1.6),
-    (by_diamonds, 1.6),
+    (in_a_margin, 1.3),
+    (by_diamonds, 1.2),
 ]
 
 for seed in range(6):

@@ -27,8 +27,9 @@ const glanced_steps = 1000
 // A very simple chart is quick to code on one core, and more bands would be most of its file.
 const cost_per_band = 4096 * 8 * one_bit
 
-// Repeats are few if they cover less than one cell in this many.
+// Repeats are few if they cover less than one cell in this many, and save as small a share.
 const cells_per_covered_cell = 8
+const bytes_per_saved_byte = 8
 
 // The scale of each varying number in the list of bands.
 const strips_scale = 2
@@ -53,8 +54,9 @@ pub fn write_smaller(chart: LargeChart, repeats: [Repeat], baseline: Baseline) -
   if repeats.is_empty() { return baseline.write(chart) }
 
   shape = chart.canvas.shape
-  if repeats.sum(repeat => repeat.placement.target.area()) < shape.area() / cells_per_covered_cell {
-    return write_with_few(chart, repeats, baseline)
+  if repeats.sum(repeat => repeat.placement.target.area()) < shape.area() / cells_per_covered_cell
+      and write_with_few(chart, repeats, baseline) is some(file) {
+    return file
   }
 
   with_repeats = write(chart, repeats, baseline.most_bands)
@@ -92,7 +94,8 @@ fn Baseline.exceeds(self, cells: [u8], size: Int) -> Bool {
 }
 
 // A few repeats hardly change the model, so only the bands that they're in are coded both ways.
-fn write_with_few(chart: LargeChart, repeats: [Repeat], baseline: Baseline) -> List<u8> {
+// Returns none if they save so much that they do change it, as those of a design in a margin do.
+fn write_with_few(chart: LargeChart, repeats: [Repeat], baseline: Baseline) -> List<u8>? {
   cells = chart.canvas.cells[..]
   Baseline { layout: whole, tables, model: counted, .. } = baseline
   holed = Layout(whole.shape, repeats, whole.bounds)
@@ -111,13 +114,12 @@ fn write_with_few(chart: LargeChart, repeats: [Repeat], baseline: Baseline) -> L
     List.filled_by(count, band => coded[2 * band + Int(not coded[2 * band + 1].is_empty())][..])
   plain_head = finish_head(begin_head(chart, []), whole, plain)
   head = finish_head(begin_head(chart, repeats), whole, around)
+  plain_size = plain_head.size + plain.sum(bytes => bytes.size)
+  saved = plain_size - head.size - around.sum(bytes => bytes.size)
+  if saved > plain_size / bytes_per_saved_byte { return none }
+
   notes = coded_notes(chart)
-  if head.size + around.sum(bytes => bytes.size)
-      < plain_head.size + plain.sum(bytes => bytes.size) {
-    join(head, tables, around, notes)
-  } else {
-    join(plain_head, tables, plain, notes)
-  }
+  if saved > 0 { join(head, tables, around, notes) } else { join(plain_head, tables, plain, notes) }
 }
 
 fn write(chart: LargeChart, repeats: [Repeat], most_bands: Int = max_bands) -> List<u8> {

@@ -1,6 +1,7 @@
 // The odds and weights that a chart's uncovered cells are coded by, which are counted beforehand.
 import masks
 import parallel
+import random
 import cpu/simd512
 import cursor/bits { Reader }
 import ../fields { Pen, Unreadable }
@@ -72,9 +73,11 @@ pub fn survey(cells: [u8], layout: Layout, steps: Int) -> Survey {
   Survey { bytes: pen.finish(), cost: cost * sampling }
 }
 
-// Picks one from each run of `sampling` places.
+// Picks one from each run of `sampling` places. Any regular choice would keep to a few columns at
+// some widths. The seed is fixed, so a chart always packs to the same file.
 fn sample_of(places: [Place], sampling: Int) -> List<Place> {
-  places.chunks(sampling).map(group => group[group[0].strip % group.size])
+  var rng = random.new(1)
+  places.chunks(sampling).map(group => group[rng.below(group.size)])
 }
 
 // `scores` has the first guess's contexts, and then each later one's. `misses` is by first guess.
