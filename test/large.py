@@ -38,6 +38,9 @@ assert round_trip("sprigs after an odd first stitch", ["Z" + field[0][1:]] + fie
 for side in (1000, 2000):
     assert round_trip(f"sprigs in a chart of {side}", centered(field, side, side)) < 6_000
 
+# The tiles alone take 6,000 bytes.
+assert round_trip("sprigs below lookalike tiles", tiles(840, 1) + field) < 14_000
+
 # This noise holds 2,375,000 bytes. A chart this long has its model counted on a sample.
 banner = [row for seed in range(38) for row in noise(500, seed, "abcd")]
 assert round_trip("a long banner in a margin", centered(banner, 1000, 20_000)) < 2_450_000
