@@ -13,6 +13,9 @@ const reserve_per_cell = 2
 pub type Allowance { pub readonly any: Int, pub readonly common: Int, reserve: Int }
   claim @reserve >= 0
 
+  // No part of a chart leaves a debt that bars the rest from looking up its common patterns.
+  claim @common >= 0
+
 // All the work that could ever come of it.
 spec fn Allowance.total(self) -> Int { @any + @reserve }
 
