@@ -11,6 +11,9 @@
 - Large charts are now packed in version 2 of the format, which is where nearly all of their speed
   comes from. Old files still open, but an old copy of the program refuses the new files, and says
   that it doesn't know their format. Can the members all update?
+- A large chart's search overrates copies in ordered dithering, or in a texture of a few small tiles.
+  If a chart has both that and motifs, those copies can lose all that the motifs' save. Spending less
+  work on common patterns helps, but costs crowded sprigs up to 10%. Which do members have more of?
 
 ## Rules that must always hold
 1. I get my chart back exactly, with every stitch, even where I strayed from a repeat.

@@ -9,7 +9,7 @@ const cells_per_common_work = 256
 // Matches earn more work, but only out of a reserve, so no chart can feed the search for ever.
 const reserve_per_cell = 2
 
-// Lookups of common patterns go by `common`, and so stop much sooner.
+// Lookups of common patterns also need `common`, and so stop much sooner.
 pub type Allowance { pub readonly any: Int, pub readonly common: Int, reserve: Int }
   claim @reserve >= 0
 
@@ -35,7 +35,7 @@ pub fn Allowance.spend(edit self, work: Size) {
   claim @total() == (old self).total() - work
 
   @any -= work
-  @common -= work
+  @common = max(@common - work, 0)
 }
 
 pub fn Allowance.earn(edit self, work: Size) {

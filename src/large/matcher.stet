@@ -71,11 +71,7 @@ pub fn cost_of_hiding(canvas: Canvas, patches: [Patch], target: Rectangle) -> Co
 }
 
 pub inline fn Matcher.can_afford(self, likes: Likes) -> Bool {
-  if likes.matches.count_ones() >= common_count {
-    @allowance.common > 0
-  } else {
-    @allowance.any > 0
-  }
+  @allowance.any > 0 and (likes.matches.count_ones() < common_count or @allowance.common > 0)
 }
 
 // Tries the squares that are like the one at `corner`, oldest first, in each orientation that fits.
