@@ -14,3 +14,8 @@ head -c 12 chart.stc | "$PROGRAM" unpack - cut.txt 2> error || code=$?
 test "$code" = 1
 grep -q 'damaged or incomplete' error
 test ! -e cut.txt
+
+code=0
+"$PROGRAM" pack - chart.txt < chart.txt 2> error || code=$?
+test "$code" = 2
+cmp chart.txt restored.txt
