@@ -15,7 +15,30 @@ test "$code" = 1
 grep -q 'damaged or incomplete' error
 test ! -e cut.txt
 
-code=0
-"$PROGRAM" pack - chart.txt < chart.txt 2> error || code=$?
-test "$code" = 2
-cmp chart.txt restored.txt
+# However the input and the output are named, a run is refused if they're one file.
+expect_refused() {
+  original=$1
+  shift
+  cp "$original" same
+  code=0
+  "$PROGRAM" "$@" < same >> same 2> error || code=$?
+  if [ "$code" != 2 ] || ! grep -q 'would overwrite the input' error || ! cmp same "$original"; then
+    echo "$* wasn't refused" >&2
+    exit 1
+  fi
+}
+
+touch same
+ln same hard
+ln -s same soft
+for input in same ./same hard soft /dev/stdin -; do
+  for output in same ./same hard soft /dev/stdout -; do
+    expect_refused chart.txt pack "$input" "$output"
+    expect_refused chart.stc unpack "$input" "$output"
+  done
+  expect_refused chart.stc explain "$input"
+done
+
+# A device may be both, as a terminal is. This one is refused only for being empty.
+"$PROGRAM" pack - - < /dev/null > /dev/null 2> error || true
+grep -q 'no stitches' error
