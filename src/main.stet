@@ -16,11 +16,16 @@ Command is cli.Cli
 
 type SameFile {}
 
+// Standard input or output may have been redirected to a file.
+fn is_same_file(from: Path?, to: Path?) -> Bool {
+  input = io.stat(from else "/dev/stdin") else return false
+  output = io.stat(to else "/dev/stdout") else return false
+  input.kind is :file and input.is_same_file(output)
+}
+
 // Reads the input, unless the output would replace it.
 fn read_input(from: Path?, to: Path?) -> List<u8> {
-  if from is some(source) and to is some(target) and io.is_same_file(source, target) {
-    fail SameFile {}
-  }
+  if is_same_file(from, to) { fail SameFile {} }
 
   // A plain file is read straight into a list of its size.
   if from is some(path)
