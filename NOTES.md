@@ -14,6 +14,14 @@
 - A large chart's search overrates copies in ordered dithering, or in a texture of a few small tiles.
   If a chart has both that and motifs, those copies can lose all that the motifs' save. Spending less
   work on common patterns helps, but costs crowded sprigs up to 10%. Which do members have more of?
+- In a large chart, copies cost more on a ground that isn't the color of the top left stitch. Small
+  motifs inside an outline, or on patchwork, take up to about half as much again. Numbering the
+  ground first should cure the outline, but patchwork needs a new format. Is either wanted?
+- A motif in which no two adjacent stitches are alike is mostly missed, in either version. A quilt of
+  six such blocks took 112 KB, and about 5 KB would do. Finding them needs a second kind of hash.
+  Does anyone stitch like that?
+- A chart in over 255 threads gets the slow code whatever its size. A king-size quilt takes a second,
+  but noise of the largest size takes two minutes. Is that acceptable?
 
 ## Rules that must always hold
 1. I get my chart back exactly, with every stitch, even where I strayed from a repeat.
@@ -51,7 +59,8 @@
 - A stitch is one Unicode code point, and a space is a stitch like any other.
 - The rows may be separated by LF or by CR LF, but not by a mix. A byte-order mark is kept.
 - A chart with no stitches is refused.
-- An existing output file is replaced, unless it's the input, which is refused.
+- An existing output file is replaced, unless it's the input, which is refused. That holds for a
+  redirected `-` too, though with `>` the shell has emptied the file before the program starts.
 - `explain` counts rows and columns from 1, and names each rectangle by its top left corner.
 - The bits that `explain` gives for a rectangle are those that the file spends on it. A large chart's
   file also lists, once, the slips in motifs that are often copied. Those bits are in no rectangle's.
