@@ -1,0 +1,21 @@
+#!/usr/bin/env python3
+"""Holds the owner's charts to the owner's sizes. samples/ has each as an earlier release packed it."""
+import pathlib
+import zlib
+
+from quilts import centered, round_trip, run
+
+SAMPLES = pathlib.Path(__file__).resolve().parent.parent / "samples"
+
+
+def chart_in(name, checksum):
+    chart = run("unpack", (SAMPLES / name).read_bytes()).stdout
+    assert zlib.crc32(chart) == checksum, f"{name} gave another chart"
+    return chart.decode().splitlines()
+
+
+outlined = chart_in("v2-outlined.stc", 0x6075_DAA4)
+bare = centered([row[1:-1] for row in outlined[1:-1]], 524, 524)
+assert round_trip("sprigs with no outline", bare) <= 4_400
+assert round_trip("sprigs in an outline", outlined) <= 4_400
+assert round_trip("sprigs with its first stitch", ["#" + bare[0][1:]] + bare[1:]) <= 4_400
