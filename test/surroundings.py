@@ -19,6 +19,19 @@ def in_an_outline(rows, rng):
     return line + ["-" * depth + row + "-" * depth for row in rows] + line
 
 
+def after_an_odd_stitch(rows, rng):
+    return [rng.choice("xo#") + rows[0][1:]] + rows[1:]
+
+
+def in_frames(rows, rng):
+    """Up to three, in the design's own threads. One may have far more stitches than the ground."""
+    for thread in rng.sample("xo#", rng.randrange(1, 4)):
+        depth = rng.choice((1, 2, 10, 400))
+        line = [thread * (len(rows[0]) + 2 * depth)] * depth
+        rows = line + [thread * depth + row + thread * depth for row in rows] + line
+    return rows
+
+
 def on_patchwork(rows, rng):
     patch = rng.randrange(100, 300)
     grounds = [rng.choices(".-_~", k=SIDE // patch + 1) for _ in range(SIDE // patch + 1)]
@@ -46,19 +59,32 @@ def by_diamonds(rows, rng):
 
 
 # Each setting has the most that a design may add to it, as a multiple of the design's own size.
-# Version 2 pays a little for each copy on a ground that isn't the first stitch's thread.
-SETTINGS = [
-    (in_an_outline, 1.6),
+OUTLINES = [
+    (after_an_odd_stitch, 1.02),
+    (in_an_outline, 1.15),
+    (in_frames, 1.2),
+]
+
+# Version 2 pays a little for each copy on any ground but one.
+SETTINGS = OUTLINES + [
     (on_patchwork, 1.6),
     (in_a_margin, 1.3),
     (by_diamonds, 1.2),
 ]
 
-for seed in range(6):
-    design = any_design(random.Random(seed))
+
+def check(design, settings, seed):
     alone = round_trip(f"design {seed}", design)
-    for setting, most in SETTINGS:
+    for setting, most in settings:
         empty = round_trip(f"nothing {setting.__name__}", setting(["." * SIDE] * SIDE, random.Random(seed)))
         name = f"design {seed} {setting.__name__}"
         added = round_trip(name, setting(design, random.Random(seed))) - empty
         assert added < most * alone, f"{name} takes {added:,} bytes, and {alone:,} alone"
+
+
+for seed in range(6):
+    check(any_design(random.Random(seed)), SETTINGS, seed)
+
+# The smaller the motifs, the more their ground matters.
+for size in range(8, 16):
+    check(sprigs(SIDE, size, size, random.Random(size).randrange(4, 30)), OUTLINES, size)
