@@ -9,6 +9,7 @@ import ./fields { Unreadable }
 import ./finder
 import ./large/canvas { LargeChart }
 import ./large/format
+import ./large/ground
 import ./large/search
 import ./packed
 import ./plan { Price }
@@ -47,7 +48,8 @@ fn pack_small(chart: Chart) -> List<u8> {
   if with_repeats.size < plain.size { with_repeats } else { plain }
 }
 
-fn pack_large(chart: LargeChart) -> List<u8> {
+fn pack_large(take chart: LargeChart) -> List<u8> {
+  ground.number_first(edit chart)
   (found, baseline) = parallel.both_complete(
     () => search.find(chart.canvas),
     () => format.Baseline(chart.canvas, format.low_estimate(chart.canvas)),

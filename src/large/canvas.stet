@@ -1,8 +1,10 @@
 // A chart with a byte for each cell, and a fast way to read and write its text.
 import masks
 import parallel
+import random
 import ../chart { Lettering, Shape, byte_order_mark, max_cells, max_notes }
 import ./lookup { Lookup, load, store }
+import ./tiles { Tile, load_tile }
 
 // One value of a byte is kept to mean no thread.
 pub const max_threads = 255
@@ -10,6 +12,20 @@ pub const no_thread: u8 = 255
 
 // The cells are in reading order.
 pub data Canvas { shape: Shape, cells: List<u8> } where cells.size == shape.area()
+
+const cells_per_sample = 2048
+const least_samples = 2048
+
+// Visits tiles from all over the chart. The seed is fixed, so a chart always packs to the same
+// file.
+pub inline fn Canvas.sample_tiles(self, visit: fn(Tile)) {
+  (columns, rows) = (max(@shape.width - 7, 0), max(@shape.height - 7, 0))
+  var rng = random.new(1)
+  for _ in 0..min(max(@cells.size / cells_per_sample, least_samples), columns * rows / 64) {
+    (x, y) = (rng.below(columns), rng.below(rows))
+    visit(load_tile(@cells, y * @shape.width + x, u32(@shape.width)))
+  }
+}
 
 pub data LargeChart { canvas: Canvas, lettering: Lettering }
 
@@ -143,6 +159,15 @@ inline fn Palette.thread_for(edit self, symbol: Char) -> u8? {
   @by_code_point[code_point] = u8(@symbols.size)
   @symbols.push(symbol)
   @by_code_point[code_point]
+}
+
+// Gives each of two threads the other's number, which doesn't change the chart's text.
+pub fn LargeChart.swap_threads(edit self, a: u8, b: u8) {
+  var numbering = Lookup.identity(@canvas.shape.threads)
+  numbering.set(a, b)
+  numbering.set(b, a)
+  @canvas.cells.parallel_chunks(piece_cells, (_, edit piece) => numbering.replace_all(edit piece))
+  @lettering.symbols.swap(a, b)
 }
 
 // Passes the chart's text to `add`, a piece at a time.
