@@ -19,3 +19,6 @@ bare = centered([row[1:-1] for row in outlined[1:-1]], 524, 524)
 assert round_trip("sprigs with no outline", bare) <= 4_400
 assert round_trip("sprigs in an outline", outlined) <= 4_400
 assert round_trip("sprigs with its first stitch", ["#" + bare[0][1:]] + bare[1:]) <= 4_400
+
+# The picture alone takes 5,255 bytes, and the blocks alone 2,137.
+assert round_trip("a medallion", chart_in("v2-medallion.stc", 0x7324_4705)) <= 8_500
