@@ -86,6 +86,16 @@ def sprigs(side, seed, size, gap):
     return [row.decode() for row in cells]
 
 
+def pieced(blocks, count, rng, recolors=False):
+    """A square of count by count blocks, edge to edge, each turned any way."""
+    rows = []
+    for _ in range(count):
+        picks = [turned(rng.choice(blocks), rng.randrange(8)) for _ in range(count)]
+        picks = [recolored(block, rng) if recolors else block for block in picks]
+        rows += ["".join(pieces) for pieces in zip(*picks)]
+    return rows
+
+
 def centered(rows, width, height):
     """The rows, with bare ground all around."""
     above = (height - len(rows)) // 2
