@@ -1,9 +1,6 @@
 # Notes
 
 ## Open questions
-- A large chart's search overrates copies in ordered dithering, or in a texture of a few small tiles.
-  If a chart has both that and motifs, those copies can lose all that the motifs' save. Spending less
-  work on common patterns helps, but costs crowded sprigs up to 10%. Which do members have more of?
 - A motif in which no two adjacent stitches are alike is mostly missed, in either version. A quilt of
   six such blocks took 112 KB, and about 5 KB would do. Finding them needs a second kind of hash.
   Does anyone stitch like that?
@@ -46,6 +43,8 @@
 - In a large chart, copies are cheapest on the one ground that most of its motifs are worked on,
   whatever outline or frame is around them. Small motifs on any other, as on patchwork, take about
   half as much again, and very small ones about twice as much.
+- A dithered picture and the repeats around it take about what they would apart. A large chart has
+  one model for both, which costs up to about 15%.
 - A version 2 file whose rectangles give one stitch different threads is refused. `pack` never
   writes one.
 - A color substitution may send two threads to the same one.

@@ -7,6 +7,7 @@ import ./chart { Chart, Invalid }
 import ./envelope
 import ./fields { Unreadable }
 import ./finder
+import ./large/audit
 import ./large/canvas { LargeChart }
 import ./large/format
 import ./large/ground
@@ -55,7 +56,8 @@ fn pack_large(take chart: LargeChart) -> List<u8> {
     () => format.Baseline(chart.canvas, format.low_estimate(chart.canvas)),
   )
 
-  format.write_smaller(chart, found.repeats, baseline)
+  repeats = audit.worthwhile(take found.repeats, chart.canvas, baseline.model)
+  format.write_smaller(chart, repeats, baseline)
 }
 
 // A chart that has been decoded in full, so writing its text can't fail on the file's account.

@@ -48,9 +48,11 @@ const costs: List<u16> = List.filled_by(4096, step => {
   u16((bits * F64(one_bit)).round().to_int() else panic("a cost is at most 13 bits"))
 })
 
+pub inline fn cost_of(chance: Chance) -> Cost { costs[chance >> 4] }
+
 pub Encoder is Coder {
   inline fn code(edit self, bit: Bool, chance: Chance) -> Bool {
-    @spent += costs[(if bit { chance } else { (1 << 16) - chance }) >> 4]
+    @spent += cost_of(if bit { chance } else { (1 << 16) - chance })
     @interval.narrow(bit, @interval.split(chance))
     while @interval.has_settled_byte() {
       @bytes.push(u8(@interval.low >> 24))

@@ -6,6 +6,7 @@ import masks
 import cpu/simd
 import cpu/simd512
 import ../fields { Unreadable }
+import ../range_coder { Cost }
 import ./guesses { Guess, Guesser, all_alike, first_contexts, guess_count }
 import ./lane_coder { Decoder, Encoder, Shares, Slots }
 import ./layout { Layout }
@@ -13,7 +14,7 @@ import ./lookup { Vector, shuffle }
 import ./model { Model, for_each_lane }
 import ./odds { certain }
 import ./spelling { Span, Wrong }
-import ./wavefront { Lanes, Step, Window, has_lane, lanes }
+import ./wavefront { Lanes, Window, has_lane, lanes }
 
 // `cells` are the band's.
 pub fn encode(cells: [u8], layout: Layout, band: Int, model: Model) -> List<u8> {
@@ -58,7 +59,12 @@ simd fn encode_window(edit encoder: Encoder, edit misses: Misses, window: Window
   for step, active in reverse window.active {
     if active == 0 { continue }
     threads = window.neighbor(step, 0, 0)
-    answers = ask(window, step, model, (guess, _) => masks.bitmask_x64(k => guess[k] != threads[k]))
+    answers = ask(
+      Guesser(window, step),
+      active,
+      model,
+      (guess, _) => masks.bitmask_x64(k => guess[k] != threads[k]),
+    )
     if answers.missed != 0 {
       misses.note(answers)
       for_each_lane(answers.missed, k => {
@@ -86,7 +92,12 @@ simd fn decode_window(edit decoder: Decoder, edit misses: Misses, edit window: W
     }
 
     slots = decoder.slots()
-    answers = ask(window, step, model, (_, ends) => masks.bitmask_x64(k => slots[k] >= ends[k]))
+    answers = ask(
+      Guesser(window, step),
+      window.active[step],
+      model,
+      (_, ends) => masks.bitmask_x64(k => slots[k] >= ends[k]),
+    )
     window.set(step, answers.threads)
     decoder.pass_all(slots, answers.shares)
     if answers.missed == 0 { continue }
@@ -104,19 +115,35 @@ simd fn decode_window(edit decoder: Decoder, edit misses: Misses, edit window: W
   }
 }
 
+// What `encode` would spend on the threads of the active lanes.
+pub inline fn cost_of(threads: Vector, guesser: Guesser, active: Lanes, model: Model) -> Cost {
+  answers =
+    ask(guesser, active, model, (guess, _) => masks.bitmask_x64(k => guess[k] != threads[k]))
+  var cost = 0, misses = Misses {}
+  for width in answers.shares.widths { cost += cost_of_slots(width) }
+  misses.note(answers)
+  for_each_lane(answers.missed, k => {
+    cost += cost_of_slots(model.speller.span_of(misses.wrong_in(k), threads[k]).share().width)
+  })
+
+  cost
+}
+
+// A Chance has twice as many steps, and is never certain.
+inline fn cost_of_slots(width: Int) -> Cost { range_coder.cost_of(2 * width - 1) }
+
 // `threads` has each lane's right guess, unless it's one of those that `missed`.
 data Answers { threads: Vector, shares: Shares, missed: Lanes, first: Vector, later: [Vector; 3] }
 
 // Tries each guess in the lanes that are still waiting for a right one. `wrong_lanes` is given the
 // guess and the end of its slots, so the encoder and the decoder can share all of this.
 inline fn ask(
-  window: Window,
-  step: Step,
+  fresh: Guesser,
+  active: Lanes,
   model: Model,
   wrong_lanes: fn(Vector, Slots) -> Lanes,
 ) -> Answers {
-  active = window.active[step]
-  var guesser = Guesser(window, step)
+  var guesser = copy fresh
   first = guesser.first
   first_chances = model.first[..first_contexts]
   var second = Guess { threads: first, contexts: [0; lanes] }

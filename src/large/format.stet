@@ -38,7 +38,7 @@ const size_scale = 12
 pub data Contents { chart: LargeChart, repeats: List<Repeat>, repeat_bits: List<Int> }
 
 // How the chart's cells are coded if it has no repeats. This doesn't have to wait for the search.
-pub type Baseline { most_bands: Int, layout: Layout, tables: List<u8>, model: Model }
+pub type Baseline { most_bands: Int, layout: Layout, tables: List<u8>, pub readonly model: Model }
 
 // `plain_cost` is from `low_estimate`.
 pub fn Baseline.new(canvas: Canvas, plain_cost: Cost) -> Baseline {

@@ -57,10 +57,13 @@ pub type Guesser {
 }
 
 pub inline fn Guesser.new(window: Window, step: Step) -> Guesser {
+  Guesser.of((right, down) => window.neighbor(step, right, down))
+}
+
+// `neighbor` gives each lane's neighbor at a distance.
+pub inline fn Guesser.of(neighbor: fn(Int, Int) -> Vector) -> Guesser {
   var neighbors = [[u8(0); lanes]; neighbor_count]
-  for n in 0..neighbor_count {
-    neighbors[n] = window.neighbor(step, offsets[n].0, offsets[n].1)
-  }
+  for n in 0..neighbor_count { neighbors[n] = neighbor(offsets[n].0, offsets[n].1) }
 
   first = neighbors[0]
   far = count_matches(neighbors, near_count, neighbor_count, first)
