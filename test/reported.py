@@ -22,3 +22,7 @@ assert round_trip("sprigs with its first stitch", ["#" + bare[0][1:]] + bare[1:]
 
 # The picture alone takes 5,255 bytes, and the blocks alone 2,137.
 assert round_trip("a medallion", chart_in("v2-medallion.stc", 0x7324_4705)) <= 8_500
+
+# One of each block takes 817 bytes in the first of these, and 1,185 in the second.
+assert round_trip("169 blocks of diamonds", chart_in("v2-diamonds.stc", 0xA4C3_D2BF)) <= 3_000
+assert round_trip("16 speckled blocks", chart_in("v1-speckled.stc", 0xC31B_1B82)) <= 2_200
