@@ -5,6 +5,7 @@
 import ./chart { Grid, Shape }
 import ./fitting { Fitter }
 import ./growth { Grower, Match }
+import ./motley { Hasher, is_motley }
 import ./patterns { Index, Pattern, side }
 import ./placement { Orientation, Placement, Point, Rectangle, reads_only_known }
 import ./plan { Plan, Price, pay_in_turn }
@@ -28,7 +29,7 @@ const prefetch_distance = 16
 
 pub data Found { repeats: List<Repeat>, cells_compared: Int }
 
-type Search { plan: Plan, index: Index, grower: Grower, fitter: Fitter }
+type Search { plan: Plan, index: Index, hasher: Hasher, grower: Grower, fitter: Fitter }
 
 pub fn find(grid: Grid, take prices: List<Price>) -> Found {
   claim pay_in_turn(result.repeats, old prices, grid.shape)
@@ -41,6 +42,7 @@ pub fn find(grid: Grid, take prices: List<Price>) -> Found {
   var search = Search {
     plan: Plan(shape, prices),
     index: Index(shape),
+    hasher: Hasher(shape.threads),
     grower: Grower(grid),
     fitter: Fitter(grid),
   }
@@ -54,17 +56,24 @@ pub fn find(grid: Grid, take prices: List<Price>) -> Found {
 }
 
 fn Search.scan_row(edit self, grid: Grid, squares: [Pattern], y: Int) {
-  for x, pattern in squares {
-    if pattern.edge_count() < least_edges { continue }
+  for x, square in squares {
+    if square.edge_count() < least_edges { continue }
     if squares.get(x + prefetch_distance) is some(later) { @index.prefetch(later) }
 
     corner = Point { x, y }
+    var pattern = square
+    if is_motley(side, square.edge_count()) { pattern.motley_key = @motley_key(grid, corner) }
     if x % seed_spacing == 0 and y % seed_spacing == 0 and @is_worth_a_lookup(corner) {
       if @best_match(grid, pattern, corner) is some(found) { @propose(grid, found) }
     }
 
     @index.add(pattern, corner.index(grid.shape))
   }
+}
+
+fn Search.motley_key(edit self, grid: Grid, corner: Point) -> u32 {
+  at = corner.index(grid.shape)
+  @hasher.key_of(side, (x, y) => grid.cells[at + y * grid.shape.width + x])
 }
 
 fn Search.is_worth_a_lookup(self, corner: Point) -> Bool {

@@ -1,6 +1,6 @@
 import ./packed
 import ./plan { price_for }
-import ./samples { drawn, lettered, noise, stamp, turned }
+import ./samples { drawn, lettered, motley_noise, noise, stamp, turned }
 
 fn search(grid: Grid) -> Found {
   var prices = List<Price>()
@@ -31,6 +31,25 @@ test "a motif is found however it's turned, colored and placed" (
   expect target.area() < 2 * motif.cells.size
 }
 
+test "so is one with no two adjacent stitches alike, on ground that has none either" (
+  way: Way,
+  shift: Nudge,
+  left: Nudge,
+  top: Nudge,
+  seed: u16,
+) {
+  motif = motley_noise(17, 13, 11, seed)
+  again = turned(motif, way)
+  var grid = motley_noise(26, 42, 11, Int(seed) + 1)
+  stamp(edit grid, motif, 2, 1)
+  stamp(edit grid, again, left, 18 + top, shift)
+
+  [repeat] = search(grid).repeats else panic("expected just one repeat")
+  target = repeat.placement.target
+  expect target.left <= left and left + again.shape.width <= target.right
+  expect target.top <= 18 + top and 18 + top + again.shape.height <= target.bottom
+}
+
 test "a slip doesn't split a repeat" {
   motif = noise(20, 20, 4, 1)
   var grid = drawn(40, 20, 5, (x, y) => motif.cells[y * 20 + min(x, 39 - x)])
@@ -56,5 +75,12 @@ test "the search keeps to its allowance" {
     tiles.cells[picks.cells[y / 2 * 400 + x / 2] * 4 + y % 2 * 2 + x % 2]
   })
 
+  expect search(grid).cells_compared < 160 * grid.cells.size
+}
+
+test "so it does where no two adjacent stitches are alike" {
+  set_time_limit(120s)
+  picks = noise(100, 100, 2, 1)
+  grid = drawn(400, 400, 4, (x, y) => 2 * picks.cells[y / 4 * 100 + x / 4] + (x + y) % 2)
   expect search(grid).cells_compared < 160 * grid.cells.size
 }

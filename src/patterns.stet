@@ -8,7 +8,8 @@ import ./placement { Orientation }
 pub const side = 6
 
 // Bit 8y + x says that the cell (x, y) differs from the next one across, or the next one down.
-pub data Pattern { across: u64 = 0, down: u64 = 0 }
+// Those say too little about a motley square, so it also has a key, which turning doesn't change.
+pub data Pattern { across: u64 = 0, down: u64 = 0, motley_key: u32 = 0 }
 
 pub fn Pattern.edge_count(self) -> Int { @across.count_ones() + @down.count_ones() }
 
@@ -21,7 +22,7 @@ pub inline fn Pattern.source_for(self, orientation: Orientation) -> Pattern {
   }
 
   if orientation.negates_y { (across, down) = (flip(across, side), flip(down, side - 1)) }
-  Pattern { across, down }
+  Pattern { ..self, across, down }
 }
 
 inline fn mirror(board: u64, columns: Int) -> u64 {
@@ -82,7 +83,7 @@ pub fn Index.new(shape: Shape) -> Index {
 
 // Returns the pattern's bucket and its tag.
 inline fn Index.locate(self, pattern: Pattern) -> (Int, u32) {
-  mixed = (pattern.across *% 0x9e37_79b9_7f4a_7c15) +% pattern.down
+  mixed = (pattern.across *% 0x9e37_79b9_7f4a_7c15) +% pattern.down +% u64(pattern.motley_key)
   hash = (mixed ^ (mixed >> 29)) *% 0xbf58_476d_1ce4_e5b9
   (Int(hash >> (64 - @bucket_bits)), u32.wrap(hash >> 8) | 1)
 }

@@ -17,6 +17,19 @@ pub fn noise(width: Int, height: Int, threads: Int, seed: Int) -> Grid {
   drawn(width, height, threads, (_, _) => rng.below(threads))
 }
 
+// Noise in which no stitch is like the one to its left or the one above it.
+pub fn motley_noise(width: Int, height: Int, threads: Int, seed: Int) -> Grid {
+  require threads >= 3
+
+  var rng = random.new(seed), cells = List<Thread>()
+  while cells.size < width * height {
+    thread = Thread(rng.below(threads))
+    if cells.last() != thread and cells.get(cells.size - width) != thread { cells.push(thread) }
+  }
+
+  Grid { shape: Shape { width, height, threads }, cells }
+}
+
 pub fn lettered(grid: Grid) -> Chart {
   symbols = List.filled_by(grid.shape.threads, n => Char.of(u32(0x10000 + n)) else panic("no such"))
   Chart { grid, lettering: Lettering { symbols } }
