@@ -3,11 +3,16 @@
 // Whether a square is an anchor depends only on its pattern, and not on its colors or on which way
 // it's turned. So every copy of a motif has its anchors in the same places, and one lookup finds a
 // square in all eight orientations.
+//
+// Motley squares have too few patterns to be picked that way. One of those is an anchor if it's on
+// a line of a lattice. However a copy is moved or turned, its lines cross those of its source.
 import masks
 import ../chart { Shape }
+import ../motley { is_motley }
 import ../patterns { transpose }
+import ./canvas { Canvas }
 import ./lookup { Vector, ahead, load, shuffle }
-import ./tiles { Board }
+import ./tiles { Board, Tile, edges_of }
 
 // About one detailed square in this many is an anchor.
 const rarity = 32
@@ -34,14 +39,20 @@ inline fn mix(bits: u64) -> u64 {
 pub simd fn keep_anchors(cells: [u8], start: u32, width: u32, edit squares: [u64]) {
   zeros = [u8(0); 64]
   var above = load(cells, start), twos = zeros, threes = [zeros; 2], fives = [zeros; 3]
+  var motley_rows = [u8(0); 64]
+  (left, top) = (start % width, Int(start / width))
   for y in 1..u16(squares.size + 7) {
     row = load(cells, start + Int(y) * width)
-    new_twos = with_next(changes(above, row), 1)
+    counts = changes(above, row)
+    motley_rows = lengthened(motley_rows, counts)
+    new_twos = with_next(counts, 1)
     new_threes = with_next(sum(twos, new_twos), 2)
     new_fives = with_next(sum(threes[0], new_threes), 3)
     eights = sum(fives[0], new_fives)
     if y >= 7 {
-      squares[y - 7] &= masks.bitmask_x64(k => eights[k] % rarity == 1)
+      by_pattern = masks.bitmask_x64(k => eights[k] % rarity == 1)
+      by_place = runs_of_seven(masks.bitmask_x64(k => motley_rows[k] == 7))
+      squares[y - 7] &= (by_pattern & ~by_place) | (by_place & on_lattice(left, top + y - 7))
     }
 
     (above, twos, threes, fives) =
@@ -63,6 +74,32 @@ inline fn changes(above: Vector, row: Vector) -> Vector {
   }
 
   counts
+}
+
+// Counts up to seven motley squares of 2 by 2 down each column. By their `changes`, those have four
+// unlike sides, or are two like pairs.
+inline fn lengthened(runs: Vector, counts: Vector) -> Vector {
+  var longer = [u8(0); 64]
+  for k in 0..64 {
+    most = [u8(0), 0, 0, 0, 7, 0, 0, 0, 0, 7, 0, 0, 7, 0, 7, 0][counts[k] & 15]
+    longer[k] = min(runs[k] +% 1, most)
+  }
+
+  longer
+}
+
+// Returns the bits that begin a run of seven.
+inline fn runs_of_seven(bits: u64) -> u64 {
+  twos = bits & bits >> 1
+  fours = twos & twos >> 2
+  fours & fours >> 3
+}
+
+// The lattice has every eighth row and column, and so about one square in this many.
+const lattice_rarity = 4
+
+inline fn on_lattice(left: u32, y: Int) -> u64 {
+  if y % 8 == 0 { u64.max_value() } else { u64(0x0101_0101_0101_0101).rotate_right(left % 8) }
 }
 
 // Scrambles each hash, and adds the one that's that far to its right.
@@ -90,6 +127,28 @@ pub inline fn is_telling(across: Board, down: Board) -> Bool {
     & ((across ^ across >> 7) & 0x007e_7e7e_7e7e_7e7e != 0)
 }
 
+// A motley square's threads may tell what its edges can't, unless it's a texture such as checks.
+pub inline fn is_telling_motley(tile: Tile, edge_count: Int) -> Bool {
+  other_half = ahead(tile, 32)
+  is_motley(8, edge_count) and masks.bitmask_x64(k => tile[k] != other_half[k]) != 0
+}
+
+// Estimates how many anchors a chart may have, from a sample of it.
+pub simd fn expected_anchors(canvas: Canvas) -> Size {
+  var sampled = 0, by_place = 0
+  canvas.sample_tiles(tile => {
+    (across, down) = edges_of(tile)
+    sampled += 1
+    if not is_telling(across, down)
+        and is_telling_motley(tile, across.count_ones() + down.count_ones()) {
+      by_place += 1
+    }
+  })
+
+  area = canvas.shape.area()
+  area / rarity + if by_place == 0 { 0 } else { area * by_place / sampled / lattice_rarity }
+}
+
 // Hashes a square's edges, in a way that turning it doesn't change.
 pub inline fn key_of(across: Board, down: Board) -> u32 {
   u32.wrap(mix_flips(across) +% mix_flips(transpose(down)))
@@ -106,10 +165,10 @@ pub const bucket_size = 8
 // An entry has a position in the bits of `position_mask`, and some of its key above them.
 pub type Index { position_mask: u32, buckets: List<[u32; bucket_size]> }
 
-pub fn Index.new(shape: Shape) -> Index {
+pub fn Index.new(shape: Shape, anchor_count: Size) -> Index {
   Index {
     position_mask: u32((1 << u64(shape.area()).bit_width()) - 1),
-    buckets: List.filled(shape.area() / (rarity * 6) + 1, [u32(0); bucket_size]),
+    buckets: List.filled(anchor_count / 6 + 1, [u32(0); bucket_size]),
   }
 }
 

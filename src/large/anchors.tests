@@ -1,5 +1,5 @@
 import ../chart { Grid }
-import ../samples { drawn, noise, stamp, turned }
+import ../samples { drawn, motley_noise, noise, stamp, turned }
 import ./helpers { canvas_of }
 import ./tiles { edges_of, load_tile }
 
@@ -28,6 +28,21 @@ test "a turned and recolored motif has the same anchors" (way: u8, seed: u16) {
   expect 57 * 57 / rarity / 2 < Set.of(keys).size < 57 * 57 / rarity * 2
 }
 
+test "a motley chart's anchors are on the lattice, wherever a scan begins, and are expected" {
+  (left, top) = (each(0, 3, 8), each(0, 5))
+  half = motley_noise(40, 40, each(3, 200), 1)
+  canvas = canvas_of(drawn(80, 40, 200, (x, y) => half.cells[y * 40 + min(x, 79 - x)]))
+  var squares = [u64.max_value(); 16]
+  keep_anchors(canvas.cells, u32(top * 80 + left), 80, edit squares)
+  for y, row in squares {
+    for x in 0..scan_width {
+      expect ((row >> x) & 1 == 1) == ((left + x) % 8 == 0 or (top + y) % 8 == 0)
+    }
+  }
+
+  expect expected_anchors(canvas) >= 80 * 40 * 15 / 64
+}
+
 test "plain ground has no anchors" { expect anchor_keys(noise(64, 64, 1, 1)) == [] }
 
 fn positions_like(index: Index, key: u32, least_position: u32 = 0) -> List<u32> {
@@ -39,7 +54,7 @@ fn positions_like(index: Index, key: u32, least_position: u32 = 0) -> List<u32> 
 }
 
 test "the index keeps the newest squares of each key" {
-  var index = Index(Shape { width: 99, height: 99, threads: 2 })
+  var index = Index(Shape { width: 99, height: 99, threads: 2 }, 99 * 99 / rarity)
   expect positions_like(index, 0) == []
 
   index.add(0, 0)

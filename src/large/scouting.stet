@@ -1,10 +1,11 @@
 // A scout looks for repeats in its own columns of a large chart, a round of rows at a time. It
 // changes nothing that's shared, so several can work at once.
 import cpu/simd512
+import ../motley { Hasher }
 import ../placement { Point, Rectangle }
 import ../range_coder { one_bit }
-import ./anchors { Index, is_telling, keep_anchors, key_of, scan_width }
-import ./canvas { Canvas }
+import ./anchors { Index, is_telling, is_telling_motley, keep_anchors, key_of, scan_width }
+import ./canvas { Canvas, max_threads }
 import ./ledger { Patch, is_covered }
 import ./matcher { Matcher, probe_side }
 import ./stretching { Match }
@@ -48,6 +49,7 @@ pub data Anchor { key: u32, scan: u8, row: u8, bit: u8, edges: u8 }
 
 pub type Scout {
   pub matcher: Matcher,
+  hasher: Hasher,
   left: Int,
   top: Int = 0,
 
@@ -66,7 +68,7 @@ pub type Scout {
 pub fn Scout.new(take matcher: Matcher, left: Int, width: Int) -> Scout {
   var columns = [0; scans_per_scout]
   for scan in 0..scans_per_scout { columns[scan] = min(left + scan * scan_width, width - 64) }
-  Scout { matcher, left, columns }
+  Scout { matcher, hasher: Hasher(max_threads), left, columns }
 }
 
 pub inline fn Scout.corner_of(self, anchor: Anchor) -> Point {
@@ -137,17 +139,18 @@ simd fn Scout.list_anchors(edit self, canvas: Canvas, first_row: Int) {
       while left != 0 {
         bit = left.trailing_zeros()
         left &= left - 1
-        (across, down) =
-          edges_of(load_tile(cells, (@top + row) * width + @columns[scan] + bit, width))
-        if not is_telling(across, down) { continue }
+        tile = load_tile(cells, (@top + row) * width + @columns[scan] + bit, width)
+        (across, down) = edges_of(tile)
         edges = u8(across.count_ones() + down.count_ones())
-        @unmatched.push(Anchor {
-          key: key_of(across, down),
-          scan: u8(scan),
-          row: u8(row),
-          bit: u8(bit),
-          edges,
-        })
+        key = if is_telling(across, down) {
+          key_of(across, down)
+        } else if is_telling_motley(tile, edges) {
+          @hasher.key_of(8, (x, y) => tile[8 * y + x])
+        } else {
+          continue
+        }
+
+        @unmatched.push(Anchor { key, scan: u8(scan), row: u8(row), bit: u8(bit), edges })
       }
     }
   }

@@ -7,7 +7,7 @@ import ../chart { Shape }
 import ../placement { Point, Rectangle, reads_only_known }
 import ../repeats { Repeat }
 import ./allowance { Allowance }
-import ./anchors { Index, Likes }
+import ./anchors { Index, Likes, expected_anchors }
 import ./canvas { Canvas }
 import ./ledger { Ledger, is_covered, patches_of, pay_in_turn }
 import ./matcher { Matcher, cost_of_hiding }
@@ -47,7 +47,12 @@ pub fn find(canvas: Canvas) -> Found {
   }
 
   shape = canvas.shape
-  var search = Search { ledger: Ledger(canvas), index: Index(shape), matcher: Matcher(canvas) }
+  var search = Search {
+    ledger: Ledger(canvas),
+    index: Index(shape, expected_anchors(canvas)),
+    matcher: Matcher(canvas),
+  }
+
   search.matcher.allowance = Allowance.for_cells(cells_in_advance)
   search.matcher.allowance.add(Allowance.reserve_for(shape.area()))
   var scouts = List.filled_by((shape.width - 7).ceil_div(scout_width), k => {

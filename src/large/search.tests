@@ -1,6 +1,6 @@
 import ../chart { Grid }
 import ../placement { Placement }
-import ../samples { drawn, noise, stamp, turned }
+import ../samples { drawn, motley_noise, noise, stamp, turned }
 import ./helpers { canvas_of, uncovered_cells }
 import ./pasting
 
@@ -31,6 +31,24 @@ test "a motif is found however it's turned, colored and placed, in its round or 
   expect target.left <= left and left + again.shape.width <= target.right
   expect target.top <= top and top + again.shape.height <= target.bottom
   expect target.area() < 2 * motif.cells.size
+}
+
+test "so is one with no two adjacent stitches alike, on ground that has none either" (
+  way: u8,
+  nudge: u8,
+  seed: u16,
+) {
+  side = 24
+  motif = motley_noise(side, side, 11, seed)
+  (left, top) = (nudge % 30, [26, 66][seed % 2] + nudge / 30)
+  var grid = motley_noise(64, top + 26, 11, Int(seed) + 1)
+  stamp(edit grid, motif, 36, 1)
+  stamp(edit grid, turned(motif, way % 8), left, top, way / 8)
+
+  [repeat] = searched(grid).repeats else panic("expected just one repeat")
+  target = repeat.placement.target
+  expect target.left <= left and left + side <= target.right
+  expect target.top <= top and top + side <= target.bottom
 }
 
 test "a motif is found in another scout's columns" {
@@ -81,6 +99,17 @@ test "the work stays in step with the size where matches add to it" {
   })
 
   expect grid.cells.size / 4 < searched(grid).work < grid.cells.size
+}
+
+test "so it does where no two adjacent stitches are alike" {
+  set_time_limit(120s)
+  (width, height) = each((256, 256), (64, 2048), (2048, 64))
+  (picks, side) = (noise(width, height, 2, 1), each(2, 4, 8))
+  grid = drawn(width, height, 4, (x, y) => {
+    2 * picks.cells[y / side * width + x / side] + (x + y) % 2
+  })
+
+  expect searched(grid).work < 3 * grid.cells.size
 }
 
 // Each scout of a team grows the same repeat, which is nearly the whole chart.
