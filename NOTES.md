@@ -1,16 +1,15 @@
 # Notes
 
 ## Open questions
-- A motif in which no two adjacent stitches are alike is mostly missed, in either version. A quilt of
-  six such blocks took 112 KB, and about 5 KB would do. Finding them needs a second kind of hash.
-  Does anyone stitch like that?
+None.
 
 ## Rules that must always hold
 1. I get my chart back exactly, with every stitch, even where I strayed from a repeat.
 2. A copy reads only stitches that are in the chart, and that the decoder already knows.
 3. A rectangle is used only when its description costs less than the estimated cost of the new
    stitches that it covers.
-4. A motif that I repeat is found, however I turn it, flip it or change its colors.
+4. A motif that I repeat is found, however I turn it, flip it or change its colors, and even if none
+   of its stitches is like the one beside it.
 5. Packing a large chart doesn't take all day: the search never compares every pair of positions.
 6. A file that was damaged on the phone line is refused. It never gives me a wrong chart.
 7. A run that fails leaves my files as they were.
@@ -36,8 +35,10 @@
     very small, or speckled and recolored, they've taken up to two and a half times as much.
   - In a large chart, a match stops at a cluster of slips. With one stitch in a hundred astray, the
     file is about as small as version 1 would make it. With one in fifty, it's 12% to 20% larger.
-  - Squares are hashed by which adjacent cells differ, and at most eight of each pattern are kept.
-    So a motif in which no two adjacent stitches are alike may be missed.
+  - At most eight squares of each pattern are kept, so a motif whose every square is common in the
+    chart may be missed. In a large chart, so may one that repeats itself every two or four rows.
+  - A copy that changes more than about 60 well-mixed threads at once is mostly missed. One that
+    merges two threads may be too.
   - Cells are decoded row by row. A motif that's turned or upside down, in the same rows as its only
     source, can be copied only in part. A mirrored or upright one can be copied whole.
 - In a large chart, copies are cheapest on the one ground that most of its motifs are worked on,

@@ -1,4 +1,5 @@
 // Finds the best repeat that begins from one square of a large chart.
+import arrays
 import masks
 import ../placement { Orientation, Placement, Point, Rectangle }
 import ../range_coder { Cost, one_bit }
@@ -64,10 +65,18 @@ pub fn cost_of_hiding(canvas: Canvas, patches: [Patch], target: Rectangle) -> Co
     if not is_in_chart or is_covered(patches, shape, middle) { return 0 }
 
     at = middle.index(shape)
-    [-2, -1, 0, 1, 2].count(k => canvas.cells[at + k * step] != canvas.cells[at + (k - 1) * step])
+    costly_changes(arrays.map([-3, -2, -1, 0, 1, 2], k => canvas.cells[at + k * step]))
   })
 
   changes * (hiding_bits + target.width() + target.height()) * one_bit / 2
+}
+
+// Motley stitches are hard to guess even with all their neighbors, so they lose little. Checks in
+// two threads are easy.
+fn costly_changes(line: [u8; 6]) -> Int {
+  changes = [1, 2, 3, 4, 5].count(k => line[k] != line[k - 1])
+  is_motley = changes == 5 and line[2..] != line[..4]
+  if is_motley { 0 } else { changes }
 }
 
 pub inline fn Matcher.can_afford(self, likes: Likes) -> Bool {

@@ -62,3 +62,9 @@ test "hiding a rectangle is charged for on busy ground, and not on plain ground 
   is_in_last_corner = target.right == 16 and target.bottom == 16
   expect (cost_of_hiding(busy, Ledger(busy).patches, target) == 0) == is_in_last_corner
 }
+
+test "nor is it charged for on motley ground" (seed: u16) {
+  motley = canvas_of(drawn(16, 16, 11, (x, y) => (x + y) % (3 + seed % 9)))
+  target = Rectangle.at(Point { x: 5, y: 5 }, 6, 6)
+  expect cost_of_hiding(motley, Ledger(motley).patches, target) == 0
+}
