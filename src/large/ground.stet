@@ -18,13 +18,16 @@ const top_three_rows: Board = 0xff_ffff
 const votes_per_lead = 8
 
 // A tile votes if it's plain at the top and has a corner below, as at the top of a motif. So an
-// outline or a margin has no say, however wide it is, and nor has a speckled area.
+// outline or a margin has no say, however wide it is, and nor has a speckled area. A busy tile has
+// many more votes than one where a picture just passes from one color to the next.
 simd fn ground_of(canvas: Canvas) -> u8 {
   var votes = List.filled(canvas.shape.threads, 0)
   canvas.sample_tiles(tile => {
     (across, down) = edges_of(tile)
     others = masks.bitmask_x64(k => tile[k] != tile[0])
-    if others & top_three_rows == 0 and across != 0 and down != 0 { votes[tile[0]] += 1 }
+    if others & top_three_rows == 0 and across != 0 and down != 0 {
+      votes[tile[0]] += (across.count_ones() + down.count_ones()).pow(2)
+    }
   })
 
   leader = votes.find_max_by(count => count) else panic("a chart has a thread")

@@ -23,6 +23,18 @@ test "the motifs' ground becomes thread 0 inside any frame, and the text stays t
   expect text_of(chart) == text_of(large_chart_of(grid))
 }
 
+test "a border of small motifs outvotes a larger picture in flat colors" {
+  var grid = drawn(192, 240, 4, (x, y) => {
+    if y >= 180 { 3 } else { Int((x + 4 * y) / 48 % 2 == 1) }
+  })
+
+  for k in 0..64 {
+    stamp(edit grid, noise(8, 8, 4, k), k % 16 * 12, 186 + k / 16 * 14)
+  }
+
+  expect ground_of(large_chart_of(grid).canvas) == 3
+}
+
 test "a chart with no ground keeps its numbers" {
   grid = each(noise(64, 64, 5, 1), drawn(64, 64, 2, (_, y) => Int(y > 3)))
   var chart = large_chart_of(grid)
