@@ -6,7 +6,19 @@ import sys
 sys.path.insert(0, str(pathlib.Path(__file__).resolve().parent.parent / "test"))
 from quilts import noise, round_trip, tiles
 
+
+def checkered(rows, others):
+    """Takes its stitches from each in turn. If they share no thread, no two adjacent ones are alike."""
+    mixed = [bytearray(row.encode()) for row in rows]
+    for y, other in enumerate(others):
+        mixed[y][y % 2::2] = other[y % 2::2].encode()
+    return [row.decode() for row in mixed]
+
+
 round_trip("noise", noise(8192, 1, "abcdefghijklmnop"))
-round_trip("lookalike tiles", tiles(8192, 1))
+round_trip("motley noise", checkered(noise(8192, 1, "abcdefgh"), noise(8192, 2, "ijklmnop")))
+lookalikes = tiles(8192, 1)
+round_trip("lookalike tiles", lookalikes)
+round_trip("motley tiles", checkered(lookalikes, [row.replace(".", "a").replace("x", "b") for row in lookalikes]))
 round_trip("one column", ["x"] * (1 << 26))
 round_trip("one row", ["xo." * ((1 << 26) // 3)])
