@@ -37,8 +37,8 @@ None.
     file is about as small as version 1 would make it. With one in fifty, it's 12% to 20% larger.
   - At most eight squares of each pattern are kept, so a motif whose every square is common in the
     chart may be missed. In a large chart, so may one that repeats itself every two or four rows.
-  - A copy that changes more than about 60 well-mixed threads at once is mostly missed. One that
-    merges two threads may be too.
+  - A copy that changes more than about 60 well-mixed threads at once may be missed, and so may one
+    that merges two threads.
   - Cells are decoded row by row. A motif that's turned or upside down, in the same rows as its only
     source, can be copied only in part. A mirrored or upright one can be copied whole.
 - In a large chart, copies are cheapest on the one ground that most of its motifs are worked on,

@@ -2,7 +2,8 @@
 
 Their text is too large to keep, so src/copier.tests has its size and checksum. Never pack a sample
 again: each stands for files that members already have. The v1 files were packed before version 2
-existed, and the v2 files by the first release that had it.
+existed, and the v2 files by the first release that had it. The owner's own charts aren't drawn here:
+test/reported.py has their checksums.
 """
 import pathlib
 import random
