@@ -1,5 +1,4 @@
 // Finds the best repeat that begins from one square of a large chart.
-import arrays
 import masks
 import ../placement { Orientation, Placement, Point, Rectangle }
 import ../range_coder { Cost, one_bit }
@@ -65,7 +64,9 @@ pub fn cost_of_hiding(canvas: Canvas, patches: [Patch], target: Rectangle) -> Co
     if not is_in_chart or is_covered(patches, shape, middle) { return 0 }
 
     at = middle.index(shape)
-    costly_changes(arrays.map([-3, -2, -1, 0, 1, 2], k => canvas.cells[at + k * step]))
+    var line = [u8(0); 6]
+    for k in 0..6 { line[k] = canvas.cells[at + (k - 3) * step] }
+    costly_changes(line)
   })
 
   changes * (hiding_bits + target.width() + target.height()) * one_bit / 2
