@@ -5,15 +5,21 @@ None.
 
 ## Rules that must always hold
 1. I get my chart back exactly, with every stitch, even where I strayed from a repeat.
-2. A copy reads only stitches that are in the chart, and that the decoder already knows.
+2. A copy reads only stitches that are inside the base, or that are in the chart and that the decoder
+   already knows.
 3. A rectangle is used only when its description costs less than the estimated cost of the new
    stitches that it covers.
 4. A motif that I repeat is found, however I turn it, flip it or change its colors, and even if none
    of its stitches is like the one beside it.
 5. Packing a large chart doesn't take all day: the search never compares every pair of positions.
-6. A file that was damaged on the phone line is refused. It never gives me a wrong chart.
+   With a base, its work stays in step with the two charts' sizes.
+6. A file that was damaged on the phone line is refused. It never gives me a wrong chart, and it's
+   never reported as having the wrong base.
 7. A run that fails leaves my files as they were.
 8. Every file that an earlier release wrote still opens.
+9. A missing or wrong base never gives me a wrong chart. With the right one, I get mine back exactly.
+10. Giving a base never makes my file larger. Unless it makes it smaller, I get the very file that
+    I'd get without it.
 
 ## Other rules
 - A chart is *large* if it has at least 262,144 stitches (512 by 512), at least 64 each way, and at
@@ -53,8 +59,15 @@ None.
 - A stitch is one Unicode code point, and a space is a stitch like any other.
 - The rows may be separated by LF or by CR LF, but not by a mix. A byte-order mark is kept.
 - A chart with no stitches is refused.
-- An existing output file is replaced, unless it's the input, which is refused. That holds for a
-  redirected `-` too, though with `>` the shell has emptied the file before the program starts.
+- An existing output file is replaced, unless it's the input or the base, which is refused. That
+  holds for a redirected `-` too, though with `>` the shell has emptied the file before the program
+  starts.
 - `explain` counts rows and columns from 1, and names each rectangle by its top left corner.
 - The bits that `explain` gives for a rectangle are those that the file spends on it. A large chart's
   file also lists, once, the slips in motifs that are often copied. Those bits are in no rectangle's.
+- A base is its width, its height and the symbol in each place. Its line endings, byte-order mark and
+  notes don't matter, and one that differs in any stitch is refused, even if nothing copies that one.
+- A base is always read, under the rules and limits of any chart, even for a file that needs none.
+  It may be the input, and it may be `-` unless the input is.
+- A copy of the program from before `--base` refuses a file that needs a base.
+- A corrected quilt of 2,000 by 2,000 packs, and unpacks, in a quarter of a second.
