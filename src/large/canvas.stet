@@ -2,7 +2,7 @@
 import masks
 import parallel
 import random
-import ../chart { Lettering, Shape, byte_order_mark, max_cells, max_notes }
+import ../chart { Chart, Grid, Lettering, Shape, Thread, byte_order_mark, max_cells, max_notes }
 import ./lookup { Lookup, load, store }
 import ./tiles { Tile, load_tile }
 
@@ -28,6 +28,11 @@ pub inline fn Canvas.sample_tiles(self, visit: fn(Tile)) {
 }
 
 pub data LargeChart { canvas: Canvas, lettering: Lettering }
+
+pub fn LargeChart.widened(self) -> Chart {
+  cells = @canvas.cells.map(thread => Thread(thread))
+  Chart { grid: Grid { shape: @canvas.shape, cells }, lettering: @lettering }
+}
 
 // The text is read and written in pieces of whole rows, with about this many cells in each.
 const piece_cells = 1 << 17
