@@ -17,8 +17,31 @@ pub fn Fitter.new(grid: Grid) -> Fitter {
 
 // Cells that are already covered are left out, since they belong to an earlier repeat.
 pub fn Fitter.fit(edit self, grid: Grid, prices: [Price], placement: Placement) -> Repeat {
+  @fit_from(grid, grid, placement, at => prices[at] != covered, (from, to) => from == to)
+}
+
+// This is for a Fitter of the base's grid, and `threads` is from `Base.threads_in`. An excerpt
+// gives all of its rectangle.
+pub fn Fitter.fit_excerpt(
+  edit self,
+  base: Grid,
+  threads: [Thread?],
+  grid: Grid,
+  placement: Placement,
+) -> Repeat {
+  @fit_from(base, grid, placement, _ => true, (from, to) => threads[from] == to)
+}
+
+inline fn Fitter.fit_from(
+  edit self,
+  source: Grid,
+  grid: Grid,
+  placement: Placement,
+  is_new: fn(Int) -> Bool,
+  is_same_thread: fn(Thread, Thread) -> Bool,
+) -> Repeat {
   var seen = List<Thread>()
-  for_each_new_cell(grid, prices, placement, (_, from, to) => {
+  for_each_new_cell(source, grid, placement, is_new, (_, from, to) => {
     edit vote = @votes[from]
     if not vote.is_open { seen.push(from) }
     if vote.lead == 0 { vote = Vote { is_open: true, leader: to } }
@@ -26,14 +49,14 @@ pub fn Fitter.fit(edit self, grid: Grid, prices: [Price], placement: Placement) 
   })
 
   var repeat = Repeat { placement }
-  for_each_new_cell(grid, prices, placement, (offset, from, to) => {
+  for_each_new_cell(source, grid, placement, is_new, (offset, from, to) => {
     if @votes[from].leader != to { repeat.departures.push(Departure { offset, thread: to }) }
   })
 
   seen.sort()
   for from in seen {
     to = replace(edit @votes[from], Vote {}).leader
-    if to != from { repeat.swaps.push(Swap { from, to }) }
+    if not is_same_thread(from, to) { repeat.swaps.push(Swap { from, to }) }
   }
 
   repeat
@@ -41,23 +64,24 @@ pub fn Fitter.fit(edit self, grid: Grid, prices: [Price], placement: Placement) 
 
 // Calls `visit` with each cell's offset in the target, its source's thread and its own.
 inline fn for_each_new_cell(
+  source: Grid,
   grid: Grid,
-  prices: [Price],
   placement: Placement,
+  is_new: fn(Int) -> Bool,
   visit: fn(Int, Thread, Thread),
 ) {
   target = placement.target
-  step = placement.orientation.source_step(Point { x: 1, y: 0 }).index(grid.shape)
+  step = placement.orientation.source_step(Point { x: 1, y: 0 }).index(source.shape)
   for y in target.top..target.bottom {
     first = Point { x: target.left, y }.index(grid.shape)
     first_offset = (y - target.top) * target.width()
-    var source = placement.source_of(target.left, y).index(grid.shape)
+    var from = placement.source_of(target.left, y).index(source.shape)
     for k in 0..target.width() {
-      if prices[first + k] != covered {
-        visit(first_offset + k, grid.cells[source], grid.cells[first + k])
+      if is_new(first + k) {
+        visit(first_offset + k, source.cells[from], grid.cells[first + k])
       }
 
-      source += step
+      from += step
     }
   }
 }

@@ -37,6 +37,10 @@ pub fn Rectangle.at(corner: Point, width: Int, height: Int) -> Rectangle {
   Rectangle { left: corner.x, top: corner.y, right: corner.x + width, bottom: corner.y + height }
 }
 
+pub fn Rectangle.whole(shape: Shape) -> Rectangle {
+  Rectangle { left: 0, top: 0, right: shape.width, bottom: shape.height }
+}
+
 pub fn Rectangle.corner(self) -> Point { Point { x: @left, y: @top } }
 pub fn Rectangle.width(self) -> Int { @right - @left }
 pub fn Rectangle.height(self) -> Int { @bottom - @top }
@@ -120,6 +124,17 @@ fn Placement.reads_earlier(self, x: Int, y: Int, shape: Shape) -> Bool {
     and (source.y < y or (source.y == y and source.x < x))
 }
 
+// Whether the target is in the chart, and each of its cells reads one that's inside a base.
+pub fn Placement.fits_base(self, shape: Shape, base: Shape) -> Bool {
+  claim result == (is_inside(@target, shape) and reads_inside(self, base))
+
+  Rectangle { left, top, right, bottom } = @target
+  if not (0 <= left < right <= shape.width and 0 <= top < bottom <= shape.height) { return false }
+
+  whole = Rectangle.whole(base)
+  whole.has(@source_of(left, top)) and whole.has(@source_of(right - 1, bottom - 1))
+}
+
 pub spec fn is_in(target: Rectangle, x: Int, y: Int) -> Bool {
   target.left <= x < target.right and target.top <= y < target.bottom
 }
@@ -132,6 +147,15 @@ pub spec fn reads_only_known(placement: Placement, shape: Shape) -> Bool {
   every y in placement.target.top..placement.target.bottom {
     every x in placement.target.left..placement.target.right {
       is_known_at(source_column(placement, x, y), source_row(placement, x, y), x, y, shape)
+    }
+  }
+}
+
+pub spec fn reads_inside(placement: Placement, base: Shape) -> Bool {
+  every y in placement.target.top..placement.target.bottom {
+    every x in placement.target.left..placement.target.right {
+      0 <= source_column(placement, x, y) < base.width
+        and 0 <= source_row(placement, x, y) < base.height
     }
   }
 }

@@ -67,3 +67,26 @@ test "every small placement is judged as a decoder would find it" {
     }
   }
 }
+
+test "a placement fits a base just if every cell is in the chart, and reads one in the base" {
+  (shape, base) =
+    (Shape { width: 3, height: 3, threads: 1 }, Shape { width: 4, height: 2, threads: 1 })
+  orientation = each(Orientation.all)
+  for corner in 0..16 {
+    for size in 0..12 {
+      target = Rectangle.at(Point { x: corner % 4 - 1, y: corner / 4 }, size % 4, size / 4 + 1)
+      for source in 0..24 {
+        placement = Placement(target, orientation, Point { x: source % 6 - 1, y: source / 6 - 1 })
+        var fitting = 0
+        for at in 0..9 {
+          from = placement.source_of(at % 3, at / 3)
+          fitting += Int(
+            target.has(Point { x: at % 3, y: at / 3 }) and 0 <= from.x < 4 and 0 <= from.y < 2
+          )
+        }
+
+        expect placement.fits_base(shape, base) == (fitting > 0 and fitting == target.area())
+      }
+    }
+  }
+}

@@ -65,7 +65,7 @@ spec fn offset_in(target: Rectangle, x: Int, y: Int) -> Int {
   (y - target.top) * (target.right - target.left) + x - target.left
 }
 
-const length_scale = 4
+pub const length_scale = 4
 
 // The size of a description, as FORMAT.md gives it.
 pub spec fn described_bits(repeat: Repeat, shape: Shape) -> Int {
@@ -190,7 +190,7 @@ pub fn read_at(edit reader: Reader, shape: Shape, start: Int) -> Repeat fails Un
   placed = Placement(target, orientation, first_source)
   if not placed.is_decodable(shape) { fail Unreadable.malformed }
 
-  swaps = read_swaps(edit reader, shape)
+  swaps = read_swaps(edit reader, shape, shape)
   Repeat { placement: placed, swaps, departures: read_departures(edit reader, shape, target) }
 }
 
@@ -198,12 +198,13 @@ fn read_thread(edit reader: Reader, shape: Shape) -> Thread fails Unreadable {
   Thread(read_below(edit reader, shape.threads))
 }
 
-fn read_swaps(edit reader: Reader, shape: Shape) -> List<Swap> fails Unreadable {
+// `source` is the shape of the chart that's copied from.
+pub fn read_swaps(edit reader: Reader, source: Shape, shape: Shape) -> List<Swap> fails Unreadable {
   claim if succeeds { swaps_rise(result) }
 
   var swaps = List<Swap>()
-  for _ in 0..read_varying(edit reader, 0, shape.threads + 1) {
-    from = read_thread(edit reader, shape)
+  for _ in 0..read_varying(edit reader, 0, source.threads + 1) {
+    from = read_thread(edit reader, source)
     if swaps.last() is some(last) and last.from >= from { fail Unreadable.malformed }
     swaps.push(Swap { from, to: read_thread(edit reader, shape) })
   }
@@ -211,7 +212,7 @@ fn read_swaps(edit reader: Reader, shape: Shape) -> List<Swap> fails Unreadable 
   swaps
 }
 
-fn read_departures(edit reader: Reader, shape: Shape, target: Rectangle) -> List<Departure>
+pub fn read_departures(edit reader: Reader, shape: Shape, target: Rectangle) -> List<Departure>
     fails Unreadable {
   claim if succeeds { offsets_rise(result) }
 

@@ -1,6 +1,11 @@
 // Charts for the tests.
 import random
+import sim
+import ./bases { Base }
 import ./chart { Chart, Grid, Lettering, Shape, Thread }
+import ./excerpts { Excerpts }
+import ./fitting { Fitter }
+import ./placement { Orientation, Placement, Point, Rectangle }
 
 pub type Side = Int where 1 <= it <= 12
 pub type Threads = Int where 1 <= it <= 9
@@ -55,4 +60,24 @@ pub fn stamp(edit grid: Grid, motif: Grid, left: Int, top: Int, shift: Int = 0) 
     to = (top + at / motif.shape.width) * grid.shape.width + left + at % motif.shape.width
     grid.cells[to] = Thread((thread + shift) % grid.shape.threads)
   }
+}
+
+pub fn base_of(grid: Grid) -> Base { bases.parse(lettered(grid).render()) }
+
+// Each gives all of its rectangle, with as many departures as that takes.
+pub fn any_excerpts(chart: Chart, base: Base, tries: Int) -> Excerpts {
+  (shape, source) = (chart.grid.shape, base.grid.shape)
+  threads = base.threads_in(chart.lettering.symbols)
+  var fitter = Fitter(base.grid), drawn_excerpts = Excerpts(base, [])
+  for _ in 0..tries {
+    corner = Point.of_index(Sim.below(shape.area()), shape)
+    target = Rectangle.at(corner, 1 + Sim.below(source.width), 1 + Sim.below(source.height))
+    first = Point.of_index(Sim.below(source.area()), source)
+    placed = Placement(target, sim.one_of(Orientation.all), first)
+    if placed.fits_base(shape, source) {
+      drawn_excerpts.listed.push(fitter.fit_excerpt(base.grid, threads, chart.grid, placed))
+    }
+  }
+
+  drawn_excerpts
 }
