@@ -3,6 +3,7 @@
 // A large chart is packed by the fast code in large/, as version 2. Any other gets the thorough
 // search and the model that learns as it goes, as version 1, whose files have less overhead.
 import parallel
+import ./bases { Base, Mismatch }
 import ./chart { Chart, Invalid }
 import ./envelope
 import ./fields { Unreadable }
@@ -41,7 +42,7 @@ fn smallest_file(text: [u8], large_cells: Int) -> List<u8> fails Invalid {
 fn pack_small(chart: Chart) -> List<u8> {
   var prices = List<Price>()
   prices.reserve_exact(chart.grid.shape.area())
-  plain = packed.write_watching(chart, [], cost => prices.push(plan.price_for(cost)))
+  plain = packed.write_watching(chart, [], watch: cost => prices.push(plan.price_for(cost)))
   repeats = finder.find(chart.grid, prices).repeats
   if repeats.is_empty() { return plain }
 
@@ -63,12 +64,12 @@ fn pack_large(take chart: LargeChart) -> List<u8> {
 // A chart that has been decoded in full, so writing its text can't fail on the file's account.
 pub type Restored = small(packed.Contents) | large(format.Contents)
 
-pub fn restore(file: [u8]) -> Restored fails Unreadable {
+pub fn restore(file: [u8], base: read Base? = none) -> Restored fails Unreadable | Mismatch {
   // Whichever version it says it is, a file gives a chart only if its checksum is right.
   claim if succeeds { envelope.is_sealed(file) }
 
   if envelope.claims_version(file, format.version) { return :large(format.read(file)) }
-  :small(packed.read(file))
+  :small(packed.read(file, base))
 }
 
 pub fn Restored.render<E>(self, add: fn([u8]) fails E) {
@@ -78,12 +79,14 @@ pub fn Restored.render<E>(self, add: fn([u8]) fails E) {
   }
 }
 
-pub fn explain(file: [u8]) -> Text fails Unreadable {
-  match restore(file) {
-    :small(packed.Contents { chart: small, repeats }) => {
+pub fn explain(file: [u8], base: read Base? = none) -> Text fails Unreadable | Mismatch {
+  match restore(file, base) {
+    :small(packed.Contents { chart: small, repeats, excerpts }) => {
       shape = small.grid.shape
       repeat_bits = repeats.map(repeat => repeat.bits(shape))
-      report.describe_file(shape, small.lettering.symbols, repeats, repeat_bits, file.size)
+      report.describe_file(
+        shape, small.lettering.symbols, repeats, repeat_bits, file.size, excerpts, base,
+      )
     }
     :large(format.Contents { chart: large, repeats, repeat_bits }) => {
       shape = large.canvas.shape

@@ -3,9 +3,9 @@ import ./envelope
 import ./placement { Orientation }
 import ./samples { drawn, lettered, noise, stamp, turned }
 
-fn unpack(file: [u8]) -> List<u8> fails Unreadable {
+fn unpack(file: [u8], base: read Base? = none) -> List<u8> {
   var text = List<u8>()
-  restore(file).render(piece => text.extend(piece))
+  restore(file, base).render(piece => text.extend(piece))
   text
 }
 
@@ -161,7 +161,7 @@ test "the sample packs as small as it did" { expect pack(birds_text).size <= bir
 test "a forged file is read or refused, without a panic" (changes: List<(u8, u8)>) {
   var contents = copy envelope.open(birds_file)
   for (at, byte) in changes { contents[3 + at % (contents.size - 3)] = byte }
-  _ = unpack(envelope.seal(contents)) catch reason { expect reason == :malformed }
+  _ = unpack(envelope.seal(contents)) catch reason { expect reason is Unreadable(:malformed) }
 }
 
 test "a file of either version is refused if it's cut short, or has a byte added or changed" {

@@ -25,6 +25,11 @@ pub fn Excerpts.new(base: Base, take listed: List<Repeat>) -> Excerpts {
   Excerpts { base: base.grid.shape, fingerprint: base.fingerprint, listed }
 }
 
+// All of a file's rectangles, in the order that it lists them.
+pub fn all_copies(excerpts: read Excerpts?, repeats: [Repeat]) -> List<Repeat> {
+  if excerpts is some(borrowed) { borrowed.listed + repeats } else { copy repeats }
+}
+
 pub spec fn all_fit(excerpts: [Repeat], shape: Shape, base: Shape) -> Bool {
   every excerpt in excerpts {
     is_inside(excerpt.placement.target, shape) and reads_inside(excerpt.placement, base)

@@ -4,7 +4,7 @@ import ./samples { drawn, lettered, motley_noise, noise, stamp, turned }
 
 fn search(grid: Grid) -> Found {
   var prices = List<Price>()
-  _ = packed.write_watching(lettered(grid), [], cost => prices.push(price_for(cost)))
+  _ = packed.write_watching(lettered(grid), [], watch: cost => prices.push(price_for(cost)))
   find(grid, prices)
 }
 

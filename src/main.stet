@@ -2,6 +2,7 @@
 import cli
 import cores
 import io
+import ./bases
 import ./chart
 import ./copier
 import ./fields
@@ -63,6 +64,7 @@ fn main() -> u8 {
     return match failure {
       chart.Invalid(why) => io.report(1, "stitchpack: can't pack this: {why}")
       fields.Unreadable(why) => io.report(1, "stitchpack: can't unpack this: {why}")
+      bases.Mismatch(why) => io.report(1, "stitchpack: can't unpack this: {why}")
       SameFile(_) => io.report(2, "stitchpack: the output would overwrite the input")
       io.Error(why) => io.report(2, "stitchpack: {why}")
     }

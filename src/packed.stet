@@ -1,13 +1,18 @@
-// Writes and reads the contents of a packed file of version 1, which FORMAT.md describes.
+// Writes and reads the contents of a packed file of version 1, which FORMAT.md describes, or of
+// version 3, which also has excerpts from a base.
 import cursor/bits { Reader }
+import ./bases { Base, Mismatch }
 import ./chart { Chart, Grid, Lettering, Shape, Thread, max_cells, max_notes, max_threads }
-import ./envelope
+import ./envelope { Version }
+import ./excerpts { Excerpts, Pasted, all_copies }
 import ./fields { Pen, Unreadable, put_varying, read_fixed, read_varying }
 import ./neighbors
 import ./predictor { Predictor }
 import ./range_coder { Coder, Cost, Decoder, Encoder }
 import ./repeats { Repeat, are_well_formed }
 import ./runs
+
+const version_with_base: Version = 3
 
 // The scale of each varying number in the header.
 const length_scale = 6
@@ -18,41 +23,55 @@ const repeats_scale = 2
 
 const code_point_limit = 0x11_0000
 
-pub data Contents { chart: Chart, repeats: List<Repeat> }
+pub data Contents { chart: Chart, repeats: List<Repeat>, excerpts: Excerpts? = none }
 
-// Each repeat has to give exactly the chart's stitches, in the cells that belong to it.
-pub fn write(chart: Chart, repeats: [Repeat]) -> List<u8> {
-  write_watching(chart, repeats, _ => {})
+// Each repeat and excerpt has to give exactly the chart's stitches, in the cells that belong to it.
+pub fn write(chart: Chart, repeats: [Repeat], excerpts: read Excerpts? = none) -> List<u8> {
+  write_watching(chart, repeats, excerpts, _ => {})
 }
 
-// Also passes on the cost of each stitch that no repeat covers, in reading order.
-pub fn write_watching(chart: Chart, repeats: [Repeat], watch: fn(Cost)) -> List<u8> {
+// Also passes on the cost of each stitch that nothing covers, in reading order.
+pub fn write_watching(
+  chart: Chart,
+  repeats: [Repeat],
+  excerpts: read Excerpts? = none,
+  watch: fn(Cost),
+) -> List<u8> {
   var pen = Pen.new(), encoder = Encoder.new()
   write_header(edit pen, chart.grid.shape, chart.lettering)
+  if excerpts is some(borrowed) { borrowed.write(edit pen, chart.grid.shape) }
   put_varying(edit pen, repeats.size, repeats_scale)
   for repeat in repeats { repeat.write(edit pen, chart.grid.shape) }
 
-  write_stitches(edit encoder, chart.grid, repeats, watch)
+  write_stitches(edit encoder, chart.grid, all_copies(excerpts, repeats), watch)
   _ = code_notes(edit encoder, chart.lettering.notes)
-  envelope.seal(pen.finish() + encoder.finish())
+  envelope.seal(
+    pen.finish() + encoder.finish(),
+    if excerpts is none { 1 } else { version_with_base },
+  )
 }
 
-pub fn read(file: [u8]) -> Contents fails Unreadable {
+pub fn read(file: [u8], base: read Base? = none) -> Contents fails Unreadable | Mismatch {
   contents = envelope.open(file)
   var reader = bits.reader(contents)
   shape = read_shape(edit reader)
   var lettering = read_lettering(edit reader, shape)
+  var pasted: Pasted? = none
+  if envelope.claims_version(file, version_with_base) {
+    pasted = excerpts.read(edit reader, shape, lettering.symbols, base)
+  }
+
   listed = read_repeats(edit reader, shape)
   if reader.align() != 0 { fail Unreadable.malformed }
 
   var decoder = Decoder.new(contents[reader.position / 8..])
-  grid = read_stitches(edit decoder, shape, listed)
+  grid = read_stitches(edit decoder, shape, listed, pasted)
   lettering.notes = code_notes(edit decoder, lettering.notes)
   if not decoder.is_at_end() { fail Unreadable.malformed }
-  Contents { chart: Chart { grid, lettering }, repeats: listed }
+  Contents { chart: Chart { grid, lettering }, repeats: listed, excerpts: pasted?.excerpts }
 }
 
-// Both versions begin with this.
+// Every version begins with this.
 pub fn write_header(edit pen: Pen, shape: Shape, lettering: Lettering) {
   put_varying(edit pen, shape.width - 1, length_scale)
   put_varying(edit pen, shape.height - 1, length_scale)
@@ -110,14 +129,26 @@ fn write_stitches(edit encoder: Encoder, grid: Grid, repeats: [Repeat], watch: f
   })
 }
 
-fn read_stitches(edit decoder: Decoder, shape: Shape, repeats: [Repeat]) -> Grid fails Unreadable {
+fn read_stitches(
+  edit decoder: Decoder,
+  shape: Shape,
+  repeats: [Repeat],
+  pasted: read Pasted?,
+) -> Grid fails Unreadable {
   proved require are_well_formed(repeats, shape)
 
   var model = neighbors.Model.new(shape), known = List<Thread>()
   known.reserve_exact(shape.area())
-  runs.for_each(repeats, shape, (start, count, owner) => {
+  copies = all_copies(pasted?.excerpts, repeats)
+  first_repeat = copies.size - repeats.size
+  runs.for_each(copies, shape, (start, count, owner) => {
     if owner is some(index) {
-      repeats[index].stitch(edit known, shape, start, count)
+      if pasted is some(borrowed) and index < first_repeat {
+        known.extend(borrowed.cells[known.size..known.size + count])
+      } else {
+        repeats[index - first_repeat].stitch(edit known, shape, start, count)
+      }
+
       return
     }
 

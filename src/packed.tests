@@ -1,6 +1,7 @@
+import ./fitting { Fitter }
 import ./placement { Placement, Point, Rectangle }
 import ./repeats { Departure, Swap }
-import ./samples { Side, Threads, drawn, grid_of, lettered, noise }
+import ./samples { Side, Threads, any_excerpts, base_of, drawn, grid_of, lettered, noise }
 
 test "a chart comes back" (
   width: Side,
@@ -72,7 +73,9 @@ test "contents with any bit flipped are read or refused, without a panic" {
   for bit in 0..contents.size * 8 {
     var forged = copy contents
     forged[bit / 8] ^= u8(1) << (bit % 8)
-    _ = read(envelope.seal(forged)).chart.render() catch reason { expect reason == :malformed }
+    _ = read(envelope.seal(forged)).chart.render() catch reason {
+      expect reason is Unreadable(:malformed)
+    }
   }
 }
 
@@ -80,7 +83,7 @@ test "the cells' costs add up to what the file spends on them, and each is its o
   speckles = noise(60, 40, 16, seed)
   chart = lettered(drawn(60, 40, 16, (x, y) => if x < 30 { 0 } else { speckles.cells[y * 60 + x] }))
   var costs = List<Cost>(), header = Pen.new()
-  file = write_watching(chart, [], cost => costs.push(cost))
+  file = write_watching(chart, [], watch: cost => costs.push(cost))
   write_header(edit header, chart.grid.shape, chart.lettering)
   spent = file.size - envelope.seal(header.finish()).size
   expect costs.size == 2400 and (costs.sum() / range_coder.one_bit / 8 - spent).abs() <= 3
@@ -89,4 +92,34 @@ test "the cells' costs add up to what the file spends on them, and each is its o
   rows = costs.chunks(60).list()
   expect rows.sum(row => row[30..].sum()) > 1200 * 4 * range_coder.one_bit
   expect rows.sum(row => row[..30].sum()) < 1200 * range_coder.one_bit / 4
+}
+
+// The repeat reads cells of every kind: its own, an excerpt's and uncovered ones.
+test "a chart comes back with its excerpts and repeats" (threads: Threads, seed: u16) {
+  original = lettered(noise(9, 8, threads, seed))
+  base = base_of(noise(5, 6, 4, 1))
+  borrowed = any_excerpts(original, base, 12)
+  placement = Placement(Rectangle.at(Point { x: 1, y: 3 }, 7, 4), :mirrored, Point { x: 8, y: 1 })
+  var fitter = Fitter(original.grid)
+  repeat = fitter.fit(original.grid, List.filled(72, u16(0)), placement)
+  expect read(write(original, [repeat], borrowed), base)
+    == Contents { chart: original, repeats: [repeat], excerpts: borrowed }
+}
+
+test "forged excerpts are read or refused, without a panic" {
+  base = bases.parse("xo.\n.xo")
+  excerpt = Repeat {
+    placement: Placement(Rectangle.at(Point { x: 0, y: 0 }, 3, 1), :mirrored, Point { x: 2, y: 0 }),
+    swaps: [Swap { from: 0, to: 2 }],
+    departures: [Departure { offset: 1, thread: 1 }],
+  }
+
+  contents = copy envelope.open(write(lettered(grid_of("abc\ncab")), [], Excerpts(base, [excerpt])))
+  for bit in 0..contents.size * 8 {
+    var forged = copy contents
+    forged[bit / 8] ^= u8(1) << (bit % 8)
+    _ = read(envelope.seal(forged, version_with_base), base).chart.render() catch reason {
+      expect reason is Unreadable(:malformed) | Mismatch(:different(_, _))
+    }
+  }
 }

@@ -1,5 +1,7 @@
 // Lists the repeats in a packed file, for a person. Rows and columns count from 1.
+import ./bases { Base }
 import ./chart { Shape }
+import ./excerpts { Excerpts }
 import ./placement { Point, Rectangle }
 import ./repeats { Repeat }
 import ./runs
@@ -11,29 +13,37 @@ pub fn describe_file(
   repeats: [Repeat],
   repeat_bits: [Int],
   file_size: Size,
+  borrowed: read Excerpts? = none,
+  base: read Base? = none,
 ) -> Text {
-  var copied = 0
-  runs.for_each(repeats, shape, (_, count, owner) => {
-    if owner is not none { copied += count }
-  })
-
+  copies = excerpts.all_copies(borrowed, repeats)
+  copied = runs.covered_cells(copies, shape)
   threads = shape.threads.with_noun("thread", "threads")
-  rectangles = repeats.size.with_noun("rectangle", "rectangles")
+  rectangles = copies.size.with_noun("rectangle", "rectangles")
   var text = "{shape.width} by {shape.height} stitches in {threads}, packed in {file_size} bytes\n"
   text.add("{copied * 100 / shape.area()}% copied, by {rectangles}\n")
+  if borrowed is some(needed) {
+    base_symbols = (base else panic("a file with excerpts was read with its base")).symbols[..]
+    text.add("needs a base of {needed.base.width} by {needed.base.height}\n")
+    for excerpt in needed.listed {
+      bits = excerpts.bits_of(excerpt, shape, needed.base)
+      text.add("{describe_repeat(excerpt, "from base", base_symbols, symbols)} ({bits} bits)\n")
+    }
+  }
+
   for k, repeat in repeats {
-    text.add("{describe_repeat(repeat, symbols)} ({repeat_bits[k]} bits)\n")
+    text.add("{describe_repeat(repeat, "from", symbols, symbols)} ({repeat_bits[k]} bits)\n")
   }
 
   text
 }
 
-fn describe_repeat(repeat: Repeat, symbols: [Char]) -> Text {
+fn describe_repeat(repeat: Repeat, from: Str, source_symbols: [Char], symbols: [Char]) -> Text {
   target = repeat.placement.target
   var text = "{target.width()} by {target.height()} at {position(target)}"
-  text.add(" from {position(repeat.placement.source())}, {repeat.placement.orientation.label}")
+  text.add(" {from} {position(repeat.placement.source())}, {repeat.placement.orientation.label}")
   for swap in repeat.swaps {
-    text.add(", {printable(symbols[swap.from])} to {printable(symbols[swap.to])}")
+    text.add(", {printable(source_symbols[swap.from])} to {printable(symbols[swap.to])}")
   }
 
   if not repeat.departures.is_empty() {

@@ -16,3 +16,25 @@ test "a report says where each repeat is, and how it differs from its source" {
     "2 by 1 at row 2 column 3 from row 1 column 1, mirrored, x to U+001B, 1 departure (33 bits)",
   ]
 }
+
+test "it says which base is needed, and names an excerpt's source and threads by the base's" {
+  base = bases.parse("#o#\no#o")
+  excerpt = Repeat {
+    placement: Placement(Rectangle.at(Point { x: 0, y: 0 }, 2, 1), :upright, Point { x: 1, y: 1 }),
+    swaps: [Swap { from: 0, to: 0 }],
+  }
+
+  repeat = Repeat {
+    placement: Placement(Rectangle.at(Point { x: 1, y: 0 }, 3, 1), :upright, Point { x: 0, y: 0 }),
+  }
+
+  shape = Shape { width: 5, height: 1, threads: 2 }
+  expect describe_file(shape, ['x', 'o'], [repeat], [33], 30, Excerpts(base, [excerpt]), base)
+      .lines()[1..]
+    == [
+      "80% copied, by 2 rectangles",
+      "needs a base of 3 by 2",
+      "2 by 1 at row 1 column 1 from base row 2 column 2, upright, # to x (25 bits)",
+      "3 by 1 at row 1 column 2 from row 1 column 1, upright (33 bits)",
+    ]
+}

@@ -39,6 +39,15 @@ pub inline fn for_each<E>(repeats: [Repeat], shape: Shape, visit: fn(Point, Int,
   }
 }
 
+pub fn covered_cells(repeats: [Repeat], shape: Shape) -> Int {
+  var covered = 0
+  for_each(repeats, shape, (_, count, owner) => {
+    if owner is not none { covered += count }
+  })
+
+  covered
+}
+
 const nobody = i32(-1)
 
 fn assign_owners(edit owners: [i32], repeats: [Repeat], active: [Int]) {
