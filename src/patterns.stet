@@ -2,8 +2,9 @@
 //
 // A pattern only says which neighboring cells differ, so it's the same in any colors. It's held in
 // two 8 by 8 boards of bits, with a byte for each row, which take a few instructions to turn.
+import masks
 import ./chart { Grid, Shape }
-import ./placement { Orientation }
+import ./placement { Orientation, Point }
 
 pub const side = 6
 
@@ -12,6 +13,11 @@ pub const side = 6
 pub data Pattern { across: u64 = 0, down: u64 = 0, motley_key: u32 = 0 }
 
 pub fn Pattern.edge_count(self) -> Int { @across.count_ones() + @down.count_ones() }
+
+pub inline fn Pattern.hash(self) -> u64 {
+  mixed = (@across *% 0x9e37_79b9_7f4a_7c15) +% @down +% u64(@motley_key)
+  (mixed ^ (mixed >> 29)) *% 0xbf58_476d_1ce4_e5b9
+}
 
 // Returns the pattern that a square needs, for a copy of it in that orientation to have this one.
 pub inline fn Pattern.source_for(self, orientation: Orientation) -> Pattern {
@@ -45,6 +51,20 @@ pub fn transpose(board: u64) -> u64 {
 inline fn swap_bits(board: u64, mask: u64, distance: Int) -> u64 {
   differing = (board ^ (board >> distance)) & mask
   board ^ differing ^ (differing <<% distance)
+}
+
+// Returns the edges of one square. For a whole row of them, `slide_down` is quicker.
+pub inline fn pattern_at(grid: Grid, corner: Point) -> Pattern {
+  var square = [u16(0); 72]
+  for y in 0..side {
+    at = corner.index(grid.shape) + y * grid.shape.width
+    square[8 * y..8 * y + side].copy_from(grid.cells[at..at + side])
+  }
+
+  Pattern {
+    across: masks.bitmask_x64(k => square[k] != square[k + 1]) & 0x1f1f_1f1f_1f1f,
+    down: masks.bitmask_x64(k => square[k] != square[k + 8]) & 0x3f_3f3f_3f3f,
+  }
 }
 
 // Moves a row of squares down by one, so that they end at row y. `squares[x]` begins at column x.
@@ -83,8 +103,7 @@ pub fn Index.new(shape: Shape) -> Index {
 
 // Returns the pattern's bucket and its tag.
 inline fn Index.locate(self, pattern: Pattern) -> (Int, u32) {
-  mixed = (pattern.across *% 0x9e37_79b9_7f4a_7c15) +% pattern.down +% u64(pattern.motley_key)
-  hash = (mixed ^ (mixed >> 29)) *% 0xbf58_476d_1ce4_e5b9
+  hash = pattern.hash()
   (Int(hash >> (64 - @bucket_bits)), u32.wrap(hash >> 8) | 1)
 }
 

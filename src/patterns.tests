@@ -56,3 +56,9 @@ test "the index keeps the newest squares of each pattern" {
   expect positions_like(index, Pattern { down: 1 }) == [0]
   expect positions_like(index, Pattern { across: 1 }) == [10, 9, 8, 7, 6, 5, 4, 3]
 }
+
+test "one square's pattern can be had by itself" (threads: Threads, seed: u16) {
+  grid = noise(side + 2, side + 1, threads, seed)
+  corner = Point { x: seed % 3, y: seed % 2 }
+  expect pattern_at(grid, corner) == plain_pattern(grid, corner.x, corner.y)
+}

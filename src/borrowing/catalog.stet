@@ -1,0 +1,111 @@
+// Lists a base's detailed squares by their patterns.
+//
+// Unlike the chart's own index, it forgets none. A quilt has each block many times over, and the
+// one that a long match goes through may be any of them.
+import parallel
+import ../chart { Grid, Shape }
+import ../motley { Hasher, is_motley }
+import ../patterns { side }
+import ../placement { Orientation, Placement, Point }
+
+// A square with fewer edges than this is too common to say where it came from.
+const least_edges = 8
+
+const parts = 16
+
+// `tag` is a hash of the square's pattern, and `key` is one that turning it doesn't change.
+data Entry { key: u32, tag: u32, position: u32 }
+
+// `starts` has the index of each bucket's first entry, and then the number of entries.
+pub type Catalog { pub readonly spacing: Int, base: Shape, starts: List<u32>, entries: List<Entry> }
+
+// It has the squares whose row and column are multiples of `spacing`.
+pub fn Catalog.new(base: Grid, spacing: Int) -> Catalog {
+  rows = max(base.shape.height - side + 1, 0).ceil_div(spacing)
+  by_part = parallel.filled_by(parts, part => {
+    entries_in(base, rows * part / parts, rows * (part + 1) / parts, spacing)
+  })
+
+  count = by_part.sum(listed => listed.size)
+  var starts = List.filled(count + 2, u32(0))
+  for listed in by_part {
+    for entry in listed { starts[bucket_of(entry.key, count)] += 1 }
+  }
+
+  for bucket in 1..starts.size { starts[bucket] += starts[bucket - 1] }
+
+  // Each bucket is filled from its end, which leaves it in reading order.
+  var entries = List.filled(count, Entry { key: 0, tag: 0, position: 0 })
+  for _, listed in reverse by_part {
+    for _, entry in reverse listed {
+      edit start = starts[bucket_of(entry.key, count)]
+      start -= 1
+      entries[start] = entry
+    }
+  }
+
+  Catalog { spacing, base: base.shape, starts, entries }
+}
+
+inline fn bucket_of(key: u32, entry_count: Size) -> Int { (Int(key) * entry_count) >> 32 }
+
+fn entries_in(base: Grid, first_row: Int, end_row: Int, spacing: Int) -> List<Entry> {
+  var listed = List<Entry>(), hasher = Hasher(base.shape.threads)
+  for row in first_row..end_row {
+    for column in 0..max(base.shape.width - side + 1, 0).ceil_div(spacing) {
+      corner = Point { x: column * spacing, y: row * spacing }
+      tags = tags_at(base, corner, edit hasher) else continue
+      listed.push(Entry {
+        key: key_of(tags),
+        tag: tags[0],
+        position: u32(corner.index(base.shape)),
+      })
+    }
+  }
+
+  listed
+}
+
+// For each orientation, the tag of a square that this one could be a copy of.
+simd fn tags_at(grid: Grid, corner: Point, edit hasher: Hasher) -> [u32; 8]? {
+  var pattern = patterns.pattern_at(grid, corner)
+  if pattern.edge_count() < least_edges { return none }
+  if is_motley(side, pattern.edge_count()) {
+    at = corner.index(grid.shape)
+    pattern.motley_key = hasher.key_of(side, (x, y) => grid.cells[at + y * grid.shape.width + x])
+  }
+
+  var tags = [u32(0); 8]
+  for way in 0..8 {
+    tags[way] = u32(pattern.source_for(Orientation.all[way]).hash() >> 32)
+  }
+
+  tags
+}
+
+inline fn key_of(tags: [u32; 8]) -> u32 {
+  var sum = u32(0)
+  for tag in tags { sum = sum +% tag }
+  sum *% 0x9e37_79b1
+}
+
+// Passes on each way that the chart's square may be a copy of a listed one, for as long as `visit`
+// returns true. It passes none for a square that only shares a bucket, which takes work too.
+pub inline fn Catalog.for_each_like(
+  self,
+  grid: Grid,
+  corner: Point,
+  edit hasher: Hasher,
+  visit: fn(Placement?) -> Bool,
+) {
+  tags = tags_at(grid, corner, edit hasher) else return
+  bucket = bucket_of(key_of(tags), @entries.size)
+  for entry in @entries[@starts[bucket]..@starts[bucket + 1]] {
+    if not tags.has(entry.tag) and not visit(none) { return }
+    for way, tag in tags {
+      if tag != entry.tag { continue }
+      source = Point.of_index(entry.position, @base)
+      if not visit(Placement.of_squares(corner, Orientation.all[way], source, side)) { return }
+    }
+  }
+}
