@@ -32,7 +32,7 @@ pub data Found { repeats: List<Repeat>, cells_compared: Int }
 type Search { plan: Plan, index: Index, hasher: Hasher, grower: Grower, fitter: Fitter }
 
 pub fn find(grid: Grid, take prices: List<Price>) -> Found {
-  claim pay_in_turn(result.repeats, old prices, grid.shape)
+  claim pay_in_turn(result.repeats, old prices, grid.shape, none)
   claim every repeat in result.repeats { reads_only_known(repeat.placement, grid.shape) }
 
   shape = grid.shape

@@ -1,6 +1,9 @@
 // Decides which repeats are used. The search only proposes them, and this is the one way in.
+//
+// A plan with a base is for excerpts, which are held to the same rules.
 import ./chart { Shape }
-import ./placement { Rectangle, is_in, is_inside, reads_only_known }
+import ./excerpts
+import ./placement { Placement, Rectangle, is_in, is_inside, reads_inside, reads_only_known }
 import ./range_coder { Cost, one_bit }
 import ./repeats { Repeat, described_bits, is_taken }
 import ./runs
@@ -17,17 +20,35 @@ pub fn price_for(cost: Cost) -> Price {
 }
 
 // Whether each repeat's description costs less than its cells that no earlier repeat covers.
-pub spec fn pay_in_turn(repeats: [Repeat], prices: [Price], shape: Shape) -> Bool {
+pub spec fn pay_in_turn(repeats: [Repeat], prices: [Price], shape: Shape, base: Shape?) -> Bool {
   every k in 0..repeats.size {
-    described_bits(repeats[k], shape) * one_bit
+    charged_bits(repeats[k], shape, base) * one_bit
       < price_of_new(repeats[k].placement.target, repeats[..k], prices, shape)
   }
 }
 
+spec fn charged_bits(repeat: Repeat, shape: Shape, base: Shape?) -> Int {
+  if base is some(source) {
+    excerpts.described_bits(repeat, shape, source)
+  } else {
+    described_bits(repeat, shape)
+  }
+}
+
+spec fn may_read(placement: Placement, shape: Shape, base: Shape?) -> Bool {
+  if base is some(source) {
+    reads_inside(placement, source)
+  } else {
+    reads_only_known(placement, shape)
+  }
+}
+
+// A cell that was covered before the plan began has no price.
 spec fn price_of_new(target: Rectangle, earlier: [Repeat], prices: [Price], shape: Shape) -> Int {
   range_list(target.top, target.bottom).sum(y => {
     range_list(target.left, target.right).sum(x => {
-      if is_taken(earlier, x, y) { 0 } else { price_at(prices, shape, x, y) }
+      price = price_at(prices, shape, x, y)
+      if is_taken(earlier, x, y) or price == covered { 0 } else { price }
     })
   })
 }
@@ -38,14 +59,15 @@ spec fn price_at(prices: [Price], shape: Shape, x: Int, y: Int) -> Int {
 
 pub type Plan {
   pub readonly shape: Shape,
+  pub readonly base: Shape?,
   pub readonly prices: List<Price>,
   pub readonly first_prices: ProofOnly<List<Price>>,
   pub readonly repeats: List<Repeat> = [],
   total_area: Int = 0,
 }
   claim @prices.size == @shape.width * @shape.height
-  claim pay_in_turn(@repeats, @first_prices, @shape)
-  claim every repeat in @repeats { reads_only_known(repeat.placement, @shape) }
+  claim pay_in_turn(@repeats, @first_prices, @shape, @base)
+  claim every repeat in @repeats { may_read(repeat.placement, @shape, @base) }
   claim every y in 0..@shape.height {
     every x in 0..@shape.width {
       price_at(@prices, @shape, x, y)
@@ -53,28 +75,40 @@ pub type Plan {
     }
   }
 
-pub fn Plan.new(shape: Shape, take prices: List<Price>) -> Plan {
+pub fn Plan.new(shape: Shape, take prices: List<Price>, base: Shape? = none) -> Plan {
   require prices.size == shape.area()
-  claim result.shape == shape and result.first_prices == old prices
+  claim result.shape == shape and result.base == base and result.first_prices == old prices
 
-  Plan { shape, first_prices: proof_only(prices), prices }
+  Plan { shape, base, first_prices: proof_only(prices), prices }
 }
 
 // Uses the repeat if it pays for itself, and returns whether it did.
 pub fn Plan.offer(edit self, take repeat: Repeat) -> Bool {
   claim result
     == (is_inside(repeat.placement.target, @shape)
-      and reads_only_known(repeat.placement, @shape)
+      and may_read(repeat.placement, @shape, @base)
       and old @total_area + repeat.placement.target.area() <= runs.max_total_area(@shape)
-      and described_bits(repeat, @shape) * one_bit
+      and charged_bits(repeat, @shape, @base) * one_bit
         < cost_of_new(old @prices, @shape, repeat.placement.target))
   claim @repeats == if result { old @repeats + [repeat] } else { old @repeats }
-  claim @shape == old @shape and @first_prices == old @first_prices
+  claim @shape == old @shape and @base == old @base and @first_prices == old @first_prices
 
   target = repeat.placement.target
-  if not repeat.placement.is_decodable(@shape) { return false }
+  is_readable = if @base is some(source) {
+    repeat.placement.fits_base(@shape, source)
+  } else {
+    repeat.placement.is_decodable(@shape)
+  }
+
+  if not is_readable { return false }
   if @total_area + target.area() > runs.max_total_area(@shape) { return false }
-  if repeat.bits(@shape) * one_bit >= @estimate(target) { return false }
+  bits = if @base is some(source) {
+    excerpts.bits_of(repeat, @shape, source)
+  } else {
+    repeat.bits(@shape)
+  }
+
+  if bits * one_bit >= @estimate(target) { return false }
 
   proof counts_only_new(self, target)
   cover(edit @prices, @shape, target)

@@ -19,6 +19,17 @@ test "a repeat that reads ahead isn't used, whatever it would save" {
   expect not plan.offer(Repeat { placement: Placement(target, :upright, Point { x: 2, y: 1 }) })
 }
 
+test "an excerpt is used just if it reads inside its base, and more than breaks even" {
+  base = Shape { width: 3, height: 20, threads: 5 }
+  (x, extra) = (each(-1, 2, 3), each(0, 1))
+  target = Rectangle.at(Point { x: 0, y: 0 }, 1, 1)
+  excerpt = Repeat { placement: Placement(target, :upright, Point { x, y: 19 }) }
+
+  // 6 bits for each position, 3 for the orientation, 5 for each length, and 1 per count.
+  var plan = Plan(shape, List.filled(64, Price(27 * one_bit + extra)), base)
+  expect plan.offer(excerpt) == (x == 2 and extra == 1)
+}
+
 type Column = Int where 0 <= it < 8
 type Row = Int where 1 <= it < 8
 

@@ -1,0 +1,164 @@
+// Searches a base for the rectangles that a chart could copy from it.
+//
+// The chart has a lattice of sites. At each that isn't covered yet, the squares are looked up in
+// the base's catalog, their likes are ranked, and the best few are spread. Some sites are first
+// drawn at random, so that the large matches are found while there's work enough to rank thousands
+// of likes.
+import random
+import ../bases { Base }
+import ../chart { Chart, Grid, Thread }
+import ../excerpts
+import ../fitting { Fitter }
+import ../growth { Match }
+import ../motley { Hasher }
+import ../patterns { side }
+import ../placement { Placement, Point, Rectangle }
+import ../plan { Plan, Price }
+import ../range_coder { Cost, one_bit }
+import ../repeats { Repeat }
+import ./catalog { Catalog }
+import ./spreading { Spreader }
+
+// A chart or a base with this many cells is looked at more coarsely.
+const least_coarse_cells = 1 << 18
+const coarse_catalog_spacing = 4
+const fine_site_spacing = 3
+
+const sites_per_draw = 16
+
+// A site that's nearly all covered already, or cheap to code, isn't looked up.
+const least_site_cost = 8 * one_bit
+
+// Work is counted in cells compared. The search has some in advance, earns more for each site that
+// it passes, and skips sites while it has spent more. So it's linear in the two charts' sizes.
+const work_in_advance = 1 << 22
+const work_in_advance_per_cell = 4
+const work_per_site = 512
+const work_per_like = 16
+
+// A site may spend this share of the work that's left on ranking, and as much on spreading.
+const shares = 16
+
+// The likes that are spread are the best, and those with nearly as much promise.
+const most_spread = 8
+
+pub data Found { excerpts: List<Repeat>, work: Int }
+
+type Search {
+  grid: read Grid,
+  base: read Grid,
+  unswapped: [Thread?],
+  plan: Plan,
+  catalog: Catalog,
+  hasher: Hasher,
+  spreader: Spreader,
+  fitter: Fitter,
+  allowance: Int,
+  likes_tried: Int = 0,
+}
+
+pub fn find(chart: Chart, take prices: List<Price>, base: Base) -> Found {
+  (shape, source) = (chart.grid.shape, base.grid.shape)
+  unswapped = base.threads_in(chart.lettering.symbols)
+  catalog_spacing = if source.area() < least_coarse_cells { 1 } else { coarse_catalog_spacing }
+  var search = Search {
+    grid: chart.grid,
+    base: base.grid,
+    unswapped,
+    plan: Plan(shape, prices, source),
+    catalog: Catalog(base.grid, catalog_spacing),
+    hasher: Hasher(shape.threads),
+    spreader: Spreader(base.grid, chart.grid, unswapped),
+    fitter: Fitter(base.grid),
+    allowance: work_in_advance + work_in_advance_per_cell * (shape.area() + source.area()),
+  }
+
+  // The seed is fixed, so a chart always packs to the same file.
+  spacing = if shape.area() < least_coarse_cells {
+    fine_site_spacing
+  } else {
+    max(2 * catalog_spacing, 4)
+  }
+
+  (columns, rows) = (shape.width.ceil_div(spacing), shape.height.ceil_div(spacing))
+  var rng = random.new(1)
+  for _ in 0..columns * rows / sites_per_draw {
+    search.visit(Point { x: spacing * rng.below(columns), y: spacing * rng.below(rows) })
+  }
+
+  for y in 0..shape.height by spacing {
+    for x in 0..shape.width by spacing { search.visit(Point { x, y }) }
+  }
+
+  Found { work: search.work(), excerpts: search.plan.repeats }
+}
+
+fn Search.work(self) -> Int { @spreader.cells_compared + work_per_like * @likes_tried }
+
+fn Search.visit(edit self, site: Point) {
+  @allowance += work_per_site
+  share = (@allowance - @work()) / shares
+  reach = side + @catalog.spacing - 1
+  if share <= 0 or @plan.estimate(@square_at(site, reach)) < least_site_cost { return }
+
+  leads = @ranked_leads(site, share)
+  limit = @work() + share
+  var best: Match? = none
+  for (promise, seed) in leads.first_items(most_spread) {
+    if best is not none and (@work() > limit or 4 * promise < 3 * leads[0].0) { break }
+    found = @spreader.spread(@plan.prices, seed) else continue
+    if found.gain > (best?.gain else Int.min_value()) { best = found }
+
+    // It needs no swaps or departures, so the same block elsewhere in the base can't do better.
+    if found.gain == @plan.estimate(found.placement.target) { break }
+  }
+
+  if best is some(found) { @propose(found) }
+}
+
+// It's cut short at the chart's edges.
+fn Search.square_at(self, corner: Point, length: Int) -> Rectangle {
+  Rectangle.at(
+    corner,
+    min(length, @grid.shape.width - corner.x),
+    min(length, @grid.shape.height - corner.y),
+  )
+}
+
+// Returns the site's seeds, each with its promise, and the best first.
+fn Search.ranked_leads(edit self, site: Point, share: Int) -> List<(Cost, Placement)> {
+  // A corrected chart is in the same place as before, even if it's too narrow or plain for the
+  // catalog.
+  same_place = Placement(@square_at(site, side), :upright, site)
+  prices = @plan.prices[..]
+  edit spreader = @spreader
+  var leads = List<(Cost, Placement)>(), likes_tried = 0
+  if spreader.promise(prices, same_place) is some(promise) { leads.push((promise, same_place)) }
+
+  // Whatever the match, one of these squares comes from the catalog's lattice.
+  spacing = @catalog.spacing
+  for y in site.y..min(site.y + spacing, @grid.shape.height - side + 1) {
+    for x in site.x..min(site.x + spacing, @grid.shape.width - side + 1) {
+      limit = spreader.cells_compared + work_per_like * likes_tried + share / spacing.pow(2)
+      @catalog.for_each_like(@grid, Point { x, y }, edit @hasher, like => {
+        likes_tried += 1
+        if like is some(seed) and spreader.promise(prices, seed) is some(promise) {
+          leads.push((promise, seed))
+        }
+
+        spreader.cells_compared + work_per_like * likes_tried < limit
+      })
+    }
+  }
+
+  @likes_tried += likes_tried
+  leads.sort_by_int(((promise, _)) => -promise)
+  leads
+}
+
+fn Search.propose(edit self, found: Match) {
+  // Most matches can't even pay for their position, and there's no need to fit those.
+  bare = Repeat { placement: found.placement }
+  if found.gain <= excerpts.bits_of(bare, @grid.shape, @base.shape) * one_bit { return }
+  _ = @plan.offer(@fitter.fit_excerpt(@base, @unswapped, @grid, found.placement))
+}
