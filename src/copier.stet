@@ -4,8 +4,10 @@
 // search and the model that learns as it goes, as version 1, whose files have less overhead.
 import parallel
 import ./bases { Base, Mismatch }
+import ./borrowing/choice
 import ./chart { Chart, Invalid }
 import ./envelope
+import ./excerpts { Excerpts }
 import ./fields { Unreadable }
 import ./finder
 import ./large/audit
@@ -15,39 +17,64 @@ import ./large/ground
 import ./large/search
 import ./packed
 import ./plan { Price }
+import ./repeats { Repeat }
 import ./report
 
 const least_large_cells = 1 << 18
 
-pub fn pack(text: [u8], large_cells: Int = least_large_cells) -> List<u8> fails Invalid {
+pub fn pack(text: [u8], base: read Base? = none, large_cells: Int = least_large_cells) -> List<u8>
+    fails Invalid {
   // Every stitch is restored. This is checked on every call, since the sender may keep no original.
-  claim if succeeds { unpacks_to(result, text) }
+  claim if succeeds { unpacks_to(result, text, base) }
 
-  file = smallest_file(text, large_cells)
-  if not unpacks_to(file, text) { panic("the packed chart doesn't unpack to the original") }
+  file = smallest_file(text, base, large_cells)
+  if not unpacks_to(file, text, base) { panic("the packed chart doesn't unpack to the original") }
   file
 }
 
-fn smallest_file(text: [u8], large_cells: Int) -> List<u8> fails Invalid {
+fn smallest_file(text: [u8], base: read Base?, large_cells: Int) -> List<u8> fails Invalid {
   if canvas.outline(text, format.least_side) is some(outline)
       and outline.width * outline.rows.size >= large_cells
       and outline.parse() is some(large) {
     return pack_large(large)
   }
 
-  pack_small(chart.parse(text))
+  pack_small(chart.parse(text), base)
+}
+
+// Returns the first file, unless the other is smaller.
+fn smaller(take first: List<u8>, take other: List<u8>) -> List<u8> {
+  claim result == if (old other).size < (old first).size { old other } else { old first }
+
+  if other.size < first.size { other } else { first }
 }
 
 // Packing without repeats gives each cell its price. It's also what's kept if the prices mislead.
-fn pack_small(chart: Chart) -> List<u8> {
+fn pack_small(chart: Chart, given: read Base?) -> List<u8> {
   var prices = List<Price>()
   prices.reserve_exact(chart.grid.shape.area())
   plain = packed.write_watching(chart, [], watch: cost => prices.push(plan.price_for(cost)))
-  repeats = finder.find(chart.grid, prices).repeats
-  if repeats.is_empty() { return plain }
+  base = given else return with_repeats(chart, finder.find(chart.grid, prices).repeats, none, plain)
 
-  with_repeats = packed.write(chart, repeats)
-  if with_repeats.size < plain.size { with_repeats } else { plain }
+  repeats = finder.find(chart.grid, prices).repeats
+  alone = with_repeats(chart, repeats, none, plain)
+  shape = chart.grid.shape
+  borrowing = choice.choose(chart, prices, base, repeats, repeats.map(repeat => repeat.bits(shape)))
+  if borrowing.repeats.is_empty() { return alone }
+
+  excerpts = Excerpts(base, borrowing.repeats)
+  kept = finder.refit(chart.grid, borrowing.prices, repeats)
+  smaller(alone, with_repeats(chart, kept, excerpts, packed.write(chart, [], excerpts)))
+}
+
+// `plain` is the file with no repeats, which is returned unless they make it smaller.
+fn with_repeats(
+  chart: Chart,
+  repeats: [Repeat],
+  excerpts: read Excerpts?,
+  take plain: List<u8>,
+) -> List<u8> {
+  if repeats.is_empty() { plain } else { smaller(plain, packed.write(chart, repeats, excerpts)) }
 }
 
 fn pack_large(take chart: LargeChart) -> List<u8> {
@@ -96,8 +123,8 @@ pub fn explain(file: [u8], base: read Base? = none) -> Text fails Unreadable | M
 }
 
 // This makes the same two calls as the unpack command, and compares each piece as it comes.
-fn unpacks_to(file: [u8], text: [u8]) -> Bool {
-  restored = restore(file) catch _ { return false }
+fn unpacks_to(file: [u8], text: [u8], base: read Base? = none) -> Bool {
+  restored = restore(file, base) catch _ { return false }
   var rest: [u8]? = text
   spec var written: [u8] = []
   restored.render(piece => {

@@ -1,7 +1,7 @@
 import crc
 import ./envelope
 import ./placement { Orientation }
-import ./samples { drawn, lettered, noise, stamp, turned }
+import ./samples { base_of, drawn, lettered, noise, stamp, turned }
 
 fn unpack(file: [u8], base: read Base? = none) -> List<u8> {
   var text = List<u8>()
@@ -184,4 +184,90 @@ test "explain gives the bits that the file spends on each rectangle, in either v
   ]
   expect explain(sample("birds.stc")).lines()[3]
     == "7 by 50 at row 8 column 1 from row 1 column 17, turned left, o to . (50 bits)"
+}
+
+// Each step draws a motif that the base has, or one that it hasn't, or a slip.
+fn sampler(steps: Steps, seed: Int, width: Int, scale: Int) -> (List<u8>, Base) {
+  motifs = [seed, seed + 1].map(number => noise(14 * scale, 11 * scale, 3, number))
+  var old_grid = noise(17 * scale, 13 * scale, 2, 0)
+  var grid = drawn(width, 44 * scale, 8, (_, _) => 0)
+  stamp(edit old_grid, motifs[0], 2, 1)
+  for k, step in steps {
+    match step {
+      :motif(x, y, way, shift) =>
+        stamp(edit grid, turned(motifs[k % 3 / 2], way), scale * x, scale * (y + k), shift)
+      :slip(x, y, thread) => stamp(edit grid, drawn(1, 1, 8, (_, _) => thread), x + 6, y + 18)
+    }
+  }
+
+  (lettered(grid).render(), bases.parse(lettered(old_grid).render()))
+}
+
+// Returns whether the file needs its base.
+fn check_with_base(text: [u8], base: Base, large_cells: Int = least_large_cells) -> Bool {
+  (file, alone) = (pack(text, base, large_cells), pack(text, none, large_cells))
+  expect unpack(file, base) == text
+
+  var strayed = chart.Chart {
+    grid: base.grid,
+    lettering: chart.Lettering { symbols: base.symbols },
+  }
+
+  strayed.grid.cells[0] ^= 1
+  other = bases.parse(strayed.render())
+  if file == alone {
+    expect unpack(file, other) == text and explain(file, other) == explain(file)
+    return false
+  }
+
+  expect file.size < alone.size
+  expect unpack(file) fails :missing(_, _)
+  expect unpack(file, other) fails :different(_, _)
+  true
+}
+
+test "with a base, a chart comes back from a file that's smaller and needs it, or else is the same" (
+  steps: Steps,
+  seed: u16,
+) {
+  (text, base) = sampler(steps, seed, 32, 1)
+  _ = check_with_base(text, base)
+}
+
+test "a base that has nothing to give changes nothing, however small either chart is" {
+  text = lettered(noise(each(1, 30), each(1, 30), 3, 1)).render()
+  expect not check_with_base(text, base_of(noise(each(2, 30), 30, 4, 2)))
+}
+
+test "a chart's own repeats are kept beside its excerpts, and may copy those" {
+  (old_motif, new_motif) = (noise(20, 20, 4, 1), noise(20, 20, 4, 2))
+  var grid = drawn(200, 60, 4, (x, y) => old_motif.cells[y % 20 * 20 + x % 20])
+  for k in 0..10 { stamp(edit grid, new_motif, 20 * k, 40) }
+  (text, base) = (lettered(grid).render(), base_of(old_motif))
+  expect check_with_base(text, base)
+
+  // The second could be a repeat, but that would take 45 bits.
+  expect explain(pack(text, base), base).lines()[1..] == [
+    "96% copied, by 3 rectangles",
+    "needs a base of 20 by 20",
+    "20 by 20 at row 1 column 1 from base row 1 column 1, upright (42 bits)",
+    "20 by 20 at row 21 column 1 from base row 1 column 1, upright (42 bits)",
+    "180 by 60 at row 1 column 21 from row 1 column 1, upright (44 bits)",
+  ]
+}
+
+test "a file that needs a base is refused as damaged if it is, whatever base is given" {
+  grid = noise(20, 20, 4, 1)
+  base = base_of(grid)
+  file = pack(lettered(grid).render(), base)
+  other = bases.parse("x")
+  for at in 3..file.size {
+    var changed = copy file
+    changed[at] ^= 2  // This also turns version 3 into 1.
+    for damaged in [changed, copy file[..at]] {
+      expect restore(damaged) fails :damaged
+      expect restore(damaged, base) fails :damaged
+      expect restore(damaged, other) fails :damaged
+    }
+  }
 }

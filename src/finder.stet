@@ -55,6 +55,20 @@ pub fn find(grid: Grid, take prices: List<Price>) -> Found {
   Found { repeats: search.plan.repeats, cells_compared: search.grower.cells_compared }
 }
 
+// Returns those of the repeats that still pay, once excerpts have covered some of the `prices`.
+// Each is fitted again, since it may have relied on one that's now dropped.
+pub fn refit(grid: Grid, take prices: List<Price>, repeats: [Repeat]) -> List<Repeat> {
+  claim pay_in_turn(result, old prices, grid.shape, none)
+  claim every repeat in result { reads_only_known(repeat.placement, grid.shape) }
+
+  var plan = Plan(grid.shape, prices), fitter = Fitter(grid)
+  for repeat in repeats {
+    _ = plan.offer(fitter.fit(grid, plan.prices, repeat.placement))
+  }
+
+  plan.repeats
+}
+
 fn Search.scan_row(edit self, grid: Grid, squares: [Pattern], y: Int) {
   for x, square in squares {
     if square.edge_count() < least_edges { continue }

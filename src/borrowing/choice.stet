@@ -1,0 +1,73 @@
+// Chooses the excerpts for a chart whose own repeats have been found already.
+//
+// Either kind may be the better. One excerpt can stand for all the repeats of a corrected quilt,
+// and one repeat for all the excerpts of a wallpaper.
+import ../bases { Base }
+import ../chart { Chart, Shape }
+import ../excerpts
+import ../placement { Rectangle, reads_inside }
+import ../plan { Plan, Price, pay_in_turn }
+import ../range_coder { Cost, one_bit }
+import ../repeats { Repeat }
+import ./browsing
+
+// A rectangle that either kind of copy could cover, for that cost. An excerpt has its index.
+data Bid { target: Rectangle, cost: Cost, excerpt: Int? }
+
+// `repeat_bits` has what a file spends on each repeat. The plan's repeats are the excerpts.
+pub fn choose(
+  chart: Chart,
+  take prices: List<Price>,
+  base: Base,
+  repeats: [Repeat],
+  repeat_bits: [Int],
+) -> Plan {
+  claim pay_in_turn(result.repeats, old prices, chart.grid.shape, base.grid.shape)
+  claim every excerpt in result.repeats { reads_inside(excerpt.placement, base.grid.shape) }
+
+  (shape, source) = (chart.grid.shape, base.grid.shape)
+  found = browsing.find(chart, prices, base).excerpts
+  var bids = List<Bid>()
+  for k, repeat in repeats {
+    bids.push(Bid {
+      target: repeat.placement.target,
+      cost: repeat_bits[k] * one_bit,
+      excerpt: none,
+    })
+  }
+
+  for k, excerpt in found {
+    cost = excerpts.bits_of(excerpt, shape, source) * one_bit
+    bids.push(Bid { target: excerpt.placement.target, cost, excerpt: k })
+  }
+
+  chosen = winners(bids, prices, shape)
+  var plan = Plan(shape, prices, source)
+  for k in chosen { _ = plan.offer(found[k]) }
+  plan
+}
+
+// Takes the bids that gain most first, and returns the excerpts that still gain in their turn.
+fn winners(take bids: List<Bid>, take prices: List<Price>, shape: Shape) -> List<Int> {
+  bids.sort_by_int(bid => bid.cost - price_of(bid.target, prices, shape))
+  var won = List<Int>()
+  for Bid { target, cost, excerpt } in bids {
+    if price_of(target, prices, shape) <= cost { continue }
+    for y in target.top..target.bottom {
+      prices.chunk(y, shape.width)[target.left..target.right].fill(0)
+    }
+
+    if excerpt is some(k) { won.push(k) }
+  }
+
+  won
+}
+
+fn price_of(target: Rectangle, prices: [Price], shape: Shape) -> Cost {
+  var total = 0
+  for y in target.top..target.bottom {
+    total += prices.chunk(y, shape.width)[target.left..target.right].sum(price => Int(price))
+  }
+
+  total
+}

@@ -1,0 +1,16 @@
+fn columns(left: Int, right: Int, excerpt: Int?) -> Bid {
+  Bid { target: Rectangle { left, top: 0, right, bottom: 1 }, cost: 15, excerpt }
+}
+
+fn winners_of(bids: [Bid]) -> List<Int> {
+  winners(copy bids, List.filled(12, Price(10)), Shape { width: 12, height: 1, threads: 1 })
+}
+
+test "an excerpt wins its cells from smaller copies of either kind, and loses them to a larger one" {
+  expect winners_of([columns(0, 4, none), columns(4, 8, 0), columns(0, 9, 1)]) == [1]
+  expect winners_of([columns(0, 4, 0), columns(4, 8, 1), columns(3, 12, none)]) == [0]
+}
+
+test "a repeat wins a tie, since it needs no base" {
+  expect winners_of([columns(0, 4, none), columns(0, 4, 0)]) == []
+}
