@@ -2,20 +2,29 @@
 import cli
 import cores
 import io
-import ./bases
+import ./bases { Base }
 import ./chart
 import ./copier
 import ./fields
 
 // Packs stitch charts into small files. For any file, - means standard input or output.
+data Options {
+  base: cli.FileOrDash?,  // a chart that the sender and the receiver both have
+  command: Command,
+}
+
 type Command =
   | pack(chart: cli.FileOrDash, packed: cli.FileOrDash)  // pack a chart
   | unpack(packed: cli.FileOrDash, chart: cli.FileOrDash)  // restore a chart, byte for byte
   | explain(packed: cli.FileOrDash)  // list the rectangles that a packed chart copies
 
-Command is cli.Cli
+Options is cli.Cli { base as "--base OLD", command as "COMMAND" }
 
-type SameFile {}
+table Clash       | message: LogLine {
+  output_is_input | "the output would overwrite the input"
+  output_is_base  | "the output would overwrite the base"
+  both_from_stdin | "the base and the input can't both be standard input"
+}
 
 // Standard input or output may have been redirected to a file.
 fn is_same_file(from: Path?, to: Path?) -> Bool {
@@ -24,10 +33,16 @@ fn is_same_file(from: Path?, to: Path?) -> Bool {
   input.kind is :file and input.is_same_file(output)
 }
 
-// Reads the input, unless the output would replace it.
-fn read_input(from: Path?, to: Path?) -> List<u8> {
-  if is_same_file(from, to) { fail SameFile {} }
+// Reads the input and any base, unless the output would replace one of them.
+fn read_inputs(from: Path?, old_chart: cli.FileOrDash?, to: Path?) -> (List<u8>, Base?) {
+  if is_same_file(from, to) { fail Clash.output_is_input }
+  base = old_chart else return (read_whole(from), none)
+  if is_same_file(base.path(), to) { fail Clash.output_is_base }
+  if base.path() is none and from is none { fail Clash.both_from_stdin }
+  (read_whole(from), bases.parse(read_whole(base.path())))
+}
 
+fn read_whole(from: Path?) -> List<u8> {
   // A plain file is read straight into a list of its size.
   if from is some(path)
       and io.stat(path) is some(stat)
@@ -41,31 +56,35 @@ fn read_input(from: Path?, to: Path?) -> List<u8> {
 }
 
 // Nothing is written until the input has been accepted, and then a file is replaced in one step.
-fn run(command: Command) {
-  match command {
+fn run(options: Options) {
+  match options.command {
     :pack(from, to) => {
-      file = copier.pack(read_input(from.path(), to.path()))
+      (input, base) = read_inputs(from.path(), options.base, to.path())
+      file = copier.pack(input, base)
       io.save_or_print(to.path(), add => add(file))
     }
     :unpack(from, to) => {
-      restored = copier.restore(read_input(from.path(), to.path()))
+      (input, base) = read_inputs(from.path(), options.base, to.path())
+      restored = copier.restore(input, base)
       io.save_or_print(to.path(), add => restored.render(add))
     }
     :explain(from) => {
-      report = copier.explain(read_input(from.path(), none))
+      (input, base) = read_inputs(from.path(), options.base, none)
+      report = copier.explain(input, base)
       io.save_or_print(none, add => add(report))
     }
   }
 }
 
 fn main() -> u8 {
-  command = cli.read<Command>("stitchpack") catch e { return cli.report(e) }
-  run(command) catch failure {
+  options = cli.read<Options>("stitchpack") catch e { return cli.report(e) }
+  run(options) catch failure {
     return match failure {
       chart.Invalid(why) => io.report(1, "stitchpack: can't pack this: {why}")
       fields.Unreadable(why) => io.report(1, "stitchpack: can't unpack this: {why}")
       bases.Mismatch(why) => io.report(1, "stitchpack: can't unpack this: {why}")
-      SameFile(_) => io.report(2, "stitchpack: the output would overwrite the input")
+      bases.NotAChart(e) => io.report(1, "stitchpack: the base isn't a chart: {e.why}")
+      Clash(clash) => io.report(2, "stitchpack: {clash.message}")
       io.Error(why) => io.report(2, "stitchpack: {why}")
     }
   }

@@ -47,6 +47,69 @@ test "a run that's refused says why, and leaves the files alone" with scenarios 
   })
 }
 
+const birds: [u8] = embed "../samples/birds.txt"
+
+// Packs birds.txt into new.stc, from old.txt, which has other line endings and no notes.
+fn with_base(scene: fn()) {
+  with_tool(() => {
+    write_file("birds.txt", birds)
+    write_file("old.txt", birds.cut_bytes("\n\n").0.replace("\n", "\r\n"))
+    expect run_command("pack --base old.txt birds.txt new.stc") == CommandResult {}
+    scene()
+  })
+}
+
+test "a base may be a file, standard input or the input itself" with scenarios {
+  with_base(() => {
+    expect run_command("unpack --base birds.txt new.stc old") == CommandResult {}
+    expect read_file_bytes("old") == birds
+    expect run_command("unpack --base - new.stc -", input: birds).stdout.bytes == birds
+    expect run_command("explain --base old.txt new.stc").stdout.lines()[2]
+      == "needs a base of 80 by 64"
+
+    expect run_command("pack --base birds.txt birds.txt same.stc") == CommandResult {}
+    expect read_file_bytes("same.stc") == read_file_bytes("new.stc")
+  })
+}
+
+test "a base that's missing, different or no chart is refused, and the files are left alone"
+    with scenarios {
+  with_base(() => {
+    for command in ["unpack new.stc old", "explain new.stc"] {
+      expect run_command(command) == refusal(
+        1,
+        "can't unpack this: its base is missing: give --base the right chart of 80 by 64",
+      )
+      expect run_command("{command} --base heart.txt") == refusal(
+        1,
+        "can't unpack this: the base is different from the chart of 80 by 64 that it needs",
+      )
+    }
+
+    // The base is read even for a file that needs none.
+    write_file("heart.stc", copier.pack(heart))
+    expect run_command("unpack --base old.txt heart.stc -") == CommandResult { stdout: heart }
+    for command in ["pack heart.txt old", "unpack heart.stc old", "explain heart.stc"] {
+      expect run_command("{command} --base -", input: "ab\nabc\n")
+        == refusal(1, "the base isn't a chart: line 2 has a width of 3, not 2")
+      expect run_command("{command} --base missing")
+        == refusal(2, "\"missing\": no such file or folder")
+    }
+
+    for command in ["pack heart.txt old", "unpack new.stc old"] {
+      expect run_command("{command} --base ./old")
+        == refusal(2, "the output would overwrite the base")
+    }
+
+    for command in ["pack - old", "unpack - old", "explain -"] {
+      expect run_command("{command} --base -", input: heart)
+        == refusal(2, "the base and the input can't both be standard input")
+    }
+
+    expect read_file("old") == "precious"
+  })
+}
+
 // A large chart's text is written a piece at a time.
 test "whatever fails while unpacking, the output is the old file or the new one" with scenarios {
   set_time_limit(120s)

@@ -19,10 +19,12 @@ test ! -e cut.txt
 expect_refused() {
   original=$1
   shift
+  role=input
+  if [ "$2" = --base ]; then role=base; fi
   cp "$original" same
   code=0
   "$PROGRAM" "$@" < same >> same 2> error || code=$?
-  if [ "$code" != 2 ] || ! grep -q 'would overwrite the input' error || ! cmp same "$original"; then
+  if [ "$code" != 2 ] || ! grep -q "would overwrite the $role" error || ! cmp same "$original"; then
     echo "$* wasn't refused" >&2
     exit 1
   fi
@@ -37,6 +39,15 @@ for input in same ./same hard soft /dev/stdin -; do
     expect_refused chart.stc unpack "$input" "$output"
   done
   expect_refused chart.stc explain "$input"
+done
+
+# So it is if the output is the base.
+for base in same ./same hard soft /dev/stdin -; do
+  for output in same ./same hard soft /dev/stdout -; do
+    expect_refused chart.txt pack --base "$base" chart.txt "$output"
+    expect_refused chart.txt unpack --base "$base" chart.stc "$output"
+  done
+  expect_refused chart.txt explain --base "$base" chart.stc
 done
 
 # A device may be both, as a terminal is. This one is refused only for being empty.
