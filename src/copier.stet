@@ -95,7 +95,11 @@ pub fn restore(file: [u8], base: read Base? = none) -> Restored fails Unreadable
   // Whichever version it says it is, a file gives a chart only if its checksum is right.
   claim if succeeds { envelope.is_sealed(file) }
 
-  if envelope.claims_version(file, format.version) { return :large(format.read(file)) }
+  if envelope.claims_version(file, format.version)
+      or envelope.claims_version(file, format.version_with_base) {
+    return :large(format.read(file, base))
+  }
+
   :small(packed.read(file, base))
 }
 
@@ -115,9 +119,11 @@ pub fn explain(file: [u8], base: read Base? = none) -> Text fails Unreadable | M
         shape, small.lettering.symbols, repeats, repeat_bits, file.size, excerpts, base,
       )
     }
-    :large(format.Contents { chart: large, repeats, repeat_bits }) => {
+    :large(format.Contents { chart: large, repeats, repeat_bits, excerpts }) => {
       shape = large.canvas.shape
-      report.describe_file(shape, large.lettering.symbols, repeats, repeat_bits, file.size)
+      report.describe_file(
+        shape, large.lettering.symbols, repeats, repeat_bits, file.size, excerpts, base,
+      )
     }
   }
 }

@@ -1,7 +1,10 @@
-// Writes and reads the contents of a packed file of version 2, which FORMAT.md describes.
+// Writes and reads the contents of a packed file of version 2, which FORMAT.md describes, or of
+// version 4, which also has excerpts from a base.
 import parallel
 import cursor/bits { Reader }
+import ../bases { Base, Mismatch }
 import ../envelope { Version }
+import ../excerpts { Excerpts, Pasted, all_copies }
 import ../fields { Pen, Unreadable, put_varying, read_varying }
 import ../packed
 import ../range_coder { Cost, one_bit }
@@ -16,6 +19,7 @@ import ./pasting
 import ./wavefront { strip_count }
 
 pub const version: Version = 2
+pub const version_with_base: Version = 4
 
 // In a narrower or shorter chart, most lanes would be idle.
 pub const least_side = 64
@@ -35,7 +39,12 @@ const bytes_per_saved_byte = 8
 const strips_scale = 2
 const size_scale = 12
 
-pub data Contents { chart: LargeChart, repeats: List<Repeat>, repeat_bits: List<Int> }
+pub data Contents {
+  chart: LargeChart,
+  repeats: List<Repeat>,
+  repeat_bits: List<Int>,
+  excerpts: Excerpts?,
+}
 
 // How the chart's cells are coded if it has no repeats. This doesn't have to wait for the search.
 pub type Baseline { most_bands: Int, layout: Layout, tables: List<u8>, pub readonly model: Model }
@@ -126,14 +135,31 @@ fn write(chart: LargeChart, repeats: [Repeat], most_bands: Int = max_bands) -> L
   write_in_bands(chart, repeats, Layout.balanced(chart.canvas.shape, repeats, most_bands))
 }
 
-fn write_in_bands(chart: LargeChart, repeats: [Repeat], layout: Layout) -> List<u8> {
+// Each excerpt and repeat has to give exactly the chart's stitches, in all of its rectangle.
+pub fn write_with_base(
+  chart: LargeChart,
+  repeats: [Repeat],
+  excerpts: Excerpts,
+  baseline: Baseline,
+) -> List<u8> {
+  layout = Layout.balanced(chart.canvas.shape, all_copies(excerpts, repeats), baseline.most_bands)
+  write_in_bands(chart, repeats, layout, excerpts)
+}
+
+fn write_in_bands(
+  chart: LargeChart,
+  repeats: [Repeat],
+  layout: Layout,
+  excerpts: read Excerpts? = none,
+) -> List<u8> {
   ((tables, coded), (pen, notes)) = parallel.both_complete(
     () => code_cells(chart.canvas.cells, layout),
-    () => (begin_head(chart, repeats), coded_notes(chart)),
+    () => (begin_head(chart, repeats, excerpts), coded_notes(chart)),
   )
 
   each_band = coded.map(bytes => bytes[..])
-  join(finish_head(pen, layout, each_band), tables, each_band, notes)
+  head = finish_head(pen, layout, each_band)
+  join(head, tables, each_band, notes, if excerpts is none { version } else { version_with_base })
 }
 
 // Returns the model's tables, and the bytes of each band.
@@ -158,9 +184,10 @@ fn encode(cells: [u8], layout: Layout, band: Int, counted: Model) -> List<u8> {
   bands.encode(cells[bounds[band]..bounds[band + 1]], layout, band, counted)
 }
 
-fn begin_head(chart: LargeChart, repeats: [Repeat]) -> Pen {
+fn begin_head(chart: LargeChart, repeats: [Repeat], excerpts: read Excerpts? = none) -> Pen {
   var pen = Pen.new()
   packed.write_header(edit pen, chart.canvas.shape, chart.lettering)
+  if excerpts is some(borrowed) { borrowed.write(edit pen, chart.canvas.shape) }
   listing.write(edit pen, chart.canvas, repeats)
   pen
 }
@@ -180,11 +207,17 @@ fn coded_notes(chart: LargeChart) -> List<u8> {
   encoder.finish()
 }
 
-fn join(head: [u8], tables: [u8], coded: [[u8]], notes: [u8]) -> List<u8> {
+fn join(
+  head: [u8],
+  tables: [u8],
+  coded: [[u8]],
+  notes: [u8],
+  file_version: Version = version,
+) -> List<u8> {
   var pieces: List<[u8]> = [head, tables]
   pieces.extend(coded)
   pieces.push(notes)
-  envelope.seal_pieces(pieces, version)
+  envelope.seal_pieces(pieces, file_version)
 }
 
 // Estimates what the cells would cost with no repeats. A model fits its own small sample too well,
@@ -193,7 +226,7 @@ pub fn low_estimate(canvas: Canvas) -> Cost {
   model.survey(canvas.cells, Layout.balanced(canvas.shape, []), glanced_steps).cost
 }
 
-pub fn read(file: [u8]) -> Contents fails Unreadable {
+pub fn read(file: [u8], base: read Base? = none) -> Contents fails Unreadable | Mismatch {
   // Each copied stitch is what its source has in the finished chart, whoever wrote the file.
   claim if succeeds {
     every repeat in result.repeats {
@@ -209,6 +242,11 @@ pub fn read(file: [u8]) -> Contents fails Unreadable {
   }
 
   var lettering = packed.read_lettering(edit reader, shape)
+  var borrowed: Pasted? = none
+  if envelope.claims_version(file, version_with_base) {
+    borrowed = excerpts.read(edit reader, shape, lettering.symbols, base)
+  }
+
   Listing { repeats, bits: repeat_bits } = listing.read(edit reader, shape)
   (bounds, starts) = read_bands(edit reader, strip_count(shape), contents.size)
   counted = model.read(edit reader, u8(shape.threads))
@@ -219,16 +257,31 @@ pub fn read(file: [u8]) -> Contents fails Unreadable {
   lettering.notes = packed.code_notes(edit decoder, lettering.notes)
   if not decoder.is_at_end() { fail Unreadable.malformed }
 
-  layout = Layout(shape, repeats, bounds)
+  layout = if borrowed is none {
+    Layout(shape, repeats, bounds)
+  } else {
+    Layout(shape, all_copies(borrowed?.excerpts, repeats), bounds)
+  }
+
   var cells = List.filled(shape.area(), u8(0))
   parallel.parts(edit cells, layout.cell_bounds(), (band, edit part) => {
     bands.decode(coded[starts[band]..starts[band + 1]], edit part, layout, band, counted)
   })
 
+  // The bands leave 0 in each covered cell, and the excerpts leave it in all that aren't theirs.
+  if borrowed is some(known) {
+    for at, edit cell in cells { cell |= u8(known.cells[at]) }
+  }
+
   pasting.paste_all(repeats, shape, edit cells)
   pasted = Canvas { shape, cells }
   if not agreement.all_agree(repeats, pasted) { fail Unreadable.malformed }
-  Contents { chart: LargeChart { canvas: pasted, lettering }, repeats, repeat_bits }
+  Contents {
+    chart: LargeChart { canvas: pasted, lettering },
+    repeats,
+    repeat_bits,
+    excerpts: borrowed?.excerpts,
+  }
 }
 
 // Returns where the bands begin and the last one ends, in strips and in bytes.

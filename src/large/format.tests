@@ -1,6 +1,6 @@
 import ../placement { Placement, Point }
 import ../repeats { Swap }
-import ../samples { drawn, noise }
+import ../samples { any_excerpts, base_of, drawn, noise }
 import ./helpers { any_repeats, large_chart_of }
 
 test "a chart comes back with its repeats and notes, in one band or several" (
@@ -15,6 +15,18 @@ test "a chart comes back with its repeats and notes, in one band or several" (
   layout = Layout(grid.shape, repeats, if seed % 2 == 0 { [0, strips] } else { [0, 1, strips] })
   contents = read(write_in_bands(chart, repeats, layout))
   expect contents.chart == chart and contents.repeats == repeats
+}
+
+test "a chart comes back with its excerpts too, which its repeats may read and overlap" (
+  seed: u16,
+) {
+  grid = noise(64 + seed % 9, 65, [2, 7, 100][seed % 3], seed)
+  (chart, base) = (large_chart_of(grid), base_of(noise(20, 30, [3, 300][seed % 2], 1)))
+  (borrowed, repeats) = (any_excerpts(chart.widened(), base, 12), any_repeats(grid, 6))
+  file = write_with_base(chart, repeats, borrowed, Baseline(chart.canvas, 0))
+  contents = read(file, base)
+  expect contents.chart == chart and contents.repeats == repeats and contents.excerpts == borrowed
+  expect read(file) fails :missing(20, 30)
 }
 
 test "a repeat is kept just if it makes the file smaller, whether it covers little or much" {
@@ -81,7 +93,7 @@ test "a forged file is read or refused, without a panic" (changes: [(u16, u8); 3
     var forged = copy contents
     forged[2 + at % (forged.size - 2)] = byte
     _ = read(envelope.seal(forged, version)).chart.render(add: _ => {}) catch reason {
-      expect reason == :malformed
+      expect reason is Unreadable(:malformed)
     }
   }
 }
