@@ -2,23 +2,29 @@
 //
 // A large chart is packed by the fast code in large/, as version 2. Any other gets the thorough
 // search and the model that learns as it goes, as version 1, whose files have less overhead.
+//
+// With a base, a chart is first packed just as it would be without. That file is kept unless one
+// with excerpts is smaller.
 import parallel
 import ./bases { Base, Mismatch }
 import ./borrowing/choice
 import ./chart { Chart, Invalid }
 import ./envelope
-import ./excerpts { Excerpts }
+import ./excerpts { Excerpts, all_copies }
 import ./fields { Unreadable }
 import ./finder
 import ./large/audit
 import ./large/canvas { LargeChart }
 import ./large/format
 import ./large/ground
+import ./large/ledger
+import ./large/listing
 import ./large/search
 import ./packed
 import ./plan { Price }
 import ./repeats { Repeat }
 import ./report
+import ./runs
 
 const least_large_cells = 1 << 18
 
@@ -36,7 +42,7 @@ fn smallest_file(text: [u8], base: read Base?, large_cells: Int) -> List<u8> fai
   if canvas.outline(text, format.least_side) is some(outline)
       and outline.width * outline.rows.size >= large_cells
       and outline.parse() is some(large) {
-    return pack_large(large)
+    return pack_large(large, base, large_cells)
   }
 
   pack_small(chart.parse(text), base)
@@ -77,7 +83,7 @@ fn with_repeats(
   if repeats.is_empty() { plain } else { smaller(plain, packed.write(chart, repeats, excerpts)) }
 }
 
-fn pack_large(take chart: LargeChart) -> List<u8> {
+fn pack_large(take chart: LargeChart, given: read Base?, large_cells: Int) -> List<u8> {
   ground.number_first(edit chart)
   (found, baseline) = parallel.both_complete(
     () => search.find(chart.canvas),
@@ -85,7 +91,33 @@ fn pack_large(take chart: LargeChart) -> List<u8> {
   )
 
   repeats = audit.worthwhile(take found.repeats, chart.canvas, baseline.model)
-  format.write_smaller(chart, repeats, baseline)
+  alone = format.write_smaller(chart, repeats, baseline)
+  base = given else return alone
+
+  widened = chart.widened()
+  prices = audit.prices_of(chart.canvas, baseline.model)
+  borrowing = choice.choose(widened, prices, base, repeats, listing.bits_of(chart.canvas, repeats))
+  if borrowing.repeats.is_empty() { return alone }
+
+  excerpts = Excerpts(base, borrowing.repeats)
+  kept = ledger.still_paying(chart.canvas, excerpts.listed, repeats)
+  choices: List<[Repeat]> = if kept.is_empty() { [[]] } else { [[], kept] }
+  var file = alone
+  for listed in choices {
+    file = smaller(file, format.write_with_base(chart, listed, excerpts, baseline))
+  }
+
+  // If the base has helped, and few cells are left, those may do better with the small charts'
+  // model.
+  if file.size == alone.size { return file }
+  shape = chart.canvas.shape
+  for listed in choices {
+    if shape.area() - runs.covered_cells(all_copies(excerpts, listed), shape) < large_cells {
+      file = smaller(file, packed.write(widened, listed, excerpts))
+    }
+  }
+
+  file
 }
 
 // A chart that has been decoded in full, so writing its text can't fail on the file's account.

@@ -234,6 +234,19 @@ test "with a base, a chart comes back from a file that's smaller and needs it, o
   _ = check_with_base(text, base)
 }
 
+test "so does a large chart, whether or not what's left of it is large" (steps: Steps, seed: u16) {
+  (text, base) = sampler(steps, seed, 66, 2)
+  _ = check_with_base(text, base, large_cells: [0, 66 * 88][seed % 2])
+}
+
+test "a large chart's file is version 3 if few cells are left to code, and otherwise 4" {
+  grid = noise(64, 64, 4, 1)
+  (text, base) =
+    (lettered(grid).render(), base_of(drawn(64, 48, 4, (x, y) => grid.cells[y * 64 + x])))
+  (large_cells, version) = each((1025, 3), (1024, 4))
+  expect check_with_base(text, base, large_cells) and pack(text, base, large_cells)[3] == version
+}
+
 test "a base that has nothing to give changes nothing, however small either chart is" {
   text = lettered(noise(each(1, 30), each(1, 30), 3, 1)).render()
   expect not check_with_base(text, base_of(noise(each(2, 30), 30, 4, 2)))

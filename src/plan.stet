@@ -67,7 +67,9 @@ pub type Plan {
 }
   claim @prices.size == @shape.width * @shape.height
   claim pay_in_turn(@repeats, @first_prices, @shape, @base)
-  claim every repeat in @repeats { may_read(repeat.placement, @shape, @base) }
+  claim every repeat in @repeats {
+    is_inside(repeat.placement.target, @shape) and may_read(repeat.placement, @shape, @base)
+  }
   claim every y in 0..@shape.height {
     every x in 0..@shape.width {
       price_at(@prices, @shape, x, y)

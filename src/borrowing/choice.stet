@@ -4,8 +4,8 @@
 // and one repeat for all the excerpts of a wallpaper.
 import ../bases { Base }
 import ../chart { Chart, Shape }
-import ../excerpts
-import ../placement { Rectangle, reads_inside }
+import ../excerpts { all_fit }
+import ../placement { Rectangle }
 import ../plan { Plan, Price, pay_in_turn }
 import ../range_coder { Cost, one_bit }
 import ../repeats { Repeat }
@@ -23,7 +23,7 @@ pub fn choose(
   repeat_bits: [Int],
 ) -> Plan {
   claim pay_in_turn(result.repeats, old prices, chart.grid.shape, base.grid.shape)
-  claim every excerpt in result.repeats { reads_inside(excerpt.placement, base.grid.shape) }
+  claim all_fit(result.repeats, chart.grid.shape, base.grid.shape)
 
   (shape, source) = (chart.grid.shape, base.grid.shape)
   found = browsing.find(chart, prices, base).excerpts

@@ -2,19 +2,21 @@
 //
 // The search can't wait for a model, and goes by corners. Dithering and other textures are full of
 // those and yet cheap to code, so most of the copies that it makes there would lose bytes.
+import masks
 import parallel
 import cpu/simd
 import cpu/simd512
 import ../chart { Shape }
 import ../placement { Rectangle }
+import ../plan { Price, price_for }
 import ../range_coder { Cost, one_bit }
 import ../repeats { Repeat }
 import ./bands
 import ./canvas { Canvas }
 import ./guesses { Guesser }
 import ./listing { most_bits }
-import ./model { Model }
-import ./tiles { cells_in, load_tile }
+import ./model { Model, for_each_lane }
+import ./tiles { Board, cells_in, load_tile }
 
 // `model` is for the chart with no repeats.
 pub fn worthwhile(take repeats: List<Repeat>, canvas: Canvas, model: Model) -> List<Repeat> {
@@ -44,16 +46,49 @@ fn hurdle(repeat: Repeat, shape: Shape) -> Cost {
 simd fn costs_more(target: Rectangle, canvas: Canvas, model: Model, limit: Cost) -> Bool {
   simd512.enable()
   simd.enable_gathers()
-  (cells, width) = (canvas.cells[..], u32(canvas.shape.width))
   var cost = 0
   for y in target.top..target.bottom by 8 {
     for x in target.left..target.right by 8 {
-      at = y * width + x
-      guesser = Guesser.of((right, down) => load_tile(cells, at + down * width + right, width))
-      cost += bands.cost_of(load_tile(cells, at, width), guesser, cells_in(target, x, y), model)
+      cost += cost_of_tile(canvas, y * canvas.shape.width + x, cells_in(target, x, y), model)
       if cost > limit { return true }
     }
   }
 
   false
+}
+
+inline fn cost_of_tile(canvas: Canvas, at: Int, counted: Board, model: Model) -> Cost {
+  (cells, width) = (canvas.cells[..], u32(canvas.shape.width))
+  guesser = Guesser.of((right, down) => load_tile(cells, at + down * width + right, width))
+  bands.cost_of(load_tile(cells, at, width), guesser, counted, model)
+}
+
+// Gives each cell a price, for the search of a base. A tile's cost is shared by its cells that
+// differ from the one to their left or the one above, so plain ground has none.
+pub fn prices_of(canvas: Canvas, model: Model) -> List<Price> {
+  var prices = List.filled(canvas.shape.area(), Price(0))
+  prices.parallel_chunks(8 * canvas.shape.width, (start, edit rows) => {
+    price_rows(canvas, start / canvas.shape.width, model, edit rows)
+  })
+
+  prices
+}
+
+simd fn price_rows(canvas: Canvas, top: Int, model: Model, edit prices: [Price]) {
+  simd512.enable()
+  simd.enable_gathers()
+  (cells, width) = (canvas.cells[..], u32(canvas.shape.width))
+  for left in 0..width by 8 {
+    (at, inside) = (top * width + left, cells_in(Rectangle.whole(canvas.shape), left, top))
+    (tile, beside, above) = (
+      load_tile(cells, at, width),
+      load_tile(cells, at - 1, width),
+      load_tile(cells, at - width, width),
+    )
+    changes = inside & masks.bitmask_x64(k => (tile[k] != beside[k]) | (tile[k] != above[k]))
+    if changes == 0 { continue }
+
+    price = price_for(cost_of_tile(canvas, at, inside, model) / changes.count_ones())
+    for_each_lane(changes, k => { prices[k / 8 * width + left + k % 8] = price })
+  }
 }

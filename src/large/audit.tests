@@ -17,6 +17,11 @@ test "a rectangle's price is what the coder spends on its cells" {
   // The lanes' states take about 160 of those.
   expect costs_more(target, canvas, counted, (bytes - 180) * 8 * one_bit)
   expect not costs_more(target, canvas, counted, (bytes - 150) * 8 * one_bit)
+
+  // The cells' prices are rounded down, and plain ground has none.
+  prices = prices_of(canvas, counted)
+  expect bytes - 190 < prices.sum(price => Int(price)) / one_bit / 8 < bytes - 150
+  expect prices[..300].all(price => price == 0)
 }
 
 test "a copy of speckles is kept, and one of a cheap pattern with as many corners is dropped" {

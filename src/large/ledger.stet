@@ -51,6 +51,39 @@ pub fn Ledger.new(canvas: Canvas) -> Ledger {
   Ledger { shape: canvas.shape, first_patches: proof_only(patches), patches }
 }
 
+// Returns those of the repeats that still pay, once the excerpts have covered their cells.
+pub fn still_paying(canvas: Canvas, excerpts: [Repeat], repeats: [Repeat]) -> List<Repeat> {
+  proved require every excerpt in excerpts { is_inside(excerpt.placement.target, canvas.shape) }
+  claim pay_in_turn(result, patches_around(canvas, excerpts), canvas.shape)
+  claim every repeat in result { reads_only_known(repeat.placement, canvas.shape) }
+
+  patches = patches_around(canvas, excerpts)
+  var ledger = Ledger { shape: canvas.shape, first_patches: proof_only(patches), patches }
+  spec first = ledger
+  for repeat in repeats {
+    invariant ledger.is_for_same_chart(first)
+
+    _ = ledger.offer(repeat)
+  }
+
+  ledger.chosen
+}
+
+fn patches_around(canvas: Canvas, excerpts: [Repeat]) -> List<Patch> {
+  proved require every excerpt in excerpts { is_inside(excerpt.placement.target, canvas.shape) }
+  claim keeps_new_corners(result, patches_of(canvas), excerpts, canvas.shape)
+
+  var patches = patches_of(canvas)
+  spec first = patches
+  for k, excerpt in excerpts {
+    invariant keeps_new_corners(patches, first, excerpts[..k], canvas.shape)
+
+    cover(edit patches, canvas.shape, excerpt.placement.target)
+  }
+
+  patches
+}
+
 pub fn patches_of(canvas: Canvas) -> List<Patch> {
   across = tiles_across(canvas.shape)
   var patches =

@@ -24,6 +24,17 @@ pub fn write(edit pen: Pen, canvas: Canvas, listed: [Repeat]) {
   for repeat in listed { scribe.write(edit pen, repeat, known) }
 }
 
+// What `write` would spend on each repeat, apart from the flaws that they share.
+pub fn bits_of(canvas: Canvas, listed: [Repeat]) -> List<Int> {
+  known = flaws.find(canvas, listed)
+  var pen = Pen.new(), scribe = Scribe { shape: canvas.shape }
+  listed.map(repeat => {
+    before = pen.bits
+    scribe.write(edit pen, repeat, known)
+    pen.bits - before
+  })
+}
+
 // The lists are only kept for their room.
 type Scribe {
   shape: Shape,

@@ -12,6 +12,7 @@ fn round_trip(grid: Grid, listed: [Repeat]) -> Int {
   var reader = bits.reader(bytes)
   reread = read(edit reader, grid.shape)
   expect reread.repeats == listed and reader.position == counted
+  expect bits_of(canvas_of(grid), listed) == reread.bits
 
   known = flaws.find(canvas_of(grid), listed)
   var scribe = Scribe { shape: grid.shape }
