@@ -25,9 +25,14 @@ const forgiven_per_line = departure_debt / 4
 const most_debt_to_move = 3 * departure_debt
 const most_debt = 14 * departure_debt
 
-// A ray is compared this many cells at a time, and stands for a strip of about this width.
+// A long edge makes several moves in its turn, while the cells beside it are still in the cache.
+const length_per_move = 16
+
+// A ray is compared this many cells at a time, and stands for a strip of about this width. It ends
+// after this many steps over plain ground.
 const ray_step = 8
 const ray_width = 8
+const most_idle_steps = 8
 
 // What one of the base's threads becomes. It takes two cells that agree to be sure, so that one
 // stray stitch doesn't decide the color of a whole motif.
@@ -73,7 +78,8 @@ pub fn Spreader.promise(edit self, prices: [Price], seed: Placement) -> Cost? {
       Rectangle { ..target, left: x, right: x + 1 }
     }
 
-    loop {
+    var idle_steps = 0
+    while idle_steps < most_idle_steps {
       (longer, added) = widen(ray, edge, ray_step)
       if not @fits(Placement { ..seed, target: added }) { break }
       known = @changes.size
@@ -85,6 +91,7 @@ pub fn Spreader.promise(edit self, prices: [Price], seed: Placement) -> Cost? {
 
       promise += @gain_of(Tally { ..tally, price: ray_width * tally.price })
       ray = longer
+      idle_steps = if tally.price == 0 { idle_steps + 1 } else { 0 }
     }
   }
 
@@ -130,9 +137,15 @@ fn Spreader.move_edges(edit self, prices: [Price], edit progress: Progress, mood
       length = if edge is :left | :right { target.height() } else { target.width() }
       stuck = stuck_at[Int(edge)]
       if length == stuck or (length < 2 * stuck and not is_last_try) { continue }
-      has_moved = @move_edge(prices, edit progress, edge, mood)
-      stuck_at[Int(edge)] = if has_moved { 0 } else { length }
-      has_grown = has_grown or has_moved
+      stuck_at[Int(edge)] = 0
+      for _ in 0..length.ceil_div(length_per_move) {
+        if not @move_edge(prices, edit progress, edge, mood) {
+          stuck_at[Int(edge)] = length
+          break
+        }
+
+        has_grown = true
+      }
     }
 
     if is_last_try and not has_grown { return }

@@ -78,14 +78,21 @@ simd fn price_rows(canvas: Canvas, top: Int, model: Model, edit prices: [Price])
   simd512.enable()
   simd.enable_gathers()
   (cells, width) = (canvas.cells[..], u32(canvas.shape.width))
+  whole = Rectangle.whole(canvas.shape)
   for left in 0..width by 8 {
-    (at, inside) = (top * width + left, cells_in(Rectangle.whole(canvas.shape), left, top))
+    (at, inside) = (top * width + left, cells_in(whole, left, top))
     (tile, beside, above) = (
       load_tile(cells, at, width),
       load_tile(cells, at - 1, width),
       load_tile(cells, at - width, width),
     )
-    changes = inside & masks.bitmask_x64(k => (tile[k] != beside[k]) | (tile[k] != above[k]))
+
+    // The chart's first row and column have nothing to differ from.
+    across = masks.bitmask_x64(k => tile[k] != beside[k])
+      & cells_in(Rectangle { ..whole, left: 1 }, left, top)
+    down = masks.bitmask_x64(k => tile[k] != above[k])
+      & cells_in(Rectangle { ..whole, top: 1 }, left, top)
+    changes = across | down
     if changes == 0 { continue }
 
     price = price_for(cost_of_tile(canvas, at, inside, model) / changes.count_ones())
