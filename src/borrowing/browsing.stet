@@ -14,10 +14,10 @@ import ../motley { Hasher }
 import ../patterns { side }
 import ../placement { Placement, Point, Rectangle }
 import ../plan { Plan, Price }
-import ../range_coder { Cost, one_bit }
+import ../range_coder { one_bit }
 import ../repeats { Repeat }
 import ./catalog { Catalog }
-import ./spreading { Spreader }
+import ./spreading { Lead, Spreader }
 
 // A chart or a base with this many cells is looked at more coarsely.
 const least_coarse_cells = 1 << 18
@@ -39,8 +39,12 @@ const work_per_like = 16
 // A site may spend this share of the work that's left on ranking, and as much on spreading.
 const shares = 16
 
-// The likes that are spread are the best, and those with nearly as much promise.
-const most_spread = 8
+// A site spreads this many leads, and its match gets a second look at this many of its departures.
+const most_spread = 2
+const most_slips_tried = 4
+
+// A cell that's this far across and down from a site is in all of its squares.
+const slip_margin = coarse_catalog_spacing - 1
 
 pub data Found { excerpts: List<Repeat>, work: Int }
 
@@ -101,19 +105,59 @@ fn Search.visit(edit self, site: Point) {
   reach = side + @catalog.spacing - 1
   if share <= 0 or @plan.estimate(@square_at(site, reach)) < least_site_cost { return }
 
+  var best = @best_match(site, share) else return
+
+  // Most matches can't even pay for their position, and there's no need to fit those.
+  bare = Repeat { placement: best.placement }
+  if best.gain <= excerpts.bits_of(bare, @grid.shape, @base.shape) * one_bit { return }
+
+  var excerpt = @fit(best)
+  for other_site in @second_looks(excerpt) {
+    if best.placement.target.area() > share or @is_exact(best) { break }
+    if @best_match(other_site, share) is some(found) and found.gain > best.gain {
+      (best, excerpt) = (found, @fit(found))
+    }
+  }
+
+  _ = @plan.offer(excerpt)
+}
+
+fn Search.fit(edit self, found: Match) -> Repeat {
+  @fitter.fit_excerpt(@base, @unswapped, @grid, found.placement)
+}
+
+// Whether it needs no swaps or departures, so the same block elsewhere in the base can't do better.
+fn Search.is_exact(self, found: Match) -> Bool {
+  found.gain == @plan.estimate(found.placement.target)
+}
+
+// The base may have the very block that was moved, and a square with one of its slips leads only
+// there. Failing that, another site has other likes.
+fn Search.second_looks(self, excerpt: Repeat) -> List<Point> {
+  target = excerpt.placement.target
+  var offsets = List<Int>()
+  for k in 0..min(excerpt.departures.size, most_slips_tried) {
+    offsets.push(excerpt.departures[k].offset)
+  }
+
+  offsets.push(target.height() / 2 * target.width() + target.width() / 2)
+  offsets.map(offset => Point {
+    x: target.left + max(offset % target.width() - slip_margin, 0),
+    y: target.top + max(offset / target.width() - slip_margin, 0),
+  })
+}
+
+fn Search.best_match(edit self, site: Point, share: Int) -> Match? {
   leads = @ranked_leads(site, share)
   limit = @work() + share
   var best: Match? = none
-  for (promise, seed) in leads.first_items(most_spread) {
-    if best is not none and (@work() > limit or 4 * promise < 3 * leads[0].0) { break }
-    found = @spreader.spread(@plan.prices, seed) else continue
+  for lead in leads.first_items(most_spread) {
+    found = @spreader.spread(@plan.prices, lead.seed) else continue
     if found.gain > (best?.gain else Int.min_value()) { best = found }
-
-    // It needs no swaps or departures, so the same block elsewhere in the base can't do better.
-    if found.gain == @plan.estimate(found.placement.target) { break }
+    if @work() > limit or @is_exact(found) { break }
   }
 
-  if best is some(found) { @propose(found) }
+  best
 }
 
 // It's cut short at the chart's edges.
@@ -125,15 +169,16 @@ fn Search.square_at(self, corner: Point, length: Int) -> Rectangle {
   )
 }
 
-// Returns the site's seeds, each with its promise, and the best first.
-fn Search.ranked_leads(edit self, site: Point, share: Int) -> List<(Cost, Placement)> {
+// Returns the site's leads that have nearly the most promise. They're often one block in several
+// colors, so those with the fewest swaps come first.
+fn Search.ranked_leads(edit self, site: Point, share: Int) -> List<Lead> {
   // A corrected chart is in the same place as before, even if it's too narrow or plain for the
   // catalog.
   same_place = Placement(@square_at(site, side), :upright, site)
   prices = @plan.prices[..]
   edit spreader = @spreader
-  var leads = List<(Cost, Placement)>(), likes_tried = 0
-  if spreader.promise(prices, same_place) is some(promise) { leads.push((promise, same_place)) }
+  var leads = List<Lead>(), likes_tried = 0
+  if spreader.rank(prices, same_place) is some(lead) { leads.push(lead) }
 
   // Whatever the match, one of these squares comes from the catalog's lattice.
   spacing = @catalog.spacing
@@ -142,9 +187,7 @@ fn Search.ranked_leads(edit self, site: Point, share: Int) -> List<(Cost, Placem
       limit = spreader.cells_compared + work_per_like * likes_tried + share / spacing.pow(2)
       @catalog.for_each_like(@grid, Point { x, y }, edit @hasher, like => {
         likes_tried += 1
-        if like is some(seed) and spreader.promise(prices, seed) is some(promise) {
-          leads.push((promise, seed))
-        }
+        if like is some(seed) and spreader.rank(prices, seed) is some(lead) { leads.push(lead) }
 
         spreader.cells_compared + work_per_like * likes_tried < limit
       })
@@ -152,13 +195,8 @@ fn Search.ranked_leads(edit self, site: Point, share: Int) -> List<(Cost, Placem
   }
 
   @likes_tried += likes_tried
-  leads.sort_by_int(((promise, _)) => -promise)
+  most = leads.max_by(lead => lead.promise)?.promise else return leads
+  leads.retain(lead => lead.promise >= most - most.abs() / 4)
+  leads.sort_by(lead => (lead.swaps, -lead.promise))
   leads
-}
-
-fn Search.propose(edit self, found: Match) {
-  // Most matches can't even pay for their position, and there's no need to fit those.
-  bare = Repeat { placement: found.placement }
-  if found.gain <= excerpts.bits_of(bare, @grid.shape, @base.shape) * one_bit { return }
-  _ = @plan.offer(@fitter.fit_excerpt(@base, @unswapped, @grid, found.placement))
 }

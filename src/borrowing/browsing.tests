@@ -68,6 +68,21 @@ test "a turned quilt is one excerpt, though each of its blocks is in the base ma
   expect targets(turned(base, each(1, 6)), base) == [Rectangle.whole(base.shape)]
 }
 
+test "a block is copied from the place that has its colors and its slips" {
+  set_time_limit(120s)
+  block = noise(24, 24, 3, 1)
+  var base = drawn(30 * 12, 24, 4, (_, _) => 3)
+  for k in 0..12 {
+    stamp(edit base, block, 30 * k, 0, k % 2)
+    base.cells[(2 + k) * 360 + 30 * k + 20] ^= 2
+  }
+
+  wanted = each(0..12)
+  grid = turned(drawn(24, 24, 4, (x, y) => base.cells[y * 360 + 30 * wanted + x]), 5)
+  [excerpt] = search(grid, base).excerpts else panic("expected just one excerpt")
+  expect excerpt.swaps == [] and excerpt.departures == [] and excerpt.placement.target.area() == 576
+}
+
 test "there's nothing to copy from other noise, or in plain ground" {
   threads = each(1, 2, 16)
   expect targets(noise(40, 40, threads, 1), noise(50, 50, threads, 2)) == []

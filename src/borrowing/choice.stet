@@ -11,6 +11,8 @@ import ../range_coder { Cost, one_bit }
 import ../repeats { Repeat }
 import ./browsing
 
+const ratio_scale = 1 << 20
+
 // A rectangle that either kind of copy could cover, for that cost. An excerpt has its index.
 data Bid { target: Rectangle, cost: Cost, excerpt: Int? }
 
@@ -41,15 +43,18 @@ pub fn choose(
     bids.push(Bid { target: excerpt.placement.target, cost, excerpt: k })
   }
 
-  chosen = winners(bids, prices, shape)
+  // The largest go first, so the plan drops any that they swallow.
+  chosen = winners(bids, prices, shape).sorted_by(k => -found[k].placement.target.area())
   var plan = Plan(shape, prices, source)
   for k in chosen { _ = plan.offer(found[k]) }
   plan
 }
 
-// Takes the bids that gain most first, and returns the excerpts that still gain in their turn.
+// Returns the excerpts that still gain in their turn. The bids that cost least for their price go
+// first. Going by gain would favor a copy that needs swaps, just for a line that it shares with the
+// next.
 fn winners(take bids: List<Bid>, take prices: List<Price>, shape: Shape) -> List<Int> {
-  bids.sort_by_int(bid => bid.cost - price_of(bid.target, prices, shape))
+  bids.sort_by_int(bid => bid.cost * ratio_scale / (price_of(bid.target, prices, shape) + 1))
   var won = List<Int>()
   for Bid { target, cost, excerpt } in bids {
     if price_of(target, prices, shape) <= cost { continue }

@@ -11,6 +11,11 @@ test "an excerpt wins its cells from smaller copies of either kind, and loses th
   expect winners_of([columns(0, 4, 0), columns(4, 8, 1), columns(3, 12, none)]) == [0]
 }
 
+test "a cheap excerpt wins from a dear repeat that gains a little more" {
+  cheap = Bid { ..columns(0, 10, 0), cost: 25 }
+  expect winners_of([Bid { ..columns(0, 12, none), cost: 40 }, cheap]) == [0]
+}
+
 test "a repeat wins a tie, since it needs no base" {
   expect winners_of([columns(0, 4, none), columns(0, 4, 0)]) == []
 }

@@ -66,8 +66,10 @@ pub fn Spreader.new(base: Grid, grid: Grid, unswapped: [Thread?]) -> Spreader {
   }
 }
 
+pub data Lead { seed: Placement, promise: Cost, swaps: Int }
+
 // Ranks a seed by following four rays from it, which takes far less work than spreading it.
-pub fn Spreader.promise(edit self, prices: [Price], seed: Placement) -> Cost? {
+pub fn Spreader.rank(edit self, prices: [Price], seed: Placement) -> Lead? {
   var promise = try @begin(prices, seed)
   target = seed.target
   (x, y) = ((target.left + target.right) / 2, (target.top + target.bottom) / 2)
@@ -95,7 +97,10 @@ pub fn Spreader.promise(edit self, prices: [Price], seed: Placement) -> Cost? {
     }
   }
 
-  promise
+  swaps = @changes.count(
+    ((from, before)) => not before.is_seen and @unswapped[from] != @guesses[from].thread
+  )
+  Lead { seed, promise, swaps }
 }
 
 // Returns none unless the seed is in both charts, and is a recoloring of its source.

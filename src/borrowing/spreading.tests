@@ -59,9 +59,10 @@ test "a seed has more promise if its match goes further, or needs no swaps" {
   stamp(edit base, drawn(14, 14, 4, (x, y) => grid.cells[(y + 12) * 40 + x + 12]), 112, 12)
   unswapped = same_threads(base)
   var spreader = Spreader(base, grid, unswapped)
-  promises = [16, 66, 116].map(x => {
-    spreader.promise(prices_of(grid), square_at(16, 16, x, 16)) else panic("the seed matches")
+  leads = [16, 66, 116].map(x => {
+    spreader.rank(prices_of(grid), square_at(16, 16, x, 16)) else panic("the seed matches")
   })
 
-  expect promises[0] > promises[1] > promises[2]
+  expect leads[0].promise > leads[1].promise > leads[2].promise
+  expect leads.map(lead => lead.swaps) == [0, 4, 0]
 }
