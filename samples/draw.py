@@ -2,8 +2,9 @@
 
 Their text is too large to keep, so src/copier.tests has its size and checksum. Never pack a sample
 again: each stands for files that members already have. The v1 files were packed before version 2
-existed, and the v2 files by the first release that had it. The owner's own charts aren't drawn here:
-test/reported.py has their checksums.
+existed, and the others by the first release that had their version. The owner's own charts aren't
+drawn here: test/reported.py and test/bases.py have their checksums. The base of v4-slips is the chart
+of v2-slips.
 """
 import pathlib
 import random
@@ -11,7 +12,7 @@ import sys
 
 sys.path.insert(0, str(pathlib.Path(__file__).resolve().parent.parent / "test"))
 from cooperative import block_quilt, picture
-from quilts import noise, quilt, text
+from quilts import noise, quilt, text, turned
 
 
 def speckled(width, height, threads, speckles):
@@ -43,6 +44,9 @@ charts = {
     "v2-bands": speckled(64, 4100, 9, 12_000),
     "v2-wallpaper": text([row * 40 for row in noise(13, 1, "abcde")] * 40),
 }
+
+old_rows = [row.replace("x", "♥") for row in turned(charts["v2-slips"].decode().splitlines(), 5)[:200]]
+charts["v4-slips"] = text(framed(old_rows + quilt(530, 3, motif_count=2), 800))
 
 for name, chart in charts.items():
     pathlib.Path(f"{name}.txt").write_bytes(chart)

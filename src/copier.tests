@@ -134,6 +134,18 @@ test "so do files of each version with every kind of chart" {
   expect text.size == size and crc.crc32(0, text) == checksum
 }
 
+test "so do files of each version that needs a base" {
+  set_time_limit(120s)
+  (name, base_name, size, checksum) = each(
+    ("v3-runner.stc", "v1-base-sampler.stc", 28_875, 0x0466_786a),
+    ("v4-slips.stc", "v2-slips.stc", 644084, 0xd67b9b80),
+  )
+
+  expect sample(name)[3] == name[1] - '0'
+  text = unpack(sample(name), bases.parse(unpack(sample(base_name))))
+  expect text.size == size and crc.crc32(0, text) == checksum
+}
+
 test "each version's samples have swaps and departures in every orientation" {
   set_time_limit(120s)
   listed = match restore(sample(each("v1-slips.stc", "v2-slips.stc"))) {

@@ -102,6 +102,15 @@ def centered(rows, width, height):
     return [row.center(width, ".") for row in [""] * above + rows + [""] * (height - above - len(rows))]
 
 
+def corrected(rows, count, rng):
+    """The rows, with that many stitches worked again in any of the usual threads."""
+    rows = list(rows)
+    for _ in range(count):
+        x, y = rng.randrange(len(rows[0])), rng.randrange(len(rows))
+        rows[y] = rows[y][:x] + rng.choice(THREADS) + rows[y][x + 1:]
+    return rows
+
+
 def noise(side, seed, symbols):
     rng = random.Random(seed)
     table = (symbols.encode() * 256)[:256]
@@ -142,3 +151,23 @@ def run(command, data, check=True):
 def explain(packed):
     arguments = [os.environ["PROGRAM"], "explain", "-"]
     return subprocess.run(arguments, input=packed, capture_output=True, check=True).stdout
+
+
+def run_with_base(base, *arguments, data=b"", check=True):
+    """Saves the base's text as base.txt, and names it to the command."""
+    with open("base.txt", "wb") as file:
+        file.write(base)
+    command = [os.environ["PROGRAM"], *arguments, "--base", "base.txt"]
+    return subprocess.run(command, input=data, capture_output=True, check=check)
+
+
+def round_trip_with_base(name, original, base):
+    """Packs and unpacks one text with another as its base, and returns the packed file."""
+    started = time.monotonic()
+    packed = run_with_base(base, "pack", "-", "-", data=original).stdout
+    seconds = time.monotonic() - started
+    assert run_with_base(base, "unpack", "-", "-", data=packed).stdout == original, f"{name} didn't come back"
+    alone = run("pack", original).stdout
+    print(f"{name}: {len(packed):,} bytes with its base and {len(alone):,} without, in {seconds:.1f} s")
+    assert packed == alone or len(packed) < len(alone), f"{name} gained nothing by needing a base"
+    return packed

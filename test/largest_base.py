@@ -1,0 +1,12 @@
+#!/usr/bin/env python3
+"""Packs the largest chart that's allowed, with a base of the same size."""
+import random
+
+from quilts import corrected, quilt, round_trip_with_base, run_with_base, text
+
+old = quilt(8192, 1, block=100, motif_count=40)
+new = text(corrected(old, 20, random.Random(1)))
+assert len(round_trip_with_base("the largest quilt, corrected", new, text(old))) <= 300
+
+refused = run_with_base(text(old + old[:1]), "pack", "-", "-", data=b"x", check=False)
+assert refused.returncode == 1 and b"base isn't a chart: the chart has more than 67108864" in refused.stderr
