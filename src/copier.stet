@@ -107,9 +107,14 @@ fn pack_large(take chart: LargeChart, given: read Base?, large_cells: Int) -> Li
     file = smaller(file, format.write_with_base(chart, listed, excerpts, baseline))
   }
 
-  // If the base has helped, and few cells are left, those may do better with the small charts'
-  // model.
-  if file.size == alone.size { return file }
+  // Thinning the repeats can save a little by itself, and that's no reason to need a base.
+  saved = alone.size - file.size
+  if saved == 0 { return alone }
+  if saved < alone.size / 4 and format.write_smaller(chart, kept, baseline).size <= file.size {
+    return alone
+  }
+
+  // If few cells are left, they may do better with the small charts' model.
   shape = chart.canvas.shape
   for listed in choices {
     if shape.area() - runs.covered_cells(all_copies(excerpts, listed), shape) < large_cells {

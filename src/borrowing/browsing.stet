@@ -36,6 +36,11 @@ const work_in_advance_per_cell = 4
 const work_per_site = 512
 const work_per_like = 16
 
+// An excerpt earns more, since the base is likely to have others, but only until they add up to the
+// chart.
+const work_per_copied_cell = 32
+const most_rewarded_area = 1 << 14
+
 // A site may spend this share of the work that's left on ranking, and as much on spreading.
 const shares = 16
 
@@ -59,6 +64,7 @@ type Search {
   fitter: Fitter,
   allowance: Int,
   likes_tried: Int = 0,
+  rewarded_cells: Int = 0,
 }
 
 pub fn find(chart: Chart, take prices: List<Price>, base: Base) -> Found {
@@ -119,7 +125,14 @@ fn Search.visit(edit self, site: Point) {
     }
   }
 
-  _ = @plan.offer(excerpt)
+  if @plan.offer(excerpt) {
+    cells = min(
+      min(best.placement.target.area(), most_rewarded_area),
+      @grid.shape.area() - @rewarded_cells,
+    )
+    @rewarded_cells += cells
+    @allowance += work_per_copied_cell * cells
+  }
 }
 
 fn Search.fit(edit self, found: Match) -> Repeat {

@@ -128,7 +128,9 @@ fn Spreader.begin(edit self, prices: [Price], seed: Placement) -> Cost? {
     gain += @gain_of(tally)
   }
 
-  gain
+  // Plain ground is a recoloring of anything, so it says nothing about the base.
+  first = @grid.cells[seed.target.corner().index(@grid.shape)]
+  if @changes.all(((from, _)) => @guesses[from].thread == first) { none } else { gain }
 }
 
 // The edges take turns. One that gets stuck is tried again when it has doubled in length, or when

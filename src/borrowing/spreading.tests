@@ -46,9 +46,10 @@ test "it stops at a changed patch, though the long lines through that would gain
   expect target.width() == 400 and target.top == 0 and 45 <= target.bottom <= 46
 }
 
-test "a seed that's outside the base, or unlike its source, leads nowhere" {
+test "a seed that's outside the base, unlike its source or plain leads nowhere" {
   base = noise(20, 20, 4, 1)
   expect spread(base, base, square_at(3, 3, each(-1, 4, 15), 3)) is none
+  expect spread(base, noise(20, 20, 1, 1), square_at(3, 3, 3, 3)) is none
 }
 
 test "a seed has more promise if its match goes further, or needs no swaps" {
