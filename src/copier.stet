@@ -3,10 +3,11 @@
 // A large chart is packed by the fast code in large/, as version 2. Any other gets the thorough
 // search and the model that learns as it goes, as version 1, whose files have less overhead.
 //
-// With a base, a chart is first packed just as it would be without. That file is kept unless one
+// With a base, a chart is also packed just as it would be without. That file is kept unless one
 // with excerpts is smaller.
 import parallel
 import ./bases { Base, Mismatch }
+import ./borrowing/browsing
 import ./borrowing/choice
 import ./chart { Chart, Invalid }
 import ./envelope
@@ -15,7 +16,7 @@ import ./fields { Unreadable }
 import ./finder
 import ./large/audit
 import ./large/canvas { LargeChart }
-import ./large/format
+import ./large/format { Baseline }
 import ./large/ground
 import ./large/ledger
 import ./large/listing
@@ -65,7 +66,9 @@ fn pack_small(chart: Chart, given: read Base?) -> List<u8> {
   repeats = finder.find(chart.grid, prices).repeats
   alone = with_repeats(chart, repeats, none, plain)
   shape = chart.grid.shape
-  borrowing = choice.choose(chart, prices, base, repeats, repeats.map(repeat => repeat.bits(shape)))
+  found = browsing.find(chart, prices, base).excerpts
+  repeat_bits = repeats.map(repeat => repeat.bits(shape))
+  borrowing = choice.choose(found, prices, shape, base.grid.shape, repeats, repeat_bits)
   if borrowing.repeats.is_empty() { return alone }
 
   excerpts = Excerpts(base, borrowing.repeats)
@@ -85,18 +88,40 @@ fn with_repeats(
 
 fn pack_large(take chart: LargeChart, given: read Base?, large_cells: Int) -> List<u8> {
   ground.number_first(edit chart)
-  (found, baseline) = parallel.both_complete(
-    () => search.find(chart.canvas),
-    () => format.Baseline(chart.canvas, format.low_estimate(chart.canvas)),
-  )
+  if given is some(base) {
+    pack_large_with_base(chart, base, large_cells)
+  } else {
+    pack_alone(chart).0
+  }
+}
 
+// Also returns the repeats that were found.
+fn pack_alone(chart: LargeChart) -> (List<u8>, List<Repeat>) {
+  (found, baseline) =
+    parallel.both_complete(() => search.find(chart.canvas), () => baseline_of(chart))
   repeats = audit.worthwhile(take found.repeats, chart.canvas, baseline.model)
-  alone = format.write_smaller(chart, repeats, baseline)
-  base = given else return alone
+  (format.write_smaller(chart, repeats, baseline), repeats)
+}
 
-  widened = chart.widened()
+fn baseline_of(chart: LargeChart) -> Baseline {
+  Baseline(chart.canvas, format.low_estimate(chart.canvas))
+}
+
+fn pack_large_with_base(chart: LargeChart, base: Base, large_cells: Int) -> List<u8> {
+  (shape, baseline, widened) = (chart.canvas.shape, baseline_of(chart), chart.widened())
   prices = audit.prices_of(chart.canvas, baseline.model)
-  borrowing = choice.choose(widened, prices, base, repeats, listing.bits_of(chart.canvas, repeats))
+  found = browsing.find(widened, prices, base).excerpts
+
+  // A corrected chart usually takes less than any file of version 2 could, so there's no need to
+  // make one.
+  if choice.sole(found, prices, shape) is some(excerpt) {
+    corrected = packed.write(widened, [], Excerpts(base, [excerpt]))
+    if corrected.size < format.least_size(chart) { return corrected }
+  }
+
+  (alone, repeats) = pack_alone(chart)
+  repeat_bits = listing.bits_of(chart.canvas, repeats)
+  borrowing = choice.choose(found, prices, shape, base.grid.shape, repeats, repeat_bits)
   if borrowing.repeats.is_empty() { return alone }
 
   excerpts = Excerpts(base, borrowing.repeats)
@@ -115,7 +140,6 @@ fn pack_large(take chart: LargeChart, given: read Base?, large_cells: Int) -> Li
   }
 
   // If few cells are left, they may do better with the small charts' model.
-  shape = chart.canvas.shape
   for listed in choices {
     if shape.area() - runs.covered_cells(all_copies(excerpts, listed), shape) < large_cells {
       file = smaller(file, packed.write(widened, listed, excerpts))

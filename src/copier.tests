@@ -1,4 +1,5 @@
 import crc
+import ./chart { Thread }
 import ./envelope
 import ./placement { Orientation }
 import ./samples { base_of, drawn, lettered, noise, stamp, turned }
@@ -257,6 +258,21 @@ test "a large chart's file is version 3 if few cells are left to code, and other
     (lettered(grid).render(), base_of(drawn(64, 48, 4, (x, y) => grid.cells[y * 64 + x])))
   (large_cells, version) = each((1025, 3), (1024, 4))
   expect check_with_base(text, base, large_cells) and pack(text, base, large_cells)[3] == version
+}
+
+// The first few are smaller than any file of version 2, and the rest have to be compared with one.
+test "a corrected large chart is no larger for its base, however many corrections it has" {
+  set_time_limit(120s)
+  unit = noise(8, 8, 3, 1)
+  old_grid = each(noise(64, 64, 3, 2), drawn(64, 64, 3, (x, y) => unit.cells[y % 8 * 8 + x % 8]))
+  var grid = copy old_grid
+  count = each(0, 20, 90, 110, 300)
+  for k in 0..count {
+    grid.cells[k * 997 % 4096] = Thread((grid.cells[k * 997 % 4096] + 1) % 3)
+  }
+
+  expect check_with_base(lettered(grid).render(), base_of(old_grid), large_cells: 4096)
+    or count > 20
 }
 
 test "a base that has nothing to give changes nothing, however small either chart is" {

@@ -7,13 +7,13 @@
 import random
 import ../bases { Base }
 import ../chart { Chart, Grid, Thread }
-import ../excerpts
+import ../excerpts { all_fit }
 import ../fitting { Fitter }
 import ../growth { Match }
 import ../motley { Hasher }
 import ../patterns { side }
 import ../placement { Placement, Point, Rectangle }
-import ../plan { Plan, Price }
+import ../plan { Plan, Price, pay_in_turn }
 import ../range_coder { one_bit }
 import ../repeats { Repeat }
 import ./catalog { Catalog }
@@ -68,6 +68,9 @@ type Search {
 }
 
 pub fn find(chart: Chart, take prices: List<Price>, base: Base) -> Found {
+  claim pay_in_turn(result.excerpts, old prices, chart.grid.shape, base.grid.shape)
+  claim all_fit(result.excerpts, chart.grid.shape, base.grid.shape)
+
   (shape, source) = (chart.grid.shape, base.grid.shape)
   unswapped = base.threads_in(chart.lettering.symbols)
   catalog_spacing = if source.area() < least_coarse_cells { 1 } else { coarse_catalog_spacing }

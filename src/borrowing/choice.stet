@@ -2,33 +2,43 @@
 //
 // Either kind may be the better. One excerpt can stand for all the repeats of a corrected quilt,
 // and one repeat for all the excerpts of a wallpaper.
-import ../bases { Base }
-import ../chart { Chart, Shape }
+import ../chart { Shape }
 import ../excerpts { all_fit }
 import ../placement { Rectangle }
 import ../plan { Plan, Price, pay_in_turn }
 import ../range_coder { Cost, one_bit }
 import ../repeats { Repeat }
-import ./browsing
 
 const ratio_scale = 1 << 20
 
 // A rectangle that either kind of copy could cover, for that cost. An excerpt has its index.
 data Bid { target: Rectangle, cost: Cost, excerpt: Int? }
 
+// A few stray stitches cost about this much, and aren't worth a search for repeats.
+const most_left_by_sole = 256 * one_bit
+
+// Returns the excerpt that's most of the chart, if it leaves nearly nothing to code.
+pub fn sole(found: [Repeat], prices: [Price], shape: Shape) -> Repeat? {
+  claim if result is some(excerpt) { found.has(excerpt) }
+
+  largest = try found.first_where(excerpt => 2 * excerpt.placement.target.area() > shape.area())
+  left = price_of(Rectangle.whole(shape), prices, shape)
+    - price_of(largest.placement.target, prices, shape)
+  if left <= most_left_by_sole { largest } else { none }
+}
+
 // `repeat_bits` has what a file spends on each repeat. The plan's repeats are the excerpts.
 pub fn choose(
-  chart: Chart,
+  found: [Repeat],
   take prices: List<Price>,
-  base: Base,
+  shape: Shape,
+  base: Shape,
   repeats: [Repeat],
   repeat_bits: [Int],
 ) -> Plan {
-  claim pay_in_turn(result.repeats, old prices, chart.grid.shape, base.grid.shape)
-  claim all_fit(result.repeats, chart.grid.shape, base.grid.shape)
+  claim pay_in_turn(result.repeats, old prices, shape, base)
+  claim all_fit(result.repeats, shape, base)
 
-  (shape, source) = (chart.grid.shape, base.grid.shape)
-  found = browsing.find(chart, prices, base).excerpts
   var bids = List<Bid>()
   for k, repeat in repeats {
     bids.push(Bid {
@@ -39,13 +49,13 @@ pub fn choose(
   }
 
   for k, excerpt in found {
-    cost = excerpts.bits_of(excerpt, shape, source) * one_bit
+    cost = excerpts.bits_of(excerpt, shape, base) * one_bit
     bids.push(Bid { target: excerpt.placement.target, cost, excerpt: k })
   }
 
   // The largest go first, so the plan drops any that they swallow.
   chosen = winners(bids, prices, shape).sorted_by(k => -found[k].placement.target.area())
-  var plan = Plan(shape, prices, source)
+  var plan = Plan(shape, prices, base)
   for k in chosen { _ = plan.offer(found[k]) }
   plan
 }

@@ -12,6 +12,7 @@ import ../repeats { Repeat, is_well_formed }
 import ./agreement { holds_in }
 import ./bands
 import ./canvas { Canvas, LargeChart }
+import ./lane_coder { least_code_size }
 import ./layout { Layout, max_bands }
 import ./listing { Listing }
 import ./model { Model }
@@ -218,6 +219,11 @@ fn join(
   pieces.extend(coded)
   pieces.push(notes)
   envelope.seal_pieces(pieces, file_version)
+}
+
+// No file of this chart is smaller, whatever its repeats are.
+pub fn least_size(chart: LargeChart) -> Int {
+  join(begin_head(chart, []).finish(), [], [], coded_notes(chart)).size + least_code_size
 }
 
 // Estimates what the cells would cost with no repeats. A model fits its own small sample too well,

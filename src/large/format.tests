@@ -1,4 +1,4 @@
-import ../placement { Placement, Point }
+import ../placement { Placement, Point, Rectangle }
 import ../repeats { Swap }
 import ../samples { any_excerpts, base_of, drawn, noise }
 import ./helpers { any_repeats, large_chart_of }
@@ -27,6 +27,18 @@ test "a chart comes back with its excerpts too, which its repeats may read and o
   contents = read(file, base)
   expect contents.chart == chart and contents.repeats == repeats and contents.excerpts == borrowed
   expect read(file) fails :missing(20, 30)
+}
+
+test "no file is under the least size, even if one repeat leaves nothing to code" (
+  seed: u16,
+  notes: List<u8>,
+) {
+  var chart = large_chart_of(drawn(64, 64, [1, 2, 255][seed % 3], (_, _) => 0))
+  chart.lettering.notes = notes
+  rest =
+    Placement(Rectangle { left: 0, top: 1, right: 64, bottom: 64 }, :upright, Point { x: 0, y: 0 })
+  repeats: List<Repeat> = if seed % 2 == 0 { [] } else { [Repeat { placement: rest }] }
+  expect least_size(chart) <= write(chart, repeats).size
 }
 
 test "a repeat is kept just if it makes the file smaller, whether it covers little or much" {

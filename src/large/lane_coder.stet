@@ -11,6 +11,9 @@ import ./wavefront { lanes }
 
 const least_state: u32 = 1 << 16
 
+// A code begins with the states, each of which takes at least 20 bits.
+pub const least_code_size = lanes * 20 / 8
+
 pub type Slots = [u16; lanes]
 
 // A lane that has nothing to code takes all the slots.
