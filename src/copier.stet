@@ -156,6 +156,10 @@ pub fn restore(file: [u8], base: read Base? = none) -> Restored fails Unreadable
   // Whichever version it says it is, a file gives a chart only if its checksum is right.
   claim if succeeds { envelope.is_sealed(file) }
 
+  // Damage is never blamed on the base, and a file that needs a base gives nothing without one.
+  claim if fails Mismatch(_) { envelope.is_sealed(file) and file[3] >= 3 }
+  claim if succeeds and file[3] >= 3 { base is not none }
+
   if envelope.claims_version(file, format.version)
       or envelope.claims_version(file, format.version_with_base) {
     return :large(format.read(file, base))
