@@ -1,5 +1,5 @@
 # The packed format, version 1
-Version 2, which is for large charts, follows below.
+Version 2, which is for large charts, follows below, and so do versions 3 and 4, which need a base.
 
 | Bytes | What they hold |
 |-|-|
@@ -113,3 +113,31 @@ Then come the tables for spelling (spelling.stet). For each thread as the first 
 
 A table is a count as `varying(1)`, and for each entry the threads skipped and then its level - 1, as
 `varying(0)` each. A thread's weight is about the square of its level. Those that were guessed have none.
+
+# Versions 3 and 4
+Version 3 is version 1, and version 4 is version 2, with these fields just after the size of the notes.
+A large chart may be in either. An *excerpt* is a rectangle that's copied from the base.
+
+| Field | Code |
+|-|-|
+| the base's width - 1, and its height - 1 | `varying(6)` each |
+| its fingerprint | 16 bytes |
+| the number of excerpts, and then for each: | `varying(2)` |
+| the position of the rectangle's top left cell | `below(cells)` |
+| the position in the base that this cell reads | `below(the base's cells)` |
+| the orientation, the width and the height | as in a repeat |
+| the number of swaps | `varying(0)` |
+| for each, in order: the base's thread, and what it becomes | `below(the base's threads)`, a thread |
+| the departures | as in a repeat of version 1 |
+
+The base's threads are numbered in the order that they first appear in it. Its fingerprint is the start
+of the SHA-256 of its width, its height, its number of threads and each one's code point, in 4 bytes
+each, and then each cell's thread, in 2. All have their lowest byte first.
+
+A thread with no swap becomes the chart's thread that has the same symbol. A file is refused if there's
+none, if an excerpt leaves the chart or reads outside the base, or if the excerpts' total area is over
+16 times the chart's. The checksum is tested before the fingerprint.
+
+A cell that excerpts cover takes its stitch from the first of them, and isn't in the code. A repeat may
+read it like any other earlier cell. Where a repeat covers it too, the excerpt's stitch stands in
+version 3, and the repeat's in version 4. In a file from `pack` of version 4, they always agree.

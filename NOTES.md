@@ -23,7 +23,8 @@ None.
 
 ## Other rules
 - A chart is *large* if it has at least 262,144 stitches (512 by 512), at least 64 each way, and at
-  most 255 threads. Any other is packed in version 1, by slower code that looks harder.
+  most 255 threads. Any other is packed in version 1, by slower code that looks harder. A file that
+  needs a base is in version 3 or 4.
 - A copy of the program from before version 2 refuses a large chart's file, and has to be updated.
 - A chart in over 255 threads is slow. A king-size quilt takes a second to pack, and noise of the
   largest size takes two minutes.
@@ -70,4 +71,16 @@ None.
 - A base is always read, under the rules and limits of any chart, even for a file that needs none.
   It may be the input, and it may be `-` unless the input is.
 - A copy of the program from before `--base` refuses a file that needs a base.
-- A corrected quilt of 2,000 by 2,000 packs, and unpacks, in a quarter of a second.
+- A corrected quilt of 2,000 by 2,000 packs, and unpacks, in a quarter of a second. With over 255
+  threads, or more than about 40 corrections, the time to pack it without a base comes on top.
+- Any other chart of that size takes up to about three seconds to pack with a base, even one that
+  turns out to be no help.
+- A file that needs a base spends about 20 bytes on naming it, so the base has to save more than that.
+  An unrelated chart may, if it happens to share some shapes. `explain` says whether it's needed.
+- If the base isn't a chart and the packed file is damaged too, it's the base that's reported.
+- A copy from the base isn't always found either.
+  - It has to have an exact 6 by 6 square with some detail, unless it's in the same place as in the
+    base. If either chart has 262,144 stitches or more, a motif that's under about 16 a side may be missed.
+  - If the base has a motif hundreds of times, only some of those places are tried. So a block that's
+    made of such motifs may be copied in pieces, or from a place that needs swaps.
+  - A part that's very cheap to code, at under about a bit for ten stitches, may be passed over.

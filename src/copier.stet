@@ -95,7 +95,7 @@ fn pack_large(take chart: LargeChart, given: read Base?, large_cells: Int) -> Li
   }
 }
 
-// Also returns the repeats that were found.
+// Packs it without a base, and also returns the repeats that were found.
 fn pack_alone(chart: LargeChart) -> (List<u8>, List<Repeat>) {
   (found, baseline) =
     parallel.both_complete(() => search.find(chart.canvas), () => baseline_of(chart))

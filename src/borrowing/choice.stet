@@ -21,10 +21,10 @@ const most_left_by_sole = 256 * one_bit
 pub fn sole(found: [Repeat], prices: [Price], shape: Shape) -> Repeat? {
   claim if result is some(excerpt) { found.has(excerpt) }
 
-  largest = try found.first_where(excerpt => 2 * excerpt.placement.target.area() > shape.area())
+  giant = try found.first_where(excerpt => 2 * excerpt.placement.target.area() > shape.area())
   left = price_of(Rectangle.whole(shape), prices, shape)
-    - price_of(largest.placement.target, prices, shape)
-  if left <= most_left_by_sole { largest } else { none }
+    - price_of(giant.placement.target, prices, shape)
+  if left <= most_left_by_sole { giant } else { none }
 }
 
 // `repeat_bits` has what a file spends on each repeat. The plan's repeats are the excerpts.
