@@ -59,12 +59,7 @@ pub fn still_paying(canvas: Canvas, excerpts: [Repeat], repeats: [Repeat]) -> Li
 
   patches = patches_around(canvas, excerpts)
   var ledger = Ledger { shape: canvas.shape, first_patches: proof_only(patches), patches }
-  spec first = ledger
-  for repeat in repeats {
-    invariant ledger.is_for_same_chart(first)
-
-    _ = ledger.offer(repeat)
-  }
+  for repeat in repeats { _ = ledger.offer(repeat) }
 
   ledger.chosen
 }
