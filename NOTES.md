@@ -1,7 +1,9 @@
 # Notes
 
 ## Open questions
-None.
+- What if the receiver's base has the right stitches but other notes, and the file left its notes out?
+  The ticket for `--same-notes` doesn't say. Taking those notes would break rules 1 and 9, so the base
+  is refused, with exit code 1. That holds even if only the notes' line endings have changed.
 
 ## Rules that must always hold
 1. I get my chart back exactly, with every stitch, even where I strayed from a repeat.
@@ -17,14 +19,19 @@ None.
    never reported as having the wrong base.
 7. A run that fails leaves my files as they were.
 8. Every file that an earlier release wrote still opens.
-9. A missing or wrong base never gives me a wrong chart. With the right one, I get mine back exactly.
+9. A missing or wrong base never gives me a wrong chart, or wrong notes. With the right one, I get
+   mine back exactly.
 10. Giving a base never makes my file larger. Unless it makes it smaller, I get the very file that
     I'd get without it.
+11. Without `--same-notes`, every chart packs to the same bytes as before there was such a switch,
+    with or without a base.
+12. `--same-notes` never makes my file larger. Unless my notes are byte for byte the base's, and
+    leaving them out makes the file smaller, I get the very file that I'd get without the switch.
 
 ## Other rules
 - A chart is *large* if it has at least 262,144 stitches (512 by 512), at least 64 each way, and at
   most 255 threads. Any other is packed in version 1, by slower code that looks harder. A file that
-  needs a base is in version 3 or 4.
+  needs a base is in version 3 or 4, or in 5 or 6 if it takes its notes from the base.
 - A copy of the program from before version 2 refuses a large chart's file, and has to be updated.
 - A chart in over 255 threads is slow. A king-size quilt takes a second to pack, and noise of the
   largest size takes two minutes.
@@ -68,15 +75,20 @@ None.
   file also lists, once, the slips in motifs that are often copied. Those bits are in no rectangle's.
 - A base is its width, its height and the symbol in each place. Its line endings, byte-order mark and
   notes don't matter, and one that differs in any stitch is refused, even if nothing copies that one.
+  But a file that leaves its notes out also needs the base's notes, byte for byte. They begin with the
+  last row's line ending.
 - A base is always read, under the rules and limits of any chart, even for a file that needs none.
   It may be the input, and it may be `-` unless the input is.
-- A copy of the program from before `--base` refuses a file that needs a base.
+- A copy of the program from before `--base` refuses a file that needs a base, and one from before
+  `--same-notes` refuses a file that leaves its notes out.
 - A corrected quilt of 2,000 by 2,000 packs, and unpacks, in a quarter of a second. With over 255
   threads, or more than about 40 corrections, the time to pack it without a base comes on top.
 - Any other chart of that size takes up to about three seconds to pack with a base, even one that
   turns out to be no help.
 - A file that needs a base spends about 20 bytes on naming it, so the base has to save more than that.
   An unrelated chart may, if it happens to share some shapes. `explain` says whether it's needed.
+- A file that leaves its notes out spends 16 more bytes on naming them, so very short notes stay in.
+- `--same-notes` doesn't change which rectangles are copied.
 - If the base isn't a chart and the packed file is damaged too, it's the base that's reported.
 - A copy from the base isn't always found either.
   - It has to have an exact 6 by 6 square with some detail, unless it's in the same place as in the
