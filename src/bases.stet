@@ -1,6 +1,7 @@
-// A base is a chart that the sender and the receiver both have. Only its stitches count.
+// A base is a chart that the sender and the receiver both have. Only its stitches count, unless
+// a file takes its notes too.
 import sha256 { Sha256 }
-import ./chart { Grid, Invalid, Length, Thread }
+import ./chart { Chart, Grid, Invalid, Length, Thread }
 import ./large/canvas
 
 pub const fingerprint_size = 16
@@ -10,13 +11,17 @@ pub type Fingerprint = [u8; fingerprint_size]
 pub type Base {
   pub readonly grid: Grid,
   pub readonly symbols: List<Char>,
-  pub readonly fingerprint: Fingerprint,
+  pub readonly fingerprint: Fingerprint,  // This is of the stitches alone.
+  pub readonly notes: List<u8>,
 }
 
 pub data NotAChart { why: Invalid }
 
 // Each has the width and the height of the base that a file needs.
-pub type Mismatch = missing(Length, Length) | different(Length, Length)
+pub type Mismatch =
+  | missing(Length, Length)
+  | different(Length, Length)
+  | different_notes(Length, Length)
 
 pub Mismatch is Shown {
   fn text(self) -> LogLine {
@@ -25,6 +30,8 @@ pub Mismatch is Shown {
         "its base is missing: give --base the right chart of {width} by {height}"
       :different(width, height) =>
         "the base is different from the chart of {width} by {height} that it needs"
+      :different_notes(width, height) =>
+        "the base has different notes from the chart of {width} by {height} that it needs"
     }
   }
 }
@@ -33,8 +40,9 @@ pub fn parse(text: [u8]) -> Base fails NotAChart {
   parsed = canvas.outline(text, 64)?.parse()?.widened()
     else (chart.parse(text) catch why { fail NotAChart { why } })
 
-  fingerprint = fingerprint_of(parsed.grid, parsed.lettering.symbols)
-  Base { grid: parsed.grid, symbols: parsed.lettering.symbols, fingerprint }
+  Chart { grid, lettering } = take parsed
+  fingerprint = fingerprint_of(grid, lettering.symbols)
+  Base { grid, symbols: lettering.symbols, fingerprint, notes: lettering.notes }
 }
 
 const cells_per_piece = 4096
@@ -57,8 +65,14 @@ fn fingerprint_of(grid: Grid, symbols: [Char]) -> Fingerprint {
     hash.add(bytes)
   }
 
+  shortened(hash.digest())
+}
+
+pub fn Base.notes_fingerprint(self) -> Fingerprint { shortened(sha256.sha256(@notes)) }
+
+fn shortened(digest: [u8; 32]) -> Fingerprint {
   var fingerprint = [u8(0); fingerprint_size]
-  fingerprint.copy_from(hash.digest()[..fingerprint_size])
+  fingerprint.copy_from(digest[..fingerprint_size])
   fingerprint
 }
 

@@ -1,12 +1,15 @@
 import ./samples { Side, Threads, lettered, noise }
 
-test "line endings, a byte-order mark and notes don't change a base" (seed: u16, is_wide: Bool) {
+test "line endings, a byte-order mark and notes don't change a base's stitches or their fingerprint" (
+  seed: u16,
+  is_wide: Bool,
+) {
   var saved = lettered(noise(if is_wide { 70 } else { 7 }, 64, 5, seed))
   original = parse(saved.render())
   saved.lettering.has_crlf = seed % 2 == 1
   saved.lettering.has_byte_order_mark = seed % 4 >= 2
   saved.lettering.notes = copy ["", "\n", "\n\nx DMC 321"][seed % 3].bytes
-  expect parse(saved.render()) == original
+  expect parse(saved.render()) == Base { ..original, notes: saved.lettering.notes }
 
   plain = chart.parse(saved.render())
   expect original.grid == plain.grid and original.symbols == plain.lettering.symbols

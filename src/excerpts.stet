@@ -19,11 +19,26 @@ const base_length_scale = 6
 const count_scale = 2
 
 // All that a file says about its base.
-pub data Excerpts { base: Shape, fingerprint: Fingerprint, listed: List<Repeat> }
+pub data Excerpts {
+  base: Shape,
+  fingerprint: Fingerprint,
+  listed: List<Repeat>,
+  notes_fingerprint: Fingerprint? = none,  // A file has this if it takes its notes from the base.
+}
 
 pub fn Excerpts.new(base: Base, take listed: List<Repeat>) -> Excerpts {
   Excerpts { base: base.grid.shape, fingerprint: base.fingerprint, listed }
 }
+
+// What a file with these excerpts, or with none, says about its base once it takes the notes too.
+pub fn with_notes(borrowed: read Excerpts?, base: Base) -> Excerpts {
+  Excerpts {
+    ..Excerpts(base, all_copies(borrowed, [])),
+    notes_fingerprint: base.notes_fingerprint(),
+  }
+}
+
+pub fn Excerpts.takes_notes(self) -> Bool { @notes_fingerprint is not none }
 
 // All of a file's rectangles, in the order that it lists them.
 pub fn all_copies(excerpts: read Excerpts?, repeats: [Repeat]) -> List<Repeat> {
@@ -60,9 +75,14 @@ pub fn bits_of(excerpt: Repeat, shape: Shape, base: Shape) -> Int {
 pub fn Excerpts.write(self, edit pen: Pen, shape: Shape) {
   put_varying(edit pen, @base.width - 1, base_length_scale)
   put_varying(edit pen, @base.height - 1, base_length_scale)
-  for byte in @fingerprint { pen.put_fixed(byte, 8) }
+  write_fingerprint(edit pen, @fingerprint)
+  if @notes_fingerprint is some(fingerprint) { write_fingerprint(edit pen, fingerprint) }
   put_varying(edit pen, @listed.size, count_scale)
   for excerpt in @listed { write_excerpt(edit pen, excerpt, shape, @base) }
+}
+
+fn write_fingerprint(edit pen: Pen, fingerprint: Fingerprint) {
+  for byte in fingerprint { pen.put_fixed(byte, 8) }
 }
 
 fn write_excerpt<S: Sink>(edit sink: S, excerpt: Repeat, shape: Shape, base: Shape) {
@@ -89,12 +109,18 @@ fn write_excerpt<S: Sink>(edit sink: S, excerpt: Repeat, shape: Shape, base: Sha
   repeats.write_departures(edit sink, shape, target, excerpt.departures)
 }
 
-// `cells` are the whole chart's, and are 0 wherever no excerpt covers them.
-pub data Pasted { excerpts: Excerpts, cells: List<Thread> }
+// `cells` are the whole chart's, and are 0 wherever no excerpt covers them. `notes` are the base's,
+// if the file takes them.
+pub data Pasted { excerpts: Excerpts, cells: List<Thread>, notes: List<u8>? }
 
 // `symbols` are the new chart's.
-pub fn read(edit reader: Reader, shape: Shape, symbols: [Char], given: read Base?) -> Pasted
-    fails Unreadable | Mismatch {
+pub fn read(
+  edit reader: Reader,
+  shape: Shape,
+  symbols: [Char],
+  given: read Base?,
+  takes_notes: Bool = false,
+) -> Pasted fails Unreadable | Mismatch {
   // No file, whoever wrote it, can make an excerpt read outside the base.
   claim if succeeds {
     given is some(base) and all_fit(result.excerpts.listed, shape, base.grid.shape)
@@ -102,10 +128,19 @@ pub fn read(edit reader: Reader, shape: Shape, symbols: [Char], given: read Base
 
   width = read_varying(edit reader, base_length_scale, max_cells) + 1
   height = read_varying(edit reader, base_length_scale, max_cells) + 1
-  var fingerprint = [u8(0); fingerprint_size]
-  for edit byte in fingerprint { byte = u8(read_fixed(edit reader, 8)) }
+  fingerprint = read_fingerprint(edit reader)
   base = given else fail Mismatch.missing(width, height)
   if base.fingerprint != fingerprint { fail Mismatch.different(width, height) }
+
+  var notes_fingerprint: Fingerprint? = none, notes: List<u8>? = none
+  if takes_notes {
+    notes_fingerprint = read_fingerprint(edit reader)
+    if notes_fingerprint != base.notes_fingerprint() {
+      fail Mismatch.different_notes(width, height)
+    }
+
+    notes = base.notes
+  }
 
   source = base.grid.shape
   if source.width != width or source.height != height { fail Unreadable.malformed }
@@ -118,7 +153,17 @@ pub fn read(edit reader: Reader, shape: Shape, symbols: [Char], given: read Base
   }
 
   cells = paste_all(listed, shape, symbols, base)
-  Pasted { excerpts: Excerpts { base: source, fingerprint, listed }, cells }
+  Pasted {
+    excerpts: Excerpts { base: source, fingerprint, listed, notes_fingerprint },
+    cells,
+    notes,
+  }
+}
+
+fn read_fingerprint(edit reader: Reader) -> Fingerprint fails Unreadable {
+  var fingerprint = [u8(0); fingerprint_size]
+  for edit byte in fingerprint { byte = u8(read_fixed(edit reader, 8)) }
+  fingerprint
 }
 
 fn read_excerpt(edit reader: Reader, shape: Shape, base: Shape) -> Repeat fails Unreadable {

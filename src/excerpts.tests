@@ -6,7 +6,7 @@ fn reread(excerpts: Excerpts, shape: Shape, symbols: [Char], base: read Base?) -
   excerpts.write(edit pen, shape)
   bytes = pen.finish()
   var reader = bits.reader(bytes)
-  read(edit reader, shape, symbols, base)
+  read(edit reader, shape, symbols, base, excerpts.takes_notes())
 }
 
 test "excerpts come back, and give the chart's stitches in their rectangles" (
@@ -70,4 +70,23 @@ test "a base that's missing or different is refused, with the right one's size" 
   excerpts = Excerpts(bases.parse("xo.\noox"), [])
   expect reread(excerpts, tall, [], none) fails :missing(3, 2)
   expect reread(excerpts, tall, [], bases.parse(each("xo.\nooo", "x"))) fails :different(3, 2)
+}
+
+test "a base gives its notes only to a file that names them" {
+  base = bases.parse("xo.\noox\n\nx DMC 321\n")
+  expect reread(Excerpts(base, []), tall, [], base).notes is none
+
+  resaved = bases.parse("\u{feff}xo.\r\noox\n\nx DMC 321\n")
+  pasted = reread(with_notes(none, base), tall, [], each(base, resaved))
+  expect pasted.excerpts == with_notes(none, base)
+  expect pasted.notes is some(notes) and notes == "\n\nx DMC 321\n".bytes
+}
+
+test "a file that names the notes refuses a base with any others, or with other stitches" {
+  excerpts = with_notes(none, bases.parse("xo.\noox\n\nx DMC 321\n"))
+  expect reread(excerpts, tall, [], none) fails :missing(3, 2)
+  expect reread(excerpts, tall, [], bases.parse("xo.\nooo\n\nx DMC 321\n")) fails :different(3, 2)
+
+  notes = each("", "\n\nx DMC 312\n", "\n\nx DMC 321", "\n\nx DMC 321\n\n", "\r\n\nx DMC 321\n")
+  expect reread(excerpts, tall, [], bases.parse("xo.\noox{notes}")) fails :different_notes(3, 2)
 }
