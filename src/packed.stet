@@ -1,5 +1,5 @@
 // Writes and reads the contents of a packed file of version 1, which FORMAT.md describes, or of
-// version 3, which also has excerpts from a base.
+// version 3, which also has excerpts from a base, or of version 5, which takes its notes too.
 import cursor/bits { Reader }
 import ./bases { Base, Mismatch }
 import ./chart { Chart, Grid, Lettering, Shape, Thread, max_cells, max_notes, max_threads }
@@ -13,6 +13,7 @@ import ./repeats { Repeat, are_well_formed }
 import ./runs
 
 const version_with_base: Version = 3
+const version_without_notes: Version = 5
 
 // The scale of each varying number in the header.
 const length_scale = 6
@@ -45,10 +46,18 @@ pub fn write_watching(
 
   write_stitches(edit encoder, chart.grid, all_copies(excerpts, repeats), watch)
   _ = code_notes(edit encoder, chart.lettering.notes)
-  envelope.seal(
-    pen.finish() + encoder.finish(),
-    if excerpts is none { 1 } else { version_with_base },
-  )
+  envelope.seal(pen.finish() + encoder.finish(), version_for(excerpts))
+}
+
+fn version_for(excerpts: read Excerpts?) -> Version {
+  borrowed = excerpts else return 1
+  if borrowed.takes_notes() { version_without_notes } else { version_with_base }
+}
+
+// Writes a file's contents again with the same rectangles, to take their notes from the base.
+pub fn write_without_notes(take contents: Contents, base: Base) -> List<u8> {
+  contents.chart.lettering.notes.clear()
+  write(contents.chart, contents.repeats, excerpts.with_notes(contents.excerpts, base))
 }
 
 pub fn read(file: [u8], base: read Base? = none) -> Contents fails Unreadable | Mismatch {
@@ -57,8 +66,9 @@ pub fn read(file: [u8], base: read Base? = none) -> Contents fails Unreadable | 
   shape = read_shape(edit reader)
   var lettering = read_lettering(edit reader, shape)
   var pasted: Pasted? = none
-  if envelope.claims_version(file, version_with_base) {
-    pasted = excerpts.read(edit reader, shape, lettering.symbols, base)
+  takes_notes = envelope.claims_version(file, version_without_notes)
+  if takes_notes or envelope.claims_version(file, version_with_base) {
+    pasted = excerpts.read(edit reader, shape, lettering.symbols, base, takes_notes)
   }
 
   listed = read_repeats(edit reader, shape)
@@ -66,8 +76,7 @@ pub fn read(file: [u8], base: read Base? = none) -> Contents fails Unreadable | 
 
   var decoder = Decoder.new(contents[reader.position / 8..])
   grid = read_stitches(edit decoder, shape, listed, pasted)
-  lettering.notes = code_notes(edit decoder, lettering.notes)
-  if not decoder.is_at_end() { fail Unreadable.malformed }
+  lettering.notes = read_notes(edit decoder, lettering.notes, pasted)
   Contents { chart: Chart { grid, lettering }, repeats: listed, excerpts: pasted?.excerpts }
 }
 
@@ -160,6 +169,17 @@ fn read_stitches(
   })
 
   Grid { shape, cells: known }
+}
+
+// Reads the end of a file. `blank` is what `read_lettering` left in place of the notes.
+pub fn read_notes(edit decoder: Decoder, blank: [u8], pasted: read Pasted?) -> List<u8>
+    fails Unreadable {
+  own = code_notes(edit decoder, blank)
+  if not decoder.is_at_end() { fail Unreadable.malformed }
+
+  from_base = pasted?.notes else return own
+  if not own.is_empty() { fail Unreadable.malformed }
+  from_base
 }
 
 // Codes each byte from the three before it. A decoder uses only the size of `notes`.

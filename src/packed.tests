@@ -123,3 +123,34 @@ test "forged excerpts are read or refused, without a panic" {
     }
   }
 }
+
+test "a chart comes back with the base's notes, and with the rectangles that it had" (tries: Side) {
+  base = bases.parse("xo.\n.xo\n\nx DMC 321\n")
+  var original = two_repeats_chart
+  original.lettering.notes = base.notes
+  borrowed: Excerpts? = if tries % 2 == 0 { none } else { any_excerpts(original, base, tries) }
+  file = write_without_notes(read(write(original, two_repeats, borrowed), base), base)
+  contents = read(file, base)
+  expect file[3] == 5 and contents.chart == original
+  expect all_copies(contents.excerpts, contents.repeats) == all_copies(borrowed, two_repeats)
+  expect read(file) fails :missing(3, 2)
+  expect read(file, bases.parse("xo.\n.xo\n\nx DMC 312\n")) fails :different_notes(3, 2)
+}
+
+test "a file can't take the base's notes and have its own too" {
+  base = bases.parse("x\n")
+  file = write(chart.parse("x\n"), [], excerpts.with_notes(none, base))
+  expect read(file, base) fails :malformed
+}
+
+test "a forged file that takes the base's notes gives those or is refused, without a panic" {
+  base = bases.parse("xo.\n.xo\n\nx DMC 321\n")
+  file = write(two_repeats_chart, two_repeats, excerpts.with_notes(none, base))
+  contents = envelope.open(file)
+  for bit in 0..contents.size * 8 {
+    var forged = copy contents
+    forged[bit / 8] ^= u8(1) << (bit % 8)
+    accepted = read(envelope.seal(forged, version_without_notes), base) catch _ { continue }
+    expect accepted.chart.render().ends_with(base.notes)
+  }
+}

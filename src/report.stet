@@ -25,6 +25,7 @@ pub fn describe_file(
   if borrowed is some(needed) {
     base_symbols = (base else panic("a file with excerpts was read with its base")).symbols[..]
     text.add("needs a base of {needed.base.width} by {needed.base.height}\n")
+    if needed.takes_notes() { text.add("takes its notes from the base\n") }
     for excerpt in needed.listed {
       bits = excerpts.bits_of(excerpt, shape, needed.base)
       text.add("{describe_repeat(excerpt, "from base", base_symbols, symbols)} ({bits} bits)\n")

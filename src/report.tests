@@ -38,3 +38,11 @@ test "it says which base is needed, and names an excerpt's source and threads by
       "3 by 1 at row 1 column 2 from row 1 column 1, upright (33 bits)",
     ]
 }
+
+test "its fourth line says that the notes are the base's, even if no rectangle is" {
+  base = bases.parse("#o#\no#o\n\n# DMC 310\n")
+  shape = Shape { width: 5, height: 1, threads: 2 }
+  expect describe_file(shape, ['x', 'o'], [], [], 50, excerpts.with_notes(none, base), base)
+      .lines()[1..]
+    == ["0% copied, by 0 rectangles", "needs a base of 3 by 2", "takes its notes from the base"]
+}
