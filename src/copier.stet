@@ -161,7 +161,8 @@ pub fn restore(file: [u8], base: read Base? = none) -> Restored fails Unreadable
   claim if succeeds and file[3] >= 3 { base is not none }
 
   if envelope.claims_version(file, format.version)
-      or envelope.claims_version(file, format.version_with_base) {
+      or envelope.claims_version(file, format.version_with_base)
+      or envelope.claims_version(file, format.version_without_notes) {
     return :large(format.read(file, base))
   }
 
@@ -184,7 +185,7 @@ pub fn explain(file: [u8], base: read Base? = none) -> Text fails Unreadable | M
         shape, small.lettering.symbols, repeats, repeat_bits, file.size, excerpts, base,
       )
     }
-    :large(format.Contents { chart: large, repeats, repeat_bits, excerpts }) => {
+    :large(format.Contents { chart: large, repeats, repeat_bits, excerpts, sections: _ }) => {
       shape = large.canvas.shape
       report.describe_file(
         shape, large.lettering.symbols, repeats, repeat_bits, file.size, excerpts, base,

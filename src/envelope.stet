@@ -7,7 +7,7 @@ const magic = "STC"
 const head_size = 4
 const checksum_size = 4
 
-pub type Version = u8 where 1 <= it <= 5
+pub type Version = u8 where 1 <= it <= 6
 
 pub fn seal(contents: [u8], version: Version = 1) -> List<u8> { seal_pieces([contents], version) }
 
@@ -37,7 +37,7 @@ pub fn claims_version(file: [u8], version: Version) -> Bool { file.get(magic.siz
 pub spec fn is_sealed(file: [u8]) -> Bool {
   file.size >= head_size + checksum_size
     and file[..3] == magic.bytes
-    and 1 <= file[3] <= 5
+    and 1 <= file[3] <= 6
     and file.le32(file.size - checksum_size) == crc.crc32_of(0, file[..file.size - checksum_size])
 }
 

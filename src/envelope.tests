@@ -22,7 +22,7 @@ test "any flipped bit, lost end or added byte is refused" {
 
 test "a later format is named as such" {
   var file = copy "STC".bytes
-  file.push(6)
+  file.push(7)
   file.put_le32(crc.crc32(0, file))
   expect open(file) fails :unknown_version
 }

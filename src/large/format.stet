@@ -1,5 +1,5 @@
 // Writes and reads the contents of a packed file of version 2, which FORMAT.md describes, or of
-// version 4, which also has excerpts from a base.
+// version 4, which also has excerpts from a base, or of version 6, which takes its notes too.
 import parallel
 import cursor/bits { Reader }
 import ../bases { Base, Mismatch }
@@ -21,6 +21,7 @@ import ./wavefront { strip_count }
 
 pub const version: Version = 2
 pub const version_with_base: Version = 4
+pub const version_without_notes: Version = 6
 
 // In a narrower or shorter chart, most lanes would be idle.
 pub const least_side = 64
@@ -45,7 +46,12 @@ pub data Contents {
   repeats: List<Repeat>,
   repeat_bits: List<Int>,
   excerpts: Excerpts?,
+  sections: Sections,
 }
+
+// Where the cells' code is in a file's contents, in bytes. `band_starts` ends with the notes'
+// start.
+pub type Sections { layout: Layout, tables_start: Int, band_starts: List<Int> }
 
 // How the chart's cells are coded if it has no repeats. This doesn't have to wait for the search.
 pub type Baseline { most_bands: Int, layout: Layout, tables: List<u8>, pub readonly model: Model }
@@ -163,6 +169,21 @@ fn write_in_bands(
   join(head, tables, each_band, notes, if excerpts is none { version } else { version_with_base })
 }
 
+// Writes a file again, to take its notes from the base. `contents` are what `read` gave for it. The
+// cells keep their code, since coding them afresh could lose more than the notes save.
+pub fn write_without_notes(file: [u8], take contents: Contents, base: Base) -> List<u8>
+    fails Unreadable {
+  var chart = take contents.chart
+  chart.lettering.notes.clear()
+
+  bytes = envelope.open(file)
+  Sections { layout, tables_start, band_starts: starts } = contents.sections
+  coded = List.filled_by(starts.size - 1, band => bytes[starts[band]..starts[band + 1]])
+  pen = begin_head(chart, contents.repeats, excerpts.with_notes(contents.excerpts, base))
+  tables = bytes[tables_start..starts[0]]
+  join(finish_head(pen, layout, coded), tables, coded, coded_notes(chart), version_without_notes)
+}
+
 // Returns the model's tables, and the bytes of each band.
 fn code_cells(cells: [u8], layout: Layout) -> (List<u8>, List<List<u8>>) {
   (tables, counted) = count_model(cells, layout)
@@ -249,19 +270,21 @@ pub fn read(file: [u8], base: read Base? = none) -> Contents fails Unreadable | 
 
   var lettering = packed.read_lettering(edit reader, shape)
   var borrowed: Pasted? = none
-  if envelope.claims_version(file, version_with_base) {
-    borrowed = excerpts.read(edit reader, shape, lettering.symbols, base)
+  takes_notes = envelope.claims_version(file, version_without_notes)
+  if takes_notes or envelope.claims_version(file, version_with_base) {
+    borrowed = excerpts.read(edit reader, shape, lettering.symbols, base, takes_notes)
   }
 
   Listing { repeats, bits: repeat_bits } = listing.read(edit reader, shape)
   (bounds, starts) = read_bands(edit reader, strip_count(shape), contents.size)
+  tables_start = reader.position / 8
   counted = model.read(edit reader, u8(shape.threads))
-  coded = contents[reader.position / 8..]
+  coded_start = reader.position / 8
+  coded = contents[coded_start..]
   notes = coded.slice(starts[starts.size - 1], coded.size) else fail Unreadable.malformed
 
   var decoder = range_coder.Decoder.new(notes)
-  lettering.notes = packed.code_notes(edit decoder, lettering.notes)
-  if not decoder.is_at_end() { fail Unreadable.malformed }
+  lettering.notes = packed.read_notes(edit decoder, lettering.notes, borrowed)
 
   layout = if borrowed is none {
     Layout(shape, repeats, bounds)
@@ -287,6 +310,11 @@ pub fn read(file: [u8], base: read Base? = none) -> Contents fails Unreadable | 
     repeats,
     repeat_bits,
     excerpts: borrowed?.excerpts,
+    sections: Sections {
+      layout,
+      tables_start,
+      band_starts: starts.map(start => coded_start + start),
+    },
   }
 }
 

@@ -29,6 +29,29 @@ test "a chart comes back with its excerpts too, which its repeats may read and o
   expect read(file) fails :missing(20, 30)
 }
 
+test "a chart comes back with the base's notes, and with the rectangles and the code that it had" (
+  seed: u16,
+) {
+  grid = noise(64 + seed % 9, 65, [2, 7, 100][seed % 3], seed)
+  base = bases.parse("xo.\n.xo\n\nx DMC 321\n")
+  var chart = large_chart_of(grid)
+  chart.lettering.notes = base.notes
+  borrowed: Excerpts? = if seed % 2 == 0 { none } else { any_excerpts(chart.widened(), base, 12) }
+  repeats = any_repeats(grid, 6)
+  layout =
+    Layout(grid.shape, all_copies(borrowed, repeats), if seed % 4 < 2 { [0, 2] } else { [0, 1, 2] })
+  whole = write_in_bands(chart, repeats, layout, borrowed)
+  file = write_without_notes(whole, read(whole, base), base)
+  contents = read(file, base)
+  expect file[3] == 6 and contents.chart == chart
+  expect all_copies(contents.excerpts, contents.repeats) == all_copies(borrowed, repeats)
+
+  // The last five bytes are the empty notes and the checksum.
+  expect whole.contains(file[4 + contents.sections.tables_start..file.size - 5])
+  expect read(file) fails :missing(3, 2)
+  expect read(file, bases.parse("xo.\n.xo\n\nx DMC 312\n")) fails :different_notes(3, 2)
+}
+
 test "no file is under the least size, even if one repeat leaves nothing to code" (
   seed: u16,
   notes: List<u8>,
