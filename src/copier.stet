@@ -4,7 +4,7 @@
 // search and the model that learns as it goes, as version 1, whose files have less overhead.
 //
 // With a base, a chart is also packed just as it would be without. That file is kept unless one
-// with excerpts is smaller.
+// with excerpts is smaller. Notes are left out last, from the file that was chosen with them in.
 import parallel
 import ./bases { Base, Mismatch }
 import ./borrowing/browsing
@@ -29,12 +29,20 @@ import ./runs
 
 const least_large_cells = 1 << 18
 
-pub fn pack(text: [u8], base: read Base? = none, large_cells: Int = least_large_cells) -> List<u8>
-    fails Invalid {
+pub fn pack(
+  text: [u8],
+  base: read Base? = none,
+  large_cells: Int = least_large_cells,
+  same_notes: Bool = false,
+) -> List<u8> fails Invalid {
   // Every stitch is restored. This is checked on every call, since the sender may keep no original.
   claim if succeeds { unpacks_to(result, text, base) }
 
-  file = smallest_file(text, base, large_cells)
+  var file = smallest_file(text, base, large_cells)
+  if same_notes and base is some(known) and text.ends_with(known.notes) {
+    file = leave_out_notes(file, known) catch _ { panic("a packed chart can be read back") }
+  }
+
   if not unpacks_to(file, text, base) { panic("the packed chart doesn't unpack to the original") }
   file
 }
@@ -47,6 +55,19 @@ fn smallest_file(text: [u8], base: read Base?, large_cells: Int) -> List<u8> fai
   }
 
   pack_small(chart.parse(text), base)
+}
+
+// Returns the file as it is, unless it has the base's notes and is smaller without them.
+fn leave_out_notes(take file: List<u8>, base: Base) -> List<u8> fails Unreadable | Mismatch {
+  restored = restore(file, base)
+  if restored.notes() != base.notes { return file }
+
+  without = match take restored {
+    :small(contents) => packed.write_without_notes(contents, base)
+    :large(contents) => format.write_without_notes(file, contents, base)
+  }
+
+  smaller(file, without)
 }
 
 // Returns the first file, unless the other is smaller.
@@ -167,6 +188,13 @@ pub fn restore(file: [u8], base: read Base? = none) -> Restored fails Unreadable
   }
 
   :small(packed.read(file, base))
+}
+
+fn Restored.notes(self) -> [u8] {
+  match self {
+    :small(contents) => contents.chart.lettering.notes
+    :large(contents) => contents.chart.lettering.notes
+  }
 }
 
 pub fn Restored.render<E>(self, add: fn([u8]) fails E) {
