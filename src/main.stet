@@ -10,8 +10,11 @@ import ./fields
 // Packs stitch charts into small files. For any file, - means standard input or output.
 data Options {
   base: cli.FileOrDash?,  // a chart that the sender and the receiver both have
+  same_notes: Bool,       // with pack and --base, leave out notes that are the same as the base's
   command: Command,
 }
+  where not same_notes or command is :pack(_, _), "--same-notes is only for pack",
+    not same_notes or base is not none, "--same-notes needs --base"
 
 type Command =
   | pack(chart: cli.FileOrDash, packed: cli.FileOrDash)  // pack a chart
@@ -60,7 +63,7 @@ fn run(options: Options) {
   match options.command {
     :pack(from, to) => {
       (input, base) = read_inputs(from.path(), options.base, to.path())
-      file = copier.pack(input, base)
+      file = copier.pack(input, base, same_notes: options.same_notes)
       io.save_or_print(to.path(), add => add(file))
     }
     :unpack(from, to) => {

@@ -110,6 +110,50 @@ test "a base that's missing, different or no chart is refused, and the files are
   })
 }
 
+const key = "\n\n. DMC 2046 medium navy, 4 strands\nx DMC 717 light rose, 4 strands\n"
+
+test "with --same-notes, the notes come from the base, and a base with others is refused"
+    with scenarios {
+  with_tool(() => {
+    write_file("old.txt", "x..\n.x.{key}")
+    expect run_command("pack --base old.txt --same-notes - new.stc", input: "xx{key}")
+      == CommandResult {}
+    expect run_command("unpack --base old.txt new.stc -") == CommandResult { stdout: "xx{key}" }
+    expect run_command("explain --base old.txt new.stc").stdout.lines()[2..]
+      == ["needs a base of 3 by 2", "takes its notes from the base"]
+
+    write_file("rekeyed.txt", "x..\n.x.{key.replace("rose", "teal")}")
+    for command in ["unpack new.stc old", "explain new.stc"] {
+      expect run_command(command) == refusal(
+        1,
+        "can't unpack this: its base is missing: give --base the right chart of 3 by 2",
+      )
+      expect run_command("{command} --base rekeyed.txt") == refusal(
+        1,
+        "can't unpack this: the base has different notes from the chart of 3 by 2 that it needs",
+      )
+    }
+
+    expect read_file("old") == "precious"
+  })
+}
+
+test "--same-notes is a wrong command, unless it's for pack with a base" with scenarios {
+  with_base(() => {
+    for (command, message) in [
+      ("pack heart.txt old", "--same-notes needs --base"),
+      ("unpack --base old.txt new.stc old", "--same-notes is only for pack"),
+      ("explain --base old.txt new.stc", "--same-notes is only for pack"),
+      ("unpack new.stc old", "--same-notes is only for pack"),
+    ] {
+      refused = run_command("{command} --same-notes")
+      expect refused.exit_code == 2 and refused.stdout == "" and refused.stderr.contains(message)
+    }
+
+    expect read_file("old") == "precious"
+  })
+}
+
 // A large chart's text is written a piece at a time.
 test "whatever fails while unpacking, the output is the old file or the new one" with scenarios {
   set_time_limit(120s)
