@@ -33,8 +33,8 @@ with tempfile.TemporaryDirectory() as folder:
         new = text(corrected(old, 20, rng))
         pathlib.Path("new.txt").write_bytes(new)
         pathlib.Path("new.stc").write_bytes(round_trip_with_base(f"{name}, corrected", new, text(old)))
-        for command, file in (("pack", "new.txt"), ("unpack", "new.stc")):
-            median = sorted(seconds(command, "--base", "base.txt", file, "-") for _ in range(5))[2]
+        for command, file in (("pack", "new.txt"), ("pack --same-notes", "new.txt"), ("unpack", "new.stc")):
+            median = sorted(seconds(*command.split(), "--base", "base.txt", file, "-") for _ in range(5))[2]
             print(f"  {command} takes {median * 1000:.0f} ms")
             assert median < 0.25
 

@@ -1,22 +1,6 @@
 #!/usr/bin/env python3
 """Holds the owner's charts with a base to the owner's sizes. samples/ has each as it was first packed."""
-import pathlib
-import zlib
-
-from quilts import round_trip_with_base, run, run_with_base
-
-SAMPLES = pathlib.Path(__file__).resolve().parent.parent / "samples"
-
-
-def chart_in(name, checksum, base=b"x"):
-    chart = run_with_base(base, "unpack", "-", "-", data=(SAMPLES / name).read_bytes()).stdout
-    assert zlib.crc32(chart) == checksum, f"{name} gave another chart"
-    return chart
-
-
-def expect_refused(result, code, words):
-    assert (result.returncode, result.stdout) == (code, b"") and words in result.stderr, result
-
+from quilts import chart_in, expect_refused, round_trip_with_base, run, run_with_base
 
 quilt = chart_in("v2-base-quilt.stc", 0xB202_14F2)
 for name, checksum, most in (

@@ -8,5 +8,9 @@ old = quilt(8192, 1, block=100, motif_count=40)
 new = text(corrected(old, 20, random.Random(1)))
 assert len(round_trip_with_base("the largest quilt, corrected", new, text(old))) <= 300
 
+# With the last row's line ending, these are the longest notes that are allowed.
+notes = b"\n" + random.Random(1).randbytes((1 << 20) - 2)
+assert len(round_trip_with_base("with the longest notes", new + notes, text(old) + notes, "--same-notes")) <= 300
+
 refused = run_with_base(text(old + old[:1]), "pack", "-", "-", data=b"x", check=False)
 assert refused.returncode == 1 and b"base isn't a chart: the chart has more than 67108864" in refused.stderr

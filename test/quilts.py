@@ -1,8 +1,12 @@
 """Draws charts for the scripts, and packs them. A chart is a list of rows, and a row is a string."""
 import os
+import pathlib
 import random
 import subprocess
 import time
+import zlib
+
+SAMPLES = pathlib.Path(__file__).resolve().parent.parent / "samples"
 
 THREADS = "xo#+*%@/=SZ"
 
@@ -161,13 +165,23 @@ def run_with_base(base, *arguments, data=b"", check=True):
     return subprocess.run(command, input=data, capture_output=True, check=check)
 
 
-def round_trip_with_base(name, original, base):
+def round_trip_with_base(name, original, base, *switches):
     """Packs and unpacks one text with another as its base, and returns the packed file."""
     started = time.monotonic()
-    packed = run_with_base(base, "pack", "-", "-", data=original).stdout
+    packed = run_with_base(base, "pack", *switches, "-", "-", data=original).stdout
     seconds = time.monotonic() - started
     assert run_with_base(base, "unpack", "-", "-", data=packed).stdout == original, f"{name} didn't come back"
     alone = run("pack", original).stdout
     print(f"{name}: {len(packed):,} bytes with its base and {len(alone):,} without, in {seconds:.1f} s")
     assert packed == alone or len(packed) < len(alone), f"{name} gained nothing by needing a base"
     return packed
+
+
+def chart_in(name, checksum, base=b"x"):
+    chart = run_with_base(base, "unpack", "-", "-", data=(SAMPLES / name).read_bytes()).stdout
+    assert zlib.crc32(chart) == checksum, f"{name} gave another chart"
+    return chart
+
+
+def expect_refused(result, code, words):
+    assert (result.returncode, result.stdout) == (code, b"") and words in result.stderr, result

@@ -1,0 +1,1 @@
+STC‰×|ù-…éP¶ÂÌø½da¥Å#•–Ð>Ôž^~j˜GŒ,€jÝÑz-†
