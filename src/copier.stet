@@ -11,7 +11,7 @@ import ./borrowing/browsing
 import ./borrowing/choice
 import ./chart { Chart, Invalid }
 import ./envelope
-import ./excerpts { Excerpts, all_copies }
+import ./excerpts { Excerpts, all_copies, are_named_notes }
 import ./fields { Unreadable }
 import ./finder
 import ./large/audit
@@ -37,6 +37,12 @@ pub fn pack(
 ) -> List<u8> fails Invalid {
   // Every stitch is restored. This is checked on every call, since the sender may keep no original.
   claim if succeeds { unpacks_to(result, text, base) }
+
+  // The switch gives a smaller file, or else the very one that there'd be without it.
+  claim if succeeds {
+    usual = smallest_file(text, base, large_cells)
+    result == usual or (same_notes and result.size < usual.size)
+  }
 
   var file = smallest_file(text, base, large_cells)
   if same_notes and base is some(known) and text.ends_with(known.notes) {
@@ -180,6 +186,14 @@ pub fn restore(file: [u8], base: read Base? = none) -> Restored fails Unreadable
   // Damage is never blamed on the base, and a file that needs a base gives nothing without one.
   claim if fails Mismatch(_) { envelope.is_sealed(file) and file[3] >= 3 }
   claim if succeeds and file[3] >= 3 { base is not none }
+
+  // A file that left its notes out gets the base's, and only if they have the fingerprint it names.
+  claim if succeeds and file[3] >= 5 {
+    match result {
+      :small(contents) => are_named_notes(contents.chart.lettering.notes, contents.excerpts, base)
+      :large(contents) => are_named_notes(contents.chart.lettering.notes, contents.excerpts, base)
+    }
+  }
 
   if envelope.claims_version(file, format.version)
       or envelope.claims_version(file, format.version_with_base)

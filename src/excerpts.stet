@@ -40,6 +40,13 @@ pub fn with_notes(borrowed: read Excerpts?, base: Base) -> Excerpts {
 
 pub fn Excerpts.takes_notes(self) -> Bool { @notes_fingerprint is not none }
 
+// The notes are the base's, and have the fingerprint that the file names.
+pub spec fn are_named_notes(notes: [u8], borrowed: read Excerpts?, given: read Base?) -> Bool {
+  given is some(base)
+    and notes == base.notes
+    and borrowed?.notes_fingerprint == base.notes_fingerprint()
+}
+
 // All of a file's rectangles, in the order that it lists them.
 pub fn all_copies(excerpts: read Excerpts?, repeats: [Repeat]) -> List<Repeat> {
   if excerpts is some(borrowed) { borrowed.listed + repeats } else { copy repeats }
@@ -124,6 +131,10 @@ pub fn read(
   // No file, whoever wrote it, can make an excerpt read outside the base.
   claim if succeeds {
     given is some(base) and all_fit(result.excerpts.listed, shape, base.grid.shape)
+  }
+
+  claim if succeeds and takes_notes {
+    result.notes is some(taken) and are_named_notes(taken, result.excerpts, given)
   }
 
   width = read_varying(edit reader, base_length_scale, max_cells) + 1

@@ -4,7 +4,7 @@ import cursor/bits { Reader }
 import ./bases { Base, Mismatch }
 import ./chart { Chart, Grid, Lettering, Shape, Thread, max_cells, max_notes, max_threads }
 import ./envelope { Version }
-import ./excerpts { Excerpts, Pasted, all_copies }
+import ./excerpts { Excerpts, Pasted, all_copies, are_named_notes }
 import ./fields { Pen, Unreadable, put_varying, read_fixed, read_varying }
 import ./neighbors
 import ./predictor { Predictor }
@@ -61,6 +61,10 @@ pub fn write_without_notes(take contents: Contents, base: Base) -> List<u8> {
 }
 
 pub fn read(file: [u8], base: read Base? = none) -> Contents fails Unreadable | Mismatch {
+  claim if succeeds and file[3] == version_without_notes {
+    are_named_notes(result.chart.lettering.notes, result.excerpts, base)
+  }
+
   contents = envelope.open(file)
   var reader = bits.reader(contents)
   shape = read_shape(edit reader)

@@ -4,7 +4,7 @@ import parallel
 import cursor/bits { Reader }
 import ../bases { Base, Mismatch }
 import ../envelope { Version }
-import ../excerpts { Excerpts, Pasted, all_copies }
+import ../excerpts { Excerpts, Pasted, all_copies, are_named_notes }
 import ../fields { Pen, Unreadable, put_varying, read_varying }
 import ../packed
 import ../range_coder { Cost, one_bit }
@@ -259,6 +259,10 @@ pub fn read(file: [u8], base: read Base? = none) -> Contents fails Unreadable | 
     every repeat in result.repeats {
       is_well_formed(repeat, result.chart.canvas.shape) and holds_in(repeat, result.chart.canvas)
     }
+  }
+
+  claim if succeeds and file[3] == version_without_notes {
+    are_named_notes(result.chart.lettering.notes, result.excerpts, base)
   }
 
   contents = envelope.open(file)
