@@ -1,5 +1,5 @@
 # The packed format, version 1
-Version 2, which is for large charts, follows below, and so do versions 3 and 4, which need a base.
+Version 2, which is for large charts, follows below, and so do versions 3 to 6, which need a base.
 
 | Bytes | What they hold |
 |-|-|
@@ -141,3 +141,11 @@ none, if an excerpt leaves the chart or reads outside the base, or if the excerp
 A cell that excerpts cover takes its stitch from the first of them, and isn't in the code. A repeat may
 read it like any other earlier cell. Where a repeat covers it too, the excerpt's stitch stands in
 version 3, and the repeat's in version 4. In a file from `pack` of version 4, they always agree.
+
+# Versions 5 and 6
+These take their notes from the base. Version 5 is version 3, and version 6 is version 4, with 16 more
+bytes just after the base's fingerprint: the start of the SHA-256 of the base's notes. There may be
+no excerpts.
+
+The file's own notes are empty, and it's refused if their size isn't 0. A base is refused if either
+fingerprint differs, and that of its stitches is tested first.
