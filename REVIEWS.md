@@ -1,5 +1,71 @@
 # Reviews
 
+## 2027-01-08, second review, of 1357576
+One bug, which costs bytes. No wrong chart, lost file or panic was found. The code is the same as in
+the review below, so that one's bug is still open too.
+
+### Bug: a corrected patchwork gets nothing from `--base` if its squares are 8, 16, 24… stitches a side
+The review below had to trim or mirror the chart. Here nothing moves, and one stitch is corrected:
+
+    import random
+    def squares(count, side):
+        r = random.Random(1)
+        rows = ["".join(r.choice("abcdefghijkl") * side for _ in range(count)) for _ in range(count)]
+        return [row + "\n" for row in rows for _ in range(side)]
+    old = "".join(squares(250, 8))
+    open("old.txt", "w").write(old)
+    open("new.txt", "w").write("z" + old[1:])
+
+Then run `pack --base old.txt new.txt new.stc`, and `explain --base old.txt new.stc`.
+
+- **The right answer** is one rectangle from the base with one departure, in about 60 bytes, as with
+  squares of 4 or 10. README.md says that a corrected quilt of this size takes about 120 bytes. NOTES.md
+  says that a copy needs no detailed square if "it's in the same place as in the base". Nor is this
+  chart too cheap to bother with, since it costs over a bit for ten stitches.
+- **The program** writes 54,762 bytes, and says `0% copied, by 0 rectangles`. Even with *itself* as its
+  base, old.txt takes 54,750. The chart comes back exactly.
+
+| Base | Stitches a side | Bytes, with one correction |
+|-|-:|-:|
+| `squares(250, 8)` | 2,000 | 54,762 |
+| `squares(125, 16)` | 2,000 | 14,497 |
+| `squares(50, 40)` | 2,000 | 2,799 |
+| `squares(64, 8)` | 512 | 3,804 |
+| `squares(63, 8)`, which is right | 504 | 59 |
+| `squares(200, 10)`, which is right | 2,000 | 63 |
+
+Squares of 24 and 32 fail too. So do five scattered corrections, a change of one color, and a
+corrected picture that had been enlarged eight times.
+
+### For the owner to decide
+NOTES.md allows each of these misses, but doesn't say how much they can cost. All are large charts
+with no base. "Version 1" is what the first release, 0840ea0, makes of the same chart.
+- **Small motifs on checked ground take five times the room.** With test/quilts.py and
+  `r = random.Random(1)`, `pieced([sprig(40, r) for _ in range(4)], 36, r)` has four sprigs, of 16 to 23
+  stitches a side, 1,296 times in all. It takes 7,980 bytes. With each `.` changed to
+  `"ab"[(x + y) % 2]` it takes 41,274, where version 1 takes 9,105. Fuller motifs of 24 a side are fine.
+- **A woven plaid takes twelve times what `xz -9e` does.** With a new `r`, let `sett` be
+  `"".join(r.choice("abcdef") * r.randint(2, 14) for _ in range(400))`, and each stitch be
+  `sett[x if (x + y) % 4 < 2 else y]`. At 2,000 by 2,000 that takes 70,447 bytes, against 5,704 for xz
+  and 10,981 for version 1. A tartan whose stripes repeat takes up to about 6,000.
+- **Log cabin blocks are hardly copied.** Three blocks of 45 by 45, in strips of 5, were pieced 32 by 32
+  and turned any way. 5% was copied, and the file took 22,182 bytes, against 12,383 for version 1.
+
+### What was tried
+- Rule 8, with files from the builds of 0840ea0, 99b3182, 8b89d88 and c32d9ff. Twelve charts from each
+  opened exactly. The same twelve packed to the same bytes, and unpacked, under valgrind, which has no
+  AVX-512.
+- About 37,000 lines of `explain`, in versions 1 to 4, each worked out again by a separate script. Their
+  places, turns, swaps and numbers of departures matched the charts, as did each share copied.
+- About 3,100 generated pairs of 262,144 to 4,000,000 stitches, many of them long and thin, in 2 to 256
+  threads. Each was packed alone, with the base and with `--same-notes`. All came back exactly, neither
+  option made a file larger, and none took over four seconds.
+- Charts built from a known answer: a design twice over in each orientation, pinwheels, tiled
+  blocks, and a base that was itself, turned, recolored, rearranged or a row or column short.
+- Ribbons of 1 to 63 stitches, triangles, bargello, diagonal stripes, and motifs on patterned ground.
+- File names that are very long, begin with a dash or aren't UTF-8, a private output file, closed
+  standard streams, swapped arguments, and text in UTF-16 or with bare CRs.
+
 ## 2027-01-08, of d41706c
 One bug, which costs bytes. No wrong chart, lost file or panic was found.
 
