@@ -100,6 +100,13 @@ def pieced(blocks, count, rng, recolors=False):
     return rows
 
 
+def patchwork(count, side, seed=1, threads="abcdefghijkl"):
+    """Count by count solid squares, each of that side and in any of the threads."""
+    rng = random.Random(seed)
+    rows = ["".join(rng.choice(threads) * side for _ in range(count)) for _ in range(count)]
+    return [row for row in rows for _ in range(side)]
+
+
 def centered(rows, width, height):
     """The rows, with bare ground all around."""
     above = (height - len(rows)) // 2
