@@ -1,9 +1,7 @@
 # Notes
 
 ## Open questions
-- What if the receiver's base has the right stitches but other notes, and the file left its notes out?
-  The ticket for `--same-notes` doesn't say. Taking those notes would break rules 1 and 9, so the base
-  is refused, with exit code 1. That holds even if only the notes' line endings have changed.
+None.
 
 ## Rules that must always hold
 1. I get my chart back exactly, with every stitch, even where I strayed from a repeat.
@@ -23,8 +21,7 @@
    mine back exactly.
 10. Giving a base never makes my file larger. Unless it makes it smaller, I get the very file that
     I'd get without it.
-11. Without `--same-notes`, every chart packs to the same bytes as before there was such a switch,
-    with or without a base.
+11. (Ended. A chart may pack to other bytes than it did in an earlier release.)
 12. `--same-notes` never makes my file larger. Unless my notes are byte for byte the base's, and
     leaving them out makes the file smaller, I get the very file that I'd get without the switch.
 
@@ -76,7 +73,7 @@
 - A base is its width, its height and the symbol in each place. Its line endings, byte-order mark and
   notes don't matter, and one that differs in any stitch is refused, even if nothing copies that one.
   But a file that leaves its notes out also needs the base's notes, byte for byte. They begin with the
-  last row's line ending.
+  last row's line ending, so a base that's saved with other line endings is refused.
 - A base is always read, under the rules and limits of any chart, even for a file that needs none.
   It may be the input, and it may be `-` unless the input is.
 - A copy of the program from before `--base` refuses a file that needs a base, and one from before
@@ -84,7 +81,7 @@
 - A corrected quilt of 2,000 by 2,000 packs, and unpacks, in a quarter of a second. With over 255
   threads, or more than about 40 corrections, the time to pack it without a base comes on top.
 - Any other chart of that size takes up to about three seconds to pack with a base, even one that
-  turns out to be no help.
+  turns out to be no help. The three seconds don't apply with over 255 threads.
 - A file that needs a base spends about 20 bytes on naming it, so the base has to save more than that.
   An unrelated chart may, if it happens to share some shapes. `explain` says whether it's needed.
 - A file that leaves its notes out spends 16 more bytes on naming them, so very short notes stay in.

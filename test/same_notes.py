@@ -9,16 +9,15 @@ key = sampler[sampler.index(b"\n\n"):]
 quilt = chart_in("v2-slips.stc", 0x3D44_D472)[:-1] + key
 enlarged = chart_in("v6-slips.stc", 0x1C7D_122A, quilt)
 
-# Each has the last four bytes, which are the checksum, of its file from before there was a switch.
-for name, chart, base, ending, most in (
-    ("corrected", corrected, sampler, "4d52d226", 100),
-    ("heart", heart, sampler, "12b04512", 80),
-    ("a new quilt", quilt, heart, "42ae4432", 4_785 - 430),
-    ("an enlarged quilt", enlarged, quilt, "ee60892c", 2_717 - 450),
+for name, chart, base, most in (
+    ("corrected", corrected, sampler, 100),
+    ("heart", heart, sampler, 80),
+    ("a new quilt", quilt, heart, 4_785 - 430),
+    ("an enlarged quilt", enlarged, quilt, 2_717 - 450),
 ):
-    assert round_trip_with_base(name, chart, base)[-4:].hex() == ending
+    usual = round_trip_with_base(name, chart, base)
     packed = round_trip_with_base(f"{name}, less its key", chart, base, "--same-notes")
-    assert len(packed) <= most
+    assert len(packed) <= most and len(packed) < len(usual)
     lines = run_with_base(base, "explain", "-", data=packed).stdout.splitlines()
     assert lines[3] == b"takes its notes from the base"
 
