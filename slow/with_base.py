@@ -11,7 +11,7 @@ import time
 
 sys.path.insert(0, str(pathlib.Path(__file__).resolve().parent.parent / "test"))
 from cooperative import block_quilt
-from quilts import corrected, noise, quilt, round_trip_with_base, sprigs, text, tiles, turned
+from quilts import corrected, noise, patchwork, quilt, round_trip_with_base, sprigs, text, tiles, turned
 
 PROGRAM = os.environ["PROGRAM"] = os.path.abspath(os.environ["PROGRAM"])
 rng = random.Random(1)
@@ -29,6 +29,7 @@ with tempfile.TemporaryDirectory() as folder:
         ("a quilt", quilt(2000, 3, block=60, motif_count=30)),
         ("small blocks", block_quilt(2000, 1, 12, 40)[:2000]),
         ("sprigs", sprigs(2000, 1, 10, 4)),
+        *((f"patchwork in squares of {side}", patchwork(2000 // side, side)) for side in (2, 3, 4, 8, 40)),
     ):
         new = text(corrected(old, 20, rng))
         pathlib.Path("new.txt").write_bytes(new)

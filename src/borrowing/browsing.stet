@@ -13,7 +13,7 @@ import ../growth { Match }
 import ../motley { Hasher }
 import ../patterns { side }
 import ../placement { Placement, Point, Rectangle }
-import ../plan { Plan, Price, pay_in_turn }
+import ../plan { Plan, Price, covered, pay_in_turn }
 import ../range_coder { one_bit }
 import ../repeats { Repeat }
 import ./catalog { Catalog }
@@ -25,6 +25,10 @@ const coarse_catalog_spacing = 4
 const fine_site_spacing = 3
 
 const sites_per_draw = 16
+
+// The lattice may fall between all of a patchwork's seams, or find each too cheap. So this many
+// sites are put right on seams, which is all that a corrected chart needs.
+const seam_sites = 4
 
 // A site that's nearly all covered already, or cheap to code, isn't looked up.
 const least_site_cost = 8 * one_bit
@@ -86,6 +90,8 @@ pub fn find(chart: Chart, take prices: List<Price>, base: Base) -> Found {
     allowance: work_in_advance + work_in_advance_per_cell * (shape.area() + source.area()),
   }
 
+  for part in 0..seam_sites { search.visit_seam(shape.area() * part / seam_sites) }
+
   // The seed is fixed, so a chart always packs to the same file.
   spacing = if shape.area() < least_coarse_cells {
     fine_site_spacing
@@ -110,11 +116,28 @@ fn Search.work(self) -> Int { @spreader.cells_compared + work_per_like * @likes_
 
 fn Search.visit(edit self, site: Point) {
   @allowance += work_per_site
-  share = (@allowance - @work()) / shares
   reach = side + @catalog.spacing - 1
-  if share <= 0 or @plan.estimate(@square_at(site, reach)) < least_site_cost { return }
+  if @plan.estimate(@square_at(site, reach)) >= least_site_cost { @look_up(site) }
+}
+
+// Visits the first cell from that position on that differs from the next one across or down. It
+// says little, so only a match of half the chart is trusted.
+fn Search.visit_seam(edit self, start: Int) {
+  (cells, width) = (@grid.cells[..], @grid.shape.width)
+  for at in start..cells.size - width {
+    if cells[at] != cells[at + width] or (cells[at] != cells[at + 1] and (at + 1) % width != 0) {
+      if @plan.prices[at] != covered { @look_up(Point.of_index(at, @grid.shape), cells.size / 2) }
+      return
+    }
+  }
+}
+
+fn Search.look_up(edit self, site: Point, least_area: Int = 0) {
+  share = (@allowance - @work()) / shares
+  if share <= 0 { return }
 
   var best = @best_match(site, share) else return
+  if best.placement.target.area() < least_area { return }
 
   // Most matches can't even pay for their position, and there's no need to fit those.
   bare = Repeat { placement: best.placement }
