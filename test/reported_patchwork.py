@@ -1,6 +1,6 @@
 #!/usr/bin/env python3
 """Holds the owner's patchwork to the owner's sizes. These are the very charts that were reported."""
-from quilts import expect_refused, patchwork, round_trip_with_base, run, text
+from quilts import centered, expect_refused, patchwork, round_trip_with_base, run, text, turned
 
 for count, side in ((64, 8), (250, 8), (125, 16), (50, 40)):
     old = text(patchwork(count, side))
@@ -8,3 +8,14 @@ for count, side in ((64, 8), (250, 8), (125, 16), (50, 40)):
         packed = round_trip_with_base(f"{count} squares of {side}, with {change} changed", new, old)
         assert len(packed) <= 100
         expect_refused(run("unpack", packed, check=False), 1, f"{count * side} by {count * side}".encode())
+
+fine, king_size, middling = patchwork(150, 4), patchwork(500, 4), patchwork(75, 8)
+for name, new, old, most in (
+    ("a cushion", [row[100:300] for row in fine[100:300]], fine, 100),
+    ("without its top row", king_size[1:], king_size, 100),
+    ("mirrored", turned(patchwork(64, 8), 1), patchwork(64, 8), 100),
+    ("in a border", centered(middling, 620, 620), middling, 200),
+):
+    packed = round_trip_with_base(name, text(new), text(old))
+    assert len(packed) <= most
+    expect_refused(run("unpack", packed, check=False), 1, f"{len(old)} by {len(old)}".encode())
