@@ -2,7 +2,7 @@
 """A patchwork has to be found in its base, whatever its squares and threads, and wherever it was cut."""
 import random
 
-from quilts import corrected, patchwork, round_trip_with_base, text, turned
+from quilts import centered, corrected, patchwork, pieced, quilt, round_trip_with_base, text, turned
 
 rng = random.Random(1)
 
@@ -29,7 +29,39 @@ for side in (*range(1, 13), 16, 24, 32, 40, 64, 100):
             assert size(f"{name}, corrected", corrected(old, 5, rng), old) <= 100
             assert size(f"{name}, recolored", with_a_new_color(old), old) <= 100
 
+            piece = cut(old, rng.randrange(length // 3), rng.randrange(length // 3), 2 * length // 3)
+            assert size(f"{name}, a piece", piece, old) <= 100
+            assert size(f"{name}, a new piece", with_a_new_color(turned(piece, rng.randrange(8))), old) <= 100
+            assert size(f"{name}, trimmed", old[rng.randrange(1, 9):], old) <= 100
+            assert size(f"{name}, turned", turned(old, rng.randrange(1, 8)), old) <= 100
+            outside = length + 2 * rng.randrange(1, 30)
+            assert size(f"{name}, bordered", centered(old, outside, outside), old) <= 200
+
             # A few wide strips cost less than a rectangle, so rule 3 forbids copying them.
             strips = turned(old[:1] * length, rng.randrange(8))
             if side <= 16:
                 assert size(f"{name}, as strips", with_a_new_color(strips), strips) <= 100
+
+
+def uneven(rows):
+    """Each stitch becomes a patch, as wide as its column and as high as its row happen to be."""
+    for _ in range(2):
+        rows = turned([row for row in rows for _ in range(rng.randrange(4, 20))], 4)
+    return rows
+
+
+for kind, old in (
+    ("uneven patches", uneven(patchwork(70, 1))),
+    ("one block all over", [row * 9 for row in patchwork(10, 8)] * 9),
+    ("three blocks", pieced([patchwork(6, 8, seed) for seed in range(3)], 15, rng)),
+    ("patchwork beside motifs", [a + b for a, b in zip(patchwork(60, 8), quilt(480, 1))] * 2),
+):
+    # Listing the threads takes a byte for each.
+    most = 88 + len(set("".join(old)))
+    for way in range(8):
+        piece = turned(cut(old, rng.randrange(100), rng.randrange(100), 600), way)
+        assert size(f"a piece of {kind}", piece, old) <= most
+
+# So few of these squares share a thread that only their colors tell them apart.
+charms = patchwork(75, 8, threads=[chr(0x100 + k) for k in range(250)])
+assert size("a piece of a charm quilt", turned(cut(charms, 13, 27, 560), 5), charms) <= 450
