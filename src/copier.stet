@@ -14,6 +14,7 @@ import ./envelope
 import ./excerpts { Excerpts, all_copies, are_named_notes }
 import ./fields { Unreadable }
 import ./finder
+import ./junctions
 import ./large/audit
 import ./large/canvas { LargeChart }
 import ./large/format { Baseline }
@@ -93,7 +94,7 @@ fn pack_small(chart: Chart, given: read Base?) -> List<u8> {
   repeats = finder.find(chart.grid, prices).repeats
   alone = with_repeats(chart, repeats, none, plain)
   shape = chart.grid.shape
-  found = browsing.find(chart, prices, base).excerpts
+  found = find_excerpts(chart, prices, base)
   repeat_bits = repeats.map(repeat => repeat.bits(shape))
   borrowing = choice.choose(found, prices, shape, base.grid.shape, repeats, repeat_bits)
   if borrowing.repeats.is_empty() { return alone }
@@ -101,6 +102,16 @@ fn pack_small(chart: Chart, given: read Base?) -> List<u8> {
   excerpts = Excerpts(base, borrowing.repeats)
   kept = finder.refit(chart.grid, borrowing.prices, repeats)
   smaller(alone, with_repeats(chart, kept, excerpts, packed.write(chart, [], excerpts)))
+}
+
+// They may overlap, and are yet to be chosen from.
+fn find_excerpts(chart: Chart, prices: [Price], base: Base) -> List<Repeat> {
+  found = browsing.find(chart, prices, base)
+  if junctions.are_worth_a_search(chart.grid.cells, chart.grid.shape, found.excerpts, found.cost) {
+    return browsing.find_patchwork(chart, prices, base).excerpts + found.excerpts
+  }
+
+  found.excerpts
 }
 
 // `plain` is the file with no repeats, which is returned unless they make it smaller.
@@ -137,7 +148,7 @@ fn baseline_of(chart: LargeChart) -> Baseline {
 fn pack_large_with_base(chart: LargeChart, base: Base, large_cells: Int) -> List<u8> {
   (shape, baseline, widened) = (chart.canvas.shape, baseline_of(chart), chart.widened())
   prices = audit.prices_of(chart.canvas, baseline.model)
-  found = browsing.find(widened, prices, base).excerpts
+  found = find_excerpts(widened, prices, base)
 
   // A corrected chart usually takes less than any file of version 2 could, so there's no need to
   // make one.

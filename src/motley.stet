@@ -11,7 +11,7 @@ pub inline fn is_motley(side: Int, edge_count: Int) -> Bool {
 }
 
 // A number for each orientation.
-type Ways = [u32; 8]
+pub type Ways = [u32; 8]
 
 // Each cell of an 8 by 8 square has a random weight. These are the weights of the cells that it
 // becomes as the square is turned.
@@ -37,10 +37,16 @@ pub type Hasher { totals: List<Ways> }
 
 pub fn Hasher.new(threads: Size) -> Hasher { Hasher { totals: List.filled(threads, [u32(0); 8]) } }
 
-// Adds up the product of the weights of every two like stitches, and returns the least such sum of
-// any orientation. So turning the square doesn't change its key. `thread_at` takes x and y.
+// Turning the square doesn't change its key. `thread_at` takes x and y.
 pub inline fn Hasher.key_of(edit self, side: Int, thread_at: fn(Int, Int) -> Int) -> u32 {
-  require side == 6 or side == 8
+  // The least of eight is usually small, and this spreads it out again.
+  (@sums_of(side, thread_at).min() else panic("there are eight")) *% 0x9e37_79b1
+}
+
+// For each orientation, adds up the product of the weights of every two like stitches. That gives
+// the upright sum of any square that this one is a copy of, in that orientation.
+pub inline fn Hasher.sums_of(edit self, side: Int, thread_at: fn(Int, Int) -> Int) -> Ways {
+  require side == 4 or side == 6 or side == 8
 
   margin = (8 - side) / 2
   edit totals = @totals[..]
@@ -60,6 +66,5 @@ pub inline fn Hasher.key_of(edit self, side: Int, thread_at: fn(Int, Int) -> Int
     for x in 0..side { totals[thread_at(x, y)] = [0; 8] }
   }
 
-  // The least of eight is usually small, and this spreads it out again.
-  (sums.min() else panic("there are eight")) *% 0x9e37_79b1
+  sums
 }

@@ -35,6 +35,12 @@ pub fn motley_noise(width: Int, height: Int, threads: Int, seed: Int) -> Grid {
   Grid { shape: Shape { width, height, threads }, cells }
 }
 
+// Each cell becomes a solid square of that side.
+pub fn enlarged(grid: Grid, side: Int) -> Grid {
+  Shape { width, height, threads } = grid.shape
+  drawn(width * side, height * side, threads, (x, y) => grid.cells[y / side * width + x / side])
+}
+
 pub fn lettered(grid: Grid) -> Chart {
   symbols = List.filled_by(grid.shape.threads, n => Char.of(u32(0x10000 + n)) else panic("no such"))
   Chart { grid, lettering: Lettering { symbols } }

@@ -4,20 +4,23 @@
 // the base's catalog, their likes are ranked, and the best few are spread. Some sites are first
 // drawn at random, so that the large matches are found while there's work enough to rank thousands
 // of likes.
+//
+// Patchwork gets a second search, whose sites are its junctions.
 import random
 import ../bases { Base }
 import ../chart { Chart, Grid, Thread }
 import ../excerpts { all_fit }
 import ../fitting { Fitter }
 import ../growth { Match }
+import ../junctions
 import ../motley { Hasher }
 import ../patterns { side }
 import ../placement { Placement, Point, Rectangle }
 import ../plan { Plan, Price, covered, pay_in_turn }
-import ../range_coder { one_bit }
+import ../range_coder { Cost, one_bit }
 import ../repeats { Repeat }
 import ./catalog { Catalog }
-import ./spreading { Lead, Spreader }
+import ./spreading { Design, Lead, Spreader }
 
 // A chart or a base with this many cells is looked at more coarsely.
 const least_coarse_cells = 1 << 18
@@ -38,6 +41,7 @@ const least_site_cost = 8 * one_bit
 const work_in_advance = 1 << 22
 const work_in_advance_per_cell = 4
 const work_per_site = 512
+const work_per_patchwork_cell = 8
 const work_per_like = 16
 
 // An excerpt earns more, since the base is likely to have others, but only until they add up to the
@@ -55,10 +59,12 @@ const most_slips_tried = 4
 // A cell that's this far across and down from a site is in all of its squares.
 const slip_margin = coarse_catalog_spacing - 1
 
-pub data Found { excerpts: List<Repeat>, work: Int }
+// `cost` estimates what the chart takes with those excerpts.
+pub data Found { excerpts: List<Repeat>, cost: Cost, work: Int }
 
 type Search {
   grid: read Grid,
+  symbols: [Char],
   base: read Grid,
   unswapped: [Thread?],
   plan: Plan,
@@ -78,17 +84,14 @@ pub fn find(chart: Chart, take prices: List<Price>, base: Base) -> Found {
   (shape, source) = (chart.grid.shape, base.grid.shape)
   unswapped = base.threads_in(chart.lettering.symbols)
   catalog_spacing = if source.area() < least_coarse_cells { 1 } else { coarse_catalog_spacing }
-  var search = Search {
-    grid: chart.grid,
-    base: base.grid,
+  var search = Search(
+    chart,
+    base.grid,
     unswapped,
-    plan: Plan(shape, prices, source),
-    catalog: Catalog(base.grid, catalog_spacing),
-    hasher: Hasher(shape.threads),
-    spreader: Spreader(base.grid, chart.grid, unswapped),
-    fitter: Fitter(base.grid),
-    allowance: work_in_advance + work_in_advance_per_cell * (shape.area() + source.area()),
-  }
+    Plan(shape, prices, source),
+    Catalog(base.grid, catalog_spacing),
+    :motifs,
+  )
 
   for part in 0..seam_sites { search.visit_seam(shape.area() * part / seam_sites) }
 
@@ -109,7 +112,53 @@ pub fn find(chart: Chart, take prices: List<Price>, base: Base) -> Found {
     for x in 0..shape.width by spacing { search.visit(Point { x, y }) }
   }
 
-  Found { work: search.work(), excerpts: search.plan.repeats }
+  search.finish()
+}
+
+pub fn find_patchwork(chart: Chart, take prices: List<Price>, base: Base) -> Found {
+  claim pay_in_turn(result.excerpts, old prices, chart.grid.shape, base.grid.shape)
+  claim all_fit(result.excerpts, chart.grid.shape, base.grid.shape)
+
+  shape = chart.grid.shape
+  unswapped = base.threads_in(chart.lettering.symbols)
+  listed = Catalog.of_junctions(base.grid, base.symbols)
+  var search =
+    Search(chart, base.grid, unswapped, Plan(shape, prices, base.grid.shape), listed, :patchwork)
+  search.visit_junctions()
+  search.finish()
+}
+
+fn Search.new(
+  chart: Chart,
+  base: Grid,
+  unswapped: [Thread?],
+  take plan: Plan,
+  take listed: Catalog,
+  design: Design,
+) -> Search {
+  claim result.plan == old plan
+
+  Search {
+    grid: chart.grid,
+    symbols: chart.lettering.symbols,
+    base,
+    unswapped,
+    plan,
+    catalog: listed,
+    hasher: Hasher(chart.grid.shape.threads),
+    spreader: Spreader(base, chart.grid, unswapped, design),
+    fitter: Fitter(base),
+    allowance: work_in_advance
+      + work_in_advance_per_cell * (chart.grid.shape.area() + base.shape.area()),
+  }
+}
+
+fn Search.finish(take self) -> Found {
+  claim result.excerpts == old @plan.repeats
+
+  bits = @plan.repeats.sum(excerpt => excerpts.bits_of(excerpt, @grid.shape, @base.shape))
+  cost = bits * one_bit + @plan.estimate(Rectangle.whole(@grid.shape))
+  Found { cost, work: @work(), excerpts: @plan.repeats }
 }
 
 fn Search.work(self) -> Int { @spreader.cells_compared + work_per_like * @likes_tried }
@@ -118,6 +167,16 @@ fn Search.visit(edit self, site: Point) {
   @allowance += work_per_site
   reach = side + @catalog.spacing - 1
   if @plan.estimate(@square_at(site, reach)) >= least_site_cost { @look_up(site) }
+}
+
+fn Search.visit_junctions(edit self) {
+  var passed = 0
+  for position in junctions.all(@grid.cells, @grid.shape) {
+    @allowance += work_per_patchwork_cell * (position - replace(edit passed, position))
+    if @plan.prices[position] != covered {
+      @look_up(junctions.square_around(position, @grid.shape))
+    }
+  }
 }
 
 // Visits the first cell from that position on that differs from the next one across or down. It
@@ -224,7 +283,13 @@ fn Search.ranked_leads(edit self, site: Point, share: Int) -> List<Lead> {
   for y in site.y..min(site.y + spacing, @grid.shape.height - side + 1) {
     for x in site.x..min(site.x + spacing, @grid.shape.width - side + 1) {
       limit = spreader.cells_compared + work_per_like * likes_tried + share / spacing.pow(2)
-      @catalog.for_each_like(@grid, Point { x, y }, edit @hasher, like => {
+      corner = Point { x, y }
+      tags = match spreader.design {
+        :motifs => catalog.tags_at(@grid, corner, edit @hasher) else continue
+        :patchwork => junctions.tags_at(@grid, @symbols, corner, edit @hasher)
+      }
+
+      @catalog.for_each_like(corner, tags, like => {
         likes_tried += 1
         if like is some(seed) and spreader.rank(prices, seed) is some(lead) { leads.push(lead) }
 

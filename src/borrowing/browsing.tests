@@ -1,13 +1,17 @@
 import ../packed
 import ../plan { price_for }
-import ../samples { base_of, drawn, lettered, motley_noise, noise, stamp, turned }
+import ../samples { base_of, drawn, enlarged, lettered, motley_noise, noise, stamp, turned }
 
 // It also checks that the excerpts give exactly the chart's stitches.
-fn search(grid: Grid, old_grid: Grid) -> Found {
+fn search(grid: Grid, old_grid: Grid, design: Design = :motifs) -> Found {
   (chart, base) = (lettered(grid), base_of(old_grid))
   var prices = List<Price>()
   _ = packed.write_watching(chart, [], watch: cost => prices.push(price_for(cost)))
-  found = find(chart, prices, base)
+  found = match design {
+    :motifs => find(chart, prices, base)
+    :patchwork => find_patchwork(chart, prices, base)
+  }
+
   expect packed.read(packed.write(chart, [], excerpts.Excerpts(base, found.excerpts)), base).chart
     == chart
   found
@@ -103,4 +107,31 @@ test "the work stays in step with the two charts' sizes" {
   }) else panic("there are two")
 
   expect 1 << 22 < search(grid, base).work < (1 << 22) + 70 * grid.cells.size
+}
+
+test "a piece of a patchwork is one excerpt, however it's turned, colored and cut" {
+  set_time_limit(120s)
+  patch = each(2, 4, 8)
+  base = enlarged(noise(14, 14, 6, patch), patch)
+  piece = drawn(12 * patch, 11 * patch, 6, (x, y) => {
+    (base.cells[(y + 3) * base.shape.width + x + 1] + 1) % 6
+  })
+
+  grid = turned(piece, each(0..8))
+  [excerpt] = search(grid, base, :patchwork).excerpts else panic("expected just one excerpt")
+  expect excerpt.placement.target == Rectangle.whole(grid.shape)
+}
+
+// Checks in two threads, one in eight of which is astray, so each junction has many lookalikes.
+fn flawed_checks(count: Int, seed: Int) -> Grid {
+  flaws = noise(count, count, 8, seed)
+  enlarged(drawn(count, count, 2, (x, y) => (x + y + Int(flaws.cells[y * count + x] == 0)) % 2), 2)
+}
+
+test "the work stays in step with the two charts' sizes in patchwork too" {
+  set_time_limit(120s)
+  grid = flawed_checks(120, 1)
+  expect 1 << 22
+    < search(grid, flawed_checks(120, 2), :patchwork).work
+    < (1 << 22) + 20 * grid.cells.size
 }

@@ -1,9 +1,10 @@
-// Lists a base's detailed squares by their patterns.
+// Lists a base's detailed squares by their patterns, or else its junctions by their patches.
 //
 // Unlike the chart's own index, it forgets none. A quilt has each block many times over, and the
 // one that a long match goes through may be any of them.
 import parallel
 import ../chart { Grid, Shape }
+import ../junctions
 import ../motley { Hasher, is_motley }
 import ../patterns { side }
 import ../placement { Orientation, Placement, Point }
@@ -16,6 +17,10 @@ const parts = 16
 // `tag` is a hash of the square's pattern, and `key` is one that turning it doesn't change.
 data Entry { key: u32, tag: u32, position: u32 }
 
+inline fn Entry.new(tags: [u32; 8], position: Int) -> Entry {
+  Entry { key: key_of(tags), tag: tags[0], position: u32(position) }
+}
+
 // `starts` has the index of each bucket's first entry, and then the number of entries.
 pub type Catalog { pub readonly spacing: Int, base: Shape, starts: List<u32>, entries: List<Entry> }
 
@@ -26,6 +31,24 @@ pub fn Catalog.new(base: Grid, spacing: Int) -> Catalog {
     entries_in(base, rows * part / parts, rows * (part + 1) / parts, spacing)
   })
 
+  in_buckets(by_part, base.shape, spacing)
+}
+
+// It has the square around each junction, with the tag from `junctions.tags_at`.
+pub fn Catalog.of_junctions(base: Grid, symbols: [Char]) -> Catalog {
+  positions = junctions.all(base.cells, base.shape)
+  by_part = parallel.filled_by(parts, part => {
+    var hasher = Hasher(base.shape.threads)
+    positions[positions.size * part / parts..positions.size * (part + 1) / parts].map(position => {
+      corner = junctions.square_around(position, base.shape)
+      Entry(junctions.tags_at(base, symbols, corner, edit hasher), corner.index(base.shape))
+    })
+  })
+
+  in_buckets(by_part, base.shape, 1)
+}
+
+fn in_buckets(by_part: [List<Entry>], base: Shape, spacing: Int) -> Catalog {
   count = by_part.sum(listed => listed.size)
   var starts = List.filled(count + 2, u32(0))
   for listed in by_part {
@@ -44,7 +67,7 @@ pub fn Catalog.new(base: Grid, spacing: Int) -> Catalog {
     }
   }
 
-  Catalog { spacing, base: base.shape, starts, entries }
+  Catalog { spacing, base, starts, entries }
 }
 
 inline fn bucket_of(key: u32, entry_count: Size) -> Int { (Int(key) * entry_count) >> 32 }
@@ -55,11 +78,7 @@ fn entries_in(base: Grid, first_row: Int, end_row: Int, spacing: Int) -> List<En
     for column in 0..max(base.shape.width - side + 1, 0).ceil_div(spacing) {
       corner = Point { x: column * spacing, y: row * spacing }
       tags = tags_at(base, corner, edit hasher) else continue
-      listed.push(Entry {
-        key: key_of(tags),
-        tag: tags[0],
-        position: u32(corner.index(base.shape)),
-      })
+      listed.push(Entry(tags, corner.index(base.shape)))
     }
   }
 
@@ -67,7 +86,7 @@ fn entries_in(base: Grid, first_row: Int, end_row: Int, spacing: Int) -> List<En
 }
 
 // For each orientation, the tag of a square that this one could be a copy of.
-simd fn tags_at(grid: Grid, corner: Point, edit hasher: Hasher) -> [u32; 8]? {
+pub simd fn tags_at(grid: Grid, corner: Point, edit hasher: Hasher) -> [u32; 8]? {
   var pattern = patterns.pattern_at(grid, corner)
   if pattern.edge_count() < least_edges { return none }
   if is_motley(side, pattern.edge_count()) {
@@ -93,12 +112,10 @@ inline fn key_of(tags: [u32; 8]) -> u32 {
 // returns true. It passes none for a square that only shares a bucket, which takes work too.
 pub inline fn Catalog.for_each_like(
   self,
-  grid: Grid,
   corner: Point,
-  edit hasher: Hasher,
+  tags: [u32; 8],
   visit: fn(Placement?) -> Bool,
 ) {
-  tags = tags_at(grid, corner, edit hasher) else return
   bucket = bucket_of(key_of(tags), @entries.size)
   for entry in @entries[@starts[bucket]..@starts[bucket + 1]] {
     if not tags.has(entry.tag) and not visit(none) { return }

@@ -2,7 +2,8 @@ import ../samples { drawn, motley_noise, noise, stamp, turned }
 
 fn likes(catalog: Catalog, grid: Grid, corner: Point) -> List<Placement> {
   var found = List<Placement>(), hasher = Hasher(grid.shape.threads)
-  catalog.for_each_like(grid, corner, edit hasher, like => {
+  tags = tags_at(grid, corner, edit hasher) else return found
+  catalog.for_each_like(corner, tags, like => {
     if like is some(placed) { found.push(placed) }
     true
   })

@@ -3,7 +3,7 @@
 // A match with a base is often most of the chart, so this differs from ../growth.stet. It crosses
 // any amount of plain ground, and it stops at a patch that has been changed, however much the rest
 // of the line would gain, since other excerpts can go around the patch.
-import ../chart { Grid, Thread }
+import ../chart { Grid, Thread, max_cells }
 import ../growth { Edge, Match, widen }
 import ../placement { Placement, Point, Rectangle }
 import ../plan { Price, covered }
@@ -28,11 +28,16 @@ const most_debt = 14 * departure_debt
 // A long edge makes several moves in its turn, while the cells beside it are still in the cache.
 const length_per_move = 16
 
-// A ray is compared this many cells at a time, and stands for a strip of about this width. It ends
-// after this many steps over plain ground.
+// A ray is compared this many cells at a time, and stands for a strip of about this width.
 const ray_step = 8
 const ray_width = 8
-const most_idle_steps = 8
+
+// A ray ends after so many steps over plain ground, and a bold match has to gain so much to be
+// worth its longer description. But patchwork is all plain ground, in patches of any size.
+pub table Design | most_idle_steps: Int | least_bold_gain: Cost {
+  motifs         | 8                    | 2 * least_step_gain
+  patchwork      | max_cells            | 0
+}
 
 // What one of the base's threads becomes. It takes two cells that agree to be sure, so that one
 // stray stitch doesn't decide the color of a whole motif.
@@ -47,6 +52,7 @@ pub type Spreader {
   base: read Grid,
   grid: read Grid,
   unswapped: [Thread?],
+  pub readonly design: Design,
   swap_cost: Cost,
   departure_cost: Cost,
   guesses: List<Guess>,
@@ -55,11 +61,17 @@ pub type Spreader {
 }
 
 // `unswapped` is from `Base.threads_in`.
-pub fn Spreader.new(base: Grid, grid: Grid, unswapped: [Thread?]) -> Spreader {
+pub fn Spreader.new(
+  base: Grid,
+  grid: Grid,
+  unswapped: [Thread?],
+  design: Design = :motifs,
+) -> Spreader {
   Spreader {
     base,
     grid,
     unswapped,
+    design,
     swap_cost: (base.shape.thread_bits() + grid.shape.thread_bits() + 1) * one_bit,
     departure_cost: (grid.shape.thread_bits() + departure_position_bits) * one_bit,
     guesses: List.filled(base.shape.threads, Guess {}),
@@ -81,7 +93,7 @@ pub fn Spreader.rank(edit self, prices: [Price], seed: Placement) -> Lead? {
     }
 
     var idle_steps = 0
-    while idle_steps < most_idle_steps {
+    while idle_steps < @design.most_idle_steps {
       (longer, added) = widen(ray, edge, ray_step)
       if not @fits(Placement { ..seed, target: added }) { break }
       known = @changes.size
@@ -112,7 +124,7 @@ pub fn Spreader.spread(edit self, prices: [Price], seed: Placement) -> Match? {
 
   // A longer description has to gain something, unless it takes in the chart's margins.
   is_most_of_chart = 2 * progress.found.placement.target.area() > @grid.shape.area()
-  least_gain = tight.gain + if is_most_of_chart { 0 } else { 2 * least_step_gain }
+  least_gain = tight.gain + if is_most_of_chart { 0 } else { @design.least_bold_gain }
   if progress.found.gain >= least_gain { progress.found } else { tight }
 }
 
