@@ -1,6 +1,6 @@
 #!/usr/bin/env python3
 """Holds the owner's patchwork to the owner's sizes. These are the very charts that were reported."""
-from quilts import centered, expect_refused, patchwork, round_trip_with_base, run, text, turned
+from quilts import centered, expect_refused, patchwork, round_trip, round_trip_with_base, run, text, turned
 
 for count, side in ((64, 8), (250, 8), (125, 16), (50, 40)):
     old = text(patchwork(count, side))
@@ -19,3 +19,6 @@ for name, new, old, most in (
     packed = round_trip_with_base(name, text(new), text(old))
     assert len(packed) <= most
     expect_refused(run("unpack", packed, check=False), 1, f"{len(old)} by {len(old)}".encode())
+
+for count in (8, 25):
+    assert round_trip(f"one block, {count * count} times", [row * count for row in patchwork(10, 8)] * count) <= 600
