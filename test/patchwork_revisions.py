@@ -2,17 +2,13 @@
 """A patchwork has to be found in its base, whatever its squares and threads, and wherever it was cut."""
 import random
 
-from quilts import centered, corrected, patchwork, pieced, quilt, round_trip_with_base, text, turned
+from quilts import centered, corrected, cut, patchwork, pieced, quilt, round_trip_with_base, text, turned
 
 rng = random.Random(1)
 
 
 def size(name, rows, old_rows):
     return len(round_trip_with_base(name, text(rows), text(old_rows)))
-
-
-def cut(rows, left, top, length):
-    return [row[left:left + length] for row in rows[top:top + length]]
 
 
 def with_a_new_color(rows):

@@ -113,6 +113,10 @@ def centered(rows, width, height):
     return [row.center(width, ".") for row in [""] * above + rows + [""] * (height - above - len(rows))]
 
 
+def cut(rows, left, top, length):
+    return [row[left:left + length] for row in rows[top:top + length]]
+
+
 def corrected(rows, count, rng):
     """The rows, with that many stitches worked again in any of the usual threads."""
     rows = list(rows)
