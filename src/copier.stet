@@ -24,6 +24,7 @@ import ./large/listing
 import ./large/search
 import ./packed
 import ./plan { Price }
+import ./range_coder { Cost, one_bit }
 import ./repeats { Repeat }
 import ./report
 import ./runs
@@ -89,10 +90,9 @@ fn pack_small(chart: Chart, given: read Base?) -> List<u8> {
   var prices = List<Price>()
   prices.reserve_exact(chart.grid.shape.area())
   plain = packed.write_watching(chart, [], watch: cost => prices.push(plan.price_for(cost)))
-  base = given else return with_repeats(chart, finder.find(chart.grid, prices).repeats, none, plain)
+  (alone, repeats) = pack_small_alone(chart, prices, plain)
+  base = given else return alone
 
-  repeats = finder.find(chart.grid, prices).repeats
-  alone = with_repeats(chart, repeats, none, plain)
   shape = chart.grid.shape
   found = find_excerpts(chart, prices, base)
   repeat_bits = repeats.map(repeat => repeat.bits(shape))
@@ -102,6 +102,33 @@ fn pack_small(chart: Chart, given: read Base?) -> List<u8> {
   excerpts = Excerpts(base, borrowing.repeats)
   kept = finder.refit(chart.grid, borrowing.prices, repeats)
   smaller(alone, with_repeats(chart, kept, excerpts, packed.write(chart, [], excerpts)))
+}
+
+// Packs it without a base, and also returns the repeats that were found.
+fn pack_small_alone(
+  chart: Chart,
+  prices: [Price],
+  take plain: List<u8>,
+) -> (List<u8>, List<Repeat>) {
+  repeats = finder.find(chart.grid, prices).repeats
+  file = with_repeats(chart, repeats, none, plain)
+  if not junctions.are_worth_a_search(chart.grid.cells, chart.grid.shape, repeats, cost_of(file)) {
+    return (file, repeats)
+  }
+
+  patchwork = browsing.find_patchwork(chart, prices, none).excerpts
+  if patchwork.is_empty() { return (file, repeats) }
+
+  both = finder.refit(chart.grid, prices, largest_first(patchwork) + repeats)
+  other = packed.write(chart, both)
+  if other.size < file.size { (other, both) } else { (file, repeats) }
+}
+
+fn cost_of(file: [u8]) -> Cost { 8 * file.size * one_bit }
+
+// In this order, a repeat that another has swallowed no longer pays.
+fn largest_first(repeats: [Repeat]) -> List<Repeat> {
+  repeats.sorted_by(repeat => -repeat.placement.target.area())
 }
 
 // They may overlap, and are yet to be chosen from.
@@ -138,7 +165,21 @@ fn pack_alone(chart: LargeChart) -> (List<u8>, List<Repeat>) {
   (found, baseline) =
     parallel.both_complete(() => search.find(chart.canvas), () => baseline_of(chart))
   repeats = audit.worthwhile(take found.repeats, chart.canvas, baseline.model)
-  (format.write_smaller(chart, repeats, baseline), repeats)
+  file = format.write_smaller(chart, repeats, baseline)
+  shape = chart.canvas.shape
+  if not junctions.are_worth_a_search(chart.canvas.cells, shape, repeats, cost_of(file)) {
+    return (file, repeats)
+  }
+
+  prices = audit.prices_of(chart.canvas, baseline.model)
+  patchwork = browsing.find_patchwork(chart.widened(), prices, none).excerpts
+  if patchwork.is_empty() { return (file, repeats) }
+
+  // They're shortest to list in the order of their starts.
+  var both = ledger.still_paying(chart.canvas, [], largest_first(patchwork + repeats))
+  both.sort_by_int(repeat => repeat.placement.target.corner().index(shape))
+  other = format.write_smaller(chart, both, baseline)
+  if other.size < file.size { (other, both) } else { (file, repeats) }
 }
 
 fn baseline_of(chart: LargeChart) -> Baseline {

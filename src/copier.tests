@@ -2,7 +2,7 @@ import crc
 import ./chart { Thread }
 import ./envelope
 import ./placement { Orientation }
-import ./samples { base_of, drawn, lettered, noise, stamp, turned }
+import ./samples { base_of, drawn, enlarged, lettered, noise, stamp, turned }
 
 fn unpack(file: [u8], base: read Base? = none) -> List<u8> {
   var text = List<u8>()
@@ -61,6 +61,24 @@ test "a large chart of motifs and slips comes back, and is no larger for its rep
   expect explain(file).starts_with("64 by 90 stitches")
   large = canvas.outline(text, 64)?.parse() else panic("it's a chart")
   expect file.size <= format.write_smaller(large, [], format.Baseline(large.canvas, 0)).size
+}
+
+test "a patchwork of turned blocks and slips comes back, in either version" (
+  steps: Steps,
+  seed: u16,
+) {
+  block = enlarged(noise(6, 5, 8, seed), 4)
+  var grid = drawn(64, 90, 8, (_, _) => 0)
+  stamp(edit grid, block, 0, 0)
+  for step in steps {
+    match step {
+      :motif(x, y, way, shift) => stamp(edit grid, turned(block, way), 2 * x, 2 * y + 24, shift)
+      :slip(x, y, thread) => stamp(edit grid, drawn(1, 1, 8, (_, _) => thread), 3 * x, 4 * y)
+    }
+  }
+
+  text = lettered(grid).render()
+  expect unpack(pack(text, large_cells: [0, least_large_cells][seed % 2])) == text
 }
 
 test "a chart that's small, narrow or in very many threads is packed as version 1" {

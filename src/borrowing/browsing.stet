@@ -5,7 +5,8 @@
 // drawn at random, so that the large matches are found while there's work enough to rank thousands
 // of likes.
 //
-// Patchwork gets a second search, whose sites are its junctions.
+// Patchwork gets a second search, whose sites are its junctions. That one can also take the chart
+// as its own base.
 import random
 import ../bases { Base }
 import ../chart { Chart, Grid, Thread }
@@ -15,7 +16,7 @@ import ../growth { Match }
 import ../junctions
 import ../motley { Hasher }
 import ../patterns { side }
-import ../placement { Placement, Point, Rectangle }
+import ../placement { Placement, Point, Rectangle, reads_only_known }
 import ../plan { Plan, Price, covered, pay_in_turn }
 import ../range_coder { Cost, one_bit }
 import ../repeats { Repeat }
@@ -45,7 +46,7 @@ const work_per_patchwork_cell = 8
 const work_per_like = 16
 
 // An excerpt earns more, since the base is likely to have others, but only until they add up to the
-// chart.
+// chart. Patchwork needs no more, and checked ground would waste it.
 const work_per_copied_cell = 32
 const most_rewarded_area = 1 << 14
 
@@ -115,15 +116,22 @@ pub fn find(chart: Chart, take prices: List<Price>, base: Base) -> Found {
   search.finish()
 }
 
-pub fn find_patchwork(chart: Chart, take prices: List<Price>, base: Base) -> Found {
-  claim pay_in_turn(result.excerpts, old prices, chart.grid.shape, base.grid.shape)
-  claim all_fit(result.excerpts, chart.grid.shape, base.grid.shape)
+// With no base, it searches the chart's own earlier cells, and so its excerpts are repeats.
+pub fn find_patchwork(chart: Chart, take prices: List<Price>, base: read Base?) -> Found {
+  claim pay_in_turn(result.excerpts, old prices, chart.grid.shape, base?.grid.shape)
+  claim if base is some(given) {
+    all_fit(result.excerpts, chart.grid.shape, given.grid.shape)
+  } else {
+    every repeat in result.excerpts { reads_only_known(repeat.placement, chart.grid.shape) }
+  }
 
-  shape = chart.grid.shape
-  unswapped = base.threads_in(chart.lettering.symbols)
-  listed = Catalog.of_junctions(base.grid, base.symbols)
+  source = base?.grid else chart.grid
+  symbols = base?.symbols else chart.lettering.symbols
+  unswapped: List<Thread?> = base?.threads_in(chart.lettering.symbols)
+    else List.filled_by(symbols.size, thread => Thread(thread))
+  plan = Plan(chart.grid.shape, prices, base?.grid.shape)
   var search =
-    Search(chart, base.grid, unswapped, Plan(shape, prices, base.grid.shape), listed, :patchwork)
+    Search(chart, source, unswapped, plan, Catalog.of_junctions(source, symbols), :patchwork)
   search.visit_junctions()
   search.finish()
 }
@@ -143,10 +151,10 @@ fn Search.new(
     symbols: chart.lettering.symbols,
     base,
     unswapped,
-    plan,
     catalog: listed,
     hasher: Hasher(chart.grid.shape.threads),
-    spreader: Spreader(base, chart.grid, unswapped, design),
+    spreader: Spreader(base, chart.grid, unswapped, design, is_own_base: plan.base is none),
+    plan,
     fitter: Fitter(base),
     allowance: work_in_advance
       + work_in_advance_per_cell * (chart.grid.shape.area() + base.shape.area()),
@@ -210,7 +218,7 @@ fn Search.look_up(edit self, site: Point, least_area: Int = 0) {
     }
   }
 
-  if @plan.offer(excerpt) {
+  if @plan.offer(excerpt) and @spreader.design is :motifs {
     cells = min(
       min(best.placement.target.area(), most_rewarded_area),
       @grid.shape.area() - @rewarded_cells,

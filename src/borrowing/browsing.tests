@@ -134,4 +134,10 @@ test "the work stays in step with the two charts' sizes in patchwork too" {
   expect 1 << 22
     < search(grid, flawed_checks(120, 2), :patchwork).work
     < (1 << 22) + 20 * grid.cells.size
+
+  // With no prices, nothing is ever covered.
+  prices = List.filled(grid.cells.size, Price(0))
+  expect 1 << 22
+    < find_patchwork(lettered(grid), prices, none).work
+    < (1 << 22) + 20 * grid.cells.size
 }

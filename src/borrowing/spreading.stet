@@ -53,6 +53,7 @@ pub type Spreader {
   grid: read Grid,
   unswapped: [Thread?],
   pub readonly design: Design,
+  is_own_base: Bool,  // The base is the chart itself, so only its earlier cells may be read.
   swap_cost: Cost,
   departure_cost: Cost,
   guesses: List<Guess>,
@@ -66,12 +67,14 @@ pub fn Spreader.new(
   grid: Grid,
   unswapped: [Thread?],
   design: Design = :motifs,
+  is_own_base: Bool = false,
 ) -> Spreader {
   Spreader {
     base,
     grid,
     unswapped,
     design,
+    is_own_base,
     swap_cost: (base.shape.thread_bits() + grid.shape.thread_bits() + 1) * one_bit,
     departure_cost: (grid.shape.thread_bits() + departure_position_bits) * one_bit,
     guesses: List.filled(base.shape.threads, Guess {}),
@@ -216,7 +219,11 @@ fn Spreader.move_edge(
 }
 
 inline fn Spreader.fits(self, placed: Placement) -> Bool {
-  placed.fits_base(@grid.shape, @base.shape)
+  if @is_own_base {
+    placed.is_decodable(@grid.shape)
+  } else {
+    placed.fits_base(@grid.shape, @base.shape)
+  }
 }
 
 inline fn Spreader.gain_of(self, tally: Tally) -> Cost {

@@ -8,6 +8,7 @@ part ledger_rules
 
 import masks
 import ../chart { Shape }
+import ../junctions
 import ../placement { Point, Rectangle, is_in, is_inside, reads_only_known }
 import ../range_coder { Cost, one_bit }
 import ../repeats { Repeat, described_bits, is_taken }
@@ -66,14 +67,25 @@ pub fn still_paying(canvas: Canvas, excerpts: [Repeat], repeats: [Repeat]) -> Li
 
 fn patches_around(canvas: Canvas, excerpts: [Repeat]) -> List<Patch> {
   proved require every excerpt in excerpts { is_inside(excerpt.placement.target, canvas.shape) }
-  claim keeps_new_corners(result, patches_of(canvas), excerpts, canvas.shape)
+  claim keeps_new_corners(result, patches_with_junctions(canvas), excerpts, canvas.shape)
 
-  var patches = patches_of(canvas)
+  var patches = patches_with_junctions(canvas)
   spec first = patches
   for k, excerpt in excerpts {
     invariant keeps_new_corners(patches, first, excerpts[..k], canvas.shape)
 
     cover(edit patches, canvas.shape, excerpt.placement.target)
+  }
+
+  patches
+}
+
+// A patchwork's squares may be in step with the tiles, which then have none of its corners.
+fn patches_with_junctions(canvas: Canvas) -> List<Patch> {
+  var patches = patches_of(canvas)
+  for position in junctions.all(canvas.cells, canvas.shape) {
+    Point { x, y } = Point.of_index(position, canvas.shape)
+    patches[y / 8 * tiles_across(canvas.shape) + x / 8].corners |= u64(1) << (y % 8 * 8 + x % 8)
   }
 
   patches

@@ -1,5 +1,5 @@
 import ../placement { Placement }
-import ../samples { noise }
+import ../samples { drawn, noise }
 import ./helpers { any_rectangle, canvas_of }
 
 fn is_corner(canvas: Canvas, at: Int) -> Bool {
@@ -48,4 +48,10 @@ test "a repeat is used just if its new corners pay for it, and it reads known ce
 
   expect ledger.into_repeats()
     == used.sorted_by(repeat => (repeat.placement.target.top, repeat.placement.target.left))
+}
+
+test "a patchwork has the same corners wherever the grid of tiles falls" {
+  (left, top) = (each(0..8), each(0..8))
+  grid = drawn(40, 40, 3, (x, y) => ((x - left).clamp(0, 31) / 8 + (y - top).clamp(0, 31) / 8) % 3)
+  expect patches_with_junctions(canvas_of(grid)).sum(patch => patch.corners.count_ones()) == 9
 }
