@@ -107,6 +107,19 @@ def patchwork(count, side, seed=1, threads="abcdefghijkl"):
     return [row for row in rows for _ in range(side)]
 
 
+def plaid(side, sett, is_warp=lambda x, y: (x + y) % 4 < 2):
+    """The sett gives the thread of each column, and of each row. The weave says which is on top."""
+    return ["".join(sett[x if is_warp(x, y) else y] for x in range(side)) for y in range(side)]
+
+
+def on_ground(rows, thread_at):
+    """The rows, with their bare ground worked in a pattern."""
+    return [
+        "".join(thread_at(x, y) if thread == "." else thread for x, thread in enumerate(row))
+        for y, row in enumerate(rows)
+    ]
+
+
 def centered(rows, width, height):
     """The rows, with bare ground all around."""
     above = (height - len(rows)) // 2
