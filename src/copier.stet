@@ -1,7 +1,8 @@
 // Packs the text of a chart, and unpacks it.
 //
 // A large chart is packed by the fast code in large/, as version 2. Any other gets the thorough
-// search and the model that learns as it goes, as version 1, whose files have less overhead.
+// search and the model that learns as it goes, as version 1, whose files have less overhead. A
+// large plaid, or a chart on checked ground, is packed both ways.
 //
 // With a base, a chart is also packed just as it would be without. That file is kept unless one
 // with excerpts is smaller. Notes are left out last, from the file that was chosen with them in.
@@ -13,7 +14,7 @@ import ./chart { Chart, Invalid }
 import ./envelope
 import ./excerpts { Excerpts, all_copies, are_named_notes }
 import ./fields { Unreadable }
-import ./finder
+import ./finder { Pace }
 import ./junctions
 import ./large/audit
 import ./large/canvas { LargeChart }
@@ -22,6 +23,7 @@ import ./large/ground
 import ./large/ledger
 import ./large/listing
 import ./large/search
+import ./large/weaves
 import ./packed
 import ./plan { Price }
 import ./range_coder { Cost, one_bit }
@@ -30,6 +32,9 @@ import ./report
 import ./runs
 
 const least_large_cells = 1 << 18
+
+// A smaller file of version 2 is mostly overhead, and isn't worth the time that version 1 takes.
+const least_retried_size = 512
 
 pub fn pack(
   text: [u8],
@@ -62,7 +67,7 @@ fn smallest_file(text: [u8], base: read Base?, large_cells: Int) -> List<u8> fai
     return pack_large(large, base, large_cells)
   }
 
-  pack_small(chart.parse(text), base)
+  pack_small(chart.parse(text), base, :thorough)
 }
 
 // Returns the file as it is, unless it has the base's notes and is smaller without them.
@@ -86,15 +91,18 @@ fn smaller(take first: List<u8>, take other: List<u8>) -> List<u8> {
 }
 
 // Packing without repeats gives each cell its price. It's also what's kept if the prices mislead.
-fn pack_small(chart: Chart, given: read Base?) -> List<u8> {
+fn pack_small(chart: Chart, given: read Base?, pace: Pace) -> List<u8> {
   var prices = List<Price>()
   prices.reserve_exact(chart.grid.shape.area())
   plain = packed.write_watching(chart, [], watch: cost => prices.push(plan.price_for(cost)))
-  (alone, repeats) = pack_small_alone(chart, prices, plain)
-  base = given else return alone
+  base = given else return pack_small_alone(chart, prices, plain, pace).0
+
+  ((alone, repeats), found) = parallel.both_complete(
+    () => pack_small_alone(chart, prices, plain, pace),
+    () => find_excerpts(chart, prices, base),
+  )
 
   shape = chart.grid.shape
-  found = find_excerpts(chart, prices, base)
   repeat_bits = repeats.map(repeat => repeat.bits(shape))
   borrowing = choice.choose(found, prices, shape, base.grid.shape, repeats, repeat_bits)
   if borrowing.repeats.is_empty() { return alone }
@@ -109,10 +117,19 @@ fn pack_small_alone(
   chart: Chart,
   prices: [Price],
   take plain: List<u8>,
+  pace: Pace,
 ) -> (List<u8>, List<Repeat>) {
-  repeats = finder.find(chart.grid, prices).repeats
+  repeats = finder.find(chart.grid, prices, pace).repeats
   file = with_repeats(chart, repeats, none, plain)
-  if not junctions.are_worth_a_search(chart.grid.cells, chart.grid.shape, repeats, cost_of(file)) {
+
+  // A chart that's packed in a hurry is large, and its patchwork has had a search for version 2.
+  if pace is :hurried
+      or not junctions.are_worth_a_search(
+        chart.grid.cells,
+        chart.grid.shape,
+        repeats,
+        cost_of(file),
+      ) {
     return (file, repeats)
   }
 
@@ -153,6 +170,15 @@ fn with_repeats(
 
 fn pack_large(take chart: LargeChart, given: read Base?, large_cells: Int) -> List<u8> {
   ground.number_first(edit chart)
+
+  // This comes first, since a base has to beat the very file that there'd be without it.
+  if weaves.is_woven(chart.canvas) {
+    fast = pack_alone(chart).0
+    if fast.size >= least_retried_size {
+      return smaller(fast, pack_small(chart.widened(), given, :hurried))
+    }
+  }
+
   if given is some(base) {
     pack_large_with_base(chart, base, large_cells)
   } else {

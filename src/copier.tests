@@ -293,6 +293,19 @@ test "a corrected large chart is no larger for its base, however many correction
     or count > 20
 }
 
+fn plaid(seed: Int) -> chart.Grid {
+  sett = noise(32, 1, 6, seed).cells
+  drawn(96, 96, 6, (x, y) => sett[if (x + y) % 4 < 2 { x / 3 } else { y / 3 }])
+}
+
+test "a large plaid is packed in version 1, and a base helps it or else changes nothing" {
+  set_time_limit(120s)
+  text = lettered(plaid(1)).render()
+  expect pack(text, large_cells: 0)[3] == 1
+  expect check_with_base(text, base_of(plaid(1)), large_cells: 0)
+  expect not check_with_base(text, base_of(noise(30, 30, 4, 1)), large_cells: 0)
+}
+
 test "a base that has nothing to give changes nothing, however small either chart is" {
   text = lettered(noise(each(1, 30), each(1, 30), 3, 1)).render()
   expect not check_with_base(text, base_of(noise(each(2, 30), 30, 4, 2)))

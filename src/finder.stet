@@ -22,16 +22,20 @@ const least_seed_cost = 8 * one_bit
 
 // The search earns this many comparisons for each cell that it passes, and skips seeds while it has
 // spent more. So its work is linear even if every square looks like every other.
-const comparisons_per_cell = 128
+pub table Pace | comparisons_per_cell: Int {
+  thorough     | 128
+  hurried      | 48
+}
+
 const comparisons_in_advance = 1 << 22
 
 const prefetch_distance = 16
 
 pub data Found { repeats: List<Repeat>, cells_compared: Int }
 
-type Search { plan: Plan, index: Index, hasher: Hasher, grower: Grower, fitter: Fitter }
+type Search { pace: Pace, plan: Plan, index: Index, hasher: Hasher, grower: Grower, fitter: Fitter }
 
-pub fn find(grid: Grid, take prices: List<Price>) -> Found {
+pub fn find(grid: Grid, take prices: List<Price>, pace: Pace = :thorough) -> Found {
   claim pay_in_turn(result.repeats, old prices, grid.shape, none)
   claim every repeat in result.repeats { reads_only_known(repeat.placement, grid.shape) }
 
@@ -40,6 +44,7 @@ pub fn find(grid: Grid, take prices: List<Price>) -> Found {
 
   var squares = List.filled(shape.width - side + 1, Pattern {})
   var search = Search {
+    pace,
     plan: Plan(shape, prices),
     index: Index(shape),
     hasher: Hasher(shape.threads),
@@ -91,12 +96,12 @@ fn Search.motley_key(edit self, grid: Grid, corner: Point) -> u32 {
 }
 
 fn Search.is_worth_a_lookup(self, corner: Point) -> Bool {
-  @grower.cells_compared < allowance_at(corner, @plan.shape)
+  @grower.cells_compared < allowance_at(corner, @plan.shape, @pace)
     and @plan.estimate(Rectangle.at(corner, side, side)) >= least_seed_cost
 }
 
-fn allowance_at(corner: Point, shape: Shape) -> Int {
-  comparisons_in_advance + comparisons_per_cell * corner.index(shape)
+fn allowance_at(corner: Point, shape: Shape, pace: Pace) -> Int {
+  comparisons_in_advance + pace.comparisons_per_cell * corner.index(shape)
 }
 
 fn Search.best_match(edit self, grid: Grid, pattern: Pattern, corner: Point) -> Match? {
@@ -111,7 +116,7 @@ fn Search.best_match(edit self, grid: Grid, pattern: Pattern, corner: Point) -> 
   var best: Match? = none
   for k, orientation in Orientation.all {
     @index.for_each_like(wanted[k], position => {
-      if grower.cells_compared >= allowance_at(corner, grid.shape) { return }
+      if grower.cells_compared >= allowance_at(corner, grid.shape, @pace) { return }
       seed = Placement.of_squares(corner, orientation, Point.of_index(position, grid.shape), side)
       found = grower.grow(grid, prices, seed) else return
       if found.gain > (best?.gain else 0) { best = found }

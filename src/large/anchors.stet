@@ -136,7 +136,7 @@ pub inline fn is_telling_motley(tile: Tile, edge_count: Int) -> Bool {
 // Estimates how many anchors a chart may have, from a sample of it.
 pub simd fn expected_anchors(canvas: Canvas) -> Size {
   var sampled = 0, by_place = 0
-  canvas.sample_tiles(tile => {
+  canvas.sample_tiles((_, tile) => {
     (across, down) = edges_of(tile)
     sampled += 1
     if not is_telling(across, down)

@@ -3,6 +3,7 @@ import masks
 import parallel
 import random
 import ../chart { Chart, Grid, Lettering, Shape, Thread, byte_order_mark, max_cells, max_notes }
+import ../placement { Point }
 import ./lookup { Lookup, load, store }
 import ./tiles { Tile, load_tile }
 
@@ -16,14 +17,14 @@ pub data Canvas { shape: Shape, cells: List<u8> } where cells.size == shape.area
 const cells_per_sample = 2048
 const least_samples = 2048
 
-// Visits tiles from all over the chart. The seed is fixed, so a chart always packs to the same
-// file.
-pub inline fn Canvas.sample_tiles(self, visit: fn(Tile)) {
+// Visits tiles from all over the chart, each with its first cell. The seed is fixed, so a chart
+// always packs to the same file.
+pub inline fn Canvas.sample_tiles(self, visit: fn(Point, Tile)) {
   (columns, rows) = (max(@shape.width - 7, 0), max(@shape.height - 7, 0))
   var rng = random.new(1)
   for _ in 0..min(max(@cells.size / cells_per_sample, least_samples), columns * rows / 64) {
     (x, y) = (rng.below(columns), rng.below(rows))
-    visit(load_tile(@cells, y * @shape.width + x, u32(@shape.width)))
+    visit(Point { x, y }, load_tile(@cells, y * @shape.width + x, u32(@shape.width)))
   }
 }
 

@@ -22,7 +22,7 @@ const votes_per_lead = 8
 // many more votes than one where a picture just passes from one color to the next.
 simd fn ground_of(canvas: Canvas) -> u8 {
   var votes = List.filled(canvas.shape.threads, 0)
-  canvas.sample_tiles(tile => {
+  canvas.sample_tiles((_, tile) => {
     (across, down) = edges_of(tile)
     others = masks.bitmask_x64(k => tile[k] != tile[0])
     if others & top_three_rows == 0 and across != 0 and down != 0 {
