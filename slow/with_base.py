@@ -39,6 +39,14 @@ with tempfile.TemporaryDirectory() as folder:
             print(f"  {command} takes {median * 1000:.0f} ms")
             assert median < 0.25
 
+    old = patchwork(500, 4)
+    patch = [row[:800] + "zzzz" + row[804:] for row in old[1000:1004]]
+    pathlib.Path("new.txt").write_bytes(text(old[:1000] + patch + old[1004:]))
+    pathlib.Path("base.txt").write_bytes(text(old))
+    median = sorted(seconds("pack", "--base", "base.txt", "new.txt", "-") for _ in range(5))[2]
+    print(f"a patchwork with one new square takes {median * 1000:.0f} ms")
+    assert median < 0.25
+
     speckled = noise(8192, 1, "abcdefghijklmnop")
     column = ["x", "o", "."] * ((1 << 26) // 3)
     for name, rows, old in (

@@ -219,8 +219,8 @@ fn pack_large_with_base(chart: LargeChart, base: Base, large_cells: Int) -> List
 
   // A corrected chart usually takes less than any file of version 2 could, so there's no need to
   // make one.
-  if choice.sole(found, prices, shape) is some(excerpt) {
-    corrected = packed.write(widened, [], Excerpts(base, [excerpt]))
+  if choice.corrected(largest_first(found), prices, shape, base.grid.shape) is some(listed) {
+    corrected = packed.write(widened, [], Excerpts(base, listed))
     if corrected.size < format.least_size(chart) { return corrected }
   }
 

@@ -33,6 +33,9 @@ const least_run = 4
 // A patch costs about a byte. Patchwork is worth a search if it's a sixteenth of the whole cost.
 const most_cost_per_junction = 16 * 8 * one_bit
 
+// Fewer than this couldn't pay for a rectangle.
+const least_junctions = 8
+
 // Another search couldn't do much better than the few largest copies, so their patchwork doesn't
 // count. It takes this many to go around a patch that was changed.
 const trusted_copies = 4
@@ -52,7 +55,7 @@ pub fn are_worth_a_search<T: Equal + Plain>(
     })
   })
 
-  counts.sum() * most_cost_per_junction > cost
+  counts.sum() >= least_junctions and counts.sum() * most_cost_per_junction > cost
 }
 
 data Scan { junctions: List<u32> = [], in_runs: List<u32> = [] }
@@ -64,7 +67,7 @@ const scan_width = 61
 // cells belongs to a solid 2 by 2 square, on the side away from the others.
 simd fn scan<T: Equal + Plain>(cells: [T], shape: Shape, part: Int) -> Scan {
   (width, rows) = (shape.width, max(shape.height - side + 1, 0))
-  var found = Scan {}, run = 0
+  var found = Scan {}, run = least_run
   for y in margin + rows * part / parts..margin + rows * (part + 1) / parts {
     for x in margin..width - margin + 1 by scan_width {
       at = y * width + x - 2

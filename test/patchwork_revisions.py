@@ -25,6 +25,12 @@ for side in (*range(1, 13), 16, 24, 32, 40, 64, 100):
             assert size(f"{name}, corrected", corrected(old, 5, rng), old) <= 100
             assert size(f"{name}, recolored", with_a_new_color(old), old) <= 100
 
+            # It takes four rectangles to go around a square, and a few dozen squares can't pay for those.
+            left, top = (side * rng.randrange(1, length // side) - shift for _ in range(2))
+            patch = [row[:left] + "z" * side + row[left + side:] for row in old[top:top + side]]
+            if side <= 40:
+                assert size(f"{name}, with a new square", old[:top] + patch + old[top + side:], old) <= 150
+
             piece = cut(old, rng.randrange(length // 3), rng.randrange(length // 3), 2 * length // 3)
             assert size(f"{name}, a piece", piece, old) <= 100
             assert size(f"{name}, a new piece", with_a_new_color(turned(piece, rng.randrange(8))), old) <= 100

@@ -240,6 +240,9 @@ fn Search.is_exact(self, found: Match) -> Bool {
 // The base may have the very block that was moved, and a square with one of its slips leads only
 // there. Failing that, another site has other likes.
 fn Search.second_looks(self, excerpt: Repeat) -> List<Point> {
+  // Those sites wouldn't be junctions.
+  if @spreader.design is :patchwork { return [] }
+
   target = excerpt.placement.target
   var offsets = List<Int>()
   for k in 0..min(excerpt.departures.size, most_slips_tried) {

@@ -4,7 +4,7 @@
 // and one repeat for all the excerpts of a wallpaper.
 import ../chart { Shape }
 import ../excerpts { all_fit }
-import ../placement { Rectangle }
+import ../placement { Placement, Rectangle }
 import ../plan { Plan, Price, pay_in_turn }
 import ../range_coder { Cost, one_bit }
 import ../repeats { Repeat }
@@ -15,16 +15,34 @@ const ratio_scale = 1 << 20
 data Bid { target: Rectangle, cost: Cost, excerpt: Int? }
 
 // A few stray stitches cost about this much, and aren't worth a search for repeats.
-const most_left_by_sole = 256 * one_bit
+const most_left_by_corrected = 256 * one_bit
 
-// Returns the excerpt that's most of the chart, if it leaves nearly nothing to code.
-pub fn sole(found: [Repeat], prices: [Price], shape: Shape) -> Repeat? {
-  claim if result is some(excerpt) { found.has(excerpt) }
+// Returns the largest excerpt, with any others that carry it on around a patch that was changed, if
+// they're most of the chart and leave nearly nothing to code.
+pub fn corrected(
+  found: [Repeat],
+  take prices: List<Price>,
+  shape: Shape,
+  base: Shape,
+) -> List<Repeat>? {
+  claim if result is some(chosen) {
+    pay_in_turn(chosen, old prices, shape, base) and all_fit(chosen, shape, base)
+  }
 
-  giant = try found.first_where(excerpt => 2 * excerpt.placement.target.area() > shape.area())
-  left = price_of(Rectangle.whole(shape), prices, shape)
-    - price_of(giant.placement.target, prices, shape)
-  if left <= most_left_by_sole { giant } else { none }
+  claim if result is some(chosen) {
+    every excerpt in chosen { found.has(excerpt) }
+  }
+
+  largest = (try found.max_by(excerpt => excerpt.placement.target.area())).placement
+  in_line =
+    found.filter(excerpt => Placement { ..excerpt.placement, target: largest.target } == largest)
+  plan = choose(in_line, prices, shape, base, [], [])
+  is_most = 2 * plan.repeats.sum(excerpt => excerpt.placement.target.area()) > shape.area()
+  if is_most and plan.estimate(Rectangle.whole(shape)) <= most_left_by_corrected {
+    plan.repeats
+  } else {
+    none
+  }
 }
 
 // `repeat_bits` has what a file spends on each repeat. The plan's repeats are the excerpts.
@@ -38,6 +56,7 @@ pub fn choose(
 ) -> Plan {
   claim pay_in_turn(result.repeats, old prices, shape, base)
   claim all_fit(result.repeats, shape, base)
+  claim every excerpt in result.repeats { found.has(excerpt) }
 
   var bids = List<Bid>()
   for k, repeat in repeats {

@@ -1,3 +1,5 @@
+import ../placement { Point }
+
 fn columns(left: Int, right: Int, excerpt: Int?) -> Bid {
   Bid { target: Rectangle { left, top: 0, right, bottom: 1 }, cost: 15, excerpt }
 }
@@ -18,4 +20,20 @@ test "a cheap excerpt wins from a dear repeat that gains a little more" {
 
 test "a repeat wins a tie, since it needs no base" {
   expect winners_of([columns(0, 4, none), columns(0, 4, 0)]) == []
+}
+
+test "a corrected chart's excerpts have to lie the same way in the base, and leave little" {
+  shape = Shape { width: 100, height: 1, threads: 1 }
+  [first, rest, moved] = [(0, 60, 0), (62, 38, 62), (62, 38, 0)].map(
+    ((x, width, source)) => Repeat {
+      placement: Placement(Rectangle.at(Point { x, y: 0 }, width, 1), :upright, Point {
+        x: source,
+        y: 0,
+      }),
+    }
+  ) else panic("there are three")
+
+  prices = List.filled(100, Price(10 * one_bit))
+  expect corrected([first, moved, rest], prices, shape, shape) == [first, rest]
+  expect corrected([first, moved], prices, shape, shape) is none
 }
