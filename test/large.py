@@ -22,6 +22,9 @@ for (name, rows), old_size in zip(charts(), (51_965, 38_384, 42_763, 564_929)):
         files.add(run("pack", text(rows)).stdout)
     assert len(files) == 1
 
+    # Version 1 would take fifty times as long.
+    assert files.pop()[3] == 2
+
 # In version 1 these three took 46,901, 72,945 and 32,902 bytes.
 for cells_per_slip, most in ((100, 44_500), (50, 84_000)):
     rows = block_quilt(1200, 1, 12, 60, motif_count=20, cells_per_slip=cells_per_slip)
@@ -50,12 +53,15 @@ assert round_trip("wallpaper", [row * 125 for row in noise(16, 1, "abcde")] * 12
 
 # The sample that estimates this chart's cost falls on its speckled edge, and so it's far too high.
 # Copying the ground would take 8,179 bytes and not 7,222, since each slip is then two departures.
-rng = random.Random(1)
-ground = [bytearray((row * 334)[:990].encode()) for row in (noise(3, 1, ".x") * 334)[:1000]]
-for _ in range(1500):
-    ground[rng.randrange(1000)][rng.randrange(990)] = ord("o")
-edged = [row.decode() + edge[:10] for row, edge in zip(ground, noise(1000, 1, "abcdefgh"))]
-assert b"by 0 rectangles\n" in explain(run("pack", text(edged)).stdout)
+# The first ground counts as checked, so it takes the second to try version 2.
+for seed, version in ((1, 1), (2, 2)):
+    rng = random.Random(1)
+    ground = [bytearray((row * 334)[:990].encode()) for row in (noise(3, seed, ".x") * 334)[:1000]]
+    for _ in range(1500):
+        ground[rng.randrange(1000)][rng.randrange(990)] = ord("o")
+    edged = [row.decode() + edge[:10] for row, edge in zip(ground, noise(1000, 1, "abcdefgh"))]
+    packed = run("pack", text(edged)).stdout
+    assert packed[3] == version and b"by 0 rectangles\n" in explain(packed)
 
 # A motif of 576 stitches in three threads holds 114 bytes, and here it's the only thing to find.
 speckled, motif = noise(2000, 1, "abcde"), noise(24, 2, "abc")

@@ -12,6 +12,7 @@ import ./tiles { edges_of }
 // Each sampled tile that has a corner tries one. This is the share that has to be in such a
 // pattern.
 const corners_per_vote = 8
+const most_corners = 400
 
 // A weave that repeats within 32 stitches also repeats at one of these distances.
 const least_period = 9
@@ -28,7 +29,7 @@ pub simd fn is_woven(canvas: Canvas) -> Bool {
   canvas.sample_tiles((start, tile) => {
     (across, down) = edges_of(tile)
     found = (across | across >> 8) & (down | down >> 1)
-    if found == 0 { return }
+    if found == 0 or corners == most_corners { return }
 
     first = found.trailing_zeros()
     corner = Point { x: start.x + first % 8, y: start.y + first / 8 }
