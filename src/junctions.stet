@@ -7,7 +7,7 @@ import parallel
 import ./chart { Grid, Shape, Thread }
 import ./motley { Hasher }
 import ./patterns { side }
-import ./placement { Point }
+import ./placement { Point, Rectangle }
 import ./range_coder { Cost, one_bit }
 import ./repeats { Repeat }
 
@@ -30,8 +30,10 @@ pub fn all<T: Equal + Plain>(cells: [T], shape: Shape) -> List<u32> {
 // A box in a motif has junctions too. In patchwork, this many come with no other corner between.
 const least_run = 4
 
-// A patch costs about a byte. Patchwork is worth a search if it's a sixteenth of the whole cost.
-const most_cost_per_junction = 16 * 8 * one_bit
+// Patchwork is worth a search if it has this share of the chart's corners, or if what's uncovered
+// of it has this share of the cost.
+const shares = 16
+const junction_cost = 8 * one_bit
 
 // Fewer than this couldn't pay for a rectangle.
 const least_junctions = 8
@@ -47,18 +49,32 @@ pub fn are_worth_a_search<T: Equal + Plain>(
   found: [Repeat],
   cost: Cost,
 ) -> Bool {
+  scans = parallel.filled_by(parts, part => scan(cells, shape, part))
+  in_runs = scans.flat_map(scanned => scanned.in_runs)
   targets = found.map(repeat => repeat.placement.target).sorted_by(target => -target.area())
-  trusted = targets.first_items(trusted_copies)
-  counts = parallel.filled_by(parts, part => {
-    scan(cells, shape, part).in_runs.count(at => {
-      not trusted.any(target => target.has(Point.of_index(at, shape)))
-    })
-  })
+  count = count_outside(targets.first_items(trusted_copies), in_runs, shape)
+  if count < least_junctions { return false }
+  if count * shares > scans.sum(scanned => scanned.corners) { return true }
 
-  counts.sum() >= least_junctions and counts.sum() * most_cost_per_junction > cost
+  least_uncovered = cost / shares / junction_cost
+  count > least_uncovered and count_outside(targets, in_runs, shape) > least_uncovered
 }
 
-data Scan { junctions: List<u32> = [], in_runs: List<u32> = [] }
+// The positions are in reading order.
+fn count_outside(targets: [Rectangle], positions: [u32], shape: Shape) -> Int {
+  var is_outside = List.filled(positions.size, true)
+  for target in targets {
+    for y in target.top..target.bottom {
+      first = positions.partition_point(at => at < y * shape.width + target.left)
+      end = positions.partition_point(at => at < y * shape.width + target.right)
+      is_outside[first..end].fill(false)
+    }
+  }
+
+  is_outside.count(outside => outside)
+}
+
+data Scan { junctions: List<u32> = [], in_runs: List<u32> = [], corners: Int = 0 }
 
 // Of 64 columns, the first two and the last one are only neighbors.
 const scan_width = 61
@@ -77,6 +93,7 @@ simd fn scan<T: Equal + Plain>(cells: [T], shape: Shape, part: Int) -> Scan {
       var corners = wanted & across & (down | down <<% 1)
       if corners == 0 { continue }
 
+      found.corners += corners.count_ones()
       ragged = unlike(cells, at - width, width) | unlike(cells, at + width, width)
       var left = corners
         & ~(across <<% 1 | across >> 1)
@@ -110,8 +127,10 @@ fn unlike_at_end<T: Equal + Plain>(cells: [T], at: Int, distance: Int) -> u64 {
 }
 
 // Which of 4 by 4 patches share a thread is usually enough to tell them from any others. With fewer
-// threads among them than this, it takes 6 by 6.
+// threads among them than this, it takes 6 by 6, unless they're so large that a chart can't have
+// many.
 const least_telling_threads = 3
+const least_rare_span = 128
 
 // With more than this, hardly any share one, so their symbols have to count too.
 const most_telling_threads = 13
@@ -134,15 +153,15 @@ pub simd fn tags_at(grid: Grid, symbols: [Char], corner: Point, edit hasher: Has
     colors = colors +% (mixed ^ (mixed >> 15))
   }
 
-  var tags = if threads < least_telling_threads {
+  // The patches' sizes count too, in a way that turning doesn't change.
+  span = columns[4] - columns[1] + rows[4] - rows[1]
+  var tags = if threads < least_telling_threads and span < least_rare_span {
     hasher.sums_of(6, (across, down) => cells[rows[down] * width + columns[across]])
   } else {
     hasher.sums_of(4, (across, down) => near[4 * down + across])
   }
 
-  // The patches' sizes count too, in a way that turning doesn't change.
-  var salt = u32(columns[4] - columns[1] + rows[4] - rows[1])
-  if threads > most_telling_threads { salt ^= colors }
+  salt = if threads > most_telling_threads { colors ^ u32(span) } else { u32(span) }
   for edit tag in tags { tag = tag +% salt }
   tags
 }

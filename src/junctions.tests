@@ -1,4 +1,4 @@
-import ./placement { Placement, Rectangle }
+import ./placement { Placement }
 import ./samples { drawn, enlarged, lettered, noise, stamp, turned }
 
 fn is_junction(grid: Grid, at: Int) -> Bool {
@@ -52,12 +52,23 @@ test "other patches give other tags, in few threads or many" {
   expect Set.of(tags).size == 50
 }
 
-test "patchwork is worth a search, unless it's copied already or is little of the cost" {
+test "patchwork is worth a search, unless it's copied already" {
   Grid { shape, cells } = enlarged(noise(12, 12, 9, 1), each(2, 8))
   whole = Repeat { placement: Placement(Rectangle.whole(shape), :upright, Point { x: 0, y: 0 }) }
   expect are_worth_a_search(cells, shape, [], 1000 * one_bit)
   expect not are_worth_a_search(cells, shape, [whole], 1000 * one_bit)
-  expect not are_worth_a_search(cells, shape, [], 100_000 * one_bit)
+}
+
+test "among many other corners, it has to be enough of the cost, and not copied in pieces" {
+  var grid = noise(100, 100, 9, 1)
+  stamp(edit grid, enlarged(noise(12, 12, 9, 1), 4), 0, 0)
+  strips = List.filled_by(48, y => Repeat {
+    placement: Placement(Rectangle.at(Point { x: 0, y }, 48, 1), :upright, Point { x: 0, y }),
+  })
+
+  expect are_worth_a_search(grid.cells, grid.shape, [], 1000 * one_bit)
+  expect not are_worth_a_search(grid.cells, grid.shape, [], 100_000 * one_bit)
+  expect not are_worth_a_search(grid.cells, grid.shape, strips, 1000 * one_bit)
 }
 
 test "boxes among other motifs aren't patchwork" {
