@@ -4,7 +4,7 @@ import pathlib
 import sys
 
 sys.path.insert(0, str(pathlib.Path(__file__).resolve().parent.parent / "test"))
-from quilts import noise, round_trip, tiles
+from quilts import noise, on_ground, patchwork, plaid, round_trip, sprigs, tiles
 
 
 def checkered(rows, others):
@@ -20,5 +20,11 @@ round_trip("motley noise", checkered(noise(8192, 1, "abcdefgh"), noise(8192, 2, 
 lookalikes = tiles(8192, 1)
 round_trip("lookalike tiles", lookalikes)
 round_trip("motley tiles", checkered(lookalikes, [row.replace(".", "a").replace("x", "b") for row in lookalikes]))
+for threads in ("ab", "abcdefghijkl"):
+    round_trip(f"fine patchwork in {len(threads)} threads", patchwork(4096, 2, threads=threads))
+round_trip("a plaid", plaid(8192, patchwork(1200, 7)[0]))
+for side in (1, 2):
+    checked = on_ground(sprigs(8192, 1, 10, 4), lambda x, y: "ab"[(x // side + y // side) % 2])
+    round_trip(f"sprigs on checks of {side}", checked)
 round_trip("one column", ["x"] * (1 << 26))
 round_trip("one row", ["xo." * ((1 << 26) // 3)])

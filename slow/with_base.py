@@ -55,6 +55,8 @@ with tempfile.TemporaryDirectory() as folder:
         ("unrelated tiles", tiles(8192, 1), tiles(8192, 5)),
         ("unrelated quilts", quilt(8192, 1, 100, 40), quilt(8192, 2, 100, 40)),
         ("the same blocks", block_quilt(8192, 1, 12, 40), block_quilt(8000, 1, 12, 40)),
+        ("unrelated patchwork", patchwork(4096, 2), patchwork(4096, 2, 2)),
+        ("turned patchwork", turned(patchwork(1024, 8)[3:], 5), patchwork(1024, 8)),
         ("a corner of the base", [row[:100] for row in speckled[-100:]], speckled),
         ("one column from one row", column, ["".join(column)]),
     ):
