@@ -1,5 +1,6 @@
 # The packed format, version 1
 Version 2, which is for large charts, follows below, and so do versions 3 to 6, which need a base.
+A large chart may be in version 1 too.
 
 | Bytes | What they hold |
 |-|-|

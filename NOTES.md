@@ -10,9 +10,9 @@ None.
 3. A rectangle is used only when its description costs less than the estimated cost of the new
    stitches that it covers.
 4. A motif that I repeat is found, however I turn it, flip it or change its colors, and even if none
-   of its stitches is like the one beside it.
-5. Packing a large chart doesn't take all day: the search never compares every pair of positions.
-   With a base, its work stays in step with the two charts' sizes.
+   of its stitches is like the one beside it. A block of patchwork counts as a motif.
+5. Packing a large chart doesn't take all day: the search never compares every pair of positions,
+   whatever the texture. With a base, its work stays in step with the two charts' sizes.
 6. A file that was damaged on the phone line is refused. It never gives me a wrong chart, and it's
    never reported as having the wrong base.
 7. A run that fails leaves my files as they were.
@@ -24,20 +24,29 @@ None.
 11. (Ended. A chart may pack to other bytes than it did in an earlier release.)
 12. `--same-notes` never makes my file larger. Unless my notes are byte for byte the base's, and
     leaving them out makes the file smaller, I get the very file that I'd get without the switch.
+13. Whether my patchwork is found, in the base or earlier in the chart, doesn't hang on a lucky size of
+    square, or on where I cut it.
 
 ## Other rules
 - A chart is *large* if it has at least 262,144 stitches (512 by 512), at least 64 each way, and at
   most 255 threads. Any other is packed in version 1, by slower code that looks harder. A file that
   needs a base is in version 3 or 4, or in 5 or 6 if it takes its notes from the base.
-- A copy of the program from before version 2 refuses a large chart's file, and has to be updated.
+- A large chart is also packed in version 1, and the smaller file is kept, if about an eighth or more
+  of its detail is a woven plaid or checked ground. The weave has to repeat within 32 stitches, and
+  the checks have to be in two or three threads and reach about 100 stitches each way. This is skipped
+  if the file is under 512 bytes already. Sprigs on plain stripes don't count, and can take two and a
+  half times what version 1 would.
+- At 2,000 by 2,000, a patchwork, a plaid or a chart on checked ground takes up to three seconds to
+  pack, and under one to unpack. At the largest size it takes up to a minute to pack.
+- A copy of the program from before version 2 refuses most large charts' files, and has to be updated.
 - A chart in over 255 threads is slow. A king-size quilt takes a second to pack, and noise of the
   largest size takes two minutes.
 - A chart is a grid of text, and the program converts nothing else into one. Backstitch and part
   stitches need symbols of their own.
 - A chart packs to the same file on any number of cores.
 - A rectangle isn't always found, since the search takes shortcuts. That costs bytes, never stitches.
-  - A repeat has to have an exact 6 by 6 square with some detail, where the search looks: at every
-    third row and column. A chart that's under 6 stitches wide or high gets no copies.
+  - Unless it's patchwork, a repeat has to have an exact 6 by 6 square with some detail, where the search
+    looks: at every third row and column. A chart that's under 6 stitches wide or high gets no copies.
   - In a large chart the squares are 8 by 8, and the search looks at about one in 32 of the detailed
     ones. So on busy ground, a motif that's under about 20 stitches a side may be missed, and so may
     one that's nearly all straight lines. A border has to be at least 6 stitches deep.
@@ -52,6 +61,13 @@ None.
     that merges two threads.
   - Cells are decoded row by row. A motif that's turned or upside down, in the same rows as its only
     source, can be copied only in part. A mirrored or upright one can be copied whole.
+- *Patchwork* is solid patches that meet edge to edge, each at least 2 stitches a side. Log cabin blocks,
+  bricks and enlarged pictures count too. Patches with a one-stitch line between them don't, and are
+  found only as motifs are.
+  - A copy of patchwork, from the chart or the base, has to span 4 by 4 patches, or 6 by 6 small ones
+    in two threads. If nearly all of those have different threads, they have to keep their colors.
+  - It may be passed over if it's under about a sixteenth of the chart's cost, or if the whole chart
+    is just a few dozen patches, which can't always pay for a rectangle (3).
 - In a large chart, copies are cheapest on the one ground that most of its motifs are worked on,
   whatever outline or frame is around them. Small motifs on any other, as on patchwork, take about
   half as much again, and very small ones about twice as much.
@@ -78,8 +94,9 @@ None.
   It may be the input, and it may be `-` unless the input is.
 - A copy of the program from before `--base` refuses a file that needs a base, and one from before
   `--same-notes` refuses a file that leaves its notes out.
-- A corrected quilt of 2,000 by 2,000 packs, and unpacks, in a quarter of a second. With over 255
-  threads, or more than about 40 corrections, the time to pack it without a base comes on top.
+- A corrected quilt or patchwork of 2,000 by 2,000 packs, and unpacks, in a quarter of a second. With
+  over 255 threads, or more than about 40 corrections, the time to pack it without a base comes on top.
+  So it does for a plaid or checked ground, to keep rule 10.
 - Any other chart of that size takes up to about three seconds to pack with a base, even one that
   turns out to be no help. The three seconds don't apply with over 255 threads.
 - A file that needs a base spends about 20 bytes on naming it, so the base has to save more than that.
@@ -88,8 +105,10 @@ None.
 - `--same-notes` doesn't change which rectangles are copied.
 - If the base isn't a chart and the packed file is damaged too, it's the base that's reported.
 - A copy from the base isn't always found either.
-  - It has to have an exact 6 by 6 square with some detail, unless it's in the same place as in the
-    base. If either chart has 262,144 stitches or more, a motif that's under about 16 a side may be missed.
+  - It has to have an exact 6 by 6 square with some detail, unless it's patchwork or in the same place
+    as in the base. If either chart has 262,144 stitches or more, a motif that's under about 16 a side may
+    be missed.
   - If the base has a motif hundreds of times, only some of those places are tried. So a block that's
     made of such motifs may be copied in pieces, or from a place that needs swaps.
-  - A part that's very cheap to code, at under about a bit for ten stitches, may be passed over.
+  - Apart from patchwork, a part that's very cheap to code, at under about a bit for ten stitches, may be
+    passed over.
