@@ -169,13 +169,15 @@ fn with_repeats(
 }
 
 fn pack_large(take chart: LargeChart, given: read Base?, large_cells: Int) -> List<u8> {
+  // Version 1 has no use for the ground's new number, and does a little worse with it.
+  woven: Chart? = if weaves.is_woven(chart.canvas) { chart.widened() } else { none }
   ground.number_first(edit chart)
 
   // This comes first, since a base has to beat the very file that there'd be without it.
-  if weaves.is_woven(chart.canvas) {
+  if woven is some(widened) {
     fast = pack_alone(chart).0
     if fast.size >= least_retried_size {
-      return smaller(fast, pack_small(chart.widened(), given, :hurried))
+      return smaller(fast, pack_small(widened, given, :hurried))
     }
   }
 
