@@ -15,8 +15,8 @@ def with_a_new_color(rows):
     return [row.replace("a", "z") for row in rows]
 
 
-for side in (*range(1, 13), 16, 24, 32, 40, 64, 100):
-    for length in (300, 600):
+def check_each_side(length):
+    for side in (*range(1, 13), 16, 24, 32, 40, 64, 100):
         # The seams are on the chart's own grid, just off it, or anywhere.
         for shift in (0, 1, rng.randrange(side)):
             threads = "abcdefghijklmnopqrstuvwxy"[:rng.choice((2, 3, 5, 12, 25))]
@@ -52,18 +52,21 @@ def uneven(rows):
     return rows
 
 
-for kind, old in (
-    ("uneven patches", uneven(patchwork(70, 1))),
-    ("one block all over", [row * 9 for row in patchwork(10, 8)] * 9),
-    ("three blocks", pieced([patchwork(6, 8, seed) for seed in range(3)], 15, rng)),
-    ("patchwork beside motifs", [a + b for a, b in zip(patchwork(60, 8), quilt(480, 1))] * 2),
-):
-    # Listing the threads takes a byte for each.
-    most = 88 + len(set("".join(old)))
-    for way in range(8):
-        piece = turned(cut(old, rng.randrange(100), rng.randrange(100), 600), way)
-        assert size(f"a piece of {kind}", piece, old) <= most
+if __name__ == "__main__":
+    check_each_side(600)
 
-# So few of these squares share a thread that only their colors tell them apart.
-charms = patchwork(75, 8, threads=[chr(0x100 + k) for k in range(250)])
-assert size("a piece of a charm quilt", turned(cut(charms, 13, 27, 560), 5), charms) <= 450
+    for kind, old in (
+        ("uneven patches", uneven(patchwork(70, 1))),
+        ("one block all over", [row * 9 for row in patchwork(10, 8)] * 9),
+        ("three blocks", pieced([patchwork(6, 8, seed) for seed in range(3)], 15, rng)),
+        ("patchwork beside motifs", [a + b for a, b in zip(patchwork(60, 8), quilt(480, 1))] * 2),
+    ):
+        # Listing the threads takes a byte for each.
+        most = 88 + len(set("".join(old)))
+        for way in range(8):
+            piece = turned(cut(old, rng.randrange(100), rng.randrange(100), 600), way)
+            assert size(f"a piece of {kind}", piece, old) <= most
+
+    # So few of these squares share a thread that only their colors tell them apart.
+    charms = patchwork(75, 8, threads=[chr(0x100 + k) for k in range(250)])
+    assert size("a piece of a charm quilt", turned(cut(charms, 13, 27, 560), 5), charms) <= 450
