@@ -11,6 +11,8 @@ fn with_tool(scene: fn()) {
   scenarios.run(main, autostart: false, files: [("heart.txt", heart), ("old", "precious")], scene)
 }
 
+fn printed(lines: [Str]) -> CommandResult { CommandResult { stdout: lines.join("\n") + "\n" } }
+
 fn refusal(exit_code: Int, message: Str) -> CommandResult {
   CommandResult { exit_code, stderr: "stitchpack: {message}\n" }
 }
@@ -151,6 +153,110 @@ test "--same-notes is a wrong command, unless it's for pack with a base" with sc
     }
 
     expect read_file("old") == "precious"
+  })
+}
+
+const butterfly = """
+  oo.#x.x.o#x#.x.x*.*.#*#o.*.*#.oo
+  #ox#x.x#xx..xxxx****..**#*.*#*o#
+  ooxxxx#o.o#xxo.oo.o**#o.o#****oo
+  o.o.ooo#ox##x.o..o.*##*o#ooo.o.o
+  o#.#o#.#.xx.x#oooo#*.**.#.#o#.#o
+  o#.oo.#.xooxoo.oo.oo*oo*.x.oo.#o
+  oox.xo#x..#.xoo##oo*.#..*#o*.*oo
+  #x..#oxxx#.x#ox..*o#*.#***o#..*#
+  #ox#x##o#oo##x.##.*##oo#o##*#*o#
+  x#ox.#oo.o.ooo#oo#ooo.o.oo#.*o#*
+  oox.#ooo#ooooo#oo#ooooo#ooo#.*oo
+  x#ooxxxo#o.#x#oooo#*#.o#o***oo#*
+  """
+
+test "explain lists the copies in a chart that was packed from standard input" with scenarios {
+  with_tool(() => {
+    expect run_command("pack - butterfly.stc", input: "{butterfly}\n") == CommandResult {}
+    expect run_command("explain butterfly.stc") == printed([
+      "32 by 12 stitches in 5 threads, packed in 80 bytes",
+      "50% copied, by 1 rectangle",
+      "16 by 12 at row 1 column 17 from row 1 column 1, mirrored, x to *, 1 departure (49 bits)",
+    ])
+  })
+}
+
+const motif = """
+  oo.#x.x.o#x#.x.x
+  #ox#x.x#xx..xxxx
+  ooxxxx#o.o#xxo.o
+  o.o.ooo#ox##x.o.
+  o#.#o#.#.xx.x#oo
+  o#.oo.#.xooxoo.o
+  oox.xo#x..#.xoo#
+  #x..#oxxx#.x#ox.
+  #ox#x##o#oo##x.#
+  x#ox.#oo.o.ooo#o
+  oox.#ooo#ooooo#o
+  x#ooxxxo#o.#x#oo
+  """
+
+const turned_motif = """
+  xox##ooooo#o
+  #o#oxo##.ooo
+  oxox.x..oxx.
+  o.x#..o#.x##
+  x#.x#xoooxxx
+  xo##oo.#ox..
+  xoo#x##.o#xx
+  ooooxx.##o#.
+  ##.#x.x.o.xo
+  oooo#.oxxox#
+  .o.o.#ox##.x
+  #oo#x.x.#x.#
+  xoo##xoxxxx.
+  #ooxooo#.oxx
+  o##.xo.oo.x.
+  ooo#.#oo.oxx
+  """
+
+const motif_key = "\n\n. DMC 3865 winter white\nx DMC 321 red\no DMC 699 green\n# DMC 310 black\n"
+
+test "a turned chart takes its stitches and notes from a base, but not from one that was resaved"
+    with scenarios {
+  with_tool(() => {
+    (base, turned) = ("{motif}{motif_key}", "{turned_motif}{motif_key}")
+    write_file("motif.txt", base)
+    write_file("turned.txt", turned)
+    expect run_command("pack --base motif.txt --same-notes turned.txt turned.stc")
+      == CommandResult {}
+    expect run_command("explain --base motif.txt turned.stc") == printed([
+      "12 by 16 stitches in 4 threads, packed in 54 bytes",
+      "100% copied, by 1 rectangle",
+      "needs a base of 16 by 12",
+      "takes its notes from the base",
+      "12 by 16 at row 1 column 1 from base row 1 column 1, turned right (31 bits)",
+    ])
+    expect run_command("unpack --base - turned.stc -", input: base)
+      == CommandResult { stdout: turned }
+
+    write_file("resaved.txt", base.replace("\n", "\r\n"))
+    expect run_command("unpack --base resaved.txt turned.stc -") == refusal(
+      1,
+      "can't unpack this: the base has different notes from the chart of 16 by 12 that it needs",
+    )
+  })
+}
+
+test "a garbled file is refused as damaged, and its base isn't blamed" with scenarios {
+  with_tool(() => {
+    write_file("old.txt", "xo\nox\n")
+    write_file("garbled.stc", "STC\u{3}garbled on the line")
+    expect run_command("unpack --base old.txt garbled.stc -")
+      == refusal(1, "can't unpack this: it's damaged or incomplete, since its checksum is wrong")
+  })
+}
+
+test "a chart with mixed line endings is refused" with scenarios {
+  with_tool(() => {
+    expect run_command("pack - -", input: "xo\nox\r\nxo\n")
+      == refusal(1, "can't pack this: line 2 doesn't have the same line ending as line 1")
   })
 }
 
