@@ -1,4 +1,4 @@
-import ./samples { Side, Threads, lettered, noise }
+import ./chart_helpers { Side, Threads, lettered, noise }
 
 test "line endings, a byte-order mark and notes don't change a base's stitches or their fingerprint" (
   seed: u16,

@@ -2,7 +2,7 @@ import crc
 import ./chart { Thread }
 import ./envelope
 import ./placement { Orientation }
-import ./samples { base_of, drawn, enlarged, lettered, noise, stamp, turned }
+import ./chart_helpers { base_of, drawn, enlarged, lettered, noise, stamp, turned }
 
 fn unpack(file: [u8], base: read Base? = none) -> List<u8> {
   var text = List<u8>()

@@ -1,5 +1,5 @@
 import ./repeats { Swap }
-import ./samples { Side, Threads, any_excerpts, base_of, lettered, noise }
+import ./chart_helpers { Side, Threads, any_excerpts, base_of, lettered, noise }
 
 fn reread(excerpts: Excerpts, shape: Shape, symbols: [Char], base: read Base?) -> Pasted {
   var pen = Pen.new()

@@ -1,6 +1,6 @@
 import ./packed
 import ./plan { price_for }
-import ./samples { drawn, lettered, motley_noise, noise, stamp, turned }
+import ./chart_helpers { drawn, lettered, motley_noise, noise, stamp, turned }
 
 fn search(grid: Grid) -> Found {
   var prices = List<Price>()

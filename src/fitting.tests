@@ -1,7 +1,7 @@
 import ./packed
 import ./placement { Orientation, Rectangle }
 import ./plan { Plan }
-import ./samples { Threads, grid_of, lettered, noise }
+import ./chart_helpers { Threads, grid_of, lettered, noise }
 
 test "a stray first stitch is a departure, and doesn't set the color" {
   grid = grid_of("aaaab\nbcccb")

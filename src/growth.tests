@@ -1,4 +1,4 @@
-import ./samples { drawn, noise }
+import ./chart_helpers { drawn, noise }
 
 // Every cell costs two bits, as in noise of four threads.
 fn grown(grid: Grid, seed: Placement) -> Rectangle? {

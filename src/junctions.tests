@@ -1,5 +1,5 @@
 import ./placement { Placement }
-import ./samples { drawn, enlarged, lettered, noise, stamp, turned }
+import ./chart_helpers { drawn, enlarged, lettered, noise, stamp, turned }
 
 fn is_junction(grid: Grid, at: Int) -> Bool {
   Shape { width, height, .. } = grid.shape

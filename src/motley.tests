@@ -1,5 +1,5 @@
 import ./chart { Grid }
-import ./samples { drawn, motley_noise, stamp, turned }
+import ./chart_helpers { drawn, motley_noise, stamp, turned }
 
 fn Hasher.key_for(edit self, square: Grid) -> u32 {
   side = square.shape.width

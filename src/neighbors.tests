@@ -1,6 +1,6 @@
 import ./chart { Grid }
 import ./range_coder { Decoder, Encoder }
-import ./samples { Side, Threads, drawn, noise }
+import ./chart_helpers { Side, Threads, drawn, noise }
 
 fn encode(grid: Grid) -> List<u8> {
   var model = Model.new(grid.shape), encoder = Encoder.new()

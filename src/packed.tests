@@ -1,7 +1,7 @@
 import ./fitting { Fitter }
 import ./placement { Placement, Point, Rectangle }
 import ./repeats { Departure, Swap }
-import ./samples { Side, Threads, any_excerpts, base_of, drawn, grid_of, lettered, noise }
+import ./chart_helpers { Side, Threads, any_excerpts, base_of, drawn, grid_of, lettered, noise }
 
 test "a chart comes back" (
   width: Side,

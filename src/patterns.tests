@@ -1,5 +1,5 @@
 import ./placement { Placement, Point, Rectangle }
-import ./samples { Threads, drawn, noise }
+import ./chart_helpers { Threads, drawn, noise }
 
 fn plain_pattern(grid: Grid, left: Int, top: Int) -> Pattern {
   var pattern = Pattern {}

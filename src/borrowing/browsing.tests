@@ -1,6 +1,6 @@
 import ../packed
 import ../plan { price_for }
-import ../samples { base_of, drawn, enlarged, lettered, motley_noise, noise, stamp, turned }
+import ../chart_helpers { base_of, drawn, enlarged, lettered, motley_noise, noise, stamp, turned }
 
 // It also checks that the excerpts give exactly the chart's stitches.
 fn search(grid: Grid, old_grid: Grid, design: Design = :motifs) -> Found {

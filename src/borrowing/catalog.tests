@@ -1,4 +1,4 @@
-import ../samples { drawn, motley_noise, noise, stamp, turned }
+import ../chart_helpers { drawn, motley_noise, noise, stamp, turned }
 
 fn likes(catalog: Catalog, grid: Grid, corner: Point) -> List<Placement> {
   var found = List<Placement>(), hasher = Hasher(grid.shape.threads)

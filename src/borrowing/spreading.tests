@@ -1,4 +1,4 @@
-import ../samples { drawn, noise, stamp, turned }
+import ../chart_helpers { drawn, noise, stamp, turned }
 
 // A cell costs nothing if it has thread 0.
 fn prices_of(grid: Grid) -> List<Price> {

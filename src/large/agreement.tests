@@ -1,6 +1,6 @@
 import sim
 import ../chart { Shape }
-import ../samples { noise }
+import ../chart_helpers { noise }
 import ./helpers { any_repeats, canvas_of, uncovered_cells }
 
 // Fills in the cells in reading order, as version 1 does. Returns none if two repeats give one cell

@@ -1,5 +1,5 @@
 import ../chart { Grid }
-import ../samples { drawn, motley_noise, noise, stamp, turned }
+import ../chart_helpers { drawn, motley_noise, noise, stamp, turned }
 import ./helpers { canvas_of }
 import ./tiles { edges_of, load_tile }
 

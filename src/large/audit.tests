@@ -1,5 +1,5 @@
 import ../placement { Placement, Point }
-import ../samples { drawn, noise }
+import ../chart_helpers { drawn, noise }
 import ./format { Baseline }
 import ./helpers { canvas_of }
 import ./layout { Layout }

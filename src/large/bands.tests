@@ -1,7 +1,7 @@
 import cursor/bits
 import ../chart { Grid }
 import ../repeats { Repeat }
-import ../samples { drawn, noise }
+import ../chart_helpers { drawn, noise }
 import ./helpers { any_repeats, canvas_of, uncovered_cells }
 
 // Codes the grid by a model that was counted on `counted`, and returns the number of bytes.

@@ -1,6 +1,6 @@
 import ../placement { Placement, Point, Rectangle }
 import ../repeats { Swap }
-import ../samples { any_excerpts, base_of, drawn, noise }
+import ../chart_helpers { any_excerpts, base_of, drawn, noise }
 import ./helpers { any_repeats, large_chart_of }
 
 test "a chart comes back with its repeats and notes, in one band or several" (

@@ -1,4 +1,4 @@
-import ../samples { drawn, noise, stamp }
+import ../chart_helpers { drawn, noise, stamp }
 import ./helpers { large_chart_of }
 
 fn text_of(chart: LargeChart) -> List<u8> {

@@ -1,4 +1,4 @@
-import ../samples { noise }
+import ../chart_helpers { noise }
 import ./helpers { canvas_of }
 import ./wavefront { Strip, has_lane }
 

@@ -4,7 +4,7 @@ import ../chart { Grid }
 import ../fitting { Fitter }
 import ../placement { Orientation, Placement, Point, Rectangle }
 import ../repeats { Repeat }
-import ../samples
+import ../chart_helpers
 import ./canvas { Canvas, LargeChart }
 
 pub fn canvas_of(grid: Grid) -> Canvas {
@@ -43,5 +43,5 @@ pub fn uncovered_cells(canvas: Canvas, repeats: [Repeat]) -> List<u8> {
 }
 
 pub fn large_chart_of(grid: Grid) -> LargeChart {
-  LargeChart { canvas: canvas_of(grid), lettering: samples.lettered(grid).lettering }
+  LargeChart { canvas: canvas_of(grid), lettering: chart_helpers.lettered(grid).lettering }
 }

@@ -1,5 +1,5 @@
 import ../placement { Placement }
-import ../samples { drawn, noise }
+import ../chart_helpers { drawn, noise }
 import ./helpers { any_rectangle, canvas_of }
 
 fn is_corner(canvas: Canvas, at: Int) -> Bool {

@@ -1,6 +1,6 @@
 import ../chart { Grid }
 import ../placement { Orientation, Placement, Point }
-import ../samples { drawn, noise }
+import ../chart_helpers { drawn, noise }
 import ./helpers { any_repeats, canvas_of }
 
 // Returns the number of bits that the list took.

@@ -1,4 +1,4 @@
-import ../samples { drawn, noise, stamp }
+import ../chart_helpers { drawn, noise, stamp }
 import ./helpers { canvas_of }
 import ./ledger { Ledger }
 
@@ -6,7 +6,7 @@ test "a square leads to its whole motif, in any orientation, while the allowance
   motif = noise(16, 16, 3, 1)
   var grid = noise(16, 32, 5, 2)
   stamp(edit grid, motif, 0, 0)
-  stamp(edit grid, samples.turned(motif, each(0..8)), 0, 16, 2)
+  stamp(edit grid, chart_helpers.turned(motif, each(0..8)), 0, 16, 2)
   canvas = canvas_of(grid)
   patches = Ledger(canvas).patches
   likes = Likes { positions: [4 * 16 + 4, 0, 0, 0, 0, 0, 0, 0], matches: 0b11 }
@@ -26,7 +26,7 @@ test "a thin border is found by its period, across or down" {
   unit = noise(5, 6, 4, 3)
   across = drawn(200, 6, 4, (x, y) => unit.cells[y * 5 + x % 5])
   (grid, corner) =
-    each((across, Point { x: 90, y: 0 }), (samples.turned(across, 1), Point { x: 0, y: 90 }))
+    each((across, Point { x: 90, y: 0 }), (chart_helpers.turned(across, 1), Point { x: 0, y: 90 }))
   canvas = canvas_of(grid)
   var matcher = Matcher(canvas)
   matcher.allowance = Allowance.for_cells(1200)

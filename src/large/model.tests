@@ -1,5 +1,5 @@
 import ../range_coder { one_bit }
-import ../samples { drawn, noise }
+import ../chart_helpers { drawn, noise }
 import ./helpers { canvas_of }
 
 test "a survey of a sample estimates the cost of the whole" {

@@ -1,7 +1,7 @@
 import sim
 import ../fitting { Fitter }
 import ../placement { Orientation, Placement, Rectangle }
-import ../samples { noise }
+import ../chart_helpers { noise }
 import ./helpers { any_repeats, canvas_of, uncovered_cells }
 
 test "repeats fill in their cells, however they overlap or read each other" (seed: u16) {

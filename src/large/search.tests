@@ -1,6 +1,6 @@
 import ../chart { Grid }
 import ../placement { Placement }
-import ../samples { drawn, motley_noise, noise, stamp, turned }
+import ../chart_helpers { drawn, motley_noise, noise, stamp, turned }
 import ./helpers { canvas_of, uncovered_cells }
 import ./pasting
 

@@ -1,5 +1,5 @@
 import ../chart { Grid }
-import ../samples { drawn, noise }
+import ../chart_helpers { drawn, noise }
 import ./helpers { canvas_of, uncovered_cells }
 import ./ledger { Ledger }
 import ./pasting

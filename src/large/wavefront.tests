@@ -1,4 +1,4 @@
-import ../samples { noise }
+import ../chart_helpers { noise }
 import ./helpers { any_rectangle, canvas_of }
 
 test "a window has each uncovered cell once, with its neighbors, and stores it back" (seed: u8) {

@@ -1,4 +1,4 @@
-import ../samples { drawn, enlarged, noise, stamp }
+import ../chart_helpers { drawn, enlarged, noise, stamp }
 import ./helpers { canvas_of }
 
 test "a plaid is woven, whatever the period of its weave" {
