@@ -29,6 +29,7 @@ import ./plan { Price }
 import ./range_coder { Cost, one_bit }
 import ./repeats { Repeat }
 import ./report
+import ./restoring
 import ./runs
 
 const least_large_cells = 1 << 18
@@ -72,7 +73,7 @@ fn smallest_file(text: [u8], base: read Base?, large_cells: Int) -> List<u8> fai
 
 // Returns the file as it is, unless it has the base's notes and is smaller without them.
 fn leave_out_notes(take file: List<u8>, base: Base) -> List<u8> fails Unreadable | Mismatch {
-  restored = restore(file, base)
+  restored = restoring.restore(file, base)
   if restored.notes() != base.notes { return file }
 
   without = match take restored {
@@ -256,69 +257,9 @@ fn pack_large_with_base(chart: LargeChart, base: Base, large_cells: Int) -> List
   file
 }
 
-// A chart that has been decoded in full, so writing its text can't fail on the file's account.
-pub type Restored = small(packed.Contents) | large(format.Contents)
-
-pub fn restore(file: [u8], base: read Base? = none) -> Restored fails Unreadable | Mismatch {
-  // Whichever version it says it is, a file gives a chart only if its checksum is right.
-  claim if succeeds { envelope.is_sealed(file) }
-
-  // Damage is never blamed on the base, and a file that needs a base gives nothing without one.
-  claim if fails Mismatch(_) { envelope.is_sealed(file) and file[3] >= 3 }
-  claim if succeeds and file[3] >= 3 { base is not none }
-
-  // A file that left its notes out gets the base's, and only if they have the fingerprint it names.
-  claim if succeeds and file[3] >= 5 {
-    match result {
-      :small(contents) => are_named_notes(contents.chart.lettering.notes, contents.excerpts, base)
-      :large(contents) => are_named_notes(contents.chart.lettering.notes, contents.excerpts, base)
-    }
-  }
-
-  if envelope.claims_version(file, format.version)
-      or envelope.claims_version(file, format.version_with_base)
-      or envelope.claims_version(file, format.version_without_notes) {
-    return :large(format.read(file, base))
-  }
-
-  :small(packed.read(file, base))
-}
-
-fn Restored.notes(self) -> [u8] {
-  match self {
-    :small(contents) => contents.chart.lettering.notes
-    :large(contents) => contents.chart.lettering.notes
-  }
-}
-
-pub fn Restored.render<E>(self, add: fn([u8]) fails E) {
-  match self {
-    :small(contents) => add(contents.chart.render())
-    :large(contents) => contents.chart.render(add: add)
-  }
-}
-
-pub fn explain(file: [u8], base: read Base? = none) -> Text fails Unreadable | Mismatch {
-  match restore(file, base) {
-    :small(packed.Contents { chart: small, repeats, excerpts }) => {
-      shape = small.grid.shape
-      repeat_bits = repeats.map(repeat => repeat.bits(shape))
-      report.describe_file(
-        shape, small.lettering.symbols, repeats, repeat_bits, file.size, excerpts, base,
-      )
-    }
-    :large(format.Contents { chart: large, repeats, repeat_bits, excerpts, sections: _ }) => {
-      shape = large.canvas.shape
-      report.describe_file(
-        shape, large.lettering.symbols, repeats, repeat_bits, file.size, excerpts, base,
-      )
-    }
-  }
-}
-
 // This makes the same two calls as the unpack command, and compares each piece as it comes.
 fn unpacks_to(file: [u8], text: [u8], base: read Base? = none) -> Bool {
-  restored = restore(file, base) catch _ { return false }
+  restored = restoring.restore(file, base) catch _ { return false }
   var rest: [u8]? = text
   spec var written: [u8] = []
   restored.render(piece => {

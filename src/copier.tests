@@ -1,8 +1,10 @@
 import crc
 import ./chart { Thread }
+import ./chart_helpers { base_of, drawn, enlarged, lettered, noise, stamp, turned }
 import ./envelope
 import ./placement { Orientation }
-import ./chart_helpers { base_of, drawn, enlarged, lettered, noise, stamp, turned }
+import ./report { explain }
+import ./restoring { restore }
 
 fn unpack(file: [u8], base: read Base? = none) -> List<u8> {
   var text = List<u8>()

@@ -6,6 +6,8 @@ import ./bases { Base }
 import ./chart
 import ./copier
 import ./fields
+import ./report
+import ./restoring
 
 // Packs stitch charts into small files. For any file, - means standard input or output.
 data Options {
@@ -68,13 +70,13 @@ fn run(options: Options) {
     }
     :unpack(from, to) => {
       (input, base) = read_inputs(from.path(), options.base, to.path())
-      restored = copier.restore(input, base)
+      restored = restoring.restore(input, base)
       io.save_or_print(to.path(), add => restored.render(add))
     }
     :explain(from) => {
       (input, base) = read_inputs(from.path(), options.base, none)
-      report = copier.explain(input, base)
-      io.save_or_print(none, add => add(report))
+      explanation = report.explain(input, base)
+      io.save_or_print(none, add => add(explanation))
     }
   }
 }

@@ -1,13 +1,31 @@
-// Lists the repeats in a packed file, for a person. Rows and columns count from 1.
-import ./bases { Base }
+// Lists the rectangles in a packed file, for a person. Rows and columns count from 1.
+import ./bases { Base, Mismatch }
 import ./chart { Shape }
 import ./excerpts { Excerpts }
+import ./fields { Unreadable }
+import ./large/format
+import ./packed
 import ./placement { Point, Rectangle }
 import ./repeats { Repeat }
+import ./restoring
 import ./runs
 
+pub fn explain(file: [u8], base: read Base? = none) -> Text fails Unreadable | Mismatch {
+  match restoring.restore(file, base) {
+    :small(packed.Contents { chart: small, repeats, excerpts }) => {
+      shape = small.grid.shape
+      repeat_bits = repeats.map(repeat => repeat.bits(shape))
+      describe_file(shape, small.lettering.symbols, repeats, repeat_bits, file.size, excerpts, base)
+    }
+    :large(format.Contents { chart: large, repeats, repeat_bits, excerpts, sections: _ }) => {
+      shape = large.canvas.shape
+      describe_file(shape, large.lettering.symbols, repeats, repeat_bits, file.size, excerpts, base)
+    }
+  }
+}
+
 // `repeat_bits` has what the file spends on each repeat.
-pub fn describe_file(
+fn describe_file(
   shape: Shape,
   symbols: [Char],
   repeats: [Repeat],
