@@ -1,6 +1,6 @@
 """Draws the charts that the packed samples hold, as NAME.txt in the current folder.
 
-Their text is too large to keep, so src/copier.tests has its size and checksum. Never pack a sample
+Their text is too large to keep, so src/old_files.tests has its size and checksum. Never pack a sample
 again: each stands for files that members already have. The v1 files were packed before version 2
 existed, and the others by the first release that had their version. The owner's own charts aren't
 drawn here: test/reported.py, test/bases.py and test/same_notes.py have their checksums. The base of

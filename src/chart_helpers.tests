@@ -87,3 +87,30 @@ pub fn any_excerpts(chart: Chart, base: Base, tries: Int) -> Excerpts {
 
   drawn_excerpts
 }
+
+pub type Spot = Int where 0 <= it <= 18
+pub type Way = Int where 0 <= it < 8
+pub type Step = motif(x: Spot, y: Spot, way: Way, shift: Way) | slip(x: Spot, y: Spot, thread: Way)
+pub type Steps = List<Step> where it.size <= 12
+
+// Each step draws a motif that the base has, or one that it hasn't, or a slip.
+pub fn sampler(steps: Steps, seed: Int, width: Int, scale: Int) -> (List<u8>, Base) {
+  motifs = [seed, seed + 1].map(number => noise(14 * scale, 11 * scale, 3, number))
+  var old_grid = noise(17 * scale, 13 * scale, 2, 0)
+  var grid = drawn(width, 44 * scale, 8, (_, _) => 0)
+  stamp(edit old_grid, motifs[0], 2, 1)
+  for k, step in steps {
+    match step {
+      :motif(x, y, way, shift) =>
+        stamp(edit grid, turned(motifs[k % 3 / 2], way), scale * x, scale * (y + k), shift)
+      :slip(x, y, thread) => stamp(edit grid, drawn(1, 1, 8, (_, _) => thread), x + 6, y + 18)
+    }
+  }
+
+  (lettered(grid).render(), bases.parse(lettered(old_grid).render()))
+}
+
+// Random bytes can't be coded in less than their size.
+pub fn notes_of(size: Int, seed: Int) -> List<u8> {
+  concat(["\n\n", noise(size, 1, 256, seed).cells.map(byte => u8(byte))])
+}

@@ -32,7 +32,7 @@ import ./report
 import ./restoring
 import ./runs
 
-const least_large_cells = 1 << 18
+pub const least_large_cells = 1 << 18
 
 // A smaller file of version 2 is mostly overhead, and isn't worth the time that version 1 takes.
 const least_retried_size = 512

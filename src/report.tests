@@ -1,4 +1,5 @@
 import ./chart
+import ./file_helpers { sample }
 import ./placement { Placement }
 import ./repeats { Departure, Swap }
 
@@ -45,4 +46,15 @@ test "its fourth line says that the notes are the base's, even if no rectangle i
   expect describe_file(shape, ['x', 'o'], [], [], 50, excerpts.with_notes(none, base), base)
       .lines()[1..]
     == ["0% copied, by 0 rectangles", "needs a base of 3 by 2", "takes its notes from the base"]
+}
+
+// By FORMAT.md, the wallpaper's first takes 1 + 11 + 4 + 3 + 15 + 15 + 1 + 1 + 1 bits, since it
+// begins nearby. Its second takes 1 + 19 + 13 + 3 + 5 + 15 + 1 + 1 + 1.
+test "explain gives the bits that the file spends on each rectangle, in versions 1 and 2" {
+  expect explain(sample("v2-wallpaper.stc")).lines()[2..] == [
+    "507 by 520 at row 1 column 14 from row 1 column 1, upright (52 bits)",
+    "16 by 507 at row 14 column 1 from row 1 column 1, upright (59 bits)",
+  ]
+  expect explain(sample("birds.stc")).lines()[3]
+    == "7 by 50 at row 8 column 1 from row 1 column 17, turned left, o to . (50 bits)"
 }
