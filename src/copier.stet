@@ -46,7 +46,7 @@ fn smallest_file(text: [u8], base: read Base?, large_cells: Int) -> List<u8> fai
     return large_route.pack(large, base, large_cells)
   }
 
-  small_route.pack(chart.parse(text), base, :thorough)
+  small_route.pack(chart.parse(text), base)
 }
 
 // Returns the file as it is, unless it has the base's notes and is smaller without them.

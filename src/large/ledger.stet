@@ -116,14 +116,12 @@ simd fn find_corners(canvas: Canvas, top: Int, edit row: [Patch]) {
   }
 }
 
-// Their order doesn't matter to a decoder, and they're shortest to list in that of their starts.
+// Returns them in the order that a file lists them.
 pub fn Ledger.into_repeats(take self) -> List<Repeat> {
   claim is_permutation(result, old @chosen)
 
   shape = @shape
-  var repeats = take @chosen
-  repeats.sort_by_int(repeat => repeat.placement.target.corner().index(shape))
-  repeats
+  listing.in_order(take @chosen, shape)
 }
 
 pub fn is_covered(patches: [Patch], shape: Shape, cell: Point) -> Bool {

@@ -16,6 +16,14 @@ pub fn most_bits(repeat: Repeat, shape: Shape) -> Int { repeat.bits(shape) + 2 }
 // Most repeats are beside the last, and begin in the same row or one of the next few.
 fn near_bits(shape: Shape) -> Int { min(width_below(shape.width) + 1, width_below(shape.area())) }
 
+// Their order doesn't matter to a decoder, and they're shortest to list in that of their starts.
+pub fn in_order(take listed: List<Repeat>, shape: Shape) -> List<Repeat> {
+  claim is_permutation(result, old listed)
+
+  listed.sort_by_int(repeat => repeat.placement.target.corner().index(shape))
+  listed
+}
+
 pub fn write(edit pen: Pen, canvas: Canvas, listed: [Repeat]) {
   known = flaws.find(canvas, listed)
   known.write(edit pen)

@@ -5,7 +5,6 @@ import ../borrowing/browsing
 import ../borrowing/choice
 import ../chart { Chart }
 import ../excerpts { Excerpts, all_copies }
-import ../junctions
 import ../large/audit
 import ../large/canvas { LargeChart }
 import ../large/format { Baseline }
@@ -18,7 +17,7 @@ import ../packed
 import ../repeats { Repeat }
 import ../runs
 import ./small_route
-import ./steps { cost_of, find_excerpts, largest_first, smaller }
+import ./steps { Draft, find_excerpts, largest_first, retry_with_patchwork, smaller }
 
 // A smaller file of version 2 is mostly overhead, and isn't worth the time that version 1 takes.
 const least_retried_size = 512
@@ -30,35 +29,38 @@ pub fn pack(take chart: LargeChart, given: read Base?, large_cells: Int) -> List
 
   // This comes first, since a base has to beat the very file that there'd be without it.
   if woven is some(widened) {
-    fast = pack_alone(chart).0
+    fast = pack_alone(chart).file
     if fast.size >= least_retried_size {
-      return smaller(fast, small_route.pack(widened, given, :hurried))
+      return smaller(fast, small_route.pack(widened, given, :hurried, retries_patchwork: false))
     }
   }
 
-  if given is some(base) { pack_with_base(chart, base, large_cells) } else { pack_alone(chart).0 }
+  if given is some(base) {
+    pack_with_base(chart, base, large_cells)
+  } else {
+    pack_alone(chart).file
+  }
 }
 
-// Packs it without a base, and also returns the repeats that were found.
-fn pack_alone(chart: LargeChart) -> (List<u8>, List<Repeat>) {
-  (found, baseline) =
-    parallel.both_complete(() => search.find(chart.canvas), () => baseline_of(chart))
-  repeats = audit.worthwhile(take found.repeats, chart.canvas, baseline.model)
-  file = format.write_smaller(chart, repeats, baseline)
-  shape = chart.canvas.shape
-  if not junctions.are_worth_a_search(chart.canvas.cells, shape, repeats, cost_of(file)) {
-    return (file, repeats)
-  }
-
-  prices = audit.prices_of(chart.canvas, baseline.model)
-  patchwork = browsing.find_patchwork(chart.widened(), prices, none).excerpts
-  if patchwork.is_empty() { return (file, repeats) }
-
-  // They're shortest to list in the order of their starts.
-  var both = ledger.still_paying(chart.canvas, [], largest_first(patchwork + repeats))
-  both.sort_by_int(repeat => repeat.placement.target.corner().index(shape))
-  other = format.write_smaller(chart, both, baseline)
-  if other.size < file.size { (other, both) } else { (file, repeats) }
+fn pack_alone(chart: LargeChart) -> Draft {
+  canvas = chart.canvas
+  (found, baseline) = parallel.both_complete(() => search.find(canvas), () => baseline_of(chart))
+  audited = audit.worthwhile(take found.repeats, canvas, baseline.model)
+  retry_with_patchwork(
+    Draft { file: format.write_smaller(chart, audited, baseline), repeats: audited },
+    canvas.cells,
+    canvas.shape,
+    find_patchwork: () => {
+      prices = audit.prices_of(canvas, baseline.model)
+      browsing.find_patchwork(chart.widened(), prices, none).excerpts
+    },
+    redraft: (patchwork, earlier) => {
+      // Here every repeat matches all of its rectangle, so both lists can be sorted together.
+      paying = ledger.still_paying(canvas, [], largest_first(patchwork + earlier))
+      repeats = listing.in_order(paying, canvas.shape)
+      Draft { file: format.write_smaller(chart, repeats, baseline), repeats }
+    },
+  )
 }
 
 fn baseline_of(chart: LargeChart) -> Baseline {
@@ -77,7 +79,7 @@ fn pack_with_base(chart: LargeChart, base: Base, large_cells: Int) -> List<u8> {
     if corrected.size < format.least_size(chart) { return corrected }
   }
 
-  (alone, repeats) = pack_alone(chart)
+  Draft { file: alone, repeats } = pack_alone(chart)
   repeat_bits = listing.bits_of(chart.canvas, repeats)
   borrowing = choice.choose(found, prices, shape, base.grid.shape, repeats, repeat_bits)
   if borrowing.repeats.is_empty() { return alone }

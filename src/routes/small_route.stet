@@ -7,61 +7,62 @@ import ../borrowing/choice
 import ../chart { Chart }
 import ../excerpts { Excerpts }
 import ../finder { Pace }
-import ../junctions
 import ../packed
 import ../plan { Price }
 import ../repeats { Repeat }
-import ./steps { cost_of, find_excerpts, largest_first, smaller }
+import ./steps { Draft, find_excerpts, largest_first, retry_with_patchwork, smaller }
 
 // Packing without repeats gives each cell its price. It's also what's kept if the prices mislead.
-pub fn pack(chart: Chart, given: read Base?, pace: Pace) -> List<u8> {
+// `retries_patchwork` is only about the chart's own. A base is searched for patchwork either way.
+pub fn pack(
+  chart: Chart,
+  given: read Base?,
+  pace: Pace = :thorough,
+  retries_patchwork: Bool = true,
+) -> List<u8> {
   var prices = List<Price>()
   prices.reserve_exact(chart.grid.shape.area())
   plain = packed.write_watching(chart, [], watch: cost => prices.push(plan.price_for(cost)))
-  base = given else return pack_alone(chart, prices, plain, pace).0
+  base = given else return pack_alone(chart, prices, plain, pace, retries_patchwork).file
 
-  ((alone, repeats), found) = parallel.both_complete(
-    () => pack_alone(chart, prices, plain, pace),
+  (alone, found) = parallel.both_complete(
+    () => pack_alone(chart, prices, plain, pace, retries_patchwork),
     () => find_excerpts(chart, prices, base),
   )
 
   shape = chart.grid.shape
-  repeat_bits = repeats.map(repeat => repeat.bits(shape))
-  borrowing = choice.choose(found, prices, shape, base.grid.shape, repeats, repeat_bits)
-  if borrowing.repeats.is_empty() { return alone }
+  repeat_bits = alone.repeats.map(repeat => repeat.bits(shape))
+  borrowing = choice.choose(found, prices, shape, base.grid.shape, alone.repeats, repeat_bits)
+  if borrowing.repeats.is_empty() { return alone.file }
 
   excerpts = Excerpts(base, borrowing.repeats)
-  kept = finder.refit(chart.grid, borrowing.prices, repeats)
-  smaller(alone, with_repeats(chart, kept, excerpts, packed.write(chart, [], excerpts)))
+  kept = finder.refit(chart.grid, borrowing.prices, alone.repeats)
+  smaller(alone.file, with_repeats(chart, kept, excerpts, packed.write(chart, [], excerpts)))
 }
 
-// Packs it without a base, and also returns the repeats that were found.
 fn pack_alone(
   chart: Chart,
   prices: [Price],
   take plain: List<u8>,
   pace: Pace,
-) -> (List<u8>, List<Repeat>) {
-  repeats = finder.find(chart.grid, prices, pace).repeats
-  file = with_repeats(chart, repeats, none, plain)
+  retries_patchwork: Bool,
+) -> Draft {
+  found = finder.find(chart.grid, prices, pace).repeats
+  first = Draft { file: with_repeats(chart, found, none, plain), repeats: found }
+  if not retries_patchwork { return first }
 
-  // A chart that's packed in a hurry is large, and its patchwork has had a search for version 2.
-  if pace is :hurried
-      or not junctions.are_worth_a_search(
-        chart.grid.cells,
-        chart.grid.shape,
-        repeats,
-        cost_of(file),
-      ) {
-    return (file, repeats)
-  }
-
-  patchwork = browsing.find_patchwork(chart, prices, none).excerpts
-  if patchwork.is_empty() { return (file, repeats) }
-
-  both = finder.refit(chart.grid, prices, largest_first(patchwork) + repeats)
-  other = packed.write(chart, both)
-  if other.size < file.size { (other, both) } else { (file, repeats) }
+  retry_with_patchwork(
+    first,
+    chart.grid.cells,
+    chart.grid.shape,
+    find_patchwork: () => browsing.find_patchwork(chart, prices, none).excerpts,
+    redraft: (patchwork, earlier) => {
+      // The earlier repeats keep their order. Each matches only the cells that those before it left
+      // uncovered, so it could need many more departures if it went ahead of them.
+      repeats = finder.refit(chart.grid, prices, largest_first(patchwork) + earlier)
+      Draft { file: packed.write(chart, repeats), repeats }
+    },
+  )
 }
 
 // `plain` is the file with no repeats, which is returned unless they make it smaller.
