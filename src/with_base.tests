@@ -4,6 +4,8 @@ import ./chart { Thread }
 import ./chart_helpers { Steps, base_of, drawn, lettered, noise, sampler, stamp }
 import ./copier { least_large_cells, pack }
 import ./file_helpers { unpack }
+import ./large/helpers { canvas_of }
+import ./large/weaves
 import ./report { explain }
 
 // Returns whether the file needs its base.
@@ -75,6 +77,14 @@ test "a large plaid is packed in version 1, and a base helps it or else changes 
   text = lettered(plaid(1)).render()
   expect pack(text, large_cells: 0)[3] == 1
   expect check_with_base(text, base_of(plaid(1)), large_cells: 0)
+  expect not check_with_base(text, base_of(noise(30, 30, 4, 1)), large_cells: 0)
+}
+
+test "large checks whose file is tiny stay in version 2, and a base can still help them" {
+  grid = drawn(208, 208, 2, (x, y) => (x + y) % 2)
+  text = lettered(grid).render()
+  expect weaves.is_woven(canvas_of(grid)) and pack(text, large_cells: 0)[3] == 2
+  expect check_with_base(text, base_of(grid), large_cells: 0)
   expect not check_with_base(text, base_of(noise(30, 30, 4, 1)), large_cells: 0)
 }
 

@@ -64,6 +64,8 @@ pub fn Baseline.new(canvas: Canvas, plain_cost: Cost) -> Baseline {
   Baseline { most_bands, layout, tables, model: counted }
 }
 
+pub fn Baseline.estimated(canvas: Canvas) -> Baseline { Baseline(canvas, low_estimate(canvas)) }
+
 // Writes the chart with its repeats, unless it's no larger without them. Each has to give exactly
 // the chart's stitches, in all of its rectangle.
 pub fn write_smaller(chart: LargeChart, repeats: [Repeat], baseline: Baseline) -> List<u8> {
@@ -249,7 +251,7 @@ pub fn least_size(chart: LargeChart) -> Int {
 
 // Estimates what the cells would cost with no repeats. A model fits its own small sample too well,
 // so they usually cost more. It can be far out either way, so it only limits the number of bands.
-pub fn low_estimate(canvas: Canvas) -> Cost {
+fn low_estimate(canvas: Canvas) -> Cost {
   model.survey(canvas.cells, Layout.balanced(canvas.shape, []), glanced_steps).cost
 }
 

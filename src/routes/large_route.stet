@@ -1,10 +1,8 @@
-// Packs a large chart with the fast code in ../large, usually in version 2.
+// Packs a large chart with the fast code in ../large, in version 2. A plaid or a chart on checked
+// ground takes the small route too, and large_borrowing.stet tries any base.
 import parallel
 import ../bases { Base }
 import ../borrowing/browsing
-import ../borrowing/choice
-import ../chart { Chart }
-import ../excerpts { Excerpts, all_copies }
 import ../large/audit
 import ../large/canvas { LargeChart }
 import ../large/format { Baseline }
@@ -13,38 +11,43 @@ import ../large/ledger
 import ../large/listing
 import ../large/search
 import ../large/weaves
-import ../packed
-import ../repeats { Repeat }
-import ../runs
+import ./large_borrowing { Borrower }
 import ./small_route
-import ./steps { Draft, find_excerpts, largest_first, retry_with_patchwork, smaller }
+import ./steps { Draft, largest_first, retry_with_patchwork, smaller }
 
 // A smaller file of version 2 is mostly overhead, and isn't worth the time that version 1 takes.
 const least_retried_size = 512
 
 pub fn pack(take chart: LargeChart, given: read Base?, large_cells: Int) -> List<u8> {
-  // Version 1 has no use for the ground's new number, and does a little worse with it.
-  woven: Chart? = if weaves.is_woven(chart.canvas) { chart.widened() } else { none }
+  if weaves.is_woven(chart.canvas) { return pack_woven(chart, given, large_cells) }
+
   ground.number_first(edit chart)
+  base = given else return pack_alone(chart).file
+  borrower = Borrower(chart, base)
+  borrower.pack_corrected() else borrower.improve(pack_alone(chart), large_cells)
+}
 
-  // This comes first, since a base has to beat the very file that there'd be without it.
-  if woven is some(widened) {
-    fast = pack_alone(chart).file
-    if fast.size >= least_retried_size {
-      return smaller(fast, small_route.pack(widened, given, :hurried, retries_patchwork: false))
-    }
+// Even a corrected chart is packed alone first. Version 1 may take less than any file of version 2,
+// and a base has to beat the very file that there'd be without it.
+fn pack_woven(take chart: LargeChart, given: read Base?, large_cells: Int) -> List<u8> {
+  // Version 1 has no use for the ground's new number, and does a little worse with it.
+  widened = chart.widened()
+  ground.number_first(edit chart)
+  fast = pack_alone(chart)
+  if fast.file.size >= least_retried_size {
+    // Its patchwork has just had a search, for version 2.
+    return smaller(fast.file, small_route.pack(widened, given, :hurried, retries_patchwork: false))
   }
 
-  if given is some(base) {
-    pack_with_base(chart, base, large_cells)
-  } else {
-    pack_alone(chart).file
-  }
+  base = given else return fast.file
+  borrower = Borrower(chart, base)
+  borrower.pack_corrected() else borrower.improve(fast, large_cells)
 }
 
 fn pack_alone(chart: LargeChart) -> Draft {
   canvas = chart.canvas
-  (found, baseline) = parallel.both_complete(() => search.find(canvas), () => baseline_of(chart))
+  (found, baseline) =
+    parallel.both_complete(() => search.find(canvas), () => Baseline.estimated(canvas))
   audited = audit.worthwhile(take found.repeats, canvas, baseline.model)
   retry_with_patchwork(
     Draft { file: format.write_smaller(chart, audited, baseline), repeats: audited },
@@ -61,50 +64,4 @@ fn pack_alone(chart: LargeChart) -> Draft {
       Draft { file: format.write_smaller(chart, repeats, baseline), repeats }
     },
   )
-}
-
-fn baseline_of(chart: LargeChart) -> Baseline {
-  Baseline(chart.canvas, format.low_estimate(chart.canvas))
-}
-
-fn pack_with_base(chart: LargeChart, base: Base, large_cells: Int) -> List<u8> {
-  (shape, baseline, widened) = (chart.canvas.shape, baseline_of(chart), chart.widened())
-  prices = audit.prices_of(chart.canvas, baseline.model)
-  found = find_excerpts(widened, prices, base)
-
-  // A corrected chart usually takes less than any file of version 2 could, so there's no need to
-  // make one.
-  if choice.corrected(largest_first(found), prices, shape, base.grid.shape) is some(listed) {
-    corrected = packed.write(widened, [], Excerpts(base, listed))
-    if corrected.size < format.least_size(chart) { return corrected }
-  }
-
-  Draft { file: alone, repeats } = pack_alone(chart)
-  repeat_bits = listing.bits_of(chart.canvas, repeats)
-  borrowing = choice.choose(found, prices, shape, base.grid.shape, repeats, repeat_bits)
-  if borrowing.repeats.is_empty() { return alone }
-
-  excerpts = Excerpts(base, borrowing.repeats)
-  kept = ledger.still_paying(chart.canvas, excerpts.listed, repeats)
-  choices: List<[Repeat]> = if kept.is_empty() { [[]] } else { [[], kept] }
-  var file = alone
-  for listed in choices {
-    file = smaller(file, format.write_with_base(chart, listed, excerpts, baseline))
-  }
-
-  // Thinning the repeats can save a little by itself, and that's no reason to need a base.
-  saved = alone.size - file.size
-  if saved == 0 { return alone }
-  if saved < alone.size / 4 and format.write_smaller(chart, kept, baseline).size <= file.size {
-    return alone
-  }
-
-  // If few cells are left, they may do better with the small charts' model.
-  for listed in choices {
-    if shape.area() - runs.covered_cells(all_copies(excerpts, listed), shape) < large_cells {
-      file = smaller(file, packed.write(widened, listed, excerpts))
-    }
-  }
-
-  file
 }
