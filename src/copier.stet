@@ -3,9 +3,9 @@
 // The chart's size decides which of the routes in routes/ it takes to its file. Notes are left out
 // last, from the file that was chosen with them in.
 import ./bases { Base, Mismatch }
-import ./chart { Invalid }
+import ./chart { Chart, Invalid }
 import ./fields { Unreadable }
-import ./large/canvas
+import ./large/canvas { LargeChart }
 import ./large/format
 import ./packed
 import ./restoring
@@ -14,6 +14,8 @@ import ./routes/small_route
 import ./routes/steps { smaller }
 
 pub const least_large_cells = 1 << 18
+
+type Parsed = small(Chart) | large(LargeChart)
 
 pub fn pack(
   text: [u8],
@@ -26,12 +28,14 @@ pub fn pack(
 
   // The switch gives a smaller file, or else the very one that there'd be without it.
   claim if succeeds {
-    usual = smallest_file(text, base, large_cells)
+    usual = smallest_file(parse(text, large_cells), base, large_cells)
     result == usual or (same_notes and result.size < usual.size)
   }
 
-  var file = smallest_file(text, base, large_cells)
-  if same_notes and base is some(known) and text.ends_with(known.notes) {
+  parsed = parse(text, large_cells)
+  may_leave_notes = same_notes and base is some(given) and parsed.notes() == given.notes
+  var file = smallest_file(parsed, base, large_cells)
+  if may_leave_notes and base is some(known) {
     file = leave_out_notes(file, known) catch _ { panic("a packed chart can be read back") }
   }
 
@@ -39,21 +43,33 @@ pub fn pack(
   file
 }
 
-fn smallest_file(text: [u8], base: read Base?, large_cells: Int) -> List<u8> fails Invalid {
+fn parse(text: [u8], large_cells: Int) -> Parsed fails Invalid {
   if canvas.outline(text, format.least_side) is some(outline)
       and outline.width * outline.rows.size >= large_cells
       and outline.parse() is some(large) {
-    return large_route.pack(large, base, large_cells)
+    return :large(large)
   }
 
-  small_route.pack(chart.parse(text), base)
+  :small(chart.parse(text))
 }
 
-// Returns the file as it is, unless it has the base's notes and is smaller without them.
+fn Parsed.notes(self) -> [u8] {
+  match self {
+    :small(small) => small.lettering.notes
+    :large(large) => large.lettering.notes
+  }
+}
+
+fn smallest_file(take parsed: Parsed, base: read Base?, large_cells: Int) -> List<u8> {
+  match take parsed {
+    :small(small) => small_route.pack(small, base)
+    :large(large) => large_route.pack(large, base, large_cells)
+  }
+}
+
+// The file has to have the base's notes. It's returned as it is, unless it's smaller without them.
 fn leave_out_notes(take file: List<u8>, base: Base) -> List<u8> fails Unreadable | Mismatch {
   restored = restoring.restore(file, base)
-  if restored.notes() != base.notes { return file }
-
   without = match take restored {
     :small(contents) => packed.write_without_notes(contents, base)
     :large(contents) => format.write_without_notes(file, contents, base)

@@ -34,13 +34,6 @@ pub fn restore(file: [u8], base: read Base? = none) -> Restored fails Unreadable
   :small(packed.read(file, base))
 }
 
-pub fn Restored.notes(self) -> [u8] {
-  match self {
-    :small(contents) => contents.chart.lettering.notes
-    :large(contents) => contents.chart.lettering.notes
-  }
-}
-
 pub fn Restored.render<E>(self, add: fn([u8]) fails E) {
   match self {
     :small(contents) => add(contents.chart.render())
