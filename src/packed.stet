@@ -3,7 +3,7 @@
 import cursor/bits { Reader }
 import ./bases { Base, Mismatch }
 import ./chart { Chart, Grid, Lettering, Shape, Thread, max_cells, max_notes, max_threads }
-import ./envelope { Version }
+import ./envelope
 import ./excerpts { Excerpts, Pasted, all_copies, are_named_notes }
 import ./fields { Pen, Unreadable, put_varying, read_fixed, read_varying }
 import ./neighbors
@@ -11,9 +11,7 @@ import ./predictor { Predictor }
 import ./range_coder { Coder, Cost, Decoder, Encoder }
 import ./repeats { Repeat, are_well_formed }
 import ./runs
-
-const version_with_base: Version = 3
-const version_without_notes: Version = 5
+import ./versions { Version }
 
 // The scale of each varying number in the header.
 const length_scale = 6
@@ -50,8 +48,8 @@ pub fn write_watching(
 }
 
 fn version_for(excerpts: read Excerpts?) -> Version {
-  borrowed = excerpts else return 1
-  if borrowed.takes_notes() { version_without_notes } else { version_with_base }
+  borrowed = excerpts else return :small
+  if borrowed.takes_notes() { :small_with_base_notes } else { :small_with_base }
 }
 
 // Writes a file's contents again with the same rectangles, to take their notes from the base.
@@ -61,7 +59,7 @@ pub fn write_without_notes(take contents: Contents, base: Base) -> List<u8> {
 }
 
 pub fn read(file: [u8], base: read Base? = none) -> Contents fails Unreadable | Mismatch {
-  claim if succeeds and file[3] == version_without_notes {
+  claim if succeeds and versions.takes_notes(file[3]) {
     are_named_notes(result.chart.lettering.notes, result.excerpts, base)
   }
 
@@ -69,12 +67,7 @@ pub fn read(file: [u8], base: read Base? = none) -> Contents fails Unreadable | 
   var reader = bits.reader(contents)
   shape = read_shape(edit reader)
   var lettering = read_lettering(edit reader, shape)
-  var pasted: Pasted? = none
-  takes_notes = envelope.claims_version(file, version_without_notes)
-  if takes_notes or envelope.claims_version(file, version_with_base) {
-    pasted = excerpts.read(edit reader, shape, lettering.symbols, base, takes_notes)
-  }
-
+  pasted = read_borrowed(edit reader, file, shape, lettering.symbols, base)
   listed = read_repeats(edit reader, shape)
   if reader.align() != 0 { fail Unreadable.malformed }
 
@@ -113,6 +106,19 @@ pub fn read_lettering(edit reader: Reader, shape: Shape) -> Lettering fails Unre
   has_crlf = read_fixed(edit reader, 1) == 1
   notes = List.filled(read_varying(edit reader, notes_scale, max_notes + 1), u8(0))
   Lettering { symbols, has_byte_order_mark, has_crlf, notes }
+}
+
+// Reads whatever the file's version takes from the base. That follows the lettering.
+pub fn read_borrowed(
+  edit reader: Reader,
+  file: [u8],
+  shape: Shape,
+  symbols: [Char],
+  base: read Base?,
+) -> Pasted? fails Unreadable | Mismatch {
+  version = envelope.stated_version(file) else fail Unreadable.unknown_version
+  if not version.needs_base { return none }
+  excerpts.read(edit reader, shape, symbols, base, version.takes_notes)
 }
 
 fn read_repeats(edit reader: Reader, shape: Shape) -> List<Repeat> fails Unreadable {

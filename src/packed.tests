@@ -118,7 +118,7 @@ test "forged excerpts are read or refused, without a panic" {
   for bit in 0..contents.size * 8 {
     var forged = copy contents
     forged[bit / 8] ^= u8(1) << (bit % 8)
-    _ = read(envelope.seal(forged, version_with_base), base).chart.render() catch reason {
+    _ = read(envelope.seal(forged, :small_with_base), base).chart.render() catch reason {
       expect reason is Unreadable(:malformed) | Mismatch(:different(_, _))
     }
   }
@@ -150,7 +150,7 @@ test "a forged file that takes the base's notes gives those or is refused, witho
   for bit in 0..contents.size * 8 {
     var forged = copy contents
     forged[bit / 8] ^= u8(1) << (bit % 8)
-    accepted = read(envelope.seal(forged, version_without_notes), base) catch _ { continue }
+    accepted = read(envelope.seal(forged, :small_with_base_notes), base) catch _ { continue }
     expect accepted.chart.render().ends_with(base.notes)
   }
 }

@@ -176,7 +176,7 @@ pub fn read(edit reader: Reader, shape: Shape) -> Repeat fails Unreadable {
   read_at(edit reader, shape, start)
 }
 
-// Reads all that follows the start. Every repeat in a file of either version comes from here.
+// Reads all that follows the start. Every repeat in a file of any version comes from here.
 pub fn read_at(edit reader: Reader, shape: Shape, start: Int) -> Repeat fails Unreadable {
   // No file, whoever wrote it, can make a copy read a cell that the decoder doesn't know yet.
   claim if succeeds { is_well_formed(result, shape) }

@@ -5,6 +5,7 @@ import ./excerpts { are_named_notes }
 import ./fields { Unreadable }
 import ./large/format
 import ./packed
+import ./versions { needs_base, takes_notes }
 
 // A chart that has been decoded in full, so writing its text can't fail on the file's account.
 pub type Restored = small(packed.Contents) | large(format.Contents)
@@ -14,24 +15,22 @@ pub fn restore(file: [u8], base: read Base? = none) -> Restored fails Unreadable
   claim if succeeds { envelope.is_sealed(file) }
 
   // Damage is never blamed on the base, and a file that needs a base gives nothing without one.
-  claim if fails Mismatch(_) { envelope.is_sealed(file) and file[3] >= 3 }
-  claim if succeeds and file[3] >= 3 { base is not none }
+  claim if fails Mismatch(_) { envelope.is_sealed(file) and needs_base(file[3]) }
+  claim if succeeds and needs_base(file[3]) { base is not none }
 
   // A file that left its notes out gets the base's, and only if they have the fingerprint it names.
-  claim if succeeds and file[3] >= 5 {
+  claim if succeeds and takes_notes(file[3]) {
     match result {
       :small(contents) => are_named_notes(contents.chart.lettering.notes, contents.excerpts, base)
       :large(contents) => are_named_notes(contents.chart.lettering.notes, contents.excerpts, base)
     }
   }
 
-  if envelope.claims_version(file, format.version)
-      or envelope.claims_version(file, format.version_with_base)
-      or envelope.claims_version(file, format.version_without_notes) {
-    return :large(format.read(file, base))
+  if envelope.stated_version(file) is some(version) and version.is_large {
+    :large(format.read(file, base))
+  } else {
+    :small(packed.read(file, base))
   }
-
-  :small(packed.read(file, base))
 }
 
 pub fn Restored.render<E>(self, add: fn([u8]) fails E) {

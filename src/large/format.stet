@@ -3,12 +3,13 @@
 import parallel
 import cursor/bits { Reader }
 import ../bases { Base, Mismatch }
-import ../envelope { Version }
+import ../envelope
 import ../excerpts { Excerpts, Pasted, all_copies, are_named_notes }
 import ../fields { Pen, Unreadable, put_varying, read_varying }
 import ../packed
 import ../range_coder { Cost, one_bit }
 import ../repeats { Repeat, is_well_formed }
+import ../versions { Version }
 import ./agreement { holds_in }
 import ./bands
 import ./canvas { Canvas, LargeChart }
@@ -18,10 +19,6 @@ import ./listing { Listing }
 import ./model { Model }
 import ./pasting
 import ./wavefront { strip_count }
-
-pub const version: Version = 2
-pub const version_with_base: Version = 4
-pub const version_without_notes: Version = 6
 
 // In a narrower or shorter chart, most lanes would be idle.
 pub const least_side = 64
@@ -168,7 +165,7 @@ fn write_in_bands(
 
   each_band = coded.map(bytes => bytes[..])
   head = finish_head(pen, layout, each_band)
-  join(head, tables, each_band, notes, if excerpts is none { version } else { version_with_base })
+  join(head, tables, each_band, notes, if excerpts is none { :large } else { :large_with_base })
 }
 
 // Writes a file again, to take its notes from the base. `contents` are what `read` gave for it. The
@@ -183,7 +180,7 @@ pub fn write_without_notes(file: [u8], take contents: Contents, base: Base) -> L
   coded = List.filled_by(starts.size - 1, band => bytes[starts[band]..starts[band + 1]])
   pen = begin_head(chart, contents.repeats, excerpts.with_notes(contents.excerpts, base))
   tables = bytes[tables_start..starts[0]]
-  join(finish_head(pen, layout, coded), tables, coded, coded_notes(chart), version_without_notes)
+  join(finish_head(pen, layout, coded), tables, coded, coded_notes(chart), :large_with_base_notes)
 }
 
 // Returns the model's tables, and the bytes of each band.
@@ -236,12 +233,12 @@ fn join(
   tables: [u8],
   coded: [[u8]],
   notes: [u8],
-  file_version: Version = version,
+  version: Version = :large,
 ) -> List<u8> {
   var pieces: List<[u8]> = [head, tables]
   pieces.extend(coded)
   pieces.push(notes)
-  envelope.seal_pieces(pieces, file_version)
+  envelope.seal_pieces(pieces, version)
 }
 
 // No file of this chart is smaller, whatever its repeats are.
@@ -263,7 +260,7 @@ pub fn read(file: [u8], base: read Base? = none) -> Contents fails Unreadable | 
     }
   }
 
-  claim if succeeds and file[3] == version_without_notes {
+  claim if succeeds and versions.takes_notes(file[3]) {
     are_named_notes(result.chart.lettering.notes, result.excerpts, base)
   }
 
@@ -275,12 +272,7 @@ pub fn read(file: [u8], base: read Base? = none) -> Contents fails Unreadable | 
   }
 
   var lettering = packed.read_lettering(edit reader, shape)
-  var borrowed: Pasted? = none
-  takes_notes = envelope.claims_version(file, version_without_notes)
-  if takes_notes or envelope.claims_version(file, version_with_base) {
-    borrowed = excerpts.read(edit reader, shape, lettering.symbols, base, takes_notes)
-  }
-
+  borrowed = packed.read_borrowed(edit reader, file, shape, lettering.symbols, base)
   Listing { repeats, bits: repeat_bits } = listing.read(edit reader, shape)
   (bounds, starts) = read_bands(edit reader, strip_count(shape), contents.size)
   tables_start = reader.position / 8

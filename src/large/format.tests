@@ -115,7 +115,7 @@ test "a shape that this version isn't for is refused" {
   var pen = Pen.new()
   packed.write_header(edit pen, grid.shape, large_chart_of(grid).lettering)
   pen.put_fixed(0xffff_ffff, 32)
-  expect read(envelope.seal(pen.finish(), version)) fails :malformed
+  expect read(envelope.seal(pen.finish(), :large)) fails :malformed
 }
 
 // Damage that the checksum can't see. It spares the chart's size, since a larger one is only slow.
@@ -123,11 +123,11 @@ test "a forged file is read or refused, without a panic" (changes: [(u16, u8); 3
   speckle = noise(8, 8, 5, seed)
   grid = drawn(64, 64, 5, (x, y) => if x < 8 { speckle.cells[y % 8 * 8 + x] } else { 0 })
   contents = copy envelope.open(write(large_chart_of(grid), any_repeats(grid, 5)))
-  expect read(envelope.seal(contents + [0], version)) fails :malformed
+  expect read(envelope.seal(contents + [0], :large)) fails :malformed
   for (at, byte) in changes {
     var forged = copy contents
     forged[2 + at % (forged.size - 2)] = byte
-    _ = read(envelope.seal(forged, version)).chart.render(add: _ => {}) catch reason {
+    _ = read(envelope.seal(forged, :large)).chart.render(add: _ => {}) catch reason {
       expect reason is Unreadable(:malformed)
     }
   }
