@@ -60,7 +60,8 @@ pub fn find(grid: Grid, take prices: List<Price>, pace: Pace = :thorough) -> Fou
   Found { repeats: search.plan.repeats, cells_compared: search.grower.cells_compared }
 }
 
-// Returns those of the repeats that still pay, once excerpts have covered some of the `prices`.
+// Returns those of the repeats that still pay in that order. A search's repeats need this when
+// excerpts have covered some of the `prices`, or when a patchwork's repeats join them.
 // Each is fitted again, since it may have relied on one that's now dropped.
 pub fn refit(grid: Grid, take prices: List<Price>, repeats: [Repeat]) -> List<Repeat> {
   claim pay_in_turn(result, old prices, grid.shape, none)

@@ -30,89 +30,90 @@ pub inline fn price_of(corners: Board) -> Cost {
 }
 
 // The cells of a tile that no repeat covers, and those of them that are corners.
-pub data Patch { uncovered: Board, corners: Board }
+pub data TileState { uncovered: Board, corners: Board }
 
 pub type Ledger {
   pub readonly shape: Shape,
-  pub readonly patches: List<Patch>,
-  pub readonly first_patches: ProofOnly<List<Patch>>,
+  pub readonly tile_states: List<TileState>,
+  pub readonly first_states: ProofOnly<List<TileState>>,
   pub readonly chosen: List<Repeat> = [],
   total_area: Int = 0,
 }
-  claim pay_in_turn(@chosen, @first_patches, @shape)
+  claim pay_in_turn(@chosen, @first_states, @shape)
   claim every repeat in @chosen { reads_only_known(repeat.placement, @shape) }
-  claim keeps_new_corners(@patches, @first_patches, @chosen, @shape)
+  claim keeps_new_corners(@tile_states, @first_states, @chosen, @shape)
 
 pub fn tiles_across(shape: Shape) -> Int { (shape.width + 7) / 8 }
 
 pub fn Ledger.new(canvas: Canvas) -> Ledger {
-  claim result.shape == canvas.shape and result.first_patches == patches_of(canvas)
+  claim result.shape == canvas.shape and result.first_states == tile_states_of(canvas)
 
-  patches = patches_of(canvas)
-  Ledger { shape: canvas.shape, first_patches: proof_only(patches), patches }
+  tile_states = tile_states_of(canvas)
+  Ledger { shape: canvas.shape, first_states: proof_only(tile_states), tile_states }
 }
 
-// Returns those of the repeats that still pay, once the excerpts have covered their cells.
+// Returns those of the repeats that still pay in that order, once any excerpts have covered their
+// cells. A search's repeats need this when excerpts or a patchwork's repeats join them.
 pub fn still_paying(canvas: Canvas, excerpts: [Repeat], repeats: [Repeat]) -> List<Repeat> {
   proved require every excerpt in excerpts { is_inside(excerpt.placement.target, canvas.shape) }
-  claim pay_in_turn(result, patches_around(canvas, excerpts), canvas.shape)
+  claim pay_in_turn(result, tile_states_around(canvas, excerpts), canvas.shape)
   claim every repeat in result { reads_only_known(repeat.placement, canvas.shape) }
 
-  patches = patches_around(canvas, excerpts)
-  var ledger = Ledger { shape: canvas.shape, first_patches: proof_only(patches), patches }
+  tile_states = tile_states_around(canvas, excerpts)
+  var ledger = Ledger { shape: canvas.shape, first_states: proof_only(tile_states), tile_states }
   for repeat in repeats { _ = ledger.offer(repeat) }
 
   ledger.chosen
 }
 
-fn patches_around(canvas: Canvas, excerpts: [Repeat]) -> List<Patch> {
+fn tile_states_around(canvas: Canvas, excerpts: [Repeat]) -> List<TileState> {
   proved require every excerpt in excerpts { is_inside(excerpt.placement.target, canvas.shape) }
-  claim keeps_new_corners(result, patches_with_junctions(canvas), excerpts, canvas.shape)
+  claim keeps_new_corners(result, tile_states_with_junctions(canvas), excerpts, canvas.shape)
 
-  var patches = patches_with_junctions(canvas)
-  spec first = patches
+  var tile_states = tile_states_with_junctions(canvas)
+  spec first = tile_states
   for k, excerpt in excerpts {
-    invariant keeps_new_corners(patches, first, excerpts[..k], canvas.shape)
+    invariant keeps_new_corners(tile_states, first, excerpts[..k], canvas.shape)
 
-    cover(edit patches, canvas.shape, excerpt.placement.target)
+    cover(edit tile_states, canvas.shape, excerpt.placement.target)
   }
 
-  patches
+  tile_states
 }
 
 // A patchwork's squares may be in step with the tiles, which then have none of its corners.
-fn patches_with_junctions(canvas: Canvas) -> List<Patch> {
-  var patches = patches_of(canvas)
+fn tile_states_with_junctions(canvas: Canvas) -> List<TileState> {
+  var tile_states = tile_states_of(canvas)
   for position in junctions.all(canvas.cells, canvas.shape) {
     Point { x, y } = Point.of_index(position, canvas.shape)
-    patches[y / 8 * tiles_across(canvas.shape) + x / 8].corners |= u64(1) << (y % 8 * 8 + x % 8)
+    tile_states[y / 8 * tiles_across(canvas.shape) + x / 8].corners |= u64(1) << (y % 8 * 8 + x % 8)
   }
 
-  patches
+  tile_states
 }
 
-pub fn patches_of(canvas: Canvas) -> List<Patch> {
+pub fn tile_states_of(canvas: Canvas) -> List<TileState> {
   across = tiles_across(canvas.shape)
-  var patches =
-    List.filled(across * canvas.shape.height.ceil_div(8), Patch { uncovered: 0, corners: 0 })
-  patches.parallel_chunks(
+  var tile_states =
+    List.filled(across * canvas.shape.height.ceil_div(8), TileState { uncovered: 0, corners: 0 })
+  tile_states.parallel_chunks(
     across,
     (start, edit row) => find_corners(canvas, start / across * 8, edit row),
   )
-  patches
+  tile_states
 }
 
-simd fn find_corners(canvas: Canvas, top: Int, edit row: [Patch]) {
+simd fn find_corners(canvas: Canvas, top: Int, edit row: [TileState]) {
   width = u32(canvas.shape.width)
   start = u32(top * width)
-  for column, edit patch in row {
+  for column, edit state in row {
     tile = load_tile(canvas.cells, start + 8 * column, width)
     (across, down) = edges_of(tile)
     other_half = ahead(tile, 32)
     irregular = masks.bitmask_x64(k => tile[k] != other_half[k])
     pairs = irregular | irregular <<% 1
     corners = (across | across <<% 8) <<% 1 & (down | down <<% 1) <<% 8 & (pairs | pairs <<% 8)
-    patch = Patch { uncovered: u64.max_value(), corners }
+    state = TileState { uncovered: u64.max_value(), corners }
   }
 }
 
@@ -124,9 +125,9 @@ pub fn Ledger.into_repeats(take self) -> List<Repeat> {
   listing.in_order(take @chosen, shape)
 }
 
-pub fn is_covered(patches: [Patch], shape: Shape, cell: Point) -> Bool {
-  patch = patches[cell.y / 8 * tiles_across(shape) + cell.x / 8]
-  (patch.uncovered >> (cell.y % 8 * 8 + cell.x % 8)) & 1 == 0
+pub fn is_covered(tile_states: [TileState], shape: Shape, cell: Point) -> Bool {
+  state = tile_states[cell.y / 8 * tiles_across(shape) + cell.x / 8]
+  (state.uncovered >> (cell.y % 8 * 8 + cell.x % 8)) & 1 == 0
 }
 
 // Uses the repeat if it pays for itself, and returns whether it did.
@@ -135,7 +136,7 @@ pub fn Ledger.offer(edit self, take repeat: Repeat) -> Bool {
     == (is_inside(repeat.placement.target, @shape)
       and reads_only_known(repeat.placement, @shape)
       and old @total_area + repeat.placement.target.area() <= runs.max_total_area(@shape)
-      and pays(repeat, old @chosen, @first_patches, @shape))
+      and pays(repeat, old @chosen, @first_states, @shape))
   claim @chosen == if result { old @chosen + [repeat] } else { old @chosen }
   claim @is_for_same_chart(old self)
 
@@ -144,7 +145,7 @@ pub fn Ledger.offer(edit self, take repeat: Repeat) -> Bool {
   if @total_area + target.area() > runs.max_total_area(@shape) { return false }
   if most_bits(repeat, @shape) * one_bit >= @cost_of_new(target) { return false }
 
-  cover(edit @patches, @shape, target)
+  cover(edit @tile_states, @shape, target)
   @total_area += target.area()
   @chosen.push(repeat)
   true
@@ -153,7 +154,7 @@ pub fn Ledger.offer(edit self, take repeat: Repeat) -> Bool {
 simd fn Ledger.cost_of_new(self, target: Rectangle) -> Int {
   proved require is_inside(target, @shape)
 
-  spec quote = Quote { target, earlier: @chosen, patches: @first_patches, shape: @shape }
+  spec quote = Quote { target, earlier: @chosen, tile_states: @first_states, shape: @shape }
   claim result == quote.price()
 
   (across, span) = (tiles_across(@shape), Span(target))
@@ -164,7 +165,7 @@ simd fn Ledger.cost_of_new(self, target: Rectangle) -> Int {
     for column in target.left / 8..(target.right + 7) / 8 {
       invariant cost == quote.price_above(row) + quote.price_left_of(column, row)
 
-      corners = @patches[row * across + column].corners & span.cells_in(column, row)
+      corners = @tile_states[row * across + column].corners & span.cells_in(column, row)
       proof counts_new_corners(corners, quote, column, row)
       cost += price_of(corners)
     }
@@ -173,20 +174,20 @@ simd fn Ledger.cost_of_new(self, target: Rectangle) -> Int {
   cost
 }
 
-simd fn cover(edit patches: [Patch], shape: Shape, target: Rectangle) {
+simd fn cover(edit tile_states: [TileState], shape: Shape, target: Rectangle) {
   proved require is_inside(target, shape)
-  claim is_cleared_before(patches, old patches, shape, target, 0, (target.bottom + 7) / 8)
+  claim is_cleared_before(tile_states, old tile_states, shape, target, 0, (target.bottom + 7) / 8)
 
   (across, span) = (tiles_across(shape), Span(target))
   for row in target.top / 8..(target.bottom + 7) / 8 {
-    invariant is_cleared_before(patches, old patches, shape, target, 0, row)
+    invariant is_cleared_before(tile_states, old tile_states, shape, target, 0, row)
 
     for column in target.left / 8..(target.right + 7) / 8 {
-      invariant is_cleared_before(patches, old patches, shape, target, column, row)
+      invariant is_cleared_before(tile_states, old tile_states, shape, target, column, row)
 
       inside = span.cells_in(column, row)
-      edit patch = patches[row * across + column]
-      patch = Patch { uncovered: patch.uncovered & ~inside, corners: patch.corners & ~inside }
+      edit state = tile_states[row * across + column]
+      state = TileState { uncovered: state.uncovered & ~inside, corners: state.corners & ~inside }
     }
   }
 }

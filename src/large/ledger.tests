@@ -42,7 +42,7 @@ test "a repeat is used just if its new corners pay for it, and it reads known ce
   }
 
   for at in 0..27 * 21 {
-    expect is_covered(ledger.patches, canvas.shape, Point.of_index(at, canvas.shape))
+    expect is_covered(ledger.tile_states, canvas.shape, Point.of_index(at, canvas.shape))
       == taken.has(at)
   }
 
@@ -53,5 +53,5 @@ test "a repeat is used just if its new corners pay for it, and it reads known ce
 test "a patchwork has the same corners wherever the grid of tiles falls" {
   (left, top) = (each(0..8), each(0..8))
   grid = drawn(40, 40, 3, (x, y) => ((x - left).clamp(0, 31) / 8 + (y - top).clamp(0, 31) / 8) % 3)
-  expect patches_with_junctions(canvas_of(grid)).sum(patch => patch.corners.count_ones()) == 9
+  expect tile_states_with_junctions(canvas_of(grid)).sum(state => state.corners.count_ones()) == 9
 }

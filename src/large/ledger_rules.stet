@@ -1,18 +1,18 @@
 // The terms in which each chosen repeat is proved to pay for itself.
 part of ledger
 
-pub spec fn pay_in_turn(repeats: [Repeat], patches: [Patch], shape: Shape) -> Bool {
-  every k in 0..repeats.size { pays(repeats[k], repeats[..k], patches, shape) }
+pub spec fn pay_in_turn(repeats: [Repeat], tile_states: [TileState], shape: Shape) -> Bool {
+  every k in 0..repeats.size { pays(repeats[k], repeats[..k], tile_states, shape) }
 }
 
 // Whether the description costs less than the cells that none of the earlier repeats covers.
-spec fn pays(repeat: Repeat, earlier: [Repeat], patches: [Patch], shape: Shape) -> Bool {
+spec fn pays(repeat: Repeat, earlier: [Repeat], tile_states: [TileState], shape: Shape) -> Bool {
   (described_bits(repeat, shape) + 2) * one_bit
-    < Quote { target: repeat.placement.target, earlier, patches, shape }.price()
+    < Quote { target: repeat.placement.target, earlier, tile_states, shape }.price()
 }
 
-// All that a rectangle's price depends on. The patches are as they were before any was covered.
-spec data Quote { target: Rectangle, earlier: [Repeat], patches: [Patch], shape: Shape }
+// All that a rectangle's price depends on. The tiles are as they were before any was covered.
+spec data Quote { target: Rectangle, earlier: [Repeat], tile_states: [TileState], shape: Shape }
 
 spec fn Quote.price(self) -> Int { @price_above((@target.bottom + 7) / 8) }
 
@@ -33,26 +33,26 @@ spec fn Quote.new_corners(self, column: Int, row: Int) -> Int {
 
 spec fn Quote.is_new_corner(self, column: Int, row: Int, k: Int) -> Bool {
   (x, y) = (8 * column + k % 8, 8 * row + k / 8)
-  has_bit(corners_at(@patches, @shape, column, row), k)
+  has_bit(corners_at(@tile_states, @shape, column, row), k)
     and is_in(@target, x, y)
     and not is_taken(@earlier, x, y)
 }
 
-spec fn corners_at(patches: [Patch], shape: Shape, column: Int, row: Int) -> Board {
-  patches.get(row * ((shape.width + 7) / 8) + column)?.corners else 0
+spec fn corners_at(tile_states: [TileState], shape: Shape, column: Int, row: Int) -> Board {
+  tile_states.get(row * ((shape.width + 7) / 8) + column)?.corners else 0
 }
 
-// Whether the patches have just those of their first corners that no repeat covers.
+// Whether the tiles have just those of their first corners that no repeat covers.
 spec fn keeps_new_corners(
-  patches: [Patch],
-  first: [Patch],
+  tile_states: [TileState],
+  first: [TileState],
   chosen: [Repeat],
   shape: Shape,
 ) -> Bool {
   every row in 0..(shape.height + 7) / 8 {
     every column in 0..(shape.width + 7) / 8 {
       every k in 0..64 {
-        has_bit(corners_at(patches, shape, column, row), k)
+        has_bit(corners_at(tile_states, shape, column, row), k)
           == (has_bit(corners_at(first, shape, column, row), k)
             and not is_taken(chosen, 8 * column + k % 8, 8 * row + k / 8))
       }
@@ -62,8 +62,8 @@ spec fn keeps_new_corners(
 
 // Whether the target's corners have been cleared from the tiles before that one, and no others.
 spec fn is_cleared_before(
-  after: [Patch],
-  before: [Patch],
+  after: [TileState],
+  before: [TileState],
   shape: Shape,
   target: Rectangle,
   next_column: Int,
@@ -82,7 +82,7 @@ spec fn is_cleared_before(
 }
 
 pub spec fn Ledger.is_for_same_chart(self, other: Ledger) -> Bool {
-  @shape == other.shape and @first_patches == other.first_patches
+  @shape == other.shape and @first_states == other.first_states
 }
 
 proof fn counts_new_corners(corners: Board, quote: Quote, column: Int, row: Int) {

@@ -5,7 +5,7 @@ import ../range_coder { Cost, one_bit }
 import ./allowance { Allowance }
 import ./anchors { Likes, bucket_size }
 import ./canvas { Canvas }
-import ./ledger { Patch, is_covered }
+import ./ledger { TileState, is_covered }
 import ./stretching { Match, Stretcher }
 import ./tiles { edges_of, load_tile, turned }
 
@@ -50,7 +50,7 @@ const hiding_bits = 64
 // A covered cell is hidden from the cells to its right and below it. On plain ground of any color
 // that hardly matters, so this goes by the changes of thread among six cells on each of those
 // sides.
-pub fn cost_of_hiding(canvas: Canvas, patches: [Patch], target: Rectangle) -> Cost {
+pub fn cost_of_hiding(canvas: Canvas, tile_states: [TileState], target: Rectangle) -> Cost {
   require min(target.width(), target.height()) >= 6
 
   shape = canvas.shape
@@ -61,7 +61,7 @@ pub fn cost_of_hiding(canvas: Canvas, patches: [Patch], target: Rectangle) -> Co
 
   changes = sides.sum(((middle, step)) => {
     is_in_chart = middle.x < shape.width and middle.y < shape.height
-    if not is_in_chart or is_covered(patches, shape, middle) { return 0 }
+    if not is_in_chart or is_covered(tile_states, shape, middle) { return 0 }
 
     at = middle.index(shape)
     var line = [u8(0); 6]
@@ -88,7 +88,7 @@ pub inline fn Matcher.can_afford(self, likes: Likes) -> Bool {
 pub fn Matcher.match_anchor(
   edit self,
   canvas: Canvas,
-  patches: [Patch],
+  tile_states: [TileState],
   corner: Point,
   likes: Likes,
 ) -> Match? {
@@ -102,14 +102,14 @@ pub fn Matcher.match_anchor(
     while ways != 0 and best_gain < ample_gain {
       seed = Placement.of_squares(corner, Orientation.all[ways.trailing_zeros()], source, 8)
       ways &= ways - 1
-      found = @grow(canvas, patches, seed, best_gain) else continue
+      found = @grow(canvas, tile_states, seed, best_gain) else continue
       best_gain = found.gain
       best = found
     }
   }
 
   if best is some(found) {
-    @reward(found.gain - cost_of_hiding(canvas, patches, found.repeat.placement.target))
+    @reward(found.gain - cost_of_hiding(canvas, tile_states, found.repeat.placement.target))
   }
 
   best
@@ -131,12 +131,12 @@ simd fn orientations_between(canvas: Canvas, source: Int, target: Int) -> u8 {
 fn Matcher.grow(
   edit self,
   canvas: Canvas,
-  patches: [Patch],
+  tile_states: [TileState],
   seed: Placement,
   to_beat: Cost,
 ) -> Match? {
   before = @stretcher.tiles_compared
-  grown = @stretcher.grow(canvas, patches, seed, to_beat)
+  grown = @stretcher.grow(canvas, tile_states, seed, to_beat)
   @spend(@stretcher.tiles_compared - before)
   grown
 }
@@ -154,7 +154,7 @@ const least_period_gain = 400 * one_bit
 pub simd fn Matcher.match_period(
   edit self,
   canvas: Canvas,
-  patches: [Patch],
+  tile_states: [TileState],
   corner: Point,
 ) -> Match? {
   cells = canvas.cells[..]
@@ -181,7 +181,7 @@ pub simd fn Matcher.match_period(
       tries += 1
       seed =
         Placement.of_squares(corner, :upright, Point.of_index(at - back, canvas.shape), probe_side)
-      if @grow(canvas, patches, seed, least_period_gain) is some(found) { return found }
+      if @grow(canvas, tile_states, seed, least_period_gain) is some(found) { return found }
     }
   }
 

@@ -6,7 +6,7 @@ import ../placement { Point, Rectangle }
 import ../range_coder { one_bit }
 import ./anchors { Index, is_telling, is_telling_motley, keep_anchors, key_of, scan_width }
 import ./canvas { Canvas, max_threads }
-import ./ledger { Patch, is_covered }
+import ./ledger { TileState, is_covered }
 import ./matcher { Matcher, probe_side }
 import ./stretching { Match }
 import ./tiles { edges_of, load_tile }
@@ -108,14 +108,14 @@ inline fn is_left(squares: [[u64; round_rows]; scans_per_scout], anchor: Anchor)
 }
 
 // With no index, it only probes and lists the anchors.
-pub fn Scout.sweep(edit self, canvas: Canvas, patches: [Patch], index: read Index?) {
+pub fn Scout.sweep(edit self, canvas: Canvas, tile_states: [TileState], index: read Index?) {
   for row in 0..round_rows by scan_rows {
     last_probe = min(@top + row + scan_rows - 1, canvas.shape.height - probe_side)
-    for y in @top + row..=last_probe { @probe(canvas, patches, y) }
+    for y in @top + row..=last_probe { @probe(canvas, tile_states, y) }
 
     first = @unmatched.size
     @list_anchors(canvas, row)
-    if index is some(earlier) { @follow_leads(canvas, patches, earlier, first) }
+    if index is some(earlier) { @follow_leads(canvas, tile_states, earlier, first) }
   }
 
   if not @proposals.is_empty() { @unmatched.retain(anchor => is_left(@squares, anchor)) }
@@ -157,7 +157,13 @@ simd fn Scout.list_anchors(edit self, canvas: Canvas, first_row: Int) {
 }
 
 // The most promising go first, since their repeats usually cover the anchors that would mislead.
-simd fn Scout.follow_leads(edit self, canvas: Canvas, patches: [Patch], index: Index, first: Size) {
+simd fn Scout.follow_leads(
+  edit self,
+  canvas: Canvas,
+  tile_states: [TileState],
+  index: Index,
+  first: Size,
+) {
   @leads.clear()
   for anchor in @unmatched[first..] { index.prefetch(anchor.key) }
   for anchor in @unmatched[first..] {
@@ -171,20 +177,20 @@ simd fn Scout.follow_leads(edit self, canvas: Canvas, patches: [Patch], index: I
     if not is_left(@squares, anchor) { continue }
     (corner, likes) = (@corner_of(anchor), index.likes(anchor.key, 0))
     if not @matcher.can_afford(likes) or is_in_recent(@proposals, middle_of(corner)) { continue }
-    if @matcher.match_anchor(canvas, patches, corner, likes) is some(found) { @propose(found) }
+    if @matcher.match_anchor(canvas, tile_states, corner, likes) is some(found) { @propose(found) }
   }
 }
 
 // The probes move along by the golden ratio from row to row, so they visit the columns evenly too.
-fn Scout.probe(edit self, canvas: Canvas, patches: [Patch], y: Int) {
+fn Scout.probe(edit self, canvas: Canvas, tile_states: [TileState], y: Int) {
   places = canvas.shape.width - probe_side + 1
   first = (y * 40_503 % 65_536) * min(places, probe_spacing) / 65_536
   x = @left + (first - @left).floor_mod(probe_spacing)
   if x >= min(@left + scout_width, places) { return }
 
   middle = Point { x: x + probe_side / 2, y: y + probe_side / 2 }
-  if is_covered(patches, canvas.shape, middle) or is_in_recent(@proposals, middle) { return }
-  if @matcher.match_period(canvas, patches, Point { x, y }) is some(found) { @propose(found) }
+  if is_covered(tile_states, canvas.shape, middle) or is_in_recent(@proposals, middle) { return }
+  if @matcher.match_period(canvas, tile_states, Point { x, y }) is some(found) { @propose(found) }
 }
 
 fn Scout.propose(edit self, take found: Match) {

@@ -9,7 +9,7 @@ import ../repeats { Repeat }
 import ./allowance { Allowance }
 import ./anchors { Index, Likes, expected_anchors }
 import ./canvas { Canvas }
-import ./ledger { Ledger, is_covered, patches_of, pay_in_turn }
+import ./ledger { Ledger, is_covered, tile_states_of, pay_in_turn }
 import ./matcher { Matcher, cost_of_hiding }
 import ./scouting { Scout, is_in_recent, is_minor, middle_of, round_rows, scout_width }
 import ./stretching { Match }
@@ -40,7 +40,7 @@ pub fn find(canvas: Canvas) -> Found {
   require canvas.shape.width >= 64
 
   // Each repeat that's written has paid for itself, by cells that no other has paid with.
-  claim pay_in_turn(result.chosen, patches_of(canvas), canvas.shape)
+  claim pay_in_turn(result.chosen, tile_states_of(canvas), canvas.shape)
   claim every repeat in result.repeats {
     result.repeats.count_of(repeat) <= result.chosen.count_of(repeat)
       and reads_only_known(repeat.placement, canvas.shape)
@@ -121,7 +121,7 @@ fn Search.send_out(edit self, canvas: Canvas, top: Int, is_barren: Bool, edit te
 
   team.parallel_each((_, edit scout) => {
     scout.begin_round(canvas, top, @unfinished)
-    scout.sweep(canvas, @ledger.patches, if is_barren { none } else { @index })
+    scout.sweep(canvas, @ledger.tile_states, if is_barren { none } else { @index })
   })
 
   for scout in team { @matcher.allowance.add(scout.matcher.allowance) }
@@ -157,7 +157,7 @@ fn Search.offer_minor(edit self, canvas: Canvas) {
 
   @minor.sort_by_int(found => -found.gain)
   for found in take @minor.take() {
-    if found.gain > cost_of_hiding(canvas, @ledger.patches, found.repeat.placement.target) {
+    if found.gain > cost_of_hiding(canvas, @ledger.tile_states, found.repeat.placement.target) {
       _ = @ledger.offer(take found.repeat)
     }
   }
@@ -194,7 +194,7 @@ simd fn Search.settle(edit self, canvas: Canvas, scouts: [Scout], untried: u32) 
 
 // Returns whether the anchor is covered, once it has been tried with its likes.
 fn Search.covers(edit self, canvas: Canvas, corner: Point, likes: Likes) -> Bool {
-  if is_covered(@ledger.patches, canvas.shape, middle_of(corner)) { return true }
+  if is_covered(@ledger.tile_states, canvas.shape, middle_of(corner)) { return true }
   if not @matcher.can_afford(likes) or is_in_recent(@minor, middle_of(corner)) { return false }
-  @offer(@matcher.match_anchor(canvas, @ledger.patches, corner, likes) else return false)
+  @offer(@matcher.match_anchor(canvas, @ledger.tile_states, corner, likes) else return false)
 }

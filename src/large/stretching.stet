@@ -9,7 +9,7 @@ import ../placement { Placement, Point, Rectangle }
 import ../range_coder { Cost, one_bit }
 import ../repeats { Departure, Repeat, Swap }
 import ./canvas { Canvas, no_thread }
-import ./ledger { Patch, price_of, tiles_across }
+import ./ledger { TileState, price_of, tiles_across }
 import ./lookup { Lookup }
 import ./tiles { Board, Source, Tile, load_tile }
 
@@ -75,7 +75,7 @@ pub data Match { repeat: Repeat, gain: Cost }
 pub fn Stretcher.grow(
   edit self,
   canvas: Canvas,
-  patches: [Patch],
+  tile_states: [TileState],
   seed: Placement,
   least_gain: Cost,
 ) -> Match? {
@@ -83,7 +83,7 @@ pub fn Stretcher.grow(
   @placement = seed
   if not seed.is_decodable(canvas.shape) { return none }
   @source = Source(seed, canvas.shape)
-  @gain = try @compare(canvas, patches, seed.target, false)
+  @gain = try @compare(canvas, tile_states, seed.target, false)
 
   // The edges take turns. One that gets stuck is tried again when it has doubled in length.
   var stuck_at = [0; 4], is_growing = true
@@ -97,23 +97,23 @@ pub fn Stretcher.grow(
       }
 
       if length < 2 * stuck_at[Int(edge)] { continue }
-      has_moved = @stride(canvas, patches, edge)
+      has_moved = @stride(canvas, tile_states, edge)
       stuck_at[Int(edge)] = if has_moved { 0 } else { length }
       is_growing = is_growing or has_moved
     }
   }
 
   if 2 * @gain <= least_gain { return none }
-  for edge in Edge.all { @creep(canvas, patches, edge) }
+  for edge in Edge.all { @creep(canvas, tile_states, edge) }
   if @gain <= least_gain { return none }
   Match { repeat: @repeat(canvas), gain: @gain }
 }
 
 // Moves the edge out to the first tile at which that's worthwhile, and returns whether it did.
-fn Stretcher.stride(edit self, canvas: Canvas, patches: [Patch], edge: Edge) -> Bool {
+fn Stretcher.stride(edit self, canvas: Canvas, tile_states: [TileState], edge: Edge) -> Bool {
   (target, gain, lessons, doubts) = (@placement.target, @gain, @lessons.size, @doubts.size)
   for _ in 0..min(least_lookahead + max(gain, 0) / gain_per_tile_of_lookahead, most_lookahead) {
-    if not @extend(canvas, patches, edge, lines_to_next_tile(@placement.target, edge), false) {
+    if not @extend(canvas, tile_states, edge, lines_to_next_tile(@placement.target, edge), false) {
       break
     }
 
@@ -126,10 +126,10 @@ fn Stretcher.stride(edit self, canvas: Canvas, patches: [Patch], edge: Edge) -> 
 }
 
 // Moves the edge out for as long as that's worthwhile.
-fn Stretcher.creep(edit self, canvas: Canvas, patches: [Patch], edge: Edge) {
+fn Stretcher.creep(edit self, canvas: Canvas, tile_states: [TileState], edge: Edge) {
   var too_many = lines_to_next_tile(@placement.target, edge)
   for _ in 0..creep_tiles {
-    if not @extend(canvas, patches, edge, too_many, true) { break }
+    if not @extend(canvas, tile_states, edge, too_many, true) { break }
     too_many = 8
   }
 
@@ -138,7 +138,7 @@ fn Stretcher.creep(edit self, canvas: Canvas, patches: [Patch], edge: Edge) {
     alike = lines_before(@trouble, edge) - (8 - lines_to_next_tile(@placement.target, edge))
     if alike <= 0 { return }
     lines = if alike < too_many { alike } else { too_many / 2 }
-    too_many = if @extend(canvas, patches, edge, lines, true) {
+    too_many = if @extend(canvas, tile_states, edge, lines, true) {
       min(too_many, alike + 1) - lines
     } else {
       lines
@@ -166,7 +166,7 @@ fn lines_to_next_tile(target: Rectangle, edge: Edge) -> Int {
 fn Stretcher.extend(
   edit self,
   canvas: Canvas,
-  patches: [Patch],
+  tile_states: [TileState],
   edge: Edge,
   lines: Int,
   must_pay: Bool,
@@ -176,7 +176,7 @@ fn Stretcher.extend(
   if not Placement { ..@placement, target }.is_decodable(canvas.shape) { return false }
 
   (lessons, doubts) = (@lessons.size, @doubts.size)
-  gain = @compare(canvas, patches, added, must_pay) else {
+  gain = @compare(canvas, tile_states, added, must_pay) else {
     @forget_after(lessons, doubts)
     return false
   }
@@ -195,7 +195,7 @@ inline fn Stretcher.most_departures(self, area: Int) -> Int {
 simd fn Stretcher.compare(
   edit self,
   canvas: Canvas,
-  patches: [Patch],
+  tile_states: [TileState],
   part: Rectangle,
   must_pay: Bool,
 ) -> Cost? {
@@ -207,14 +207,14 @@ simd fn Stretcher.compare(
   var trouble = Board(0)
   is_alike = all_tiles_in(part, (column, row, inside) => {
     (x, y) = (i32(8 * column), i32(8 * row))
-    patch = patches[row * across + column]
-    price += price_of(patch.corners & inside)
-    uncovered |= patch.uncovered & inside
+    state = tile_states[row * across + column]
+    price += price_of(state.corners & inside)
+    uncovered |= state.uncovered & inside
     tiles += 1
 
     from = source.tile_for(cells, x, y)
     to = load_tile(cells, Int(y) * width + x, width)
-    colored += (patch.uncovered & inside & ~having(to, 0)).count_ones()
+    colored += (state.uncovered & inside & ~having(to, 0)).count_ones()
     expected = @sure.get_all(from)
     var unlike = inside & masks.bitmask_x64(k => expected[k] != to[k])
     if unlike == 0 { return true }

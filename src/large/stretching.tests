@@ -8,7 +8,7 @@ import ./pasting
 fn grown(grid: Grid, seed: Placement) -> Repeat? {
   canvas = canvas_of(grid)
   var stretcher = Stretcher(canvas)
-  repeat = (try stretcher.grow(canvas, Ledger(canvas).patches, seed, 0)).repeat
+  repeat = (try stretcher.grow(canvas, Ledger(canvas).tile_states, seed, 0)).repeat
   var cells = uncovered_cells(canvas, [repeat])
   pasting.paste_all([repeat], grid.shape, edit cells)
   expect cells == canvas.cells
