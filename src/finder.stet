@@ -57,7 +57,7 @@ pub fn find(grid: Grid, take prices: List<Price>, pace: Pace = :thorough) -> Fou
     if y + 1 >= side { search.scan_row(grid, squares, y + 1 - side) }
   }
 
-  Found { repeats: search.plan.repeats, cells_compared: search.grower.cells_compared }
+  Found { repeats: search.plan.chosen, cells_compared: search.grower.cells_compared }
 }
 
 // Returns those of the repeats that still pay in that order. A search's repeats need this when
@@ -72,7 +72,7 @@ pub fn refit(grid: Grid, take prices: List<Price>, repeats: [Repeat]) -> List<Re
     _ = plan.offer(fitter.fit(grid, plan.prices, repeat.placement))
   }
 
-  plan.repeats
+  plan.chosen
 }
 
 fn Search.scan_row(edit self, grid: Grid, squares: [Pattern], y: Int) {

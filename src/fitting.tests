@@ -34,5 +34,5 @@ test "whatever is proposed, the chart comes back" (
     }
   }
 
-  expect packed.read(packed.write(lettered(grid), plan.repeats)).chart.grid == grid
+  expect packed.read(packed.write(lettered(grid), plan.chosen)).chart.grid == grid
 }

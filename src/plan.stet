@@ -1,6 +1,6 @@
-// Decides which repeats are used. The search only proposes them, and this is the one way in.
+// Decides which copies are used. The search only proposes them, and this is the one way in.
 //
-// A plan with a base is for excerpts, which are held to the same rules.
+// A plan with a base chooses excerpts, and one without chooses repeats, by the same rules.
 import ./chart { Shape }
 import ./excerpts
 import ./placement { Placement, Rectangle, is_in, is_inside, reads_inside, reads_only_known }
@@ -62,18 +62,18 @@ pub type Plan {
   pub readonly base: Shape?,
   pub readonly prices: List<Price>,
   pub readonly first_prices: ProofOnly<List<Price>>,
-  pub readonly repeats: List<Repeat> = [],
+  pub readonly chosen: List<Repeat> = [],
   total_area: Int = 0,
 }
   claim @prices.size == @shape.width * @shape.height
-  claim pay_in_turn(@repeats, @first_prices, @shape, @base)
-  claim every repeat in @repeats {
+  claim pay_in_turn(@chosen, @first_prices, @shape, @base)
+  claim every repeat in @chosen {
     is_inside(repeat.placement.target, @shape) and may_read(repeat.placement, @shape, @base)
   }
   claim every y in 0..@shape.height {
     every x in 0..@shape.width {
       price_at(@prices, @shape, x, y)
-        == if is_taken(@repeats, x, y) { covered } else { price_at(@first_prices, @shape, x, y) }
+        == if is_taken(@chosen, x, y) { covered } else { price_at(@first_prices, @shape, x, y) }
     }
   }
 
@@ -92,7 +92,7 @@ pub fn Plan.offer(edit self, take repeat: Repeat) -> Bool {
       and old @total_area + repeat.placement.target.area() <= runs.max_total_area(@shape)
       and charged_bits(repeat, @shape, @base) * one_bit
         < cost_of_new(old @prices, @shape, repeat.placement.target))
-  claim @repeats == if result { old @repeats + [repeat] } else { old @repeats }
+  claim @chosen == if result { old @chosen + [repeat] } else { old @chosen }
   claim @shape == old @shape and @base == old @base and @first_prices == old @first_prices
 
   target = repeat.placement.target
@@ -115,7 +115,7 @@ pub fn Plan.offer(edit self, take repeat: Repeat) -> Bool {
   proof counts_only_new(self, target)
   cover(edit @prices, @shape, target)
   @total_area += target.area()
-  @repeats.push(repeat)
+  @chosen.push(repeat)
   true
 }
 
@@ -142,7 +142,7 @@ spec fn is_marked(after: [Price], before: [Price], shape: Shape, target: Rectang
 proof fn counts_only_new(plan: Plan, target: Rectangle) {
   require is_inside(target, plan.shape)
   claim cost_of_new(plan.prices, plan.shape, target)
-    <= price_of_new(target, plan.repeats, plan.first_prices, plan.shape)
+    <= price_of_new(target, plan.chosen, plan.first_prices, plan.shape)
 }
 
 // The estimated cost of the rectangle's cells that no repeat covers yet.

@@ -59,5 +59,5 @@ test "no cell pays for two repeats" (offers: List<(Column, Column, Row, Row)>) {
     }
   }
 
-  expect plan.repeats == used
+  expect plan.chosen == used
 }

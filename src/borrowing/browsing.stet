@@ -60,8 +60,9 @@ const most_slips_tried = 4
 // A cell that's this far across and down from a site is in all of its squares.
 const slip_margin = coarse_catalog_spacing - 1
 
-// `cost` estimates what the chart takes with those excerpts.
-pub data Found { excerpts: List<Repeat>, cost: Cost, work: Int }
+// The copies are excerpts, or repeats if there was no base. `cost` estimates what the chart takes
+// with them.
+pub data Found { copies: List<Repeat>, cost: Cost, work: Int }
 
 type Search {
   grid: read Grid,
@@ -79,8 +80,8 @@ type Search {
 }
 
 pub fn find(chart: Chart, take prices: List<Price>, base: Base) -> Found {
-  claim pay_in_turn(result.excerpts, old prices, chart.grid.shape, base.grid.shape)
-  claim all_fit(result.excerpts, chart.grid.shape, base.grid.shape)
+  claim pay_in_turn(result.copies, old prices, chart.grid.shape, base.grid.shape)
+  claim all_fit(result.copies, chart.grid.shape, base.grid.shape)
 
   (shape, source) = (chart.grid.shape, base.grid.shape)
   unswapped = base.threads_in(chart.lettering.symbols)
@@ -116,13 +117,13 @@ pub fn find(chart: Chart, take prices: List<Price>, base: Base) -> Found {
   search.finish()
 }
 
-// With no base, it searches the chart's own earlier cells, and so its excerpts are repeats.
+// With no base, it searches the chart's own earlier cells.
 pub fn find_patchwork(chart: Chart, take prices: List<Price>, base: read Base?) -> Found {
-  claim pay_in_turn(result.excerpts, old prices, chart.grid.shape, base?.grid.shape)
+  claim pay_in_turn(result.copies, old prices, chart.grid.shape, base?.grid.shape)
   claim if base is some(given) {
-    all_fit(result.excerpts, chart.grid.shape, given.grid.shape)
+    all_fit(result.copies, chart.grid.shape, given.grid.shape)
   } else {
-    every repeat in result.excerpts { reads_only_known(repeat.placement, chart.grid.shape) }
+    every repeat in result.copies { reads_only_known(repeat.placement, chart.grid.shape) }
   }
 
   source = base?.grid else chart.grid
@@ -162,11 +163,11 @@ fn Search.new(
 }
 
 fn Search.finish(take self) -> Found {
-  claim result.excerpts == old @plan.repeats
+  claim result.copies == old @plan.chosen
 
-  bits = @plan.repeats.sum(excerpt => excerpts.bits_of(excerpt, @grid.shape, @base.shape))
+  bits = @plan.chosen.sum(excerpt => excerpts.bits_of(excerpt, @grid.shape, @base.shape))
   cost = bits * one_bit + @plan.estimate(Rectangle.whole(@grid.shape))
-  Found { cost, work: @work(), excerpts: @plan.repeats }
+  Found { cost, work: @work(), copies: @plan.chosen }
 }
 
 fn Search.work(self) -> Int { @spreader.cells_compared + work_per_like * @likes_tried }

@@ -12,13 +12,13 @@ fn search(grid: Grid, old_grid: Grid, design: Design = :motifs) -> Found {
     :patchwork => find_patchwork(chart, prices, base)
   }
 
-  expect packed.read(packed.write(chart, [], excerpts.Excerpts(base, found.excerpts)), base).chart
+  expect packed.read(packed.write(chart, [], excerpts.Excerpts(base, found.copies)), base).chart
     == chart
   found
 }
 
 fn targets(grid: Grid, old_grid: Grid) -> List<Rectangle> {
-  search(grid, old_grid).excerpts.map(excerpt => excerpt.placement.target)
+  search(grid, old_grid).copies.map(excerpt => excerpt.placement.target)
 }
 
 test "a motif of the base is found however it's turned, colored and placed, motley or not" (
@@ -56,7 +56,7 @@ test "a corrected chart is one excerpt, even if it's a narrow ribbon or all wall
   )
   var grid = copy base
   for at in [50, 333] { grid.cells[at] ^= 1 }
-  [excerpt] = search(grid, base).excerpts else panic("expected just one excerpt")
+  [excerpt] = search(grid, base).copies else panic("expected just one excerpt")
   expect excerpt.placement.target.area() > grid.cells.size * 9 / 10 and excerpt.departures.size == 2
 }
 
@@ -83,7 +83,7 @@ test "a block is copied from the place that has its colors and its slips" {
 
   wanted = each(0..12)
   grid = turned(drawn(24, 24, 4, (x, y) => base.cells[y * 360 + 30 * wanted + x]), 5)
-  [excerpt] = search(grid, base).excerpts else panic("expected just one excerpt")
+  [excerpt] = search(grid, base).copies else panic("expected just one excerpt")
   expect excerpt.swaps == [] and excerpt.departures == [] and excerpt.placement.target.area() == 576
 }
 
@@ -118,7 +118,7 @@ test "a piece of a patchwork is one excerpt, however it's turned, colored and cu
   })
 
   grid = turned(piece, each(0..8))
-  [excerpt] = search(grid, base, :patchwork).excerpts else panic("expected just one excerpt")
+  [excerpt] = search(grid, base, :patchwork).copies else panic("expected just one excerpt")
   expect excerpt.placement.target == Rectangle.whole(grid.shape)
 }
 

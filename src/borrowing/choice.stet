@@ -37,15 +37,15 @@ pub fn corrected(
   in_line =
     found.filter(excerpt => Placement { ..excerpt.placement, target: largest.target } == largest)
   plan = choose(in_line, prices, shape, base, [], [])
-  is_most = 2 * plan.repeats.sum(excerpt => excerpt.placement.target.area()) > shape.area()
+  is_most = 2 * plan.chosen.sum(excerpt => excerpt.placement.target.area()) > shape.area()
   if is_most and plan.estimate(Rectangle.whole(shape)) <= most_left_by_corrected {
-    plan.repeats
+    plan.chosen
   } else {
     none
   }
 }
 
-// `repeat_bits` has what a file spends on each repeat. The plan's repeats are the excerpts.
+// `repeat_bits` has what a file spends on each repeat.
 pub fn choose(
   found: [Repeat],
   take prices: List<Price>,
@@ -54,9 +54,9 @@ pub fn choose(
   repeats: [Repeat],
   repeat_bits: [Int],
 ) -> Plan {
-  claim pay_in_turn(result.repeats, old prices, shape, base)
-  claim all_fit(result.repeats, shape, base)
-  claim every excerpt in result.repeats { found.has(excerpt) }
+  claim pay_in_turn(result.chosen, old prices, shape, base)
+  claim all_fit(result.chosen, shape, base)
+  claim every excerpt in result.chosen { found.has(excerpt) }
 
   var bids = List<Bid>()
   for k, repeat in repeats {

@@ -49,10 +49,10 @@ pub fn Borrower.improve(take self, take alone: Draft, large_cells: Int) -> List<
   shape = chart.canvas.shape
   repeat_bits = listing.bits_of(chart.canvas, alone.repeats)
   borrowing = choice.choose(found, prices, shape, base.grid.shape, alone.repeats, repeat_bits)
-  if borrowing.repeats.is_empty() { return alone.file }
+  if borrowing.chosen.is_empty() { return alone.file }
 
   // The excerpts are tried by themselves, and with the repeats that still pay beside them.
-  excerpts = Excerpts(base, borrowing.repeats)
+  excerpts = Excerpts(base, borrowing.chosen)
   kept = ledger.still_paying(chart.canvas, excerpts.listed, alone.repeats)
   choices: List<[Repeat]> = if kept.is_empty() { [[]] } else { [[], kept] }
   var file = alone.file

@@ -55,7 +55,7 @@ fn pack_alone(chart: LargeChart) -> Draft {
     canvas.shape,
     find_patchwork: () => {
       prices = audit.prices_of(canvas, baseline.model)
-      browsing.find_patchwork(chart.widened(), prices, none).excerpts
+      browsing.find_patchwork(chart.widened(), prices, none).copies
     },
     redraft: (patchwork, earlier) => {
       // Here every repeat matches all of its rectangle, so both lists can be sorted together.

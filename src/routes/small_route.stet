@@ -33,9 +33,9 @@ pub fn pack(
   shape = chart.grid.shape
   repeat_bits = alone.repeats.map(repeat => repeat.bits(shape))
   borrowing = choice.choose(found, prices, shape, base.grid.shape, alone.repeats, repeat_bits)
-  if borrowing.repeats.is_empty() { return alone.file }
+  if borrowing.chosen.is_empty() { return alone.file }
 
-  excerpts = Excerpts(base, borrowing.repeats)
+  excerpts = Excerpts(base, borrowing.chosen)
   kept = finder.refit(chart.grid, borrowing.prices, alone.repeats)
   smaller(alone.file, with_repeats(chart, kept, excerpts, packed.write(chart, [], excerpts)))
 }
@@ -55,7 +55,7 @@ fn pack_alone(
     first,
     chart.grid.cells,
     chart.grid.shape,
-    find_patchwork: () => browsing.find_patchwork(chart, prices, none).excerpts,
+    find_patchwork: () => browsing.find_patchwork(chart, prices, none).copies,
     redraft: (patchwork, earlier) => {
       // The earlier repeats keep their order. Each matches only the cells that those before it left
       // uncovered, so it could need many more departures if it went ahead of them.

@@ -44,9 +44,9 @@ pub fn largest_first(repeats: [Repeat]) -> List<Repeat> {
 // They may overlap, and are yet to be chosen from.
 pub fn find_excerpts(chart: Chart, prices: [Price], base: Base) -> List<Repeat> {
   found = browsing.find(chart, prices, base)
-  if junctions.are_worth_a_search(chart.grid.cells, chart.grid.shape, found.excerpts, found.cost) {
-    return browsing.find_patchwork(chart, prices, base).excerpts + found.excerpts
+  if junctions.are_worth_a_search(chart.grid.cells, chart.grid.shape, found.copies, found.cost) {
+    return browsing.find_patchwork(chart, prices, base).copies + found.copies
   }
 
-  found.excerpts
+  found.copies
 }
