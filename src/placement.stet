@@ -135,6 +135,11 @@ pub fn Placement.fits_base(self, shape: Shape, base: Shape) -> Bool {
   whole.has(@source_of(left, top)) and whole.has(@source_of(right - 1, bottom - 1))
 }
 
+// Whether a copy may be placed so. It reads the base, or with none the chart's earlier cells.
+pub inline fn Placement.is_readable(self, shape: Shape, base: Shape?) -> Bool {
+  if base is some(source) { @fits_base(shape, source) } else { @is_decodable(shape) }
+}
+
 pub spec fn is_in(target: Rectangle, x: Int, y: Int) -> Bool {
   target.left <= x < target.right and target.top <= y < target.bottom
 }

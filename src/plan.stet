@@ -96,13 +96,7 @@ pub fn Plan.offer(edit self, take repeat: Repeat) -> Bool {
   claim @shape == old @shape and @base == old @base and @first_prices == old @first_prices
 
   target = repeat.placement.target
-  is_readable = if @base is some(source) {
-    repeat.placement.fits_base(@shape, source)
-  } else {
-    repeat.placement.is_decodable(@shape)
-  }
-
-  if not is_readable { return false }
+  if not repeat.placement.is_readable(@shape, @base) { return false }
   if @total_area + target.area() > runs.max_total_area(@shape) { return false }
   bits = if @base is some(source) {
     excerpts.bits_of(repeat, @shape, source)

@@ -1,12 +1,12 @@
 // Searches a base for the rectangles that a chart could copy from it.
 //
 // The chart has a lattice of sites. At each that isn't covered yet, the squares are looked up in
-// the base's catalog, their likes are ranked, and the best few are spread. Some sites are first
+// the source's catalog, their likes are ranked, and the best few are spread. Some sites are first
 // drawn at random, so that the large matches are found while there's work enough to rank thousands
 // of likes.
 //
-// Patchwork gets a second search, whose sites are its junctions. That one can also take the chart
-// as its own base.
+// Patchwork gets a second search, whose sites are its junctions. That one also works with no base,
+// and then its source is the chart itself.
 import random
 import ../bases { Base }
 import ../chart { Chart, Grid, Thread }
@@ -21,7 +21,8 @@ import ../plan { Plan, Price, covered, pay_in_turn }
 import ../range_coder { Cost, one_bit }
 import ../repeats { Repeat }
 import ./catalog { Catalog }
-import ./spreading { Design, Lead, Spreader }
+import ./designs { Design }
+import ./spreading { Lead, Spreader }
 
 // A chart or a base with this many cells is looked at more coarsely.
 const least_coarse_cells = 1 << 18
@@ -45,9 +46,7 @@ const work_per_site = 512
 const work_per_patchwork_cell = 8
 const work_per_like = 16
 
-// An excerpt earns more, since the base is likely to have others, but only until they add up to the
-// chart. Patchwork needs no more, and checked ground would waste it.
-const work_per_copied_cell = 32
+// A copy earns its design's reward for up to this many cells, until they add up to the chart.
 const most_rewarded_area = 1 << 14
 
 // A site may spend this share of the work that's left on ranking, and as much on spreading.
@@ -67,8 +66,9 @@ pub data Found { copies: List<Repeat>, cost: Cost, work: Int }
 type Search {
   grid: read Grid,
   symbols: [Char],
-  base: read Grid,
+  source: read Grid,  // This is the base, or with none the chart itself.
   unswapped: [Thread?],
+  design: Design,
   plan: Plan,
   catalog: Catalog,
   hasher: Hasher,
@@ -86,15 +86,8 @@ pub fn find(chart: Chart, take prices: List<Price>, base: Base) -> Found {
   (shape, source) = (chart.grid.shape, base.grid.shape)
   unswapped = base.threads_in(chart.lettering.symbols)
   catalog_spacing = if source.area() < least_coarse_cells { 1 } else { coarse_catalog_spacing }
-  var search = Search(
-    chart,
-    base.grid,
-    unswapped,
-    Plan(shape, prices, source),
-    Catalog(base.grid, catalog_spacing),
-    :motifs,
-  )
-
+  listed = Catalog(base.grid, catalog_spacing)
+  var search = Search(chart, prices, base.grid, unswapped, listed, :motifs)
   for part in 0..seam_sites { search.visit_seam(shape.area() * part / seam_sites) }
 
   // The seed is fixed, so a chart always packs to the same file.
@@ -130,44 +123,51 @@ pub fn find_patchwork(chart: Chart, take prices: List<Price>, base: read Base?) 
   symbols = base?.symbols else chart.lettering.symbols
   unswapped: List<Thread?> = base?.threads_in(chart.lettering.symbols)
     else List.filled_by(symbols.size, thread => Thread(thread))
-  plan = Plan(chart.grid.shape, prices, base?.grid.shape)
-  var search =
-    Search(chart, source, unswapped, plan, Catalog.of_junctions(source, symbols), :patchwork)
+  listed = Catalog.of_junctions(source, symbols)
+  var search = Search(chart, prices, base?.grid, unswapped, listed, :patchwork)
   search.visit_junctions()
   search.finish()
 }
 
 fn Search.new(
   chart: Chart,
-  base: Grid,
+  take prices: List<Price>,
+  base: read Grid?,
   unswapped: [Thread?],
-  take plan: Plan,
   take listed: Catalog,
   design: Design,
 ) -> Search {
-  claim result.plan == old plan
+  claim result.plan.shape == chart.grid.shape and result.plan.base == base?.shape
+  claim result.plan.first_prices == old prices
 
+  source = base else chart.grid
   Search {
     grid: chart.grid,
     symbols: chart.lettering.symbols,
-    base,
+    source,
     unswapped,
+    design,
+    plan: Plan(chart.grid.shape, prices, base?.shape),
     catalog: listed,
     hasher: Hasher(chart.grid.shape.threads),
-    spreader: Spreader(base, chart.grid, unswapped, design, is_own_base: plan.base is none),
-    plan,
-    fitter: Fitter(base),
+    spreader: Spreader(base, chart.grid, unswapped, design),
+    fitter: Fitter(source),
     allowance: work_in_advance
-      + work_in_advance_per_cell * (chart.grid.shape.area() + base.shape.area()),
+      + work_in_advance_per_cell * (chart.grid.shape.area() + source.shape.area()),
   }
 }
 
 fn Search.finish(take self) -> Found {
   claim result.copies == old @plan.chosen
 
-  bits = @plan.chosen.sum(excerpt => excerpts.bits_of(excerpt, @grid.shape, @base.shape))
+  bits = @plan.chosen.sum(chosen => @rough_bits(chosen))
   cost = bits * one_bit + @plan.estimate(Rectangle.whole(@grid.shape))
   Found { cost, work: @work(), copies: @plan.chosen }
+}
+
+// This counts a repeat as an excerpt too, which may take a few more bits. The plan is exact.
+fn Search.rough_bits(self, copied: Repeat) -> Int {
+  excerpts.bits_of(copied, @grid.shape, @source.shape)
 }
 
 fn Search.work(self) -> Int { @spreader.cells_compared + work_per_like * @likes_tried }
@@ -209,28 +209,28 @@ fn Search.look_up(edit self, site: Point, least_area: Int = 0) {
 
   // Most matches can't even pay for their position, and there's no need to fit those.
   bare = Repeat { placement: best.placement }
-  if best.gain <= excerpts.bits_of(bare, @grid.shape, @base.shape) * one_bit { return }
+  if best.gain <= @rough_bits(bare) * one_bit { return }
 
-  var excerpt = @fit(best)
-  for other_site in @second_looks(excerpt) {
+  var fitted = @fit(best)
+  for other_site in @second_looks(fitted) {
     if best.placement.target.area() > share or @is_exact(best) { break }
     if @best_match(other_site, share) is some(found) and found.gain > best.gain {
-      (best, excerpt) = (found, @fit(found))
+      (best, fitted) = (found, @fit(found))
     }
   }
 
-  if @plan.offer(excerpt) and @spreader.design is :motifs {
+  if @plan.offer(fitted) {
     cells = min(
       min(best.placement.target.area(), most_rewarded_area),
       @grid.shape.area() - @rewarded_cells,
     )
     @rewarded_cells += cells
-    @allowance += work_per_copied_cell * cells
+    @allowance += @design.reward * cells
   }
 }
 
 fn Search.fit(edit self, found: Match) -> Repeat {
-  @fitter.fit_excerpt(@base, @unswapped, @grid, found.placement)
+  @fitter.fit_excerpt(@source, @unswapped, @grid, found.placement)
 }
 
 // Whether it needs no swaps or departures, so the same block elsewhere in the base can't do better.
@@ -241,8 +241,7 @@ fn Search.is_exact(self, found: Match) -> Bool {
 // The base may have the very block that was moved, and a square with one of its slips leads only
 // there. Failing that, another site has other likes.
 fn Search.second_looks(self, excerpt: Repeat) -> List<Point> {
-  // Those sites wouldn't be junctions.
-  if @spreader.design is :patchwork { return [] }
+  if not @design.looks_again { return [] }
 
   target = excerpt.placement.target
   var offsets = List<Int>()
@@ -296,11 +295,7 @@ fn Search.ranked_leads(edit self, site: Point, share: Int) -> List<Lead> {
     for x in site.x..min(site.x + spacing, @grid.shape.width - side + 1) {
       limit = spreader.cells_compared + work_per_like * likes_tried + share / spacing.pow(2)
       corner = Point { x, y }
-      tags = match spreader.design {
-        :motifs => catalog.tags_at(@grid, corner, edit @hasher) else continue
-        :patchwork => junctions.tags_at(@grid, @symbols, corner, edit @hasher)
-      }
-
+      tags = @catalog.tags_for(@grid, @symbols, corner, edit @hasher) else continue
       @catalog.for_each_like(corner, tags, like => {
         likes_tried += 1
         if like is some(seed) and spreader.rank(prices, seed) is some(lead) { leads.push(lead) }

@@ -1,7 +1,7 @@
-// Lists a base's detailed squares by their patterns, or else its junctions by their patches.
+// Lists a source's detailed squares by their patterns, or else its junctions by their patches.
 //
-// Unlike the chart's own index, it forgets none. A quilt has each block many times over, and the
-// one that a long match goes through may be any of them.
+// Unlike the index of ../patterns.stet, it forgets none. A quilt has each block many times over,
+// and the one that a long match goes through may be any of them.
 import parallel
 import ../chart { Grid, Shape }
 import ../junctions
@@ -21,34 +21,42 @@ inline fn Entry.new(tags: [u32; 8], position: Int) -> Entry {
   Entry { key: key_of(tags), tag: tags[0], position: u32(position) }
 }
 
+type Kind = squares | junctions
+
 // `starts` has the index of each bucket's first entry, and then the number of entries.
-pub type Catalog { pub readonly spacing: Int, base: Shape, starts: List<u32>, entries: List<Entry> }
+pub type Catalog {
+  pub readonly spacing: Int,
+  kind: Kind,
+  source: Shape,
+  starts: List<u32>,
+  entries: List<Entry>,
+}
 
 // It has the squares whose row and column are multiples of `spacing`.
-pub fn Catalog.new(base: Grid, spacing: Int) -> Catalog {
-  rows = max(base.shape.height - side + 1, 0).ceil_div(spacing)
+pub fn Catalog.new(source: Grid, spacing: Int) -> Catalog {
+  rows = max(source.shape.height - side + 1, 0).ceil_div(spacing)
   by_part = parallel.filled_by(parts, part => {
-    entries_in(base, rows * part / parts, rows * (part + 1) / parts, spacing)
+    entries_in(source, rows * part / parts, rows * (part + 1) / parts, spacing)
   })
 
-  in_buckets(by_part, base.shape, spacing)
+  in_buckets(by_part, :squares, source.shape, spacing)
 }
 
 // It has the square around each junction, with the tag from `junctions.tags_at`.
-pub fn Catalog.of_junctions(base: Grid, symbols: [Char]) -> Catalog {
-  positions = junctions.all(base.cells, base.shape)
+pub fn Catalog.of_junctions(source: Grid, symbols: [Char]) -> Catalog {
+  positions = junctions.all(source.cells, source.shape)
   by_part = parallel.filled_by(parts, part => {
-    var hasher = Hasher(base.shape.threads)
+    var hasher = Hasher(source.shape.threads)
     positions[positions.size * part / parts..positions.size * (part + 1) / parts].map(position => {
-      corner = junctions.square_around(position, base.shape)
-      Entry(junctions.tags_at(base, symbols, corner, edit hasher), corner.index(base.shape))
+      corner = junctions.square_around(position, source.shape)
+      Entry(junctions.tags_at(source, symbols, corner, edit hasher), corner.index(source.shape))
     })
   })
 
-  in_buckets(by_part, base.shape, 1)
+  in_buckets(by_part, :junctions, source.shape, 1)
 }
 
-fn in_buckets(by_part: [List<Entry>], base: Shape, spacing: Int) -> Catalog {
+fn in_buckets(by_part: [List<Entry>], kind: Kind, source: Shape, spacing: Int) -> Catalog {
   count = by_part.sum(listed => listed.size)
   var starts = List.filled(count + 2, u32(0))
   for listed in by_part {
@@ -67,26 +75,40 @@ fn in_buckets(by_part: [List<Entry>], base: Shape, spacing: Int) -> Catalog {
     }
   }
 
-  Catalog { spacing, base, starts, entries }
+  Catalog { spacing, kind, source, starts, entries }
 }
 
 inline fn bucket_of(key: u32, entry_count: Size) -> Int { (Int(key) * entry_count) >> 32 }
 
-fn entries_in(base: Grid, first_row: Int, end_row: Int, spacing: Int) -> List<Entry> {
-  var listed = List<Entry>(), hasher = Hasher(base.shape.threads)
+fn entries_in(source: Grid, first_row: Int, end_row: Int, spacing: Int) -> List<Entry> {
+  var listed = List<Entry>(), hasher = Hasher(source.shape.threads)
   for row in first_row..end_row {
-    for column in 0..max(base.shape.width - side + 1, 0).ceil_div(spacing) {
+    for column in 0..max(source.shape.width - side + 1, 0).ceil_div(spacing) {
       corner = Point { x: column * spacing, y: row * spacing }
-      tags = tags_at(base, corner, edit hasher) else continue
-      listed.push(Entry(tags, corner.index(base.shape)))
+      tags = tags_at(source, corner, edit hasher) else continue
+      listed.push(Entry(tags, corner.index(source.shape)))
     }
   }
 
   listed
 }
 
+// Tags one of the chart's squares in the way that the listed ones were, unless it's too plain.
+pub inline fn Catalog.tags_for(
+  self,
+  grid: Grid,
+  symbols: [Char],
+  corner: Point,
+  edit hasher: Hasher,
+) -> [u32; 8]? {
+  match @kind {
+    :squares => tags_at(grid, corner, edit hasher)
+    :junctions => junctions.tags_at(grid, symbols, corner, edit hasher)
+  }
+}
+
 // For each orientation, the tag of a square that this one could be a copy of.
-pub simd fn tags_at(grid: Grid, corner: Point, edit hasher: Hasher) -> [u32; 8]? {
+simd fn tags_at(grid: Grid, corner: Point, edit hasher: Hasher) -> [u32; 8]? {
   var pattern = patterns.pattern_at(grid, corner)
   if pattern.edge_count() < least_edges { return none }
   if is_motley(side, pattern.edge_count()) {
@@ -121,7 +143,7 @@ pub inline fn Catalog.for_each_like(
     if not tags.has(entry.tag) and not visit(none) { return }
     for way, tag in tags {
       if tag != entry.tag { continue }
-      source = Point.of_index(entry.position, @base)
+      source = Point.of_index(entry.position, @source)
       if not visit(Placement.of_squares(corner, Orientation.all[way], source, side)) { return }
     }
   }

@@ -1,13 +1,14 @@
-// Spreads a square that matches one of the base into a rectangle, a line at a time.
+// Spreads a square that matches one of the source into a rectangle, a line at a time.
 //
 // A match with a base is often most of the chart, so this differs from ../growth.stet. It crosses
 // any amount of plain ground, and it stops at a patch that has been changed, however much the rest
 // of the line would gain, since other excerpts can go around the patch.
-import ../chart { Grid, Thread, max_cells }
+import ../chart { Grid, Shape, Thread }
 import ../growth { Edge, Match, widen }
 import ../placement { Placement, Point, Rectangle }
 import ../plan { Price, covered }
 import ../range_coder { Cost, one_bit }
+import ./designs { Design }
 
 const least_step_gain = 2 * one_bit
 
@@ -32,14 +33,7 @@ const length_per_move = 16
 const ray_step = 8
 const ray_width = 8
 
-// A ray ends after so many steps over plain ground, and a bold match has to gain so much to be
-// worth its longer description. But patchwork is all plain ground, in patches of any size.
-pub table Design | most_idle_steps: Int | least_bold_gain: Cost {
-  motifs         | 8                    | 2 * least_step_gain
-  patchwork      | max_cells            | 0
-}
-
-// What one of the base's threads becomes. It takes two cells that agree to be sure, so that one
+// What one of the source's threads becomes. It takes two cells that agree to be sure, so that one
 // stray stitch doesn't decide the color of a whole motif.
 data Guess { thread: Thread = 0, is_seen: Bool = false, is_sure: Bool = false }
 
@@ -49,11 +43,11 @@ data Tally { price: Cost = 0, has_new_cells: Bool = false, swaps: Int = 0, depar
 data Progress { found: Match, departures: Int = 0, debts: [Int; 4] = [0; 4] }
 
 pub type Spreader {
-  base: read Grid,
+  base: Shape?,
+  source: read Grid,  // This is the base, or with none the chart itself.
   grid: read Grid,
   unswapped: [Thread?],
-  pub readonly design: Design,
-  is_own_base: Bool,  // The base is the chart itself, so only its earlier cells may be read.
+  design: Design,
   swap_cost: Cost,
   departure_cost: Cost,
   guesses: List<Guess>,
@@ -61,23 +55,23 @@ pub type Spreader {
   pub readonly cells_compared: Int = 0,
 }
 
-// `unswapped` is from `Base.threads_in`.
+// `unswapped` has the chart's thread for each of the source's, as from `Base.threads_in`.
 pub fn Spreader.new(
-  base: Grid,
+  base: read Grid?,
   grid: Grid,
   unswapped: [Thread?],
   design: Design = :motifs,
-  is_own_base: Bool = false,
 ) -> Spreader {
+  source = base else grid
   Spreader {
-    base,
+    base: base?.shape,
+    source,
     grid,
     unswapped,
     design,
-    is_own_base,
-    swap_cost: (base.shape.thread_bits() + grid.shape.thread_bits() + 1) * one_bit,
+    swap_cost: (source.shape.thread_bits() + grid.shape.thread_bits() + 1) * one_bit,
     departure_cost: (grid.shape.thread_bits() + departure_position_bits) * one_bit,
-    guesses: List.filled(base.shape.threads, Guess {}),
+    guesses: List.filled(source.shape.threads, Guess {}),
   }
 }
 
@@ -218,13 +212,7 @@ fn Spreader.move_edge(
   false
 }
 
-inline fn Spreader.fits(self, placed: Placement) -> Bool {
-  if @is_own_base {
-    placed.is_decodable(@grid.shape)
-  } else {
-    placed.fits_base(@grid.shape, @base.shape)
-  }
-}
+inline fn Spreader.fits(self, placed: Placement) -> Bool { placed.is_readable(@grid.shape, @base) }
 
 inline fn Spreader.gain_of(self, tally: Tally) -> Cost {
   tally.price - tally.swaps * @swap_cost - tally.departures * @departure_cost
@@ -235,13 +223,13 @@ inline fn Spreader.gain_of(self, tally: Tally) -> Cost {
 fn Spreader.compare(edit self, prices: [Price], placed: Placement, line: Rectangle) -> Tally {
   along = if line.height() == 1 { Point { x: 1, y: 0 } } else { Point { x: 0, y: 1 } }
   (step, source_step) =
-    (along.index(@grid.shape), placed.orientation.source_step(along).index(@base.shape))
-  (cells, base_cells) = (@grid.cells[..], @base.cells[..])
+    (along.index(@grid.shape), placed.orientation.source_step(along).index(@source.shape))
+  (cells, source_cells) = (@grid.cells[..], @source.cells[..])
   edit guesses = @guesses[..]
   var at = line.corner().index(@grid.shape), tally = Tally {}
-  var source = placed.source_of(line.left, line.top).index(@base.shape)
+  var source = placed.source_of(line.left, line.top).index(@source.shape)
   for _ in 0..line.area() {
-    (from, to, price) = (base_cells[source], cells[at], prices[at])
+    (from, to, price) = (source_cells[source], cells[at], prices[at])
     if price != covered {
       tally.price += price
       tally.has_new_cells = true
