@@ -37,7 +37,7 @@ pub Mismatch is Shown {
 }
 
 pub fn parse(text: [u8]) -> Base fails NotAChart {
-  parsed = canvas.outline(text, 64)?.parse()?.widened()
+  parsed = canvas.outline(text)?.parse()?.widened()
     else (chart.parse(text) catch why { fail NotAChart { why } })
 
   Chart { grid, lettering } = take parsed

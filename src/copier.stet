@@ -44,7 +44,7 @@ pub fn pack(
 }
 
 fn parse(text: [u8], large_cells: Int) -> Parsed fails Invalid {
-  if canvas.outline(text, format.least_side) is some(outline)
+  if canvas.outline(text) is some(outline)
       and outline.width * outline.rows.size >= large_cells
       and outline.parse() is some(large) {
     return :large(large)

@@ -49,7 +49,7 @@ test "a large chart of motifs and slips comes back, and is no larger for its rep
   file = pack(text, large_cells: 0)
   expect file[3] == 2 and unpack(file) == text
   expect explain(file).starts_with("64 by 90 stitches")
-  large = canvas.outline(text, 64)?.parse() else panic("it's a chart")
+  large = canvas.outline(text)?.parse() else panic("it's a chart")
   expect file.size <= format.write_smaller(large, [], format.Baseline(large.canvas, 0)).size
 }
 

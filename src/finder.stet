@@ -5,7 +5,7 @@
 import ./chart { Grid, Shape }
 import ./fitting { Fitter }
 import ./growth { Grower, Match }
-import ./motley { Hasher, is_motley }
+import ./motley { Hasher }
 import ./patterns { Index, Pattern, side }
 import ./placement { Orientation, Placement, Point, Rectangle, reads_only_known }
 import ./plan { Plan, Price, pay_in_turn }
@@ -13,9 +13,6 @@ import ./range_coder { one_bit }
 import ./repeats { Repeat }
 
 const seed_spacing = 3
-
-// A square with fewer edges than this is too common to say where it came from.
-const least_edges = 8
 
 // A seed that's nearly all covered already, or cheap to code, isn't looked up.
 const least_seed_cost = 8 * one_bit
@@ -77,23 +74,17 @@ pub fn refit(grid: Grid, take prices: List<Price>, repeats: [Repeat]) -> List<Re
 
 fn Search.scan_row(edit self, grid: Grid, squares: [Pattern], y: Int) {
   for x, square in squares {
-    if square.edge_count() < least_edges { continue }
+    if not square.is_detailed() { continue }
     if squares.get(x + prefetch_distance) is some(later) { @index.prefetch(later) }
 
     corner = Point { x, y }
-    var pattern = square
-    if is_motley(side, square.edge_count()) { pattern.motley_key = @motley_key(grid, corner) }
+    pattern = square.keyed(grid, corner, edit @hasher)
     if x % seed_spacing == 0 and y % seed_spacing == 0 and @is_worth_a_lookup(corner) {
       if @best_match(grid, pattern, corner) is some(found) { @propose(grid, found) }
     }
 
     @index.add(pattern, corner.index(grid.shape))
   }
-}
-
-fn Search.motley_key(edit self, grid: Grid, corner: Point) -> u32 {
-  at = corner.index(grid.shape)
-  @hasher.key_of(side, (x, y) => grid.cells[at + y * grid.shape.width + x])
 }
 
 fn Search.is_worth_a_lookup(self, corner: Point) -> Bool {

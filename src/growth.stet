@@ -6,6 +6,7 @@ import ./chart { Grid, Thread }
 import ./placement { Placement, Point, Rectangle }
 import ./plan { Price, covered }
 import ./range_coder { Cost, one_bit }
+import ./rough_costs
 
 // A side moves out only for this much gain, or every match would spread over all the plain ground.
 const least_step_gain = 2 * one_bit
@@ -19,9 +20,6 @@ const gain_per_line_of_lookahead = 8 * one_bit
 // A side gives up once it has lost this many departures' worth, plus a share of the gain so far.
 const least_departures_to_give_up = 2
 const share_of_gain_to_risk = 16
-
-// A departure's position usually takes about this many bits.
-const departure_position_bits = 10
 
 pub type Edge = right | bottom | left | top
 
@@ -63,8 +61,8 @@ pub type Grower {
 
 pub fn Grower.new(grid: Grid) -> Grower {
   Grower {
-    swap_cost: (2 * grid.shape.thread_bits() + 1) * one_bit,
-    departure_cost: (grid.shape.thread_bits() + departure_position_bits) * one_bit,
+    swap_cost: rough_costs.swap_cost(grid.shape, grid.shape),
+    departure_cost: rough_costs.departure_cost(grid.shape),
     becomes: List.filled(grid.shape.threads, none),
   }
 }

@@ -5,7 +5,7 @@
 import masks
 import parallel
 import ./chart { Grid, Shape, Thread }
-import ./motley { Hasher }
+import ./motley { Hasher, Ways }
 import ./patterns { side }
 import ./placement { Point, Rectangle }
 import ./range_coder { Cost, one_bit }
@@ -136,7 +136,7 @@ const least_rare_span = 128
 const most_telling_threads = 13
 
 // For each orientation, the tag of a junction that the one in this square could be a copy of.
-pub simd fn tags_at(grid: Grid, symbols: [Char], corner: Point, edit hasher: Hasher) -> [u32; 8] {
+pub simd fn tags_at(grid: Grid, symbols: [Char], corner: Point, edit hasher: Hasher) -> Ways {
   (cells, Shape { width, height, .. }) = (grid.cells[..], grid.shape)
   (x, y) = (corner.x + margin, corner.y + margin)
   columns = patches_along(x, width, k => (cells[(y - 1) * width + k], cells[y * width + k]))

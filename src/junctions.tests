@@ -33,7 +33,7 @@ test "the junctions are the corners between four solid squares" (width: u8, seed
   expect all(grid.cells, grid.shape) == expected
 }
 
-fn middle_tags(grid: Grid) -> [u32; 8] {
+fn middle_tags(grid: Grid) -> Ways {
   var hasher = Hasher(grid.shape.threads)
   corner = Point { x: grid.shape.width / 2 - 3, y: grid.shape.height / 2 - 3 }
   tags_at(grid, lettered(grid).lettering.symbols, corner, edit hasher)

@@ -4,6 +4,7 @@
 // two 8 by 8 boards of bits, with a byte for each row, which take a few instructions to turn.
 import masks
 import ./chart { Grid, Shape }
+import ./motley { Hasher, is_motley }
 import ./placement { Orientation, Point }
 
 pub const side = 6
@@ -13,6 +14,20 @@ pub const side = 6
 pub data Pattern { across: u64 = 0, down: u64 = 0, motley_key: u32 = 0 }
 
 pub fn Pattern.edge_count(self) -> Int { @across.count_ones() + @down.count_ones() }
+
+// A square with fewer edges than this is too common to say where it came from.
+const least_edges = 8
+
+pub inline fn Pattern.is_detailed(self) -> Bool { @edge_count() >= least_edges }
+
+// Adds its key to the pattern of the square at that corner, if it's motley.
+pub inline fn Pattern.keyed(self, grid: Grid, corner: Point, edit hasher: Hasher) -> Pattern {
+  if not is_motley(side, @edge_count()) { return self }
+
+  at = corner.index(grid.shape)
+  motley_key = hasher.key_of(side, (x, y) => grid.cells[at + y * grid.shape.width + x])
+  Pattern { ..self, motley_key }
+}
 
 pub inline fn Pattern.hash(self) -> u64 {
   mixed = (@across *% 0x9e37_79b9_7f4a_7c15) +% @down +% u64(@motley_key)

@@ -5,19 +5,16 @@
 import parallel
 import ../chart { Grid, Shape }
 import ../junctions
-import ../motley { Hasher, is_motley }
+import ../motley { Hasher, Ways }
 import ../patterns { side }
 import ../placement { Orientation, Placement, Point }
-
-// A square with fewer edges than this is too common to say where it came from.
-const least_edges = 8
 
 const parts = 16
 
 // `tag` is a hash of the square's pattern, and `key` is one that turning it doesn't change.
 data Entry { key: u32, tag: u32, position: u32 }
 
-inline fn Entry.new(tags: [u32; 8], position: Int) -> Entry {
+inline fn Entry.new(tags: Ways, position: Int) -> Entry {
   Entry { key: key_of(tags), tag: tags[0], position: u32(position) }
 }
 
@@ -100,7 +97,7 @@ pub inline fn Catalog.tags_for(
   symbols: [Char],
   corner: Point,
   edit hasher: Hasher,
-) -> [u32; 8]? {
+) -> Ways? {
   match @kind {
     :squares => tags_at(grid, corner, edit hasher)
     :junctions => junctions.tags_at(grid, symbols, corner, edit hasher)
@@ -108,14 +105,11 @@ pub inline fn Catalog.tags_for(
 }
 
 // For each orientation, the tag of a square that this one could be a copy of.
-simd fn tags_at(grid: Grid, corner: Point, edit hasher: Hasher) -> [u32; 8]? {
-  var pattern = patterns.pattern_at(grid, corner)
-  if pattern.edge_count() < least_edges { return none }
-  if is_motley(side, pattern.edge_count()) {
-    at = corner.index(grid.shape)
-    pattern.motley_key = hasher.key_of(side, (x, y) => grid.cells[at + y * grid.shape.width + x])
-  }
+simd fn tags_at(grid: Grid, corner: Point, edit hasher: Hasher) -> Ways? {
+  square = patterns.pattern_at(grid, corner)
+  if not square.is_detailed() { return none }
 
+  pattern = square.keyed(grid, corner, edit hasher)
   var tags = [u32(0); 8]
   for way in 0..8 {
     tags[way] = u32(pattern.source_for(Orientation.all[way]).hash() >> 32)
@@ -124,7 +118,7 @@ simd fn tags_at(grid: Grid, corner: Point, edit hasher: Hasher) -> [u32; 8]? {
   tags
 }
 
-inline fn key_of(tags: [u32; 8]) -> u32 {
+inline fn key_of(tags: Ways) -> u32 {
   var sum = u32(0)
   for tag in tags { sum = sum +% tag }
   sum *% 0x9e37_79b1
@@ -135,7 +129,7 @@ inline fn key_of(tags: [u32; 8]) -> u32 {
 pub inline fn Catalog.for_each_like(
   self,
   corner: Point,
-  tags: [u32; 8],
+  tags: Ways,
   visit: fn(Placement?) -> Bool,
 ) {
   bucket = bucket_of(key_of(tags), @entries.size)

@@ -8,6 +8,7 @@ import ../growth { Edge, Match, widen }
 import ../placement { Placement, Point, Rectangle }
 import ../plan { Price, covered }
 import ../range_coder { Cost, one_bit }
+import ../rough_costs
 import ./designs { Design }
 
 const least_step_gain = 2 * one_bit
@@ -15,9 +16,6 @@ const least_step_gain = 2 * one_bit
 // A careful edge moves only for that much gain, so plain ground can't lead it away from the design.
 // A bold one takes any line that matches, in case there's more beyond, or its swaps will pay later.
 type Mood = careful | bold
-
-// A departure's position usually takes about this many bits.
-const departure_position_bits = 10
 
 // An edge runs up a debt for departures that come faster than the match has had them so far. It
 // doesn't move while that's high, and gives up when it's about what three more excerpts would cost.
@@ -69,8 +67,8 @@ pub fn Spreader.new(
     grid,
     unswapped,
     design,
-    swap_cost: (source.shape.thread_bits() + grid.shape.thread_bits() + 1) * one_bit,
-    departure_cost: (grid.shape.thread_bits() + departure_position_bits) * one_bit,
+    swap_cost: rough_costs.swap_cost(source.shape, grid.shape),
+    departure_cost: rough_costs.departure_cost(grid.shape),
     guesses: List.filled(source.shape.threads, Guess {}),
   }
 }

@@ -11,6 +11,9 @@ import ./tiles { Tile, load_tile }
 pub const max_threads = 255
 pub const no_thread: u8 = 255
 
+// In a narrower or shorter chart, most lanes would be idle.
+pub const least_side = 64
+
 // The cells are in reading order.
 pub data Canvas { shape: Shape, cells: List<u8> } where cells.size == shape.area()
 
@@ -41,9 +44,9 @@ const piece_cells = 1 << 17
 // Where the rows are in a file, before their stitches have been read.
 pub data Outline { rows: List<[u8]>, width: Int, lettering: Lettering }
 
-// Returns none unless this may be a chart with `least_side` stitches each way.
-pub fn outline(file: [u8], least_side: Int) -> Outline? {
-  require least_side >= 1
+// Returns none unless this may be a chart with at least `shortest` stitches each way.
+pub fn outline(file: [u8], shortest: Int = least_side) -> Outline? {
+  require shortest >= 1
 
   text = file.strip_prefix(byte_order_mark) else file
   var rows = List<[u8]>(), has_crlf = false, start = 0, rows_end = 0, line_size = 0
@@ -63,16 +66,16 @@ pub fn outline(file: [u8], least_side: Int) -> Outline? {
 
     follows_crlf = start - rows_end == 2
     if rows.size == 1 { has_crlf = follows_crlf }
-    if follows_crlf != has_crlf or row.size < least_side { return none }
+    if follows_crlf != has_crlf or row.size < shortest { return none }
 
     rows.push(row)
     rows_end = start + row.size
     start += line.size + 1
   }
 
-  if rows.size < least_side or text.size - rows_end > max_notes { return none }
+  if rows.size < shortest or text.size - rows_end > max_notes { return none }
   width = (try rows[0].utf8()).char_count()
-  if width < least_side or width > max_cells / rows.size { return none }
+  if width < shortest or width > max_cells / rows.size { return none }
   lettering = Lettering {
     symbols: [],
     has_byte_order_mark: text.size < file.size,

@@ -20,9 +20,6 @@ import ./model { Model }
 import ./pasting
 import ./wavefront { strip_count }
 
-// In a narrower or shorter chart, most lanes would be idle.
-pub const least_side = 64
-
 // The model is counted on about this many steps, which is a third of a king-size picture.
 const surveyed_steps = 20_000
 const glanced_steps = 1000
@@ -267,7 +264,7 @@ pub fn read(file: [u8], base: read Base? = none) -> Contents fails Unreadable | 
   contents = envelope.open(file)
   var reader = bits.reader(contents)
   shape = packed.read_shape(edit reader)
-  if min(shape.width, shape.height) < least_side or shape.threads > canvas.max_threads {
+  if min(shape.width, shape.height) < canvas.least_side or shape.threads > canvas.max_threads {
     fail Unreadable.malformed
   }
 

@@ -8,6 +8,7 @@ import ../patterns { transpose }
 import ../placement { Placement, Point, Rectangle }
 import ../range_coder { Cost, one_bit }
 import ../repeats { Departure, Repeat, Swap }
+import ../rough_costs
 import ./canvas { Canvas, no_thread }
 import ./ledger { TileState, price_of, tiles_across }
 import ./lookup { Lookup }
@@ -26,9 +27,6 @@ const sliver_price = one_bit / 8
 const least_lookahead = 2
 const most_lookahead = 4
 const gain_per_tile_of_lookahead = 64 * one_bit
-
-// A departure's position usually takes about this many bits.
-const departure_position_bits = 10
 
 // Lines are alike if they have two departures, as one slip gives a border that copies itself, and
 // at most one more for this many cells, unless the match has had more than that so far.
@@ -63,8 +61,8 @@ pub fn Stretcher.new(canvas: Canvas) -> Stretcher {
     source: Source(empty, canvas.shape),
     seen: Lookup.filled(canvas.shape.threads, no_thread),
     sure: Lookup.filled(canvas.shape.threads, no_thread),
-    swap_cost: u16((2 * canvas.shape.thread_bits() + 1) * one_bit),
-    departure_cost: u16((canvas.shape.thread_bits() + departure_position_bits) * one_bit),
+    swap_cost: u16(rough_costs.swap_cost(canvas.shape, canvas.shape)),
+    departure_cost: u16(rough_costs.departure_cost(canvas.shape)),
   }
 }
 
