@@ -4,7 +4,8 @@ import pathlib
 import sys
 
 sys.path.insert(0, str(pathlib.Path(__file__).resolve().parent.parent / "test"))
-from quilts import noise, on_ground, patchwork, plaid, round_trip, sprigs, tiles
+from program import round_trip
+from quilts import noise, on_ground, patchwork, plaid, sprigs, tiles
 
 
 def checkered(rows, others):

@@ -11,7 +11,8 @@ import time
 
 sys.path.insert(0, str(pathlib.Path(__file__).resolve().parent.parent / "test"))
 from cooperative import block_quilt
-from quilts import corrected, noise, patchwork, quilt, round_trip_with_base, sprigs, text, tiles, turned
+from program import round_trip_with_base
+from quilts import corrected, noise, patchwork, quilt, sprigs, text, tiles, turned
 
 PROGRAM = os.environ["PROGRAM"] = os.path.abspath(os.environ["PROGRAM"])
 rng = random.Random(1)

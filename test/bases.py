@@ -1,6 +1,6 @@
 #!/usr/bin/env python3
 """Holds the owner's charts with a base to the owner's sizes. samples/ has each as it was first packed."""
-from quilts import chart_in, expect_refused, round_trip_with_base, run, run_with_base
+from program import chart_in, expect_refused, round_trip_with_base, run
 
 quilt = chart_in("v2-base-quilt.stc", 0xB202_14F2)
 for name, checksum, most in (
@@ -16,16 +16,16 @@ runner = chart_in("v3-runner.stc", 0x0466_786A, sampler)
 packed = round_trip_with_base("runner", runner, sampler)
 assert len(packed) <= 200
 
-lines = run_with_base(sampler, "explain", "-", data=packed).stdout.splitlines()
+lines = run("explain -", packed, sampler).stdout.splitlines()
 assert lines[1].startswith(b"100% copied") and lines[2] == b"needs a base of 130 by 64"
 assert b" from base row 3 column 3, " in lines[3]
 
 saved = "\ufeff".encode() + sampler.replace(b"\n", b"\r\n") + b"\r\nbegun in May\r\n"
-assert run_with_base(saved, "unpack", "-", "-", data=packed).stdout == runner
+assert run("unpack - -", packed, saved).stdout == runner
 
 # Nothing copies the last stitch.
 stray = sampler[:-2] + b"x\n"
-expect_refused(run_with_base(stray, "unpack", "-", "-", data=packed, check=False), 1, b"130 by 64")
-expect_refused(run("unpack", packed, check=False), 1, b"130 by 64")
-expect_refused(run_with_base(sampler, "unpack", "-", "base.txt", data=packed, check=False), 2, b"overwrite")
-expect_refused(run_with_base(b"xo.\nxo\n", "pack", "-", "-", data=runner, check=False), 1, b"base")
+expect_refused(run("unpack - -", packed, stray, check=False), 1, b"130 by 64")
+expect_refused(run("unpack - -", packed, check=False), 1, b"130 by 64")
+expect_refused(run("unpack - base.txt", packed, sampler, check=False), 2, b"overwrite")
+expect_refused(run("pack - -", runner, b"xo.\nxo\n", check=False), 1, b"base")

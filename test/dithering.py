@@ -3,7 +3,8 @@
 import math
 import random
 
-from quilts import centered, motif, pieced, quilt, round_trip, sprigs
+from program import round_trip
+from quilts import centered, motif, pieced, quilt, sprigs
 
 SIDE, PICTURE_SIDE = 650, 450
 

@@ -4,7 +4,8 @@ import os
 import random
 
 from cooperative import block_quilt, charts
-from quilts import centered, explain, noise, quilt, round_trip, run, sprigs, text, tiles, turned
+from program import expect_refused, round_trip, run
+from quilts import centered, noise, quilt, sprigs, text, tiles, turned
 
 # From neighbors alone this takes about 165,000 bytes, and xz needs 241,000.
 assert round_trip("a king-size quilt", quilt(2000, 3, block=60, motif_count=30)) < 20_000
@@ -19,7 +20,7 @@ for (name, rows), old_size in zip(charts(), (51_965, 38_384, 42_763, 564_929)):
     files = set()
     for cores in ("1", "3", "4"):
         os.environ["STET_CORES"] = cores
-        files.add(run("pack", text(rows)).stdout)
+        files.add(run("pack - -", text(rows)).stdout)
     assert len(files) == 1
 
     # Version 1 would take fifty times as long.
@@ -60,18 +61,19 @@ for seed, version in ((1, 1), (2, 2)):
     for _ in range(1500):
         ground[rng.randrange(1000)][rng.randrange(990)] = ord("o")
     edged = [row.decode() + edge[:10] for row, edge in zip(ground, noise(1000, 1, "abcdefgh"))]
-    packed = run("pack", text(edged)).stdout
-    assert packed[3] == version and b"by 0 rectangles\n" in explain(packed)
+    packed = run("pack - -", text(edged)).stdout
+    assert packed[3] == version and b"by 0 rectangles\n" in run("explain -", packed).stdout
 
 # A motif of 576 stitches in three threads holds 114 bytes, and here it's the only thing to find.
 speckled, motif = noise(2000, 1, "abcde"), noise(24, 2, "abc")
 for left, top, way in ((100, 100, 0), (1500, 1800, 5)):
     for y, row in enumerate(turned(motif, way), top):
         speckled[y] = speckled[y][:left] + row + speckled[y][left + 24:]
-assert b"by 1 rectangle\n" in explain(run("pack", text(speckled)).stdout)
+packed = run("pack - -", text(speckled)).stdout
+assert b"by 1 rectangle\n" in run("explain -", packed).stdout
 
 largest = quilt(8192, 1, block=100, motif_count=40)
 assert round_trip("the largest quilt", largest) < 170_000
 
-refused = run("pack", text(largest + largest[:1]), check=False)
-assert refused.returncode == 1 and b"more than 67108864 stitches" in refused.stderr, refused.stderr
+refused = run("pack - -", text(largest + largest[:1]), check=False)
+expect_refused(refused, 1, b"more than 67108864 stitches")

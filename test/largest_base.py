@@ -2,7 +2,8 @@
 """Packs the largest chart that's allowed, with a base of the same size."""
 import random
 
-from quilts import corrected, quilt, round_trip_with_base, run_with_base, text
+from program import expect_refused, round_trip_with_base, run
+from quilts import corrected, quilt, text
 
 old = quilt(8192, 1, block=100, motif_count=40)
 new = text(corrected(old, 20, random.Random(1)))
@@ -12,5 +13,5 @@ assert len(round_trip_with_base("the largest quilt, corrected", new, text(old)))
 notes = b"\n" + random.Random(1).randbytes((1 << 20) - 2)
 assert len(round_trip_with_base("with the longest notes", new + notes, text(old) + notes, "--same-notes")) <= 300
 
-refused = run_with_base(text(old + old[:1]), "pack", "-", "-", data=b"x", check=False)
-assert refused.returncode == 1 and b"base isn't a chart: the chart has more than 67108864" in refused.stderr
+refused = run("pack - -", b"x", text(old + old[:1]), check=False)
+expect_refused(refused, 1, b"base isn't a chart: the chart has more than 67108864")

@@ -2,7 +2,8 @@
 """Blocks have to be found even if no two adjacent stitches are alike, in a chart of either size."""
 import random
 
-from quilts import THREADS, centered, motif, pieced, round_trip
+from program import round_trip
+from quilts import THREADS, centered, motif, pieced
 
 
 def speckles(side, rng):

@@ -2,9 +2,8 @@
 """Patchwork that's repeated has to be found, whatever its squares and threads, and wherever it was cut."""
 import random
 
-from quilts import (
-    THREADS, centered, corrected, cut, noise, patchwork, pieced, quilt, round_trip, round_trip_with_base, text, turned,
-)
+from program import round_trip, size_with_base
+from quilts import THREADS, centered, corrected, cut, noise, patchwork, pieced, quilt, turned
 
 rng = random.Random(1)
 
@@ -52,4 +51,4 @@ assert round_trip("patchwork beside motifs", beside(patches, motifs)) <= 1.15 * 
 
 # The repeats have to be kept when the rest of the chart comes from a base.
 speckles = noise(640, 1, "xo")
-assert len(round_trip_with_base("patchwork beside its base", text(beside(patches, speckles)), text(speckles))) <= 600
+assert size_with_base("patchwork beside its base", beside(patches, speckles), speckles) <= 600

@@ -2,13 +2,10 @@
 """A patchwork has to be found in its base, whatever its squares and threads, and wherever it was cut."""
 import random
 
-from quilts import centered, corrected, cut, patchwork, pieced, quilt, round_trip_with_base, text, turned
+from program import size_with_base
+from quilts import centered, corrected, cut, patchwork, pieced, quilt, turned
 
 rng = random.Random(1)
-
-
-def size(name, rows, old_rows):
-    return len(round_trip_with_base(name, text(rows), text(old_rows)))
 
 
 def with_a_new_color(rows):
@@ -22,27 +19,27 @@ def check_each_side(length):
             threads = "abcdefghijklmnopqrstuvwxy"[:rng.choice((2, 3, 5, 12, 25))]
             old = cut(patchwork(length // side + 2, side, rng.random(), threads), shift, shift, length)
             name = f"squares of {side} in {len(threads)} threads, {length} a side from {shift}"
-            assert size(f"{name}, corrected", corrected(old, 5, rng), old) <= 100
-            assert size(f"{name}, recolored", with_a_new_color(old), old) <= 100
+            assert size_with_base(f"{name}, corrected", corrected(old, 5, rng), old) <= 100
+            assert size_with_base(f"{name}, recolored", with_a_new_color(old), old) <= 100
 
             # It takes four rectangles to go around a square, and a few dozen squares can't pay for those.
             left, top = (side * rng.randrange(1, length // side) - shift for _ in range(2))
             patch = [row[:left] + "z" * side + row[left + side:] for row in old[top:top + side]]
             if side <= 40:
-                assert size(f"{name}, with a new square", old[:top] + patch + old[top + side:], old) <= 150
+                assert size_with_base(f"{name}, with a new square", old[:top] + patch + old[top + side:], old) <= 150
 
             piece = cut(old, rng.randrange(length // 3), rng.randrange(length // 3), 2 * length // 3)
-            assert size(f"{name}, a piece", piece, old) <= 100
-            assert size(f"{name}, a new piece", with_a_new_color(turned(piece, rng.randrange(8))), old) <= 100
-            assert size(f"{name}, trimmed", old[rng.randrange(1, 9):], old) <= 100
-            assert size(f"{name}, turned", turned(old, rng.randrange(1, 8)), old) <= 100
+            assert size_with_base(f"{name}, a piece", piece, old) <= 100
+            assert size_with_base(f"{name}, a new piece", with_a_new_color(turned(piece, rng.randrange(8))), old) <= 100
+            assert size_with_base(f"{name}, trimmed", old[rng.randrange(1, 9):], old) <= 100
+            assert size_with_base(f"{name}, turned", turned(old, rng.randrange(1, 8)), old) <= 100
             outside = length + 2 * rng.randrange(1, 30)
-            assert size(f"{name}, bordered", centered(old, outside, outside), old) <= 200
+            assert size_with_base(f"{name}, bordered", centered(old, outside, outside), old) <= 200
 
             # A few wide strips cost less than a rectangle, so rule 3 forbids copying them.
             strips = turned(old[:1] * length, rng.randrange(8))
             if side <= 16:
-                assert size(f"{name}, as strips", with_a_new_color(strips), strips) <= 100
+                assert size_with_base(f"{name}, as strips", with_a_new_color(strips), strips) <= 100
 
 
 def uneven(rows):
@@ -65,8 +62,8 @@ if __name__ == "__main__":
         most = 88 + len(set("".join(old)))
         for way in range(8):
             piece = turned(cut(old, rng.randrange(100), rng.randrange(100), 600), way)
-            assert size(f"a piece of {kind}", piece, old) <= most
+            assert size_with_base(f"a piece of {kind}", piece, old) <= most
 
     # So few of these squares share a thread that only their colors tell them apart.
     charms = patchwork(75, 8, threads=[chr(0x100 + k) for k in range(250)])
-    assert size("a piece of a charm quilt", turned(cut(charms, 13, 27, 560), 5), charms) <= 450
+    assert size_with_base("a piece of a charm quilt", turned(cut(charms, 13, 27, 560), 5), charms) <= 450

@@ -1,12 +1,5 @@
-"""Draws charts for the scripts, and packs them. A chart is a list of rows, and a row is a string."""
-import os
-import pathlib
+"""Draws charts for the scripts. A chart is a list of rows, and a row is a string."""
 import random
-import subprocess
-import time
-import zlib
-
-SAMPLES = pathlib.Path(__file__).resolve().parent.parent / "samples"
 
 THREADS = "xo#+*%@/=SZ"
 
@@ -158,54 +151,3 @@ def tiles(side, seed):
 
 def text(rows):
     return ("\n".join(rows) + "\n").encode()
-
-
-def round_trip(name, rows):
-    """Packs and unpacks the chart with $PROGRAM, and returns the packed size."""
-    original = text(rows)
-    started = time.monotonic()
-    packed = run("pack", original).stdout
-    seconds = time.monotonic() - started
-    assert run("unpack", packed).stdout == original, f"{name} didn't come back"
-    print(f"{name}: {len(original):,} bytes packed to {len(packed):,} in {seconds:.1f} s")
-    return len(packed)
-
-
-def run(command, data, check=True):
-    arguments = [os.environ["PROGRAM"], command, "-", "-"]
-    return subprocess.run(arguments, input=data, capture_output=True, check=check)
-
-
-def explain(packed):
-    arguments = [os.environ["PROGRAM"], "explain", "-"]
-    return subprocess.run(arguments, input=packed, capture_output=True, check=True).stdout
-
-
-def run_with_base(base, *arguments, data=b"", check=True):
-    """Saves the base's text as base.txt, and names it to the command."""
-    with open("base.txt", "wb") as file:
-        file.write(base)
-    command = [os.environ["PROGRAM"], *arguments, "--base", "base.txt"]
-    return subprocess.run(command, input=data, capture_output=True, check=check)
-
-
-def round_trip_with_base(name, original, base, *switches):
-    """Packs and unpacks one text with another as its base, and returns the packed file."""
-    started = time.monotonic()
-    packed = run_with_base(base, "pack", *switches, "-", "-", data=original).stdout
-    seconds = time.monotonic() - started
-    assert run_with_base(base, "unpack", "-", "-", data=packed).stdout == original, f"{name} didn't come back"
-    alone = run("pack", original).stdout
-    print(f"{name}: {len(packed):,} bytes with its base and {len(alone):,} without, in {seconds:.1f} s")
-    assert packed == alone or len(packed) < len(alone), f"{name} gained nothing by needing a base"
-    return packed
-
-
-def chart_in(name, checksum, base=b"x"):
-    chart = run_with_base(base, "unpack", "-", "-", data=(SAMPLES / name).read_bytes()).stdout
-    assert zlib.crc32(chart) == checksum, f"{name} gave another chart"
-    return chart
-
-
-def expect_refused(result, code, words):
-    assert (result.returncode, result.stdout) == (code, b"") and words in result.stderr, result

@@ -1,13 +1,14 @@
 #!/usr/bin/env python3
 """Holds the owner's patchwork to the owner's sizes. These are the very charts that were reported."""
-from quilts import centered, expect_refused, patchwork, round_trip, round_trip_with_base, run, text, turned
+from program import expect_refused, round_trip, round_trip_with_base, run
+from quilts import centered, patchwork, text, turned
 
 for count, side in ((64, 8), (250, 8), (125, 16), (50, 40)):
     old = text(patchwork(count, side))
     for change, new in (("one stitch", b"z" + old[1:]), ("one color", old.replace(b"a", b"z"))):
         packed = round_trip_with_base(f"{count} squares of {side}, with {change} changed", new, old)
         assert len(packed) <= 100
-        expect_refused(run("unpack", packed, check=False), 1, f"{count * side} by {count * side}".encode())
+        expect_refused(run("unpack - -", packed, check=False), 1, f"{count * side} by {count * side}".encode())
 
 fine, king_size, middling = patchwork(150, 4), patchwork(500, 4), patchwork(75, 8)
 for name, new, old, most in (
@@ -18,7 +19,7 @@ for name, new, old, most in (
 ):
     packed = round_trip_with_base(name, text(new), text(old))
     assert len(packed) <= most
-    expect_refused(run("unpack", packed, check=False), 1, f"{len(old)} by {len(old)}".encode())
+    expect_refused(run("unpack - -", packed, check=False), 1, f"{len(old)} by {len(old)}".encode())
 
 for count in (8, 25):
     assert round_trip(f"one block, {count * count} times", [row * count for row in patchwork(10, 8)] * count) <= 600

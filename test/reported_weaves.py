@@ -2,7 +2,8 @@
 """Holds the owner's plaid and checked ground to the owner's sizes. These are the very charts that were reported."""
 import random
 
-from quilts import on_ground, pieced, plaid, round_trip, sprig
+from program import round_trip
+from quilts import on_ground, pieced, plaid, sprig
 
 rng = random.Random(1)
 sett = "".join(rng.choice("abcdef") * rng.randint(2, 14) for _ in range(400))

@@ -4,15 +4,10 @@ import os
 import random
 
 from cooperative import block_quilt, picture
-from quilts import (
-    centered, corrected, motif, noise, pieced, quilt, round_trip_with_base, run_with_base, sprigs, text, tiles, turned,
-)
+from program import round_trip_with_base, run, size_with_base
+from quilts import centered, corrected, motif, noise, pieced, quilt, sprigs, text, tiles, turned
 
 rng = random.Random(1)
-
-
-def size(name, rows, old_rows):
-    return len(round_trip_with_base(name, text(rows), text(old_rows)))
 
 
 def bordered(rows):
@@ -48,34 +43,34 @@ for side in (300, 540, 900):
         ("sprigs", sprigs(side, 1, 10, 5)),
     ):
         name = f"{kind}, {side} a side"
-        assert size(f"{name}, corrected", corrected(old, 20, rng), old) <= 300
-        assert size(f"{name}, bordered", bordered(old), old) <= 900
-        assert size(f"{name}, rearranged", rearranged(old, 60, count), old) <= 1_300 * count * count // 81
-        assert size(f"{name}, a cushion", rearranged(old, 60, 2), old) <= 500
+        assert size_with_base(f"{name}, corrected", corrected(old, 20, rng), old) <= 300
+        assert size_with_base(f"{name}, bordered", bordered(old), old) <= 900
+        assert size_with_base(f"{name}, rearranged", rearranged(old, 60, count), old) <= 1_300 * count * count // 81
+        assert size_with_base(f"{name}, a cushion", rearranged(old, 60, 2), old) <= 500
 
 # A chart in over 255 threads is never large, and nor is a narrow one. Listing the threads takes 650 bytes.
 many = ["".join(chr(0x1000 + rng.randrange(300)) for _ in range(520)) for _ in range(520)]
-assert size("300 threads, turned", turned(many, 6), many) < 750
+assert size_with_base("300 threads, turned", turned(many, 6), many) < 750
 ribbon = [row[:5] for row in noise(40, 1, "abc")] + [row[:5] for row in noise(2000, 2, "abc")]
-assert size("a ribbon, corrected", corrected(ribbon, 20, rng), ribbon) <= 300
+assert size_with_base("a ribbon, corrected", corrected(ribbon, 20, rng), ribbon) <= 300
 
 # A new block takes about 350 bytes by itself, and as departures it would take 3,000.
 old = quilt(1000, 1, block=60)
 block = motif(60, 60, rng)
 patched = old[:500] + [row[:400] + new + row[460:] for row, new in zip(old[500:], block)] + old[560:]
-assert size("one new block", patched, old) < 700
-assert size("one new row", old[:500] + ["o" * 1000] + old[500:], old) < 150
+assert size_with_base("one new block", patched, old) < 700
+assert size_with_base("one new row", old[:500] + ["o" * 1000] + old[500:], old) < 150
 
 # A small base can serve a large chart, which still makes its own copies.
 unit = noise(16, 1, "abcde")
-assert size("wallpaper from its unit", [row * 60 for row in unit] * 60, unit) < 100
+assert size_with_base("wallpaper from its unit", [row * 60 for row in unit] * 60, unit) < 100
 half_new = text(old[:500] + quilt(1000, 2, block=60)[500:])
 files = set()
 for cores in ("1", "3", "4"):
     os.environ["STET_CORES"] = cores
     files.add(round_trip_with_base("half of another quilt", half_new, text(old)))
 [packed] = files
-listed = run_with_base(text(old), "explain", "-", data=packed).stdout
+listed = run("explain -", packed, text(old)).stdout
 assert b" from base row " in listed and b" from row " in listed
 
 # A chart doesn't come to need a base that has nothing to do with it.

@@ -1,6 +1,6 @@
 #!/usr/bin/env python3
 """Holds the owner's charts with --same-notes to the owner's sizes, and tries large ones with that key."""
-from quilts import chart_in, expect_refused, round_trip_with_base, run, run_with_base
+from program import chart_in, expect_refused, round_trip_with_base, run
 
 sampler = chart_in("v1-base-keyed.stc", 0x795E_0D3E)
 corrected = chart_in("v5-corrected.stc", 0x3C81_8546, sampler)
@@ -18,15 +18,15 @@ for name, chart, base, most in (
     usual = round_trip_with_base(name, chart, base)
     packed = round_trip_with_base(f"{name}, less its key", chart, base, "--same-notes")
     assert len(packed) <= most and len(packed) < len(usual)
-    lines = run_with_base(base, "explain", "-", data=packed).stdout.splitlines()
+    lines = run("explain -", packed, base).stdout.splitlines()
     assert lines[3] == b"takes its notes from the base"
 
     base_size = lines[2].removeprefix(b"needs a base of ")
-    expect_refused(run("unpack", packed, check=False), 1, b"130 by 64" if base == sampler else base_size)
+    expect_refused(run("unpack - -", packed, check=False), 1, b"130 by 64" if base == sampler else base_size)
     for other in (base.replace(b"374 dark gold", b"374 dark teal"), base.replace(b"\n", b"\r\n"), base[:-len(key)]):
-        expect_refused(run_with_base(other, "unpack", "-", "-", data=packed, check=False), 1, b"different notes")
+        expect_refused(run("unpack - -", packed, other, check=False), 1, b"different notes")
 
 rekeyed = heart.replace(b"374 dark gold", b"374 dark teal")
 packed = round_trip_with_base("rekeyed", rekeyed, sampler, "--same-notes")
-assert packed == run_with_base(sampler, "pack", "-", "-", data=rekeyed).stdout
-assert run("unpack", packed).stdout == rekeyed
+assert packed == run("pack - -", rekeyed, sampler).stdout
+assert run("unpack - -", packed).stdout == rekeyed

@@ -2,7 +2,8 @@
 """Motifs have to be copied whatever is around them. This draws designs, and settings for them."""
 import random
 
-from quilts import centered, quilt, round_trip, sprigs
+from program import round_trip
+from quilts import centered, quilt, sprigs
 
 SIDE = 840
 

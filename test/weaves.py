@@ -2,9 +2,8 @@
 """A plaid, or motifs on checked ground, mustn't cost more for being large, whatever the weave or the checks."""
 import random
 
-from quilts import (
-    centered, corrected, on_ground, pieced, plaid, round_trip, round_trip_with_base, sprig, sprigs, text,
-)
+from program import round_trip, size_with_base
+from quilts import centered, corrected, on_ground, pieced, plaid, sprig, sprigs
 
 # A chart of this side is large, and half of it isn't.
 SIDE = 720
@@ -52,6 +51,6 @@ for side in (1, 2, 3, 4, 5, 8, 10, 16):
 
 # A base still helps, and what it doesn't have is packed as it would be alone.
 old, other = (plaid(SIDE, any_sett()) for _ in range(2))
-assert len(round_trip_with_base("a corrected plaid", text(corrected(old, 5, rng)), text(old))) <= 100
+assert size_with_base("a corrected plaid", corrected(old, 5, rng), old) <= 100
 alone = round_trip("another plaid", other)
-assert len(round_trip_with_base("both plaids", text(other + old), text(old))) <= 1.2 * alone + 100
+assert size_with_base("both plaids", other + old, old) <= 1.2 * alone + 100
