@@ -12,7 +12,7 @@ import time
 sys.path.insert(0, str(pathlib.Path(__file__).resolve().parent.parent / "test"))
 from cooperative import block_quilt
 from program import round_trip_with_base
-from quilts import corrected, noise, patchwork, quilt, sprigs, text, tiles, turned
+from quilts import corrected, noise, overlaid, patchwork, quilt, sprigs, text, tiles, turned
 
 PROGRAM = os.environ["PROGRAM"] = os.path.abspath(os.environ["PROGRAM"])
 rng = random.Random(1)
@@ -41,8 +41,7 @@ with tempfile.TemporaryDirectory() as folder:
             assert median < 0.25
 
     old = patchwork(500, 4)
-    patch = [row[:800] + "zzzz" + row[804:] for row in old[1000:1004]]
-    pathlib.Path("new.txt").write_bytes(text(old[:1000] + patch + old[1004:]))
+    pathlib.Path("new.txt").write_bytes(text(overlaid(old, ["zzzz"] * 4, 800, 1000)))
     pathlib.Path("base.txt").write_bytes(text(old))
     median = sorted(seconds("pack", "--base", "base.txt", "new.txt", "-") for _ in range(5))[2]
     print(f"a patchwork with one new square takes {median * 1000:.0f} ms")

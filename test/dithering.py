@@ -4,7 +4,7 @@ import math
 import random
 
 from program import round_trip
-from quilts import centered, motif, pieced, quilt, sprigs
+from quilts import centered, motif, overlaid, pieced, quilt, sprigs
 
 SIDE, PICTURE_SIDE = 650, 450
 
@@ -39,8 +39,7 @@ def dithered(screen, rng):
 
 def with_middle(rows, middle):
     edge = (SIDE - PICTURE_SIDE) // 2
-    beside = [row[:edge] + part + row[-edge:] for row, part in zip(rows[edge:], middle)]
-    return rows[:edge] + beside + rows[-edge:]
+    return overlaid(rows, middle, edge, edge)
 
 
 for seed, (screen_name, screen) in enumerate(SCREENS.items()):

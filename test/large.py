@@ -5,7 +5,7 @@ import random
 
 from cooperative import block_quilt, charts
 from program import expect_refused, round_trip, run
-from quilts import centered, noise, quilt, sprigs, text, tiles, turned
+from quilts import centered, noise, overlaid, quilt, sprigs, text, tiled, tiles, turned
 
 # From neighbors alone this takes about 165,000 bytes, and xz needs 241,000.
 assert round_trip("a king-size quilt", quilt(2000, 3, block=60, motif_count=30)) < 20_000
@@ -50,14 +50,14 @@ banner = [row for seed in range(38) for row in noise(500, seed, "abcd")]
 assert round_trip("a long banner in a margin", centered(banner, 1000, 20_000)) < 2_450_000
 
 # The first repeat is nearly the whole chart, and there has to be work left to find the second.
-assert round_trip("wallpaper", [row * 125 for row in noise(16, 1, "abcde")] * 125) < 400
+assert round_trip("wallpaper", tiled(noise(16, 1, "abcde"), 2000)) < 400
 
 # The sample that estimates this chart's cost falls on its speckled edge, and so it's far too high.
 # Copying the ground would take 8,179 bytes and not 7,222, since each slip is then two departures.
 # The first ground counts as checked, so it takes the second to try version 2.
 for seed, version in ((1, 1), (2, 2)):
     rng = random.Random(1)
-    ground = [bytearray((row * 334)[:990].encode()) for row in (noise(3, seed, ".x") * 334)[:1000]]
+    ground = [bytearray(row[:990].encode()) for row in tiled(noise(3, seed, ".x"), 1000)]
     for _ in range(1500):
         ground[rng.randrange(1000)][rng.randrange(990)] = ord("o")
     edged = [row.decode() + edge[:10] for row, edge in zip(ground, noise(1000, 1, "abcdefgh"))]
@@ -67,8 +67,7 @@ for seed, version in ((1, 1), (2, 2)):
 # A motif of 576 stitches in three threads holds 114 bytes, and here it's the only thing to find.
 speckled, motif = noise(2000, 1, "abcde"), noise(24, 2, "abc")
 for left, top, way in ((100, 100, 0), (1500, 1800, 5)):
-    for y, row in enumerate(turned(motif, way), top):
-        speckled[y] = speckled[y][:left] + row + speckled[y][left + 24:]
+    speckled = overlaid(speckled, turned(motif, way), left, top)
 packed = run("pack - -", text(speckled)).stdout
 assert b"by 1 rectangle\n" in run("explain -", packed).stdout
 

@@ -3,7 +3,7 @@
 import random
 
 from program import round_trip
-from quilts import THREADS, centered, motif, pieced
+from quilts import MOST_PER_BLOCK, THREADS, beside, centered, motif, pieced
 
 
 def speckles(side, rng):
@@ -44,14 +44,11 @@ def checks(side, rng):
     ]
 
 
-# A copy takes about 7 bytes, and 11 more to change every thread. A block may need more than one.
-MOST_PER_BLOCK = {False: 11, True: 22}
-
 for draw in (speckles, diamonds, slants, checks):
     for side in (16, 21, 30, 41, 64):
         rng = random.Random(side)
         blocks = [draw(side, rng) for _ in range(4)]
-        one_of_each = ["".join(pieces) for pieces in zip(*blocks)]
+        one_of_each = beside(*blocks)
         for count, originals in ((200 // side + 1, one_of_each), (512 // side + 1, centered(one_of_each, 512, 512))):
             least = round_trip(f"one of each of {draw.__name__}", originals)
             for recolors in (False, True):

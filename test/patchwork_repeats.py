@@ -3,22 +3,9 @@
 import random
 
 from program import round_trip, size_with_base
-from quilts import THREADS, centered, corrected, cut, noise, patchwork, pieced, quilt, turned
+from quilts import MOST_PER_BLOCK, THREADS, beside, centered, corrected, noise, patchwork, pieced, quilt, tiled, turned
 
 rng = random.Random(1)
-
-
-def tiled(block, length, left=0, top=0):
-    count = length // len(block) + 2
-    return cut([row * count for row in block] * count, left, top, length)
-
-
-def beside(*charts):
-    return ["".join(pieces) for pieces in zip(*charts)]
-
-
-# A copy takes about 7 bytes, and 11 more to change every thread. A block may need more than one.
-MOST_PER_BLOCK = {False: 11, True: 22}
 
 for side in (*range(2, 13), 16, 24, 32, 40):
     for length in (480, max(640, 30 * side)):

@@ -3,7 +3,7 @@
 import random
 
 from program import size_with_base
-from quilts import centered, corrected, cut, patchwork, pieced, quilt, turned
+from quilts import beside, bordered, corrected, cut, overlaid, patchwork, pieced, quilt, tiled, turned
 
 rng = random.Random(1)
 
@@ -24,17 +24,16 @@ def check_each_side(length):
 
             # It takes four rectangles to go around a square, and a few dozen squares can't pay for those.
             left, top = (side * rng.randrange(1, length // side) - shift for _ in range(2))
-            patch = [row[:left] + "z" * side + row[left + side:] for row in old[top:top + side]]
+            patched = overlaid(old, ["z" * side] * side, left, top)
             if side <= 40:
-                assert size_with_base(f"{name}, with a new square", old[:top] + patch + old[top + side:], old) <= 150
+                assert size_with_base(f"{name}, with a new square", patched, old) <= 150
 
             piece = cut(old, rng.randrange(length // 3), rng.randrange(length // 3), 2 * length // 3)
             assert size_with_base(f"{name}, a piece", piece, old) <= 100
             assert size_with_base(f"{name}, a new piece", with_a_new_color(turned(piece, rng.randrange(8))), old) <= 100
             assert size_with_base(f"{name}, trimmed", old[rng.randrange(1, 9):], old) <= 100
             assert size_with_base(f"{name}, turned", turned(old, rng.randrange(1, 8)), old) <= 100
-            outside = length + 2 * rng.randrange(1, 30)
-            assert size_with_base(f"{name}, bordered", centered(old, outside, outside), old) <= 200
+            assert size_with_base(f"{name}, bordered", bordered(old, rng.randrange(1, 30)), old) <= 200
 
             # A few wide strips cost less than a rectangle, so rule 3 forbids copying them.
             strips = turned(old[:1] * length, rng.randrange(8))
@@ -54,9 +53,9 @@ if __name__ == "__main__":
 
     for kind, old in (
         ("uneven patches", uneven(patchwork(70, 1))),
-        ("one block all over", [row * 9 for row in patchwork(10, 8)] * 9),
+        ("one block all over", tiled(patchwork(10, 8), 720)),
         ("three blocks", pieced([patchwork(6, 8, seed) for seed in range(3)], 15, rng)),
-        ("patchwork beside motifs", [a + b for a, b in zip(patchwork(60, 8), quilt(480, 1))] * 2),
+        ("patchwork beside motifs", beside(patchwork(60, 8), quilt(480, 1)) * 2),
     ):
         # Listing the threads takes a byte for each.
         most = 88 + len(set("".join(old)))

@@ -83,13 +83,39 @@ def sprigs(side, seed, size, gap):
     return [row.decode() for row in cells]
 
 
+def beside(*charts):
+    return ["".join(pieces) for pieces in zip(*charts)]
+
+
+def tiled(block, length, left=0, top=0):
+    """A square of that length, cut from wallpaper of the square block."""
+    count = (max(left, top) + length) // len(block) + 1
+    return cut([row * count for row in block] * count, left, top, length)
+
+
+def bordered(rows, depth, thread="."):
+    edge = [thread * (len(rows[0]) + 2 * depth)] * depth
+    return edge + [thread * depth + row + thread * depth for row in rows] + edge
+
+
+def overlaid(rows, piece, left, top):
+    """The rows, with the piece worked over them."""
+    changed = [row[:left] + new + row[left + len(new):] for row, new in zip(rows[top:], piece)]
+    return rows[:top] + changed + rows[top + len(piece):]
+
+
+# The most bytes that a block of `pieced` should take, by whether it's recolored. A copy takes about
+# 7 bytes, and 11 more to change every thread. A block may need more than one.
+MOST_PER_BLOCK = {False: 11, True: 22}
+
+
 def pieced(blocks, count, rng, recolors=False):
     """A square of count by count blocks, edge to edge, each turned any way."""
     rows = []
     for _ in range(count):
         picks = [turned(rng.choice(blocks), rng.randrange(8)) for _ in range(count)]
         picks = [recolored(block, rng) if recolors else block for block in picks]
-        rows += ["".join(pieces) for pieces in zip(*picks)]
+        rows += beside(*picks)
     return rows
 
 

@@ -1,7 +1,7 @@
 #!/usr/bin/env python3
 """Holds the owner's patchwork to the owner's sizes. These are the very charts that were reported."""
 from program import expect_refused, round_trip, round_trip_with_base, run
-from quilts import centered, patchwork, text, turned
+from quilts import bordered, cut, patchwork, text, tiled, turned
 
 for count, side in ((64, 8), (250, 8), (125, 16), (50, 40)):
     old = text(patchwork(count, side))
@@ -12,14 +12,14 @@ for count, side in ((64, 8), (250, 8), (125, 16), (50, 40)):
 
 fine, king_size, middling = patchwork(150, 4), patchwork(500, 4), patchwork(75, 8)
 for name, new, old, most in (
-    ("a cushion", [row[100:300] for row in fine[100:300]], fine, 100),
+    ("a cushion", cut(fine, 100, 100, 200), fine, 100),
     ("without its top row", king_size[1:], king_size, 100),
     ("mirrored", turned(patchwork(64, 8), 1), patchwork(64, 8), 100),
-    ("in a border", centered(middling, 620, 620), middling, 200),
+    ("in a border", bordered(middling, 10), middling, 200),
 ):
     packed = round_trip_with_base(name, text(new), text(old))
     assert len(packed) <= most
     expect_refused(run("unpack - -", packed, check=False), 1, f"{len(old)} by {len(old)}".encode())
 
 for count in (8, 25):
-    assert round_trip(f"one block, {count * count} times", [row * count for row in patchwork(10, 8)] * count) <= 600
+    assert round_trip(f"one block, {count * count} times", tiled(patchwork(10, 8), 80 * count)) <= 600

@@ -5,24 +5,26 @@ import random
 
 from cooperative import block_quilt, picture
 from program import round_trip_with_base, run, size_with_base
-from quilts import centered, corrected, motif, noise, pieced, quilt, sprigs, text, tiles, turned
+from quilts import (
+    beside, bordered, centered, corrected, cut, motif, noise, overlaid, pieced, quilt, sprigs, text, tiled, tiles,
+    turned,
+)
 
 rng = random.Random(1)
 
 
-def bordered(rows):
+def new_colorway(rows):
     """Turned, with four new threads, in a border."""
     rows = [row.translate(str.maketrans(".xo#", "ÀÉÎÕ")) for row in turned(rows, rng.randrange(1, 8))]
-    edge = ["-" * (len(rows[0]) + 40)] * 20
-    return edge + ["-" * 20 + row + "-" * 20 for row in rows] + edge
+    return bordered(rows, 20, "-")
 
 
 def rearranged(rows, side, count):
     """Count by count of the chart's blocks, each used once and turned any way."""
     corners = range(0, len(rows) - side + 1, side)
-    blocks = [[row[x:x + side] for row in rows[y:y + side]] for y in corners for x in corners]
+    blocks = [cut(rows, x, y, side) for y in corners for x in corners]
     picks = [turned(block, rng.randrange(8)) for block in rng.sample(blocks, count * count)]
-    return ["".join(pieces) for k in range(count) for pieces in zip(*picks[k * count:][:count])]
+    return [row for k in range(count) for row in beside(*picks[k * count:][:count])]
 
 
 def motley(side):
@@ -44,7 +46,7 @@ for side in (300, 540, 900):
     ):
         name = f"{kind}, {side} a side"
         assert size_with_base(f"{name}, corrected", corrected(old, 20, rng), old) <= 300
-        assert size_with_base(f"{name}, bordered", bordered(old), old) <= 900
+        assert size_with_base(f"{name}, bordered", new_colorway(old), old) <= 900
         assert size_with_base(f"{name}, rearranged", rearranged(old, 60, count), old) <= 1_300 * count * count // 81
         assert size_with_base(f"{name}, a cushion", rearranged(old, 60, 2), old) <= 500
 
@@ -56,14 +58,13 @@ assert size_with_base("a ribbon, corrected", corrected(ribbon, 20, rng), ribbon)
 
 # A new block takes about 350 bytes by itself, and as departures it would take 3,000.
 old = quilt(1000, 1, block=60)
-block = motif(60, 60, rng)
-patched = old[:500] + [row[:400] + new + row[460:] for row, new in zip(old[500:], block)] + old[560:]
+patched = overlaid(old, motif(60, 60, rng), 400, 500)
 assert size_with_base("one new block", patched, old) < 700
 assert size_with_base("one new row", old[:500] + ["o" * 1000] + old[500:], old) < 150
 
 # A small base can serve a large chart, which still makes its own copies.
 unit = noise(16, 1, "abcde")
-assert size_with_base("wallpaper from its unit", [row * 60 for row in unit] * 60, unit) < 100
+assert size_with_base("wallpaper from its unit", tiled(unit, 960), unit) < 100
 half_new = text(old[:500] + quilt(1000, 2, block=60)[500:])
 files = set()
 for cores in ("1", "3", "4"):

@@ -3,7 +3,7 @@
 import random
 
 from program import round_trip
-from quilts import centered, quilt, sprigs
+from quilts import bordered, centered, quilt, sprigs
 
 SIDE = 840
 
@@ -15,9 +15,7 @@ def any_design(rng):
 
 
 def in_an_outline(rows, rng):
-    depth = rng.randrange(1, 6)
-    line = ["-" * (SIDE + 2 * depth)] * depth
-    return line + ["-" * depth + row + "-" * depth for row in rows] + line
+    return bordered(rows, rng.randrange(1, 6), "-")
 
 
 def after_an_odd_stitch(rows, rng):
@@ -27,9 +25,7 @@ def after_an_odd_stitch(rows, rng):
 def in_frames(rows, rng):
     """Up to three, in the design's own threads. One may have far more stitches than the ground."""
     for thread in rng.sample("xo#", rng.randrange(1, 4)):
-        depth = rng.choice((1, 2, 10, 400))
-        line = [thread * (len(rows[0]) + 2 * depth)] * depth
-        rows = line + [thread * depth + row + thread * depth for row in rows] + line
+        rows = bordered(rows, rng.choice((1, 2, 10, 400)), thread)
     return rows
 
 
