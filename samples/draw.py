@@ -3,8 +3,8 @@
 Their text is too large to keep, so src/old_files.tests has its size and checksum. Never pack a sample
 again: each stands for files that members already have. The v1 files were packed before version 2
 existed, and the others by the first release that had their version. The owner's own charts aren't
-drawn here: test/reported.py, test/bases.py and test/same_notes.py have their checksums. The base of
-v4-slips is the chart of v2-slips. v6-slips is that pair again, each with the owner's key as its notes.
+drawn here: test/owners_charts.py has their checksums. The base of v4-slips is the chart of v2-slips.
+v6-slips is that pair again, each with the owner's key as its notes.
 """
 import pathlib
 import random
