@@ -1,7 +1,14 @@
-# The packed format, version 1
-Version 2, which is for large charts, follows below, and so do versions 3 to 6, which need a base.
-A large chart may be in version 1 too.
+# The packed format
+There are six versions, which src/versions.stet lists for the code. Only a large chart is packed in
+the fast format, and any chart may be in the compact one.
 
+| What the file takes from a base | Compact (`small` in the code) | Fast (`large`) |
+|-|-|-|
+| nothing | 1 | 2 |
+| stitches | 3 | 4 |
+| any stitches, and the notes | 5 | 6 |
+
+# Version 1
 | Bytes | What they hold |
 |-|-|
 | 3 | `STC` |
